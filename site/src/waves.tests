@@ -1,0 +1,25 @@
+// Signals for the tests to analyze. Each is centered on half of the range.
+import math { tau }
+import ./trend { Reading }
+
+pub fn flat(minutes: Size) -> List<Reading> { List.filled(minutes, 5000) }
+
+// It starts low, and rises halfway through each period.
+pub fn square(period: Size, swing: Int, minutes: Size) -> List<Reading> {
+  List.filled_by(minutes, t => 5000 + (if t % period < period / 2 { -swing } else { swing }) / 2)
+}
+
+// It climbs while `square` is low, and falls while that's high.
+pub fn triangle(period: Size, swing: Int, minutes: Size) -> List<Reading> {
+  List.filled_by(
+    minutes,
+    t => 5000 + swing / 2 - (t % period - period / 2).abs() * swing * 2 / period,
+  )
+}
+
+// It starts at a trough.
+pub fn sine(period: Size, swing: Int, minutes: Size) -> List<Reading> {
+  List.filled_by(minutes, t => {
+    5000 - (F64(swing) / 2.0 * (tau * F64(t) / F64(period)).cos()).round().to_int_clamped()
+  })
+}
