@@ -26,6 +26,7 @@ data Rise { trough: Size, peak: Size }
 
 pub fn find_cycles(signal: [Reading]) -> List<Cycle> {
   claim every cycle in result { is_complete(cycle, signal) }
+  claim every i in 1..result.size { result[i - 1].to == result[i].from }
 
   rises = find_rises(signal)
   var cycles = List<Cycle>()

@@ -1,0 +1,67 @@
+// Finds spells of oscillation: runs of several complete cycles that keep time.
+import ./cycles { Cycle }
+import ./trend { Reading, Span }
+
+pub const least_cycles = 5
+
+// Other files can't build or change a Spell, so whatever the page calls an oscillation keeps these.
+pub type Spell { pub readonly cycles: List<Cycle> }
+  // There are several cycles.
+  claim @cycles.size >= least_cycles
+  // Each begins where the one before it ended, so none is skipped or counted twice.
+  claim every i in 1..@cycles.size { @cycles[i - 1].to == @cycles[i].from }
+  // None lasts over a third longer than any other.
+  claim every a in @cycles {
+    every b in @cycles { 3 * a.minutes() <= 4 * b.minutes() }
+  }
+
+pub fn Spell.span(self) -> Span {
+  Span { from: @cycles[0].from, to: @cycles[@cycles.size - 1].to }
+}
+
+// The mean length of a cycle, in seconds.
+pub fn Spell.period(self) -> Int { @span().minutes() * 60 / @cycles.size }
+
+pub fn find_spells(signal: [Reading]) -> List<Spell> {
+  claim every spell in result {
+    every cycle in spell.cycles { cycles.is_complete(cycle, signal) }
+  }
+
+  // No stretch of time is in two spells.
+  claim every i in 1..result.size { result[i - 1].span().to <= result[i].span().from }
+
+  found = cycles.find_cycles(signal)
+  var spells = List<Spell>(), first: Size = 0
+  while first < found.size {
+    count = count_regular(found[first..])
+    if count >= least_cycles {
+      spells.push(Spell { cycles: found[first..first + count].list() })
+      first += count
+    } else {
+      first += 1
+    }
+  }
+
+  spells
+}
+
+// How many cycles at the start of the list keep time with each other.
+fn count_regular(run: [Cycle]) -> Size {
+  claim result <= run.size
+  claim every a in run[..result] {
+    every b in run[..result] { 3 * a.minutes() <= 4 * b.minutes() }
+  }
+
+  first = run.first() else return 0
+  var shortest = first.minutes(), longest = first.minutes()
+  for i, cycle in run {
+    invariant 3 * longest <= 4 * shortest
+    invariant every earlier in run[..i] { shortest <= earlier.minutes() <= longest }
+
+    shortest = min(shortest, cycle.minutes())
+    longest = max(longest, cycle.minutes())
+    if 3 * longest > 4 * shortest { return i }
+  }
+
+  run.size
+}

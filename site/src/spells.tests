@@ -1,0 +1,45 @@
+import random
+import ./waves
+
+// A square wave with one cycle of each length, and a last rise to finish it.
+fn wave_of(lengths: [Size]) -> List<Reading> {
+  var signal: List<Reading> = [4900]
+  for length in lengths {
+    signal.grow_by(length / 2, 5100)
+    signal.grow_by(length - length / 2, 4900)
+  }
+
+  signal.push(5100)
+  signal
+}
+
+fn counts(signal: [Reading]) -> List<Int> { find_spells(signal).map(spell => spell.cycles.size) }
+
+test "five cycles make a spell, and four don't" {
+  expect counts(wave_of([30, 30, 30, 30])).is_empty()
+  [spell] = find_spells(wave_of([30, 30, 30, 30, 31])) else panic("there should be one spell")
+  expect spell.span() == Span { from: 1, to: 152 }
+  expect spell.period() == 30 * 60 + 12
+}
+
+test "a cycle may be a third longer than another, and no more" {
+  expect counts(wave_of([30, 40, 30, 40, 30])) == [5]
+  expect counts(wave_of([30, 40, 30, 41, 30])).is_empty()
+}
+
+test "a period that creeps up isn't regular, though each cycle is like the last" {
+  expect counts(wave_of([20, 22, 24, 26, 28, 31, 34, 37])).is_empty()
+}
+
+test "an odd cycle is left out, and the spells on each side of it are kept" {
+  expect counts(wave_of([9, 30, 30, 30, 30, 30, 70, 30, 30, 30, 30, 30, 30])) == [5, 6]
+}
+
+test "a sine wave under noise is found, with its period" {
+  period = each(16, 45, 130)
+  var rng = random.new(1)
+  noisy: List<Reading> = waves.sine(period, 200, period * 11).map(y => y + rng.between(-12, 12))
+  [spell] = find_spells(noisy) else panic("there should be one spell")
+  expect spell.cycles.size == 10
+  expect (spell.period() - period * 60).abs() <= 30
+}
