@@ -1,6 +1,6 @@
 // Signals for the tests to analyze. Each is centered on half of the range.
 import math { tau }
-import ./trend { Reading }
+import ./trend { Reading, Trend }
 
 pub fn flat(minutes: Size) -> List<Reading> { List.filled(minutes, 5000) }
 
@@ -22,4 +22,15 @@ pub fn sine(period: Size, swing: Int, minutes: Size) -> List<Reading> {
   List.filled_by(minutes, t => {
     5000 - (F64(swing) / 2.0 * (tau * F64(t) / F64(period)).cos()).round().to_int_clamped()
   })
+}
+
+// A loop in automatic, with a steady target.
+pub fn trend_of(take measured: List<Reading>, take command: List<Reading>) -> Trend {
+  Trend { target: flat(measured.size), measured, command }
+}
+
+// A valve that holds for ten minutes, while it's pushed by 4%, and then jumps by 3%.
+pub fn sticky_loop(minutes: Size) -> Trend {
+  ramps = triangle(20, 400, minutes + 1)
+  trend_of(square(20, 300, minutes), ramps[1..].list())
 }

@@ -1,0 +1,93 @@
+// Finds the times when a valve seems stuck: the command keeps changing, the response stays still,
+// and then it jumps.
+import ./trend { Span, Trend }
+
+pub const least_minutes = 6
+
+// A response is still while it stays within 0.25% of where it started, which allows for noise.
+pub const stillness = 25
+
+// The command has to travel 1% of its range, and the response then has to jump as far.
+pub const least_push = 100
+pub const least_jump = 100
+
+// The response is still from the reading at `first` to the one at `last`, and has moved by the
+// next.
+pub data Stall { first: Size, last: Size } where 0 < first <= last
+
+pub fn Stall.span(self) -> Span { Span { from: @first, to: @last + 1 } }
+
+// How far the valve was pushed before it moved. That's counted from the minute before the stall,
+// which has the last command that the valve obeyed.
+pub fn Stall.push(self, trend: Trend) -> Int {
+  (trend.command[@last] - trend.command[@first - 1]).abs()
+}
+
+// The command moves the same way every minute, and far, while the response goes nowhere.
+pub spec fn is_stuck(trend: Trend, stall: Stall) -> Bool {
+  (first, last, command, measured) = (stall.first, stall.last, trend.command, trend.measured)
+  first + least_minutes <= last < measured.size
+    and (command[last] - command[first]).abs() >= least_push
+    and (every t in first..last { command[t + 1] > command[t] }
+      or every t in first..last { command[t + 1] < command[t] })
+    and every t in first..=last { (measured[t] - measured[first]).abs() <= stillness }
+}
+
+pub fn find_stalls(trend: Trend, during: Span) -> List<Stall> {
+  require during.to <= trend.measured.size
+  claim every stall in result {
+    is_stuck(trend, stall) and during.has(stall.first) and during.has(stall.last)
+  }
+
+  claim every i in 1..result.size { result[i - 1].last < result[i].first }
+
+  var stalls = List<Stall>(), first = max(during.from, 1)
+  while first + 1 < during.to {
+    stall = Stall { first, last: end_of_push(trend, first, during.to) }
+    if is_long_and_far(trend, stall) and ends_in_jump(trend, stall) {
+      stalls.push(stall)
+      first = stall.last + 1
+    } else {
+      first += 1
+    }
+  }
+
+  stalls
+}
+
+// The last minute up to which the command keeps going one way and the response stays still.
+fn end_of_push(trend: Trend, first: Size, limit: Size) -> Size {
+  proved require first + 1 < limit <= trend.measured.size
+  claim first <= result < limit
+  claim every t in first..result { trend.command[t + 1] > trend.command[t] }
+    or every t in first..result { trend.command[t + 1] < trend.command[t] }
+  claim every t in first..=result {
+    (trend.measured[t] - trend.measured[first]).abs() <= stillness
+  }
+
+  is_opening = trend.command[first + 1] > trend.command[first]
+  var last = first
+  while last + 1 < limit {
+    step = trend.command[last + 1] - trend.command[last]
+    keeps_going = if is_opening { step > 0 } else { step < 0 }
+    if not keeps_going or (trend.measured[last + 1] - trend.measured[first]).abs() > stillness {
+      break
+    }
+
+    last += 1
+  }
+
+  last
+}
+
+fn is_long_and_far(trend: Trend, stall: Stall) -> Bool {
+  stall.last - stall.first >= least_minutes
+    and (trend.command[stall.last] - trend.command[stall.first]).abs() >= least_push
+}
+
+// A good controller also moves its valve while the measurement holds still, as it fights off a slow
+// change in load. What gives a stuck valve away is the jump when it breaks free.
+fn ends_in_jump(trend: Trend, stall: Stall) -> Bool {
+  after = trend.measured.get(stall.last + 1) else return false
+  (after - trend.measured[stall.last]).abs() >= least_jump
+}

@@ -1,0 +1,44 @@
+import ./waves
+
+fn stalls_in(trend: Trend) -> List<(Int, Int)> {
+  everything = Span { from: 0, to: trend.measured.size }
+  find_stalls(trend, everything).map(stall => (Int(stall.first), Int(stall.last)))
+}
+
+test "each half of a sticky cycle is a stall, and its push is the width of the sticking" {
+  trend = waves.sticky_loop(50)
+  stalls = find_stalls(trend, Span { from: 10, to: 40 })
+  expect stalls.map(stall => (stall.first, stall.last)) == [(10, 19), (20, 29), (30, 39)]
+  expect stalls.all(stall => stall.push(trend) == 400)
+}
+
+test "a still response isn't a stall if the command is still too" {
+  expect stalls_in(waves.trend_of(waves.square(20, 300, 60), waves.flat(60))).is_empty()
+}
+
+test "nor if the command moves once and then rests" {
+  trend = waves.trend_of(waves.square(20, 300, 60), waves.square(10, 400, 60))
+  expect stalls_in(trend).is_empty()
+}
+
+test "nor if the command barely moves" {
+  trend = waves.trend_of(waves.square(20, 300, 60), waves.triangle(20, 100, 61)[1..].list())
+  expect stalls_in(trend).is_empty()
+}
+
+test "a response that follows its command isn't stuck" {
+  ramps = waves.triangle(40, 900, 120)
+  expect stalls_in(waves.trend_of(ramps, ramps)).is_empty()
+}
+
+test "a controller that holds its measurement steady isn't stuck" {
+  expect stalls_in(waves.trend_of(waves.flat(120), waves.triangle(40, 900, 120))).is_empty()
+}
+
+test "a response may wander by 0.25% and no more" {
+  var trend = waves.sticky_loop(21)
+  trend.measured[15] += 25
+  expect stalls_in(trend).has((10, 19))
+  trend.measured[15] += 1
+  expect stalls_in(trend) == [(1, 9)]
+}
