@@ -34,3 +34,8 @@ pub fn sticky_loop(minutes: Size) -> Trend {
   ramps = triangle(20, 400, minutes + 1)
   trend_of(square(20, 300, minutes), ramps[1..].list())
 }
+
+// A smooth swing of 2%, which the controller answers with one of `command_swing`.
+pub fn smooth_loop(period: Size, command_swing: Int, minutes: Size) -> Trend {
+  trend_of(sine(period, 200, minutes), sine(period, -command_swing, minutes))
+}

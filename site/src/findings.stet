@@ -1,0 +1,108 @@
+// Weighs the evidence about one loop while it oscillates, and comes to a verdict.
+import ./cycles { Cycle }
+import ./shapes { Wave }
+import ./spells { Spell }
+import ./stalls { Stall }
+import ./trend { Span, Trend }
+
+pub type Verdict = sticking | tuning | manual | following
+
+// A controller that swings its valve over twice as far as its measurement is making things worse.
+pub const most_amplification = 2
+
+// Only `examine` can make a Finding, so its claims cover every verdict on the page.
+pub type Finding {
+  pub readonly spells: List<Spell>,
+  pub readonly span: Span,  // From the start of the first spell to the end of the last.
+  pub readonly measured: Wave,
+  pub readonly command: Wave,
+  pub readonly stalls: List<Stall>,  // Empty unless the verdict is sticking.
+  pub readonly verdict: Verdict,
+}
+
+pub fn Finding.cycles(self) -> List<Cycle> { @spells.flat_map(spell => spell.cycles) }
+
+// The mean length of a counted cycle, in seconds.
+pub fn Finding.period(self) -> Int {
+  @spells.sum(spell => Int(spell.span().minutes())) * 60 / @spells.sum(spell => spell.cycles.size)
+}
+
+// Bad tuning is only ever the verdict on a loop that was in automatic the whole time.
+pub spec fn spares_manual(finding: Finding, trend: Trend) -> Bool {
+  finding.verdict != :tuning or every minute in finding.span.from..finding.span.to {
+    every manual in trend.manual { not manual.has(minute) }
+  }
+}
+
+// Sticking is only ever the verdict on a valve that was seen stuck for half of the time or more.
+pub spec fn shows_sticking(finding: Finding, trend: Trend) -> Bool {
+  finding.verdict != :sticking
+    or (not finding.stalls.is_empty()
+      and 2 * stalled_minutes(finding.stalls) >= finding.span.minutes()
+      and every stall in finding.stalls {
+        stalls.is_stuck(trend, stall)
+          and finding.span.has(stall.first)
+          and finding.span.has(stall.last)
+      })
+}
+
+// `found` has one or more spells from this trend's measurement, in order of time.
+pub fn examine(trend: Trend, take found: List<Spell>) -> Finding {
+  require not found.is_empty()
+  claim result.spells == found
+  claim every spell in found {
+    result.span.from <= spell.span().from and spell.span().to <= result.span.to
+  }
+
+  claim spares_manual(result, trend) and shows_sticking(result, trend)
+  claim result.stalls.is_empty() == (result.verdict != :sticking)
+
+  span = span_of(found)
+  counted = found.flat_map(spell => spell.cycles)
+  measured = shapes.average(trend.measured, counted)
+  command = shapes.average(trend.command, counted)
+  seen = stalls.find_stalls(trend, span)
+  is_sticking = not seen.is_empty() and 2 * stalled_minutes(seen) >= span.minutes()
+  is_amplifying = measured.shape != :square and command.swing > most_amplification * measured.swing
+  Finding {
+    spells: found,
+    span,
+    measured,
+    command,
+    stalls: if is_sticking { seen } else { [] },
+    verdict: decide(is_sticking, trend.is_ever_manual(span), is_amplifying),
+  }
+}
+
+table decide(is_sticking: Bool, was_manual: Bool, is_amplifying: Bool) -> Verdict {
+  true  | _     | _     => :sticking
+  false | true  | _     => :manual
+  false | false | true  => :tuning
+  false | false | false => :following
+}
+
+fn stalled_minutes(seen: [Stall]) -> Int { seen.sum(stall => Int(stall.span().minutes())) }
+
+fn span_of(found: [Spell]) -> Span {
+  var span = found[0].span()
+  for spell in found { span = span.joined(spell.span()) }
+  span
+}
+
+// The harm that the rules are there to prevent: sending someone to retune a controller that was
+// switched off, or to strip down a valve that nobody pushed or that never held still.
+pub proof fn nobody_is_framed(trend: Trend, finding: Finding) {
+  require spares_manual(finding, trend) and shows_sticking(finding, trend)
+
+  spec (from, to) = (finding.span.from, finding.span.to)
+  claim if any minute in from..to { trend.is_manual_at(minute) } { finding.verdict != :tuning }
+  claim if every t in 1..trend.command.size { trend.command[t] == trend.command[t - 1] } {
+    finding.verdict != :sticking
+  }
+
+  claim if every t in 1..trend.measured.size {
+    (trend.measured[t] - trend.measured[t - 1]).abs() > stalls.stillness
+  } {
+    finding.verdict != :sticking
+  }
+}

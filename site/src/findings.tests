@@ -1,0 +1,45 @@
+import ./waves
+
+fn finding_for(trend: Trend) -> Finding { examine(trend, spells.find_spells(trend.measured)) }
+
+test "a square response to a ramping command is sticking" {
+  finding = finding_for(waves.sticky_loop(200))
+  expect finding.verdict == :sticking
+  expect (finding.measured.shape, finding.command.shape) == (:square, :triangular)
+  expect finding.span == Span { from: 10, to: 190 }
+  expect (finding.cycles().size, finding.stalls.size, finding.period()) == (9, 18, 20 * 60)
+}
+
+test "a valve that stalls only now and then isn't called sticky" {
+  var trend = waves.sticky_loop(200)
+  trend.command[90..].fill(5000)
+  expect finding_for(trend).verdict == :following and finding_for(trend).stalls.is_empty()
+}
+
+test "a smooth swing is put down to tuning only if the controller more than doubles it" {
+  expect finding_for(waves.smooth_loop(40, 402, 400)).verdict == :tuning
+  expect finding_for(waves.smooth_loop(40, 400, 400)).verdict == :following
+}
+
+test "one minute in manual, anywhere in the spell, rules out bad tuning" {
+  minute = each(9, 10, 200, 369, 370)
+  trend = Trend {
+    ..waves.smooth_loop(40, 900, 400),
+    manual: [Span { from: minute, to: minute + 1 }],
+  }
+
+  finding = finding_for(trend)
+  expect finding.span == Span { from: 10, to: 370 }
+  expect finding.verdict == if 10 <= minute < 370 { :manual } else { :tuning }
+}
+
+test "so does a time in manual between two spells" {
+  loop_part = waves.smooth_loop(40, 900, 280)
+  var trend = waves.trend_of(
+    loop_part.measured + waves.flat(100) + loop_part.measured,
+    loop_part.command + waves.flat(100) + loop_part.command,
+  )
+  expect finding_for(trend).spells.size == 2 and finding_for(trend).verdict == :tuning
+  trend.manual.push(Span { from: 320, to: 330 })
+  expect finding_for(trend).verdict == :manual
+}
