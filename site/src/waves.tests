@@ -39,3 +39,6 @@ pub fn sticky_loop(minutes: Size) -> Trend {
 pub fn smooth_loop(period: Size, command_swing: Int, minutes: Size) -> Trend {
   trend_of(sine(period, 200, minutes), sine(period, -command_swing, minutes))
 }
+
+// The same signal, after some quiet minutes.
+pub fn delayed(minutes: Size, signal: [Reading]) -> List<Reading> { flat(minutes) + signal.list() }
