@@ -20,6 +20,12 @@ pub fn group(sightings: [Sighting]) -> List<List<Sighting>> {
     }
   }
 
+  claim every members in result {
+    every member in members {
+      any given in sightings { identical(member, given) }
+    }
+  }
+
   claim result.sum(members => members.size) == sightings.size
 
   var groups = List<List<Sighting>>()

@@ -1,0 +1,96 @@
+// The whole search, from a plant's trends to its wobbles and their suspects.
+import ./cycles
+import ./findings { Finding }
+import ./groups { Sighting }
+import ./ranking { Member, Suspect }
+import ./spells
+import ./trend { Span, Trend }
+
+// One oscillation, and all the loops that share it.
+pub data Wobble {
+  suspects: List<Suspect>,  // The likeliest source is first.
+  span: Span,
+  period: Int,  // The mean length of all the counted cycles, in seconds.
+}
+
+pub fn Wobble.suspect(self, loop_index: Size) -> read Suspect? {
+  @suspects.first_where(suspect => suspect.loop_index == loop_index)
+}
+
+pub fn Wobble.in_order_of_start(self) -> List<Suspect> {
+  @suspects.sorted_by(suspect => suspect.delay)
+}
+
+// The three rules of SPEC.md, as they apply to what's said about one loop.
+spec fn is_fair(finding: Finding, loop_index: Size, trends: [Trend]) -> Bool {
+  loop_index < trends.size
+    and findings.spares_manual(finding, trends[loop_index])
+    and findings.shows_sticking(finding, trends[loop_index])
+    and not finding.spells.is_empty()
+    and every spell in finding.spells { is_real(spell, trends[loop_index]) }
+}
+
+spec fn is_real(spell: spells.Spell, trend: Trend) -> Bool {
+  every cycle in spell.cycles { cycles.is_complete(cycle, trend.measured) }
+}
+
+spec fn are_real(sightings: [Sighting], trends: [Trend]) -> Bool {
+  every each in sightings {
+    each.loop_index < trends.size and is_real(each.spell, trends[each.loop_index])
+  }
+}
+
+// The wobbles are in the order in which they began.
+pub fn find_wobbles(trends: [Trend]) -> List<Wobble> {
+  claim every wobble in result {
+    every suspect in wobble.suspects { is_fair(suspect.finding, suspect.loop_index, trends) }
+  }
+
+  groups.group(search(trends)).map(sightings => investigate(sightings, trends))
+}
+
+fn search(trends: [Trend]) -> List<Sighting> {
+  claim are_real(result, trends)
+
+  var sightings = List<Sighting>()
+  for loop_index, trend in trends {
+    for spell in spells.find_spells(trend.measured) {
+      sightings.push(Sighting { loop_index, spell })
+    }
+  }
+
+  sightings
+}
+
+fn investigate(sightings: [Sighting], trends: [Trend]) -> Wobble {
+  proved require are_real(sightings, trends) and not sightings.is_empty()
+  claim every suspect in result.suspects { is_fair(suspect.finding, suspect.loop_index, trends) }
+
+  var span = sightings[0].spell.span(), minutes = 0, count = 0
+  for each in sightings {
+    span = span.joined(each.spell.span())
+    minutes += each.spell.span().minutes()
+    count += each.spell.cycles.size
+  }
+
+  Wobble {
+    suspects: ranking.rank(examine_each(sightings, trends)),
+    span,
+    period: minutes * 60 / count,
+  }
+}
+
+// A loop may have several spells in one wobble, and gets one finding for them all.
+fn examine_each(sightings: [Sighting], trends: [Trend]) -> List<Member> {
+  proved require are_real(sightings, trends)
+  claim every member in result { is_fair(member.finding, member.loop_index, trends) }
+
+  var members = List<Member>()
+  for loop_index, trend in trends {
+    own = sightings.filter(each => each.loop_index == loop_index).map(each => each.spell)
+    if own.is_empty() { continue }
+    members.push(Member { loop_index, finding: findings.examine(trend, own) })
+  }
+
+  members
+}

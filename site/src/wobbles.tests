@@ -1,0 +1,50 @@
+import ./waves
+
+// A loop that's quiet for `delay` minutes, and then swings every 20 minutes with its valve at rest.
+fn follower(delay: Size, swing: Int) -> Trend {
+  waves.trend_of(waves.delayed(delay, waves.sine(20, swing, 200)), waves.flat(200 + delay))
+}
+
+fn late_sticky_loop() -> Trend {
+  sticky = waves.sticky_loop(200)
+  waves.trend_of(waves.delayed(40, sticky.measured), waves.delayed(40, sticky.command))
+}
+
+fn summary(wobble: Wobble) -> List<(Int, Int, Int)> {
+  wobble.suspects.map(suspect => (Int(suspect.loop_index), suspect.delay, suspect.points()))
+}
+
+test "a sticking valve outranks a loop that began first and swings most" {
+  quiet = waves.trend_of(waves.flat(200), waves.flat(200))
+  trends = [follower(30, 100), quiet, follower(10, 900), late_sticky_loop(), follower(31, 200)]
+  [wobble] = find_wobbles(trends) else panic("there should be one wobble")
+
+  // Each row has the loop, its delay and its points.
+  expect summary(wobble) == [(3, 35, 70), (2, 0, 45), (0, 20, 10), (4, 21, 0)]
+  expect wobble.in_order_of_start().map(suspect => suspect.loop_index) == [2, 0, 4, 3]
+  expect wobble.span == Span { from: 15, to: 230 } and wobble.period == 20 * 60
+  expect wobble.suspect(1) is none
+}
+
+test "loops that begin together are both first, and a tie in points goes to the earlier" {
+  trends = [follower(60, 100), follower(0, 300), follower(0, 200), follower(50, 100)]
+  expect summary(find_wobbles(trends)[0]) == [(1, 0, 45), (2, 0, 25), (3, 50, 0), (0, 60, 0)]
+}
+
+test "a loop in manual gets no points for its tuning" {
+  hunting = waves.smooth_loop(20, 900, 200)
+  by_hand = Trend { ..hunting, manual: [Span { from: 0, to: 200 }] }
+  expect summary(find_wobbles([by_hand, hunting])[0]) == [(1, 0, 90), (0, 0, 45)]
+}
+
+test "a loop whose spell is broken by one odd cycle is listed once" {
+  broken = waves.square(20, 300, 140) + waves.delayed(15, waves.square(20, 300, 140))
+  [wobble] = find_wobbles([waves.trend_of(broken, waves.flat(broken.size))])
+    else panic("there should be one wobble")
+  expect wobble.suspects.map(suspect => suspect.finding.spells.size) == [2]
+}
+
+test "a quiet plant, or none at all, has no wobbles" {
+  expect find_wobbles([]).is_empty()
+  expect find_wobbles([waves.trend_of([], []), follower(0, 40)]).is_empty()
+}
