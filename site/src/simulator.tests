@@ -1,0 +1,55 @@
+import ./findings { Verdict }
+import ./story { Cause }
+import ./wobbles
+
+fn right_verdict(cause: Cause) -> Verdict {
+  match cause {
+    :sticky_valve(_) => :sticking
+    :high_gain => :tuning
+    :outside_swing(_) => :manual
+  }
+}
+
+test "in every week, the search finds each fault from the trends alone, and accuses nobody else" {
+  set_time_limit(120s)
+  plot = story.for_week(each(1..=52))
+  trends = run_week(plot)
+  found = wobbles.find_wobbles(trends)
+  expect found.size == plot.faults.size
+
+  for fault in plot.faults {
+    wobble = found.first_where(each => each.suspects[0].loop_index == Int(fault.source))
+      else panic("{fault.source.tag()} tops no ranking")
+    finding = wobble.suspects[0].finding
+    expect finding.verdict == right_verdict(fault.cause) and finding.span.overlaps(fault.span)
+    for other in wobble.suspects[1..] {
+      expect other.finding.verdict is :following | :manual
+      expect plant.downstream_of(fault.source).has(Loop.all[other.loop_index])
+    }
+
+    if fault.cause is :outside_swing(period) {
+      expect (wobble.period - period * 60).abs() <= period * 3
+    }
+
+    if fault.cause is :sticky_valve(band) {
+      pushes = finding.stalls.map(stall => stall.push(trends[Int(fault.source)])).sorted()
+      expect F64(pushes[pushes.size / 2]).is_near(band * 100.0, band * 10.0)
+    }
+  }
+}
+
+test "a plant with no faults has no wobbles, whatever its operators do" {
+  plot = Story { ..story.for_week(each(1..=8)), faults: [] }
+  expect wobbles.find_wobbles(run_week(plot)).is_empty()
+}
+
+test "a command stays where it is while its loop is in manual" {
+  trends = run_week(story.for_week(1))
+  expect trends.sum(trend => trend.manual.size) == 3
+  for trend in trends {
+    expect trend.measured.size == 10_080
+    for span in trend.manual {
+      expect trend.command[span.from..span.to].all(each => each == trend.command[span.from])
+    }
+  }
+}
