@@ -3,7 +3,7 @@ import ./cycles { Cycle }
 import ./shapes { Wave }
 import ./spells { Spell }
 import ./stalls { Stall }
-import ./trend { Span, Trend }
+import ./trend { Reading, Span, Trend }
 
 pub type Verdict = sticking | tuning | manual | following
 
@@ -13,7 +13,8 @@ pub const most_amplification = 2
 // Only `examine` can make a Finding, so its claims cover every verdict on the page.
 pub type Finding {
   pub readonly spells: List<Spell>,
-  pub readonly span: Span,  // From the start of the first spell to the end of the last.
+  pub readonly span: Span,   // From the start of the first spell to the end of the last.
+  pub readonly began: Size,  // The minute at which the swing first stood out.
   pub readonly measured: Wave,
   pub readonly command: Wave,
   pub readonly stalls: List<Stall>,  // Empty unless the verdict is sticking.
@@ -67,11 +68,20 @@ pub fn examine(trend: Trend, take found: List<Spell>) -> Finding {
   Finding {
     spells: found,
     span,
+    began: first_movement(trend.measured, counted[0], measured.swing),
     measured,
     command,
     stalls: if is_sticking { seen } else { [] },
     verdict: decide(is_sticking, trend.is_ever_manual(span), is_amplifying),
   }
+}
+
+// When the signal first strayed by a quarter of its usual swing. The first counted cycle is a poor
+// guide to that, since a wave may open with a dip, or with a lopsided cycle that isn't counted.
+fn first_movement(signal: [Reading], first: Cycle, swing: Int) -> Size {
+  before = max(first.from - first.minutes() * 3 / 2, 0)
+  strayed = signal[before..].find_where(reading => 4 * (reading - signal[before]).abs() >= swing)
+  before + (strayed else return first.from)
 }
 
 table decide(is_sticking: Bool, was_manual: Bool, is_amplifying: Bool) -> Verdict {

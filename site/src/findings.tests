@@ -43,3 +43,18 @@ test "so does a time in manual between two spells" {
   trend.manual.push(Span { from: 320, to: 330 })
   expect finding_for(trend).verdict == :manual
 }
+
+test "a wave that opens with a dip began half a cycle before its first counted rise" {
+  dipping = waves.delayed(100, waves.square(20, 300, 200))
+  rising = waves.delayed(100, waves.square(20, -300, 200))
+  for (signal, first_rise) in [(dipping, 110), (rising, 100)] {
+    finding = finding_for(waves.trend_of(signal, waves.flat(300)))
+    expect (finding.began, finding.span.from) == (100, first_rise)
+  }
+}
+
+test "a lopsided first cycle isn't counted, but the wave still began with it" {
+  signal = waves.flat(100) + List.filled(3, 5150) + waves.square(20, 300, 200)
+  finding = finding_for(waves.trend_of(signal, waves.flat(303)))
+  expect (finding.began, finding.span.from) == (100, 113)
+}

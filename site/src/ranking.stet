@@ -1,8 +1,8 @@
 // Ranks the loops of one wobble by how likely each is to be driving the rest.
 import ./findings { Finding }
 
-// What's wrong inside a loop counts for most. Being first is weaker evidence than it seems, since a
-// loop that's pushed the opposite way can complete its first rise half a cycle sooner.
+// What's wrong inside a loop counts for most. Being first is weaker evidence than it seems, since
+// some other upset may have moved a loop just before the wobble reached it.
 pub table Clue | points: Int | label: Str {
   sticks       | 60          | "Its valve sticks"
   amplifies    | 45          | "Its controller amplifies the swing"
@@ -42,12 +42,12 @@ fn weigh(member: Member, members: [Member]) -> Suspect {
   claim result.clues.has(:amplifies) == (member.finding.verdict == :tuning)
   claim result.clues.has(:sticks) == (member.finding.verdict == :sticking)
   claim result.clues.has(:first)
-    == every other in members { member.finding.span.from <= other.finding.span.from }
+    == every other in members { member.finding.began <= other.finding.began }
 
   finding = member.finding
-  var earliest = finding.span.from
-  for other in members { earliest = min(earliest, other.finding.span.from) }
-  delay = finding.span.from - earliest
+  var earliest = finding.began
+  for other in members { earliest = min(earliest, other.finding.began) }
+  delay = finding.began - earliest
 
   var clues = List<Clue>()
   if finding.verdict == :sticking { clues.push(:sticks) }

@@ -20,14 +20,14 @@ test "a sticking valve outranks a loop that began first and swings most" {
   [wobble] = find_wobbles(trends) else panic("there should be one wobble")
 
   // Each row has the loop, its delay and its points.
-  expect summary(wobble) == [(3, 35, 70), (2, 0, 45), (0, 20, 10), (4, 21, 0)]
+  expect summary(wobble) == [(3, 30, 70), (2, 0, 45), (0, 20, 10), (4, 21, 0)]
   expect wobble.in_order_of_start().map(suspect => suspect.loop_index) == [2, 0, 4, 3]
   expect wobble.span == Span { from: 15, to: 230 } and wobble.period == 20 * 60
   expect wobble.suspect(1) is none
 }
 
 test "loops that begin together are both first, and a tie in points goes to the earlier" {
-  trends = [follower(60, 100), follower(0, 300), follower(0, 200), follower(50, 100)]
+  trends = [follower(70, 100), follower(10, 300), follower(10, 200), follower(60, 100)]
   expect summary(find_wobbles(trends)[0]) == [(1, 0, 45), (2, 0, 25), (3, 50, 0), (0, 60, 0)]
 }
 
