@@ -1,0 +1,58 @@
+// Turns readings into SVG paths. A path's points are real minutes and readings, and its viewBox
+// does the scaling.
+import ./trend { Reading, Span }
+
+// The readings that a drawing has room for, from its bottom to its top.
+pub data Scale { low: Int, high: Int }
+
+// A quiet signal isn't magnified past this, or its noise would look like a wobble.
+const least_height = 240
+
+// Fits the readings, and leaves a margin of a tenth at each end.
+pub fn fitting(readings: [Reading]) -> Scale {
+  (low, high) = (Int(readings.min() else 0), Int(readings.max() else 0))
+  margin = max((high - low) / 10, (least_height - (high - low)) / 2)
+  Scale { low: low - margin, high: high + margin }
+}
+
+pub fn Scale.joined(self, other: Scale) -> Scale {
+  Scale { low: min(@low, other.low), high: max(@high, other.high) }
+}
+
+pub fn Scale.height(self) -> Int { @high - @low }
+
+// How far up the scale a reading is, from 0 to 1.
+pub fn Scale.position_of(self, reading: Int) -> F64 { F64(reading - @low) / F64(@height()) }
+
+// A line through the readings in `span`, and the one after so that it reaches the edge. Of every
+// `stride` minutes it keeps the lowest and the highest, so thinning never shrinks a swing.
+pub fn line(signal: [Reading], span: Span, stride: Size) -> Text {
+  require stride > 0
+
+  end = min(span.to + 1, signal.size)
+  var path = "", from = span.from
+  while from < end {
+    // The groups are counted from Monday, or the line would shimmer as it was dragged.
+    to = min((from / stride + 1) * stride, end)
+    (earlier, later) = extremes(signal, from, to)
+    path.add("{if path.is_empty() { "M" } else { "L" }}{earlier} {signal[earlier]}")
+    if later != earlier { path.add("L{later} {signal[later]}") }
+    from = to
+  }
+
+  path
+}
+
+// The minutes of the lowest and the highest readings, in order of time.
+fn extremes(signal: [Reading], from: Size, to: Size) -> (Size, Size) {
+  var lowest = from, highest = from
+  for minute in from + 1..to {
+    if signal[minute] < signal[lowest] { lowest = minute }
+    if signal[minute] > signal[highest] { highest = minute }
+  }
+
+  (min(lowest, highest), max(lowest, highest))
+}
+
+// A stride that gives a line no more than about twice `columns` points.
+pub fn stride_for(span: Span, columns: Size) -> Size { max(span.minutes().ceil_div(columns), 1) }

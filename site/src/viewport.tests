@@ -1,0 +1,26 @@
+test "zooming keeps the moment under the pointer where it is" {
+  expect showing(1000, 2000).moved(0.25, 0.25, 2.0) == showing(1125, 1625)
+}
+
+test "dragging to the right goes back in time, and stops at Monday" {
+  expect showing(1000, 2000).moved(0.1, 0.4, 1.0) == showing(700, 1700)
+  expect showing(100, 1100).moved(0.1, 0.9, 1.0) == showing(0, 1000)
+}
+
+test "zooming in stops at an hour, without sliding sideways" {
+  expect showing(600, 660).moved(0.9, 0.9, 8.0) == showing(600, 660)
+}
+
+test "a scale of zero goes all the way out" {
+  expect showing(600, 660).moved(0.5, 0.5, 0.0) == whole_week()
+}
+
+test "any gesture at all leaves a minute under the pointer" (from: F64, to: F64, scale: F64) {
+  moved = showing(5000, 6000).moved(from, to, scale)
+  expect moved.span().has(moved.minute_at(to))
+}
+
+test "ticks fall on round times" {
+  expect whole_week().ticks(6) == [0, 1440, 2880, 4320, 5760, 7200, 8640]
+  expect showing(50, 400).ticks(6) == [60, 120, 180, 240, 300, 360]
+}
