@@ -1,0 +1,27 @@
+.wall { display: grid; gap: 5px; padding-block: 4px 10px; }
+ul { margin: 0; padding: 0; list-style: none; }
+ul + ul { padding-top: 4px; border-top: 1px solid var(--border); }
+li { height: var(--row-height, 16px); margin: 0; }
+
+.name {
+  display: flex;
+  align-items: center;
+  gap: 7px;
+  min-width: 0;
+  padding-inline: 14px 6px;
+  font-size: 11.5px;
+  line-height: 1;
+  white-space: nowrap;
+}
+.name b { font-family: var(--font-tag); font-size: 11px; font-weight: 600; }
+.name span { color: var(--muted-foreground); }
+
+.spell rect { fill: color-mix(in srgb, var(--tint) 9%, var(--card)); }
+.notches { stroke: var(--tint); stroke-width: 1; opacity: 0.6; }
+.trace { stroke-width: 1; }
+
+@media (max-width: 640px) {
+  li { height: 26px; }
+  .name { padding-inline: 8px 0; }
+  .name span { display: none; }
+}
