@@ -60,7 +60,9 @@ body { background: var(--paper); }
 /* Charts against time. Every lane has a name and a surface, so they all share one axis. */
 
 .lane { display: grid; grid-template-columns: var(--name-width) minmax(0, 1fr); padding-right: 14px; }
-.surface { position: relative; overflow: hidden; }
+.surface { position: relative; overflow: hidden; cursor: crosshair; touch-action: pan-y; user-select: none; }
+.surface:active { cursor: grabbing; }
+.cursor-line { position: absolute; inset-block: 0; border-left: 1px solid var(--foreground); opacity: 0.55; }
 
 .plot { position: absolute; inset: 0; width: 100%; height: 100%; }
 .plot * { vector-effect: non-scaling-stroke; }
@@ -93,6 +95,18 @@ body { background: var(--paper); }
   color: var(--muted-foreground);
   font-size: 11px;
   line-height: 1.2;
+}
+.axis b {
+  position: absolute;
+  bottom: 1px;
+  padding: 1px 5px;
+  border-radius: 4px;
+  background: var(--foreground);
+  color: var(--card);
+  font-size: 11px;
+  line-height: 1.3;
+  white-space: nowrap;
+  translate: -50%;
 }
 .axis .midnight { color: var(--foreground); font-weight: 700; }
 

@@ -1,18 +1,27 @@
 import icons { Icon }
 import router
 import site
+import widgets/shortcuts
+import ./commands
 import ./plot
+import ./timeline
 import ./wall
 import ./week
 
 const config = site.Config { base: "./" }
 
 view Page() {
-  <div class="app">
+  var listener = shortcuts.Listener()
+
+  <div class="app" on.keydown={if @listener.press(event, commands.all) is some(id) { commands.run(id) }}>
     <Masthead/>
     <main class="workspace">
       <section class="panel trends" aria-label="Trends">
-        <div class="pinned"><div class="lane"><div></div><plot.Axis/></div></div>
+        <div class="pinned">
+          <timeline.Toolbar/>
+          <timeline.Overview/>
+          <div class="lane"><div></div><plot.Axis/></div>
+        </div>
         <wall.Wall/>
       </section>
     </main>

@@ -52,5 +52,12 @@ pub view Axis() {
         {words.tick(minute)}
       </span>
     }
+    if desk.cursor is some(minute) {
+      <b style.left="clamp(34px, {across(minute)}%, 100% - 34px)">{words.moment(minute)}</b>
+    }
   </div>
+}
+
+pub view CursorLine() {
+  if desk.cursor is some(minute) { <div class="cursor-line" style.left="{across(minute)}%"></div> }
 }

@@ -11,3 +11,11 @@ pub fn points(tab: BrowserTab, selector: Str) -> List<(Int, Int)> {
 }
 
 pub fn whole_number(text: Str) -> Int { text.to_int() else panic("{text} isn't a whole number") }
+
+pub fn in_view(tab: BrowserTab) -> Text { tab.texts(css(".in-view")).join("") }
+
+// Puts the pointer on a loop's strip, at a position from 0 at its left to 1 at its right.
+pub fn point_along(tab: BrowserTab, number: Int, position: F64) {
+  strip = css("[data-loop='{number}'] .surface")
+  tab.point_at(strip, position * tab.bounding_box(strip).width, 8.0)
+}

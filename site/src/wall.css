@@ -1,4 +1,6 @@
-.wall { display: grid; gap: 5px; padding-block: 4px 10px; }
+.wall { position: relative; display: grid; gap: 5px; padding-block: 4px 10px; }
+.over { position: absolute; inset: 0; pointer-events: none; }
+.over > div { position: relative; }
 ul { margin: 0; padding: 0; list-style: none; }
 ul + ul { padding-top: 4px; border-top: 1px solid var(--border); }
 li { height: var(--row-height, 16px); margin: 0; }

@@ -3,6 +3,7 @@ import ./desk
 import ./plant { Area, Loop }
 import ./plot { Plot }
 import ./spells { Spell }
+import ./surface { Surface }
 import ./traces { Scale }
 import ./week
 
@@ -17,13 +18,14 @@ pub view Wall() {
         for subject in Loop.all if subject.area == area { <Row subject={subject}/> }
       </ul>
     }
+    <div class="lane over"><div></div><div><plot.CursorLine/></div></div>
   </div>
 }
 
 view Row(subject: Loop) {
   <li class="lane" data-loop={Int(subject.number)}>
     <div class="name"><b>{subject.tag()}</b><span>{subject.title}</span></div>
-    <div class="surface"><Strip subject={subject}/></div>
+    <Surface on.tap={}><Strip subject={subject}/></Surface>
   </li>
 }
 

@@ -1,0 +1,23 @@
+// What the keyboard can do.
+import widgets/shortcuts { Command }
+import ./desk
+
+pub type Action = earlier | later | zoom_in | zoom_out | whole_week
+
+pub const all: List<Command<Action>> = [
+  Command { id: :earlier, label: "Move earlier", keys: "left" },
+  Command { id: :later, label: "Move later", keys: "right" },
+  Command { id: :zoom_in, label: "Zoom in", keys: "i" },
+  Command { id: :zoom_out, label: "Zoom out", keys: "o" },
+  Command { id: :whole_week, label: "Show the whole week", keys: "w" },
+]
+
+pub fn run(chosen: Action) {
+  match chosen {
+    :earlier => desk.pan(-0.25)
+    :later => desk.pan(0.25)
+    :zoom_in => desk.zoom(2.0)
+    :zoom_out => desk.zoom(0.5)
+    :whole_week => desk.zoom(0.0)
+  }
+}

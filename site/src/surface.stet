@@ -1,0 +1,48 @@
+// The part of a lane that a chart is drawn on. Any of them can be dragged, pinched or pointed at.
+import extra/gestures { Motion }
+import ./desk
+
+// They share one set of pointers, since the two fingers of a pinch may land on different lanes.
+var pointers = gestures.Pointers.new()
+var taps = gestures.Taps.new()
+
+const double_tap_zoom = 4.0
+
+pub view Surface(children: view(), on.tap) {
+  <div
+    class="surface"
+    on.pointerdown={if event.button == 0 { @pointers.press(leveled(event)) }}
+    on.pointermove={
+      if @pointers.move(leveled(event)) is some(motion) { follow(motion, event.width) }
+      if not event.touch { desk.point_at(event.x / event.width) }
+    }
+    on.pointerup={
+      if not @pointers.lift(leveled(event)) { return }
+      if @taps.is_double(leveled(event)) {
+        follow(Motion { x: event.x, y: 0.0, scale: double_tap_zoom }, event.width)
+      } else {
+        on.tap()
+      }
+    }
+    on.pointercancel={@pointers.cancel(event)}
+    on.pointerleave={desk.point_at(none)}
+    on.wheel={turn_wheel(event)}
+  >
+    children()
+  </div>
+}
+
+// Measures from the top of the window, so that heights in different lanes can be compared.
+fn leveled(event: PointerEvent) -> PointerEvent { PointerEvent { ..event, y: event.client_y } }
+
+// A wheel that's turned straight up or down is left to scroll the page.
+fn turn_wheel(event: PointerEvent) {
+  motion = gestures.wheel(event)
+  if motion.scale == 1.0 and motion.dx.abs() <= motion.dy.abs() { return }
+  event.prevent_default()
+  follow(motion, event.width)
+}
+
+fn follow(motion: Motion, width: F64) {
+  desk.show(desk.window.moved((motion.x - motion.dx) / width, motion.x / width, motion.scale))
+}

@@ -1,0 +1,21 @@
+.toolbar { display: flex; flex-wrap: wrap; align-items: center; gap: 6px 8px; padding: 8px 14px 4px; }
+h2 { flex: 1; margin: 0; font-size: 16px; font-variant-numeric: tabular-nums; white-space: nowrap; }
+.zoom > :global(*) { position: static; display: flex; flex-direction: row; }
+
+.caption { align-self: center; margin: 0; padding-left: 14px; color: var(--muted-foreground); font-size: 11.5px; }
+.overview { position: relative; height: 24px; margin-block: 2px 4px; }
+.miniature { position: absolute; inset: 2px 16px; border-radius: 4px; background: var(--secondary); }
+.miniature > * { position: absolute; min-width: 2px; }
+.window { inset-block: 0; border-radius: 4px; background: color-mix(in srgb, var(--foreground) 13%, transparent); }
+.wobble { top: 4px; height: 5px; border-radius: 3px; background: var(--tint); }
+.wobble.lower { top: 11px; }
+
+.ends { position: absolute; inset: 0; }
+.ends :global(input) { appearance: none; height: 24px; background: none; }
+.ends :global(input)::-webkit-slider-runnable-track { background: none; }
+.ends :global(input)::-moz-range-track { background: none; }
+
+@media (max-width: 640px) {
+  .toolbar { padding-inline: 8px; }
+  .caption { padding-left: 8px; line-height: 1; }
+}

@@ -1,0 +1,75 @@
+import test_tabs { BrowserTab, css, open_blank_tab, open_tab }
+import ./screen { in_view, point_along }
+
+with test_tabs
+
+test "the buttons and the keys zoom about the middle, and move by a quarter" {
+  tab = open_tab("/")
+  expect in_view(tab) == "Mon 00:00 – Sun 23:59" and tab.is_disabled("Zoom out")
+  tab.click("Zoom in")
+  expect in_view(tab) == "Tue 18:00 – Sat 05:59"
+  tab.press("right")
+  expect in_view(tab) == "Wed 15:00 – Sun 02:59"
+  tab.press("i")
+  tab.press("left")
+  expect in_view(tab) == "Thu 01:30 – Fri 19:29"
+  expect tab.texts(css(".axis span"))
+    == ["06:00", "12:00", "18:00", "Fri", "06:00", "12:00", "18:00"]
+  tab.press("w")
+  expect in_view(tab) == "Mon 00:00 – Sun 23:59"
+}
+
+test "the thumbs set the hours in view, and follow the other controls" {
+  tab = open_tab("/")
+  tab.type("First hour in view", "24")
+  tab.type("Last hour in view", "48")
+  expect in_view(tab) == "Tue 00:00 – 23:59"
+  tab.click("Zoom in")
+  expect (tab.value("First hour in view"), tab.value("Last hour in view")) == ("30", "42")
+  tab.type("Last hour in view", "30")
+  expect in_view(tab) == "Tue 06:00 – 06:59" and tab.value("Last hour in view") == "31"
+}
+
+test "an arrow key on a thumb moves only that thumb" {
+  tab = open_tab("/")
+  tab.click("Zoom in")
+  tab.press_in("First hour in view", "right")
+  expect in_view(tab) == "Tue 19:00 – Sat 05:59"
+}
+
+test "a drag keeps the same moment under the pointer, and ends when it's let go" {
+  tab = open_tab("/")
+  tab.type("Last hour in view", "2")
+  point_along(tab, 101, 0.75)
+  expect tab.texts(css(".axis b")) == ["Mon 01:30"]
+  tab.pointer_down()
+  point_along(tab, 101, 0.25)
+  tab.pointer_up()
+  expect tab.texts(css(".axis b")) == ["Mon 01:30"]
+  point_along(tab, 101, 0.5)
+  expect tab.texts(css(".axis b")) == ["Mon 02:00"]
+  tab.hover(css("h1"))
+  expect tab.count(css(".axis b")) == 0
+}
+
+test "a pinch across two lanes zooms, and one that's interrupted leaves no finger behind" {
+  tab = open_blank_tab()
+  tab.add_touch_screen()
+  tab.visit("/")
+  (upper, lower) = (css("[data-loop='101'] .surface"), css("[data-loop='102'] .surface"))
+  tab.finger_down(upper, 200.0, 8.0)
+  tab.finger_down(lower, 300.0, 8.0, finger: 2)
+  tab.finger_move(lower, 400.0, 8.0, finger: 2)
+  tab.cancel_touch()
+  expect 84 <= hours_in_view(tab) <= 87
+
+  tab.finger_down(upper, 300.0, 8.0)
+  tab.finger_move(upper, 200.0, 8.0)
+  tab.finger_up()
+  expect 84 <= hours_in_view(tab) <= 87
+}
+
+fn hours_in_view(tab: BrowserTab) -> Int {
+  screen.whole_number(tab.value("Last hour in view"))
+    - screen.whole_number(tab.value("First hour in view"))
+}
