@@ -23,6 +23,20 @@ body { background: var(--paper); }
 .tint-4 { --tint: light-dark(#b52d82, #ff8ccd); }
 .tint-5 { --tint: light-dark(#2860cf, #7eb0ff); }
 
+.letter {
+  display: inline-grid;
+  place-items: center;
+  width: var(--letter-size, 20px);
+  height: var(--letter-size, 20px);
+  border-radius: 50%;
+  background: var(--tint);
+  color: var(--card);
+  font-family: var(--font-heading);
+  font-size: calc(var(--letter-size, 20px) * 0.6);
+  font-weight: 700;
+  line-height: 1;
+}
+
 /* The frame */
 
 .app { display: flex; flex-direction: column; gap: 10px; padding: 10px 16px 14px; }

@@ -2,6 +2,7 @@ import icons { Icon }
 import router
 import site
 import widgets/shortcuts
+import ./cards
 import ./commands
 import ./plot
 import ./timeline
@@ -15,6 +16,7 @@ view Page() {
 
   <div class="app" on.keydown={if @listener.press(event, commands.all) is some(id) { commands.run(id) }}>
     <Masthead/>
+    <cards.Cards/>
     <main class="workspace">
       <section class="panel trends" aria-label="Trends">
         <div class="pinned">

@@ -2,14 +2,16 @@
 import widgets/shortcuts { Command }
 import ./desk
 
-pub type Action = earlier | later | zoom_in | zoom_out | whole_week
+pub type Action = earlier | later | zoom_in | zoom_out | loop_above | loop_below | whole_week
 
 pub const all: List<Command<Action>> = [
   Command { id: :earlier, label: "Move earlier", keys: "left" },
   Command { id: :later, label: "Move later", keys: "right" },
   Command { id: :zoom_in, label: "Zoom in", keys: "i" },
   Command { id: :zoom_out, label: "Zoom out", keys: "o" },
-  Command { id: :whole_week, label: "Show the whole week", keys: "w" },
+  Command { id: :loop_above, label: "Select the loop above", keys: "k" },
+  Command { id: :loop_below, label: "Select the loop below", keys: "j" },
+  Command { id: :whole_week, label: "Go back to the whole week", keys: "w" },
 ]
 
 pub fn run(chosen: Action) {
@@ -18,6 +20,8 @@ pub fn run(chosen: Action) {
     :later => desk.pan(0.25)
     :zoom_in => desk.zoom(2.0)
     :zoom_out => desk.zoom(0.5)
-    :whole_week => desk.zoom(0.0)
+    :loop_above => desk.select_along(-1)
+    :loop_below => desk.select_along(1)
+    :whole_week => desk.close()
   }
 }

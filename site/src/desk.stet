@@ -1,7 +1,14 @@
 // What the engineer is looking at.
+import ./focus
+import ./plant { Loop }
 import ./viewport { Viewport }
+import ./week
 
 pub var window = viewport.whole_week()
+pub var selected: Loop? = none
+
+// The wobble whose loops the wall is narrowed to.
+pub var opened: Size? = none
 
 // Where the pointer is across the charts, from 0 to 1, if it's over them.
 var pointer: F64? = none
@@ -11,6 +18,21 @@ pub live span = @window.span()
 // The minute that the readouts show.
 pub live cursor: Size? = @pointer.map(position => @window.minute_at(position))
 
+// The wobble whose suspects are ranked. It follows the view, whether or not one was opened.
+pub live focused = focus.wobble_in(@span, week.found, @selected.map(each => Size(Int(each))), @opened)
+
+// The loops on the wall, from top to bottom.
+pub live listed: List<Loop> = if week.wobble(@opened) is some(wobble) {
+  wobble.in_order_of_start().map(suspect => Loop.all[suspect.loop_index])
+} else {
+  Loop.all.list()
+}
+
+task start_each_week_afresh {
+  restart on week.number
+  close()
+}
+
 pub fn show(next: Viewport) { @window = next }
 
 pub fn zoom(scale: F64) { show(@window.moved(0.5, 0.5, scale)) }
@@ -19,3 +41,27 @@ pub fn zoom(scale: F64) { show(@window.moved(0.5, 0.5, scale)) }
 pub fn pan(fraction: F64) { show(@window.moved(fraction, 0.0, 1.0)) }
 
 pub fn point_at(position: F64?) { @pointer = position }
+
+pub fn select(subject: Loop?) { @selected = subject }
+
+// Selects the loop that's `steps` further down the wall.
+pub fn select_along(steps: Int) {
+  place = if @selected is some(subject) { @listed.find(subject) } else { none }
+  @selected = @listed[(place.map(at => at + steps) else 0).clamp(0, @listed.size - 1)]
+}
+
+// Zooms in on the start of a wobble, and selects its likely source.
+pub fn open(index: Size) {
+  wobble = week.found[index]
+  @opened = index
+  @selected = Loop.all[wobble.suspects[0].loop_index]
+  show(focus.opening_of(wobble))
+}
+
+pub fn list_every_loop() { @opened = none }
+
+pub fn close() {
+  @opened = none
+  @selected = none
+  show(viewport.whole_week())
+}

@@ -19,3 +19,7 @@ pub fn point_along(tab: BrowserTab, number: Int, position: F64) {
   strip = css("[data-loop='{number}'] .surface")
   tab.point_at(strip, position * tab.bounding_box(strip).width, 8.0)
 }
+
+pub fn open_wobble(tab: BrowserTab, index: Int) { tab.click(css(".wobble-card.tint-{index}")) }
+
+pub fn selected_tags(tab: BrowserTab) -> List<Text> { tab.texts(css(".wall .selected b")) }

@@ -1,11 +1,38 @@
 .wall { position: relative; display: grid; gap: 5px; padding-block: 4px 10px; }
 .over { position: absolute; inset: 0; pointer-events: none; }
 .over > div { position: relative; }
-ul { margin: 0; padding: 0; list-style: none; }
+ul, ol { margin: 0; padding: 0; list-style: none; }
 ul + ul { padding-top: 4px; border-top: 1px solid var(--border); }
 li { height: var(--row-height, 16px); margin: 0; }
 
+.selected { background: var(--selected); }
+ol { --row-height: 24px; }
+
+.narrowed { display: flex; justify-content: space-between; gap: 12px; margin: 2px 14px 0; font-size: 12px; }
+.narrowed span { color: var(--muted-foreground); }
+.narrowed button { flex: none; font-size: inherit; }
+
+.onset {
+  position: absolute;
+  top: 50%;
+  padding: 1px 4px;
+  border-right: 2px solid var(--tint);
+  background: var(--card);
+  color: var(--tint);
+  font-size: 10px;
+  font-weight: 600;
+  line-height: 1.3;
+  white-space: nowrap;
+  translate: 0 -50%;
+}
+
+.name:hover b { text-decoration: underline; }
 .name {
+  justify-content: start;
+  min-height: 0;
+  padding-block: 0;
+  border-radius: 0;
+  cursor: pointer;
   display: flex;
   align-items: center;
   gap: 7px;

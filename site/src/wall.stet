@@ -2,10 +2,12 @@
 import ./desk
 import ./plant { Area, Loop }
 import ./plot { Plot }
+import ./ranking { Suspect }
 import ./spells { Spell }
 import ./surface { Surface }
 import ./traces { Scale }
 import ./week
+import ./words
 
 // A spell is drawn in more detail than the quiet times, or a fast wave would look ragged.
 const quiet_columns = 240
@@ -13,20 +15,53 @@ const spell_columns = 1000
 
 pub view Wall() {
   <div class="wall">
-    for area in Area.all {
-      <ul aria-label={area.label}>
-        for subject in Loop.all if subject.area == area { <Row subject={subject}/> }
-      </ul>
+    if desk.opened is some(index) and week.wobble(index) is some(wobble) {
+      <p class="narrowed">
+        <span>"The loops of wobble {words.letter(index)}, in the order that they began"</span>
+        <button class="link" on.click={desk.list_every_loop()}>"Show all {Loop.all.size}"</button>
+      </p>
+      <ol class="tint-{index % 6}" aria-label="Loops in order of start">
+        for suspect in wobble.in_order_of_start() {
+          <Row subject={Loop.all[suspect.loop_index]}><Onset suspect={suspect}/></Row>
+        }
+      </ol>
+    } else {
+      for area in Area.all {
+        <ul aria-label={area.label}>
+          for subject in Loop.all if subject.area == area { <Row subject={subject}></Row> }
+        </ul>
+      }
     }
     <div class="lane over"><div></div><div><plot.CursorLine/></div></div>
   </div>
 }
 
-view Row(subject: Loop) {
-  <li class="lane" data-loop={Int(subject.number)}>
-    <div class="name"><b>{subject.tag()}</b><span>{subject.title}</span></div>
-    <Surface on.tap={}><Strip subject={subject}/></Surface>
+view Row(subject: Loop, children: view() = view() {}) {
+  live is_selected = desk.selected == subject
+
+  <li class="lane" class.selected={@is_selected} data-loop={Int(subject.number)}>
+    <button
+      class="plain name"
+      aria-label="{subject.tag()} {subject.title}"
+      aria-pressed={@is_selected}
+      on.click={desk.select(if @is_selected { none } else { subject })}
+    >
+      <b>{subject.tag()}</b>
+      <span>{subject.title}</span>
+    </button>
+    <Surface on.tap={desk.select(subject)}>
+      <Strip subject={subject}/>
+      children()
+    </Surface>
   </li>
+}
+
+view Onset(suspect: Suspect) {
+  if desk.span.has(suspect.finding.began) {
+    <span class="onset" style.right="{100.0 - plot.across(suspect.finding.began)}%">
+      {words.delay(suspect.delay)}
+    </span>
+  }
 }
 
 view Strip(subject: Loop) {

@@ -30,6 +30,11 @@ pub fn duration(minutes: Int) -> Text {
   if minutes % 60 == 0 { "{minutes / 60} h" } else { "{minutes / 60} h {minutes % 60} min" }
 }
 
+// How long after the first loop another one began.
+pub fn delay(minutes: Int) -> Text {
+  if minutes == 0 { "first" } else { "+{duration(minutes)}" }
+}
+
 pub fn period(seconds: Int) -> Text { "{(seconds + 30) / 60} min" }
 
 pub fn percent(hundredths: Int) -> Text { "{(F64(hundredths) / 100.0).to_fixed(1)}%" }

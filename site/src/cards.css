@@ -1,0 +1,30 @@
+.cards { display: grid; grid-template-columns: repeat(auto-fit, minmax(250px, 1fr)); gap: 10px; }
+
+.wobble-card {
+  display: grid;
+  grid-template-columns: auto 1fr;
+  align-items: center;
+  justify-items: start;
+  gap: 0 11px;
+  padding: 7px 12px;
+  border: 1px solid var(--border);
+  border-radius: 10px;
+  background: var(--card);
+  line-height: 1.3;
+  text-align: start;
+  cursor: pointer;
+}
+.wobble-card:hover { border-color: var(--tint); }
+.wobble-card[aria-pressed="true"] {
+  border-color: var(--tint);
+  background: color-mix(in srgb, var(--tint) 9%, var(--card));
+  box-shadow: 0 0 0 1px var(--tint);
+}
+
+.letter { grid-row: span 3; --letter-size: 36px; }
+small { color: var(--muted-foreground); font-size: 12px; }
+.lead { color: var(--tint); font-size: 13px; font-weight: 600; }
+
+@media (max-width: 640px) {
+  .cards { grid-template-columns: none; grid-auto-flow: column; grid-auto-columns: max-content; overflow-x: auto; padding: 1px; }
+}

@@ -1,0 +1,37 @@
+// A card for each of the week's wobbles, which names its likely source and zooms in on it.
+import ./desk
+import ./findings { Verdict }
+import ./plant { Loop }
+import ./week
+import ./wobbles { Wobble }
+import ./words
+
+pub view Cards() {
+  <nav class="cards" aria-label="Wobbles">
+    for index, wobble in week.found key index { <Card index={index} wobble={wobble}/> }
+  </nav>
+}
+
+view Card(index: Size, wobble: Wobble) {
+  <button
+    class="plain wobble-card tint-{index % 6}"
+    aria-pressed={desk.opened == index}
+    on.click={if desk.opened == index { desk.close() } else { desk.open(index) }}
+  >
+    <span class="letter">{words.letter(index)}</span>
+    <strong>
+      "{wobble.suspects.size.with_noun("loop", "loops")}, every {words.period(wobble.period)}"
+    </strong>
+    <small>{words.stretch(wobble.span)}</small>
+    if wobble.suspects.first() is some(source) {
+      <span class="lead">{lead(Loop.all[source.loop_index].tag(), source.finding.verdict)}</span>
+    }
+  </button>
+}
+
+table lead(tag: Str, verdict: Verdict) -> Text {
+  _ | :sticking  => "Probably {tag}: its valve sticks"
+  _ | :tuning    => "Probably {tag}: it's badly tuned"
+  _ | :manual    => "Probably enters at {tag}, in manual"
+  _ | :following => "Perhaps enters at {tag}"
+}

@@ -1,0 +1,69 @@
+import test_tabs { css, open_tab }
+import ./screen { in_view, open_wobble, selected_tags }
+
+with test_tabs
+
+test "each card gives a wobble's size, period, time and likely source" {
+  tab = open_tab("/")
+  expect tab.texts(css(".wobble-card .letter")) == ["A", "B", "C", "D"]
+  expect tab.texts(css(".wobble-card strong")) == [
+    "21 loops, every 100 min",
+    "21 loops, every 71 min",
+    "11 loops, every 40 min",
+    "5 loops, every 20 min",
+  ]
+
+  // The second wobble's counted cycles run from minute 3859 to 5878.
+  expect tab.texts(css(".wobble-card small"))[1] == "Wed 16:19 – Fri 01:57"
+  expect tab.texts(css(".wobble-card .lead")) == [
+    "Probably enters at TC-102, in manual",
+    "Probably FC-201: its valve sticks",
+    "Probably TC-302: it's badly tuned",
+    "Probably LC-602: it's badly tuned",
+  ]
+}
+
+test "opening a wobble lists its loops in the order that the pipes carry it" {
+  tab = open_tab("/")
+  open_wobble(tab, 3)
+  expect tab.texts(css(".wall li b")) == ["LC-602", "FC-603", "PC-604", "TC-605", "FC-606"]
+  expect tab.texts(css(".onset"))[0] == "first" and tab.count(css(".onset")) == 5
+  expect selected_tags(tab) == ["LC-602"] and in_view(tab).starts_with("Sat 1")
+
+  tab.click("Show all 36")
+  expect tab.count(css(".wall li")) == 36 and in_view(tab).starts_with("Sat 1")
+}
+
+test "pressing an open card again goes back to the whole week" {
+  tab = open_tab("/")
+  open_wobble(tab, 1)
+  open_wobble(tab, 1)
+  expect in_view(tab) == "Mon 00:00 – Sun 23:59" and selected_tags(tab).is_empty()
+  expect tab.count(css(".wall li")) == 36
+}
+
+test "another week starts afresh" {
+  tab = open_tab("/")
+  open_wobble(tab, 1)
+  tab.click("Next week")
+  expect in_view(tab) == "Mon 00:00 – Sun 23:59" and selected_tags(tab).is_empty()
+  expect tab.texts(css(".wobble-card .lead"))[3] == "Probably FC-203: its valve sticks"
+}
+
+test "a loop is selected by its name, its strip or the keys, but not by a drag" {
+  tab = open_tab("/")
+  tab.press("j")
+  tab.press("k")
+  expect selected_tags(tab) == ["FC-101"]
+  tab.click("TC-303 Catalyst bed")
+  tab.press("j")
+  expect selected_tags(tab) == ["PC-304"]
+  tab.click(css("[data-loop='402'] .surface"))
+  screen.point_along(tab, 101, 0.2)
+  tab.pointer_down()
+  screen.point_along(tab, 101, 0.4)
+  tab.pointer_up()
+  expect selected_tags(tab) == ["FC-402"]
+  tab.click("FC-402 Vent")
+  expect selected_tags(tab).is_empty()
+}

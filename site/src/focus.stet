@@ -1,0 +1,31 @@
+// Works out which wobble the engineer is looking at.
+import ./trend { Span }
+import ./viewport { Viewport }
+import ./wobbles { Wobble }
+
+// In a view that's wider than this, single cycles are too small to study.
+const widest_study = 3 * 24 * 60
+
+pub fn is_close(view: Span) -> Bool { view.minutes() <= widest_study }
+
+// Of the wobbles in view, it prefers one that the selected loop is in, then the one that was
+// opened, and then the one that fills most of the screen.
+pub fn wobble_in(view: Span, found: [Wobble], selected: Size?, opened: Size?) -> Size? {
+  if not is_close(view) { return none }
+  visible = List.filled_by(found.size, i => i).filter(i => found[i].span.overlaps(view))
+  best = try visible.max_by(i => {
+    has_selected = selected is some(index) and found[i].suspect(index) is not none
+    minutes = found[i].span.overlap(view)?.minutes() else 0
+    (has_selected, opened == i, minutes * found[i].suspects.size)
+  })
+
+  best
+}
+
+// A view from a little before the wobble, until the last loop to join it has swung a few times.
+pub fn opening_of(wobble: Wobble) -> Viewport {
+  starts = wobble.suspects.map(suspect => Int(suspect.finding.began))
+  (first, last) = (starts.min() else wobble.span.from, starts.max() else wobble.span.from)
+  cycle = wobble.period / 60
+  viewport.showing(first - 2 * cycle, min(last + 6 * cycle, first + 20 * cycle))
+}

@@ -1,0 +1,29 @@
+import ./waves
+
+// Loops 0 and 1 share a wobble from minute 110 to 490, and loop 2 has its own from 315 to 885.
+fn two_wobbles() -> List<Wobble> {
+  signals = [(100, 20), (100, 20), (300, 30)].map(((start, period)) => {
+    waves.delayed(start, waves.square(period, 300, period * 20))
+  })
+
+  wobbles.find_wobbles(signals.map(signal => waves.trend_of(signal, waves.flat(signal.size))))
+}
+
+fn looking_at(from: Size, to: Size, selected: Size? = none, opened: Size? = none) -> Size? {
+  wobble_in(Span { from, to }, two_wobbles(), selected, opened)
+}
+
+test "the wobble that fills most of the view is in focus, once the view is close enough" {
+  expect looking_at(0, 4320) == 0 and looking_at(400, 900) == 1
+  expect looking_at(0, 4321) is none and looking_at(900, 1000) is none
+}
+
+test "the selected loop's wobble comes first, and then the one that was opened" {
+  expect looking_at(0, 900, opened: 1) == 1
+  expect looking_at(0, 900, selected: 0, opened: 1) == 0
+  expect looking_at(600, 900, selected: 0, opened: 0) == 1
+}
+
+test "a wobble opens two cycles before it began, and runs for six" {
+  expect opening_of(two_wobbles()[1]) == viewport.showing(240, 480)
+}
