@@ -8,7 +8,7 @@
   --font-tag: ui-monospace, "SF Mono", Menlo, Consolas, "Liberation Mono", monospace;
   --paper: light-dark(#f4f1ea, #111315);
   --quiet-ink: light-dark(#8d8a82, #777c82);
-  --command-ink: light-dark(#34404d, #c4ccd6);
+  --command-ink: light-dark(#2f6db5, #82b4f0);
   --stuck: light-dark(#c81e3c, #ff6b81);
   --name-width: 158px;
 }

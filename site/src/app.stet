@@ -3,7 +3,9 @@ import router
 import site
 import widgets/shortcuts
 import ./cards
+import ./closeup
 import ./commands
+import ./desk
 import ./plot
 import ./timeline
 import ./wall
@@ -23,6 +25,7 @@ view Page() {
           <timeline.Toolbar/>
           <timeline.Overview/>
           <div class="lane"><div></div><plot.Axis/></div>
+          if desk.selected is some(subject) { <closeup.Closeup subject={subject}/> }
         </div>
         <wall.Wall/>
       </section>

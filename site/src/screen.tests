@@ -1,5 +1,9 @@
 // Reads the page's drawings back, for the page tests.
 import test_tabs { BrowserTab, css }
+import ./plant { Loop }
+import ./simulator
+import ./story
+import ./trend { Trend }
 
 // The points of a path that's made of straight lines.
 pub fn points(tab: BrowserTab, selector: Str) -> List<(Int, Int)> {
@@ -23,3 +27,19 @@ pub fn point_along(tab: BrowserTab, number: Int, position: F64) {
 pub fn open_wobble(tab: BrowserTab, index: Int) { tab.click(css(".wobble-card.tint-{index}")) }
 
 pub fn selected_tags(tab: BrowserTab) -> List<Text> { tab.texts(css(".wall .selected b")) }
+
+// Shows the hours from `from` to `to`, counted from Monday's start. Begin with the whole week.
+pub fn show_hours(tab: BrowserTab, from: Int, to: Int) {
+  tab.type("First hour in view", "{from}")
+  tab.type("Last hour in view", "{to}")
+}
+
+// A length from an element's style, such as its `left`, in percent.
+pub fn style_percent(tab: BrowserTab, selector: Str, property: Str) -> F64 {
+  style = tab.attribute(css(selector), "style") else ""
+  (_, rest) = style.cut_text("{property}: ")
+  (number, _) = (rest else "").cut('%')
+  number.to_float() else panic("{selector} has no {property} in percent")
+}
+
+pub fn trend_of(subject: Loop) -> Trend { simulator.run_week(story.for_week(1))[Int(subject)] }

@@ -10,7 +10,8 @@ h2 { flex: 1; margin: 0; font-size: 16px; font-variant-numeric: tabular-nums; wh
 .wobble { top: 4px; height: 5px; border-radius: 3px; background: var(--tint); }
 .wobble.lower { top: 11px; }
 
-.ends { position: absolute; inset: 0; }
+.ends { position: absolute; inset: 0; background: none; }
+.ends::before, .ends::after { display: none; }
 .ends :global(input) { appearance: none; height: 24px; background: none; }
 .ends :global(input)::-webkit-slider-runnable-track { background: none; }
 .ends :global(input)::-moz-range-track { background: none; }

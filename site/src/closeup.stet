@@ -1,0 +1,129 @@
+// The selected loop at full size: its target and measurement above, and its command below.
+import icons { Icon }
+import ./desk
+import ./plant { Loop }
+import ./plot { Plot }
+import ./surface { Surface }
+import ./traces
+import ./trend { Reading, Span, Trend }
+import ./week { Part }
+import ./words
+
+const columns = 700
+
+pub view Closeup(subject: Loop) {
+  live trend = week.trends[Int(subject)]
+  live parts = week.parts_of(subject)
+  live has_stalls = @parts.any(part => not part.suspect.finding.stalls.is_empty())
+
+  <section class="closeup" id="closeup" aria-label="Close-up of {subject.tag()}">
+    <header>
+      <h3><b>{subject.tag()}</b>" {subject.title}"</h3>
+      <Readout subject={subject} trend={@trend} has_stalls={@has_stalls}/>
+      <button class="ghost icon small" aria-label="Close the close-up" on.click={desk.select(none)}>
+        <Icon name={icons.x}/>
+      </button>
+    </header>
+    <Measurement subject={subject} trend={@trend} parts={@parts}/>
+    <Command trend={@trend} parts={@parts}/>
+  </section>
+}
+
+// It's the legend too, so it stays when there's no cursor.
+view Readout(subject: Loop, trend: Trend, has_stalls: Bool) {
+  <dl class="readout">
+    <div class="of-target">
+      <dt>"Target"</dt>
+      <dd>
+        if desk.cursor is some(at) { {words.quantity(subject, trend.target[at])} }
+      </dd>
+    </div>
+    <div class="of-measurement">
+      <dt>"Measurement"</dt>
+      <dd>
+        if desk.cursor is some(at) { {words.quantity(subject, trend.measured[at])} }
+      </dd>
+    </div>
+    <div class="of-command">
+      <dt>"Command"</dt>
+      <dd>
+        if desk.cursor is some(at) { {words.percent(trend.command[at])} }
+      </dd>
+    </div>
+    if has_stalls { <div class="of-stalls"><dt>"Stuck"</dt></div> }
+  </dl>
+}
+
+view Measurement(subject: Loop, trend: Trend, parts: List<Part>) {
+  live scale = plot.scale_in_view(trend.measured).joined(plot.scale_in_view(trend.target))
+
+  <div class="lane measurement">
+    <Limits
+      title={subject.kind.label}
+      high={words.quantity(subject, @scale.high)}
+      low={words.quantity(subject, @scale.low)}
+    />
+    <Surface on.tap={}>
+      for part in parts { <CycleMarks part={part}/> }
+      <div class="under-marks">
+        <Plot scale={@scale}>
+          <path class="trace target" d={plot.line_in_view(trend.target, desk.span, columns)}/>
+          <path class="trace measured" d={plot.line_in_view(trend.measured, desk.span, columns)}/>
+          <Stalls signal={trend.measured} parts={parts}/>
+        </Plot>
+      </div>
+      <plot.CursorLine/>
+    </Surface>
+  </div>
+}
+
+view Command(trend: Trend, parts: List<Part>) {
+  live scale = plot.scale_in_view(trend.command)
+
+  <div class="lane valve">
+    <Limits
+      title="Valve command"
+      high={words.percent(@scale.high)}
+      low={words.percent(@scale.low)}
+    />
+    <Surface on.tap={}>
+      <plot.ManualTimes trend={trend}/>
+      <Plot scale={@scale}>
+        <path class="trace command" d={plot.line_in_view(trend.command, desk.span, columns)}/>
+        <Stalls signal={trend.command} parts={parts}/>
+      </Plot>
+      <plot.CursorLine/>
+    </Surface>
+  </div>
+}
+
+view Limits(title: Str, high: Str, low: Str) {
+  <div class="limits"><small>{high}</small><span>{title}</span><small>{low}</small></div>
+}
+
+// Every counted cycle gets a band, and its number too when there's room for that.
+view CycleMarks(part: Part) {
+  for i, cycle in part.suspect.finding.cycles() key i {
+    if not cycle.span().overlaps(desk.span) { continue }
+    <div
+      class="cycle tint-{part.wobble_index % 6}"
+      class.even={i % 2 == 1}
+      style.left="{plot.across(cycle.from)}%"
+      style.right="{100.0 - plot.across(cycle.to)}%"
+    >
+      <span>"{i + 1}"</span>
+    </div>
+  }
+}
+
+view Stalls(signal: [Reading], parts: List<Part>) {
+  for part in parts {
+    for stall in part.suspect.finding.stalls key stall.first {
+      if not stall.span().overlaps(desk.span) { continue }
+      <path
+        class="trace stall"
+        d={traces.line(signal, Span { from: stall.first, to: stall.last }, 1)}
+      />
+    }
+  }
+}

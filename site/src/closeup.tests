@@ -1,0 +1,70 @@
+import test_tabs { css, open_tab }
+import ./screen { open_wobble, points, show_hours, style_percent, trend_of }
+
+with test_tabs
+
+fn readings(signal: [Reading], from: Size, to: Size) -> List<(Int, Int)> {
+  List.filled_by(to - from + 1, i => (from + i, Int(signal[from + i])))
+}
+
+test "each of the three lines has its own signal's every reading" {
+  tab = open_tab("/")
+  tab.click("FC-201 Fresh feed")
+  show_hours(tab, 70, 72)
+  trend = trend_of(:fresh_feed)
+  expect points(tab, ".closeup .target") == readings(trend.target, 4200, 4320)
+  expect points(tab, ".closeup .measured") == readings(trend.measured, 4200, 4320)
+  expect points(tab, ".closeup .command") == readings(trend.command, 4200, 4320)
+}
+
+test "the readout gives the values under the pointer, in the loop's own units" {
+  tab = open_tab("/")
+  tab.click("FC-201 Fresh feed")
+  show_hours(tab, 70, 72)
+  screen.point_along(tab, 102, 0.25)
+
+  // The flow meter reads up to 80 t/h.
+  trend = trend_of(:fresh_feed)
+  expect tab.texts(css(".readout dd")) == [
+    "{(F64(trend.target[4230]) * 0.008).to_fixed(2)} t/h",
+    "{(F64(trend.measured[4230]) * 0.008).to_fixed(2)} t/h",
+    "{(F64(trend.command[4230]) / 100.0).to_fixed(1)}%",
+  ]
+}
+
+test "each counted cycle is numbered, and its band runs from one jump in the flow to the next" {
+  tab = open_tab("/")
+  tab.click("FC-201 Fresh feed")
+  show_hours(tab, 60, 100)
+  flow = trend_of(:fresh_feed).measured
+  jumps = List.filled_by(2400, i => 3600 + i).filter(t => flow[t] - flow[t - 1] > 200)
+
+  count = tab.count(css(".cycle"))
+  expect count >= 20 and tab.texts(css(".cycle")) == List.filled_by(count, i => "{i + 1}")
+  for i in 0..count {
+    band = ".cycle:nth-child({i + 1} of .cycle)"
+    expect style_percent(tab, band, "left").is_near(F64(jumps[i] - 3600) / 24.0, 0.01)
+    expect style_percent(tab, band, "right").is_near(F64(6000 - jumps[i + 1]) / 24.0, 0.01)
+  }
+}
+
+test "stalls are marked on a sticking valve, where the flow is still and the command isn't" {
+  tab = open_tab("/")
+  open_wobble(tab, 1)
+  flows = points(tab, ".measurement .stall:nth-child(2 of .stall)")
+  commands = points(tab, ".valve .stall:nth-child(2 of .stall)")
+  expect flows.size > 20 and flows.map(point => point.0) == commands.map(point => point.0)
+  expect flows.all(point => (point.1 - flows[0].1).abs() <= 25)
+  expect (commands[commands.size - 1].1 - commands[0].1).abs() > 400
+
+  tab.click("LC-202 Feed drum")
+  expect tab.count(css(".stall")) == 0 and tab.count(css(".cycle")) > 5
+}
+
+test "a quiet loop has no marks, and the close-up can be closed" {
+  tab = open_tab("/")
+  tab.click("FC-101 Boiler fuel")
+  expect tab.count(css(".closeup")) == 1 and tab.count(css(".cycle")) == 0
+  tab.click("Close the close-up")
+  expect tab.count(css(".closeup")) == 0
+}
