@@ -64,10 +64,22 @@ body { background: var(--paper); }
   background: var(--card);
 }
 
+.panel h2 { margin: 0; font-size: 16px; }
+.hint { color: var(--muted-foreground); font-size: 13px; }
+.where { display: flex; flex-direction: column; gap: 10px; min-width: 0; min-height: 0; }
+
+@media (min-width: 760px) {
+  .workspace { grid-template: "trends why" auto "trends where" 1fr / minmax(0, 1fr) 320px; }
+  .trends { grid-area: trends; }
+  .where { grid-area: where; }
+  .why { grid-area: why; }
+}
+
+/* With room for three columns, the page fills the window and each column scrolls by itself. */
 @media (min-width: 1180px) and (min-height: 640px) {
   .app { height: 100dvh; }
-  .workspace { flex: 1; grid-template-rows: minmax(0, 1fr); }
-  .trends { overflow-y: auto; scrollbar-width: thin; }
+  .workspace { flex: 1; grid-template: "where trends why" minmax(0, 1fr) / 320px minmax(0, 1fr) 310px; }
+  .trends, .why { overflow-y: auto; scrollbar-width: thin; }
   .pinned { position: sticky; top: 0; z-index: 2; background: var(--card); }
 }
 

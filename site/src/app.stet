@@ -7,6 +7,7 @@ import ./closeup
 import ./commands
 import ./desk
 import ./plot
+import ./suspects
 import ./timeline
 import ./wall
 import ./week
@@ -29,6 +30,7 @@ view Page() {
         </div>
         <wall.Wall/>
       </section>
+      <div class="where"><suspects.Suspects/></div>
     </main>
   </div>
 }

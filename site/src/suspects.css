@@ -1,0 +1,25 @@
+.suspects { display: flex; flex-direction: column; min-height: 0; overflow: hidden; }
+h2 { padding: 10px 14px 6px; }
+.hint { margin: 0; padding: 0 14px 14px; }
+
+.ranking { display: flex; min-height: 0; max-height: 420px; }
+.scroller { flex: 1; border: 0; border-radius: 0; font-size: 12px; scrollbar-width: thin; }
+.scroller :global(table) { width: 100%; min-width: 0; font-size: inherit; }
+.scroller :global(:is(td, th)) { height: 26px; padding: 0 3px; font-size: inherit; white-space: nowrap; }
+.scroller :global(:is(td, th):first-child) { padding-left: 10px; }
+.scroller :global(:is(td, th):last-child) { padding-right: 10px; }
+.scroller :global(th button) { gap: 0; min-height: 0; margin: 0; padding: 0; font-size: inherit; }
+
+.row-link { display: inline-flex; align-items: baseline; gap: 6px; min-height: 0; padding: 0; cursor: pointer; }
+.row-link small { width: 14px; color: var(--muted-foreground); text-align: end; }
+.row-link b { font-family: var(--font-tag); font-size: 12px; }
+
+.verdict-sticking, .verdict-tuning { color: var(--stuck); font-weight: 700; }
+.verdict-following { color: var(--muted-foreground); }
+
+.points {
+  display: inline-block;
+  width: 48px;
+  padding-right: 3px;
+  background: linear-gradient(color-mix(in srgb, var(--tint) 28%, transparent) 0 0) right no-repeat;
+}

@@ -1,0 +1,87 @@
+// The ranking of the wobble that's in view.
+import fields
+import extra/data_table
+import ./desk
+import ./findings { Verdict }
+import ./plant { Loop }
+import ./ranking { Suspect }
+import ./week
+import ./words
+
+data Row { place: Int, subject: Loop, tag: Text, verdict: Verdict, delay: Int, points: Int }
+Row is fields.Fields
+
+pub view Suspects() {
+  <section class="panel suspects" aria-label="Likely sources">
+    <h2>
+      "Likely sources"
+      if desk.focused is some(index) {
+        " of " <span class="letter tint-{index % 6}">{words.letter(index)}</span>
+      }
+    </h2>
+    if desk.focused is some(index) and week.wobble(index) is some(wobble) {
+      <div class="ranking tint-{index % 6}"><Ranking key={index} suspects={wobble.suspects}/></div>
+    } else {
+      <p class="hint">"Pick a wobble above, or zoom in on one, to rank the loops that share it."</p>
+    }
+  </section>
+}
+
+view Ranking(suspects: List<Suspect>) {
+  live rows = List.filled_by(suspects.size, i => row_for(i + 1, suspects[i]))
+  live columns = [
+    data_table.column("place", "Loop"),
+    data_table.column("verdict", "Verdict"),
+    data_table.column("delay", "Began", numeric: true),
+    data_table.column("points", "Points", numeric: true),
+  ]
+  live table =
+    data_table.table(@rows, row => row.tag, @columns, default_sort: "place", is_paged: false)
+
+  <data_table.Table table={@table} label="Suspects" cards={false} class="scroller">
+    view cell(row, field) {
+      match field {
+        "place" => <Name row={row}/>
+        "verdict" => <span class="verdict-{row.verdict.name}">{word_for(row.verdict)}</span>
+        "delay" => "{words.delay(row.delay)}"
+        else => <span
+          class="points"
+          style.background-size="{row.points * 100 / ranking.most_points}% 100%"
+        >
+          "{row.points}"
+        </span>
+      }
+    }
+  </data_table.Table>
+}
+
+view Name(row: Row) {
+  <button
+    class="plain row-link"
+    aria-label="Suspect {row.place}, {row.tag}"
+    aria-current={if desk.selected == row.subject { "true" }}
+    on.click={desk.select(row.subject)}
+  >
+    <small>"{row.place}"</small>
+    <b>{row.tag}</b>
+  </button>
+}
+
+fn row_for(place: Int, suspect: Suspect) -> Row {
+  subject = Loop.all[suspect.loop_index]
+  Row {
+    place,
+    subject,
+    tag: subject.tag(),
+    verdict: suspect.finding.verdict,
+    delay: suspect.delay,
+    points: suspect.points(),
+  }
+}
+
+table word_for(verdict: Verdict) -> Str {
+  :sticking  => "Sticks"
+  :tuning    => "Tuning"
+  :manual    => "Manual"
+  :following => "Follows"
+}

@@ -1,0 +1,40 @@
+import test_tabs { css, open_tab }
+import ./screen { open_wobble, selected_tags, show_hours }
+
+with test_tabs
+
+test "zooming in by hand ranks the wobble that's in view" {
+  tab = open_tab("/")
+  expect tab.count(css(".suspects table")) == 0
+  show_hours(tab, 60, 100)
+  expect tab.texts(css(".suspects .letter")) == ["B"]
+
+  // FC-201 sticks (60), is first (25), swings most (20) and is square (10). The next is early (10).
+  expect tab.texts(css(".suspects td b"))[..2] == ["FC-201", "LC-202"]
+  expect tab.texts(css(".suspects .points"))[..2] == ["115", "10"]
+  expect tab.texts(css(".suspects [class*=verdict-]"))[..2] == ["Sticks", "Follows"]
+
+  tab.type("Last hour in view", "120")
+  tab.type("First hour in view", "105")
+  expect tab.count(css(".suspects table")) == 0
+}
+
+test "the loop that lets in an outside swing tops the list, but its tuning isn't blamed" {
+  tab = open_tab("/")
+  open_wobble(tab, 0)
+  expect tab.texts(css(".suspects td b"))[0] == "TC-102"
+  expect tab.texts(css(".suspects [class*=verdict-]"))[0] == "Manual"
+  expect tab.count(css(".verdict-tuning")) == 0
+  open_wobble(tab, 2)
+  expect tab.texts(css(".verdict-tuning")) == ["Tuning"]
+}
+
+test "the table and the wall agree on when each loop began, and a row selects its loop" {
+  tab = open_tab("/")
+  open_wobble(tab, 3)
+  tab.click("Began")
+  expect tab.texts(css(".suspects td b")) == tab.texts(css(".wall li b"))
+  expect tab.texts(css(".suspects td:nth-child(3)")) == tab.texts(css(".onset"))
+  tab.click("Suspect 2, FC-603")
+  expect selected_tags(tab) == ["FC-603"]
+}
