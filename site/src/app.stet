@@ -6,6 +6,7 @@ import ./cards
 import ./closeup
 import ./commands
 import ./desk
+import ./evidence
 import ./plot
 import ./suspects
 import ./timeline
@@ -30,6 +31,9 @@ view Page() {
         </div>
         <wall.Wall/>
       </section>
+      <div class="panel why">
+        if desk.selected is some(subject) { <evidence.Evidence subject={subject}/> }
+      </div>
       <div class="where"><suspects.Suspects/></div>
     </main>
   </div>

@@ -58,6 +58,13 @@ pub fn open(index: Size) {
   show(focus.opening_of(wobble))
 }
 
+// Zooms in on a wobble, and keeps the selected loop.
+pub fn visit(index: Size) {
+  subject = @selected
+  open(index)
+  @selected = subject
+}
+
 pub fn list_every_loop() { @opened = none }
 
 pub fn close() {

@@ -8,13 +8,15 @@ const widest_study = 3 * 24 * 60
 
 pub fn is_close(view: Span) -> Bool { view.minutes() <= widest_study }
 
-// Of the wobbles in view, it prefers one that the selected loop is in, then the one that was
-// opened, and then the one that fills most of the screen.
+// Of the wobbles in view, it prefers one that has the selected loop swinging in view, then the one
+// that was opened, and then the one that fills most of the screen.
 pub fn wobble_in(view: Span, found: [Wobble], selected: Size?, opened: Size?) -> Size? {
   if not is_close(view) { return none }
   visible = List.filled_by(found.size, i => i).filter(i => found[i].span.overlaps(view))
   best = try visible.max_by(i => {
-    has_selected = selected is some(index) and found[i].suspect(index) is not none
+    has_selected = selected is some(index)
+      and found[i].suspect(index) is some(suspect)
+      and suspect.finding.span.overlaps(view)
     minutes = found[i].span.overlap(view)?.minutes() else 0
     (has_selected, opened == i, minutes * found[i].suspects.size)
   })

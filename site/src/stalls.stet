@@ -23,6 +23,11 @@ pub fn Stall.push(self, trend: Trend) -> Int {
   (trend.command[@last] - trend.command[@first - 1]).abs()
 }
 
+// The stall with the median push, or the larger of the middle two.
+pub fn typical(stalls: [Stall], trend: Trend) -> Stall? {
+  stalls.sorted_by(stall => stall.push(trend)).get(stalls.size / 2)
+}
+
 // The command moves the same way every minute, and far, while the response goes nowhere.
 pub spec fn is_stuck(trend: Trend, stall: Stall) -> Bool {
   (first, last, command, measured) = (stall.first, stall.last, trend.command, trend.measured)

@@ -42,3 +42,10 @@ test "a response may wander by 0.25% and no more" {
   trend.measured[15] += 1
   expect stalls_in(trend) == [(1, 9)]
 }
+
+test "the typical stall is the one with the median push" {
+  trend = waves.trend_of(waves.flat(4), [0, 900, 1000, 1300])
+  stalls = [1, 2, 3].map(minute => Stall { first: minute, last: minute })
+  expect typical(stalls, trend)?.push(trend) == 300
+  expect typical([], trend) is none
+}

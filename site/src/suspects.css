@@ -10,6 +10,8 @@ h2 { padding: 10px 14px 6px; }
 .scroller :global(:is(td, th):last-child) { padding-right: 10px; }
 .scroller :global(th button) { gap: 0; min-height: 0; margin: 0; padding: 0; font-size: inherit; }
 
+.scroller :global(:is(td, th):nth-child(2)) { padding-left: 14px; }
+
 .row-link { display: inline-flex; align-items: baseline; gap: 6px; min-height: 0; padding: 0; cursor: pointer; }
 .row-link small { width: 14px; color: var(--muted-foreground); text-align: end; }
 .row-link b { font-family: var(--font-tag); font-size: 12px; }
@@ -20,6 +22,5 @@ h2 { padding: 10px 14px 6px; }
 .points {
   display: inline-block;
   width: 48px;
-  padding-right: 3px;
-  background: linear-gradient(color-mix(in srgb, var(--tint) 28%, transparent) 0 0) right no-repeat;
+  background: linear-gradient(color-mix(in srgb, var(--tint) 32%, transparent) 0 0) left no-repeat;
 }

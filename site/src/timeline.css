@@ -7,14 +7,10 @@ h2 { flex: 1; margin: 0; font-size: 16px; font-variant-numeric: tabular-nums; wh
 .miniature { position: absolute; inset: 2px 16px; border-radius: 4px; background: var(--secondary); }
 .miniature > * { position: absolute; min-width: 2px; }
 .window { inset-block: 0; border-radius: 4px; background: color-mix(in srgb, var(--foreground) 13%, transparent); }
-.wobble { top: 4px; height: 5px; border-radius: 3px; background: var(--tint); }
-.wobble.lower { top: 11px; }
+.wobble { top: 2px; height: 5px; border-radius: 3px; background: var(--tint); }
+.wobble.lower { top: 13px; }
 
-.ends { position: absolute; inset: 0; background: none; }
-.ends::before, .ends::after { display: none; }
-.ends :global(input) { appearance: none; height: 24px; background: none; }
-.ends :global(input)::-webkit-slider-runnable-track { background: none; }
-.ends :global(input)::-moz-range-track { background: none; }
+.ends { position: absolute; inset: 0; }
 
 @media (max-width: 640px) {
   .toolbar { padding-inline: 8px; }

@@ -1,6 +1,6 @@
 // Turns readings into SVG paths. A path's points are real minutes and readings, and its viewBox
 // does the scaling.
-import ./trend { Reading, Span }
+import ./trend { Reading, Span, Trend }
 
 // The readings that a drawing has room for, from its bottom to its top.
 pub data Scale { low: Int, high: Int }
@@ -56,3 +56,11 @@ fn extremes(signal: [Reading], from: Size, to: Size) -> (Size, Size) {
 
 // A stride that gives a line no more than about twice `columns` points.
 pub fn stride_for(span: Span, columns: Size) -> Size { max(span.minutes().ceil_div(columns), 1) }
+
+// A line through each minute's command and measurement.
+pub fn orbit(trend: Trend, span: Span) -> Text {
+  corners = List.filled_by(span.minutes(), i => {
+    "{trend.command[span.from + i]} {trend.measured[span.from + i]}"
+  })
+  "M{corners.join("L")}"
+}

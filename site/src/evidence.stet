@@ -1,0 +1,99 @@
+// The case for or against the selected loop.
+import ./desk
+import ./findings { Finding, Verdict }
+import ./focus
+import ./plant { Loop }
+import ./ranking { Suspect }
+import ./valve_plot { ValvePlot }
+import ./wave_plot { WavePlot }
+import ./week
+import ./words
+
+pub view Evidence(subject: Loop) {
+  live part = week.parts_of(subject).first_where(each => desk.focused == each.wobble_index)
+
+  <section class="evidence" aria-label="Evidence">
+    if @part is some(part) and part.suspect.finding.span.overlaps(desk.span) {
+      <Case subject={subject} wobble_index={part.wobble_index} suspect={part.suspect}/>
+    } else {
+      <NoCase subject={subject}/>
+    }
+  </section>
+}
+
+view Case(subject: Loop, wobble_index: Size, suspect: Suspect) {
+  live trend = week.trends[Int(subject)]
+  live finding = suspect.finding
+
+  <div class="case tint-{wobble_index % 6}">
+    <header>
+      <h2>"{subject.tag()} {headline(@finding.verdict)}"</h2>
+      <p class="dates">{words.stretch(@finding.span)}</p>
+      <p class="reason">{reason(@finding)}</p>
+    </header>
+    if @finding.span.overlap(desk.span) is some(span) {
+      <ValvePlot subject={subject} trend={@trend} span={span} seen={@finding.stalls}/>
+    }
+    <WavePlot finding={@finding}/>
+    <Clues suspect={suspect}/>
+  </div>
+}
+
+view Clues(suspect: Suspect) {
+  <div>
+    <h3>"{suspect.points()} points as a source"</h3>
+    <ul class="clues">
+      for clue in suspect.clues {
+        <li><span>{clue.label}</span><b>"+{clue.points}"</b></li>
+      }
+    </ul>
+  </div>
+}
+
+view NoCase(subject: Loop) {
+  live parts = week.parts_of(subject)
+
+  <div class="case">
+    <header>
+      <h2>"{subject.tag()} {subject.title}"</h2>
+      <p class="reason">
+        if @parts.is_empty() {
+          "No regular oscillation was found in this loop all week."
+        } else if focus.is_close(desk.span) {
+          "No regular oscillation was found in this loop in the time that's in view."
+        } else {
+          "Zoom in on one of its spells to see the evidence."
+        }
+      </p>
+    </header>
+    for part in @parts {
+      <button class="visit tint-{part.wobble_index % 6}" on.click={desk.visit(part.wobble_index)}>
+        <span class="letter">{words.letter(part.wobble_index)}</span>
+        "{part.suspect.finding.cycles().size} cycles from {words.moment(part.suspect.finding.span.from)}"
+      </button>
+    }
+    if focus.is_close(desk.span) {
+      <ValvePlot subject={subject} trend={week.trends[Int(subject)]} span={desk.span} seen={none}/>
+    }
+  </div>
+}
+
+table headline(verdict: Verdict) -> Str {
+  :sticking  => "probably sticks"
+  :tuning    => "looks badly tuned"
+  :manual    => "was in manual"
+  :following => "seems to be following"
+}
+
+fn reason(finding: Finding) -> Text {
+  match finding.verdict {
+    :sticking =>
+      "{finding.stalls.size} times, the command kept moving while the response stayed still."
+    :tuning => {
+      gain = F64(finding.command.swing) / F64(max(finding.measured.swing, 1))
+      "Its controller was on, and swung the valve {gain.to_fixed(1)} times as far as the measurement."
+    }
+    :manual => "Its controller was off for some or all of this time, so its tuning isn't blamed."
+    :following => "It swings with the others, with no sign of sticking or of bad tuning."
+  }
+}

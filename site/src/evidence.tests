@@ -1,0 +1,86 @@
+import test_tabs { css, open_tab }
+import ./screen { open_wobble, points, selected_tags, show_hours, style_percent, trend_of }
+
+with test_tabs
+
+test "the valve plot has each minute's command across, and its measurement up" {
+  tab = open_tab("/")
+  tab.click("FC-201 Fresh feed")
+  show_hours(tab, 70, 74)
+  trend = trend_of(:fresh_feed)
+  expect points(tab, ".orbit")
+    == List.filled_by(240, i => (Int(trend.command[4200 + i]), Int(trend.measured[4200 + i])))
+}
+
+test "the push that's measured is the one that the simulated valve needs" {
+  tab = open_tab("/")
+  open_wobble(tab, 1)
+  expect tab.texts(css(".evidence h2")) == ["FC-201 probably sticks"]
+
+  // The valve was given a band of 5.3%, and the command overshoots that by less than one step.
+  [push] = tab.texts(css(".valve-plot figcaption b")) else panic("there should be one push")
+  expect 5.1 <= (push.replace("%", "").to_float() else 0.0) <= 5.5
+  expect tab.texts(css(".ruler")) == [push]
+
+  // The box fills the plot but for its margins, which are a twelfth of the width each.
+  expect style_percent(tab, ".ruler", "left").is_near(8.3, 2.0)
+  expect style_percent(tab, ".ruler", "right").is_near(8.3, 2.0)
+  expect tab.texts(css(".clues li span")) == [
+    "Its valve sticks",
+    "It began first",
+    "It has the largest swing",
+    "Its wave is still square",
+  ]
+  expect tab.is_visible("115 points as a source")
+}
+
+test "the cycles and stalls that the evidence counts are the ones that are marked" {
+  tab = open_tab("/")
+  tab.click("FC-201 Fresh feed")
+  show_hours(tab, 60, 100)
+  expect tab.is_visible("The average of {tab.count(css(".cycle"))} cycles")
+  expect tab.texts(css(".reason"))[0].starts_with("{tab.count(css(".valve .stall"))} times,")
+}
+
+test "a sticking valve gives a square measurement and a triangular command" {
+  tab = open_tab("/")
+  open_wobble(tab, 1)
+  expect tab.texts(css(".wave-plot b")) == ["square (5.5%)", "triangular (4.8%)"]
+  heights = points(tab, ".wave-plot .measured").map(point => point.1)
+
+  // The cycles fall at slightly different points, which blurs the middle.
+  expect heights[..16].all(height => height > 250) and heights[28..44].all(height => height < -250)
+
+  // The controller closes the valve while the flow is too high.
+  commands = points(tab, ".wave-plot .command").map(point => point.1)
+  expect every i in 1..20 { commands[i] < commands[i - 1] }
+}
+
+test "a smooth swing is blamed on tuning in automatic, and not in manual" {
+  tab = open_tab("/")
+  open_wobble(tab, 2)
+  expect tab.texts(css(".evidence h2")) == ["TC-302 looks badly tuned"]
+
+  // The command swings by 23.7%, and the measurement by 6.1%.
+  expect tab.has_text(css(".reason"), "3.9 times as far") and tab.count(css(".ruler")) == 0
+  open_wobble(tab, 0)
+  expect tab.texts(css(".evidence h2")) == ["TC-102 was in manual"]
+  expect tab.texts(css(".wave-plot b")) == ["smooth (4.4%)", "still"]
+}
+
+test "from far out, a loop's spells are listed, and each leads to its evidence" {
+  tab = open_tab("/")
+  tab.click("TC-303 Catalyst bed")
+  expect tab.texts(css(".visit .letter")) == ["A", "B", "C"] and tab.count(css(".orbit")) == 0
+  tab.click(css(".visit.tint-2"))
+  expect selected_tags(tab) == ["TC-303"]
+  expect tab.texts(css(".evidence h2")) == ["TC-303 seems to be following"]
+}
+
+test "a verdict goes when its spell is out of view" {
+  tab = open_tab("/")
+  open_wobble(tab, 1)
+  for _ in 0..5 { tab.press("left") }
+  expect tab.texts(css(".evidence h2")) == ["FC-201 Fresh feed"]
+  expect tab.count(css(".orbit")) == 1 and tab.count(css(".ruler")) == 0
+}

@@ -1,0 +1,73 @@
+// Plots a loop's response against its command. A healthy loop draws a line or an oval, and a
+// sticking valve draws a box that's as wide as the push that it takes.
+import ./plant { Loop }
+import ./stalls { Stall }
+import ./traces { Scale }
+import ./trend { Span, Trend }
+import ./desk
+import ./words
+
+// `seen` has the loop's stalls, or is none if they weren't looked for. It marks those that are
+// wholly inside `span`.
+pub view ValvePlot(subject: Loop, trend: Trend, span: Span, seen: List<Stall>?) {
+  live across = traces.fitting(trend.command[span.from..span.to])
+  live up = traces.fitting(trend.measured[span.from..span.to])
+  live shown = (seen else []).filter(stall => span.has(stall.first - 1) and span.has(stall.last))
+
+  <figure class="valve-plot">
+    <h3>"Command against response"</h3>
+    <div class="frame">
+      <small class="high">{words.quantity(subject, @up.high)}</small>
+      <small class="low">{words.quantity(subject, @up.low)}</small>
+      <svg
+        class="plot"
+        viewBox="{@across.low} {-@up.high} {@across.height()} {@up.height()}"
+        preserveAspectRatio="none"
+        role="img"
+        aria-label="The measurement of {subject.tag()}, plotted against its valve command"
+      >
+        <g transform="scale(1 -1)">
+          <path class="trace orbit" d={traces.orbit(trend, span)}/>
+          <path class="trace stall" d={@shown.map(stall => traces.orbit(trend, stall.span())).join("")}/>
+          if desk.cursor is some(at) and span.has(at) {
+            <path class="now" d="M{trend.command[at]} {trend.measured[at]}h0"/>
+          }
+        </g>
+      </svg>
+      if stalls.typical(@shown, trend) is some(stall) {
+        <Ruler trend={trend} stall={stall} scale={@across}/>
+      }
+    </div>
+    <div class="ends">
+      <small>{words.percent(@across.low)}</small>
+      <small>"Valve command"</small>
+      <small>{words.percent(@across.high)}</small>
+    </div>
+    <figcaption>
+      if stalls.typical(@shown, trend) is some(stall) {
+        "The valve is pushed " <b>{words.percent(stall.push(trend))}</b>
+        " before it moves. That's the median of {@shown.size.with_noun("stall", "stalls")} in view."
+      } else if seen is none {
+        "Sticking is only looked for during a spell."
+      } else if seen is some(all) and not all.is_empty() {
+        "No whole stall is in view. Zoom out to measure the push."
+      } else {
+        "A sticking valve would draw a flat-topped box."
+      }
+    </figcaption>
+  </figure>
+}
+
+// Spans the commands between which the valve didn't move.
+view Ruler(trend: Trend, stall: Stall, scale: Scale) {
+  live from = Int(min(trend.command[stall.first - 1], trend.command[stall.last]))
+  live push = stall.push(trend)
+
+  <div
+    class="ruler"
+    style.left="{scale.position_of(@from) * 100.0}%"
+    style.right="{100.0 - scale.position_of(@from + @push) * 100.0}%"
+  >
+    <span>{words.percent(@push)}</span>
+  </div>
+}
