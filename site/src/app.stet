@@ -18,7 +18,10 @@ const config = site.Config { base: "./" }
 view Page() {
   var listener = shortcuts.Listener()
 
-  <div class="app" on.keydown={if @listener.press(event, commands.all) is some(id) { commands.run(id) }}>
+  <div
+    class="app"
+    on.keydown={if @listener.press(event, commands.all) is some(id) { commands.run(id) }}
+  >
     <Masthead/>
     <cards.Cards/>
     <main class="workspace">

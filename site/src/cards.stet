@@ -2,6 +2,7 @@
 import ./desk
 import ./findings { Verdict }
 import ./plant { Loop }
+import ./trend { Span }
 import ./week
 import ./wobbles { Wobble }
 import ./words
@@ -22,7 +23,7 @@ view Card(index: Size, wobble: Wobble) {
     <strong>
       "{wobble.suspects.size.with_noun("loop", "loops")}, every {words.period(wobble.period)}"
     </strong>
-    <small>{words.stretch(wobble.span)}</small>
+    <small>{words.stretch(Span { ..wobble.span, from: wobble.began() })}</small>
     if wobble.suspects.first() is some(source) {
       <span class="lead">{lead(Loop.all[source.loop_index].tag(), source.finding.verdict)}</span>
     }

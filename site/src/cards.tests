@@ -13,7 +13,7 @@ test "each card gives a wobble's size, period, time and likely source" {
     "5 loops, every 20 min",
   ]
 
-  // The second wobble's counted cycles run from minute 3859 to 5878.
+  // The second wobble's valve first slips at minute 3859, and its last counted cycle ends at 5878.
   expect tab.texts(css(".wobble-card small"))[1] == "Wed 16:19 – Fri 01:57"
   expect tab.texts(css(".wobble-card .lead")) == [
     "Probably enters at TC-102, in manual",
@@ -59,9 +59,9 @@ test "a loop is selected by its name, its strip or the keys, but not by a drag" 
   tab.press("j")
   expect selected_tags(tab) == ["PC-304"]
   tab.click(css("[data-loop='402'] .surface"))
-  screen.point_along(tab, 101, 0.2)
+  screen.point_along(tab, 403, 0.2)
   tab.pointer_down()
-  screen.point_along(tab, 101, 0.4)
+  screen.point_along(tab, 403, 0.4)
   tab.pointer_up()
   expect selected_tags(tab) == ["FC-402"]
   tab.click("FC-402 Vent")

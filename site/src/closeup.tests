@@ -37,7 +37,9 @@ test "each counted cycle is numbered, and its band runs from one jump in the flo
   tab.click("FC-201 Fresh feed")
   show_hours(tab, 60, 100)
   flow = trend_of(:fresh_feed).measured
-  jumps = List.filled_by(2400, i => 3600 + i).filter(t => flow[t] - flow[t - 1] > 200)
+
+  // The valve's first slip is only half a jump, and begins a short cycle that isn't counted.
+  jumps = List.filled_by(2400, i => 3600 + i).filter(t => flow[t] - flow[t - 1] > 300)
 
   count = tab.count(css(".cycle"))
   expect count >= 20 and tab.texts(css(".cycle")) == List.filled_by(count, i => "{i + 1}")

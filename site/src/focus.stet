@@ -26,8 +26,8 @@ pub fn wobble_in(view: Span, found: [Wobble], selected: Size?, opened: Size?) ->
 
 // A view from a little before the wobble, until the last loop to join it has swung a few times.
 pub fn opening_of(wobble: Wobble) -> Viewport {
-  starts = wobble.suspects.map(suspect => Int(suspect.finding.began))
-  (first, last) = (starts.min() else wobble.span.from, starts.max() else wobble.span.from)
+  first = wobble.began()
+  last = first + (wobble.suspects.map(suspect => suspect.delay).max() else 0)
   cycle = wobble.period / 60
   viewport.showing(first - 2 * cycle, min(last + 6 * cycle, first + 20 * cycle))
 }

@@ -59,5 +59,7 @@ pub view Axis() {
 }
 
 pub view CursorLine() {
-  if desk.cursor is some(minute) { <div class="cursor-line" style.left="{across(minute)}%"></div> }
+  if desk.cursor is some(minute) {
+    <div class="cursor-line" style.left="{across(minute)}%"></div>
+  }
 }

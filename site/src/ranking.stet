@@ -12,7 +12,8 @@ pub table Clue | points: Int | label: Str {
   square       | 10          | "Its wave is still square"
 }
 
-pub const most_points = [Clue.sticks, Clue.first, Clue.largest, Clue.square].sum(clue => clue.points)
+pub const most_points =
+  [Clue.sticks, Clue.first, Clue.largest, Clue.square].sum(clue => clue.points)
 
 // A finding, and the position of its loop in the list of trends.
 pub data Member { loop_index: Size, finding: Finding }

@@ -34,7 +34,9 @@ pub fn find_spells(signal: [Reading]) -> List<Spell> {
   var spells = List<Spell>(), first: Size = 0
   while first < found.size {
     count = count_regular(found[first..])
-    if count >= least_cycles {
+
+    // A lopsided first cycle is passed over if it would cut the spell short.
+    if count >= least_cycles and count >= count_regular(found[first + 1..]) {
       spells.push(Spell { cycles: found[first..first + count].list() })
       first += count
     } else {

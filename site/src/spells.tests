@@ -35,6 +35,12 @@ test "an odd cycle is left out, and the spells on each side of it are kept" {
   expect counts(wave_of([9, 30, 30, 30, 30, 30, 70, 30, 30, 30, 30, 30, 30])) == [5, 6]
 }
 
+test "a short first cycle doesn't cost a spell its later ones" {
+  [spell] =
+    find_spells(wave_of([30, 40, 40, 40, 40, 41, 40])) else panic("there should be one spell")
+  expect spell.span() == Span { from: 31, to: 272 }
+}
+
 test "a sine wave under noise is found, with its period" {
   period = each(16, 45, 130)
   var rng = random.new(1)

@@ -62,5 +62,6 @@ pub fn orbit(trend: Trend, span: Span) -> Text {
   corners = List.filled_by(span.minutes(), i => {
     "{trend.command[span.from + i]} {trend.measured[span.from + i]}"
   })
+
   "M{corners.join("L")}"
 }

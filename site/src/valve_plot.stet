@@ -28,7 +28,9 @@ pub view ValvePlot(subject: Loop, trend: Trend, span: Span, seen: List<Stall>?) 
       >
         <g transform="scale(1 -1)">
           <path class="trace orbit" d={traces.orbit(trend, span)}/>
-          <path class="trace stall" d={@shown.map(stall => traces.orbit(trend, stall.span())).join("")}/>
+          for stall in @shown key stall.first {
+            <path class="trace stall" d={traces.orbit(trend, stall.span())}/>
+          }
           if desk.cursor is some(at) and span.has(at) {
             <path class="now" d="M{trend.command[at]} {trend.measured[at]}h0"/>
           }

@@ -17,6 +17,11 @@ pub fn Wobble.suspect(self, loop_index: Size) -> read Suspect? {
   @suspects.first_where(suspect => suspect.loop_index == loop_index)
 }
 
+// When the first of its loops began, which may be before any cycle that was counted.
+pub fn Wobble.began(self) -> Size {
+  @suspects.map(suspect => suspect.finding.began).min() else @span.from
+}
+
 pub fn Wobble.in_order_of_start(self) -> List<Suspect> {
   @suspects.sorted_by(suspect => suspect.delay)
 }
