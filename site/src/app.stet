@@ -2,11 +2,13 @@ import icons { Icon }
 import router
 import site
 import widgets/shortcuts
+import widgets/tooltips
 import ./cards
 import ./closeup
 import ./commands
 import ./desk
 import ./evidence
+import ./plant_map
 import ./plot
 import ./suspects
 import ./timeline
@@ -37,8 +39,9 @@ view Page() {
       <div class="panel why">
         if desk.selected is some(subject) { <evidence.Evidence subject={subject}/> }
       </div>
-      <div class="where"><suspects.Suspects/></div>
+      <div class="where"><suspects.Suspects/><plant_map.PlantMap/></div>
     </main>
+    <tooltips.Tooltips/>
   </div>
 }
 

@@ -2,7 +2,7 @@
 import widgets/shortcuts { Command }
 import ./desk
 
-pub type Action = earlier | later | zoom_in | zoom_out | loop_above | loop_below | whole_week
+pub type Action = earlier | later | zoom_in | zoom_out | loop_above | loop_below | play | whole_week
 
 pub const all: List<Command<Action>> = [
   Command { id: :earlier, label: "Move earlier", keys: "left" },
@@ -11,6 +11,7 @@ pub const all: List<Command<Action>> = [
   Command { id: :zoom_out, label: "Zoom out", keys: "o" },
   Command { id: :loop_above, label: "Select the loop above", keys: "k" },
   Command { id: :loop_below, label: "Select the loop below", keys: "j" },
+  Command { id: :play, label: "Play or stop", keys: "p" },
   Command { id: :whole_week, label: "Go back to the whole week", keys: "w" },
 ]
 
@@ -22,6 +23,7 @@ pub fn run(chosen: Action) {
     :zoom_out => desk.zoom(0.5)
     :loop_above => desk.select_along(-1)
     :loop_below => desk.select_along(1)
+    :play => desk.play_or_stop()
     :whole_week => desk.close()
   }
 }

@@ -4,6 +4,8 @@ import ./plant { Loop }
 import ./viewport { Viewport }
 import ./week
 
+const play_ms = 15_000.0
+
 pub var window = viewport.whole_week()
 pub var selected: Loop? = none
 
@@ -13,10 +15,14 @@ pub var opened: Size? = none
 // Where the pointer is across the charts, from 0 to 1, if it's over them.
 var pointer: F64? = none
 
+// How far across the charts the cursor has been played, while it's playing.
+var played: F64? = none
+
+pub live is_playing = @played is not none
 pub live span = @window.span()
 
 // The minute that the readouts show.
-pub live cursor: Size? = @pointer.map(position => @window.minute_at(position))
+pub live cursor: Size? = (if @is_playing { @played } else { @pointer }).map(at => @window.minute_at(at))
 
 // The wobble whose suspects are ranked. It follows the view, whether or not one was opened.
 pub live focused =
@@ -33,6 +39,22 @@ task start_each_week_afresh {
   restart on week.number
   close()
 }
+
+task play {
+  run while @is_playing
+
+  var last_frame = await Window.next_frame()
+  loop {
+    now = await Window.next_frame()
+
+    // A hidden tab gets no frames, so a long gap counts as a short one.
+    position = (@played else return) + min(now - last_frame, 250.0) / play_ms
+    @played = if position < 1.0 { position } else { none }
+    last_frame = now
+  }
+}
+
+pub fn play_or_stop() { @played = if @is_playing { none } else { 0.0 } }
 
 pub fn show(next: Viewport) { @window = next }
 
@@ -55,6 +77,7 @@ pub fn select_along(steps: Int) {
 pub fn open(index: Size) {
   wobble = week.found[index]
   @opened = index
+  @played = none
   @selected = Loop.all[wobble.suspects[0].loop_index]
   show(focus.opening_of(wobble))
 }
@@ -71,5 +94,6 @@ pub fn list_every_loop() { @opened = none }
 pub fn close() {
   @opened = none
   @selected = none
+  @played = none
   show(viewport.whole_week())
 }

@@ -1,8 +1,10 @@
-.suspects { display: flex; flex-direction: column; min-height: 0; overflow: hidden; }
+.suspects { flex: 1; display: flex; flex-direction: column; min-height: 0; overflow: hidden; }
 h2 { padding: 10px 14px 6px; }
 .hint { margin: 0; padding: 0 14px 14px; }
 
-.ranking { display: flex; min-height: 0; max-height: 420px; }
+.ranking { display: flex; min-height: 0; max-height: 300px; }
+@media (min-width: 1180px) and (min-height: 640px) { .ranking { max-height: none; } }
+
 .scroller { flex: 1; border: 0; border-radius: 0; font-size: 12px; scrollbar-width: thin; }
 .scroller :global(table) { width: 100%; min-width: 0; font-size: inherit; }
 .scroller :global(:is(td, th)) { height: 26px; padding: 0 3px; font-size: inherit; white-space: nowrap; }
