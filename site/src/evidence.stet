@@ -4,6 +4,7 @@ import ./findings { Finding, Verdict }
 import ./focus
 import ./plant { Loop }
 import ./ranking { Suspect }
+import ./replay { Remedies }
 import ./valve_plot { ValvePlot }
 import ./wave_plot { WavePlot }
 import ./week
@@ -36,6 +37,7 @@ view Case(subject: Loop, wobble_index: Size, suspect: Suspect) {
     }
     <WavePlot finding={@finding}/>
     <Clues suspect={suspect}/>
+    <Remedies key="{subject.name} {wobble_index}" subject={subject} wobble_index={wobble_index}/>
   </div>
 }
 
