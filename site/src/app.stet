@@ -3,11 +3,13 @@ import router
 import site
 import widgets/shortcuts
 import widgets/tooltips
+import ./answers
 import ./cards
 import ./closeup
 import ./commands
 import ./desk
 import ./evidence
+import ./guide
 import ./plant_map
 import ./plot
 import ./suspects
@@ -37,7 +39,11 @@ view Page() {
         <wall.Wall/>
       </section>
       <div class="panel why">
-        if desk.selected is some(subject) { <evidence.Evidence subject={subject}/> }
+        if desk.selected is some(subject) {
+          <evidence.Evidence subject={subject}/>
+        } else {
+          <guide.Guide/>
+        }
       </div>
       <div class="where"><suspects.Suspects/><plant_map.PlantMap/></div>
     </main>
@@ -54,6 +60,7 @@ view Masthead() {
       <h1>"Who Started the Wobble"</h1>
       <p>"One bad loop can set twenty swinging. Find it in a week of a made-up plant."</p>
     </hgroup>
+    <answers.Answers/>
     <nav aria-label="Weeks">
       <button
         class="ghost icon"

@@ -12,3 +12,10 @@ test "the week is in the address, and one that doesn't exist gives the first" {
   tab.visit("/?week=52")
   expect tab.is_disabled("Next week") and tab.count(css(".wall li")) == 36
 }
+
+test "the guide is shown until a loop is selected" {
+  tab = open_tab("/")
+  expect tab.is_visible("What to look for")
+  tab.click("FC-101 Boiler fuel")
+  expect not tab.is_visible("What to look for")
+}
