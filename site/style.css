@@ -75,12 +75,21 @@ body { background: var(--paper); }
   .why { grid-area: why; }
 }
 
+@media (min-width: 760px) and (min-height: 640px) {
+  .pinned { position: sticky; top: 0; z-index: 2; border-radius: 10px 10px 0 0; background: var(--card); }
+  .wall li { scroll-margin-top: 372px; }
+}
+
+/* In one column, a shorter wall keeps the evidence near the close-up. */
+@media (max-width: 759px) {
+  .trends:has(.closeup) .wall-frame { max-height: 210px; overflow-y: auto; scrollbar-width: none; }
+}
+
 /* With room for three columns, the page fills the window and each column scrolls by itself. */
 @media (min-width: 1180px) and (min-height: 640px) {
   .app { height: 100dvh; }
   .workspace { flex: 1; grid-template: "where trends why" minmax(0, 1fr) / 320px minmax(0, 1fr) 310px; }
   .trends, .why { overflow-y: auto; scrollbar-width: thin; }
-  .pinned { position: sticky; top: 0; z-index: 2; background: var(--card); }
 }
 
 /* Charts against time. Every lane has a name and a surface, so they all share one axis. */
@@ -104,9 +113,9 @@ body { background: var(--paper); }
 .manual-time span {
   position: absolute;
   top: 0;
-  z-index: 1;
-  padding: 1px 3px;
-  background: var(--card);
+  right: 0;
+  padding: 0 2px;
+  background: color-mix(in srgb, var(--card) 70%, transparent);
   color: var(--muted-foreground);
   font-size: 9px;
   line-height: 1;
@@ -141,6 +150,7 @@ body { background: var(--paper); }
   .app { padding-inline: 8px; }
   .masthead { flex-wrap: wrap; }
   .masthead hgroup { flex-basis: 75%; }
+  .masthead nav { margin-left: auto; }
   .masthead h1 { font-size: 22px; }
   .lane { padding-right: 8px; }
   .axis span { padding-left: 2px; font-size: 9px; }

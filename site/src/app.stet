@@ -36,7 +36,7 @@ view Page() {
           <div class="lane"><div></div><plot.Axis/></div>
           if desk.selected is some(subject) { <closeup.Closeup subject={subject}/> }
         </div>
-        <wall.Wall/>
+        <div class="wall-frame"><wall.Wall/></div>
       </section>
       <div class="panel why">
         if desk.selected is some(subject) {

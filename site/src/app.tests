@@ -1,4 +1,5 @@
-import test_tabs { css, open_tab }
+import test_tabs { css, open_tab, wait }
+import ./screen { open_wobble }
 
 with test_tabs
 
@@ -18,4 +19,38 @@ test "the guide is shown until a loop is selected" {
   expect tab.is_visible("What to look for")
   tab.click("FC-101 Boiler fuel")
   expect not tab.is_visible("What to look for")
+}
+
+test "the selected loop's row is scrolled into sight, clear of the close-up" {
+  tab = open_tab("/")
+  tab.resize(1280, 720)
+  for number in [606, 101] {
+    tab.click(css("[data-node='{number}']"))
+    wait(1s)
+    (row, closeup) = (tab.bounding_box(css(".wall .selected")), tab.bounding_box(css(".closeup")))
+    expect closeup.y + closeup.height <= row.y and row.y + row.height <= 720.0
+  }
+}
+
+test "it fits a phone and a tablet, and a suspect's close-up is brought into sight" {
+  tab = open_tab("/")
+  tab.resize(each(360, 800), 740)
+  expect not tab.overflows_horizontally(css("html"))
+  open_wobble(tab, 0)
+  tab.click("Suspect 2, PC-103")
+  wait(1s)
+  closeup = tab.bounding_box(css(".closeup"))
+  expect -1.0 <= closeup.y and closeup.y + closeup.height <= 741.0
+  expect not tab.overflows_horizontally(css("html"))
+}
+
+test "a double click zooms in four times" {
+  tab = open_tab("/")
+  tab.double_click(css("[data-loop='203'] .surface"))
+  expect screen.hours_in_view(tab) is 42 | 43
+}
+
+test "no run of clicks and keys breaks the page" {
+  set_time_limit(180s)
+  open_tab("/?week=3").run_random_steps(60)
 }

@@ -23,7 +23,9 @@ view Card(index: Size, wobble: Wobble) {
     <strong>
       "{wobble.suspects.size.with_noun("loop", "loops")}, every {words.period(wobble.period)}"
     </strong>
-    <small>{words.stretch(Span { ..wobble.span, from: wobble.began() })}</small>
+    <small>
+      {words.stretch(Span { ..wobble.span, from: min(wobble.span.from, wobble.began()) })}
+    </small>
     if wobble.suspects.first() is some(source) {
       <span class="lead">{lead(Loop.all[source.loop_index].tag(), source.finding.verdict)}</span>
     }

@@ -4,7 +4,7 @@ header { display: flex; align-items: center; gap: 0 10px; padding: 2px 8px 0 14p
 h3 { flex: 1; margin: 0; font-family: var(--font-sans); font-size: 14px; font-weight: 400; white-space: nowrap; }
 h3 b { font-family: var(--font-tag); }
 
-.readout { display: flex; flex-wrap: wrap; justify-content: end; gap: 0 10px; margin: 0; font-size: 11.5px; }
+.readout { display: flex; flex-wrap: wrap; justify-content: end; gap: 0 10px; margin: 0; font-size: 11.5px; line-height: 1.15; }
 .readout div { display: flex; align-items: center; gap: 4px; white-space: nowrap; }
 .readout div::before { content: ""; width: 13px; border-top: 2px solid var(--foreground); }
 .readout .of-target::before { border-top: 2px dotted var(--quiet-ink); }
@@ -52,6 +52,6 @@ h3 b { font-family: var(--font-tag); }
   header { flex-wrap: wrap; padding-left: 8px; }
   .readout { order: 1; flex-basis: 100%; justify-content: start; }
   .limits { padding-right: 3px; }
-  .limits span { font-size: 9.5px; }
+  .limits span { font-size: 8.5px; }
   .limits small { font-size: 9.5px; }
 }

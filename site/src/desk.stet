@@ -22,7 +22,8 @@ pub live is_playing = @played is not none
 pub live span = @window.span()
 
 // The minute that the readouts show.
-pub live cursor: Size? = (if @is_playing { @played } else { @pointer }).map(at => @window.minute_at(at))
+pub live cursor: Size? =
+  (if @is_playing { @played } else { @pointer }).map(at => @window.minute_at(at))
 
 // The wobble whose suspects are ranked. It follows the view, whether or not one was opened.
 pub live focused =
@@ -54,7 +55,9 @@ task play {
   }
 }
 
-pub fn play_or_stop() { @played = if @is_playing { none } else { 0.0 } }
+pub fn play_or_stop() {
+  @played = if @is_playing { none } else { 0.0 }
+}
 
 pub fn show(next: Viewport) { @window = next }
 

@@ -29,7 +29,7 @@ view Case(subject: Loop, wobble_index: Size, suspect: Suspect) {
   <div class="case tint-{wobble_index % 6}">
     <header>
       <h2>"{subject.tag()} {headline(@finding.verdict)}"</h2>
-      <p class="dates">{words.stretch(@finding.span)}</p>
+      <p class="dates">"Cycles counted {words.stretch(@finding.span)}"</p>
       <p class="reason">{reason(@finding)}</p>
     </header>
     if @finding.span.overlap(desk.span) is some(span) {

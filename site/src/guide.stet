@@ -24,11 +24,17 @@ pub view Guide() {
     >
       "Smooth waves, which the controller answers with much larger ones."
     </Sign>
-    <Sign title="A loop in manual" measured="M0 20q7.5-26 15 0t15 0 15 0 15 0 15 0 15 0" command="M0 20H90">
+    <Sign
+      title="A loop in manual"
+      measured="M0 20q7.5-26 15 0t15 0 15 0 15 0 15 0 15 0"
+      command="M0 20H90"
+    >
       "Its controller is off, so its tuning is never to blame. The swing comes from elsewhere."
     </Sign>
     <h2>"Getting around"</h2>
-    <p>"Drag the trends to pan. Pinch, double-click or Ctrl-scroll to zoom. Click a loop to see it close up."</p>
+    <p>
+      "Drag the trends to pan. Pinch, double-click or Ctrl-scroll to zoom. Click a loop to see it close up."
+    </p>
     <shortcuts.Sheet class="keys wide-only" commands={commands.all}/>
   </section>
 }

@@ -43,3 +43,7 @@ pub fn style_percent(tab: BrowserTab, selector: Str, property: Str) -> F64 {
 }
 
 pub fn trend_of(subject: Loop) -> Trend { simulator.run_week(story.for_week(1))[Int(subject)] }
+
+pub fn hours_in_view(tab: BrowserTab) -> Int {
+  whole_number(tab.value("Last hour in view")) - whole_number(tab.value("First hour in view"))
+}

@@ -1,6 +1,9 @@
 .suspects { flex: 1; display: flex; flex-direction: column; min-height: 0; overflow: hidden; }
 h2 { padding: 10px 14px 6px; }
-.hint { margin: 0; padding: 0 14px 14px; }
+.hint { margin: 0; padding: 0 14px 6px; }
+
+.scoring { --tint: var(--quiet-ink); margin: 0; padding: 0 14px 10px; overflow-y: auto; font-size: 12.5px; list-style: none; }
+.scoring li { display: flex; justify-content: space-between; margin: 0; padding-block: 5px; border-top: 1px solid var(--border); }
 
 .ranking { display: flex; min-height: 0; max-height: 300px; }
 @media (min-width: 1180px) and (min-height: 640px) { .ranking { max-height: none; } }
@@ -23,6 +26,8 @@ h2 { padding: 10px 14px 6px; }
 
 .points {
   display: inline-block;
-  width: 48px;
+  flex: none;
+  width: 52px;
+  text-align: end;
   background: linear-gradient(color-mix(in srgb, var(--tint) 32%, transparent) 0 0) left no-repeat;
 }

@@ -4,7 +4,7 @@ import extra/data_table
 import ./desk
 import ./findings { Verdict }
 import ./plant { Loop }
-import ./ranking { Suspect }
+import ./ranking { Clue, Suspect }
 import ./week
 import ./words
 
@@ -22,9 +22,26 @@ pub view Suspects() {
     if desk.focused is some(index) and week.wobble(index) is some(wobble) {
       <div class="ranking tint-{index % 6}"><Ranking key={index} suspects={wobble.suspects}/></div>
     } else {
-      <p class="hint">"Pick a wobble above, or zoom in on one, to rank the loops that share it."</p>
+      <p class="hint">
+        "Pick a wobble above, or zoom in on one, to rank the loops that share it. A loop earns points if:"
+      </p>
+      <Scoring/>
     }
   </section>
+}
+
+view Scoring() {
+  <ul class="scoring" aria-label="How a loop earns points">
+    for clue in Clue.all {
+      <li><span>{clue.label}</span><Points points={clue.points}/></li>
+    }
+  </ul>
+}
+
+view Points(points: Int) {
+  <span class="points" style.background-size="{points * 100 / ranking.most_points}% 100%">
+    "{points}"
+  </span>
 }
 
 view Ranking(suspects: List<Suspect>) {
@@ -44,12 +61,7 @@ view Ranking(suspects: List<Suspect>) {
         "place" => <Name row={row}/>
         "verdict" => <span class="verdict-{row.verdict.name}">{word_for(row.verdict)}</span>
         "delay" => "{words.delay(row.delay)}"
-        else => <span
-          class="points"
-          style.background-size="{row.points * 100 / ranking.most_points}% 100%"
-        >
-          "{row.points}"
-        </span>
+        else => <Points points={row.points}/>
       }
     }
   </data_table.Table>

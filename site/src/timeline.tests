@@ -1,5 +1,5 @@
-import test_tabs { BrowserTab, css, open_blank_tab, open_tab }
-import ./screen { in_view, point_along }
+import test_tabs { css, open_blank_tab, open_tab }
+import ./screen { hours_in_view, in_view, point_along }
 
 with test_tabs
 
@@ -67,9 +67,4 @@ test "a pinch across two lanes zooms, and one that's interrupted leaves no finge
   tab.finger_move(upper, 200.0, 8.0)
   tab.finger_up()
   expect 84 <= hours_in_view(tab) <= 87
-}
-
-fn hours_in_view(tab: BrowserTab) -> Int {
-  screen.whole_number(tab.value("Last hour in view"))
-    - screen.whole_number(tab.value("First hour in view"))
 }

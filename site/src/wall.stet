@@ -13,7 +13,19 @@ import ./words
 const quiet_columns = 240
 const spell_columns = 1000
 
+// Where this holds, style.css keeps the close-up in view as the wall scrolls.
+const has_pinned_closeup = "(min-width: 760px) and (min-height: 640px)"
+
 pub view Wall() {
+  task reveal_selection {
+    restart on desk.selected, desk.opened
+
+    subject = desk.selected else return
+    await next_draw()
+    Window.scroll_into_view("loop-{subject.number}")
+    if not Window.matches_media(has_pinned_closeup) { Window.scroll_into_view("closeup") }
+  }
+
   <div class="wall">
     if desk.opened is some(index) and week.wobble(index) is some(wobble) {
       <p class="narrowed">
@@ -39,7 +51,12 @@ pub view Wall() {
 view Row(subject: Loop, children: view() = view() {}) {
   live is_selected = desk.selected == subject
 
-  <li class="lane" class.selected={@is_selected} data-loop={Int(subject.number)}>
+  <li
+    id="loop-{Int(subject.number)}"
+    class="lane"
+    class.selected={@is_selected}
+    data-loop={Int(subject.number)}
+  >
     <button
       class="plain name"
       aria-label="{subject.tag()} {subject.title}"
