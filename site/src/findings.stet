@@ -39,7 +39,9 @@ pub spec fn spares_manual(finding: Finding, trend: Trend) -> Bool {
 pub spec fn shows_sticking(finding: Finding, trend: Trend) -> Bool {
   finding.verdict != :sticking
     or (not finding.stalls.is_empty()
-      and 2 * stalled_minutes(finding.stalls) >= finding.span.minutes()
+      and 2 * finding.stalls.sum(stall => stall.last + 1 - stall.first)
+        >= finding.span.to - finding.span.from
+      and every i in 1..finding.stalls.size { finding.stalls[i - 1].last < finding.stalls[i].first }
       and every stall in finding.stalls {
         stalls.is_stuck(trend, stall)
           and finding.span.has(stall.first)
@@ -91,7 +93,7 @@ table decide(is_sticking: Bool, was_manual: Bool, is_amplifying: Bool) -> Verdic
   false | false | false => :following
 }
 
-fn stalled_minutes(seen: [Stall]) -> Int { seen.sum(stall => Int(stall.span().minutes())) }
+fn stalled_minutes(seen: [Stall]) -> Int { seen.sum(stall => stall.last + 1 - stall.first) }
 
 fn span_of(found: [Spell]) -> Span {
   var span = found[0].span()

@@ -12,7 +12,7 @@ pub type Spell { pub readonly cycles: List<Cycle> }
   claim every i in 1..@cycles.size { @cycles[i - 1].to == @cycles[i].from }
   // None lasts over a third longer than any other.
   claim every a in @cycles {
-    every b in @cycles { 3 * a.minutes() <= 4 * b.minutes() }
+    every b in @cycles { 3 * (a.to - a.from) <= 4 * (b.to - b.from) }
   }
 
 pub fn Spell.span(self) -> Span {

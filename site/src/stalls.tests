@@ -1,3 +1,4 @@
+import ./trend { Reading }
 import ./waves
 
 fn stalls_in(trend: Trend) -> List<(Int, Int)> {
@@ -48,4 +49,17 @@ test "the typical stall is the one with the median push" {
   stalls = [1, 2, 3].map(minute => Stall { first: minute, last: minute })
   expect typical(stalls, trend)?.push(trend) == 300
   expect typical([], trend) is none
+}
+
+// The command rises by `push` over `minutes` while the response is still, and then that jumps.
+fn is_seen(minutes: Size, push: Int, jump: Int) -> Bool {
+  ramp: List<Reading> = List.filled_by(minutes + 1, t => 5000 + push * t / minutes)
+  measured: List<Reading> = waves.flat(minutes + 2) + [5000 + jump]
+  command: List<Reading> = waves.flat(1) + ramp + waves.flat(1)
+  not stalls_in(waves.trend_of(measured, command)).is_empty()
+}
+
+test "a stall takes six minutes, a push of 1% and a jump of 1%" {
+  expect is_seen(6, 100, 100) and is_seen(6, -100, -100)
+  expect not is_seen(5, 100, 100) and not is_seen(6, 99, 100) and not is_seen(6, 100, 99)
 }

@@ -45,11 +45,17 @@ spec fn are_real(sightings: [Sighting], trends: [Trend]) -> Bool {
   }
 }
 
+spec fn is_ranked(suspects: [Suspect]) -> Bool {
+  every i in 1..suspects.size { suspects[i - 1].points() >= suspects[i].points() }
+}
+
 // The wobbles are in the order in which they began.
 pub fn find_wobbles(trends: [Trend]) -> List<Wobble> {
   claim every wobble in result {
     every suspect in wobble.suspects { is_fair(suspect.finding, suspect.loop_index, trends) }
   }
+
+  claim every wobble in result { is_ranked(wobble.suspects) }
 
   groups.group(search(trends)).map(sightings => investigate(sightings, trends))
 }
@@ -69,6 +75,7 @@ fn search(trends: [Trend]) -> List<Sighting> {
 
 fn investigate(sightings: [Sighting], trends: [Trend]) -> Wobble {
   proved require are_real(sightings, trends) and not sightings.is_empty()
+  claim is_ranked(result.suspects)
   claim every suspect in result.suspects { is_fair(suspect.finding, suspect.loop_index, trends) }
 
   var span = sightings[0].spell.span(), minutes = 0, count = 0
