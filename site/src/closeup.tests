@@ -1,5 +1,5 @@
 import test_tabs { css, open_tab }
-import ./screen { open_wobble, points, show_hours, style_percent, trend_of }
+import ./screen { open_wobble, points, show_hours, style_percent, trend_of, view_box }
 
 with test_tabs
 
@@ -69,4 +69,27 @@ test "a quiet loop has no marks, and the close-up can be closed" {
   expect tab.count(css(".closeup")) == 1 and tab.count(css(".cycle")) == 0
   tab.click("Close the close-up")
   expect tab.count(css(".closeup")) == 0
+}
+
+test "each chart is scaled to the minutes in view, and labeled with its own top and bottom" {
+  tab = open_tab("/")
+  tab.click("FC-201 Fresh feed")
+  show_hours(tab, 70, 74)
+  trend = trend_of(:fresh_feed)
+  (flow_low, flow_high) = with_margins(trend.measured[4200..4440])
+  (low, high) = with_margins(trend.command[4200..4440])
+  expect view_box(tab, ".measurement .plot") == [4200, -flow_high, 240, flow_high - flow_low]
+  expect view_box(tab, ".valve .plot") == [4200, -high, 240, high - low]
+  expect view_box(tab, ".valve-plot .plot") == [low, -flow_high, high - low, flow_high - flow_low]
+
+  flows = [flow_high, flow_low].map(flow => "{(F64(flow) * 0.008).to_fixed(2)} t/h")
+  commands = [high, low].map(command => "{(F64(command) / 100.0).to_fixed(1)}%")
+  expect tab.texts(css(".limits small")) == [flows[0], flows[1], commands[0], commands[1]]
+  expect tab.texts(css(".valve-plot small"))
+    == [flows[0], flows[1], commands[1], "Valve command", commands[0]]
+}
+
+fn with_margins(signal: [Reading]) -> (Int, Int) {
+  (low, high) = (Int(signal.min() else 0), Int(signal.max() else 0))
+  (low - (high - low) / 10, high + (high - low) / 10)
 }

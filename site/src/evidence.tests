@@ -84,3 +84,13 @@ test "a verdict goes when its spell is out of view" {
   expect tab.texts(css(".evidence h2")) == ["FC-201 Fresh feed"]
   expect tab.count(css(".orbit")) == 1 and tab.count(css(".ruler")) == 0
 }
+
+test "only the stalls that are wholly in view are measured" {
+  tab = open_tab("/")
+  tab.click("FC-201 Fresh feed")
+  show_hours(tab, 70, 74)
+  flow = trend_of(:fresh_feed).measured
+  jumps = List.filled_by(240, i => 4201 + i).count(t => (flow[t] - flow[t - 1]).abs() > 300)
+  expect tab.count(css(".valve-plot .stall")) == jumps - 1
+  expect tab.has_text(css(".valve-plot figcaption"), "median of {jumps - 1} stalls")
+}

@@ -47,3 +47,8 @@ pub fn trend_of(subject: Loop) -> Trend { simulator.run_week(story.for_week(1))[
 pub fn hours_in_view(tab: BrowserTab) -> Int {
   whole_number(tab.value("Last hour in view")) - whole_number(tab.value("First hour in view"))
 }
+
+// An SVG's left, top, width and height. Its top is the negative of its highest reading.
+pub fn view_box(tab: BrowserTab, selector: Str) -> List<Int> {
+  (tab.attribute(css(selector), "viewBox") else "").words().list().map(part => whole_number(part))
+}

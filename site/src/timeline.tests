@@ -68,3 +68,25 @@ test "a pinch across two lanes zooms, and one that's interrupted leaves no finge
   tab.finger_up()
   expect 84 <= hours_in_view(tab) <= 87
 }
+
+test "the miniature week shows where the view is, and where each wobble is" {
+  tab = open_tab("/")
+  screen.show_hours(tab, 42, 63)
+  expect screen.style_percent(tab, ".miniature .window", "left") == 25.0
+  expect screen.style_percent(tab, ".miniature .window", "width") == 12.5
+
+  // The second wobble's cycles run from minute 3878 to 5878.
+  expect screen.style_percent(tab, ".miniature .tint-1", "left") == 38.47
+  expect screen.style_percent(tab, ".miniature .tint-1", "width") == 19.84
+}
+
+test "a sideways scroll pans, and an upright one is left to the page" {
+  tab = open_tab("/")
+  screen.show_hours(tab, 24, 48)
+  strip = css("[data-loop='101'] .surface")
+  tab.scroll_by(strip, tab.bounding_box(strip).width / 2.0, 0.0)
+  expect in_view(tab).starts_with("Tue 12:0") or in_view(tab).starts_with("Tue 11:5")
+  before = in_view(tab)
+  tab.scroll_by(strip, 5.0, 40.0)
+  expect in_view(tab) == before
+}

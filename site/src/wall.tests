@@ -23,3 +23,23 @@ test "a loop is tinted for each wobble that it's in, and hatched while it's in m
   style = tab.attribute(css("[data-loop='102'] .manual-time"), "style") else ""
   expect style.contains("left: 4.99%") and style.contains("right: 78.145%")
 }
+
+test "the wall has a notch at each end of every counted cycle" {
+  tab = open_tab("/")
+  tab.click("FC-201 Fresh feed")
+  path = tab.attribute(css("[data-loop='201'] .notches"), "d") else ""
+  notches = path.split('M').list()[1..].map(notch => screen.whole_number(notch.cut(' ').0))
+  flow = screen.trend_of(:fresh_feed).measured
+  expect notches.size == tab.count(css(".cycle")) + 1
+  expect notches.all(minute => flow[minute] - flow[minute - 1] > 300)
+}
+
+test "a loop's flag stands at the minute when it began" {
+  tab = open_tab("/")
+  screen.open_wobble(tab, 1)
+  tab.type("First hour in view", "64")
+  tab.type("Last hour in view", "66")
+
+  // The valve first slips at 16:19, which is 101 minutes before the right edge.
+  expect screen.style_percent(tab, "[data-loop='201'] .onset", "right").is_near(101.0 / 1.2, 0.01)
+}
