@@ -8,6 +8,12 @@ var taps = gestures.Taps.new()
 
 const double_tap_zoom = 4.0
 
+// These changes can remove the lane that's being dragged, which then never hears it let go.
+task drop_pointers {
+  restart on desk.opened, desk.selected
+  @pointers = gestures.Pointers.new()
+}
+
 pub view Surface(children: view(), on.tap) {
   <div
     class="surface"

@@ -90,3 +90,18 @@ test "a sideways scroll pans, and an upright one is left to the page" {
   tab.scroll_by(strip, 5.0, 40.0)
   expect in_view(tab) == before
 }
+
+test "a drag whose lane goes away doesn't carry on once the button is up" {
+  tab = open_tab("/")
+  screen.open_wobble(tab, 1)
+  point_along(tab, 201, 0.5)
+  tab.pointer_down()
+  point_along(tab, 201, 0.6)
+  tab.press("w")
+  tab.hover(css("h1"))
+  tab.pointer_up()
+  tab.press("i")
+  point_along(tab, 101, 0.2)
+  point_along(tab, 101, 0.9)
+  expect in_view(tab) == "Tue 18:00 – Sat 05:59"
+}
