@@ -44,7 +44,7 @@ body { background: var(--paper); }
 .masthead { display: flex; align-items: center; gap: 12px; }
 .masthead hgroup { display: flex; flex: 1; flex-wrap: wrap; align-items: baseline; gap: 0 14px; }
 .masthead h1 { margin: 0; font-size: 25px; font-weight: 700; letter-spacing: -0.01em; }
-.masthead p { margin: 0; color: var(--muted-foreground); }
+.masthead hgroup p { margin: 0; color: var(--muted-foreground); }
 .masthead nav { display: flex; align-items: center; gap: 2px; white-space: nowrap; }
 .logo { flex: none; width: 44px; }
 .logo path {

@@ -25,6 +25,10 @@
 small { color: var(--muted-foreground); font-size: 12px; }
 .lead { color: var(--tint); font-size: 13px; font-weight: 600; }
 
+@media (max-width: 1179px) {
+  .cards { grid-template-columns: 1fr 1fr; }
+}
+
 @media (max-width: 640px) {
   .cards { grid-template-columns: none; grid-auto-flow: column; grid-auto-columns: max-content; overflow-x: auto; padding: 1px; }
 }
