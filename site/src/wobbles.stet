@@ -32,7 +32,11 @@ spec fn is_fair(finding: Finding, loop_index: Size, trends: [Trend]) -> Bool {
     and findings.spares_manual(finding, trends[loop_index])
     and findings.shows_sticking(finding, trends[loop_index])
     and not finding.spells.is_empty()
-    and every spell in finding.spells { is_real(spell, trends[loop_index]) }
+    and every spell in finding.spells {
+      is_real(spell, trends[loop_index])
+        and finding.span.from <= spell.span().from
+        and spell.span().to <= finding.span.to
+    }
 }
 
 spec fn is_real(spell: spells.Spell, trend: Trend) -> Bool {
