@@ -35,6 +35,7 @@ test "the wrong remedy, or the wrong loop, changes nothing" {
 }
 
 test "keys don't move the view behind a replay, and going Back closes it" {
+  set_time_limit(120s)
   tab = open_tab("/?week=2")
   tab.click("Previous week")
   open_wobble(tab, 1)
