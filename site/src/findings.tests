@@ -58,3 +58,14 @@ test "a lopsided first cycle isn't counted, but the wave still began with it" {
   finding = finding_for(waves.trend_of(signal, waves.flat(303)))
   expect (finding.began, finding.span.from) == (100, 113)
 }
+
+test "every spell's cycles are counted, timed and averaged" {
+  // Six cycles of 20 minutes swing by 2%, and then nine of 22 minutes swing by 7%.
+  signal = waves.square(20, 200, 140) + List.filled(100, 4900) + waves.square(22, 700, 220)
+  finding = finding_for(waves.trend_of(signal, signal.map(reading => 10_000 - reading)))
+  expect finding.cycles().map(cycle => Int(cycle.minutes()))
+    == List.filled(6, 20) + List.filled(9, 22)
+  expect finding.span == Span { from: 10, to: 449 }
+  expect finding.period() == (6 * 20 + 9 * 22) * 60 / 15
+  expect (finding.measured.swing, finding.command.swing) == (500, 500)
+}
