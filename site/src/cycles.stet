@@ -13,12 +13,13 @@ pub fn Cycle.minutes(self) -> Size { @to - @from }
 
 pub fn Cycle.span(self) -> Span { Span { from: @from, to: @to } }
 
-// Whether the signal goes up, all the way down and up again in this cycle.
+// Whether the signal goes up, all the way down and up again in this cycle. The limits are
+// README.md's, and are written out so that changing `least_swing` breaks a proof.
 pub spec fn is_complete(cycle: Cycle, signal: [Reading]) -> Bool {
   cycle.to < signal.size
-    and signal[cycle.peak] - signal[cycle.from - 1] >= least_swing / 2
-    and signal[cycle.peak] - signal[cycle.trough] >= least_swing
-    and signal[cycle.to] - signal[cycle.trough] >= least_swing / 2
+    and signal[cycle.peak] - signal[cycle.from - 1] >= 30
+    and signal[cycle.peak] - signal[cycle.trough] >= 60
+    and signal[cycle.to] - signal[cycle.trough] >= 30
 }
 
 // The turning points at the two ends of a climb.

@@ -31,7 +31,7 @@ pub fn Finding.period(self) -> Int {
 // Bad tuning is only ever the verdict on a loop that was in automatic the whole time.
 pub spec fn spares_manual(finding: Finding, trend: Trend) -> Bool {
   finding.verdict != :tuning or every minute in finding.span.from..finding.span.to {
-    every manual in trend.manual { not manual.has(minute) }
+    every manual in trend.manual { not (manual.from <= minute < manual.to) }
   }
 }
 
@@ -44,8 +44,8 @@ pub spec fn shows_sticking(finding: Finding, trend: Trend) -> Bool {
       and every i in 1..finding.stalls.size { finding.stalls[i - 1].last < finding.stalls[i].first }
       and every stall in finding.stalls {
         stalls.is_stuck(trend, stall)
-          and finding.span.has(stall.first)
-          and finding.span.has(stall.last)
+          and finding.span.from <= stall.first
+          and stall.last < finding.span.to
       })
 }
 
@@ -102,7 +102,8 @@ fn span_of(found: [Spell]) -> Span {
 }
 
 // The harm that the rules are there to prevent: sending someone to retune a controller that was
-// switched off, or to strip down a valve that nobody pushed or that never held still.
+// switched off, or to strip down a valve that nobody pushed, that never held still, or whose
+// controller was only keeping it steady.
 pub proof fn nobody_is_framed(trend: Trend, finding: Finding) {
   require spares_manual(finding, trend) and shows_sticking(finding, trend)
 
@@ -113,7 +114,13 @@ pub proof fn nobody_is_framed(trend: Trend, finding: Finding) {
   }
 
   claim if every t in 1..trend.measured.size {
-    (trend.measured[t] - trend.measured[t - 1]).abs() > stalls.stillness
+    (trend.measured[t] - trend.measured[t - 1]).abs() > 25
+  } {
+    finding.verdict != :sticking
+  }
+
+  claim if every t in 1..trend.measured.size {
+    (trend.measured[t] - trend.measured[t - 1]).abs() < 100
   } {
     finding.verdict != :sticking
   }

@@ -7,7 +7,7 @@ pub const least_cycles = 5
 // Other files can't build or change a Spell, so whatever the page calls an oscillation keeps these.
 pub type Spell { pub readonly cycles: List<Cycle> }
   // There are several cycles.
-  claim @cycles.size >= least_cycles
+  claim @cycles.size >= 5
   // Each begins where the one before it ended, so none is skipped or counted twice.
   claim every i in 1..@cycles.size { @cycles[i - 1].to == @cycles[i].from }
   // None lasts over a third longer than any other.

@@ -28,14 +28,16 @@ pub fn typical(stalls: [Stall], trend: Trend) -> Stall? {
   stalls.sorted_by(stall => stall.push(trend)).get(stalls.size / 2)
 }
 
-// The command moves the same way every minute, and far, while the response goes nowhere.
+// The command moves the same way every minute, and far, while the response goes nowhere and then
+// jumps. The limits are README.md's, written out so that changing a constant breaks a proof.
 pub spec fn is_stuck(trend: Trend, stall: Stall) -> Bool {
   (first, last, command, measured) = (stall.first, stall.last, trend.command, trend.measured)
-  first + least_minutes <= last < measured.size
-    and (command[last] - command[first]).abs() >= least_push
+  first + 6 <= last < measured.size - 1
+    and (command[last] - command[first]).abs() >= 100
     and (every t in first..last { command[t + 1] > command[t] }
       or every t in first..last { command[t + 1] < command[t] })
-    and every t in first..=last { (measured[t] - measured[first]).abs() <= stillness }
+    and every t in first..=last { (measured[t] - measured[first]).abs() <= 25 }
+    and (measured[last + 1] - measured[last]).abs() >= 100
 }
 
 pub fn find_stalls(trend: Trend, during: Span) -> List<Stall> {
