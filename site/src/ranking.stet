@@ -27,9 +27,18 @@ pub data Suspect {
 
 pub fn Suspect.points(self) -> Int { @clues.sum(clue => clue.points) }
 
+// The points for a fault go with the verdict that names it, and no clue counts twice.
+pub spec fn is_scored(suspect: Suspect) -> Bool {
+  (clues, verdict) = (suspect.clues, suspect.finding.verdict)
+  clues.has(:sticks) == (verdict == :sticking)
+    and clues.has(:amplifies) == (verdict == :tuning)
+    and suspect.points() == Clue.all.sum(clue => if clues.has(clue) { clue.points } else { 0 })
+}
+
 // The likeliest source comes first, and a tie goes to the loop that began sooner.
 pub fn rank(members: [Member]) -> List<Suspect> {
   claim result.size == members.size
+  claim every suspect in result { is_scored(suspect) }
   claim every i in 1..result.size { result[i - 1].points() >= result[i].points() }
   claim every suspect in result {
     any member in members {
@@ -42,8 +51,7 @@ pub fn rank(members: [Member]) -> List<Suspect> {
 
 fn weigh(member: Member, members: [Member]) -> Suspect {
   claim result.loop_index == member.loop_index and identical(result.finding, member.finding)
-  claim result.clues.has(:amplifies) == (member.finding.verdict == :tuning)
-  claim result.clues.has(:sticks) == (member.finding.verdict == :sticking)
+  claim is_scored(result)
   claim result.clues.has(:first)
     == every other in members { member.finding.began <= other.finding.began }
 

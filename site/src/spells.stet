@@ -16,6 +16,8 @@ pub type Spell { pub readonly cycles: List<Cycle> }
   }
 
 pub fn Spell.span(self) -> Span {
+  claim every cycle in @cycles { result.from <= cycle.from and cycle.to <= result.to }
+
   Span { from: @cycles[0].from, to: @cycles[@cycles.size - 1].to }
 }
 

@@ -4,6 +4,7 @@ import ./findings { Finding }
 import ./groups { Sighting }
 import ./ranking { Member, Suspect }
 import ./spells
+import ./stalls
 import ./trend { Span, Trend }
 
 // One oscillation, and all the loops that share it.
@@ -50,7 +51,20 @@ spec fn are_real(sightings: [Sighting], trends: [Trend]) -> Bool {
 }
 
 spec fn is_ranked(suspects: [Suspect]) -> Bool {
-  every i in 1..suspects.size { suspects[i - 1].points() >= suspects[i].points() }
+  every suspect in suspects { ranking.is_scored(suspect) }
+    and every i in 1..suspects.size { suspects[i - 1].points() >= suspects[i].points() }
+}
+
+// Whatever the verdicts say, a loop earns no points for its tuning if it was in manual for a minute
+// that its verdict covers, and none for sticking unless its valve was seen stuck.
+spec fn is_spared(suspect: Suspect, trend: Trend) -> Bool {
+  (finding, clues) = (suspect.finding, suspect.clues)
+  was_off = any minute in finding.span.from..finding.span.to {
+    any manual in trend.manual { manual.from <= minute < manual.to }
+  }
+
+  was_stuck = any stall in finding.stalls { stalls.is_stuck(trend, stall) }
+  (not was_off or not clues.has(:amplifies)) and (was_stuck or not clues.has(:sticks))
 }
 
 // The wobbles are in the order in which they began.
@@ -60,6 +74,9 @@ pub fn find_wobbles(trends: [Trend]) -> List<Wobble> {
   }
 
   claim every wobble in result { is_ranked(wobble.suspects) }
+  claim every wobble in result {
+    every suspect in wobble.suspects { is_spared(suspect, trends[suspect.loop_index]) }
+  }
 
   groups.group(search(trends)).map(sightings => investigate(sightings, trends))
 }
