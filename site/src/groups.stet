@@ -8,18 +8,24 @@ pub data Sighting { loop_index: Size, spell: Spell }
 const longest_pause = 3
 
 // Neither period is over 15% longer than the other.
-pub fn keep_time(a: Spell, b: Spell) -> Bool {
+fn keep_time(a: Spell, b: Spell) -> Bool {
   100 * a.period() <= 115 * b.period() and 100 * b.period() <= 115 * a.period()
+}
+
+// What `keep_time` is meant to test. The claims use this, so that a slip there breaks a proof.
+pub spec fn is_near(a: Spell, b: Spell) -> Bool {
+  100 * (spells.mean_seconds(a) - spells.mean_seconds(b)) <= 15 * spells.mean_seconds(b)
+}
+
+pub spec fn share_period(members: [Sighting]) -> Bool {
+  every a in members {
+    every b in members { is_near(a.spell, b.spell) }
+  }
 }
 
 // The groups, and the sightings in each, are in the order in which they began.
 pub fn group(sightings: [Sighting]) -> List<List<Sighting>> {
-  claim every members in result {
-    not members.is_empty() and every a in members {
-      every b in members { keep_time(a.spell, b.spell) }
-    }
-  }
-
+  claim every members in result { not members.is_empty() and share_period(members) }
   claim every members in result {
     every member in members {
       any given in sightings { identical(member, given) }

@@ -24,6 +24,15 @@ pub fn Spell.span(self) -> Span {
 // The mean length of a cycle, in seconds.
 pub fn Spell.period(self) -> Int { @span().minutes() * 60 / @cycles.size }
 
+// Where a spell begins and ends, and its period, for claims that mustn't lean on the code above.
+pub spec fn start(spell: Spell) -> Int { spell.cycles[0].from }
+
+pub spec fn end(spell: Spell) -> Int { spell.cycles[spell.cycles.size - 1].to }
+
+pub spec fn mean_seconds(spell: Spell) -> Int {
+  60 * (end(spell) - start(spell)) / spell.cycles.size
+}
+
 pub fn find_spells(signal: [Reading]) -> List<Spell> {
   claim every spell in result {
     every cycle in spell.cycles { cycles.is_complete(cycle, signal) }

@@ -55,6 +55,17 @@ spec fn is_ranked(suspects: [Suspect]) -> Bool {
     and every i in 1..suspects.size { suspects[i - 1].points() >= suspects[i].points() }
 }
 
+// No spell in a wobble has a period that's over 15% longer than another's.
+spec fn has_one_period(wobble: Wobble) -> Bool {
+  every a in wobble.suspects {
+    every b in wobble.suspects {
+      every ours in a.finding.spells {
+        every theirs in b.finding.spells { groups.is_near(ours, theirs) }
+      }
+    }
+  }
+}
+
 // Whatever the verdicts say, a loop earns no points for its tuning if it was in manual for a minute
 // that its verdict covers, and none for sticking unless its valve was seen stuck.
 spec fn is_spared(suspect: Suspect, trend: Trend) -> Bool {
@@ -73,7 +84,7 @@ pub fn find_wobbles(trends: [Trend]) -> List<Wobble> {
     every suspect in wobble.suspects { is_fair(suspect.finding, suspect.loop_index, trends) }
   }
 
-  claim every wobble in result { is_ranked(wobble.suspects) }
+  claim every wobble in result { is_ranked(wobble.suspects) and has_one_period(wobble) }
   claim every wobble in result {
     every suspect in wobble.suspects { is_spared(suspect, trends[suspect.loop_index]) }
   }
@@ -96,7 +107,8 @@ fn search(trends: [Trend]) -> List<Sighting> {
 
 fn investigate(sightings: [Sighting], trends: [Trend]) -> Wobble {
   proved require are_real(sightings, trends) and not sightings.is_empty()
-  claim is_ranked(result.suspects)
+  proved require groups.share_period(sightings)
+  claim is_ranked(result.suspects) and has_one_period(result)
   claim every suspect in result.suspects { is_fair(suspect.finding, suspect.loop_index, trends) }
 
   var span = sightings[0].spell.span(), minutes = 0, count = 0
@@ -117,6 +129,11 @@ fn investigate(sightings: [Sighting], trends: [Trend]) -> Wobble {
 fn examine_each(sightings: [Sighting], trends: [Trend]) -> List<Member> {
   proved require are_real(sightings, trends)
   claim every member in result { is_fair(member.finding, member.loop_index, trends) }
+  claim every member in result {
+    every spell in member.finding.spells {
+      sightings.has(Sighting { loop_index: member.loop_index, spell })
+    }
+  }
 
   var members = List<Member>()
   for loop_index, trend in trends {

@@ -48,3 +48,13 @@ test "a quiet plant, or none at all, has no wobbles" {
   expect find_wobbles([]).is_empty()
   expect find_wobbles([waves.trend_of([], []), follower(0, 40)]).is_empty()
 }
+
+test "a wobble's period is the mean of all its cycles, and a period over 15% off is another wobble" {
+  trends = [(40, 15), (46, 5), (47, 5)].map(((period, count)) => {
+    signal = waves.square(period, 300, period * (count + 1))
+    waves.trend_of(signal, waves.flat(signal.size))
+  })
+
+  expect find_wobbles(trends).map(wobble => (wobble.suspects.size, wobble.period))
+    == [(2, (15 * 40 + 5 * 46) * 60 / 20), (1, 47 * 60)]
+}
