@@ -20,6 +20,10 @@ pub type Finding {
   pub readonly stalls: List<Stall>,  // Empty unless the verdict is sticking.
   pub readonly verdict: Verdict,
 }
+  // No cycle is counted twice.
+  claim not @spells.is_empty() and spells.are_in_order(@spells)
+  // The verdict covers the time from the first counted cycle to the last, and no more.
+  claim @span.from == spells.start(@spells[0]) and @span.to == spells.end(@spells[@spells.size - 1])
 
 pub fn Finding.cycles(self) -> List<Cycle> { @spells.flat_map(spell => spell.cycles) }
 
@@ -49,9 +53,10 @@ pub spec fn shows_sticking(finding: Finding, trend: Trend) -> Bool {
       })
 }
 
-// `found` has one or more spells from this trend's measurement, in order of time.
+// `found` has spells from this trend's measurement.
 pub fn examine(trend: Trend, take found: List<Spell>) -> Finding {
   require not found.is_empty()
+  proved require spells.are_in_order(found)
   claim result.spells == found
   claim every spell in found {
     result.span.from <= spell.span().from and spell.span().to <= result.span.to
@@ -60,7 +65,7 @@ pub fn examine(trend: Trend, take found: List<Spell>) -> Finding {
   claim spares_manual(result, trend) and shows_sticking(result, trend)
   claim result.stalls.is_empty() == (result.verdict != :sticking)
 
-  span = span_of(found)
+  span = found[0].span().joined(found[found.size - 1].span())
   counted = found.flat_map(spell => spell.cycles)
   measured = shapes.average(trend.measured, counted)
   command = shapes.average(trend.command, counted)
@@ -94,12 +99,6 @@ table decide(is_sticking: Bool, was_manual: Bool, is_amplifying: Bool) -> Verdic
 }
 
 fn stalled_minutes(seen: [Stall]) -> Int { seen.sum(stall => stall.last + 1 - stall.first) }
-
-fn span_of(found: [Spell]) -> Span {
-  var span = found[0].span()
-  for spell in found { span = span.joined(spell.span()) }
-  span
-}
 
 // The harm that the rules are there to prevent: sending someone to retune a controller that was
 // switched off, or to strip down a valve that nobody pushed, that never held still, or whose

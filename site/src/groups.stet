@@ -23,9 +23,33 @@ pub spec fn share_period(members: [Sighting]) -> Bool {
   }
 }
 
+// If the two are of one loop, then `a` ends before `b` begins.
+pub spec fn precedes(a: Sighting, b: Sighting) -> Bool {
+  a.loop_index != b.loop_index or spells.end(a.spell) <= spells.start(b.spell)
+}
+
+pub spec fn are_in_order(sightings: [Sighting]) -> Bool {
+  every j in 0..sightings.size {
+    every i in 0..j { precedes(sightings[i], sightings[j]) }
+  }
+}
+
+// No minute of a loop is in both groups.
+pub spec fn are_apart(ours: [Sighting], theirs: [Sighting]) -> Bool {
+  every a in ours {
+    every b in theirs { precedes(a, b) or precedes(b, a) }
+  }
+}
+
 // The groups, and the sightings in each, are in the order in which they began.
 pub fn group(sightings: [Sighting]) -> List<List<Sighting>> {
+  proved require are_in_order(sightings)
   claim every members in result { not members.is_empty() and share_period(members) }
+  claim every members in result { are_in_order(members) }
+  claim every j in 0..result.size {
+    every i in 0..j { are_apart(result[i], result[j]) }
+  }
+
   claim every members in result {
     every member in members {
       any given in sightings { identical(member, given) }
@@ -35,7 +59,15 @@ pub fn group(sightings: [Sighting]) -> List<List<Sighting>> {
   claim result.sum(members => members.size) == sightings.size
 
   var groups = List<List<Sighting>>()
-  for sighting in sightings.sorted_by(each => each.spell.span().from) {
+  by_start = sightings.sorted_by(each => each.spell.span().from)
+  prove are_in_order(by_start)
+  for at, sighting in by_start {
+    invariant every members in groups {
+      every member in members {
+        every later in at..by_start.size { precedes(member, by_start[later]) }
+      }
+    }
+
     match groups.find_where(members => belongs(sighting.spell, members)) {
       some(i) => groups[i].push(sighting)
       none => groups.push([sighting])

@@ -33,13 +33,20 @@ pub spec fn mean_seconds(spell: Spell) -> Int {
   60 * (end(spell) - start(spell)) / spell.cycles.size
 }
 
+// Each spell ends before any later one begins.
+pub spec fn are_in_order(spells: [Spell]) -> Bool {
+  every j in 0..spells.size {
+    every i in 0..j { end(spells[i]) <= start(spells[j]) }
+  }
+}
+
 pub fn find_spells(signal: [Reading]) -> List<Spell> {
   claim every spell in result {
     every cycle in spell.cycles { cycles.is_complete(cycle, signal) }
   }
 
   // No stretch of time is in two spells.
-  claim every i in 1..result.size { result[i - 1].span().to <= result[i].span().from }
+  claim are_in_order(result)
 
   found = cycles.find_cycles(signal)
   var spells = List<Spell>(), first: Size = 0

@@ -66,6 +66,32 @@ spec fn has_one_period(wobble: Wobble) -> Bool {
   }
 }
 
+spec fn lists_loops_once(wobble: Wobble) -> Bool {
+  every j in 0..wobble.suspects.size {
+    every i in 0..j {
+      wobble.suspects[i].loop_index != wobble.suspects[j].loop_index
+    }
+  }
+}
+
+// No minute of a loop is in a spell of both wobbles. Within one, Finding and Spell claim the same.
+spec fn share_no_cycle(one: Wobble, other: Wobble) -> Bool {
+  every a in one.suspects {
+    every b in other.suspects {
+      a.loop_index != b.loop_index or every ours in a.finding.spells {
+        every theirs in b.finding.spells {
+          spells.end(ours) <= spells.start(theirs) or spells.end(theirs) <= spells.start(ours)
+        }
+      }
+    }
+  }
+}
+
+// Each of the finding's spells is one of the sightings of that loop.
+spec fn comes_from(finding: Finding, loop_index: Size, sightings: [Sighting]) -> Bool {
+  every spell in finding.spells { sightings.has(Sighting { loop_index, spell }) }
+}
+
 // Whatever the verdicts say, a loop earns no points for its tuning if it was in manual for a minute
 // that its verdict covers, and none for sticking unless its valve was seen stuck.
 spec fn is_spared(suspect: Suspect, trend: Trend) -> Bool {
@@ -85,6 +111,11 @@ pub fn find_wobbles(trends: [Trend]) -> List<Wobble> {
   }
 
   claim every wobble in result { is_ranked(wobble.suspects) and has_one_period(wobble) }
+  claim every wobble in result { lists_loops_once(wobble) }
+  claim every j in 0..result.size {
+    every i in 0..j { share_no_cycle(result[i], result[j]) }
+  }
+
   claim every wobble in result {
     every suspect in wobble.suspects { is_spared(suspect, trends[suspect.loop_index]) }
   }
@@ -93,11 +124,23 @@ pub fn find_wobbles(trends: [Trend]) -> List<Wobble> {
 }
 
 fn search(trends: [Trend]) -> List<Sighting> {
-  claim are_real(result, trends)
+  claim are_real(result, trends) and groups.are_in_order(result)
 
   var sightings = List<Sighting>()
   for loop_index, trend in trends {
-    for spell in spells.find_spells(trend.measured) {
+    invariant groups.are_in_order(sightings)
+      and every each in sightings { each.loop_index < loop_index }
+
+    found = spells.find_spells(trend.measured)
+    for at, spell in found {
+      invariant groups.are_in_order(sightings)
+      invariant every each in sightings {
+        each.loop_index < loop_index
+          or (each.loop_index == loop_index and every later in at..found.size {
+            spells.end(each.spell) <= spells.start(found[later])
+          })
+      }
+
       sightings.push(Sighting { loop_index, spell })
     }
   }
@@ -107,8 +150,9 @@ fn search(trends: [Trend]) -> List<Sighting> {
 
 fn investigate(sightings: [Sighting], trends: [Trend]) -> Wobble {
   proved require are_real(sightings, trends) and not sightings.is_empty()
-  proved require groups.share_period(sightings)
-  claim is_ranked(result.suspects) and has_one_period(result)
+  proved require groups.share_period(sightings) and groups.are_in_order(sightings)
+  claim is_ranked(result.suspects) and has_one_period(result) and lists_loops_once(result)
+  claim every each in result.suspects { comes_from(each.finding, each.loop_index, sightings) }
   claim every suspect in result.suspects { is_fair(suspect.finding, suspect.loop_index, trends) }
 
   var span = sightings[0].spell.span(), minutes = 0, count = 0
@@ -127,12 +171,11 @@ fn investigate(sightings: [Sighting], trends: [Trend]) -> Wobble {
 
 // A loop may have several spells in one wobble, and gets one finding for them all.
 fn examine_each(sightings: [Sighting], trends: [Trend]) -> List<Member> {
-  proved require are_real(sightings, trends)
+  proved require are_real(sightings, trends) and groups.are_in_order(sightings)
   claim every member in result { is_fair(member.finding, member.loop_index, trends) }
-  claim every member in result {
-    every spell in member.finding.spells {
-      sightings.has(Sighting { loop_index: member.loop_index, spell })
-    }
+  claim every member in result { comes_from(member.finding, member.loop_index, sightings) }
+  claim every j in 0..result.size {
+    every i in 0..j { result[i].loop_index < result[j].loop_index }
   }
 
   var members = List<Member>()
