@@ -6,7 +6,8 @@ import ./plot { Plot }
 import ./surface { Surface }
 import ./traces
 import ./trend { Reading, Span, Trend }
-import ./week { Part }
+import ./week
+import ./wobbles { Part }
 import ./words
 
 const columns = 700

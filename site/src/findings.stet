@@ -25,7 +25,18 @@ pub type Finding {
   // The verdict covers the time from the first counted cycle to the last, and no more.
   claim @span.from == spells.start(@spells[0]) and @span.to == spells.end(@spells[@spells.size - 1])
 
-pub fn Finding.cycles(self) -> List<Cycle> { @spells.flat_map(spell => spell.cycles) }
+// The cycles that the page numbers: those of every spell, each once, in order of time.
+pub fn Finding.cycles(self) -> List<Cycle> {
+  claim result.size == @spells.sum(spell => spell.cycles.size)
+  claim every spell in @spells {
+    every cycle in spell.cycles { result.has(cycle) }
+  }
+
+  claim every i in 1..result.size { result[i - 1].to <= result[i].from }
+
+  proof spells.cycles_are_in_order(@spells)
+  @spells.flat_map(spell => spell.cycles)
+}
 
 // The mean length of a counted cycle, in seconds.
 pub fn Finding.period(self) -> Int {
@@ -63,6 +74,8 @@ pub fn examine(trend: Trend, take found: List<Spell>) -> Finding {
   }
 
   claim spares_manual(result, trend) and shows_sticking(result, trend)
+  claim result.measured == shapes.average(trend.measured, found.flat_map(spell => spell.cycles))
+  claim result.command == shapes.average(trend.command, found.flat_map(spell => spell.cycles))
   claim result.stalls.is_empty() == (result.verdict != :sticking)
 
   span = found[0].span().joined(found[found.size - 1].span())

@@ -2,7 +2,8 @@
 import icons { Icon }
 import ./desk
 import ./plant { Area, Link, Loop }
-import ./week { Part }
+import ./week
+import ./wobbles { Part }
 import ./words
 
 const node_width = 40

@@ -40,6 +40,17 @@ pub spec fn are_in_order(spells: [Spell]) -> Bool {
   }
 }
 
+pub proof fn cycles_are_in_order(spells: [Spell]) {
+  require not spells.is_empty() and are_in_order(spells)
+
+  spec (counted, last) = (spells.flat_map(spell => spell.cycles), spells.size - 1)
+  claim every i in 1..counted.size { counted[i - 1].to <= counted[i].from }
+  claim counted.size > 0 and counted[counted.size - 1].to == end(spells[last])
+
+  if last > 0 { cycles_are_in_order(spells[..last]) }
+  prove counted == spells[..last].flat_map(spell => spell.cycles) + spells[last].cycles
+}
+
 pub fn find_spells(signal: [Reading]) -> List<Spell> {
   claim every spell in result {
     every cycle in spell.cycles { cycles.is_complete(cycle, signal) }

@@ -27,6 +27,30 @@ pub fn Wobble.in_order_of_start(self) -> List<Suspect> {
   @suspects.sorted_by(suspect => suspect.delay)
 }
 
+// A loop's part in one of the wobbles.
+pub data Part { key wobble_index: Size, suspect: Suspect }
+
+// The page marks a loop's cycles from these, so none may be left out or belong to another loop.
+pub fn parts_of(loop_index: Size, found: [Wobble]) -> List<Part> {
+  claim every index, wobble in found {
+    wobble.suspects.any(suspect => suspect.loop_index == loop_index)
+      == result.any(part => part.wobble_index == index)
+  }
+
+  claim every part in result {
+    part.suspect.loop_index == loop_index and found[part.wobble_index].suspects.has(part.suspect)
+  }
+
+  claim every i in 1..result.size { result[i - 1].wobble_index < result[i].wobble_index }
+
+  var parts = List<Part>()
+  for wobble_index, each in found {
+    if each.suspect(loop_index) is some(suspect) { parts.push(Part { wobble_index, suspect }) }
+  }
+
+  parts
+}
+
 // The three rules of SPEC.md, as they apply to what's said about one loop.
 spec fn is_fair(finding: Finding, loop_index: Size, trends: [Trend]) -> Bool {
   loop_index < trends.size
