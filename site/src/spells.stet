@@ -59,18 +59,58 @@ pub fn find_spells(signal: [Reading]) -> List<Spell> {
   // No stretch of time is in two spells.
   claim are_in_order(result)
 
-  found = cycles.find_cycles(signal)
+  gather(cycles.find_cycles(signal))
+}
+
+spec fn are_regular(run: [Cycle]) -> Bool {
+  every a in run {
+    every b in run { 3 * (a.to - a.from) <= 4 * (b.to - b.from) }
+  }
+}
+
+spec fn counts_any(spells: [Spell], run: [Cycle]) -> Bool {
+  any spell in spells {
+    any cycle in run { spell.cycles.has(cycle) }
+  }
+}
+
+fn gather(found: [Cycle]) -> List<Spell> {
+  proved require every i in 1..found.size { found[i - 1].to == found[i].from }
+  claim every spell in result {
+    every cycle in spell.cycles { found.has(cycle) }
+  }
+
+  claim are_in_order(result)
+
+  // Five regular cycles in a row are never all left out.
+  claim every i in 0..found.size - 4 {
+    if are_regular(found[i..i + 5]) { counts_any(result, found[i..i + 5]) }
+  }
+
+  prove every j in 0..found.size {
+    every i in 0..j { found[i].to <= found[j].from }
+  }
+
   var spells = List<Spell>(), first: Size = 0
   while first < found.size {
-    count = count_regular(found[first..])
-
-    // A lopsided first cycle is passed over if it would cut the spell short.
-    if count >= least_cycles and count >= count_regular(found[first + 1..]) {
-      spells.push(Spell { cycles: found[first..first + count].list() })
-      first += count
-    } else {
-      first += 1
+    invariant first <= found.size and are_in_order(spells)
+    invariant every spell in spells { first > 0 and end(spell) <= found[first - 1].to }
+    invariant every i in 0..min(first, found.size - 4) {
+      if are_regular(found[i..i + 5]) { counts_any(spells, found[i..i + 5]) }
     }
+
+    var count = count_regular(found[first..])
+    if count < least_cycles {
+      first += 1
+      continue
+    }
+
+    // A lopsided first cycle is passed over if it would cut the spell short. Only one is, or a
+    // period that kept growing could lose any number of regular cycles.
+    without_first = count_regular(found[first + 1..])
+    if without_first > count { (first, count) = (first + 1, without_first) }
+    spells.push(Spell { cycles: found[first..first + count].list() })
+    first += count
   }
 
   spells
@@ -79,14 +119,15 @@ pub fn find_spells(signal: [Reading]) -> List<Spell> {
 // How many cycles at the start of the list keep time with each other.
 fn count_regular(run: [Cycle]) -> Size {
   claim result <= run.size
-  claim every a in run[..result] {
-    every b in run[..result] { 3 * a.minutes() <= 4 * b.minutes() }
-  }
+  claim are_regular(run[..result])
+  claim result == run.size or not are_regular(run[..result + 1])
 
   first = run.first() else return 0
   var shortest = first.minutes(), longest = first.minutes()
   for i, cycle in run {
     invariant 3 * longest <= 4 * shortest
+    invariant any seen in run[..max(i, 1)] { seen.minutes() == shortest }
+    invariant any seen in run[..max(i, 1)] { seen.minutes() == longest }
     invariant every earlier in run[..i] { shortest <= earlier.minutes() <= longest }
 
     shortest = min(shortest, cycle.minutes())

@@ -41,6 +41,12 @@ test "a short first cycle doesn't cost a spell its later ones" {
   expect spell.span() == Span { from: 31, to: 272 }
 }
 
+test "five regular cycles are counted even if longer and longer ones follow them" {
+  creeping: List<Size> = [30, 31, 32, 33, 34, 41, 41, 42, 42, 43, 43, 45, 45, 46, 46]
+  expect find_spells(wave_of(creeping)).map(spell => spell.cycles.map(cycle => cycle.minutes()))
+    == [[31, 32, 33, 34, 41, 41], [42, 42, 43, 43, 45, 45, 46, 46]]
+}
+
 test "a sine wave under noise is found, with its period" {
   period = each(16, 45, 130)
   var rng = random.new(1)
