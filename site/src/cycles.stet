@@ -1,4 +1,5 @@
 // Finds the complete cycles in a signal, without asking yet whether they're regular.
+import ./swings
 import ./trend { Reading, Span }
 
 // A swing of less than 0.6% of the range is taken for noise.
@@ -28,10 +29,19 @@ data Rise { trough: Size, peak: Size }
 pub fn find_cycles(signal: [Reading]) -> List<Cycle> {
   claim every cycle in result { is_complete(cycle, signal) }
   claim every i in 1..result.size { result[i - 1].to == result[i].from }
+  claim every cycle in result { swings.is_cycle(signal, cycle) }
+
+  // None is missed.
+  claim every cycle: Cycle {
+    if swings.is_cycle(signal, cycle) { result.has(cycle) }
+  }
 
   rises = find_rises(signal)
   var cycles = List<Cycle>()
   for i in 1..rises.size {
+    invariant cycles.size == i - 1
+      and every k in 1..i { joins(signal, rises[k - 1], rises[k], cycles[k - 1]) }
+
     (rise, next) = (rises[i - 1], rises[i])
     cycles.push(Cycle {
       from: halfway_up(signal, rise),
@@ -41,18 +51,53 @@ pub fn find_cycles(signal: [Reading]) -> List<Cycle> {
     })
   }
 
+  prove every cycle: Cycle {
+    if swings.is_cycle(signal, cycle) {
+      any k in 1..rises.size { joins(signal, rises[k - 1], rises[k], cycle) }
+    }
+  } by {
+    joins_neighbors(signal, rises, cycle)
+  }
+
   cycles
 }
 
 // A turning point counts once the signal has come back from it by `least_swing`. So neither noise
 // nor a slow drift needs to be filtered out first.
 fn find_rises(signal: [Reading]) -> List<Rise> {
-  claim every rise in result { climbs(signal, rise) }
-  claim every i in 1..result.size { falls(signal, result[i - 1].peak, result[i].trough) }
+  claim are_all_rises(signal, result)
 
   var rises = List<Rise>()
   var trough: Size = 0, peak: Size = 0, is_rising = false
   for minute, reading in signal {
+    invariant every rise in rises { swings.is_rise(signal, rise.trough, rise.peak) }
+    invariant every i in 1..rises.size {
+      swings.is_drop(signal, rises[i - 1].peak, rises[i].trough)
+    }
+
+    invariant trough < max(minute, 1)
+    invariant if rises.last() is some(last) {
+      swings.is_drop(signal, last.peak, trough)
+    } else {
+      every t in 0..trough { signal[t] > signal[trough] }
+    }
+
+    invariant if is_rising {
+      peak < minute
+        and swings.is_climb(signal, trough, peak)
+        and every t in peak..minute { 0 <= signal[peak] - signal[t] < 60 }
+    } else {
+      every t in trough..minute { 0 <= signal[t] - signal[trough] < 60 }
+    }
+
+    invariant every b in 0..minute {
+      every a in 0..b {
+        signal[b] - signal[a] < 60
+          or overlaps_any(rises, a, b)
+          or (is_rising and trough < b and a < peak)
+      }
+    }
+
     if is_rising {
       if reading > signal[peak] { peak = minute }
       if signal[peak] - reading >= least_swing {
@@ -69,22 +114,66 @@ fn find_rises(signal: [Reading]) -> List<Rise> {
   rises
 }
 
-spec fn climbs(signal: [Reading], rise: Rise) -> Bool {
-  rise.trough < rise.peak < signal.size and signal[rise.peak] - signal[rise.trough] >= least_swing
-}
-
-spec fn falls(signal: [Reading], peak: Size, trough: Size) -> Bool {
-  peak < trough < signal.size and signal[peak] - signal[trough] >= least_swing
-}
-
 // The first minute at which the rise is at least half done.
 fn halfway_up(signal: [Reading], rise: Rise) -> Size {
-  proved require climbs(signal, rise)
-  claim rise.trough < result <= rise.peak
-  claim 2 * signal[result - 1] < signal[rise.trough] + signal[rise.peak] <= 2 * signal[result]
+  proved require swings.is_climb(signal, rise.trough, rise.peak)
+  claim swings.is_halfway(signal, rise.trough, rise.peak, result)
 
   ends = signal[rise.trough] + signal[rise.peak]
   var minute = rise.trough + 1
   while 2 * signal[minute] < ends { minute += 1 }
   minute
+}
+
+// Rises and drops take turns, and the signal never gains 0.6% without a rise.
+spec fn are_all_rises(signal: [Reading], rises: [Rise]) -> Bool {
+  every rise in rises { swings.is_rise(signal, rise.trough, rise.peak) }
+    and every i in 1..rises.size { swings.is_drop(signal, rises[i - 1].peak, rises[i].trough) }
+    and every b in 0..signal.size {
+      every a in 0..b { signal[b] - signal[a] < 60 or overlaps_any(rises, a, b) }
+    }
+}
+
+spec fn overlaps_any(rises: [Rise], from: Int, to: Int) -> Bool {
+  any rise in rises { rise.trough < to and from < rise.peak }
+}
+
+spec fn joins(signal: [Reading], rise: Rise, next: Rise, cycle: Cycle) -> Bool {
+  cycle.peak == rise.peak
+    and cycle.trough == next.trough
+    and swings.is_halfway(signal, rise.trough, rise.peak, cycle.from)
+    and swings.is_halfway(signal, next.trough, next.peak, cycle.to)
+}
+
+// Both of a cycle's rises are in the list, and no other fits in the drop between them.
+proof fn joins_neighbors(signal: [Reading], rises: [Rise], cycle: Cycle) {
+  require are_all_rises(signal, rises) and swings.is_cycle(signal, cycle)
+  claim any k in 1..rises.size { joins(signal, rises[k - 1], rises[k], cycle) }
+
+  prove every rise: Rise {
+    if swings.is_rise(signal, rise.trough, rise.peak) { rises.has(rise) }
+  } by {
+    prove overlaps_any(rises, rise.trough, rise.peak)
+    prove every other in rises {
+      other == rise or other.peak <= rise.trough or rise.peak <= other.trough
+    } by {
+      swings.rises_are_apart(signal, rise.trough, rise.peak, other.trough, other.peak)
+    }
+  }
+
+  prove every j in 0..rises.size {
+    every i in 0..j { rises[i].peak < rises[j].trough }
+  }
+
+  prove every low in 0..cycle.peak {
+    if swings.is_rise(signal, low, cycle.peak) { rises.has(Rise { trough: low, peak: cycle.peak }) }
+  }
+
+  prove every high in cycle.trough..signal.size {
+    if swings.is_rise(signal, cycle.trough, high) {
+      rises.has(Rise { trough: cycle.trough, peak: high })
+    }
+  }
+
+  prove every rise in rises { rise.trough < cycle.peak or cycle.trough < rise.peak }
 }
