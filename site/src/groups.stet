@@ -56,6 +56,10 @@ pub fn group(sightings: [Sighting]) -> List<List<Sighting>> {
     }
   }
 
+  claim every given in sightings {
+    any members in result { members.has(given) }
+  }
+
   claim result.sum(members => members.size) == sightings.size
 
   var groups = List<List<Sighting>>()

@@ -47,6 +47,12 @@ pub fn rank(members: [Member]) -> List<Suspect> {
     }
   }
 
+  claim every member in members {
+    any suspect in result {
+      member.loop_index == suspect.loop_index and identical(member.finding, suspect.finding)
+    }
+  }
+
   members.map(member => weigh(member, members)).sorted_by(each => (-each.points(), each.delay))
 }
 

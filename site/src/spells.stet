@@ -1,5 +1,6 @@
 // Finds spells of oscillation: runs of several complete cycles that keep time.
 import ./cycles { Cycle }
+import ./swings
 import ./trend { Reading, Span }
 
 pub const least_cycles = 5
@@ -51,6 +52,14 @@ pub proof fn cycles_are_in_order(spells: [Spell]) {
   prove counted == spells[..last].flat_map(spell => spell.cycles) + spells[last].cycles
 }
 
+// Five of the signal's cycles, end to end, that keep time.
+pub spec fn is_oscillation(signal: [Reading], run: [Cycle]) -> Bool {
+  run.size == 5
+    and every cycle in run { swings.is_cycle(signal, cycle) }
+    and every i in 1..5 { run[i - 1].to == run[i].from }
+    and are_regular(run)
+}
+
 pub fn find_spells(signal: [Reading]) -> List<Spell> {
   claim every spell in result {
     every cycle in spell.cycles { cycles.is_complete(cycle, signal) }
@@ -59,7 +68,38 @@ pub fn find_spells(signal: [Reading]) -> List<Spell> {
   // No stretch of time is in two spells.
   claim are_in_order(result)
 
-  gather(cycles.find_cycles(signal))
+  // No oscillation is missed, though a spell may leave out some of its cycles.
+  claim every run: List<Cycle> {
+    if is_oscillation(signal, run) { counts_any(result, run) }
+  }
+
+  found = cycles.find_cycles(signal)
+  prove every run: List<Cycle> {
+    if is_oscillation(signal, run) {
+      any i in 0..found.size - 4 { run == found[i..i + 5] }
+    }
+  } by {
+    is_slice(run, found)
+  }
+
+  gather(found)
+}
+
+// Only one cycle begins where another ends, so a run of them is side by side in the list.
+proof fn is_slice(run: [Cycle], found: [Cycle]) {
+  require run.size == 5 and every cycle in run { found.has(cycle) }
+  require every i in 1..5 { run[i - 1].to == run[i].from }
+  require every i in 1..found.size { found[i - 1].to == found[i].from }
+  claim any i in 0..found.size - 4 { run == found[i..i + 5] }
+
+  prove every j in 0..found.size {
+    every i in 0..j { found[i].to <= found[j].from }
+  }
+
+  if found.find(run[0]) is some(at) {
+    prove every k in 0..5 { at + k < found.size and found[at + k] == run[k] }
+    prove run == found[at..at + 5]
+  }
 }
 
 spec fn are_regular(run: [Cycle]) -> Bool {
@@ -68,7 +108,7 @@ spec fn are_regular(run: [Cycle]) -> Bool {
   }
 }
 
-spec fn counts_any(spells: [Spell], run: [Cycle]) -> Bool {
+pub spec fn counts_any(spells: [Spell], run: [Cycle]) -> Bool {
   any spell in spells {
     any cycle in run { spell.cycles.has(cycle) }
   }

@@ -1,5 +1,5 @@
 // The whole search, from a plant's trends to its wobbles and their suspects.
-import ./cycles
+import ./cycles { Cycle }
 import ./findings { Finding }
 import ./groups { Sighting }
 import ./ranking { Member, Suspect }
@@ -116,6 +116,19 @@ spec fn comes_from(finding: Finding, loop_index: Size, sightings: [Sighting]) ->
   every spell in finding.spells { sightings.has(Sighting { loop_index, spell }) }
 }
 
+spec fn has_sighting(wobble: Wobble, sighting: Sighting) -> Bool {
+  opaque
+  any suspect in wobble.suspects {
+    suspect.loop_index == sighting.loop_index and suspect.finding.spells.has(sighting.spell)
+  }
+}
+
+spec fn reports(wobble: Wobble, loop_index: Int, run: [Cycle]) -> Bool {
+  any suspect in wobble.suspects {
+    suspect.loop_index == loop_index and spells.counts_any(suspect.finding.spells, run)
+  }
+}
+
 // Whatever the verdicts say, a loop earns no points for its tuning if it was in manual for a minute
 // that its verdict covers, and none for sticking unless its valve was seen stuck.
 spec fn is_spared(suspect: Suspect, trend: Trend) -> Bool {
@@ -131,7 +144,10 @@ spec fn is_spared(suspect: Suspect, trend: Trend) -> Bool {
 // The wobbles are in the order in which they began.
 pub fn find_wobbles(trends: [Trend]) -> List<Wobble> {
   claim every wobble in result {
-    every suspect in wobble.suspects { is_fair(suspect.finding, suspect.loop_index, trends) }
+    every suspect in wobble.suspects {
+      is_fair(suspect.finding, suspect.loop_index, trends)
+        and is_spared(suspect, trends[suspect.loop_index])
+    }
   }
 
   claim every wobble in result { is_ranked(wobble.suspects) and has_one_period(wobble) }
@@ -140,15 +156,69 @@ pub fn find_wobbles(trends: [Trend]) -> List<Wobble> {
     every i in 0..j { share_no_cycle(result[i], result[j]) }
   }
 
-  claim every wobble in result {
-    every suspect in wobble.suspects { is_spared(suspect, trends[suspect.loop_index]) }
+  // Five complete, regular cycles are always found: a wobble has that loop, and counts one or more.
+  claim misses_nothing(result, trends)
+
+  sightings = search(trends)
+  grouped = groups.group(sightings)
+  found = grouped.map(members => investigate(members, trends))
+  prove every j in 0..found.size {
+    every i in 0..j { share_no_cycle(found[i], found[j]) }
+  } by {
+    stay_apart(found[i], grouped[i], found[j], grouped[j])
   }
 
-  groups.group(search(trends)).map(sightings => investigate(sightings, trends))
+  prove every each in sightings {
+    any wobble in found { has_sighting(wobble, each) }
+  }
+
+  proof stay_found(trends, sightings, found)
+  found
+}
+
+proof fn stay_apart(one: Wobble, ours: [Sighting], other: Wobble, theirs: [Sighting]) {
+  require groups.are_apart(ours, theirs)
+  require every each in one.suspects { comes_from(each.finding, each.loop_index, ours) }
+  require every each in other.suspects { comes_from(each.finding, each.loop_index, theirs) }
+  claim share_no_cycle(one, other)
+}
+
+proof fn stay_found(trends: [Trend], sightings: [Sighting], found: [Wobble]) {
+  require sights_everything(sightings, trends)
+  require every each in sightings {
+    any wobble in found { has_sighting(wobble, each) }
+  }
+
+  claim misses_nothing(found, trends)
+}
+
+spec fn misses_nothing(found: [Wobble], trends: [Trend]) -> Bool {
+  opaque
+  every loop_index, trend in trends {
+    every run: List<Cycle> {
+      if spells.is_oscillation(trend.measured, run) {
+        any wobble in found { reports(wobble, loop_index, run) }
+      }
+    }
+  }
+}
+
+spec fn sights_everything(sightings: [Sighting], trends: [Trend]) -> Bool {
+  opaque
+  every loop_index, trend in trends {
+    every run: List<Cycle> {
+      if spells.is_oscillation(trend.measured, run) {
+        any each in sightings {
+          each.loop_index == loop_index and any cycle in run { each.spell.cycles.has(cycle) }
+        }
+      }
+    }
+  }
 }
 
 fn search(trends: [Trend]) -> List<Sighting> {
   claim are_real(result, trends) and groups.are_in_order(result)
+  claim sights_everything(result, trends)
 
   var sightings = List<Sighting>()
   for loop_index, trend in trends {
@@ -176,6 +246,7 @@ fn investigate(sightings: [Sighting], trends: [Trend]) -> Wobble {
   proved require are_real(sightings, trends) and not sightings.is_empty()
   proved require groups.share_period(sightings) and groups.are_in_order(sightings)
   claim is_ranked(result.suspects) and has_one_period(result) and lists_loops_once(result)
+  claim every each in sightings { has_sighting(result, each) }
   claim every each in result.suspects { comes_from(each.finding, each.loop_index, sightings) }
   claim every suspect in result.suspects { is_fair(suspect.finding, suspect.loop_index, trends) }
 
@@ -197,6 +268,12 @@ fn investigate(sightings: [Sighting], trends: [Trend]) -> Wobble {
 fn examine_each(sightings: [Sighting], trends: [Trend]) -> List<Member> {
   proved require are_real(sightings, trends) and groups.are_in_order(sightings)
   claim every member in result { is_fair(member.finding, member.loop_index, trends) }
+  claim every each in sightings {
+    any member in result {
+      member.loop_index == each.loop_index and member.finding.spells.has(each.spell)
+    }
+  }
+
   claim every member in result { comes_from(member.finding, member.loop_index, sightings) }
   claim every j in 0..result.size {
     every i in 0..j { result[i].loop_index < result[j].loop_index }
@@ -204,7 +281,14 @@ fn examine_each(sightings: [Sighting], trends: [Trend]) -> List<Member> {
 
   var members = List<Member>()
   for loop_index, trend in trends {
+    invariant every each in sightings {
+      each.loop_index >= loop_index or any member in members {
+        member.loop_index == each.loop_index and member.finding.spells.has(each.spell)
+      }
+    }
+
     own = sightings.filter(each => each.loop_index == loop_index).map(each => each.spell)
+    prove every each in sightings { each.loop_index != loop_index or own.has(each.spell) }
     if own.is_empty() { continue }
     members.push(Member { loop_index, finding: findings.examine(trend, own) })
   }
