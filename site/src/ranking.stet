@@ -37,8 +37,9 @@ pub spec fn is_scored(suspect: Suspect) -> Bool {
 
 // The likeliest source comes first, and a tie goes to the loop that began sooner.
 pub fn rank(members: [Member]) -> List<Suspect> {
-  claim is_permutation(result.map(each => each.loop_index), members.map(each => each.loop_index))
   claim result.size == members.size
+  claim result.all_distinct(each => each.loop_index)
+    == members.all_distinct(each => each.loop_index)
   claim every suspect in result { is_scored(suspect) }
   claim every i in 1..result.size { result[i - 1].points() >= result[i].points() }
   claim every suspect in result {

@@ -2,9 +2,9 @@
 import ./cycles { Cycle }
 import ./findings { Finding }
 import ./groups { Sighting }
+import ./promises
 import ./ranking { Member, Suspect }
 import ./spells
-import ./stalls
 import ./trend { Span, Trend }
 
 // One oscillation, and all the loops that share it.
@@ -51,119 +51,28 @@ pub fn parts_of(loop_index: Size, found: [Wobble]) -> List<Part> {
   parts
 }
 
-// The three rules of SPEC.md, as they apply to what's said about one loop.
-spec fn is_fair(finding: Finding, loop_index: Size, trends: [Trend]) -> Bool {
-  loop_index < trends.size
-    and findings.spares_manual(finding, trends[loop_index])
-    and findings.shows_sticking(finding, trends[loop_index])
-    and not finding.spells.is_empty()
-    and every spell in finding.spells {
-      is_real(spell, trends[loop_index])
-        and finding.span.from <= spell.span().from
-        and spell.span().to <= finding.span.to
-    }
-}
-
-spec fn is_real(spell: spells.Spell, trend: Trend) -> Bool {
-  every cycle in spell.cycles { cycles.is_complete(cycle, trend.measured) }
-}
-
-spec fn are_real(sightings: [Sighting], trends: [Trend]) -> Bool {
-  every each in sightings {
-    each.loop_index < trends.size and is_real(each.spell, trends[each.loop_index])
-  }
-}
-
-spec fn is_ranked(suspects: [Suspect]) -> Bool {
-  every suspect in suspects { ranking.is_scored(suspect) }
-    and every i in 1..suspects.size { suspects[i - 1].points() >= suspects[i].points() }
-}
-
-// No spell in a wobble has a period that's over 15% longer than another's.
-spec fn has_one_period(wobble: Wobble) -> Bool {
-  every a in wobble.suspects {
-    every b in wobble.suspects {
-      every ours in a.finding.spells {
-        every theirs in b.finding.spells { groups.is_near(ours, theirs) }
-      }
-    }
-  }
-}
-
-spec fn lists_loops_once(wobble: Wobble) -> Bool {
-  every j in 0..wobble.suspects.size {
-    every i in 0..j {
-      wobble.suspects[i].loop_index != wobble.suspects[j].loop_index
-    }
-  }
-}
-
-// No minute of a loop is in a spell of both wobbles. Within one, Finding and Spell claim the same.
-spec fn share_no_cycle(one: Wobble, other: Wobble) -> Bool {
-  every a in one.suspects {
-    every b in other.suspects {
-      a.loop_index != b.loop_index or every ours in a.finding.spells {
-        every theirs in b.finding.spells {
-          spells.end(ours) <= spells.start(theirs) or spells.end(theirs) <= spells.start(ours)
-        }
-      }
-    }
-  }
-}
-
-// Each of the finding's spells is one of the sightings of that loop.
-spec fn comes_from(finding: Finding, loop_index: Size, sightings: [Sighting]) -> Bool {
-  every spell in finding.spells { sightings.has(Sighting { loop_index, spell }) }
-}
-
-spec fn has_sighting(wobble: Wobble, sighting: Sighting) -> Bool {
-  opaque
-  any suspect in wobble.suspects {
-    suspect.loop_index == sighting.loop_index and suspect.finding.spells.has(sighting.spell)
-  }
-}
-
-spec fn reports(wobble: Wobble, loop_index: Int, run: [Cycle]) -> Bool {
-  any suspect in wobble.suspects {
-    suspect.loop_index == loop_index and spells.counts_any(suspect.finding.spells, run)
-  }
-}
-
-// Whatever the verdicts say, a loop earns no points for its tuning if it was in manual for a minute
-// that its verdict covers, and none for sticking unless its valve was seen stuck.
-spec fn is_spared(suspect: Suspect, trend: Trend) -> Bool {
-  (finding, clues) = (suspect.finding, suspect.clues)
-  was_off = any minute in finding.span.from..finding.span.to {
-    any manual in trend.manual { manual.from <= minute < manual.to }
-  }
-
-  was_stuck = any stall in finding.stalls { stalls.is_stuck(trend, stall) }
-  (not was_off or not clues.has(:amplifies)) and (was_stuck or not clues.has(:sticks))
-}
-
 // The wobbles are in the order in which they began.
 pub fn find_wobbles(trends: [Trend]) -> List<Wobble> {
   claim every wobble in result {
     every suspect in wobble.suspects {
-      is_fair(suspect.finding, suspect.loop_index, trends)
-        and is_spared(suspect, trends[suspect.loop_index])
+      promises.is_fair(suspect.finding, suspect.loop_index, trends)
+        and promises.is_spared(suspect, trends[suspect.loop_index])
     }
   }
 
-  claim every wobble in result { is_ranked(wobble.suspects) and has_one_period(wobble) }
-  claim every wobble in result { lists_loops_once(wobble) }
+  claim promises.misses_nothing(result, trends)
+  claim every wobble in result { promises.is_ranked(wobble.suspects) }
+  claim every wobble in result { promises.has_one_period(wobble) }
+  claim every wobble in result { promises.lists_loops_once(wobble) }
   claim every j in 0..result.size {
-    every i in 0..j { share_no_cycle(result[i], result[j]) }
+    every i in 0..j { promises.share_no_cycle(result[i], result[j]) }
   }
-
-  // Five complete, regular cycles are always found: a wobble has that loop, and counts one or more.
-  claim misses_nothing(result, trends)
 
   sightings = search(trends)
   grouped = groups.group(sightings)
   found = grouped.map(members => investigate(members, trends))
   prove every j in 0..found.size {
-    every i in 0..j { share_no_cycle(found[i], found[j]) }
+    every i in 0..j { promises.share_no_cycle(found[i], found[j]) }
   } by {
     stay_apart(found[i], grouped[i], found[j], grouped[j])
   }
@@ -174,46 +83,6 @@ pub fn find_wobbles(trends: [Trend]) -> List<Wobble> {
 
   proof stay_found(trends, sightings, found)
   found
-}
-
-proof fn stay_apart(one: Wobble, ours: [Sighting], other: Wobble, theirs: [Sighting]) {
-  require groups.are_apart(ours, theirs)
-  require every each in one.suspects { comes_from(each.finding, each.loop_index, ours) }
-  require every each in other.suspects { comes_from(each.finding, each.loop_index, theirs) }
-  claim share_no_cycle(one, other)
-}
-
-proof fn stay_found(trends: [Trend], sightings: [Sighting], found: [Wobble]) {
-  require sights_everything(sightings, trends)
-  require every each in sightings {
-    any wobble in found { has_sighting(wobble, each) }
-  }
-
-  claim misses_nothing(found, trends)
-}
-
-spec fn misses_nothing(found: [Wobble], trends: [Trend]) -> Bool {
-  opaque
-  every loop_index, trend in trends {
-    every run: List<Cycle> {
-      if spells.is_oscillation(trend.measured, run) {
-        any wobble in found { reports(wobble, loop_index, run) }
-      }
-    }
-  }
-}
-
-spec fn sights_everything(sightings: [Sighting], trends: [Trend]) -> Bool {
-  opaque
-  every loop_index, trend in trends {
-    every run: List<Cycle> {
-      if spells.is_oscillation(trend.measured, run) {
-        any each in sightings {
-          each.loop_index == loop_index and any cycle in run { each.spell.cycles.has(cycle) }
-        }
-      }
-    }
-  }
 }
 
 fn search(trends: [Trend]) -> List<Sighting> {
@@ -245,10 +114,13 @@ fn search(trends: [Trend]) -> List<Sighting> {
 fn investigate(sightings: [Sighting], trends: [Trend]) -> Wobble {
   proved require are_real(sightings, trends) and not sightings.is_empty()
   proved require groups.share_period(sightings) and groups.are_in_order(sightings)
-  claim is_ranked(result.suspects) and has_one_period(result) and lists_loops_once(result)
+  claim promises.is_ranked(result.suspects)
+  claim promises.has_one_period(result) and promises.lists_loops_once(result)
   claim every each in sightings { has_sighting(result, each) }
   claim every each in result.suspects { comes_from(each.finding, each.loop_index, sightings) }
-  claim every suspect in result.suspects { is_fair(suspect.finding, suspect.loop_index, trends) }
+  claim every suspect in result.suspects {
+    promises.is_fair(suspect.finding, suspect.loop_index, trends)
+  }
 
   var span = sightings[0].spell.span(), minutes = 0, count = 0
   for each in sightings {
@@ -257,17 +129,20 @@ fn investigate(sightings: [Sighting], trends: [Trend]) -> Wobble {
     count += each.spell.cycles.size
   }
 
-  Wobble {
+  wobble = Wobble {
     suspects: ranking.rank(examine_each(sightings, trends)),
     span,
     period: minutes * 60 / count,
   }
+
+  proof stay_in_time(wobble, sightings)
+  wobble
 }
 
 // A loop may have several spells in one wobble, and gets one finding for them all.
 fn examine_each(sightings: [Sighting], trends: [Trend]) -> List<Member> {
   proved require are_real(sightings, trends) and groups.are_in_order(sightings)
-  claim every member in result { is_fair(member.finding, member.loop_index, trends) }
+  claim every member in result { promises.is_fair(member.finding, member.loop_index, trends) }
   claim every each in sightings {
     any member in result {
       member.loop_index == each.loop_index and member.finding.spells.has(each.spell)
@@ -275,9 +150,7 @@ fn examine_each(sightings: [Sighting], trends: [Trend]) -> List<Member> {
   }
 
   claim every member in result { comes_from(member.finding, member.loop_index, sightings) }
-  claim every j in 0..result.size {
-    every i in 0..j { result[i].loop_index < result[j].loop_index }
-  }
+  claim result.all_distinct(member => member.loop_index)
 
   var members = List<Member>()
   for loop_index, trend in trends {
@@ -294,4 +167,59 @@ fn examine_each(sightings: [Sighting], trends: [Trend]) -> List<Member> {
   }
 
   members
+}
+
+// The rest is proof. It carries what's known of the sightings over to the wobbles made from them.
+
+spec fn are_real(sightings: [Sighting], trends: [Trend]) -> Bool {
+  every each in sightings {
+    each.loop_index < trends.size and promises.is_real(each.spell, trends[each.loop_index])
+  }
+}
+
+spec fn sights_everything(sightings: [Sighting], trends: [Trend]) -> Bool {
+  opaque
+  every loop_index, trend in trends {
+    every run: List<Cycle> {
+      if spells.is_oscillation(trend.measured, run) {
+        any each in sightings {
+          each.loop_index == loop_index and any cycle in run { each.spell.cycles.has(cycle) }
+        }
+      }
+    }
+  }
+}
+
+// Each of the finding's spells is one of the sightings of that loop.
+spec fn comes_from(finding: Finding, loop_index: Size, sightings: [Sighting]) -> Bool {
+  every spell in finding.spells { sightings.has(Sighting { loop_index, spell }) }
+}
+
+spec fn has_sighting(wobble: Wobble, sighting: Sighting) -> Bool {
+  opaque
+  any suspect in wobble.suspects {
+    suspect.loop_index == sighting.loop_index and suspect.finding.spells.has(sighting.spell)
+  }
+}
+
+proof fn stay_in_time(wobble: Wobble, sightings: [Sighting]) {
+  require groups.share_period(sightings)
+  require every each in wobble.suspects { comes_from(each.finding, each.loop_index, sightings) }
+  claim promises.has_one_period(wobble)
+}
+
+proof fn stay_apart(one: Wobble, ours: [Sighting], other: Wobble, theirs: [Sighting]) {
+  require groups.are_apart(ours, theirs)
+  require every each in one.suspects { comes_from(each.finding, each.loop_index, ours) }
+  require every each in other.suspects { comes_from(each.finding, each.loop_index, theirs) }
+  claim promises.share_no_cycle(one, other)
+}
+
+proof fn stay_found(trends: [Trend], sightings: [Sighting], found: [Wobble]) {
+  require sights_everything(sightings, trends)
+  require every each in sightings {
+    any wobble in found { has_sighting(wobble, each) }
+  }
+
+  claim promises.misses_nothing(found, trends)
 }

@@ -1,0 +1,92 @@
+// What the search promises of its answer, for any trends at all. None of this runs: `find_wobbles`
+// is proved to keep it.
+import ./cycles { Cycle }
+import ./findings { Finding }
+import ./groups
+import ./ranking { Suspect }
+import ./spells { Spell }
+import ./stalls
+import ./trend { Trend }
+import ./wobbles { Wobble }
+
+// The three rules of SPEC.md, as they apply to what's said about one loop.
+pub spec fn is_fair(finding: Finding, loop_index: Size, trends: [Trend]) -> Bool {
+  loop_index < trends.size
+    and findings.spares_manual(finding, trends[loop_index])
+    and findings.shows_sticking(finding, trends[loop_index])
+    and not finding.spells.is_empty()
+    and every spell in finding.spells {
+      is_real(spell, trends[loop_index])
+        and finding.span.from <= spell.span().from
+        and spell.span().to <= finding.span.to
+    }
+}
+
+pub spec fn is_real(spell: Spell, trend: Trend) -> Bool {
+  every cycle in spell.cycles { cycles.is_complete(cycle, trend.measured) }
+}
+
+// Whatever the verdicts say, a loop earns no points for its tuning if it was in manual for a minute
+// that its verdict covers, and none for sticking unless its valve was seen stuck.
+pub spec fn is_spared(suspect: Suspect, trend: Trend) -> Bool {
+  (finding, clues) = (suspect.finding, suspect.clues)
+  was_off = any minute in finding.span.from..finding.span.to {
+    any manual in trend.manual { manual.from <= minute < manual.to }
+  }
+
+  was_stuck = any stall in finding.stalls { stalls.is_stuck(trend, stall) }
+  (not was_off or not clues.has(:amplifies)) and (was_stuck or not clues.has(:sticks))
+}
+
+// Five complete, regular cycles are always found: a wobble has that loop, and counts one or more.
+pub spec fn misses_nothing(found: [Wobble], trends: [Trend]) -> Bool {
+  opaque
+  every loop_index, trend in trends {
+    every run: List<Cycle> {
+      if spells.is_oscillation(trend.measured, run) {
+        any wobble in found { reports(wobble, loop_index, run) }
+      }
+    }
+  }
+}
+
+spec fn reports(wobble: Wobble, loop_index: Int, run: [Cycle]) -> Bool {
+  any suspect in wobble.suspects {
+    suspect.loop_index == loop_index and spells.counts_any(suspect.finding.spells, run)
+  }
+}
+
+pub spec fn is_ranked(suspects: [Suspect]) -> Bool {
+  every suspect in suspects { ranking.is_scored(suspect) }
+    and every i in 1..suspects.size { suspects[i - 1].points() >= suspects[i].points() }
+}
+
+// No spell in a wobble has a period that's over 15% longer than another's.
+pub spec fn has_one_period(wobble: Wobble) -> Bool {
+  opaque
+  every a in wobble.suspects {
+    every b in wobble.suspects {
+      every ours in a.finding.spells {
+        every theirs in b.finding.spells { groups.is_near(ours, theirs) }
+      }
+    }
+  }
+}
+
+pub spec fn lists_loops_once(wobble: Wobble) -> Bool {
+  wobble.suspects.all_distinct(suspect => suspect.loop_index)
+}
+
+// No minute of a loop is in a spell of both wobbles. Within one, Finding and Spell claim the same.
+pub spec fn share_no_cycle(one: Wobble, other: Wobble) -> Bool {
+  opaque
+  every a in one.suspects {
+    every b in other.suspects {
+      a.loop_index != b.loop_index or every ours in a.finding.spells {
+        every theirs in b.finding.spells {
+          spells.end(ours) <= spells.start(theirs) or spells.end(theirs) <= spells.start(ours)
+        }
+      }
+    }
+  }
+}
