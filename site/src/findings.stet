@@ -50,6 +50,13 @@ pub spec fn spares_manual(finding: Finding, trend: Trend) -> Bool {
   }
 }
 
+// Nor is a loop let off as manual unless it really was, for a minute at least.
+pub spec fn shows_manual(finding: Finding, trend: Trend) -> Bool {
+  finding.verdict != :manual or any manual in trend.manual {
+    max(manual.from, finding.span.from) < min(manual.to, finding.span.to)
+  }
+}
+
 // Sticking is only ever the verdict on a valve that was seen stuck for half of the time or more.
 pub spec fn shows_sticking(finding: Finding, trend: Trend) -> Bool {
   finding.verdict != :sticking
@@ -73,7 +80,7 @@ pub fn examine(trend: Trend, take found: List<Spell>) -> Finding {
     result.span.from <= spell.span().from and spell.span().to <= result.span.to
   }
 
-  claim spares_manual(result, trend) and shows_sticking(result, trend)
+  claim spares_manual(result, trend) and shows_manual(result, trend) and shows_sticking(result, trend)
   claim result.measured == shapes.average(trend.measured, found.flat_map(spell => spell.cycles))
   claim result.command == shapes.average(trend.command, found.flat_map(spell => spell.cycles))
   claim result.stalls.is_empty() == (result.verdict != :sticking)

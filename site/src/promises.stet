@@ -13,6 +13,7 @@ import ./wobbles { Wobble }
 pub spec fn is_fair(finding: Finding, loop_index: Size, trends: [Trend]) -> Bool {
   loop_index < trends.size
     and findings.spares_manual(finding, trends[loop_index])
+    and findings.shows_manual(finding, trends[loop_index])
     and findings.shows_sticking(finding, trends[loop_index])
     and not finding.spells.is_empty()
     and every spell in finding.spells {
