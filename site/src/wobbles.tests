@@ -1,3 +1,4 @@
+import ./trend { Reading }
 import ./waves
 
 // A loop that's quiet for `delay` minutes, and then swings every 20 minutes with its valve at rest.
@@ -57,4 +58,44 @@ test "a wobble's period is the mean of all its cycles, and a period over 15% off
 
   expect find_wobbles(trends).map(wobble => (wobble.suspects.size, wobble.period))
     == [(2, (15 * 40 + 5 * 46) * 60 / 20), (1, 47 * 60)]
+}
+
+// A stretch of square or sawtooth waves, whose lengths creep by `growth` from one to the next.
+data Burst { period: Size, growth: Size, count: Size, swing: Int, is_square: Bool }
+  where 2 <= period <= 16 and growth <= 2 and 3 <= count <= 9 and 0 <= swing <= 10_000
+
+type Bursts = List<Burst> where it.size <= 4
+type Plant = List<Bursts> where it.size <= 4
+
+fn signal_of(bursts: [Burst]) -> List<Reading> {
+  var signal = List<Reading>()
+  for burst in bursts {
+    for i in 0..burst.count {
+      length = burst.period + i * burst.growth
+      signal.append(
+        if burst.is_square {
+          waves.square(length, burst.swing, length)
+        } else {
+          List.filled_by(length, t => burst.swing * t / length)
+        }
+      )
+    }
+  }
+
+  signal
+}
+
+// The proofs are about a search that returns, so this looks for trends that make it panic.
+test "on any waves, the search returns, with the time and the period of its spells" (plant: Plant) {
+  trends = plant.map(bursts => {
+    signal = signal_of(bursts)
+    waves.trend_of(signal, signal.reversed())
+  })
+
+  for wobble in find_wobbles(trends) {
+    counted = wobble.suspects.flat_map(suspect => suspect.finding.cycles())
+    expect wobble.span.from == counted.map(cycle => cycle.from).min()
+    expect wobble.span.to == counted.map(cycle => cycle.to).max()
+    expect wobble.period == counted.sum(cycle => Int(cycle.to - cycle.from)) * 60 / counted.size
+  }
 }
