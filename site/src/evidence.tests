@@ -94,3 +94,16 @@ test "only the stalls that are wholly in view are measured" {
   expect tab.count(css(".valve-plot .stall")) == jumps - 1
   expect tab.has_text(css(".valve-plot figcaption"), "median of {jumps - 1} stalls")
 }
+
+test "a follower in manual is shown as that in a later wobble too, with no points for its tuning" {
+  tab = open_tab("/?week=2")
+  open_wobble(tab, 2)
+  tab.click("Suspect 5, LC-305")
+  expect tab.texts(css(".suspects tr:has([aria-current]) [class*=verdict-]")) == ["Manual"]
+  expect tab.texts(css(".evidence h2")) == ["LC-305 was in manual"]
+  expect tab.texts(css(".reason"))
+    == ["Its controller was off for some or all of this time, so its tuning isn't blamed."]
+  expect tab.texts(css(".clues li span")) == ["It began within a cycle of the first"]
+  expect tab.is_visible("10 points as a source")
+  expect tab.is_visible(css(".closeup .valve .manual-time"))
+}

@@ -80,7 +80,9 @@ pub fn examine(trend: Trend, take found: List<Spell>) -> Finding {
     result.span.from <= spell.span().from and spell.span().to <= result.span.to
   }
 
-  claim spares_manual(result, trend) and shows_manual(result, trend) and shows_sticking(result, trend)
+  claim spares_manual(result, trend)
+    and shows_manual(result, trend)
+    and shows_sticking(result, trend)
   claim result.measured == shapes.average(trend.measured, found.flat_map(spell => spell.cycles))
   claim result.command == shapes.average(trend.command, found.flat_map(spell => spell.cycles))
   claim result.stalls.is_empty() == (result.verdict != :sticking)

@@ -21,6 +21,11 @@ test "a smooth swing is put down to tuning only if the controller more than doub
   expect finding_for(waves.smooth_loop(40, 400, 400)).verdict == :following
 }
 
+test "a square wave isn't put down to tuning, however far the command swings" {
+  trend = waves.trend_of(waves.square(40, 200, 400), waves.square(40, -900, 400))
+  expect finding_for(trend).verdict == :following
+}
+
 test "one minute in manual, anywhere in the spell, rules out bad tuning" {
   minute = each(9, 10, 200, 369, 370)
   trend = Trend {

@@ -121,6 +121,9 @@ test "so does the wall of one wobble, even for spells that are only partly in vi
   show_hours(tab, 76, 85)
   expect tab.count(css("[data-loop='505'] .spell.tint-1")) == 2
   expect_strip(tab, :sump, spells_of(27, :sump)[1..3])
+
+  // Each is drawn over in its color, as far as the edge of the view.
+  expect edges(tab, "[data-loop='505']", ".spell .trace") == [(76 * 60, 4731), (4949, 85 * 60)]
 }
 
 test "stalls are marked in a wobble that isn't the loop's first" {

@@ -15,6 +15,13 @@ test "the map shows each likely source, and then all the loops of the wobble tha
   expect selected_tags(tab) == ["PC-604"]
 }
 
+test "a loop is lit for the wobble that's opened, even if it was in earlier ones" {
+  tab = open_tab("/")
+  open_wobble(tab, 2)
+  expect lit(tab).has("TC-303") and lit(tab).sorted() == tab.texts(css(".wall li b")).sorted()
+  expect tab.count(css(".node.lit.tint-2")) == 11
+}
+
 test "at the cursor, only the loops that the wobble has reached are lit, and a high one rises" {
   tab = open_tab("/")
   show_hours(tab, 64, 66)
