@@ -154,6 +154,8 @@ fn examine_each(sightings: [Sighting], trends: [Trend]) -> List<Member> {
 
   var members = List<Member>()
   for loop_index, trend in trends {
+    invariant members.all_distinct(member => member.loop_index)
+    invariant every member in members { member.loop_index < loop_index }
     invariant every each in sightings {
       each.loop_index >= loop_index or any member in members {
         member.loop_index == each.loop_index and member.finding.spells.has(each.spell)
