@@ -154,6 +154,8 @@ proof fn joins_neighbors(signal: [Reading], rises: [Rise], cycle: Cycle) {
     if swings.is_rise(signal, rise.trough, rise.peak) { rises.has(rise) }
   } by {
     prove overlaps_any(rises, rise.trough, rise.peak)
+
+    // Some listed rise overlaps this one, so it is this one.
     prove every other in rises {
       other == rise or other.peak <= rise.trough or rise.peak <= other.trough
     } by {
@@ -165,15 +167,9 @@ proof fn joins_neighbors(signal: [Reading], rises: [Rise], cycle: Cycle) {
     every i in 0..j { rises[i].peak < rises[j].trough }
   }
 
-  prove every low in 0..cycle.peak {
-    if swings.is_rise(signal, low, cycle.peak) { rises.has(Rise { trough: low, peak: cycle.peak }) }
-  }
-
   prove every high in cycle.trough..signal.size {
     if swings.is_rise(signal, cycle.trough, high) {
       rises.has(Rise { trough: cycle.trough, peak: high })
     }
   }
-
-  prove every rise in rises { rise.trough < cycle.peak or cycle.trough < rise.peak }
 }

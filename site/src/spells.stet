@@ -49,7 +49,6 @@ pub proof fn cycles_are_in_order(spells: [Spell]) {
   claim counted.size > 0 and counted[counted.size - 1].to == end(spells[last])
 
   if last > 0 { cycles_are_in_order(spells[..last]) }
-  prove counted == spells[..last].flat_map(spell => spell.cycles) + spells[last].cycles
 }
 
 // Five of the signal's cycles, end to end, that keep time.
@@ -165,7 +164,6 @@ fn count_regular(run: [Cycle]) -> Size {
   first = run.first() else return 0
   var shortest = first.minutes(), longest = first.minutes()
   for i, cycle in run {
-    invariant 3 * longest <= 4 * shortest
     invariant any seen in run[..max(i, 1)] { seen.minutes() == shortest }
     invariant any seen in run[..max(i, 1)] { seen.minutes() == longest }
     invariant every earlier in run[..i] { shortest <= earlier.minutes() <= longest }

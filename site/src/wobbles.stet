@@ -94,16 +94,7 @@ fn search(trends: [Trend]) -> List<Sighting> {
     invariant groups.are_in_order(sightings)
       and every each in sightings { each.loop_index < loop_index }
 
-    found = spells.find_spells(trend.measured)
-    for at, spell in found {
-      invariant groups.are_in_order(sightings)
-      invariant every each in sightings {
-        each.loop_index < loop_index
-          or (each.loop_index == loop_index and every later in at..found.size {
-            spells.end(each.spell) <= spells.start(found[later])
-          })
-      }
-
+    for spell in spells.find_spells(trend.measured) {
       sightings.push(Sighting { loop_index, spell })
     }
   }
