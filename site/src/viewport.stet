@@ -8,7 +8,7 @@ const least_seconds = 60 * 60
 
 pub type Viewport { pub readonly start: Int, pub readonly seconds: Int }
   // However it's dragged or zoomed, it shows an hour or more, and nothing outside the week.
-  claim @seconds >= least_seconds and 0 <= @start and @start + @seconds <= week_seconds
+  claim @seconds >= 3600 and 0 <= @start and @start + @seconds <= 7 * 24 * 3600
 
 // The nearest viewport to the one that's asked for.
 pub fn Viewport.new(start: Int, seconds: Int) -> Viewport {
