@@ -20,34 +20,51 @@ server. It's written in Stet, whose pages are experimental, and has only been tr
 - **Test the theory** by replaying the week with that loop serviced, retuned or put in manual.
 - **What really happened** lists the planted faults. There are 52 weeks, and `?week=7` links to one.
 
-## The rules
+## What's proved
 
-Percentages are of an instrument's range. Each rule is proved for everything that the search
-returns, for any trends at all (`find_wobbles`, in site/src/wobbles.stet).
+Percentages are of an instrument's range. These are proved of everything that the search returns,
+for any trends at all. They're stated in site/src/promises.stet and on the types Spell and Finding,
+and `find_wobbles` claims them.
 
 1. **A loop in manual is never accused of bad tuning.** A verdict covers the time from the loop's
-   first counted cycle in a wobble to its last. One minute of manual in that time rules it out.
+   first counted cycle in a wobble to its last. One minute of manual in that time rules out both
+   that verdict and any points for its tuning. A loop is only said to be in manual if it was.
 2. **An oscillation needs several complete, regular cycles.** A spell has at least five, end to end,
    and none lasts over a third longer than another. In each, the measurement rises, falls by at
-   least 0.6%, and rises again. That each one is marked on the page is only tested.
+   least 0.6%, and rises again. No cycle is counted twice, in one wobble or in two.
 3. **Sticking is suggested only when the command keeps changing while the response stays still.** In
    a stall, the command moves the same way every minute for six minutes or more, and by at least 1%,
-   while the measurement stays within 0.25% of where it was. Stalls have to fill half of the time
-   that the verdict covers. That a stall also ends in a jump of 1% is only tested.
+   while the measurement stays within 0.25% of where it was. The next minute, that jumps by 1% or
+   more. Stalls have to fill half of the time that the verdict covers, and a loop earns points for
+   sticking only with that verdict.
+4. **An oscillation is never missed.** Wherever a measurement has five regular cycles in a row, a
+   wobble lists that loop and counts at least one of the five. It may leave out the others, as it
+   does a lopsided first cycle. A cycle runs from halfway up one rise to halfway up the next, where
+   each rise and fall is of 0.6% or more. site/src/swings.stet defines that by the readings alone.
+5. **A wobble's loops share a period.** None of its spells has a mean period, in whole seconds,
+   that's over 15% longer than another's.
+6. **A wobble lists each loop once,** in order of their points, and no clue counts twice.
 
-It's also proved that any two spells in a group have periods within 15% of each other, that suspects
-are listed in order of their points, and that the view never leaves the week or shows less than an
-hour.
+Two things are proved beyond the search. The lists that the marks are drawn from have every wobble
+that a loop is in, and every cycle of its spells there, once each and in order. And the view never
+leaves the week or shows less than an hour.
+
+The proofs stop at those values, and say nothing of what's drawn. They also cover only a search that
+returns: indexes and sums that aren't proved safe are checked as it runs, and would panic.
 
 ## What's only tested
 
-The proofs say that nothing is reported wrongly by those rules, and a search that found nothing
-would pass them. These are tested:
-
-- **Finding things.** In all 52 weeks, each planted fault tops a ranking with the right verdict, and
-  no other loop is accused. The measured push is within a tenth of the simulated valve's.
-- **Measuring.** That's periods, wave shapes, when each loop began, and the points that it earns.
-- **The page.** Tests read back its figures, lists and drawings, and try its gestures and keys.
+- **That each counted cycle is marked.** Tests compare the wall's tints and notches with every spell
+  of every loop in weeks 1 and 27. They read back the close-up's bands, numbers and counts for a
+  loop that's in three wobbles, and for one that has two spells in one (site/src/marks.tests).
+- **Finding the fault.** A search that accused nobody, or never put two loops in one wobble, would
+  pass the proofs. In all 52 weeks, each planted fault tops a ranking with the right verdict, and no
+  other loop is accused. The measured push is within a tenth of the simulated valve's.
+- **Measuring.** That's the periods that are shown, wave shapes, when each loop began, and the
+  points for beginning early, swinging most or being square.
+- **That the search doesn't panic,** in the 52 weeks and on generated waves.
+- **The rest of the page.** Tests read back its figures, lists and drawings, and try its gestures
+  and keys.
 
 The search's limits were chosen for this simulator, and it has seen no real plant. It calls a loop
 badly tuned if its wave isn't square and its command swings over twice as far as its measurement,
@@ -57,11 +74,12 @@ can make a follower seem early.
 
 ## The code
 
-All of it is in site/src. The first three groups have no vars or views.
+All of it is in site/src. The first four groups have no vars or views.
 
 | Job | Files |
 |-|-|
 | The search | trend, cycles, spells, stalls, shapes, findings, groups, ranking, wobbles |
+| What's claimed of it, which never runs | promises, swings |
 | The made-up plant | plant, story, simulator, trial |
 | Helpers for the page | viewport, focus, traces, words |
 | State | week, desk, commands |
