@@ -67,3 +67,11 @@ test "a loop is selected by its name, its strip or the keys, but not by a drag" 
   tab.click("FC-402 Vent")
   expect selected_tags(tab).is_empty()
 }
+
+test "a follower whose target was moved just before a wobble isn't said to have begun it" {
+  // The swing gets in at TC-302. An hour before that, an operator ramps FC-402 to a new target.
+  tab = open_tab("/?week=44")
+  open_wobble(tab, 3)
+  expect tab.texts(css(".wall li b"))[0] == "TC-302"
+  expect tab.texts(css(".clues li span")) == ["It began first", "It has the largest swing"]
+}
