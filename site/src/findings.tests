@@ -64,6 +64,25 @@ test "a lopsided first cycle isn't counted, but the wave still began with it" {
   expect (finding.began, finding.span.from) == (100, 113)
 }
 
+// It climbs or falls by up to the wave's whole swing, over 100 minutes.
+data Ramp { from: Size, height: Int } where from <= 300 and -300 <= height <= 300
+
+test "a slow ramp, before a wave or as it starts, never makes it seem early" (ramp: Ramp) {
+  period = each(20, 40)
+  wave = waves.delayed(300, waves.square(period, each(-300, 300), 600))
+  signal: List<Reading> =
+    List.filled_by(900, t => { wave[t] + ramp.height * (t - ramp.from).clamp(0, 100) / 100 })
+
+  // A ramp that goes against the wave's first swing may hide that one, but not the second.
+  expect 300 <= finding_for(waves.trend_of(signal, waves.flat(900))).began <= 300 + period / 2
+}
+
+test "a wave began with its first cycles, however many were too faint to count" {
+  faint = waves.square(20, 58, 20 * each(1..=8))
+  signal = waves.delayed(100, faint + waves.square(20, 64, 200))
+  expect finding_for(waves.trend_of(signal, waves.flat(signal.size))).began == 100
+}
+
 test "every spell's cycles are counted, timed and averaged" {
   // Six cycles of 20 minutes swing by 2%, and then nine of 22 minutes swing by 7%.
   signal = waves.square(20, 200, 140) + List.filled(100, 4900) + waves.square(22, 700, 220)

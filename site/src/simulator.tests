@@ -38,6 +38,27 @@ test "in every week, the search finds each fault from the trends alone, and accu
   }
 }
 
+test "in every week, a wobble begins at its source once the fault has, and spreads down the pipes" {
+  set_time_limit(120s)
+  plot = story.for_week(each(1..=52))
+  found = wobbles.find_wobbles(run_week(plot))
+  expect every i in 1..found.size { found[i - 1].began() <= found[i].began() }
+
+  for fault in plot.faults {
+    wobble = found.first_where(each => each.suspects[0].loop_index == Int(fault.source))
+      else panic("{fault.source.tag()} tops no ranking")
+    firsts = wobble.suspects.filter(each => each.delay == 0).map(each => Loop.all[each.loop_index])
+    expect firsts == [fault.source] and fault.span.has(wobble.began())
+
+    // A wave that builds up may stand out one swing sooner in the next loop, but no more.
+    for pipe in plant.links {
+      upstream = wobble.suspect(Int(pipe.from)) else continue
+      downstream = wobble.suspect(Int(pipe.to)) else continue
+      expect (upstream.delay - downstream.delay) * 60 <= wobble.period / 2
+    }
+  }
+}
+
 test "a plant with no faults has no wobbles, whatever its operators do" {
   plot = Story { ..story.for_week(each(1..=8)), faults: [] }
   expect wobbles.find_wobbles(run_week(plot)).is_empty()
