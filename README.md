@@ -60,8 +60,10 @@ returns: indexes and sums that aren't proved safe are checked as it runs, and wo
 - **Finding the fault.** A search that accused nobody, or never put two loops in one wobble, would
   pass the proofs. In all 52 weeks, each planted fault tops a ranking with the right verdict, and no
   other loop is accused. The measured push is within a tenth of the simulated valve's.
-- **Measuring.** That's the periods that are shown, wave shapes, when each loop began, and the
-  points for beginning early, swinging most or being square.
+- **Who began first.** In all 52 weeks, that's the source alone, and no loop begins before the
+  fault. Further down the pipes, a loop can seem up to half a cycle ahead of the one that feeds it.
+- **Measuring.** That's the periods that are shown, wave shapes, and the points for beginning early,
+  swinging most or being square.
 - **That the search doesn't panic,** in the 52 weeks and on generated waves.
 - **The rest of the page.** Tests read back its figures, lists and drawings, and try its gestures
   and keys.
@@ -69,8 +71,8 @@ returns: indexes and sums that aren't proved safe are checked as it runs, and wo
 The search's limits were chosen for this simulator, and it has seen no real plant. It calls a loop
 badly tuned if its wave isn't square and its command swings over twice as far as its measurement,
 which is a rule of thumb. It only sees sticking where the response is quick, as a flow's is. A loop
-"began" when it first strayed by a quarter of its swing, so a change of target just before a wobble
-can make a follower seem early.
+"began" when it first moved by two fifths of its swing within a third of a cycle, and then kept
+swinging. So a sudden upset in the half cycle before a wobble would make a loop seem early.
 
 ## The code
 

@@ -97,7 +97,7 @@ pub fn examine(trend: Trend, take found: List<Spell>) -> Finding {
   Finding {
     spells: found,
     span,
-    began: first_movement(trend.measured, counted[0], measured.swing),
+    began: first_movement(trend.measured, found[0], measured.swing),
     measured,
     command,
     stalls: if is_sticking { seen } else { [] },
@@ -105,12 +105,29 @@ pub fn examine(trend: Trend, take found: List<Spell>) -> Finding {
   }
 }
 
-// When the signal first strayed by a quarter of its usual swing. The first counted cycle is a poor
-// guide to that, since a wave may open with a dip, or with a lopsided cycle that isn't counted.
-fn first_movement(signal: [Reading], first: Cycle, swing: Int) -> Size {
-  before = max(first.from - first.minutes() * 3 / 2, 0)
-  strayed = signal[before..].find_where(reading => 4 * (reading - signal[before]).abs() >= swing)
-  before + (strayed else return first.from)
+// When the wave began. The cycles before the first counted one may be lopsided or faint, so the
+// wave is traced back from there until it's calm for half a cycle.
+fn first_movement(signal: [Reading], spell: Spell, swing: Int) -> Size {
+  (span, period) = (spell.span(), spell.period() / 60)
+  var began = span.from
+  while not is_swinging(signal, began, period, swing) {
+    began += 1
+    if began == span.to { return span.from }
+  }
+
+  for minute in reverse 0..began {
+    if 2 * (began - minute) > period { break }
+    if is_swinging(signal, minute, period, swing) { began = minute }
+  }
+
+  began
+}
+
+// Whether the signal has moved by two fifths of its swing in the last third of a cycle. Any wave
+// does that twice a cycle, while a drift or a ramp to a new target is too slow.
+fn is_swinging(signal: [Reading], minute: Size, period: Int, swing: Int) -> Bool {
+  before = max(minute - period.ceil_div(3), 0)
+  5 * (signal[minute] - signal[before]).abs() >= 2 * max(swing, cycles.least_swing)
 }
 
 table decide(is_sticking: Bool, was_manual: Bool, is_amplifying: Bool) -> Verdict {

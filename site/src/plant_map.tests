@@ -26,13 +26,13 @@ test "at the cursor, only the loops that the wobble has reached are lit, and a h
   tab = open_tab("/")
   show_hours(tab, 64, 66)
 
-  // The feed valve slips open at 16:19, and the drum feels it about twenty minutes later.
+  // The feed valve slips open at 16:19, and the drum's swing stands out half an hour later.
   point_along(tab, 101, 10.0 / 120.0)
   expect lit(tab).is_empty() and tab.texts(css(".when")) == ["Wed 16:10"]
   point_along(tab, 101, 30.0 / 120.0)
   expect lit(tab) == ["FC-201"]
   expect tab.attribute(css("[data-node='201']"), "transform") == "translate(0 59)"
-  point_along(tab, 101, 45.0 / 120.0)
+  point_along(tab, 101, 55.0 / 120.0)
   expect lit(tab) == ["FC-201", "LC-202"]
 }
 
