@@ -46,3 +46,11 @@ test "keys don't move the view behind a replay, and going Back closes it" {
   tab.back()
   expect tab.count(role(:dialog)) == 0 and tab.is_visible("Week 2")
 }
+
+test "a loop that only drifts, once it's in manual, doesn't keep the wobble going" {
+  tab = open_tab("/?week=46")
+  open_wobble(tab, 2)
+  tab.click("Put it in manual")
+  expect tab.is_visible("The wobble is gone")
+  expect tab.is_visible("With TC-106 in manual, 0 of its 19 loops still oscillate.")
+}
