@@ -22,3 +22,22 @@ test "nothing that's done to a loop stops a swing from outside" {
 test "nor does anything that's done to a follower stop its source" {
   expect Remedy.all.map(remedy => left_swinging(1, :feed_drum, remedy)) == [21, 21, 21]
 }
+
+test "in every week, a remedy at the source stops all of its wobble or none, as it should" {
+  set_time_limit(180s)
+  plot = story.for_week(each(1..=52))
+  for wobble in wobbles.find_wobbles(simulator.run_week(plot)) {
+    source = Loop.all[wobble.suspects[0].loop_index]
+    fault = plot.faults.first_where(each => each.source == source) else panic("it has no fault")
+    all = wobble.suspects.size
+    left = [Remedy.service, Remedy.retune, Remedy.manual].map(remedy => {
+      replay(plot, wobble, source, remedy).count(outcome => outcome.still_swings)
+    })
+
+    expect left == match fault.cause {
+      :sticky_valve(_) => [0, all, 0]
+      :high_gain => [all, 0, 0]
+      :outside_swing(_) => [all, all, all]
+    }
+  }
+}
