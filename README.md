@@ -62,6 +62,8 @@ returns: indexes and sums that aren't proved safe are checked as it runs, and wo
   other loop is accused. The measured push is within a tenth of the simulated valve's.
 - **Who began first.** In all 52 weeks, that's the source alone, and no loop begins before the
   fault. Further down the pipes, a loop can seem up to half a cycle ahead of the one that feeds it.
+- **Replays.** In all 52 weeks, the right remedy at the source stops every loop of its wobble, and a
+  wrong one stops none. A loop still oscillates if it has a spell at that time, with that period.
 - **Measuring.** That's the periods that are shown, wave shapes, and the points for beginning early,
   swinging most or being square.
 - **That the search doesn't panic,** in the 52 weeks and on generated waves.

@@ -8,7 +8,7 @@ pub data Sighting { loop_index: Size, spell: Spell }
 const longest_pause = 3
 
 // Neither period is over 15% longer than the other.
-fn keep_time(a: Spell, b: Spell) -> Bool {
+pub fn keep_time(a: Spell, b: Spell) -> Bool {
   100 * a.period() <= 115 * b.period() and 100 * b.period() <= 115 * a.period()
 }
 

@@ -1,4 +1,5 @@
 // Tests an accusation as an engineer would: changes one loop, and sees whether the wobble stops.
+import ./groups
 import ./plant { Loop }
 import ./simulator
 import ./spells
@@ -38,8 +39,13 @@ pub fn replay(plot: Story, wobble: Wobble, subject: Loop, remedy: Remedy) -> Lis
   trends = simulator.run_week(with_remedy(plot, subject, remedy))
   wobble.in_order_of_start().map(suspect => {
     trend = trends[suspect.loop_index]
-    still_swings =
-      spells.find_spells(trend.measured).any(spell => spell.span().overlaps(wobble.span))
+
+    // A swing with another period isn't this wobble. A loop in manual may just be drifting.
+    still_swings = spells.find_spells(trend.measured).any(spell => {
+      spell.span().overlaps(wobble.span)
+        and suspect.finding.spells.any(original => groups.keep_time(original, spell))
+    })
+
     Outcome { subject: Loop.all[suspect.loop_index], trend, still_swings }
   })
 }
