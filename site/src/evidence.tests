@@ -107,3 +107,12 @@ test "a follower in manual is shown as that in a later wobble too, with no point
   expect tab.is_visible("10 points as a source")
   expect tab.is_visible(css(".closeup .valve .manual-time"))
 }
+
+test "a view of one short stall doesn't understate the push" {
+  // The valve needs 5.3%. Its last stall is cut short when the fault ends.
+  tab = open_tab("/?week=34")
+  tab.click("FC-101 Boiler fuel")
+  show_hours(tab, 36, 37)
+  expect tab.count(css(".valve-plot .stall")) == 1
+  expect tab.texts(css(".valve-plot figcaption b")) == ["5.3%"]
+}
