@@ -1,5 +1,6 @@
 import test_tabs { css, open_tab }
 import ./screen { open_wobble, points, selected_tags, show_hours, style_percent, trend_of }
+import ./story
 
 with test_tabs
 
@@ -115,4 +116,30 @@ test "a view of one short stall doesn't understate the push" {
   show_hours(tab, 36, 37)
   expect tab.count(css(".valve-plot .stall")) == 1
   expect tab.texts(css(".valve-plot figcaption b")) == ["5.3%"]
+}
+
+// In these weeks, a stall is cut short by the end of the fault, or by a change in load.
+test "whichever hour of a sticking valve is in view, its push is right to within a tenth" {
+  set_time_limit(180s)
+  (week_number, subject) = each((34, Loop.fuel), (3, Loop.charge))
+  fault = story.for_week(week_number).faults.first_where(each => each.source == subject)
+    else panic("it has no fault")
+  :sticky_valve(band) = fault.cause else panic("it doesn't stick")
+
+  tab = open_tab("/?week={week_number}")
+  show_hours(tab, fault.span.from / 60, fault.span.from / 60 + 1)
+  tab.click("{subject.tag()} {subject.title}")
+
+  // Each step is a quarter of an hour, and most of them should have a stall to measure.
+  steps = fault.span.minutes() / 15 + 4
+  var pushes = List<Text>()
+  for _ in 0..steps {
+    pushes.append(tab.texts(css(".valve-plot figcaption b")))
+    tab.press("right")
+  }
+
+  expect screen.hours_in_view(tab) <= 2 and 2 * pushes.size > steps
+  for push in pushes {
+    expect (push.replace("%", "").to_float() else 0.0).is_near(band, band / 10.0)
+  }
 }
