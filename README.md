@@ -59,7 +59,8 @@ returns: indexes and sums that aren't proved safe are checked as it runs, and wo
   loop that's in three wobbles, and for one that has two spells in one (site/src/marks.tests).
 - **Finding the fault.** A search that accused nobody, or never put two loops in one wobble, would
   pass the proofs. In all 52 weeks, each planted fault tops a ranking with the right verdict, and no
-  other loop is accused. The measured push is within a tenth of the simulated valve's.
+  other loop is accused. The measured push, which is the median of all of a valve's stalls, is
+  within a tenth of the simulated valve's.
 - **Who began first.** In all 52 weeks, that's the source alone, and no loop begins before the
   fault. Further down the pipes, a loop can seem up to half a cycle ahead of the one that feeds it.
 - **Replays.** In all 52 weeks, the right remedy at the source stops every loop of its wobble, and a

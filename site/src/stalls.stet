@@ -28,6 +28,12 @@ pub fn typical(stalls: [Stall], trend: Trend) -> Stall? {
   stalls.sorted_by(stall => stall.push(trend)).get(stalls.size / 2)
 }
 
+// The stall whose push is nearest to `push`, if that's within a tenth.
+pub fn most_like(stalls: [Stall], push: Int, trend: Trend) -> Stall? {
+  nearest = try stalls.min_by(stall => (stall.push(trend) - push).abs())
+  if 10 * (nearest.push(trend) - push).abs() <= push { nearest } else { none }
+}
+
 // The command moves the same way every minute, and far, while the response goes nowhere and then
 // jumps. The limits are README.md's, written out so that changing a constant breaks a proof.
 pub spec fn is_stuck(trend: Trend, stall: Stall) -> Bool {

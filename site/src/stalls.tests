@@ -63,3 +63,10 @@ test "a stall takes six minutes, a push of 1% and a jump of 1%" {
   expect is_seen(6, 100, 100) and is_seen(6, -100, -100)
   expect not is_seen(5, 100, 100) and not is_seen(6, 99, 100) and not is_seen(6, 100, 99)
 }
+
+test "the stall that's most like a push has to be within a tenth of it" {
+  trend = waves.trend_of(waves.flat(4), [0, 900, 1000, 1330])
+  stalls = [1, 2, 3].map(minute => Stall { first: minute, last: minute })
+  expect most_like(stalls, 300, trend) == stalls[2] and most_like(stalls, 1000, trend) == stalls[0]
+  expect most_like(stalls, 299, trend) is none and most_like([], 300, trend) is none
+}

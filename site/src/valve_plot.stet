@@ -14,6 +14,9 @@ pub view ValvePlot(subject: Loop, trend: Trend, span: Span, seen: List<Stall>?) 
   live up = traces.fitting(trend.measured[span.from..span.to])
   live shown = (seen else []).filter(stall => span.has(stall.first - 1) and span.has(stall.last))
 
+  // The few stalls in view may have been cut short, so the push is measured from them all.
+  live push = stalls.typical(seen else [], trend)?.push(trend)
+
   <figure class="valve-plot">
     <h3>"Command against response"</h3>
     <div class="frame">
@@ -36,7 +39,7 @@ pub view ValvePlot(subject: Loop, trend: Trend, span: Span, seen: List<Stall>?) 
           }
         </g>
       </svg>
-      if stalls.typical(@shown, trend) is some(stall) {
+      if @push is some(push) and stalls.most_like(@shown, push, trend) is some(stall) {
         <Ruler trend={trend} stall={stall} scale={@across}/>
       }
     </div>
@@ -46,13 +49,11 @@ pub view ValvePlot(subject: Loop, trend: Trend, span: Span, seen: List<Stall>?) 
       <small>{words.percent(@across.high)}</small>
     </div>
     <figcaption>
-      if stalls.typical(@shown, trend) is some(stall) {
-        "The valve is pushed " <b>{words.percent(stall.push(trend))}</b>
-        " before it moves. That's the median of {@shown.size.with_noun("stall", "stalls")} in view."
+      if @push is some(push) and seen is some(all) {
+        "The valve is pushed " <b>{words.percent(push)}</b>
+        " before it moves. That's the median of its {all.size.with_noun("stall", "stalls")}."
       } else if seen is none {
         "Sticking is only looked for during a spell."
-      } else if seen is some(all) and not all.is_empty() {
-        "No whole stall is in view. Zoom out to measure the push."
       } else {
         "A sticking valve would draw a flat-topped box."
       }
