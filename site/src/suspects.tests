@@ -38,3 +38,13 @@ test "the table and the wall agree on when each loop began, and a row selects it
   tab.click("Suspect 2, FC-603")
   expect selected_tags(tab) == ["FC-603"]
 }
+
+test "a view of three days keeps its ranking when it's dragged" {
+  tab = open_tab("/")
+  show_hours(tab, 48, 120)
+  screen.point_along(tab, 101, 0.5)
+  tab.pointer_down()
+  screen.point_along(tab, 101, 0.4537)
+  tab.pointer_up()
+  expect screen.in_view(tab).starts_with("Wed 03:") and tab.texts(css(".suspects .letter")) == ["B"]
+}
