@@ -27,3 +27,9 @@ test "the selected loop's wobble comes first, and then the one that was opened" 
 test "a wobble opens two cycles before it began, and runs for six" {
   expect opening_of(two_wobbles()[1]) == viewport.showing(240, 480)
 }
+
+test "whether a view is close depends on its length alone, and not on where it starts" {
+  three_days = 3 * 24 * 3600
+  (start, seconds) = (each(0..=120), three_days + each(-60, -1, 0, 1, 60))
+  expect is_close(Viewport(start, seconds).span()) == (seconds <= three_days)
+}
