@@ -27,7 +27,7 @@ pub live cursor: Size? =
 
 // The wobble whose suspects are ranked. It follows the view, whether or not one was opened.
 pub live focused =
-  focus.wobble_in(@span, week.found, @selected.map(each => Size(Int(each))), @opened)
+  focus.wobble_in(@window, week.found, @selected.map(each => Size(Int(each))), @opened)
 
 // The loops on the wall, from top to bottom.
 pub live listed: List<Loop> = if week.wobble(@opened) is some(wobble) {

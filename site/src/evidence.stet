@@ -61,7 +61,7 @@ view NoCase(subject: Loop) {
       <p class="reason">
         if @parts.is_empty() {
           "No regular oscillation was found in this loop all week."
-        } else if focus.is_close(desk.span) {
+        } else if focus.is_close(desk.window) {
           "No regular oscillation was found in this loop in the time that's in view."
         } else {
           "Zoom in on one of its spells to see the evidence."
@@ -74,7 +74,7 @@ view NoCase(subject: Loop) {
         "{part.suspect.finding.cycles().size} cycles from {words.moment(part.suspect.finding.span.from)}"
       </button>
     }
-    if focus.is_close(desk.span) {
+    if focus.is_close(desk.window) {
       <ValvePlot subject={subject} trend={week.trends[Int(subject)]} span={desk.span} seen={none}/>
     }
   </div>

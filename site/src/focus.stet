@@ -1,17 +1,17 @@
 // Works out which wobble the engineer is looking at.
-import ./trend { Span }
 import ./viewport { Viewport }
 import ./wobbles { Wobble }
 
 // In a view that's wider than this, single cycles are too small to study.
-const widest_study = 3 * 24 * 60
+const widest_seconds = 3 * 24 * 3600
 
-pub fn is_close(view: Span) -> Bool { view.minutes() <= widest_study }
+pub fn is_close(window: Viewport) -> Bool { window.seconds <= widest_seconds }
 
 // Of the wobbles in view, it prefers one that has the selected loop swinging in view, then the one
 // that was opened, and then the one that fills most of the screen.
-pub fn wobble_in(view: Span, found: [Wobble], selected: Size?, opened: Size?) -> Size? {
-  if not is_close(view) { return none }
+pub fn wobble_in(window: Viewport, found: [Wobble], selected: Size?, opened: Size?) -> Size? {
+  if not is_close(window) { return none }
+  view = window.span()
   visible = List.filled_by(found.size, i => i).filter(i => found[i].span.overlaps(view))
   best = try visible.max_by(i => {
     has_selected = selected is some(index)

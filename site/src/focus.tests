@@ -10,7 +10,7 @@ fn two_wobbles() -> List<Wobble> {
 }
 
 fn looking_at(from: Size, to: Size, selected: Size? = none, opened: Size? = none) -> Size? {
-  wobble_in(Span { from, to }, two_wobbles(), selected, opened)
+  wobble_in(viewport.showing(from, to), two_wobbles(), selected, opened)
 }
 
 test "the wobble that fills most of the view is in focus, once the view is close enough" {
@@ -31,5 +31,5 @@ test "a wobble opens two cycles before it began, and runs for six" {
 test "whether a view is close depends on its length alone, and not on where it starts" {
   three_days = 3 * 24 * 3600
   (start, seconds) = (each(0..=120), three_days + each(-60, -1, 0, 1, 60))
-  expect is_close(Viewport(start, seconds).span()) == (seconds <= three_days)
+  expect is_close(Viewport(start, seconds)) == (seconds <= three_days)
 }
