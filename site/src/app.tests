@@ -1,4 +1,4 @@
-import test_tabs { css, open_tab, wait }
+import test_tabs { BrowserTab, css, open_tab, wait }
 import ./screen { open_wobble }
 
 with test_tabs
@@ -47,6 +47,23 @@ test "it fits a phone and a tablet, and a suspect's close-up is brought into sig
 test "a double click zooms in four times" {
   tab = open_tab("/")
   tab.double_click(css("[data-loop='203'] .surface"))
+  expect screen.hours_in_view(tab) is 42 | 43
+}
+
+// A person's two clicks are far enough apart for the page to be redrawn between them.
+fn double_click_slowly(tab: BrowserTab, number: Int) {
+  screen.point_along(tab, number, 0.25)
+  for _ in 0..2 {
+    tab.pointer_down()
+    tab.pointer_up()
+    wait(120ms)
+  }
+}
+
+test "a double click zooms in, even if its first click puts the close-up's title under it" {
+  tab = open_tab("/")
+  tab.resize(1440, 900)
+  double_click_slowly(tab, 101)
   expect screen.hours_in_view(tab) is 42 | 43
 }
 
