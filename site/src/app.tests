@@ -1,4 +1,5 @@
 import test_tabs { BrowserTab, css, open_tab, wait }
+import ./plant { Loop }
 import ./screen { open_wobble }
 
 with test_tabs
@@ -65,6 +66,30 @@ test "a double click zooms in, even if its first click puts the close-up's title
   tab.resize(1440, 900)
   double_click_slowly(tab, 101)
   expect screen.hours_in_view(tab) is 42 | 43
+}
+
+// The close-up takes the place of up to 18 rows.
+test "a double click on any row zooms in about the pointer, whatever the first click moves" {
+  set_time_limit(180s)
+  (width, rows) = each((1440, 18), (390, 3))
+  tab = open_tab("/")
+  tab.resize(width, 900)
+  for subject in Loop.all[..rows] {
+    double_click_slowly(tab, subject.number)
+
+    // The pointer is at hour 42, which stays a quarter of the way across.
+    first_hour = screen.whole_number(tab.value("First hour in view"))
+    expect screen.hours_in_view(tab) is 42 | 43 and first_hour == 31
+    tab.press("w")
+    wait(600ms)
+  }
+}
+
+test "a double click that begins off the charts doesn't zoom, even just after a click on one" {
+  tab = open_tab("/")
+  tab.click(css("[data-loop='203'] .surface"))
+  tab.double_click(css("h1"))
+  expect screen.hours_in_view(tab) == 168
 }
 
 test "no run of clicks and keys breaks the page" {
