@@ -12,6 +12,7 @@ import ./evidence
 import ./guide
 import ./plant_map
 import ./plot
+import ./surface
 import ./suspects
 import ./timeline
 import ./wall
@@ -25,6 +26,7 @@ view Page() {
   <div
     class="app"
     on.keydown={if @listener.press(event, commands.all) is some(id) { commands.run(id) }}
+    on.pointerup={surface.zoom_if_double(event)}
   >
     <Masthead/>
     <cards.Cards/>

@@ -6,6 +6,9 @@ import ./desk
 var pointers = gestures.Pointers.new()
 var taps = gestures.Taps.new()
 
+// How far across the charts the last tap was, while it may be the first of two.
+var first_tap: F64? = none
+
 const double_tap_zoom = 4.0
 
 // These changes can remove the lane that's being dragged, which then never hears it let go.
@@ -23,12 +26,10 @@ pub view Surface(children: view(), on.tap) {
       if not event.touch { desk.point_at(event.x / event.width) }
     }
     on.pointerup={
-      if not @pointers.lift(leveled(event)) { return }
-      if @taps.is_double(leveled(event)) {
-        follow(Motion { x: event.x, y: 0.0, scale: double_tap_zoom }, event.width)
-      } else {
-        on.tap()
-      }
+      event.stop_propagation()
+      if not @pointers.lift(leveled(event)) or zoom_if_double(event) { return }
+      @first_tap = event.x / event.width
+      on.tap()
     }
     on.pointercancel={@pointers.cancel(event)}
     on.pointerleave={desk.point_at(none)}
@@ -36,6 +37,15 @@ pub view Surface(children: view(), on.tap) {
   >
     children()
   </div>
+}
+
+// A tap can open the close-up, which moves every lane. The second tap may then miss them all, so
+// the page passes those here too.
+pub fn zoom_if_double(event: PointerEvent) -> ignorable Bool {
+  is_double = @taps.is_double(PointerEvent { ..event, x: event.client_x, y: event.client_y })
+  position = @first_tap.take() else return false
+  if is_double { desk.show(desk.window.moved(position, position, double_tap_zoom)) }
+  is_double
 }
 
 // Measures from the top of the window, so that heights in different lanes can be compared.
