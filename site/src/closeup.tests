@@ -93,3 +93,18 @@ fn with_margins(signal: [Reading]) -> (Int, Int) {
   (low, high) = (Int(signal.min() else 0), Int(signal.max() else 0))
   (low - (high - low) / 10, high + (high - low) / 10)
 }
+
+test "the keys can read a loop's values at a minute, as the pointer can" {
+  tab = open_tab("/")
+  show_hours(tab, 70, 71)
+  tab.click("FC-201 Fresh feed")
+  screen.point_along(tab, 102, 31.0 / 60.0)
+  pointed = tab.texts(css(".readout dd"))
+  tab.hover(css("h1"))
+
+  // The cursor appears in the middle of the view.
+  for _ in 0..2 { tab.press("shift+right") }
+  expect tab.texts(css(".axis b")) == ["Wed 22:31"] and tab.texts(css(".readout dd")) == pointed
+  tab.press("escape")
+  expect tab.count(css(".cursor-line")) == 0 and screen.selected_tags(tab) == ["FC-201"]
+}
