@@ -1,5 +1,6 @@
-import test_tabs { css, open_blank_tab, open_tab }
+import test_tabs { css, open_blank_tab, open_tab, wait }
 import ./screen { hours_in_view, in_view, point_along }
+import ./words
 
 with test_tabs
 
@@ -104,4 +105,40 @@ test "a drag whose lane goes away doesn't carry on once the button is up" {
   point_along(tab, 101, 0.2)
   point_along(tab, 101, 0.9)
   expect in_view(tab) == "Tue 18:00 – Sat 05:59"
+}
+
+test "the keys bring the cursor to every minute of the closest view, and stop at its ends" {
+  set_time_limit(120s)
+  tab = open_tab("/")
+
+  // These keys give an hour that starts partway through a minute.
+  tab.press("i")
+  tab.press("left")
+  for _ in 0..7 { tab.press("i") }
+  tab.press("right")
+  before = in_view(tab)
+  var seen = List<Text>()
+  for _ in 0..35 { tab.press("shift+left") }
+  for _ in 0..65 {
+    seen.append(tab.texts(css(".axis b")))
+    tab.press("shift+right")
+  }
+
+  expect in_view(tab) == before and before == "Wed 14:45 – 15:45"
+  expect seen == List.filled_by(65, i => words.moment(2 * 1440 + 14 * 60 + 45 + min(i, 60)))
+}
+
+test "a wider view is crossed in about sixty steps, and a step pauses Play where it is" {
+  tab = open_tab("/")
+  tab.set_frame_rate(5)
+  screen.show_hours(tab, 0, 15)
+  tab.click("Play")
+  wait(5500ms)
+  tab.press("shift+left")
+  [paused] = tab.texts(css(".when")) else panic("the map has one clock")
+  expect tab.is_visible("Play")
+  for _ in 0..4 { tab.press("shift+right") }
+  wait(2s)
+  expect paused.starts_with("Mon 05:")
+    and tab.texts(css(".when")) == [paused.replace(" 05:", " 06:")]
 }
