@@ -16,6 +16,7 @@ server. It's written in Stet, whose pages are experimental, and has only been tr
   of the wobble in view are ranked. A card also lines them up in the order that they began.
 - **Click a loop** for its target, measurement and command, with each counted cycle marked. Beside
   those are its valve plot, how far the valve is pushed before it moves, and its average wave.
+- **Point at a trend** to read its values, or move the cursor with Shift and the arrow keys.
 - **Press Play** to watch the wobble spread across the map.
 - **Test the theory** by replaying the week with that loop serviced, retuned or put in manual.
 - **What really happened** lists the planted faults. There are 52 weeks, and `?week=7` links to one.

@@ -44,7 +44,10 @@ pub view Surface(children: view(), on.tap) {
 pub fn zoom_if_double(event: PointerEvent) -> ignorable Bool {
   is_double = @taps.is_double(PointerEvent { ..event, x: event.client_x, y: event.client_y })
   position = @first_tap.take() else return false
-  if is_double { desk.show(desk.window.moved(position, position, double_tap_zoom)) }
+  if is_double {
+    desk.show(desk.window.moved(position, position, double_tap_zoom))
+  }
+
   is_double
 }
 
