@@ -29,5 +29,9 @@ pub fn opening_of(wobble: Wobble) -> Viewport {
   first = wobble.began()
   last = first + (wobble.suspects.map(suspect => suspect.delay).max() else 0)
   cycle = wobble.period / 60
-  viewport.showing(first - 2 * cycle, min(last + 6 * cycle, first + 20 * cycle))
+  var end = min(last + 6 * cycle, first + 20 * cycle)
+
+  // A faint wave may only be counted long after it began.
+  for suspect in wobble.suspects { end = max(end, suspect.finding.span.from + cycle) }
+  viewport.showing(first - 2 * cycle, end)
 }

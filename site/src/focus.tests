@@ -1,3 +1,5 @@
+import ./simulator
+import ./story
 import ./waves
 
 // Loops 0 and 1 share a wobble from minute 110 to 490, and loop 2 has its own from 315 to 885.
@@ -32,4 +34,17 @@ test "whether a view is close depends on its length alone, and not on where it s
   three_days = 3 * 24 * 3600
   (start, seconds) = (each(0..=120), three_days + each(-60, -1, 0, 1, 60))
   expect is_close(Viewport(start, seconds)) == (seconds <= three_days)
+}
+
+// Otherwise the button that offers a loop's cycles would lead to a view with none of them.
+test "in every week, a wobble opens on counted cycles of each of its loops" {
+  set_time_limit(120s)
+  found = wobbles.find_wobbles(simulator.run_week(story.for_week(each(1..=52))))
+  for index, wobble in found {
+    opening = opening_of(wobble)
+    for suspect in wobble.suspects {
+      expect suspect.finding.span.overlaps(opening.span())
+      expect wobble_in(opening, found, suspect.loop_index, index) == index
+    }
+  }
 }
