@@ -27,7 +27,8 @@ pub fn wobble_in(window: Viewport, found: [Wobble], selected: Size?, opened: Siz
 // A view from a little before the wobble, until the last loop to join it has swung a few times.
 pub fn opening_of(wobble: Wobble) -> Viewport {
   first = wobble.began()
-  last = first + (wobble.suspects.map(suspect => suspect.delay).max() else 0)
+  last =
+    first + (wobble.suspects.map(suspect => suspect.delay).max() else panic("a wobble has a loop"))
   cycle = wobble.period / 60
   var end = min(last + 6 * cycle, first + 20 * cycle)
 

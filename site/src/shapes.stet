@@ -17,7 +17,8 @@ pub fn average(signal: [Reading], counted: [Cycle]) -> Wave {
     counted.sum(cycle => Int(signal[cycle.from + point * cycle.minutes() / points])) / counted.size
   })
 
-  (low, high) = (means.min() else 0, means.max() else 0)
+  low = means.min() else panic("a wave has points")
+  high = means.max() else panic("a wave has points")
   heights = means.map(mean => mean - (low + high) / 2)
   Wave { heights, swing: high - low, shape: shape_of(heights, high - low) }
 }

@@ -175,6 +175,6 @@ fn process_for(dynamics: Dynamics) -> Process {
 
 fn Process.advance(edit self, position: F64) {
   @in_transit.push_back(position)
-  felt = @in_transit.pop_front() else position
+  felt = @in_transit.pop_front() else panic("a position was just added")
   @output += (felt - @output) * @rate
 }

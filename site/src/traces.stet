@@ -10,7 +10,8 @@ const least_height = 240
 
 // Fits the readings, and leaves a margin of a tenth at each end.
 pub fn fitting(readings: [Reading]) -> Scale {
-  (low, high) = (Int(readings.min() else 0), Int(readings.max() else 0))
+  low = Int(readings.min() else panic("a chart has readings"))
+  high = Int(readings.max() else panic("a chart has readings"))
   margin = max((high - low) / 10, (least_height - (high - low)) / 2)
   Scale { low: low - margin, high: high + margin }
 }

@@ -20,7 +20,7 @@ pub fn Wobble.suspect(self, loop_index: Size) -> read Suspect? {
 
 // When the first of its loops began, which may be before any cycle that was counted.
 pub fn Wobble.began(self) -> Size {
-  @suspects.map(suspect => suspect.finding.began).min() else @span.from
+  @suspects.map(suspect => suspect.finding.began).min() else panic("a wobble has a loop")
 }
 
 pub fn Wobble.in_order_of_start(self) -> List<Suspect> {
