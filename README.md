@@ -10,6 +10,21 @@ server. It's written in Stet, whose pages are experimental, and has only been tr
     stet prove
     stet release        # writes the site to site/dist
 
+## Open questions
+
+The search's limits were chosen for this simulator, and it has seen no real plant. None of the
+first four cases comes up in the 52 weeks, but each would with other trends.
+
+- **Should it find sticking in slow loops?** It needs a quick response, as a flow's is. With a
+  sticking valve planted in LC-202, it blames the tuning of FC-203, the next loop.
+- **Should it allow for a target that swings?** It calls a loop badly tuned if its wave isn't square
+  and its command swings over twice as far as its measurement, even if it's exactly on target.
+- **Should it smooth noisy readings?** Noise with a standard deviation of 0.2% hides nine tenths of
+  the cycles of a 5% wave, and at 0.3% noise alone makes spells. The simulator's is 0.04%.
+- **Should a spell be the longest that it could be?** Of cycles that last 30, 30, 40, 40, 40, 41,
+  40, 40 and 40 minutes, it counts the first five, and not the last seven.
+- **Should a tap place the cursor?** On a touch screen, a loop's values only show during Play.
+
 ## Using it
 
 - **Pick a wobble** from the cards, or drag and zoom the trends. At three days or closer, the loops
@@ -38,10 +53,10 @@ and `find_wobbles` claims them.
    while the measurement stays within 0.25% of where it was. The next minute, that jumps by 1% or
    more. Stalls have to fill half of the time that the verdict covers, and a loop earns points for
    sticking only with that verdict.
-4. **An oscillation is never missed.** Wherever a measurement has five regular cycles in a row, a
-   wobble lists that loop and counts at least one of the five. It may leave out the others, as it
-   does a lopsided first cycle. A cycle runs from halfway up one rise to halfway up the next, where
-   each rise and fall is of 0.6% or more. site/src/swings.stet defines that by the readings alone.
+4. **Five regular cycles in a row are never missed.** A wobble lists that loop, and counts at least
+   one of the five. It may leave out the others, as it does a lopsided first cycle. A cycle runs
+   from halfway up one rise to halfway up the next, where each rise and fall is of 0.6% or more, so
+   noise of that size can hide a wave. site/src/swings.stet defines that by the readings alone.
 5. **A wobble's loops share a period.** None of its spells has a mean period, in whole seconds,
    that's over 15% longer than another's.
 6. **A wobble lists each loop once,** in order of their points, and no clue counts twice.
@@ -58,10 +73,11 @@ returns: indexes and sums that aren't proved safe are checked as it runs, and wo
 - **That each counted cycle is marked.** Tests compare the wall's tints and notches with every spell
   of every loop in weeks 1 and 27. They read back the close-up's bands, numbers and counts for a
   loop that's in three wobbles, and for one that has two spells in one (site/src/marks.tests).
-- **Finding the fault.** A search that accused nobody, or never put two loops in one wobble, would
-  pass the proofs. In all 52 weeks, each planted fault tops a ranking with the right verdict, and no
-  other loop is accused. The measured push, which is the median of all of a valve's stalls, is
-  within a tenth of the simulated valve's.
+- **Finding the fault.** The proofs would pass a search that accused nobody, or blamed the tuning of
+  every loop in automatic. Nor do they say which loops share a wobble, that those swing at the same
+  time, or what a clue is worth. In all 52 weeks, each planted fault tops a ranking with the right
+  verdict, and no other loop is accused. The measured push, which is the median of all of a valve's
+  stalls, is within a tenth of the simulated valve's.
 - **Who began first.** In all 52 weeks, that's the source alone, and no loop begins before the
   fault. Further down the pipes, a loop can seem up to half a cycle ahead of the one that feeds it.
 - **Replays.** In all 52 weeks, the right remedy at the source stops every loop of its wobble, and a
@@ -72,11 +88,8 @@ returns: indexes and sums that aren't proved safe are checked as it runs, and wo
 - **The rest of the page.** Tests read back its figures, lists and drawings, and try its gestures
   and keys.
 
-The search's limits were chosen for this simulator, and it has seen no real plant. It calls a loop
-badly tuned if its wave isn't square and its command swings over twice as far as its measurement,
-which is a rule of thumb. It only sees sticking where the response is quick, as a flow's is. A loop
-"began" when it first moved by two fifths of its swing within a third of a cycle, and then kept
-swinging. So a sudden upset in the half cycle before a wobble would make a loop seem early.
+A loop "began" when it first moved by two fifths of its swing within a third of a cycle, and then
+kept swinging. So a sudden upset in the half cycle before a wobble would make a loop seem early.
 
 ## The code
 
