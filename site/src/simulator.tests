@@ -1,6 +1,6 @@
 import ./findings { Verdict }
 import ./story { Cause }
-import ./wobbles
+import ./wobbles { Wobble }
 
 fn right_verdict(cause: Cause) -> Verdict {
   match cause {
@@ -73,4 +73,34 @@ test "a command stays where it is while its loop is in manual" {
       expect trend.command[span.from..span.to].all(each => each == trend.command[span.from])
     }
   }
+}
+
+// A digest of every loop's cycles, stalls, verdict, start and points.
+fn checksum(found: [Wobble]) -> Int {
+  var sum = 0
+  for wobble in found {
+    for suspect in wobble.suspects {
+      finding = suspect.finding
+      facts = [suspect.loop_index, Int(finding.verdict), finding.began, suspect.points()].list()
+        + finding.cycles().flat_map(cycle => [Int(cycle.from), cycle.peak, cycle.trough, cycle.to])
+        + finding.stalls.flat_map(stall => [Int(stall.first), stall.last])
+      for fact in facts { sum = (sum * 31 + fact) % 999_983 }
+    }
+  }
+
+  sum
+}
+
+const checksums: List<Int> = [
+  694268, 705259, 948844, 864103, 790932, 980046, 205159, 511701, 86833, 286923, 185110, 363294,
+  737198, 149892, 942415, 859933, 443048, 657382, 409379, 203335, 645223, 269047, 697679, 673291,
+  749213, 970165, 781351, 385317, 9703, 845542, 830348, 545817, 487164, 252324, 983330, 344898,
+  155524, 859600, 873322, 579077, 733247, 178167, 317447, 122737, 305757, 407358, 933457, 454676,
+  595223, 92331, 753850, 860755,
+]
+
+test "in every week, each cycle, stall, verdict, start and point is the one on record" {
+  set_time_limit(120s)
+  week = each(1..=52)
+  expect checksum(wobbles.find_wobbles(run_week(story.for_week(week)))) == checksums[week - 1]
 }
