@@ -1,4 +1,4 @@
-import test_tabs { BrowserTab, css, open_blank_tab, wait }
+import test_tabs { BrowserTab, css, open_blank_tab, open_tab, wait }
 import ./screen { open_wobble }
 
 with test_tabs
@@ -32,4 +32,62 @@ test "after a tap, the close-up has the loop's values at that minute" {
   tap(tab, each(".measurement", "[data-loop='201']"), 401.0 / 780.0)
   expect cursor(tab) == ["Wed 20:38"]
   expect tab.texts(css(".readout dd")) == ["38.72 t/h", "36.33 t/h", "56.9%"]
+}
+
+// Each has a lane, the minute to tap, and the loop that should then be selected.
+const places: List<(Text, Int, Text)> = [
+  ("[data-loop='101']", 58, "FC-101"),
+  (".measurement", 7, "FC-101"),
+  ("[data-loop='102']", 1, "TC-102"),
+  ("[data-loop='102']", 40, "TC-102"),
+  (".valve", 23, "TC-102"),
+]
+
+test "a tap on any trend stops Play, selects its loop, and leaves the cursor at that minute" {
+  set_time_limit(120s)
+  is_playing = each(false, true)
+  tab = open_on_phone()
+  tab.set_frame_rate(5)
+  screen.show_hours(tab, 70, 71)
+  for (lane, minute, tag) in places {
+    if is_playing { tab.tap("Play") }
+    tap(tab, lane, F64(minute) / 60.0)
+    wait(1s)
+    expect cursor(tab) == ["Wed 22:{minute.zero_pad(2)}"] and tab.is_visible("Play")
+    expect screen.selected_tags(tab) == [tag]
+  }
+}
+
+test "a double tap zooms in four times, with the cursor on the minute that was tapped" {
+  tab = open_on_phone()
+  screen.show_hours(tab, 70, 74)
+  tab.tap("FC-101 Boiler fuel")
+  for _ in 0..2 {
+    tap(tab, ".measurement", 0.25)
+    wait(120ms)
+  }
+
+  expect screen.in_view(tab) == "Wed 22:45 – 23:44" and cursor(tab) == ["Wed 23:00"]
+}
+
+test "a drag or a pinch neither places the cursor nor stops Play" {
+  (is_pinch, is_playing) = (each(false, true), each(false, true))
+  tab = open_on_phone()
+  screen.show_hours(tab, 70, 74)
+  if is_playing { tab.tap("Play") }
+  touch(tab, "[data-loop='101']", 0.5)
+  if is_pinch { touch(tab, "[data-loop='102']", 0.25, finger: 2) }
+  tab.finger_move(css("[data-loop='101'] .surface"), 250.0, 8.0)
+  tab.finger_up()
+  if is_pinch { tab.finger_up(finger: 2) }
+  expect screen.in_view(tab) != "Wed 22:00 – Thu 01:59" and tab.is_visible("Stop") == is_playing
+  if is_playing { tab.tap("Stop") }
+  expect cursor(tab).is_empty()
+}
+
+test "a mouse's click leaves Play running" {
+  tab = open_tab("/")
+  tab.click("Play")
+  tab.click(css("[data-loop='203'] .surface"))
+  expect tab.is_visible("Stop") and screen.selected_tags(tab) == ["FC-203"]
 }
