@@ -23,7 +23,6 @@ first four cases comes up in the 52 weeks, but each would with other trends.
   the cycles of a 5% wave, and at 0.3% noise alone makes spells. The simulator's is 0.04%.
 - **Should a spell be the longest that it could be?** Of cycles that last 30, 30, 40, 40, 40, 41,
   40, 40 and 40 minutes, it counts the first five, and not the last seven.
-- **Should a tap place the cursor?** On a touch screen, a loop's values only show during Play.
 
 ## Using it
 
@@ -31,7 +30,8 @@ first four cases comes up in the 52 weeks, but each would with other trends.
   of the wobble in view are ranked. A card also lines them up in the order that they began.
 - **Click a loop** for its target, measurement and command, with each counted cycle marked. Beside
   those are its valve plot, how far the valve is pushed before it moves, and its average wave.
-- **Point at a trend** to read its values, or move the cursor with Shift and the arrow keys.
+- **Point at a trend** to read its values, or tap it, or move the cursor with Shift and the arrow
+  keys. A tap or a key stops Play, and the cursor then stays put. A mouse's click doesn't stop it.
 - **Press Play** to watch the wobble spread across the map.
 - **Test the theory** by replaying the week with that loop serviced, retuned or put in manual.
 - **What really happened** lists the planted faults. There are 52 weeks, and `?week=7` links to one.

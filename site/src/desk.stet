@@ -12,7 +12,7 @@ pub var selected: Loop? = none
 // The wobble whose loops the wall is narrowed to.
 pub var opened: Size? = none
 
-// Where the pointer or the keys have put the cursor across the charts, from 0 to 1.
+// Where the pointer, a tap or the keys have put the cursor across the charts, from 0 to 1.
 var pointer: F64? = none
 
 // How far across the charts the cursor has been played, while it's playing.
@@ -68,12 +68,17 @@ pub fn pan(fraction: F64) { show(@window.moved(fraction, 0.0, 1.0)) }
 
 pub fn point_at(position: F64?) { @pointer = position }
 
+// Stops Play, and puts the cursor at a position across the charts.
+pub fn stop_at(position: F64) {
+  @played = none
+  @pointer = position
+}
+
 // Moves the cursor by sixtieths of the view, which are single minutes at the closest zoom. If there
 // isn't one, it appears in the middle.
 pub fn step_cursor(steps: Int) {
   minute = @cursor.map(at => at + steps * (@window.seconds / 3600)) else @window.minute_at(0.5)
-  @played = none
-  @pointer = @window.position_of(minute).clamp(0.0, 1.0)
+  stop_at(@window.position_of(minute).clamp(0.0, 1.0))
 }
 
 pub fn select(subject: Loop?) { @selected = subject }

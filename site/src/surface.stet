@@ -17,6 +17,7 @@ task drop_pointers {
   @pointers = gestures.Pointers.new()
 }
 
+// The cursor follows a mouse until that leaves. A finger can't hover, so a tap's cursor stays put.
 pub view Surface(children: view(), on.tap) {
   <div
     class="surface"
@@ -29,10 +30,11 @@ pub view Surface(children: view(), on.tap) {
       event.stop_propagation()
       if not @pointers.lift(leveled(event)) or zoom_if_double(event) { return }
       @first_tap = event.x / event.width
+      if event.touch { desk.stop_at(event.x / event.width) }
       on.tap()
     }
     on.pointercancel={@pointers.cancel(event)}
-    on.pointerleave={desk.point_at(none)}
+    on.pointerleave={if not event.touch { desk.point_at(none) }}
     on.wheel={turn_wheel(event)}
   >
     children()
