@@ -91,3 +91,9 @@ test "a mouse's click leaves Play running" {
   tab.click(css("[data-loop='203'] .surface"))
   expect tab.is_visible("Stop") and screen.selected_tags(tab) == ["FC-203"]
 }
+
+test "a tap selects its loop, even if that puts the close-up's close button under the finger" {
+  tab = open_on_phone()
+  tap(tab, "[data-loop='101']", 0.96)
+  expect screen.selected_tags(tab) == ["FC-101"]
+}
