@@ -1,4 +1,5 @@
 import test_tabs { BrowserTab, css, open_blank_tab, open_tab, wait }
+import ./plant { Loop }
 import ./screen { open_wobble }
 
 with test_tabs
@@ -96,4 +97,19 @@ test "a tap selects its loop, even if that puts the close-up's close button unde
   tab = open_on_phone()
   tap(tab, "[data-loop='101']", 0.96)
   expect screen.selected_tags(tab) == ["FC-101"]
+}
+
+// The close-up's title and button take the place of the top rows.
+test "a tap anywhere along a row selects its loop, whatever then moves under the finger" {
+  set_time_limit(120s)
+  tab = open_on_phone()
+  for subject in Loop.all[..3] {
+    for position in [0.02, 0.5, 0.9, 0.98] {
+      tap(tab, "[data-loop='{subject.number}']", position)
+      wait(1s)
+      expect screen.selected_tags(tab) == [subject.tag()] and screen.hours_in_view(tab) == 168
+      tab.tap("Close the close-up")
+      wait(1s)  // Any sooner, and a stray click there would be ignored as a double press.
+    }
+  }
 }
