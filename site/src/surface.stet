@@ -33,6 +33,8 @@ pub view Surface(children: view(), on.tap) {
       if event.touch { desk.stop_at(event.x / event.width) }
       on.tap()
     }
+    // Or the browser would follow a tap with a click, on whatever the tap has moved under it.
+    on.touchend={event.prevent_default()}
     on.pointercancel={@pointers.cancel(event)}
     on.pointerleave={if not event.touch { desk.point_at(none) }}
     on.wheel={turn_wheel(event)}
