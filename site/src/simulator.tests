@@ -1,5 +1,7 @@
+import random
 import ./findings { Verdict }
 import ./story { Cause }
+import ./waves
 import ./wobbles { Wobble }
 
 fn right_verdict(cause: Cause) -> Verdict {
@@ -103,4 +105,25 @@ test "in every week, each cycle, stall, verdict, start and point is the one on r
   set_time_limit(120s)
   week = each(1..=52)
   expect checksum(wobbles.find_wobbles(run_week(story.for_week(week)))) == checksums[week - 1]
+}
+
+// The week's wobbles, once noise has been added to every recorded measurement.
+fn noisy_wobbles(plot: Story, deviation: Int) -> List<Wobble> {
+  var rng = random.new(plot.week), trends = run_week(plot)
+  for edit trend in trends {
+    trend = Trend { ..trend, measured: waves.noisy(trend.measured, deviation, edit rng) }
+  }
+
+  wobbles.find_wobbles(trends)
+}
+
+test "under noise of 0.2%, the first week's faults top their rankings, and nobody else is accused" {
+  found = noisy_wobbles(story.for_week(1), 20)
+  expect found.map(wobble => {
+    (Loop.all[wobble.suspects[0].loop_index].tag(), wobble.suspects[0].finding.verdict)
+  }) == [("TC-102", :manual), ("FC-201", :sticking), ("TC-302", :tuning), ("LC-602", :tuning)]
+
+  for wobble in found {
+    expect wobble.suspects[1..].all(other => other.finding.verdict is :following | :manual)
+  }
 }

@@ -55,3 +55,17 @@ test "a sine wave under noise is found, with its period" {
   expect spell.cycles.size == 10
   expect (spell.period() - period * 60).abs() <= 30
 }
+
+test "with a noise of 0.2%, a rise needs 1.6%" {
+  (high, expected) = each((5140, [9].list()), (5139, List<Int>()))
+  steps: List<Reading> = List.filled_by(400, t => if t % 40 < 20 { 5000 } else { high })
+  expect counts(waves.jittery(steps, 10)) == expected
+}
+
+test "noise alone makes no spell" {
+  var rng = random.new(1)
+  expect counts(waves.jittery(waves.flat(400), 40)).is_empty()
+  expect counts(waves.noisy(waves.flat(10_080), 30, edit rng)).is_empty()
+}
+
+test "a large, fast wave isn't taken for noise" { expect counts(waves.sine(6, 500, 400)) == [66] }

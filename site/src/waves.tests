@@ -1,5 +1,6 @@
 // Signals for the tests to analyze. Each is centered on half of the range.
 import math { tau }
+import random { Rng }
 import ./trend { Reading, Trend }
 
 pub fn flat(minutes: Size) -> List<Reading> { List.filled(minutes, 5000) }
@@ -42,3 +43,19 @@ pub fn smooth_loop(period: Size, command_swing: Int, minutes: Size) -> Trend {
 
 // The same signal, after some quiet minutes.
 pub fn delayed(minutes: Size, signal: [Reading]) -> List<Reading> { flat(minutes) + signal.list() }
+
+// The same signal, with normal noise of this standard deviation.
+pub fn noisy(signal: [Reading], deviation: Int, edit rng: Rng) -> List<Reading> {
+  var readings = List<Reading>()
+  for reading in signal {
+    readings.push(reading + (F64(deviation) * rng.normal()).round().to_int_clamped())
+  }
+
+  readings
+}
+
+// The same signal, with `amount` added at even minutes and taken off at odd ones. That gives a
+// level signal a noise of twice as much.
+pub fn jittery(signal: [Reading], amount: Int) -> List<Reading> {
+  List.filled_by(signal.size, t => signal[t] + if t % 2 == 0 { amount } else { -amount })
+}
