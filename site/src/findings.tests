@@ -1,3 +1,4 @@
+import random
 import ./waves
 
 fn finding_for(trend: Trend) -> Finding { examine(trend, spells.find_spells(trend.measured)) }
@@ -92,4 +93,24 @@ test "every spell's cycles are counted, timed and averaged" {
   expect finding.span == Span { from: 10, to: 449 }
   expect finding.period() == (6 * 20 + 9 * 22) * 60 / 15
   expect (finding.measured.swing, finding.command.swing) == (500, 500)
+}
+
+test "a movement only begins a wave if it's 6 times the noise" (roughness: waves.Roughness) {
+  // Two fifths of the swing is 1.68%. The wave first rises at minute 640, just after a dip.
+  least = max(168, 6 * min(roughness, 50))
+  (dip, expected) = each((least, 632), (least - 1, 640))
+  wave: List<Reading> = waves.square(20, -420, 260).map(reading => reading + 210)
+  var signal = waves.with_noise_of(roughness, waves.delayed(40, wave))
+  signal[632..640].fill(5000 - dip)
+  expect finding_for(waves.trend_of(signal, waves.flat(signal.size))).began == expected
+}
+
+test "under normal noise, a valve is said to stick just if its command keeps moving" {
+  var rng = random.new(each(1..=4))
+  measured = waves.noisy(waves.square(20, 800, 400), each(5, 10, 20, 30, 40), edit rng)
+  ramps = waves.sticky_loop(400).command
+  expect finding_for(waves.trend_of(measured, ramps)).verdict == :sticking
+  for command in [waves.flat(400), waves.square(20, 400, 400), waves.noisy(ramps, 90, edit rng)] {
+    expect finding_for(waves.trend_of(measured, command)).verdict == :following
+  }
 }

@@ -127,3 +127,23 @@ test "under noise of 0.2%, the first week's faults top their rankings, and nobod
     expect wobble.suspects[1..].all(other => other.finding.verdict is :following | :manual)
   }
 }
+
+test "under noise of up to 0.2%, each fault of eight weeks is found, and nobody else accused" {
+  set_time_limit(120s)
+  plot = story.for_week(each(1..=8))
+  deviation = each(10, 20)
+  found = noisy_wobbles(plot, deviation)
+
+  // Twice, noise takes a loop's drift in manual past its limit, in five cycles of over 12 hours.
+  drifts = found.filter(wobble => wobble.period > 12 * 3600)
+  expect drifts.flat_map(wobble => wobble.suspects.map(suspect => suspect.finding.verdict))
+    == if deviation == 10 and plot.week is 1 | 7 { [Verdict.manual].list() } else { [] }
+  expect found.size == plot.faults.size + drifts.size
+
+  for fault in plot.faults {
+    wobble = found.first_where(each => each.suspects[0].loop_index == Int(fault.source))
+      else panic("{fault.source.tag()} tops no ranking")
+    expect wobble.suspects[0].finding.verdict == right_verdict(fault.cause)
+    expect wobble.suspects[1..].all(other => other.finding.verdict is :following | :manual)
+  }
+}

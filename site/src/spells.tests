@@ -69,3 +69,17 @@ test "noise alone makes no spell" {
 }
 
 test "a large, fast wave isn't taken for noise" { expect counts(waves.sine(6, 500, 400)) == [66] }
+
+test "a wave counts if it swings by 0.6% and 8 times the noise" (roughness: waves.Roughness) {
+  least = max(60, 8 * min(roughness, 50))
+  (swing, expected) = each((least, 1), (least - 1, 0))
+  steps: List<Reading> = List.filled_by(200, t => 5000 - swing / 2 + t % 20 / 10 * swing)
+  expect counts(waves.with_noise_of(roughness, steps)).size == expected
+}
+
+test "normal noise of up to 0.6% makes no spell in a week, and hides no cycle of a 5% wave" {
+  deviation = each(5, 10, 20, 30, 40, 50, 60)
+  var rng = random.new(each(1..=4))
+  expect counts(waves.noisy(waves.flat(10_080), deviation, edit rng)).is_empty()
+  expect counts(waves.noisy(waves.square(60, 500, 1260), deviation, edit rng)) == [20]
+}

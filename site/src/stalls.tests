@@ -70,3 +70,20 @@ test "the stall that's most like a push has to be within a tenth of it" {
   expect most_like(stalls, 300, trend) == stalls[2] and most_like(stalls, 1000, trend) == stalls[0]
   expect most_like(stalls, 299, trend) is none and most_like([], 300, trend) is none
 }
+
+// The command rises for ten minutes, in which the response strays by `wander`. Then that jumps.
+fn is_seen_under(roughness: waves.Roughness, wander: Int, jump: Int) -> Bool {
+  var response = waves.flat(11) + [5000 + jump]
+  response[5] += wander
+  ramp: List<Reading> = List.filled_by(12, t => 5000 + 11 * t)
+  trend = waves.trend_of(waves.with_noise_of(roughness, response), waves.delayed(24, ramp))
+  stalls_in(trend).has((24, 34))
+}
+
+test "a stall may wander by 6 times the noise, and has to jump by 12" (roughness: waves.Roughness) {
+  (allowed, sign) = (min(roughness, 50), each(1, -1))
+  (wander, jump) = (sign * max(25, 6 * allowed), sign * max(100, 12 * allowed))
+  expect is_seen_under(roughness, wander, jump)
+  expect not is_seen_under(roughness, wander + sign, jump)
+  expect not is_seen_under(roughness, wander, jump - sign)
+}

@@ -59,3 +59,11 @@ pub fn noisy(signal: [Reading], deviation: Int, edit rng: Rng) -> List<Reading> 
 pub fn jittery(signal: [Reading], amount: Int) -> List<Reading> {
   List.filled_by(signal.size, t => signal[t] + if t % 2 == 0 { amount } else { -amount })
 }
+
+// An even noise, up to twice the cap of 0.5%.
+pub type Roughness = Int where 0 <= it <= 100 and it % 2 == 0
+
+// A clean signal, after enough jittery minutes to make that its whole trend's noise.
+pub fn with_noise_of(roughness: Roughness, signal: [Reading]) -> List<Reading> {
+  jittery(flat(2 * signal.size), roughness / 2) + signal.list()
+}
