@@ -13,14 +13,12 @@ server. It's written in Stet, whose pages are experimental, and has only been tr
 ## Open questions
 
 The search's limits were chosen for this simulator, and it has seen no real plant. None of the
-first four cases comes up in the 52 weeks, but each would with other trends.
+three cases comes up in the 52 weeks, but each would with other trends.
 
 - **Should it find sticking in slow loops?** It needs a quick response, as a flow's is. With a
   sticking valve planted in LC-202, it blames the tuning of FC-203, the next loop.
 - **Should it allow for a target that swings?** It calls a loop badly tuned if its wave isn't square
   and its command swings over twice as far as its measurement, even if it's exactly on target.
-- **Should it smooth noisy readings?** Noise with a standard deviation of 0.2% hides nine tenths of
-  the cycles of a 5% wave, and at 0.3% noise alone makes spells. The simulator's is 0.04%.
 - **Should a spell be the longest that it could be?** Of cycles that last 30, 30, 40, 40, 40, 41,
   40, 40 and 40 minutes, it counts the first five, and not the last seven.
 
@@ -36,27 +34,45 @@ first four cases comes up in the 52 weeks, but each would with other trends.
 - **Test the theory** by replaying the week with that loop serviced, retuned or put in manual.
 - **What really happened** lists the planted faults. There are 52 weeks, and `?week=7` links to one.
 
+## Noise
+
+Percentages are of an instrument's range. Readings aren't smoothed. Instead, each loop's limits allow
+for its own noise. That's the median, over its whole trend, of each measurement's distance from the
+mean of the one before and the one after, or the larger of the middle two. It's at most 0.5%, and is
+zero with fewer than three readings. The limits on the command don't depend on it.
+
+| The loop's limit for | Is the larger of | And |
+|-|-|-|
+| A rise or a fall | 0.6% | 8 times the noise |
+| Staying still | 0.25% | 6 times the noise |
+| The jump that ends a stall | 1% | 12 times the noise |
+| A movement that says when it began | two fifths of its swing, or of 0.6% if that's more | 6 times the noise |
+
+The price is that a small wave of under ten minutes that fills half of a trend can be taken for
+noise, and noise well over the cap can still make spells. Now and then, noise also takes a slow
+drift past the limit, which shows as a wobble of one loop whose cycles last many hours.
+
 ## What's proved
 
-Percentages are of an instrument's range. These are proved of everything that the search returns,
-for any trends at all. They're stated in site/src/promises.stet and on the types Spell and Finding,
-and `find_wobbles` claims them.
+These are proved of everything that the search returns, for any trends at all. They're stated in
+site/src/promises.stet and on the types Spell and Finding, and `find_wobbles` claims them. The noise
+behind their limits is proved to be that capped median (site/src/noise.stet).
 
 1. **A loop in manual is never accused of bad tuning.** A verdict covers the time from the loop's
    first counted cycle in a wobble to its last. One minute of manual in that time rules out both
    that verdict and any points for its tuning. A loop is only said to be in manual if it was.
 2. **An oscillation needs several complete, regular cycles.** A spell has at least five, end to end,
    and none lasts over a third longer than another. In each, the measurement rises, falls by at
-   least 0.6%, and rises again. No cycle is counted twice, in one wobble or in two.
+   least its limit, and rises again. No cycle is counted twice, in one wobble or in two.
 3. **Sticking is suggested only when the command keeps changing while the response stays still.** In
    a stall, the command moves the same way every minute for six minutes or more, and by at least 1%,
-   while the measurement stays within 0.25% of where it was. The next minute, that jumps by 1% or
-   more. Stalls have to fill half of the time that the verdict covers, and a loop earns points for
-   sticking only with that verdict.
+   while the measurement stays within its limit of where it was. The next minute, that jumps by its
+   limit for a jump, or more. Stalls have to fill half of the time that the verdict covers, and a
+   loop earns points for sticking only with that verdict.
 4. **Five regular cycles in a row are never missed.** A wobble lists that loop, and counts at least
    one of the five. It may leave out the others, as it does a lopsided first cycle. A cycle runs
-   from halfway up one rise to halfway up the next, where each rise and fall is of 0.6% or more, so
-   noise of that size can hide a wave. site/src/swings.stet defines that by the readings alone.
+   from halfway up one rise to halfway up the next, where each rise and fall reaches the loop's
+   limit, so a smaller wave isn't found. site/src/swings.stet defines that by the readings alone.
 5. **A wobble's loops share a period.** None of its spells has a mean period, in whole seconds,
    that's over 15% longer than another's.
 6. **A wobble lists each loop once,** in order of their points, and no clue counts twice.
@@ -78,6 +94,9 @@ returns: indexes and sums that aren't proved safe are checked as it runs, and wo
   time, or what a clue is worth. In all 52 weeks, each planted fault tops a ranking with the right
   verdict, and no other loop is accused. The measured push, which is the median of all of a valve's
   stalls, is within a tenth of the simulated valve's.
+- **Finding it under noise.** With normal noise of 0.1% or 0.2% (its standard deviation) added to
+  weeks 1 to 8, each fault still tops a ranking with the right verdict, and no other loop is accused.
+  A level week with up to 0.6% has no spell. The simulator's own is 0.04%.
 - **Who began first.** In all 52 weeks, that's the source alone, and no loop begins before the
   fault. Further down the pipes, a loop can seem up to half a cycle ahead of the one that feeds it.
 - **Replays.** In all 52 weeks, the right remedy at the source stops every loop of its wobble, and a
@@ -88,7 +107,7 @@ returns: indexes and sums that aren't proved safe are checked as it runs, and wo
 - **The rest of the page.** Tests read back its figures, lists and drawings, and try its gestures
   and keys.
 
-A loop "began" when it first moved by two fifths of its swing within a third of a cycle, and then
+A loop "began" when it first moved by its limit for that within a third of a cycle, and then
 kept swinging. So a sudden upset in the half cycle before a wobble would make a loop seem early.
 
 ## The code
@@ -97,7 +116,7 @@ All of it is in site/src. The first four groups have no vars or views.
 
 | Job | Files |
 |-|-|
-| The search | trend, cycles, spells, stalls, shapes, findings, groups, ranking, wobbles |
+| The search | trend, noise, cycles, spells, stalls, shapes, findings, groups, ranking, wobbles |
 | What's claimed of it, which never runs | promises, swings |
 | The made-up plant | plant, story, simulator, trial |
 | Helpers for the page | viewport, focus, traces, words |

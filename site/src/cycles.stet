@@ -1,8 +1,9 @@
 // Finds the complete cycles in a signal, without asking yet whether they're regular.
+import ./noise
 import ./swings
 import ./trend { Reading, Span }
 
-// A swing of less than 0.6% of the range is taken for noise.
+// A swing of less than 0.6% of the range is taken for noise, however clean the signal is.
 pub const least_swing = 60
 
 // A cycle runs from halfway up one rise to halfway up the next. That moment is sharp for any wave,
@@ -14,13 +15,12 @@ pub fn Cycle.minutes(self) -> Size { @to - @from }
 
 pub fn Cycle.span(self) -> Span { Span { from: @from, to: @to } }
 
-// Whether the signal goes up, all the way down and up again in this cycle. The limits are
-// README.md's, and are written out so that changing `least_swing` breaks a proof.
+// Whether the signal goes up, all the way down and up again in this cycle.
 pub spec fn is_complete(cycle: Cycle, signal: [Reading]) -> Bool {
   cycle.to < signal.size
-    and signal[cycle.peak] - signal[cycle.from - 1] >= 30
-    and signal[cycle.peak] - signal[cycle.trough] >= 60
-    and signal[cycle.to] - signal[cycle.trough] >= 30
+    and 2 * (signal[cycle.peak] - signal[cycle.from - 1]) >= swings.limit(signal)
+    and signal[cycle.peak] - signal[cycle.trough] >= swings.limit(signal)
+    and 2 * (signal[cycle.to] - signal[cycle.trough]) >= swings.limit(signal)
 }
 
 // The turning points at the two ends of a climb.
@@ -62,11 +62,12 @@ pub fn find_cycles(signal: [Reading]) -> List<Cycle> {
   cycles
 }
 
-// A turning point counts once the signal has come back from it by `least_swing`. So neither noise
-// nor a slow drift needs to be filtered out first.
+// A turning point counts once the signal has come back from it by more than noise could take it.
+// So neither noise nor a slow drift needs to be filtered out first.
 fn find_rises(signal: [Reading]) -> List<Rise> {
   claim are_all_rises(signal, result)
 
+  limit = max(least_swing, noise.measure(signal).times(8))
   var rises = List<Rise>()
   var trough: Size = 0, peak: Size = 0, is_rising = false
   for minute, reading in signal {
@@ -85,14 +86,14 @@ fn find_rises(signal: [Reading]) -> List<Rise> {
     invariant if is_rising {
       peak < minute
         and swings.is_climb(signal, trough, peak)
-        and every t in peak..minute { 0 <= signal[peak] - signal[t] < 60 }
+        and every t in peak..minute { 0 <= signal[peak] - signal[t] < limit }
     } else {
-      every t in trough..minute { 0 <= signal[t] - signal[trough] < 60 }
+      every t in trough..minute { 0 <= signal[t] - signal[trough] < limit }
     }
 
     invariant every b in 0..minute {
       every a in 0..b {
-        signal[b] - signal[a] < 60
+        signal[b] - signal[a] < limit
           or overlaps_any(rises, a, b)
           or (is_rising and trough < b and a < peak)
       }
@@ -100,13 +101,13 @@ fn find_rises(signal: [Reading]) -> List<Rise> {
 
     if is_rising {
       if reading > signal[peak] { peak = minute }
-      if signal[peak] - reading >= least_swing {
+      if signal[peak] - reading >= limit {
         rises.push(Rise { trough, peak })
         (trough, is_rising) = (minute, false)
       }
     } else {
       if reading < signal[trough] { trough = minute }
-      if reading - signal[trough] >= least_swing { (peak, is_rising) = (minute, true) }
+      if reading - signal[trough] >= limit { (peak, is_rising) = (minute, true) }
     }
   }
 
@@ -125,12 +126,14 @@ fn halfway_up(signal: [Reading], rise: Rise) -> Size {
   minute
 }
 
-// Rises and drops take turns, and the signal never gains 0.6% without a rise.
+// Rises and drops take turns, and the signal never gains the limit without a rise.
 spec fn are_all_rises(signal: [Reading], rises: [Rise]) -> Bool {
   every rise in rises { swings.is_rise(signal, rise.trough, rise.peak) }
     and every i in 1..rises.size { swings.is_drop(signal, rises[i - 1].peak, rises[i].trough) }
     and every b in 0..signal.size {
-      every a in 0..b { signal[b] - signal[a] < 60 or overlaps_any(rises, a, b) }
+      every a in 0..b {
+        signal[b] - signal[a] < swings.limit(signal) or overlaps_any(rises, a, b)
+      }
     }
 }
 

@@ -1,5 +1,6 @@
 // Weighs the evidence about one loop while it oscillates, and comes to a verdict.
 import ./cycles { Cycle }
+import ./noise
 import ./shapes { Wave }
 import ./spells { Spell }
 import ./stalls { Stall }
@@ -106,28 +107,30 @@ pub fn examine(trend: Trend, take found: List<Spell>) -> Finding {
 }
 
 // When the wave began. The cycles before the first counted one may be lopsided or faint, so the
-// wave is traced back from there until it's calm for half a cycle.
+// wave is traced back from there until it's calm for half a cycle. A movement counts if it's two
+// fifths of the swing, and stands clear of the noise.
 fn first_movement(signal: [Reading], spell: Spell, swing: Int) -> Size {
   (span, period) = (spell.span(), spell.period() / 60)
+  least = max((2 * max(swing, cycles.least_swing)).ceil_div(5), noise.measure(signal).times(6))
   var began = span.from
-  while not is_swinging(signal, began, period, swing) {
+  while not is_swinging(signal, began, period, least) {
     began += 1
     if began == span.to { return span.from }
   }
 
   for minute in reverse 0..began {
     if 2 * (began - minute) > period { break }
-    if is_swinging(signal, minute, period, swing) { began = minute }
+    if is_swinging(signal, minute, period, least) { began = minute }
   }
 
   began
 }
 
-// Whether the signal has moved by two fifths of its swing in the last third of a cycle. Any wave
-// does that twice a cycle, while a drift or a ramp to a new target is too slow.
-fn is_swinging(signal: [Reading], minute: Size, period: Int, swing: Int) -> Bool {
+// Whether the signal has moved by `least` in the last third of a cycle. Any wave moves that fast
+// twice a cycle, while a drift or a ramp to a new target is too slow.
+fn is_swinging(signal: [Reading], minute: Size, period: Int, least: Int) -> Bool {
   before = max(minute - period.ceil_div(3), 0)
-  5 * (signal[minute] - signal[before]).abs() >= 2 * max(swing, cycles.least_swing)
+  (signal[minute] - signal[before]).abs() >= least
 }
 
 table decide(is_sticking: Bool, was_manual: Bool, is_amplifying: Bool) -> Verdict {
@@ -152,13 +155,20 @@ pub proof fn nobody_is_framed(trend: Trend, finding: Finding) {
   }
 
   claim if every t in 1..trend.measured.size {
-    (trend.measured[t] - trend.measured[t - 1]).abs() > 25
+    (trend.measured[t] - trend.measured[t - 1]).abs() > stalls.still_limit(trend)
+  } {
+    finding.verdict != :sticking
+  }
+
+  // No amount of noise lets a response that moves by over 3% a minute pass for still.
+  claim if every t in 1..trend.measured.size {
+    (trend.measured[t] - trend.measured[t - 1]).abs() > 300
   } {
     finding.verdict != :sticking
   }
 
   claim if every t in 1..trend.measured.size {
-    (trend.measured[t] - trend.measured[t - 1]).abs() < 100
+    (trend.measured[t] - trend.measured[t - 1]).abs() < stalls.jump_limit(trend)
   } {
     finding.verdict != :sticking
   }

@@ -1,13 +1,14 @@
 // Finds the times when a valve seems stuck: the command keeps changing, the response stays still,
 // and then it jumps.
+import ./noise
 import ./trend { Span, Trend }
 
 pub const least_minutes = 6
 
-// A response is still while it stays within 0.25% of where it started, which allows for noise.
-pub const stillness = 25
+// A response is still while it stays within 0.25% of where it started, or more if it's noisy.
+pub const least_stillness = 25
 
-// The command has to travel 1% of its range, and the response then has to jump as far.
+// The command has to travel 1% of its range, and the response then has to jump at least as far.
 pub const least_push = 100
 pub const least_jump = 100
 
@@ -34,16 +35,22 @@ pub fn most_like(stalls: [Stall], push: Int, trend: Trend) -> Stall? {
   if 10 * (nearest.push(trend) - push).abs() <= push { nearest } else { none }
 }
 
+// The limits here and in `is_stuck` are README.md's, written out so that changing them in the code
+// breaks a proof.
+pub spec fn still_limit(trend: Trend) -> Int { max(25, noise.measure(trend.measured).times(6)) }
+
+pub spec fn jump_limit(trend: Trend) -> Int { max(100, noise.measure(trend.measured).times(12)) }
+
 // The command moves the same way every minute, and far, while the response goes nowhere and then
-// jumps. The limits are README.md's, written out so that changing a constant breaks a proof.
+// jumps.
 pub spec fn is_stuck(trend: Trend, stall: Stall) -> Bool {
   (first, last, command, measured) = (stall.first, stall.last, trend.command, trend.measured)
   first + 6 <= last < measured.size - 1
     and (command[last] - command[first]).abs() >= 100
     and (every t in first..last { command[t + 1] > command[t] }
       or every t in first..last { command[t + 1] < command[t] })
-    and every t in first..=last { (measured[t] - measured[first]).abs() <= 25 }
-    and (measured[last + 1] - measured[last]).abs() >= 100
+    and every t in first..=last { (measured[t] - measured[first]).abs() <= still_limit(trend) }
+    and (measured[last + 1] - measured[last]).abs() >= jump_limit(trend)
 }
 
 pub fn find_stalls(trend: Trend, during: Span) -> List<Stall> {
@@ -54,10 +61,12 @@ pub fn find_stalls(trend: Trend, during: Span) -> List<Stall> {
 
   claim every i in 1..result.size { result[i - 1].last < result[i].first }
 
+  level = noise.measure(trend.measured)
+  (stillness, jump) = (max(least_stillness, level.times(6)), max(least_jump, level.times(12)))
   var stalls = List<Stall>(), first = max(during.from, 1)
   while first + 1 < during.to {
-    stall = Stall { first, last: end_of_push(trend, first, during.to) }
-    if is_long_and_far(trend, stall) and ends_in_jump(trend, stall) {
+    stall = Stall { first, last: end_of_push(trend, first, during.to, stillness) }
+    if is_long_and_far(trend, stall) and ends_in_jump(trend, stall, jump) {
       stalls.push(stall)
       first = stall.last + 1
     } else {
@@ -69,7 +78,7 @@ pub fn find_stalls(trend: Trend, during: Span) -> List<Stall> {
 }
 
 // The last minute up to which the command keeps going one way and the response stays still.
-fn end_of_push(trend: Trend, first: Size, limit: Size) -> Size {
+fn end_of_push(trend: Trend, first: Size, limit: Size, stillness: Size) -> Size {
   proved require first + 1 < limit <= trend.measured.size
   claim first <= result < limit
   claim every t in first..result { trend.command[t + 1] > trend.command[t] }
@@ -100,7 +109,7 @@ fn is_long_and_far(trend: Trend, stall: Stall) -> Bool {
 
 // A good controller also moves its valve while the measurement holds still, as it fights off a slow
 // change in load. What gives a stuck valve away is the jump when it breaks free.
-fn ends_in_jump(trend: Trend, stall: Stall) -> Bool {
+fn ends_in_jump(trend: Trend, stall: Stall, jump: Int) -> Bool {
   after = trend.measured.get(stall.last + 1) else return false
-  (after - trend.measured[stall.last]).abs() >= least_jump
+  (after - trend.measured[stall.last]).abs() >= jump
 }

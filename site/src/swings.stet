@@ -1,40 +1,52 @@
 // What a cycle is, said of the readings alone. None of this runs: cycles.stet is proved to find
 // just the cycles that fit it.
 import ./cycles { Cycle }
+import ./noise
 import ./trend { Reading }
 
-// The signal climbs by 0.6% or more from its lowest point to its highest, and never dips as far.
+// The least that counts as a rise or a fall: 0.6%, or 8 times the signal's noise if that's more.
+// The limits are README.md's, and are written out so that changing them in the code breaks a proof.
+pub spec fn limit(signal: [Reading]) -> Int {
+  opaque
+
+  claim 60 <= result <= 400
+
+  max(60, noise.measure(signal).times(8))
+}
+
+// The signal climbs by the limit or more from its lowest point to its highest, and never dips as
+// far.
 pub spec fn is_climb(signal: [Reading], trough: Int, peak: Int) -> Bool {
   0 <= trough < peak < signal.size
-    and signal[peak] - signal[trough] >= 60
+    and signal[peak] - signal[trough] >= limit(signal)
     and every t in trough..peak { signal[trough] <= signal[t] < signal[peak] }
     and every b in trough..=peak {
-      every a in trough..b { signal[a] - signal[b] < 60 }
+      every a in trough..b { signal[a] - signal[b] < limit(signal) }
     }
 }
 
 // The same, upside down.
 pub spec fn is_drop(signal: [Reading], peak: Int, trough: Int) -> Bool {
   0 <= peak < trough < signal.size
-    and signal[peak] - signal[trough] >= 60
+    and signal[peak] - signal[trough] >= limit(signal)
     and every t in peak..trough { signal[peak] >= signal[t] > signal[trough] }
     and every b in peak..=trough {
-      every a in peak..b { signal[b] - signal[a] < 60 }
+      every a in peak..b { signal[b] - signal[a] < limit(signal) }
     }
 }
 
-// It's the lowest point since the signal was 0.6% higher, or since the record began.
+// It's the lowest point since the signal was higher by the limit, or since the record began.
 pub spec fn is_bottom(signal: [Reading], trough: Int) -> Bool {
   any since in 0..=trough {
-    (since == 0 or signal[since] - signal[trough] >= 60)
+    (since == 0 or signal[since] - signal[trough] >= limit(signal))
       and every t in since..trough { signal[t] > signal[trough] }
   }
 }
 
-// Nothing is higher until the signal is 0.6% lower, or the record ends.
+// Nothing is higher until the signal is lower by the limit, or the record ends.
 pub spec fn is_top(signal: [Reading], peak: Int) -> Bool {
   any until in peak..signal.size {
-    (until == signal.size - 1 or signal[peak] - signal[until] >= 60)
+    (until == signal.size - 1 or signal[peak] - signal[until] >= limit(signal))
       and every t in peak..=until { signal[t] <= signal[peak] }
   }
 }
