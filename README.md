@@ -89,6 +89,8 @@ returns: indexes and sums that aren't proved safe are checked as it runs, and wo
 - **That each counted cycle is marked.** Tests compare the wall's tints and notches with every spell
   of every loop in weeks 1 and 27. They read back the close-up's bands, numbers and counts for a
   loop that's in three wobbles, and for one that has two spells in one (site/src/marks.tests).
+- **That every time in manual is hatched,** on the wall and in the close-up. No week has a loop in
+  manual twice, so that test gives the page trends of its own, through the Historian port.
 - **Finding the fault.** The proofs would pass a search that accused nobody, or blamed the tuning of
   every loop in automatic. Nor do they say which loops share a wobble, that those swing at the same
   time, or what a clue is worth. In all 52 weeks, each planted fault tops a ranking with the right
@@ -118,7 +120,7 @@ All of it is in site/src. The first four groups have no vars or views.
 |-|-|
 | The search | trend, noise, cycles, spells, stalls, shapes, findings, groups, ranking, wobbles |
 | What's claimed of it, which never runs | promises, swings |
-| The made-up plant | plant, story, simulator, trial |
+| The made-up plant | plant, story, simulator, historian, trial |
 | Helpers for the page | viewport, focus, traces, words |
 | State | week, desk, commands |
 | Views | app, cards, timeline, wall, closeup, plot, surface, suspects, plant_map, evidence, valve_plot, wave_plot, replay, guide, answers |

@@ -10,6 +10,7 @@ import ./commands
 import ./desk
 import ./evidence
 import ./guide
+import ./historian { Historian }
 import ./plant_map
 import ./plot
 import ./surface
@@ -19,6 +20,8 @@ import ./wall
 import ./week
 
 const config = site.Config { base: "./" }
+
+with Historian = historian.Simulated {}
 
 view Page() {
   var listener = shortcuts.Listener()

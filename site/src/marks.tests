@@ -5,7 +5,7 @@
 import test_tabs { BrowserTab, css, open_tab }
 import ./cycles { Cycle }
 import ./plant { Loop }
-import ./screen { open_wobble, points, show_hours, view_box, whole_number }
+import ./screen { edges, open_wobble, points, show_hours, whole_number }
 import ./simulator
 import ./spells { Spell }
 import ./story
@@ -14,19 +14,6 @@ with test_tabs
 
 fn spells_of(week: story.WeekNumber, subject: Loop) -> List<Spell> {
   spells.find_spells(simulator.run_week(story.for_week(week))[Int(subject)].measured)
-}
-
-// The minutes at the two edges of each shape, as the browser has laid it out in its lane.
-fn edges(tab: BrowserTab, lane: Str, shape: Str) -> List<(Int, Int)> {
-  frame = tab.bounding_box(css("{lane} .surface"))
-  [start, _, minutes, _] = view_box(tab, "{lane} .plot") else panic("a viewBox has four numbers")
-  tab.bounding_boxes(css("{lane} {shape}")).map(box => {
-    [from, to] = [box.x, box.x + box.width].map(x => {
-      start + ((x - frame.x) / frame.width * F64(minutes)).round().to_int_clamped()
-    }) else panic("a box has two edges")
-
-    (from, to)
-  })
 }
 
 fn bounds(counted: [Cycle]) -> List<(Int, Int)> {

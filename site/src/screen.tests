@@ -52,3 +52,16 @@ pub fn hours_in_view(tab: BrowserTab) -> Int {
 pub fn view_box(tab: BrowserTab, selector: Str) -> List<Int> {
   (tab.attribute(css(selector), "viewBox") else "").words().list().map(part => whole_number(part))
 }
+
+// The minutes at the two edges of each shape, as the browser has laid it out in its lane.
+pub fn edges(tab: BrowserTab, lane: Str, shape: Str) -> List<(Int, Int)> {
+  frame = tab.bounding_box(css("{lane} .surface"))
+  [start, _, minutes, _] = view_box(tab, "{lane} .plot") else panic("a viewBox has four numbers")
+  tab.bounding_boxes(css("{lane} {shape}")).map(box => {
+    [from, to] = [box.x, box.x + box.width].map(x => {
+      start + ((x - frame.x) / frame.width * F64(minutes)).round().to_int_clamped()
+    }) else panic("a box has two edges")
+
+    (from, to)
+  })
+}

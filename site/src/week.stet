@@ -1,13 +1,13 @@
 // The week that the address names, and what the search found in it.
 import router
+import ./historian { Historian }
 import ./plant { Loop }
-import ./simulator
 import ./story { WeekNumber }
 import ./wobbles { Part, Wobble }
 
 pub live number: WeekNumber = number_in(router.query("week") else "") else 1
 pub live plot = story.for_week(@number)
-pub live trends = simulator.run_week(@plot)
+pub live trends = Historian.trends(@plot)
 pub live found = wobbles.find_wobbles(@trends)
 
 fn number_in(text: Str) -> WeekNumber? { WeekNumber.of(try text.to_int()) }

@@ -1,0 +1,26 @@
+import ./plant { Loop }
+import ./story { week_minutes }
+import ./trend { Reading }
+import ./waves
+
+// A quiet plant, in which FC-101's week begins with this trend.
+pub data OneLoop { opening: Trend }
+
+pub OneLoop is Historian {
+  fn trends(self, _plot: Story) -> List<Trend> {
+    first = Trend {
+      target: held(@opening.target),
+      measured: held(@opening.measured),
+      command: held(@opening.command),
+      manual: @opening.manual,
+    }
+
+    quiet = waves.trend_of(waves.flat(week_minutes), waves.flat(week_minutes))
+    [first] + List.filled(Loop.all.size - 1, quiet)
+  }
+}
+
+// Stays at its last reading for the rest of the week.
+fn held(signal: [Reading]) -> List<Reading> {
+  List.filled_by(week_minutes, t => signal[min(t, signal.size - 1)])
+}
