@@ -1,6 +1,8 @@
 import test_tabs { css, open_tab }
+import ./historian { Historian }
 import ./screen { open_wobble, points, selected_tags, show_hours, style_percent, trend_of }
 import ./story
+import ./waves
 
 with test_tabs
 
@@ -142,4 +144,14 @@ test "whichever hour of a sticking valve is in view, its push is right to within
   for push in pushes {
     expect (push.replace("%", "").to_float() else 0.0).is_near(band, band / 10.0)
   }
+}
+
+test "a loop that obeys a swinging target is said to be following it"
+    with Historian = historian.OneLoop { opening: waves.led_loop(120) } {
+  tab = open_tab("/")
+  open_wobble(tab, 0)
+  expect tab.texts(css(".evidence h2")) == ["FC-101 seems to be following"]
+  expect tab.texts(css(".reason"))
+    == ["Its target swings at least half as far as its measurement, so its tuning isn't blamed."]
+  expect tab.is_visible("45 points as a source")
 }

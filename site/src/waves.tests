@@ -67,3 +67,8 @@ pub type Roughness = Int where 0 <= it <= 100 and it % 2 == 0
 pub fn with_noise_of(roughness: Roughness, signal: [Reading]) -> List<Reading> {
   jittery(flat(2 * signal.size), roughness / 2) + signal.list()
 }
+
+// A swing of 2% every 40 minutes. The command swings by 6% in step with it, and so may the target.
+pub fn led_loop(target_swing: Int) -> Trend {
+  Trend { ..trend_of(sine(40, 200, 400), sine(40, 600, 400)), target: sine(40, target_swing, 400) }
+}

@@ -99,3 +99,12 @@ test "on any waves, the search returns, with the time and the period of its spel
     expect wobble.period == counted.sum(cycle => Int(cycle.to - cycle.from)) * 60 / counted.size
   }
 }
+
+test "a loop that obeys a swinging target is following, and gets no points for its tuning" {
+  verdicts = [0, 80, 120, 200].map(swing => {
+    suspect = find_wobbles([waves.led_loop(swing)])[0].suspects[0]
+    (suspect.finding.verdict, suspect.points())
+  })
+
+  expect verdicts == [(:tuning, 90), (:tuning, 90), (:following, 45), (:following, 45)]
+}
