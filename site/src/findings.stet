@@ -16,6 +16,7 @@ pub type Finding {
   pub readonly spells: List<Spell>,
   pub readonly span: Span,   // From the start of the first spell to the end of the last.
   pub readonly began: Size,  // The minute at which the swing first stood out.
+  pub readonly target: Wave,
   pub readonly measured: Wave,
   pub readonly command: Wave,
   pub readonly stalls: List<Stall>,  // Empty unless the verdict is sticking.
@@ -25,6 +26,8 @@ pub type Finding {
   claim not @spells.is_empty() and spells.are_in_order(@spells)
   // The verdict covers the time from the first counted cycle to the last, and no more.
   claim @span.from == spells.start(@spells[0]) and @span.to == spells.end(@spells[@spells.size - 1])
+  // A loop whose target swings at least half as far as its measurement isn't accused of bad tuning.
+  claim if 2 * @target.swing >= @measured.swing { @verdict != :tuning }
 
 // The cycles that the page numbers: those of every spell, each once, in order of time.
 pub fn Finding.cycles(self) -> List<Cycle> {
@@ -72,6 +75,14 @@ pub spec fn shows_sticking(finding: Finding, trend: Trend) -> Bool {
       })
 }
 
+// The waves that a verdict compares are this loop's own, averaged over the cycles that it counts.
+pub spec fn has_waves_of(finding: Finding, trend: Trend) -> Bool {
+  counted = finding.spells.flat_map(spell => spell.cycles)
+  finding.target == shapes.average(trend.target, counted)
+    and finding.measured == shapes.average(trend.measured, counted)
+    and finding.command == shapes.average(trend.command, counted)
+}
+
 // `found` has spells from this trend's measurement.
 pub fn examine(trend: Trend, take found: List<Spell>) -> Finding {
   require not found.is_empty()
@@ -84,12 +95,15 @@ pub fn examine(trend: Trend, take found: List<Spell>) -> Finding {
   claim spares_manual(result, trend)
     and shows_manual(result, trend)
     and shows_sticking(result, trend)
-  claim result.measured == shapes.average(trend.measured, found.flat_map(spell => spell.cycles))
-  claim result.command == shapes.average(trend.command, found.flat_map(spell => spell.cycles))
+  claim has_waves_of(result, trend)
   claim result.stalls.is_empty() == (result.verdict != :sticking)
+
+  // Nobody is sent to retune a loop that's exactly on target, whatever its command does.
+  claim if trend.measured == trend.target { result.verdict != :tuning }
 
   span = found[0].span().joined(found[found.size - 1].span())
   counted = found.flat_map(spell => spell.cycles)
+  target = shapes.average(trend.target, counted)
   measured = shapes.average(trend.measured, counted)
   command = shapes.average(trend.command, counted)
   seen = stalls.find_stalls(trend, span)
@@ -99,6 +113,7 @@ pub fn examine(trend: Trend, take found: List<Spell>) -> Finding {
     spells: found,
     span,
     began: first_movement(trend.measured, found[0], measured.swing),
+    target,
     measured,
     command,
     stalls: if is_sticking { seen } else { [] },

@@ -4,7 +4,9 @@ import ./story { Story }
 import ./trend { Trend }
 
 // The trends are a week long, and in the order of `Loop.all`.
-pub port Historian { trends(plot: Story) pure -> List<Trend> }
+pub port Historian {
+  trends(plot: Story) pure -> List<Trend>
+}
 
 pub data Simulated {}
 

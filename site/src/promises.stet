@@ -9,12 +9,13 @@ import ./stalls
 import ./trend { Trend }
 import ./wobbles { Wobble }
 
-// The three rules of SPEC.md, as they apply to what's said about one loop.
+// The three rules of SPEC.md, as they apply to what's said about one loop, and from its own trend.
 pub spec fn is_fair(finding: Finding, loop_index: Size, trends: [Trend]) -> Bool {
   loop_index < trends.size
     and findings.spares_manual(finding, trends[loop_index])
     and findings.shows_manual(finding, trends[loop_index])
     and findings.shows_sticking(finding, trends[loop_index])
+    and findings.has_waves_of(finding, trends[loop_index])
     and not finding.spells.is_empty()
     and every spell in finding.spells {
       is_real(spell, trends[loop_index])
@@ -28,7 +29,8 @@ pub spec fn is_real(spell: Spell, trend: Trend) -> Bool {
 }
 
 // Whatever the verdicts say, a loop earns no points for its tuning if it was in manual for a minute
-// that its verdict covers, and none for sticking unless its valve was seen stuck.
+// that its verdict covers, or if its target swung half as far as its measurement. It earns none for
+// sticking unless its valve was seen stuck.
 pub spec fn is_spared(suspect: Suspect, trend: Trend) -> Bool {
   (finding, clues) = (suspect.finding, suspect.clues)
   was_off = any minute in finding.span.from..finding.span.to {
@@ -36,7 +38,8 @@ pub spec fn is_spared(suspect: Suspect, trend: Trend) -> Bool {
   }
 
   was_stuck = any stall in finding.stalls { stalls.is_stuck(trend, stall) }
-  (not was_off or not clues.has(:amplifies)) and (was_stuck or not clues.has(:sticks))
+  was_led = 2 * finding.target.swing >= finding.measured.swing
+  (not (was_off or was_led) or not clues.has(:amplifies)) and (was_stuck or not clues.has(:sticks))
 }
 
 // Five complete, regular cycles are always found: a wobble has that loop, and counts one or more.
