@@ -13,12 +13,10 @@ server. It's written in Stet, whose pages are experimental, and has only been tr
 ## Open questions
 
 The search's limits were chosen for this simulator, and it has seen no real plant. None of the
-three cases comes up in the 52 weeks, but each would with other trends.
+two cases comes up in the 52 weeks, but each would with other trends.
 
 - **Should it find sticking in slow loops?** It needs a quick response, as a flow's is. With a
   sticking valve planted in LC-202, it blames the tuning of FC-203, the next loop.
-- **Should it allow for a target that swings?** It calls a loop badly tuned if its wave isn't square
-  and its command swings over twice as far as its measurement, even if it's exactly on target.
 - **Should a spell be the longest that it could be?** Of cycles that last 30, 30, 40, 40, 40, 41,
   40, 40 and 40 minutes, it counts the first five, and not the last seven.
 
@@ -61,6 +59,9 @@ behind their limits is proved to be that capped median (site/src/noise.stet).
 1. **A loop in manual is never accused of bad tuning.** A verdict covers the time from the loop's
    first counted cycle in a wobble to its last. One minute of manual in that time rules out both
    that verdict and any points for its tuning. A loop is only said to be in manual if it was.
+   **Nor is a loop whose target swings at least half as far as its measurement,** and it gets no
+   such points either. Both swings are those of the average of its counted cycles, so a target that
+   swings with another period doesn't count. The averaging itself is only tested.
 2. **An oscillation needs several complete, regular cycles.** A spell has at least five, end to end,
    and none lasts over a third longer than another. In each, the measurement rises, falls by at
    least its limit, and rises again. No cycle is counted twice, in one wobble or in two.
@@ -99,6 +100,8 @@ returns: indexes and sums that aren't proved safe are checked as it runs, and wo
 - **Finding it under noise.** With normal noise of 0.1% or 0.2% (its standard deviation) added to
   weeks 1 to 8, each fault still tops a ranking with the right verdict, and no other loop is accused.
   A level week with up to 0.6% has no spell. The simulator's own is 0.04%.
+- **What's said of a loop whose target swings.** It "seems to be following", for that reason, unless
+  it sticks or was in manual.
 - **Who began first.** In all 52 weeks, that's the source alone, and no loop begins before the
   fault. Further down the pipes, a loop can seem up to half a cycle ahead of the one that feeds it.
 - **Replays.** In all 52 weeks, the right remedy at the source stops every loop of its wobble, and a

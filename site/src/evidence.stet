@@ -96,6 +96,8 @@ fn reason(finding: Finding) -> Text {
       "Its controller was on, and swung the valve {gain.to_fixed(1)} times as far as the measurement."
     }
     :manual => "Its controller was off for some or all of this time, so its tuning isn't blamed."
+    :following if finding.target.swing > 0 and findings.leads(finding.target, finding.measured) =>
+      "Its target swings at least half as far as its measurement, so its tuning isn't blamed."
     :following => "It swings with the others, with no sign of sticking or of bad tuning."
   }
 }

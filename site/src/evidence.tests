@@ -2,6 +2,7 @@ import test_tabs { css, open_tab }
 import ./historian { Historian }
 import ./screen { open_wobble, points, selected_tags, show_hours, style_percent, trend_of }
 import ./story
+import ./trend { Reading }
 import ./waves
 
 with test_tabs
@@ -154,4 +155,18 @@ test "a loop that obeys a swinging target is said to be following it"
   expect tab.texts(css(".reason"))
     == ["Its target swings at least half as far as its measurement, so its tuning isn't blamed."]
   expect tab.is_visible("45 points as a source")
+}
+
+// Its dips are so brief that its average cycle is as level as its target.
+fn dipping_loop() -> historian.OneLoop {
+  dips: List<Reading> = List.filled_by(800, t => if t % 100 == 99 { 4700 } else { 5000 })
+  historian.OneLoop { opening: waves.trend_of(dips, waves.flat(800)) }
+}
+
+test "a steady target is never given as the reason" with Historian = dipping_loop() {
+  tab = open_tab("/")
+  open_wobble(tab, 0)
+  expect tab.texts(css(".wave-plot b")) == ["still", "still"]
+  expect tab.texts(css(".reason"))
+    == ["It swings with the others, with no sign of sticking or of bad tuning."]
 }

@@ -77,8 +77,10 @@ pub spec fn shows_sticking(finding: Finding, trend: Trend) -> Bool {
 
 // The waves that a verdict compares are this loop's own, averaged over the cycles that it counts.
 pub spec fn has_waves_of(finding: Finding, trend: Trend) -> Bool {
+  opaque
   counted = finding.spells.flat_map(spell => spell.cycles)
-  finding.target == shapes.average(trend.target, counted)
+  0 < counted.size <= Size.max_items()
+    and finding.target == shapes.average(trend.target, counted)
     and finding.measured == shapes.average(trend.measured, counted)
     and finding.command == shapes.average(trend.command, counted)
 }
@@ -109,6 +111,7 @@ pub fn examine(trend: Trend, take found: List<Spell>) -> Finding {
   seen = stalls.find_stalls(trend, span)
   is_sticking = not seen.is_empty() and 2 * stalled_minutes(seen) >= span.minutes()
   is_amplifying = measured.shape != :square and command.swing > most_amplification * measured.swing
+  is_led = leads(target, measured)
   Finding {
     spells: found,
     span,
@@ -117,7 +120,7 @@ pub fn examine(trend: Trend, take found: List<Spell>) -> Finding {
     measured,
     command,
     stalls: if is_sticking { seen } else { [] },
-    verdict: decide(is_sticking, trend.is_ever_manual(span), is_amplifying),
+    verdict: decide(is_sticking, trend.is_ever_manual(span), is_led, is_amplifying),
   }
 }
 
@@ -148,11 +151,16 @@ fn is_swinging(signal: [Reading], minute: Size, period: Int, least: Int) -> Bool
   (signal[minute] - signal[before]).abs() >= least
 }
 
-table decide(is_sticking: Bool, was_manual: Bool, is_amplifying: Bool) -> Verdict {
-  true  | _     | _     => :sticking
-  false | true  | _     => :manual
-  false | false | true  => :tuning
-  false | false | false => :following
+// Whether the target swings at least half as far as the measurement. The loop is then doing as it's
+// told, however far its valve has to move.
+pub fn leads(target: Wave, measured: Wave) -> Bool { 2 * target.swing >= measured.swing }
+
+table decide(is_sticking: Bool, was_manual: Bool, is_led: Bool, is_amplifying: Bool) -> Verdict {
+  true  | _     | _     | _     => :sticking
+  false | true  | _     | _     => :manual
+  false | false | true  | _     => :following
+  false | false | false | true  => :tuning
+  false | false | false | false => :following
 }
 
 fn stalled_minutes(seen: [Stall]) -> Int { seen.sum(stall => stall.last + 1 - stall.first) }

@@ -27,6 +27,22 @@ test "a square wave isn't put down to tuning, however far the command swings" {
   expect finding_for(trend).verdict == :following
 }
 
+test "a target has to swing half as far as the measurement, and in time with it, to excuse that" {
+  expect finding_for(waves.led_loop(100)).verdict == :following
+  expect finding_for(waves.led_loop(98)).verdict == :tuning
+
+  // Over the nine counted cycles, a step or a swing with another period averages out.
+  target = each(waves.square(400, 300, 400), waves.sine(30, 300, 400))
+  expect finding_for(Trend { ..waves.led_loop(0), target }).verdict == :tuning
+}
+
+test "sticking and manual come before a swinging target" {
+  sticky = waves.sticky_loop(200)
+  expect finding_for(Trend { ..sticky, target: sticky.measured }).verdict == :sticking
+  by_hand = Trend { ..waves.led_loop(200), manual: [Span { from: 90, to: 91 }] }
+  expect finding_for(by_hand).verdict == :manual
+}
+
 test "one minute in manual, anywhere in the spell, rules out bad tuning" {
   minute = each(9, 10, 200, 369, 370)
   trend = Trend {
