@@ -77,7 +77,7 @@ body { background: var(--paper); }
 
 @media (min-width: 760px) and (min-height: 640px) {
   .pinned { position: sticky; top: 0; z-index: 2; border-radius: 10px 10px 0 0; background: var(--card); }
-  .wall li { scroll-margin-top: 372px; }
+  .wall li { scroll-margin-top: 395px; }
 }
 
 /* In one column, a shorter wall keeps the evidence near the close-up. */

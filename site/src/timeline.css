@@ -2,9 +2,14 @@
 h2 { flex: 1; margin: 0; font-size: 16px; font-variant-numeric: tabular-nums; white-space: nowrap; }
 .zoom > :global(*) { position: static; display: flex; flex-direction: row; }
 
-.caption { align-self: center; margin: 0; padding-left: 14px; color: var(--muted-foreground); font-size: 11.5px; }
-.overview { position: relative; height: 24px; margin-block: 2px 4px; }
-.miniature { position: absolute; inset: 2px 16px; border-radius: 4px; background: var(--secondary); }
+.whole-week { margin-block: 2px 8px; border-block: 1px solid var(--border); background: var(--paper); }
+.days { display: grid; grid-template-columns: repeat(7, minmax(0, 1fr)); margin: 3px 16px -4px; }
+.days span { padding-bottom: 3px; border-left: 1px solid var(--input); color: var(--muted-foreground); font-size: 10px; line-height: 1.1; text-align: center; }
+.days span:last-child { border-right: 1px solid var(--input); }
+
+.caption { grid-row: span 2; align-self: center; margin: 0; padding-left: 14px; color: var(--muted-foreground); font-size: 11.5px; }
+.overview { position: relative; height: 24px; margin-block: 2px; }
+.miniature { position: absolute; inset: 2px 16px; border-radius: 4px; background: var(--card); }
 .miniature > * { position: absolute; min-width: 2px; }
 .window { inset-block: 0; border-radius: 4px; background: color-mix(in srgb, var(--foreground) 13%, transparent); }
 .wobble { top: 2px; height: 5px; border-radius: 3px; background: var(--tint); }

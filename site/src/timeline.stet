@@ -21,7 +21,8 @@ pub view Toolbar() {
   </header>
 }
 
-// The whole week in miniature, with a thumb at each end of the part that's in view.
+// The whole week in miniature, with a thumb at each end of the part that's in view. It doesn't
+// share the charts' axis, so it names its own days.
 pub view Overview() {
   var ends = in_hours(desk.span)
 
@@ -30,8 +31,11 @@ pub view Overview() {
     @ends = in_hours(desk.span)
   }
 
-  <div class="lane">
+  <div class="lane whole-week">
     <p class="caption">"Whole week"</p>
+    <div class="days" aria-hidden="true">
+      for name in words.days { <span>{name}</span> }
+    </div>
     <div class="overview">
       <div class="miniature" aria-hidden="true">
         <Bar class="window" span={desk.span}/>

@@ -81,6 +81,20 @@ test "the miniature week shows where the view is, and where each wobble is" {
   expect screen.style_percent(tab, ".miniature .tint-1", "width") == 19.84
 }
 
+test "the miniature week names its own days, whatever is in view, and stands clear of the axis" {
+  tab = open_tab("/")
+  tab.resize(each(360, 1280), 800)
+  screen.show_hours(tab, 48, 72)
+  expect tab.texts(css(".days span")) == ["Mon", "Tue", "Wed", "Thu", "Fri", "Sat", "Sun"]
+
+  // Just Wednesday is in view.
+  (name, window) =
+    (tab.bounding_box(css(".days span", text: "Wed")), tab.bounding_box(css(".miniature .window")))
+  expect name.x.is_near(window.x, 1.0) and name.width.is_near(window.width, 1.0)
+  strip = tab.bounding_box(css(".whole-week"))
+  expect tab.bounding_box(css(".axis")).y - (strip.y + strip.height) >= 6.0
+}
+
 test "a sideways scroll pans, and an upright one is left to the page" {
   tab = open_tab("/")
   screen.show_hours(tab, 24, 48)

@@ -3,7 +3,7 @@ import ./plant { Loop }
 import ./trend { Span, full_scale }
 
 const day_minutes = 24 * 60
-const days: List<Text> = ["Mon", "Tue", "Wed", "Thu", "Fri", "Sat", "Sun"]
+pub const days: List<Text> = ["Mon", "Tue", "Wed", "Thu", "Fri", "Sat", "Sun"]
 
 pub fn day(minute: Int) -> Text { days[minute / day_minutes] }
 
