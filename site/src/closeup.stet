@@ -3,6 +3,7 @@ import icons { Icon }
 import ./desk
 import ./plant { Loop }
 import ./plot { Plot }
+import ./stalls { Stall }
 import ./surface { Surface }
 import ./traces
 import ./trend { Reading, Span, Trend }
@@ -15,7 +16,7 @@ const columns = 700
 pub view Closeup(subject: Loop) {
   live trend = week.trends[Int(subject)]
   live parts = week.parts_of(subject)
-  live has_stalls = @parts.any(part => not part.suspect.finding.stalls.is_empty())
+  live has_stalls = not stalls_in_view(@parts).is_empty()
 
   <section class="closeup" id="closeup" aria-label="Close-up of {subject.tag()}">
     <header>
@@ -118,13 +119,16 @@ view CycleMarks(part: Part) {
 }
 
 view Stalls(signal: [Reading], parts: List<Part>) {
-  for part in parts {
-    for stall in part.suspect.finding.stalls key stall.first {
-      if not stall.span().overlaps(desk.span) { continue }
-      <path
-        class="trace stall"
-        d={traces.line(signal, Span { from: stall.first, to: stall.last }, 1)}
-      />
-    }
+  for i, stall in stalls_in_view(parts) key i {
+    <path
+      class="trace stall"
+      d={traces.line(signal, Span { from: stall.first, to: stall.last }, 1)}
+    />
   }
+}
+
+fn stalls_in_view(parts: [Part]) -> List<Stall> {
+  parts
+    .flat_map(part => part.suspect.finding.stalls)
+    .filter(stall => stall.span().overlaps(desk.span))
 }

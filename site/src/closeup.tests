@@ -63,6 +63,21 @@ test "stalls are marked on a sticking valve, where the flow is still and the com
   expect tab.count(css(".stall")) == 0 and tab.count(css(".cycle")) > 5
 }
 
+test "the legend only says Stuck while a stall is in view" {
+  tab = open_tab("/?week=2")
+  open_wobble(tab, 0)
+  tab.click("FC-203 Reactor charge")
+  expect tab.texts(css(".readout dt")) == ["Target", "Measurement", "Command"]
+
+  // It sticks in wobble D, and a view from just before that has no stall either.
+  tab.press("w")
+  open_wobble(tab, 3)
+  expect screen.selected_tags(tab) == ["FC-203"]
+  expect tab.texts(css(".readout dt")) == ["Target", "Measurement", "Command", "Stuck"]
+  for _ in 0..4 { tab.press("left") }
+  expect tab.count(css(".closeup .stall")) == 0 and not tab.is_visible("Stuck")
+}
+
 test "a quiet loop has no marks, and the close-up can be closed" {
   tab = open_tab("/")
   tab.click("FC-101 Boiler fuel")
