@@ -10,16 +10,6 @@ server. It's written in Stet, whose pages are experimental, and has only been tr
     stet prove
     stet release        # writes the site to site/dist
 
-## Open questions
-
-The search's limits were chosen for this simulator, and it has seen no real plant. None of the
-two cases comes up in the 52 weeks, but each would with other trends.
-
-- **Should it find sticking in slow loops?** It needs a quick response, as a flow's is. With a
-  sticking valve planted in LC-202, it blames the tuning of FC-203, the next loop.
-- **Should a spell be the longest that it could be?** Of cycles that last 30, 30, 40, 40, 40, 41,
-  40, 40 and 40 minutes, it counts the first five, and not the last seven.
-
 ## Using it
 
 - **Pick a wobble** from the cards, or drag and zoom the trends. At three days or closer, the loops
@@ -27,28 +17,38 @@ two cases comes up in the 52 weeks, but each would with other trends.
 - **Click a loop** for its target, measurement and command, with each counted cycle marked. Beside
   those are its valve plot, how far the valve is pushed before it moves, and its average wave.
 - **Point at a trend** to read its values, or tap it, or move the cursor with Shift and the arrow
-  keys. A tap or a key stops Play, and the cursor then stays put. A mouse's click doesn't stop it.
+  keys. A tap or those keys stop Play, which a mouse's click doesn't. The cursor then keeps its
+  place on the screen, even as the view moves, until it's placed again or Escape hides it.
 - **Press Play** to watch the wobble spread across the map.
 - **Test the theory** by replaying the week with that loop serviced, retuned or put in manual.
 - **What really happened** lists the planted faults. There are 52 weeks, and `?week=7` links to one.
 
-## Noise
+## Limits
 
-Percentages are of an instrument's range. Readings aren't smoothed. Instead, each loop's limits allow
-for its own noise. That's the median, over its whole trend, of each measurement's distance from the
-mean of the one before and the one after, or the larger of the middle two. It's at most 0.5%, and is
-zero with fewer than three readings. The limits on the command don't depend on it.
+The search's limits were chosen for this simulator, and it has seen no real plant. Percentages are
+of an instrument's range.
+
+Readings aren't smoothed. Instead, each loop's limits allow for its own noise. That's the median,
+over its whole trend, of each measurement's distance from the mean of the one before and the one
+after, or the larger of the middle two. It's at most 0.5%, and is zero with fewer than three
+readings. The limits on the command don't depend on it.
 
 | The loop's limit for | Is the larger of | And |
 |-|-|-|
 | A rise or a fall | 0.6% | 8 times the noise |
 | Staying still | 0.25% | 6 times the noise |
 | The jump that ends a stall | 1% | 12 times the noise |
-| A movement that says when it began | two fifths of its swing, or of 0.6% if that's more | 6 times the noise |
+| The movement that begins a wave | Two fifths of its swing, or 0.24% if that's more | 6 times the noise |
 
-The price is that a small wave of under ten minutes that fills half of a trend can be taken for
-noise, and noise well over the cap can still make spells. Now and then, noise also takes a slow
-drift past the limit, which shows as a wobble of one loop whose cycles last many hours.
+None of these comes up in the 52 weeks, but each would with other trends:
+
+- **Allowing for noise has a price.** A small wave of under ten minutes that fills half of a trend
+  can be taken for noise, and noise well over the cap can still make spells. Now and then, noise
+  also takes a slow drift past the limit, which shows as a one-loop wobble with very long cycles.
+- **Sticking in a slow loop isn't found, and the next loop may be blamed.** It needs a quick
+  response, as a flow's is. With a sticking valve planted in LC-202, it blames the tuning of FC-203.
+- **A spell needn't be the longest possible.** Of cycles that last 30, 30, 40, 40, 40, 41, 40, 40
+  and 40 minutes, it counts the first five, and not the last seven.
 
 ## What's proved
 
@@ -59,9 +59,6 @@ behind their limits is proved to be that capped median (site/src/noise.stet).
 1. **A loop in manual is never accused of bad tuning.** A verdict covers the time from the loop's
    first counted cycle in a wobble to its last. One minute of manual in that time rules out both
    that verdict and any points for its tuning. A loop is only said to be in manual if it was.
-   **Nor is a loop whose target swings at least half as far as its measurement,** and it gets no
-   such points either. Both swings are those of the average of its counted cycles, so a target that
-   swings with another period doesn't count. The averaging itself is only tested.
 2. **An oscillation needs several complete, regular cycles.** A spell has at least five, end to end,
    and none lasts over a third longer than another. In each, the measurement rises, falls by at
    least its limit, and rises again. No cycle is counted twice, in one wobble or in two.
@@ -77,6 +74,9 @@ behind their limits is proved to be that capped median (site/src/noise.stet).
 5. **A wobble's loops share a period.** None of its spells has a mean period, in whole seconds,
    that's over 15% longer than another's.
 6. **A wobble lists each loop once,** in order of their points, and no clue counts twice.
+7. **A loop whose target swings at least half as far as its measurement is never accused of bad
+   tuning,** and gets no points for that. Both swings are averaged over its counted cycles, so a
+   target that swings with another period may not excuse it. The averaging itself is only tested.
 
 Two things are proved beyond the search. The lists that the marks are drawn from have every wobble
 that a loop is in, and every cycle of its spells there, once each and in order. And the view never
@@ -93,13 +93,14 @@ returns: indexes and sums that aren't proved safe are checked as it runs, and wo
 - **That every time in manual is hatched,** on the wall and in the close-up. No week has a loop in
   manual twice, so that test gives the page trends of its own, through the Historian port.
 - **Finding the fault.** The proofs would pass a search that accused nobody, or blamed the tuning of
-  every loop in automatic. Nor do they say which loops share a wobble, that those swing at the same
-  time, or what a clue is worth. In all 52 weeks, each planted fault tops a ranking with the right
-  verdict, and no other loop is accused. The measured push, which is the median of all of a valve's
-  stalls, is within a tenth of the simulated valve's.
+  every loop in automatic with a steady target. Nor do they say which loops share a wobble, that
+  those swing at the same time, or what a clue is worth. In all 52 weeks, each planted fault tops a
+  ranking with the right verdict, and no other loop is accused. The measured push, which is the
+  median of all of a valve's stalls, is within a tenth of the simulated valve's. A checksum of each
+  week's cycles, stalls, verdicts, starts and points shows if any of them changes.
 - **Finding it under noise.** With normal noise of 0.1% or 0.2% (its standard deviation) added to
-  weeks 1 to 8, each fault still tops a ranking with the right verdict, and no other loop is accused.
-  A level week with up to 0.6% has no spell. The simulator's own is 0.04%.
+  weeks 1 to 8, each fault still tops a ranking with the right verdict, and no other loop is
+  accused. The level weeks that are tried, with up to 0.6%, have no spell. The simulator's is 0.04%.
 - **What's said of a loop whose target swings.** It "seems to be following", for that reason, unless
   it sticks or was in manual.
 - **Who began first.** In all 52 weeks, that's the source alone, and no loop begins before the
@@ -112,8 +113,9 @@ returns: indexes and sums that aren't proved safe are checked as it runs, and wo
 - **The rest of the page.** Tests read back its figures, lists and drawings, and try its gestures
   and keys.
 
-A loop "began" when it first moved by its limit for that within a third of a cycle, and then
+A loop "began" when it first moved by the table's last limit within a third of a cycle, and then
 kept swinging. So a sudden upset in the half cycle before a wobble would make a loop seem early.
+That limit is only tested.
 
 ## The code
 
