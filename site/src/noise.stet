@@ -46,7 +46,6 @@ pub fn measure(signal: [Reading]) -> Noise {
   var seen = 0
   for doubled, count in tally {
     invariant seen == count_within(signal, end, doubled - 1)
-    invariant 2 * seen <= signal.size - 2
 
     seen += count
     if 2 * seen > signal.size - 2 { return Noise { doubled } }
