@@ -2,8 +2,9 @@
 
 When one valve sticks in a chemical plant, twenty temperatures and flows can start swinging with it.
 This page simulates a week of a made-up plant's 36 control loops, hides four faults in it, and then
-searches the trends alone for the loop that started each wobble. It runs in the browser, with no
-server. It's written in Stet, whose pages are experimental, and has only been tried in Chromium.
+searches the trends alone for the loop that started each wobble. It can search a file of your own
+plant's trends too. It runs in the browser, with no server. It's written in Stet, whose pages are
+experimental, and has only been tried in Chromium.
 
     stet run --watch    # serves it at http://127.0.0.1:8080 (needs Node 22.15 or later)
     stet test           # the page tests need Chromium
@@ -22,6 +23,44 @@ server. It's written in Stet, whose pages are experimental, and has only been tr
 - **Press Play** to watch the wobble spread across the map.
 - **Test the theory** by replaying the week with that loop serviced, retuned or put in manual.
 - **What really happened** lists the planted faults. There are 52 weeks, and `?week=7` links to one.
+
+## Your own trends
+
+Press **Open a file**, or drop a CSV file anywhere on the page. It stays in the browser, and isn't
+kept after a reload. The map, Play, replays and "What really happened" are hidden until you go back
+to the week. Opening a file or going back shows the whole time, with no selection or cursor.
+
+    Time,TC-7.SP,TC-7.PV,TC-7.OP,TC-7.MODE
+    Range,,-20 to 60 °C,,
+    2027-01-31 23:30,20,21.5,55,AUTO
+    2027-01-31 23:31,20,Bad,55,man
+    2027-02-01 00:29:00,20,-20,100,CAS
+
+- **The file** is UTF-8, and may have quotes, a byte order mark, Windows line ends and blank lines.
+- **Time comes first.** Each is a whole minute with no time zone, and is later than the last. They
+  cover 60 to 10,080 minutes, counting both ends.
+- **Each of 1 to 60 loops has four columns,** anywhere after that: target (SP), measurement (PV),
+  command (OP) and mode. Other columns are ignored.
+- **The Range row** gives, under PV, the low end, the high end and any unit, for both SP and PV. OP
+  runs from 0 to 100. Readings are rounded to the nearest 0.01% of their range, halves up, and are
+  shown finely enough to tell 0.1% of it.
+- **MAN is manual, and AUTO and CAS are automatic,** in either case.
+
+A file that breaks this form is refused, with what's wrong and on which line, and the page stays as
+it was.
+
+**Gaps.** A bad reading doesn't refuse a file. A loop has a gap at each minute that has no row, or
+where one of its four cells is empty, out of range, or not a number or a known mode. Its lines and
+plots break there, the gap is shaded, and the cursor reads "No reading". Each stretch between gaps
+is searched for cycles, stalls and starts as if it were the whole trend, and none of those rests on
+a minute in a gap. A loop still has one noise, taken over every three minutes in a row that have no
+gap. Spells are grouped into wobbles across gaps, and stalls have to fill half of a verdict's time,
+not counting its gaps. A minute that's marked MAN is manual, even in a gap.
+
+**Who began first.** If any loop of a wobble began less than one of its own periods after the first
+minute of its stretch, it may have been swinging already. The page then says that it can't tell who
+began first. For that wobble it shows no "first" and no delays, and gives no points for beginning
+first or early.
 
 ## Limits
 
