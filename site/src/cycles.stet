@@ -1,7 +1,8 @@
-// Finds the complete cycles in a signal, without asking yet whether they're regular.
-import ./noise
+// Finds the complete cycles in a stretch of a measurement, without asking yet whether they're
+// regular.
+import ./noise { Noise }
 import ./swings
-import ./trend { Reading, Span }
+import ./trend { Reading, Span, Trend }
 
 // A swing of less than 0.6% of the range is taken for noise, however clean the signal is.
 pub const least_swing = 60
@@ -16,47 +17,51 @@ pub fn Cycle.minutes(self) -> Size { @to - @from }
 pub fn Cycle.span(self) -> Span { Span { from: @from, to: @to } }
 
 // Whether the signal goes up, all the way down and up again in this cycle.
-pub spec fn is_complete(cycle: Cycle, signal: [Reading]) -> Bool {
+pub spec fn is_complete(cycle: Cycle, trend: Trend) -> Bool {
+  signal = trend.measured
   cycle.to < signal.size
-    and 2 * (signal[cycle.peak] - signal[cycle.from - 1]) >= swings.limit(signal)
-    and signal[cycle.peak] - signal[cycle.trough] >= swings.limit(signal)
-    and 2 * (signal[cycle.to] - signal[cycle.trough]) >= swings.limit(signal)
+    and 2 * (signal[cycle.peak] - signal[cycle.from - 1]) >= swings.limit(trend)
+    and signal[cycle.peak] - signal[cycle.trough] >= swings.limit(trend)
+    and 2 * (signal[cycle.to] - signal[cycle.trough]) >= swings.limit(trend)
 }
 
 // The turning points at the two ends of a climb.
 data Rise { trough: Size, peak: Size }
 
-pub fn find_cycles(signal: [Reading]) -> List<Cycle> {
-  claim every cycle in result { is_complete(cycle, signal) }
+// `level` is the noise of the whole trend.
+pub fn find_cycles(trend: Trend, stretch: Span, level: Noise) -> List<Cycle> {
+  proved require stretch.to <= trend.measured.size and level == noise.measure(trend)
+  claim every cycle in result { is_complete(cycle, trend) }
+  claim every cycle in result { stretch.from < cycle.from and cycle.to < stretch.to }
   claim every i in 1..result.size { result[i - 1].to == result[i].from }
-  claim every cycle in result { swings.is_cycle(signal, cycle) }
+  claim every cycle in result { swings.is_cycle(trend, stretch, cycle) }
 
   // None is missed.
   claim every cycle: Cycle {
-    if swings.is_cycle(signal, cycle) { result.has(cycle) }
+    if swings.is_cycle(trend, stretch, cycle) { result.has(cycle) }
   }
 
-  rises = find_rises(signal)
+  rises = find_rises(trend, stretch, level)
   var cycles = List<Cycle>()
   for i in 1..rises.size {
     invariant cycles.size == i - 1
-      and every k in 1..i { joins(signal, rises[k - 1], rises[k], cycles[k - 1]) }
+      and every k in 1..i { joins(trend.measured, rises[k - 1], rises[k], cycles[k - 1]) }
 
     (rise, next) = (rises[i - 1], rises[i])
     cycles.push(Cycle {
-      from: halfway_up(signal, rise),
+      from: halfway_up(trend, rise),
       peak: rise.peak,
       trough: next.trough,
-      to: halfway_up(signal, next),
+      to: halfway_up(trend, next),
     })
   }
 
   prove every cycle: Cycle {
-    if swings.is_cycle(signal, cycle) {
-      any k in 1..rises.size { joins(signal, rises[k - 1], rises[k], cycle) }
+    if swings.is_cycle(trend, stretch, cycle) {
+      any k in 1..rises.size { joins(trend.measured, rises[k - 1], rises[k], cycle) }
     }
   } by {
-    joins_neighbors(signal, rises, cycle)
+    joins_neighbors(trend, stretch, rises, cycle)
   }
 
   cycles
@@ -64,41 +69,41 @@ pub fn find_cycles(signal: [Reading]) -> List<Cycle> {
 
 // A turning point counts once the signal has come back from it by more than noise could take it.
 // So neither noise nor a slow drift needs to be filtered out first.
-fn find_rises(signal: [Reading]) -> List<Rise> {
-  claim are_all_rises(signal, result)
+fn find_rises(trend: Trend, stretch: Span, level: Noise) -> List<Rise> {
+  proved require stretch.to <= trend.measured.size and level == noise.measure(trend)
+  claim are_all_rises(trend, stretch, result)
 
-  limit = max(least_swing, noise.measure(signal).times(8))
+  (signal, limit) = (trend.measured, max(least_swing, level.times(8)))
   var rises = List<Rise>()
-  var trough: Size = 0, peak: Size = 0, is_rising = false
-  for minute, reading in signal {
-    invariant every rise in rises { swings.is_rise(signal, rise.trough, rise.peak) }
-    invariant every i in 1..rises.size {
-      swings.is_drop(signal, rises[i - 1].peak, rises[i].trough)
-    }
+  var trough = stretch.from, peak = stretch.from, is_rising = false
+  for minute in stretch.from..stretch.to {
+    invariant every rise in rises { swings.is_rise(trend, stretch, rise.trough, rise.peak) }
+    invariant every i in 1..rises.size { swings.is_drop(trend, rises[i - 1].peak, rises[i].trough) }
 
-    invariant trough < max(minute, 1)
+    invariant stretch.from <= trough < max(minute, stretch.from + 1)
     invariant if rises.last() is some(last) {
-      swings.is_drop(signal, last.peak, trough)
+      swings.is_drop(trend, last.peak, trough)
     } else {
-      every t in 0..trough { signal[t] > signal[trough] }
+      every t in stretch.from..trough { signal[t] > signal[trough] }
     }
 
     invariant if is_rising {
       peak < minute
-        and swings.is_climb(signal, trough, peak)
+        and swings.is_climb(trend, trough, peak)
         and every t in peak..minute { 0 <= signal[peak] - signal[t] < limit }
     } else {
       every t in trough..minute { 0 <= signal[t] - signal[trough] < limit }
     }
 
-    invariant every b in 0..minute {
-      every a in 0..b {
+    invariant every b in stretch.from..minute {
+      every a in stretch.from..b {
         signal[b] - signal[a] < limit
           or overlaps_any(rises, a, b)
           or (is_rising and trough < b and a < peak)
       }
     }
 
+    reading = signal[minute]
     if is_rising {
       if reading > signal[peak] { peak = minute }
       if signal[peak] - reading >= limit {
@@ -116,10 +121,11 @@ fn find_rises(signal: [Reading]) -> List<Rise> {
 }
 
 // The first minute at which the rise is at least half done.
-fn halfway_up(signal: [Reading], rise: Rise) -> Size {
-  proved require swings.is_climb(signal, rise.trough, rise.peak)
-  claim swings.is_halfway(signal, rise.trough, rise.peak, result)
+fn halfway_up(trend: Trend, rise: Rise) -> Size {
+  proved require swings.is_climb(trend, rise.trough, rise.peak)
+  claim swings.is_halfway(trend.measured, rise.trough, rise.peak, result)
 
+  signal = trend.measured
   ends = signal[rise.trough] + signal[rise.peak]
   var minute = rise.trough + 1
   while 2 * signal[minute] < ends { minute += 1 }
@@ -127,12 +133,13 @@ fn halfway_up(signal: [Reading], rise: Rise) -> Size {
 }
 
 // Rises and drops take turns, and the signal never gains the limit without a rise.
-spec fn are_all_rises(signal: [Reading], rises: [Rise]) -> Bool {
-  every rise in rises { swings.is_rise(signal, rise.trough, rise.peak) }
-    and every i in 1..rises.size { swings.is_drop(signal, rises[i - 1].peak, rises[i].trough) }
-    and every b in 0..signal.size {
-      every a in 0..b {
-        signal[b] - signal[a] < swings.limit(signal) or overlaps_any(rises, a, b)
+spec fn are_all_rises(trend: Trend, stretch: Span, rises: [Rise]) -> Bool {
+  signal = trend.measured
+  every rise in rises { swings.is_rise(trend, stretch, rise.trough, rise.peak) }
+    and every i in 1..rises.size { swings.is_drop(trend, rises[i - 1].peak, rises[i].trough) }
+    and every b in stretch.from..stretch.to {
+      every a in stretch.from..b {
+        signal[b] - signal[a] < swings.limit(trend) or overlaps_any(rises, a, b)
       }
     }
 }
@@ -149,12 +156,12 @@ spec fn joins(signal: [Reading], rise: Rise, next: Rise, cycle: Cycle) -> Bool {
 }
 
 // Both of a cycle's rises are in the list, and no other fits in the drop between them.
-proof fn joins_neighbors(signal: [Reading], rises: [Rise], cycle: Cycle) {
-  require are_all_rises(signal, rises) and swings.is_cycle(signal, cycle)
-  claim any k in 1..rises.size { joins(signal, rises[k - 1], rises[k], cycle) }
+proof fn joins_neighbors(trend: Trend, stretch: Span, rises: [Rise], cycle: Cycle) {
+  require are_all_rises(trend, stretch, rises) and swings.is_cycle(trend, stretch, cycle)
+  claim any k in 1..rises.size { joins(trend.measured, rises[k - 1], rises[k], cycle) }
 
   prove every rise: Rise {
-    if swings.is_rise(signal, rise.trough, rise.peak) { rises.has(rise) }
+    if swings.is_rise(trend, stretch, rise.trough, rise.peak) { rises.has(rise) }
   } by {
     prove overlaps_any(rises, rise.trough, rise.peak)
 
@@ -162,7 +169,7 @@ proof fn joins_neighbors(signal: [Reading], rises: [Rise], cycle: Cycle) {
     prove every other in rises {
       other == rise or other.peak <= rise.trough or rise.peak <= other.trough
     } by {
-      swings.rises_are_apart(signal, rise.trough, rise.peak, other.trough, other.peak)
+      swings.rises_are_apart(trend, stretch, rise.trough, rise.peak, other.trough, other.peak)
     }
   }
 
@@ -170,8 +177,8 @@ proof fn joins_neighbors(signal: [Reading], rises: [Rise], cycle: Cycle) {
     every i in 0..j { rises[i].peak < rises[j].trough }
   }
 
-  prove every high in cycle.trough..signal.size {
-    if swings.is_rise(signal, cycle.trough, high) {
+  prove every high in cycle.trough..trend.measured.size {
+    if swings.is_rise(trend, stretch, cycle.trough, high) {
       rises.has(Rise { trough: cycle.trough, peak: high })
     }
   }

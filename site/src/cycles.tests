@@ -1,7 +1,7 @@
 import ./waves
 
 fn bounds(signal: [Reading]) -> List<(Int, Int)> {
-  find_cycles(signal).map(cycle => (Int(cycle.from), Int(cycle.to)))
+  waves.cycles_of(signal).map(cycle => (Int(cycle.from), Int(cycle.to)))
 }
 
 test "a cycle runs from halfway up one rise to halfway up the next" {
@@ -24,5 +24,5 @@ test "noise, a step and an empty record have no cycles" {
 test "a drift doesn't hide a wave" {
   wave = waves.sine(40, 300, 400)
   drifting: List<Reading> = List.filled_by(400, t => wave[t] + 2 * t)
-  expect find_cycles(drifting).map(cycle => Int(cycle.minutes())) == List.filled(9, 40)
+  expect waves.cycles_of(drifting).map(cycle => Int(cycle.minutes())) == List.filled(9, 40)
 }

@@ -115,7 +115,7 @@ pub fn examine(trend: Trend, take found: List<Spell>) -> Finding {
   Finding {
     spells: found,
     span,
-    began: first_movement(trend.measured, found[0], measured.swing),
+    began: first_movement(trend, found[0], measured.swing),
     target,
     measured,
     command,
@@ -127,9 +127,9 @@ pub fn examine(trend: Trend, take found: List<Spell>) -> Finding {
 // When the wave began. The cycles before the first counted one may be lopsided or faint, so the
 // wave is traced back from there until it's calm for half a cycle. A movement counts if it's two
 // fifths of the swing, and stands clear of the noise.
-fn first_movement(signal: [Reading], spell: Spell, swing: Int) -> Size {
-  (span, period) = (spell.span(), spell.period() / 60)
-  least = max((2 * max(swing, cycles.least_swing)).ceil_div(5), noise.measure(signal).times(6))
+fn first_movement(trend: Trend, spell: Spell, swing: Int) -> Size {
+  (signal, span, period) = (trend.measured, spell.span(), spell.period() / 60)
+  least = max((2 * max(swing, cycles.least_swing)).ceil_div(5), noise.measure(trend).times(6))
   var began = span.from
   while not is_swinging(signal, began, period, least) {
     began += 1

@@ -1,7 +1,7 @@
 import random
 import ./waves
 
-fn finding_for(trend: Trend) -> Finding { examine(trend, spells.find_spells(trend.measured)) }
+fn finding_for(trend: Trend) -> Finding { examine(trend, spells.find_spells(trend)) }
 
 test "a square response to a ramping command is sticking" {
   finding = finding_for(waves.sticky_loop(200))

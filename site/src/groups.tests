@@ -5,7 +5,9 @@ fn grouped(loops: [(Size, Size)]) -> List<List<Int>> {
   var sightings = List<Sighting>()
   for loop_index, (start, period) in loops {
     signal = waves.delayed(start, waves.square(period, 400, period * 11))
-    for spell in spells.find_spells(signal) { sightings.push(Sighting { loop_index, spell }) }
+    for spell in spells.find_spells(waves.measuring(signal)) {
+      sightings.push(Sighting { loop_index, spell })
+    }
   }
 
   group(sightings).map(members => members.map(member => Int(member.loop_index)))

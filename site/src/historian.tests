@@ -12,6 +12,7 @@ pub OneLoop is Historian {
       target: held(@opening.target),
       measured: held(@opening.measured),
       command: held(@opening.command),
+      in_gap: List.filled(week_minutes, false),
       manual: @opening.manual,
     }
 

@@ -13,7 +13,7 @@ import ./story
 with test_tabs
 
 fn spells_of(week: story.WeekNumber, subject: Loop) -> List<Spell> {
-  spells.find_spells(simulator.run_week(story.for_week(week))[Int(subject)].measured)
+  spells.find_spells(simulator.run_week(story.for_week(week))[Int(subject)])
 }
 
 fn bounds(counted: [Cycle]) -> List<(Int, Int)> {
@@ -98,7 +98,7 @@ test "the wall tints every spell of every loop, and notches each of its cycles" 
   tab = open_tab("/?week={week}")
   trends = simulator.run_week(story.for_week(week))
   for subject in Loop.all {
-    expect_strip(tab, subject, spells.find_spells(trends[Int(subject)].measured))
+    expect_strip(tab, subject, spells.find_spells(trends[Int(subject)]))
   }
 }
 

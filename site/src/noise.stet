@@ -1,5 +1,5 @@
-// Measures how noisy a signal is, so that the search's limits can allow for that.
-import ./trend { Reading }
+// Measures how noisy a loop's measurement is, so that the search's limits can allow for that.
+import ./trend { Trend }
 
 // A fast wave looks just like noise, so no more than 0.5% is ever allowed for.
 const most = 50
@@ -16,45 +16,60 @@ pub fn Noise.times(self, factor: u8) -> Int {
 }
 
 // The median distance of a reading from the mean of its two neighbors, or the larger of the middle
-// two.
-pub fn measure(signal: [Reading]) -> Noise {
-  claim if signal.size < 3 { result.doubled == 0 }
+// two. It's taken over every three minutes in a row that have no gap.
+pub fn measure(trend: Trend) -> Noise {
+  spec end = max(trend.measured.size - 1, 1)
+  spec distances = count_distances(trend, end)
+  claim if distances == 0 { result.doubled == 0 }
 
   // At most half of the distances are less than it. Over half are no greater, unless it's capped.
-  spec end = signal.size - 1
-  spec distances = signal.size - 2
-  claim if signal.size >= 3 {
-    2 * count_within(signal, end, result.doubled - 1) <= distances
-      and (result.doubled == 100 or 2 * count_within(signal, end, result.doubled) > distances)
+  claim if distances > 0 {
+    2 * count_within(trend, end, result.doubled - 1) <= distances
+      and (result.doubled == 100 or 2 * count_within(trend, end, result.doubled) > distances)
   }
 
-  if signal.size < 3 { return Noise { doubled: 0 } }
+  (signal, in_gap) = (trend.measured, trend.in_gap)
 
   // Tallying is much quicker than sorting a week of readings.
-  var tally = [0; 2 * most]
-  for minute in 1..signal.size - 1 {
+  var tally = [0; 2 * most], total = 0
+  for minute in 1..max(signal.size - 1, 1) {
     invariant every doubled, count in tally {
-      count == count_within(signal, minute, doubled) - count_within(signal, minute, doubled - 1)
+      count == count_within(trend, minute, doubled) - count_within(trend, minute, doubled - 1)
     }
 
-    invariant count_within(signal, minute, -1) == 0
+    invariant count_within(trend, minute, -1) == 0 and total == count_distances(trend, minute)
 
+    if in_gap[minute - 1] or in_gap[minute] or in_gap[minute + 1] { continue }
+    total += 1
     distance = (2 * signal[minute] - signal[minute - 1] - signal[minute + 1]).abs()
     if distance < 2 * most { tally[distance] += 1 }
   }
 
+  if total == 0 { return Noise { doubled: 0 } }
   var seen = 0
   for doubled, count in tally {
-    invariant seen == count_within(signal, end, doubled - 1)
+    invariant seen == count_within(trend, end, doubled - 1)
 
     seen += count
-    if 2 * seen > signal.size - 2 { return Noise { doubled } }
+    if 2 * seen > total { return Noise { doubled } }
   }
 
   Noise { doubled: 2 * most }
 }
 
-// How many readings before `end` are within half of `doubled` of the mean of their neighbors.
-spec fn count_within(signal: [Reading], end: Int, doubled: Int) -> Int {
-  range_list(1, end).count(t => (signal[t - 1] + signal[t + 1] - 2 * signal[t]).abs() <= doubled)
+// How many readings before `end` have both of their neighbors.
+spec fn count_distances(trend: Trend, end: Int) -> Int {
+  range_list(1, end).count(t => has_neighbors(trend, t))
+}
+
+// How many of those are within half of `doubled` of the mean of their neighbors.
+spec fn count_within(trend: Trend, end: Int, doubled: Int) -> Int {
+  signal = trend.measured
+  range_list(1, end).count(t => {
+    has_neighbors(trend, t) and (signal[t - 1] + signal[t + 1] - 2 * signal[t]).abs() <= doubled
+  })
+}
+
+spec fn has_neighbors(trend: Trend, minute: Int) -> Bool {
+  not (trend.in_gap[minute - 1] or trend.in_gap[minute] or trend.in_gap[minute + 1])
 }

@@ -4,7 +4,7 @@ import ./cycles { Cycle }
 import ./findings { Finding }
 import ./groups
 import ./ranking { Suspect }
-import ./spells { Spell }
+import ./spells
 import ./stalls
 import ./trend { Trend }
 import ./wobbles { Wobble }
@@ -18,14 +18,10 @@ pub spec fn is_fair(finding: Finding, loop_index: Size, trends: [Trend]) -> Bool
     and findings.has_waves_of(finding, trends[loop_index])
     and not finding.spells.is_empty()
     and every spell in finding.spells {
-      is_real(spell, trends[loop_index])
+      spells.is_real(spell, trends[loop_index])
         and finding.span.from <= spell.span().from
         and spell.span().to <= finding.span.to
     }
-}
-
-pub spec fn is_real(spell: Spell, trend: Trend) -> Bool {
-  every cycle in spell.cycles { cycles.is_complete(cycle, trend.measured) }
 }
 
 // Whatever the verdicts say, a loop earns no points for its tuning if it was in manual for a minute
@@ -42,12 +38,13 @@ pub spec fn is_spared(suspect: Suspect, trend: Trend) -> Bool {
   (not (was_off or was_led) or not clues.has(:amplifies)) and (was_stuck or not clues.has(:sticks))
 }
 
-// Five complete, regular cycles are always found: a wobble has that loop, and counts one or more.
+// Five complete, regular cycles in one stretch are always found: a wobble has that loop, and counts
+// one or more.
 pub spec fn misses_nothing(found: [Wobble], trends: [Trend]) -> Bool {
   opaque
   every loop_index, trend in trends {
     every run: List<Cycle> {
-      if spells.is_oscillation(trend.measured, run) {
+      if spells.is_oscillation(trend, run) {
         any wobble in found { reports(wobble, loop_index, run) }
       }
     }

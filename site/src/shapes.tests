@@ -1,7 +1,6 @@
-import ./cycles
 import ./waves
 
-fn wave_of(signal: [Reading]) -> Wave { average(signal, cycles.find_cycles(signal)) }
+fn wave_of(signal: [Reading]) -> Wave { average(signal, waves.cycles_of(signal)) }
 
 test "each plain wave gets its own name, and its swing" {
   period = each(20, 48, 120)
@@ -14,11 +13,11 @@ test "each plain wave gets its own name, and its swing" {
 
 test "cycles of different lengths are stretched to match" {
   signal = waves.square(20, 400, 60) + waves.square(24, 400, 72)
-  wave = average(signal, [cycles.find_cycles(signal)[0], cycles.find_cycles(signal)[3]])
+  wave = average(signal, [waves.cycles_of(signal)[0], waves.cycles_of(signal)[3]])
   expect wave.heights == List.filled(24, 200) + List.filled(24, -200)
 }
 
 test "a command that never moves has no swing" {
-  wave = average(waves.flat(100), cycles.find_cycles(waves.square(20, 400, 100)))
+  wave = average(waves.flat(100), waves.cycles_of(waves.square(20, 400, 100)))
   expect wave.swing == 0 and wave.heights.all(height => height == 0)
 }

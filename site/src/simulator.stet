@@ -114,7 +114,8 @@ fn run_loop(subject: Loop, plot: Story, load: [F64], noise: [F64]) -> Run {
   }
 
   target = targets.map(each => reading(usual_level + each))
-  Run { trend: Trend { target, measured: measurements, command: commands, manual }, upset }
+  in_gap = List.filled(week_minutes, false)
+  Run { trend: Trend { target, measured: measurements, command: commands, in_gap, manual }, upset }
 }
 
 // Each move of a target is ramped in over an hour.

@@ -1,7 +1,8 @@
 // Finds spells of oscillation: runs of several complete cycles that keep time.
 import ./cycles { Cycle }
+import ./noise { Noise }
 import ./swings
-import ./trend { Reading, Span }
+import ./trend { Span, Trend, is_stretch, is_unbroken }
 
 pub const least_cycles = 5
 
@@ -51,30 +52,56 @@ pub proof fn cycles_are_in_order(spells: [Spell]) {
   if last > 0 { cycles_are_in_order(spells[..last]) }
 }
 
-// Five of the signal's cycles, end to end, that keep time.
-pub spec fn is_oscillation(signal: [Reading], run: [Cycle]) -> Bool {
+// Five cycles of one stretch, end to end, that keep time.
+pub spec fn is_oscillation(trend: Trend, run: [Cycle]) -> Bool {
+  any stretch: Span {
+    is_stretch(trend, stretch) and oscillates(trend, stretch, run)
+  }
+}
+
+spec fn oscillates(trend: Trend, stretch: Span, run: [Cycle]) -> Bool {
   run.size == 5
-    and every cycle in run { swings.is_cycle(signal, cycle) }
+    and every cycle in run { swings.is_cycle(trend, stretch, cycle) }
     and every i in 1..5 { run[i - 1].to == run[i].from }
     and are_regular(run)
 }
 
-pub fn find_spells(signal: [Reading]) -> List<Spell> {
-  claim every spell in result {
-    every cycle in spell.cycles { cycles.is_complete(cycle, signal) }
+// Each of its cycles is complete, and has no gap from the minute before it to the minute after.
+pub spec fn is_real(spell: Spell, trend: Trend) -> Bool {
+  every cycle in spell.cycles {
+    cycles.is_complete(cycle, trend) and is_unbroken(trend, cycle.from - 1, cycle.to)
   }
+}
+
+pub fn find_spells(trend: Trend) -> List<Spell> {
+  claim every spell in result { is_real(spell, trend) }
 
   // No stretch of time is in two spells.
   claim are_in_order(result)
 
   // No oscillation is missed, though a spell may leave out some of its cycles.
   claim every run: List<Cycle> {
-    if is_oscillation(signal, run) { counts_any(result, run) }
+    if is_oscillation(trend, run) { counts_any(result, run) }
   }
 
-  found = cycles.find_cycles(signal)
+  level = noise.measure(trend)
+  var spells = List<Spell>()
+  for stretch in trend.stretches(trend.span()) { spells.append(find_in(trend, stretch, level)) }
+  spells
+}
+
+fn find_in(trend: Trend, stretch: Span, level: Noise) -> List<Spell> {
+  proved require is_stretch(trend, stretch) and level == noise.measure(trend)
+  claim every spell in result { is_real(spell, trend) }
+  claim every spell in result { stretch.from < start(spell) and end(spell) < stretch.to }
+  claim are_in_order(result)
+  claim every run: List<Cycle> {
+    if oscillates(trend, stretch, run) { counts_any(result, run) }
+  }
+
+  found = cycles.find_cycles(trend, stretch, level)
   prove every run: List<Cycle> {
-    if is_oscillation(signal, run) {
+    if oscillates(trend, stretch, run) {
       any i in 0..found.size - 4 { run == found[i..i + 5] }
     }
   } by {

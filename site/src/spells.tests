@@ -1,5 +1,8 @@
 import random
+import ./trend { Reading }
 import ./waves
+
+fn spells_of(signal: [Reading]) -> List<Spell> { find_spells(waves.measuring(signal)) }
 
 // A square wave with one cycle of each length, and a last rise to finish it.
 fn wave_of(lengths: [Size]) -> List<Reading> {
@@ -13,11 +16,11 @@ fn wave_of(lengths: [Size]) -> List<Reading> {
   signal
 }
 
-fn counts(signal: [Reading]) -> List<Int> { find_spells(signal).map(spell => spell.cycles.size) }
+fn counts(signal: [Reading]) -> List<Int> { spells_of(signal).map(spell => spell.cycles.size) }
 
 test "five cycles make a spell, and four don't" {
   expect counts(wave_of([30, 30, 30, 30])).is_empty()
-  [spell] = find_spells(wave_of([30, 30, 30, 30, 31])) else panic("there should be one spell")
+  [spell] = spells_of(wave_of([30, 30, 30, 30, 31])) else panic("there should be one spell")
   expect spell.span() == Span { from: 1, to: 152 }
   expect spell.period() == 30 * 60 + 12
 }
@@ -36,14 +39,13 @@ test "an odd cycle is left out, and the spells on each side of it are kept" {
 }
 
 test "a short first cycle doesn't cost a spell its later ones" {
-  [spell] =
-    find_spells(wave_of([30, 40, 40, 40, 40, 41, 40])) else panic("there should be one spell")
+  [spell] = spells_of(wave_of([30, 40, 40, 40, 40, 41, 40])) else panic("there should be one spell")
   expect spell.span() == Span { from: 31, to: 272 }
 }
 
 test "five regular cycles are counted even if longer and longer ones follow them" {
   creeping: List<Size> = [30, 31, 32, 33, 34, 41, 41, 42, 42, 43, 43, 45, 45, 46, 46]
-  expect find_spells(wave_of(creeping)).map(spell => spell.cycles.map(cycle => cycle.minutes()))
+  expect spells_of(wave_of(creeping)).map(spell => spell.cycles.map(cycle => cycle.minutes()))
     == [[31, 32, 33, 34, 41, 41], [42, 42, 43, 43, 45, 45, 46, 46]]
 }
 
@@ -51,7 +53,7 @@ test "a sine wave under noise is found, with its period" {
   period = each(16, 45, 130)
   var rng = random.new(1)
   noisy: List<Reading> = waves.sine(period, 200, period * 11).map(y => y + rng.between(-12, 12))
-  [spell] = find_spells(noisy) else panic("there should be one spell")
+  [spell] = spells_of(noisy) else panic("there should be one spell")
   expect spell.cycles.size == 10
   expect (spell.period() - period * 60).abs() <= 30
 }
@@ -82,4 +84,23 @@ test "normal noise of up to 0.6% makes no spell in a week, and hides no cycle of
   var rng = random.new(each(1..=4))
   expect counts(waves.noisy(waves.flat(10_080), deviation, edit rng)).is_empty()
   expect counts(waves.noisy(waves.square(60, 500, 1260), deviation, edit rng)) == [20]
+}
+
+fn bounds(trend: Trend) -> List<(Int, Int)> {
+  find_spells(trend).map(spell => (Int(spell.span().from), Int(spell.span().to)))
+}
+
+test "a gap ends a spell, and a cycle needs a reading on each side of both of its rises" {
+  // It rises at minutes 10, 30 and so on, up to 290.
+  wave = waves.measuring(waves.square(20, 200, 300))
+  expect bounds(waves.with_gap(wave, 148, 149)) == [(10, 130), (150, 290)]
+  expect bounds(waves.with_gap(wave, each(149, 150), 151)) == [(10, 130), (170, 290)]
+  expect bounds(waves.with_gap(wave, 151, 152)) == [(10, 150), (170, 290)]
+  expect bounds(waves.with_gap(wave, 110, 190)).is_empty()
+}
+
+test "a clean stretch has the noise of the whole loop" {
+  signal = waves.jittery(waves.flat(500), 10) + waves.square(20, each(100, 158), 200)
+  expect bounds(waves.with_gap(waves.measuring(signal), 499, 500)).is_empty()
+  expect bounds(waves.with_gap(waves.measuring(signal), 0, 500)) == [(510, 690)]
 }

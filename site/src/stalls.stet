@@ -37,9 +37,9 @@ pub fn most_like(stalls: [Stall], push: Int, trend: Trend) -> Stall? {
 
 // The limits here and in `is_stuck` are README.md's, written out so that changing them in the code
 // breaks a proof.
-pub spec fn still_limit(trend: Trend) -> Int { max(25, noise.measure(trend.measured).times(6)) }
+pub spec fn still_limit(trend: Trend) -> Int { max(25, noise.measure(trend).times(6)) }
 
-pub spec fn jump_limit(trend: Trend) -> Int { max(100, noise.measure(trend.measured).times(12)) }
+pub spec fn jump_limit(trend: Trend) -> Int { max(100, noise.measure(trend).times(12)) }
 
 // The command moves the same way every minute, and far, while the response goes nowhere and then
 // jumps.
@@ -61,7 +61,7 @@ pub fn find_stalls(trend: Trend, during: Span) -> List<Stall> {
 
   claim every i in 1..result.size { result[i - 1].last < result[i].first }
 
-  level = noise.measure(trend.measured)
+  level = noise.measure(trend)
   (stillness, jump) = (max(least_stillness, level.times(6)), max(least_jump, level.times(12)))
   var stalls = List<Stall>(), first = max(during.from, 1)
   while first + 1 < during.to {

@@ -2,58 +2,66 @@
 // just the cycles that fit it.
 import ./cycles { Cycle }
 import ./noise
-import ./trend { Reading }
+import ./trend { Reading, Span, Trend }
 
-// The least that counts as a rise or a fall: 0.6%, or 8 times the signal's noise if that's more.
+// The least that counts as a rise or a fall: 0.6%, or 8 times the loop's noise if that's more.
 // The limits are README.md's, and are written out so that changing them in the code breaks a proof.
-pub spec fn limit(signal: [Reading]) -> Int {
+pub spec fn limit(trend: Trend) -> Int {
   opaque
 
   claim 60 <= result <= 400
 
-  max(60, noise.measure(signal).times(8))
+  max(60, noise.measure(trend).times(8))
 }
 
 // The signal climbs by the limit or more from its lowest point to its highest, and never dips as
 // far.
-pub spec fn is_climb(signal: [Reading], trough: Int, peak: Int) -> Bool {
+pub spec fn is_climb(trend: Trend, trough: Int, peak: Int) -> Bool {
+  signal = trend.measured
   0 <= trough < peak < signal.size
-    and signal[peak] - signal[trough] >= limit(signal)
+    and signal[peak] - signal[trough] >= limit(trend)
     and every t in trough..peak { signal[trough] <= signal[t] < signal[peak] }
     and every b in trough..=peak {
-      every a in trough..b { signal[a] - signal[b] < limit(signal) }
+      every a in trough..b { signal[a] - signal[b] < limit(trend) }
     }
 }
 
 // The same, upside down.
-pub spec fn is_drop(signal: [Reading], peak: Int, trough: Int) -> Bool {
+pub spec fn is_drop(trend: Trend, peak: Int, trough: Int) -> Bool {
+  signal = trend.measured
   0 <= peak < trough < signal.size
-    and signal[peak] - signal[trough] >= limit(signal)
+    and signal[peak] - signal[trough] >= limit(trend)
     and every t in peak..trough { signal[peak] >= signal[t] > signal[trough] }
     and every b in peak..=trough {
-      every a in peak..b { signal[b] - signal[a] < limit(signal) }
+      every a in peak..b { signal[b] - signal[a] < limit(trend) }
     }
 }
 
-// It's the lowest point since the signal was higher by the limit, or since the record began.
-pub spec fn is_bottom(signal: [Reading], trough: Int) -> Bool {
-  any since in 0..=trough {
-    (since == 0 or signal[since] - signal[trough] >= limit(signal))
+// It's the lowest point since the signal was higher by the limit, or since the stretch began.
+pub spec fn is_bottom(trend: Trend, stretch: Span, trough: Int) -> Bool {
+  signal = trend.measured
+  any since in stretch.from..=trough {
+    (since == stretch.from or signal[since] - signal[trough] >= limit(trend))
       and every t in since..trough { signal[t] > signal[trough] }
   }
 }
 
-// Nothing is higher until the signal is lower by the limit, or the record ends.
-pub spec fn is_top(signal: [Reading], peak: Int) -> Bool {
-  any until in peak..signal.size {
-    (until == signal.size - 1 or signal[peak] - signal[until] >= limit(signal))
+// Nothing is higher until the signal is lower by the limit, or the stretch ends.
+pub spec fn is_top(trend: Trend, stretch: Span, peak: Int) -> Bool {
+  signal = trend.measured
+  any until in peak..stretch.to {
+    (until == stretch.to - 1 or signal[peak] - signal[until] >= limit(trend))
       and every t in peak..=until { signal[t] <= signal[peak] }
   }
 }
 
 // A whole climb, and not just a part of one.
-pub spec fn is_rise(signal: [Reading], trough: Int, peak: Int) -> Bool {
-  is_climb(signal, trough, peak) and is_bottom(signal, trough) and is_top(signal, peak)
+pub spec fn is_rise(trend: Trend, stretch: Span, trough: Int, peak: Int) -> Bool {
+  stretch.from <= trough
+    and peak < stretch.to <= trend.measured.size
+    and is_climb(trend, trough, peak)
+    and is_bottom(trend, stretch, trough)
+    and is_top(trend, stretch, peak)
 }
 
 // It's the first minute at which the rise is at least half done.
@@ -64,18 +72,27 @@ pub spec fn is_halfway(signal: [Reading], trough: Int, peak: Int, minute: Int) -
 }
 
 // From halfway up one rise, through one drop, to halfway up the next rise.
-pub spec fn is_cycle(signal: [Reading], cycle: Cycle) -> Bool {
-  is_drop(signal, cycle.peak, cycle.trough)
+pub spec fn is_cycle(trend: Trend, stretch: Span, cycle: Cycle) -> Bool {
+  signal = trend.measured
+  is_drop(trend, cycle.peak, cycle.trough)
     and any low in 0..cycle.peak {
-      is_rise(signal, low, cycle.peak) and is_halfway(signal, low, cycle.peak, cycle.from)
+      is_rise(trend, stretch, low, cycle.peak) and is_halfway(signal, low, cycle.peak, cycle.from)
     }
     and any high in cycle.trough..signal.size {
-      is_rise(signal, cycle.trough, high) and is_halfway(signal, cycle.trough, high, cycle.to)
+      is_rise(trend, stretch, cycle.trough, high)
+        and is_halfway(signal, cycle.trough, high, cycle.to)
     }
 }
 
 // Rises that overlap are one and the same.
-pub proof fn rises_are_apart(signal: [Reading], trough: Int, peak: Int, low: Int, high: Int) {
-  require is_rise(signal, trough, peak) and is_rise(signal, low, high)
+pub proof fn rises_are_apart(
+  trend: Trend,
+  stretch: Span,
+  trough: Int,
+  peak: Int,
+  low: Int,
+  high: Int,
+) {
+  require is_rise(trend, stretch, trough, peak) and is_rise(trend, stretch, low, high)
   claim (trough == low and peak == high) or peak <= low or high <= trough
 }

@@ -34,11 +34,60 @@ pub data Trend {
   target: List<Reading>,
   measured: List<Reading>,
   command: List<Reading>,
+  in_gap: List<Bool>,       // At these minutes there's no reading, and those three mean nothing.
   manual: List<Span> = [],  // When an operator set the command, and the controller was off.
-} where target.size == measured.size and command.size == measured.size
+}
+  where target.size == measured.size
+    and command.size == measured.size
+    and in_gap.size == measured.size
+
+pub fn Trend.span(self) -> Span { Span { from: 0, to: @measured.size } }
+
+// The stretches between gaps, or as much of each as is in `during`.
+pub fn Trend.stretches(self, during: Span) -> List<Span> { runs(@in_gap, false, during) }
+
+// Every minute from `first` to `last` has a reading.
+pub spec fn is_unbroken(trend: Trend, first: Int, last: Int) -> Bool {
+  0 <= first and last < trend.in_gap.size and every t in first..=last { not trend.in_gap[t] }
+}
+
+// It runs from one gap, or the trend's start, to the next gap or the trend's end.
+pub spec fn is_stretch(trend: Trend, span: Span) -> Bool {
+  is_run(trend.in_gap, false, trend.span(), span)
+}
 
 pub fn Trend.is_manual_at(self, minute: Int) -> Bool { @manual.any(span => span.has(minute)) }
 
 pub fn Trend.is_ever_manual(self, during: Span) -> Bool {
   @manual.any(span => span.overlaps(during))
+}
+
+// The longest runs of minutes in `during` whose flag is `wanted`, in order of time.
+pub fn runs(flags: [Bool], wanted: Bool, during: Span) -> List<Span> {
+  require during.to <= flags.size
+  claim every span in result { is_run(flags, wanted, during, span) }
+  claim every span: Span {
+    if is_run(flags, wanted, during, span) { result.has(span) }
+  }
+
+  claim every j in 0..result.size {
+    every i in 0..j { result[i].to < result[j].from }
+  }
+
+  var found = List<Span>(), from = during.from
+  for minute in during.from..during.to {
+    if flags[minute] == wanted { continue }
+    if from < minute { found.push(Span { from, to: minute }) }
+    from = minute + 1
+  }
+
+  if from < during.to { found.push(Span { from, to: during.to }) }
+  found
+}
+
+spec fn is_run(flags: [Bool], wanted: Bool, during: Span, span: Span) -> Bool {
+  during.from <= span.from < span.to <= during.to <= flags.size
+    and every t in span.from..span.to { flags[t] == wanted }
+    and (span.from == during.from or flags[span.from - 1] != wanted)
+    and (span.to == during.to or flags[span.to] != wanted)
 }

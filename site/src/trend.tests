@@ -7,8 +7,25 @@ test "spans that only touch don't overlap" {
 }
 
 test "one minute in manual counts" {
-  trend = Trend { target: [], measured: [], command: [], manual: [Span { from: 9, to: 12 }] }
+  trend = Trend {
+    target: [],
+    measured: [],
+    command: [],
+    in_gap: [],
+    manual: [Span { from: 9, to: 12 }],
+  }
+
   expect trend.is_ever_manual(Span { from: 0, to: 10 })
   expect not trend.is_ever_manual(Span { from: 0, to: 9 })
   expect trend.is_manual_at(11) and not trend.is_manual_at(12)
+}
+
+test "a run is as long as it can be, within the time that's asked for" {
+  flags = [true, true, false, true, false, false, true]
+  (from, to, wanted, expected) = each(
+    (0, 7, true, [(0, 2), (3, 4), (6, 7)].list()),
+    (1, 5, false, [(2, 3), (4, 5)].list()),
+    (4, 6, true, List<(Int, Int)>()),
+  )
+  expect runs(flags, wanted, Span { from, to }).map(run => (Int(run.from), Int(run.to))) == expected
 }

@@ -41,7 +41,7 @@ pub fn replay(plot: Story, wobble: Wobble, subject: Loop, remedy: Remedy) -> Lis
     trend = trends[suspect.loop_index]
 
     // A swing with another period isn't this wobble. A loop in manual may just be drifting.
-    still_swings = spells.find_spells(trend.measured).any(spell => {
+    still_swings = spells.find_spells(trend).any(spell => {
       spell.span().overlaps(wobble.span)
         and suspect.finding.spells.any(original => groups.keep_time(original, spell))
     })

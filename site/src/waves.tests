@@ -1,7 +1,9 @@
 // Signals for the tests to analyze. Each is centered on half of the range.
 import math { tau }
 import random { Rng }
-import ./trend { Reading, Trend }
+import ./cycles { Cycle }
+import ./noise
+import ./trend { Reading, Span, Trend }
 
 pub fn flat(minutes: Size) -> List<Reading> { List.filled(minutes, 5000) }
 
@@ -27,7 +29,27 @@ pub fn sine(period: Size, swing: Int, minutes: Size) -> List<Reading> {
 
 // A loop in automatic, with a steady target.
 pub fn trend_of(take measured: List<Reading>, take command: List<Reading>) -> Trend {
-  Trend { target: flat(measured.size), measured, command }
+  Trend {
+    target: flat(measured.size),
+    in_gap: List.filled(measured.size, false),
+    measured,
+    command,
+  }
+}
+
+// The same, with its valve at rest.
+pub fn measuring(signal: [Reading]) -> Trend { trend_of(signal.list(), flat(signal.size)) }
+
+pub fn cycles_of(signal: [Reading]) -> List<Cycle> {
+  trend = measuring(signal)
+  cycles.find_cycles(trend, trend.span(), noise.measure(trend))
+}
+
+// The same trend, with no reading from `from` up to `to`. What's stored there is left as it was, so
+// a search that ignored the gap would find just what it did without it.
+pub fn with_gap(take trend: Trend, from: Size, to: Size) -> Trend {
+  trend.in_gap[from..to].fill(true)
+  trend
 }
 
 // A valve that holds for ten minutes, while it's pushed by 4%, and then jumps by 3%.

@@ -94,9 +94,7 @@ fn search(trends: [Trend]) -> List<Sighting> {
     invariant groups.are_in_order(sightings)
       and every each in sightings { each.loop_index < loop_index }
 
-    for spell in spells.find_spells(trend.measured) {
-      sightings.push(Sighting { loop_index, spell })
-    }
+    for spell in spells.find_spells(trend) { sightings.push(Sighting { loop_index, spell }) }
   }
 
   sightings
@@ -166,7 +164,7 @@ fn examine_each(sightings: [Sighting], trends: [Trend]) -> List<Member> {
 
 spec fn are_real(sightings: [Sighting], trends: [Trend]) -> Bool {
   every each in sightings {
-    each.loop_index < trends.size and promises.is_real(each.spell, trends[each.loop_index])
+    each.loop_index < trends.size and spells.is_real(each.spell, trends[each.loop_index])
   }
 }
 
@@ -174,7 +172,7 @@ spec fn sights_everything(sightings: [Sighting], trends: [Trend]) -> Bool {
   opaque
   every loop_index, trend in trends {
     every run: List<Cycle> {
-      if spells.is_oscillation(trend.measured, run) {
+      if spells.is_oscillation(trend, run) {
         any each in sightings {
           each.loop_index == loop_index and any cycle in run { each.spell.cycles.has(cycle) }
         }
