@@ -1,10 +1,10 @@
 // Weighs the evidence about one loop while it oscillates, and comes to a verdict.
 import ./cycles { Cycle }
-import ./noise
+import ./noise { Noise }
 import ./shapes { Wave }
 import ./spells { Spell }
 import ./stalls { Stall }
-import ./trend { Reading, Span, Trend }
+import ./trend { Reading, Span, Trend, is_stretch }
 
 pub type Verdict = sticking | tuning | manual | following
 
@@ -14,8 +14,9 @@ pub const most_amplification = 2
 // Only `examine` can make a Finding, so its claims cover every verdict on the page.
 pub type Finding {
   pub readonly spells: List<Spell>,
-  pub readonly span: Span,   // From the start of the first spell to the end of the last.
-  pub readonly began: Size,  // The minute at which the swing first stood out.
+  pub readonly span: Span,     // From the start of the first spell to the end of the last.
+  pub readonly began: Size,    // The minute at which the swing first stood out.
+  pub readonly stretch: Span,  // The time between gaps in which it began.
   pub readonly target: Wave,
   pub readonly measured: Wave,
   pub readonly command: Wave,
@@ -61,18 +62,26 @@ pub spec fn shows_manual(finding: Finding, trend: Trend) -> Bool {
   }
 }
 
-// Sticking is only ever the verdict on a valve that was seen stuck for half of the time or more.
+// Sticking is only ever the verdict on a valve that was seen stuck for half of the time or more,
+// not counting gaps.
 pub spec fn shows_sticking(finding: Finding, trend: Trend) -> Bool {
   finding.verdict != :sticking
     or (not finding.stalls.is_empty()
       and 2 * finding.stalls.sum(stall => stall.last + 1 - stall.first)
-        >= finding.span.to - finding.span.from
+        >= trend.in_gap[finding.span.from..finding.span.to].count(is_missing => not is_missing)
       and every i in 1..finding.stalls.size { finding.stalls[i - 1].last < finding.stalls[i].first }
       and every stall in finding.stalls {
         stalls.is_stuck(trend, stall)
           and finding.span.from <= stall.first
           and stall.last < finding.span.to
       })
+}
+
+// A loop began in the stretch that has its first counted cycle, so no gap comes between the two.
+pub spec fn begins_in_stretch(finding: Finding, trend: Trend) -> Bool {
+  is_stretch(trend, finding.stretch)
+    and finding.stretch.from <= finding.began < finding.stretch.to
+    and finding.stretch.from <= finding.span.from < finding.stretch.to
 }
 
 // The waves that a verdict compares are this loop's own, averaged over the cycles that it counts.
@@ -97,7 +106,7 @@ pub fn examine(trend: Trend, take found: List<Spell>) -> Finding {
   claim spares_manual(result, trend)
     and shows_manual(result, trend)
     and shows_sticking(result, trend)
-  claim has_waves_of(result, trend)
+  claim has_waves_of(result, trend) and begins_in_stretch(result, trend)
   claim result.stalls.is_empty() == (result.verdict != :sticking)
 
   // Nobody is sent to retune a loop that's exactly on target, whatever its command does.
@@ -108,14 +117,16 @@ pub fn examine(trend: Trend, take found: List<Spell>) -> Finding {
   target = shapes.average(trend.target, counted)
   measured = shapes.average(trend.measured, counted)
   command = shapes.average(trend.command, counted)
-  seen = stalls.find_stalls(trend, span)
-  is_sticking = not seen.is_empty() and 2 * stalled_minutes(seen) >= span.minutes()
+  (level, stretch) = (noise.measure(trend), trend.stretch_at(span.from))
+  seen = stalls.find_stalls(trend, span, level)
+  is_sticking = not seen.is_empty() and 2 * stalled_minutes(seen) >= trend.minutes_read(span)
   is_amplifying = measured.shape != :square and command.swing > most_amplification * measured.swing
   is_led = leads(target, measured)
   Finding {
     spells: found,
     span,
-    began: first_movement(trend, found[0], measured.swing),
+    began: first_movement(trend, stretch, found[0], measured.swing, level),
+    stretch,
     target,
     measured,
     command,
@@ -127,13 +138,18 @@ pub fn examine(trend: Trend, take found: List<Spell>) -> Finding {
 // When the wave began. The cycles before the first counted one may be lopsided or faint, so the
 // wave is traced back from there until it's calm for half a cycle. A movement counts if it's two
 // fifths of the swing, and stands clear of the noise.
-fn first_movement(trend: Trend, spell: Spell, swing: Int) -> Size {
-  (signal, span, period) = (trend.measured, spell.span(), spell.period() / 60)
-  least = max((2 * max(swing, cycles.least_swing)).ceil_div(5), noise.measure(trend).times(6))
-  var began = span.from
+fn first_movement(trend: Trend, stretch: Span, spell: Spell, swing: Int, level: Noise) -> Size {
+  claim stretch.has(result)
+
+  // From here on, minutes are counted from the start of the stretch, and nothing else is in reach.
+  signal = trend.measured[stretch.from..stretch.to]
+  (from, to) = (spell.span().from - stretch.from, spell.span().to - stretch.from)
+  period = spell.period() / 60
+  least = max((2 * max(swing, cycles.least_swing)).ceil_div(5), level.times(6))
+  var began: Size = from
   while not is_swinging(signal, began, period, least) {
     began += 1
-    if began == span.to { return span.from }
+    if began == to { return spell.span().from }
   }
 
   for minute in reverse 0..began {
@@ -141,7 +157,7 @@ fn first_movement(trend: Trend, spell: Spell, swing: Int) -> Size {
     if is_swinging(signal, minute, period, least) { began = minute }
   }
 
-  began
+  stretch.from + began
 }
 
 // Whether the signal has moved by `least` in the last third of a cycle. Any wave moves that fast
@@ -167,13 +183,15 @@ fn stalled_minutes(seen: [Stall]) -> Int { seen.sum(stall => stall.last + 1 - st
 
 // The harm that the rules are there to prevent: sending someone to retune a controller that was
 // switched off, or to strip down a valve that nobody pushed, that never held still, or whose
-// controller was only keeping it steady.
+// controller was only keeping it steady. A change across a gap is neither a push nor a jump.
 pub proof fn nobody_is_framed(trend: Trend, finding: Finding) {
   require spares_manual(finding, trend) and shows_sticking(finding, trend)
 
   spec (from, to) = (finding.span.from, finding.span.to)
   claim if any minute in from..to { trend.is_manual_at(minute) } { finding.verdict != :tuning }
-  claim if every t in 1..trend.command.size { trend.command[t] == trend.command[t - 1] } {
+  claim if every t in 1..trend.command.size {
+    trend.in_gap[t - 1] or trend.in_gap[t] or trend.command[t] == trend.command[t - 1]
+  } {
     finding.verdict != :sticking
   }
 
@@ -191,7 +209,9 @@ pub proof fn nobody_is_framed(trend: Trend, finding: Finding) {
   }
 
   claim if every t in 1..trend.measured.size {
-    (trend.measured[t] - trend.measured[t - 1]).abs() < stalls.jump_limit(trend)
+    trend.in_gap[t - 1]
+      or trend.in_gap[t]
+      or (trend.measured[t] - trend.measured[t - 1]).abs() < stalls.jump_limit(trend)
   } {
     finding.verdict != :sticking
   }

@@ -130,3 +130,23 @@ test "under normal noise, a valve is said to stick just if its command keeps mov
     expect finding_for(waves.trend_of(measured, command)).verdict == :following
   }
 }
+
+test "stalls have to fill half of a verdict's time, not counting its gaps" {
+  // From minute 10 to 530, there are 209 minutes of stalls.
+  sticky = waves.sticky_loop(120)
+  trend = waves.trend_of(
+    sticky.measured + waves.flat(300) + sticky.measured,
+    sticky.command + waves.flat(300) + sticky.command,
+  )
+
+  (missing, expected) = each((102, Verdict.sticking), (101, Verdict.following))
+  finding = finding_for(waves.with_gap(waves.with_gap(trend, 120, 119 + missing), 419, 420))
+  expect (finding.span, finding.verdict) == (Span { from: 10, to: 530 }, expected)
+}
+
+test "a wave isn't traced back across a gap" {
+  // It's too faint to count from minute 100, and the gap ends just before it rises at 150.
+  signal = waves.delayed(100, waves.square(20, 58, 100) + waves.square(20, 64, 200))
+  finding = finding_for(waves.with_gap(waves.measuring(signal), 144, 145))
+  expect (finding.stretch, finding.began) == (Span { from: 145, to: 400 }, 150)
+}

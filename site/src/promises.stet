@@ -16,6 +16,7 @@ pub spec fn is_fair(finding: Finding, loop_index: Size, trends: [Trend]) -> Bool
     and findings.shows_manual(finding, trends[loop_index])
     and findings.shows_sticking(finding, trends[loop_index])
     and findings.has_waves_of(finding, trends[loop_index])
+    and findings.begins_in_stretch(finding, trends[loop_index])
     and not finding.spells.is_empty()
     and every spell in finding.spells {
       spells.is_real(spell, trends[loop_index])

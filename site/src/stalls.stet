@@ -1,7 +1,7 @@
 // Finds the times when a valve seems stuck: the command keeps changing, the response stays still,
 // and then it jumps.
-import ./noise
-import ./trend { Span, Trend }
+import ./noise { Noise }
+import ./trend { Span, Trend, is_unbroken }
 
 pub const least_minutes = 6
 
@@ -42,10 +42,11 @@ pub spec fn still_limit(trend: Trend) -> Int { max(25, noise.measure(trend).time
 pub spec fn jump_limit(trend: Trend) -> Int { max(100, noise.measure(trend).times(12)) }
 
 // The command moves the same way every minute, and far, while the response goes nowhere and then
-// jumps.
+// jumps. There's no gap from the minute that its push is counted from to the jump.
 pub spec fn is_stuck(trend: Trend, stall: Stall) -> Bool {
   (first, last, command, measured) = (stall.first, stall.last, trend.command, trend.measured)
   first + 6 <= last < measured.size - 1
+    and is_unbroken(trend, first - 1, last + 1)
     and (command[last] - command[first]).abs() >= 100
     and (every t in first..last { command[t + 1] > command[t] }
       or every t in first..last { command[t + 1] < command[t] })
@@ -53,18 +54,23 @@ pub spec fn is_stuck(trend: Trend, stall: Stall) -> Bool {
     and (measured[last + 1] - measured[last]).abs() >= jump_limit(trend)
 }
 
-pub fn find_stalls(trend: Trend, during: Span) -> List<Stall> {
+pub fn find_stalls(trend: Trend, during: Span, level: Noise) -> List<Stall> {
   require during.to <= trend.measured.size
+  proved require level == noise.measure(trend)
   claim every stall in result {
     is_stuck(trend, stall) and during.has(stall.first) and during.has(stall.last)
   }
 
   claim every i in 1..result.size { result[i - 1].last < result[i].first }
 
-  level = noise.measure(trend)
   (stillness, jump) = (max(least_stillness, level.times(6)), max(least_jump, level.times(12)))
   var stalls = List<Stall>(), first = max(during.from, 1)
   while first + 1 < during.to {
+    if trend.in_gap[first - 1] or trend.in_gap[first] {
+      first += 1
+      continue
+    }
+
     stall = Stall { first, last: end_of_push(trend, first, during.to, stillness) }
     if is_long_and_far(trend, stall) and ends_in_jump(trend, stall, jump) {
       stalls.push(stall)
@@ -81,6 +87,7 @@ pub fn find_stalls(trend: Trend, during: Span) -> List<Stall> {
 fn end_of_push(trend: Trend, first: Size, limit: Size, stillness: Size) -> Size {
   proved require first + 1 < limit <= trend.measured.size
   claim first <= result < limit
+  claim is_unbroken(trend, first + 1, result)
   claim every t in first..result { trend.command[t + 1] > trend.command[t] }
     or every t in first..result { trend.command[t + 1] < trend.command[t] }
   claim every t in first..=result {
@@ -89,7 +96,7 @@ fn end_of_push(trend: Trend, first: Size, limit: Size, stillness: Size) -> Size 
 
   is_opening = trend.command[first + 1] > trend.command[first]
   var last = first
-  while last + 1 < limit {
+  while last + 1 < limit and not trend.in_gap[last + 1] {
     step = trend.command[last + 1] - trend.command[last]
     keeps_going = if is_opening { step > 0 } else { step < 0 }
     if not keeps_going or (trend.measured[last + 1] - trend.measured[first]).abs() > stillness {
@@ -111,5 +118,5 @@ fn is_long_and_far(trend: Trend, stall: Stall) -> Bool {
 // change in load. What gives a stuck valve away is the jump when it breaks free.
 fn ends_in_jump(trend: Trend, stall: Stall, jump: Int) -> Bool {
   after = trend.measured.get(stall.last + 1) else return false
-  (after - trend.measured[stall.last]).abs() >= jump
+  not trend.in_gap[stall.last + 1] and (after - trend.measured[stall.last]).abs() >= jump
 }

@@ -2,13 +2,13 @@ import ./trend { Reading }
 import ./waves
 
 fn stalls_in(trend: Trend) -> List<(Int, Int)> {
-  everything = Span { from: 0, to: trend.measured.size }
-  find_stalls(trend, everything).map(stall => (Int(stall.first), Int(stall.last)))
+  find_stalls(trend, trend.span(), noise.measure(trend))
+    .map(stall => (Int(stall.first), Int(stall.last)))
 }
 
 test "each half of a sticky cycle is a stall, and its push is the width of the sticking" {
   trend = waves.sticky_loop(50)
-  stalls = find_stalls(trend, Span { from: 10, to: 40 })
+  stalls = find_stalls(trend, Span { from: 10, to: 40 }, noise.measure(trend))
   expect stalls.map(stall => (stall.first, stall.last)) == [(10, 19), (20, 29), (30, 39)]
   expect stalls.all(stall => stall.push(trend) == 400)
 }
@@ -86,4 +86,15 @@ test "a stall may wander by 6 times the noise, and has to jump by 12" (roughness
   expect is_seen_under(roughness, wander, jump)
   expect not is_seen_under(roughness, wander + sign, jump)
   expect not is_seen_under(roughness, wander, jump - sign)
+}
+
+test "a stall needs readings from the minute before it to its jump" {
+  (gap, expected) = each(
+    (8, [(10, 19)].list()),
+    (9, [(11, 19)].list()),
+    (12, [(1, 9)].list()),
+    (20, [(1, 9)].list()),
+    (21, [(1, 9), (10, 19)].list()),
+  )
+  expect stalls_in(waves.with_gap(waves.sticky_loop(22), gap, gap + 1)) == expected
 }

@@ -46,6 +46,22 @@ pub fn Trend.span(self) -> Span { Span { from: 0, to: @measured.size } }
 // The stretches between gaps, or as much of each as is in `during`.
 pub fn Trend.stretches(self, during: Span) -> List<Span> { runs(@in_gap, false, during) }
 
+// How many minutes of `during` aren't in a gap.
+pub fn Trend.minutes_read(self, during: Span) -> Size {
+  @in_gap[during.from..during.to].count(is_missing => not is_missing)
+}
+
+// The stretch that has this minute.
+pub fn Trend.stretch_at(self, minute: Size) -> Span {
+  require minute < @in_gap.size and not @in_gap[minute]
+  claim is_stretch(self, result) and result.has(minute)
+
+  var from = minute, to = minute + 1
+  while from > 0 and not @in_gap[from - 1] { from -= 1 }
+  while to < @in_gap.size and not @in_gap[to] { to += 1 }
+  Span { from, to }
+}
+
 // Every minute from `first` to `last` has a reading.
 pub spec fn is_unbroken(trend: Trend, first: Int, last: Int) -> Bool {
   0 <= first and last < trend.in_gap.size and every t in first..=last { not trend.in_gap[t] }

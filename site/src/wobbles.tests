@@ -1,3 +1,5 @@
+import ./noise
+import ./stalls
 import ./trend { Reading }
 import ./waves
 
@@ -107,4 +109,58 @@ test "a loop that obeys a swinging target is following, and gets no points for i
   })
 
   expect verdicts == [(:tuning, 90), (:tuning, 90), (:following, 45), (:following, 45)]
+}
+
+data Gap { from: Size, minutes: Size } where from < 600 and 1 <= minutes <= 30
+type Gaps = List<Gap> where it.size <= 5
+
+// A loop that sticks, rests and then hunts. It has no noise, and nor has any stretch of it.
+fn broken_loop(gaps: [Gap]) -> Trend {
+  (sticky, hunting) = (waves.sticky_loop(300), waves.triangle(20, 400, 300))
+  var trend = waves.trend_of(
+    sticky.measured + waves.delayed(30, hunting),
+    sticky.command + waves.delayed(30, waves.triangle(20, -900, 300)),
+  )
+  for gap in gaps {
+    trend = waves.with_gap(trend, gap.from, gap.from + gap.minutes)
+  }
+
+  trend
+}
+
+test "whatever is stored in a gap, the answer is the same" (gaps: Gaps, junk: Reading) {
+  trend = broken_loop(gaps)
+  var spoiled = trend
+  for minute, is_missing in trend.in_gap {
+    if not is_missing { continue }
+    spoiled.target[minute] = junk
+    spoiled.measured[minute] = (junk + 3000 * minute) % 10_000
+    spoiled.command[minute] = 10_000 - junk
+  }
+
+  expect find_wobbles([spoiled]) == find_wobbles([trend])
+}
+
+// The minutes that a trend's spells and stalls run between, as if it began at `start`.
+fn landmarks(trend: Trend, start: Int) -> (List<(Int, Int)>, List<(Int, Int)>) {
+  counted = spells.find_spells(trend).flat_map(spell => spell.cycles)
+  seen = stalls.find_stalls(trend, trend.span(), noise.measure(trend))
+  (
+    counted.map(cycle => (start + cycle.from, start + cycle.to)),
+    seen.map(stall => (start + stall.first, start + stall.last)),
+  )
+}
+
+test "each stretch has the cycles and stalls that it would have as a whole trend" (gaps: Gaps) {
+  trend = broken_loop(gaps)
+  var pieces = List<(List<(Int, Int)>, List<(Int, Int)>)>(), from = 0
+  for to in 0..=trend.in_gap.size {
+    if trend.in_gap.get(to) == false { continue }
+    piece = waves.trend_of(trend.measured[from..to].list(), trend.command[from..to].list())
+    pieces.push(landmarks(piece, from))
+    from = to + 1
+  }
+
+  expect landmarks(trend, 0)
+    == (pieces.flat_map(piece => piece.0), pieces.flat_map(piece => piece.1))
 }
