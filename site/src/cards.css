@@ -23,6 +23,7 @@
 
 .letter { grid-row: span 3; --letter-size: 36px; }
 small { color: var(--muted-foreground); font-size: 12px; }
+.wobble-card:has(.untimed) .letter { grid-row: span 4; }
 .lead { color: var(--tint); font-size: 13px; font-weight: 600; }
 
 @media (max-width: 1179px) {

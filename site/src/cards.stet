@@ -26,6 +26,7 @@ view Card(index: Size, wobble: Wobble) {
     <small>
       {words.stretch(Span { ..wobble.span, from: min(wobble.span.from, wobble.began()) })}
     </small>
+    if not wobble.is_timed() { <small class="untimed">{words.untimed}</small> }
     if wobble.suspects.first() is some(source) {
       <span class="lead">{lead(Loop.all[source.loop_index].tag(), source.finding.verdict)}</span>
     }

@@ -148,7 +148,7 @@ test "whichever hour of a sticking valve is in view, its push is right to within
 }
 
 test "a loop that obeys a swinging target is said to be following it"
-    with Historian = historian.OneLoop { opening: waves.led_loop(120) } {
+    with Historian = historian.OneLoop { opening: waves.after_rest(waves.led_loop(120)) } {
   tab = open_tab("/")
   open_wobble(tab, 0)
   expect tab.texts(css(".evidence h2")) == ["FC-101 seems to be following"]

@@ -17,6 +17,7 @@ pub type Finding {
   pub readonly span: Span,     // From the start of the first spell to the end of the last.
   pub readonly began: Size,    // The minute at which the swing first stood out.
   pub readonly stretch: Span,  // The time between gaps in which it began.
+  pub readonly period: Int,    // The mean length of a counted cycle, in seconds.
   pub readonly target: Wave,
   pub readonly measured: Wave,
   pub readonly command: Wave,
@@ -41,11 +42,6 @@ pub fn Finding.cycles(self) -> List<Cycle> {
 
   proof spells.cycles_are_in_order(@spells)
   @spells.flat_map(spell => spell.cycles)
-}
-
-// The mean length of a counted cycle, in seconds.
-pub fn Finding.period(self) -> Int {
-  @spells.sum(spell => Int(spell.span().minutes())) * 60 / @spells.sum(spell => spell.cycles.size)
 }
 
 // Bad tuning is only ever the verdict on a loop that was in automatic the whole time.
@@ -127,6 +123,7 @@ pub fn examine(trend: Trend, take found: List<Spell>) -> Finding {
     span,
     began: first_movement(trend, stretch, found[0], measured.swing, level),
     stretch,
+    period: found.sum(spell => Int(spell.span().minutes())) * 60 / counted.size,
     target,
     measured,
     command,

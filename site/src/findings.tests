@@ -8,7 +8,7 @@ test "a square response to a ramping command is sticking" {
   expect finding.verdict == :sticking
   expect (finding.measured.shape, finding.command.shape) == (:square, :triangular)
   expect finding.span == Span { from: 10, to: 190 }
-  expect (finding.cycles().size, finding.stalls.size, finding.period()) == (9, 18, 20 * 60)
+  expect (finding.cycles().size, finding.stalls.size, finding.period) == (9, 18, 20 * 60)
 }
 
 test "a valve that stalls only now and then isn't called sticky" {
@@ -107,7 +107,7 @@ test "every spell's cycles are counted, timed and averaged" {
   expect finding.cycles().map(cycle => Int(cycle.minutes()))
     == List.filled(6, 20) + List.filled(9, 22)
   expect finding.span == Span { from: 10, to: 449 }
-  expect finding.period() == (6 * 20 + 9 * 22) * 60 / 15
+  expect finding.period == (6 * 20 + 9 * 22) * 60 / 15
   expect (finding.measured.swing, finding.command.swing) == (500, 500)
 }
 

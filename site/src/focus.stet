@@ -28,7 +28,7 @@ pub fn wobble_in(window: Viewport, found: [Wobble], selected: Size?, opened: Siz
 pub fn opening_of(wobble: Wobble) -> Viewport {
   first = wobble.began()
   last =
-    first + (wobble.suspects.map(suspect => suspect.delay).max() else panic("a wobble has a loop"))
+    wobble.suspects.map(suspect => suspect.finding.began).max() else panic("a wobble has a loop")
   cycle = wobble.period / 60
   var end = min(last + 6 * cycle, first + 20 * cycle)
 

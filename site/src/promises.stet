@@ -63,6 +63,17 @@ pub spec fn is_ranked(suspects: [Suspect]) -> Bool {
     and every i in 1..suspects.size { suspects[i - 1].points() >= suspects[i].points() }
 }
 
+// If any of its loops may have been swinging already, none has a delay, or points for when it
+// began. Otherwise they all have a delay.
+pub spec fn is_honest_about_starts(suspects: [Suspect]) -> Bool {
+  opaque
+  if any suspect in suspects { ranking.began_too_soon(suspect.finding) } {
+    every suspect in suspects { ranking.is_untimed(suspect) }
+  } else {
+    every suspect in suspects { suspect.delay is not none }
+  }
+}
+
 // No spell in a wobble has a period that's over 15% longer than another's.
 pub spec fn has_one_period(wobble: Wobble) -> Bool {
   opaque

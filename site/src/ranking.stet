@@ -21,7 +21,7 @@ pub data Member { loop_index: Size, finding: Finding }
 pub data Suspect {
   key loop_index: Size,
   finding: Finding,
-  delay: Int,  // How many minutes after the first loop it began.
+  delay: Int?,  // How many minutes after the first loop it began, if anyone can tell who was first.
   clues: List<Clue>,
 }
 
@@ -35,12 +35,29 @@ pub spec fn is_scored(suspect: Suspect) -> Bool {
     and suspect.points() == Clue.all.sum(clue => if clues.has(clue) { clue.points } else { 0 })
 }
 
-// The likeliest source comes first, and a tie goes to the loop that began sooner.
+// It began less than one of its own periods after the first minute of its stretch.
+pub spec fn began_too_soon(finding: Finding) -> Bool {
+  60 * finding.began < 60 * finding.stretch.from + finding.period
+}
+
+// It has no delay, and no points for when it began.
+pub spec fn is_untimed(suspect: Suspect) -> Bool {
+  suspect.delay is none and not suspect.clues.has(:first) and not suspect.clues.has(:early)
+}
+
+// The likeliest source comes first. A tie goes to the loop that began sooner, if that's known, and
+// otherwise they stay in the order that they were given.
 pub fn rank(members: [Member]) -> List<Suspect> {
   claim result.size == members.size
   claim result.all_distinct(each => each.loop_index)
     == members.all_distinct(each => each.loop_index)
   claim every suspect in result { is_scored(suspect) }
+  claim if any member in members { began_too_soon(member.finding) } {
+    every suspect in result { is_untimed(suspect) }
+  } else {
+    every suspect in result { suspect.delay is not none }
+  }
+
   claim every i in 1..result.size { result[i - 1].points() >= result[i].points() }
   claim every suspect in result {
     any member in members {
@@ -54,14 +71,21 @@ pub fn rank(members: [Member]) -> List<Suspect> {
     }
   }
 
-  members.map(member => weigh(member, members)).sorted_by(each => (-each.points(), each.delay))
+  is_timed = members.all(member => was_seen_to_begin(member.finding))
+  members.map(member => weigh(member, members, is_timed)).sorted_by(each => (-each.points(), each.delay else 0))
 }
 
-fn weigh(member: Member, members: [Member]) -> Suspect {
+// Without a calm cycle to look back on, a loop may have been swinging since before its readings.
+fn was_seen_to_begin(finding: Finding) -> Bool {
+  (finding.began - finding.stretch.from) * 60 >= finding.period
+}
+
+fn weigh(member: Member, members: [Member], is_timed: Bool) -> Suspect {
   claim result.loop_index == member.loop_index and identical(result.finding, member.finding)
   claim is_scored(result)
+  claim if is_timed { result.delay is not none } else { is_untimed(result) }
   claim result.clues.has(:first)
-    == every other in members { member.finding.began <= other.finding.began }
+    == (is_timed and every other in members { member.finding.began <= other.finding.began })
 
   finding = member.finding
   var earliest = finding.began
@@ -71,12 +95,13 @@ fn weigh(member: Member, members: [Member]) -> Suspect {
   var clues = List<Clue>()
   if finding.verdict == :sticking { clues.push(:sticks) }
   if finding.verdict == :tuning { clues.push(:amplifies) }
-  if delay == 0 { clues.push(:first) } else if delay * 60 <= finding.period() { clues.push(:early) }
+  if is_timed and delay == 0 { clues.push(:first) }
+  if is_timed and 0 < delay * 60 <= finding.period { clues.push(:early) }
   if members.all(other => other.finding.measured.swing <= finding.measured.swing) {
     clues.push(:largest)
   }
 
   if finding.measured.shape == :square { clues.push(:square) }
 
-  Suspect { loop_index: member.loop_index, finding, delay, clues }
+  Suspect { loop_index: member.loop_index, finding, delay: if is_timed { delay } else { none }, clues }
 }

@@ -56,7 +56,7 @@ test "in every week, a wobble begins at its source once the fault has, and sprea
     for pipe in plant.links {
       upstream = wobble.suspect(Int(pipe.from)) else continue
       downstream = wobble.suspect(Int(pipe.to)) else continue
-      expect (upstream.delay - downstream.delay) * 60 <= wobble.period / 2
+      expect (upstream.finding.began - downstream.finding.began) * 60 <= wobble.period / 2
     }
   }
 }

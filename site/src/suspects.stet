@@ -6,9 +6,10 @@ import ./findings { Verdict }
 import ./plant { Loop }
 import ./ranking { Clue, Suspect }
 import ./week
+import ./wobbles { Wobble }
 import ./words
 
-data Row { place: Int, subject: Loop, tag: Text, verdict: Verdict, delay: Int, points: Int }
+data Row { place: Int, subject: Loop, tag: Text, verdict: Verdict, delay: Int?, points: Int }
 Row is fields.Fields
 
 pub view Suspects() {
@@ -20,7 +21,14 @@ pub view Suspects() {
       }
     </h2>
     if desk.focused is some(index) and week.wobble(index) is some(wobble) {
-      <div class="ranking tint-{index % 6}"><Ranking key={index} suspects={wobble.suspects}/></div>
+      if not wobble.is_timed() {
+        <p class="hint">
+          "{words.untimed}. A loop began within a cycle of a gap or of the first reading, so it may have been swinging already."
+        </p>
+      }
+      <div class="ranking tint-{index % 6}">
+        <Ranking key="{index} {wobble.is_timed()}" wobble={wobble}/>
+      </div>
     } else {
       <p class="hint">
         "Pick a wobble above, or zoom in on one, to rank the loops that share it. A loop earns points if:"
@@ -44,14 +52,14 @@ view Points(points: Int) {
   </span>
 }
 
-view Ranking(suspects: List<Suspect>) {
-  live rows = List.filled_by(suspects.size, i => row_for(i + 1, suspects[i]))
+view Ranking(wobble: Wobble) {
+  live rows = List.filled_by(wobble.suspects.size, i => row_for(i + 1, wobble.suspects[i]))
   live columns = [
     data_table.column("place", "Loop"),
     data_table.column("verdict", "Verdict"),
     data_table.column("delay", "Began", numeric: true),
     data_table.column("points", "Points", numeric: true),
-  ]
+  ].filter(column => column.field != "delay" or wobble.is_timed())
   live table =
     data_table.table(@rows, row => row.tag, @columns, default_sort: "place", is_paged: false)
 
@@ -60,7 +68,7 @@ view Ranking(suspects: List<Suspect>) {
       match field {
         "place" => <Name row={row}/>
         "verdict" => <span class="verdict-{row.verdict.name}">{word_for(row.verdict)}</span>
-        "delay" => "{words.delay(row.delay)}"
+        "delay" => if row.delay is some(delay) { {words.delay(delay)} }
         else => <Points points={row.points}/>
       }
     }

@@ -1,5 +1,7 @@
 import test_tabs { css, open_tab }
+import ./historian { Historian }
 import ./screen { open_wobble, selected_tags, show_hours }
+import ./waves
 
 with test_tabs
 
@@ -47,4 +49,17 @@ test "a view of three days keeps its ranking when it's dragged" {
   screen.point_along(tab, 101, 0.4537)
   tab.pointer_up()
   expect screen.in_view(tab).starts_with("Wed 03:") and tab.texts(css(".suspects .letter")) == ["B"]
+}
+
+test "a wobble that was already under way has no first loop, and no delays"
+    with Historian = historian.OneLoop { opening: waves.led_loop(0) } {
+  tab = open_tab("/")
+  expect tab.texts(css(".wobble-card .untimed")) == ["Can't tell who began first"]
+  open_wobble(tab, 0)
+  expect tab.texts(css(".suspects .hint"))[0].starts_with("Can't tell who began first.")
+  expect tab.texts(css(".narrowed span")) == ["The loops of wobble A. Can't tell who began first."]
+  expect tab.texts(css(".suspects td")) == ["1 FC-101", "Tuning", "65"]
+  expect tab.count(css(".onset")) == 0
+  expect tab.texts(css(".clues li span"))
+    == ["Its controller amplifies the swing", "It has the largest swing"]
 }

@@ -29,10 +29,13 @@ pub view Wall() {
   <div class="wall">
     if desk.opened is some(index) and week.wobble(index) is some(wobble) {
       <p class="narrowed">
-        <span>"The loops of wobble {words.letter(index)}, in the order that they began"</span>
+        <span>
+          "The loops of wobble {words.letter(index)}"
+          if wobble.is_timed() { ", in the order that they began" } else { ". {words.untimed}." }
+        </span>
         <button class="link" on.click={desk.list_every_loop()}>"Show all {Loop.all.size}"</button>
       </p>
-      <ol class="tint-{index % 6}" aria-label="Loops in order of start">
+      <ol class="tint-{index % 6}" aria-label={if wobble.is_timed() { "Loops in order of start" } else { "Loops of the wobble" }}>
         for suspect in wobble.in_order_of_start() {
           <Row subject={Loop.all[suspect.loop_index]}><Onset suspect={suspect}/></Row>
         }
@@ -74,9 +77,9 @@ view Row(subject: Loop, children: view() = view() {}) {
 }
 
 view Onset(suspect: Suspect) {
-  if desk.span.has(suspect.finding.began) {
+  if suspect.delay is some(delay) and desk.span.has(suspect.finding.began) {
     <span class="onset" style.right="{100.0 - plot.across(suspect.finding.began)}%">
-      {words.delay(suspect.delay)}
+      {words.delay(delay)}
     </span>
   }
 }

@@ -66,6 +66,13 @@ pub fn smooth_loop(period: Size, command_swing: Int, minutes: Size) -> Trend {
 // The same signal, after some quiet minutes.
 pub fn delayed(minutes: Size, signal: [Reading]) -> List<Reading> { flat(minutes) + signal.list() }
 
+// The same loop, after resting at its first readings for long enough that it's seen to begin.
+pub fn after_rest(trend: Trend) -> Trend {
+  Trend { ..trend_of(rested(trend.measured), rested(trend.command)), target: rested(trend.target) }
+}
+
+fn rested(signal: [Reading]) -> List<Reading> { List.filled(60, signal[0]) + signal.list() }
+
 // The same signal, with normal noise of this standard deviation.
 pub fn noisy(signal: [Reading], deviation: Int, edit rng: Rng) -> List<Reading> {
   var readings = List<Reading>()

@@ -23,8 +23,12 @@ pub fn Wobble.began(self) -> Size {
   @suspects.map(suspect => suspect.finding.began).min() else panic("a wobble has a loop")
 }
 
+// Whether anyone can tell who began first.
+pub fn Wobble.is_timed(self) -> Bool { @suspects.all(suspect => suspect.delay is not none) }
+
+// If that order isn't known, they're in the order of the trends.
 pub fn Wobble.in_order_of_start(self) -> List<Suspect> {
-  @suspects.sorted_by(suspect => suspect.delay)
+  @suspects.sorted_by(suspect => suspect.delay else suspect.loop_index)
 }
 
 // A loop's part in one of the wobbles.
@@ -62,6 +66,7 @@ pub fn find_wobbles(trends: [Trend]) -> List<Wobble> {
 
   claim promises.misses_nothing(result, trends)
   claim every wobble in result { promises.is_ranked(wobble.suspects) }
+  claim every wobble in result { promises.is_honest_about_starts(wobble.suspects) }
   claim every wobble in result { promises.has_one_period(wobble) }
   claim every wobble in result { promises.lists_loops_once(wobble) }
   claim every j in 0..result.size {
@@ -103,7 +108,7 @@ fn search(trends: [Trend]) -> List<Sighting> {
 fn investigate(sightings: [Sighting], trends: [Trend]) -> Wobble {
   proved require are_real(sightings, trends) and not sightings.is_empty()
   proved require groups.share_period(sightings) and groups.are_in_order(sightings)
-  claim promises.is_ranked(result.suspects)
+  claim promises.is_ranked(result.suspects) and promises.is_honest_about_starts(result.suspects)
   claim promises.has_one_period(result) and promises.lists_loops_once(result)
   claim every each in sightings { has_sighting(result, each) }
   claim every each in result.suspects { comes_from(each.finding, each.loop_index, sightings) }

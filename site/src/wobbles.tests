@@ -10,33 +10,45 @@ fn follower(delay: Size, swing: Int) -> Trend {
 
 fn late_sticky_loop() -> Trend {
   sticky = waves.sticky_loop(200)
-  waves.trend_of(waves.delayed(40, sticky.measured), waves.delayed(40, sticky.command))
+  waves.trend_of(waves.delayed(60, sticky.measured), waves.delayed(60, sticky.command))
 }
 
-fn summary(wobble: Wobble) -> List<(Int, Int, Int)> {
+fn summary(wobble: Wobble) -> List<(Int, Int?, Int)> {
   wobble.suspects.map(suspect => (Int(suspect.loop_index), suspect.delay, suspect.points()))
 }
 
 test "a sticking valve outranks a loop that began first and swings most" {
   quiet = waves.trend_of(waves.flat(200), waves.flat(200))
-  trends = [follower(30, 100), quiet, follower(10, 900), late_sticky_loop(), follower(31, 200)]
+  trends = [follower(50, 100), quiet, follower(30, 900), late_sticky_loop(), follower(51, 200)]
   [wobble] = find_wobbles(trends) else panic("there should be one wobble")
 
   // Each row has the loop, its delay and its points.
   expect summary(wobble) == [(3, 30, 70), (2, 0, 45), (0, 20, 10), (4, 21, 0)]
   expect wobble.in_order_of_start().map(suspect => suspect.loop_index) == [2, 0, 4, 3]
-  expect wobble.span == Span { from: 15, to: 230 } and wobble.period == 20 * 60
+  expect wobble.span == Span { from: 35, to: 250 } and wobble.period == 20 * 60
   expect wobble.suspect(1) is none
 }
 
 test "loops that begin together are both first, and a tie in points goes to the earlier" {
-  trends = [follower(70, 100), follower(10, 300), follower(10, 200), follower(60, 100)]
+  trends = [follower(90, 100), follower(30, 300), follower(30, 200), follower(80, 100)]
   expect summary(find_wobbles(trends)[0]) == [(1, 0, 45), (2, 0, 25), (3, 50, 0), (0, 60, 0)]
 }
 
+test "nobody is first if any loop began less than its own period into its stretch" {
+  trends = [follower(90, 100), follower(30, 300), follower(45, 200)]
+  [seen, unseen] = [70, 71].map(start => {
+    find_wobbles([waves.with_gap(trends[0], start - 1, start), trends[1], trends[2]])[0]
+  }) else panic("there are two")
+
+  expect seen.suspect(0)?.finding.began == 90 and unseen.suspect(0)?.finding.began == 90
+  expect seen.is_timed() and summary(seen) == [(1, 0, 45), (2, 15, 10), (0, 60, 0)]
+  expect not unseen.is_timed() and summary(unseen) == [(1, none, 20), (0, none, 0), (2, none, 0)]
+  expect unseen.in_order_of_start().map(suspect => suspect.loop_index) == [0, 1, 2]
+}
+
 test "a loop in manual gets no points for its tuning" {
-  hunting = waves.smooth_loop(20, 900, 200)
-  by_hand = Trend { ..hunting, manual: [Span { from: 0, to: 200 }] }
+  hunting = waves.after_rest(waves.smooth_loop(20, 900, 200))
+  by_hand = Trend { ..hunting, manual: [hunting.span()] }
   expect summary(find_wobbles([by_hand, hunting])[0]) == [(1, 0, 90), (0, 0, 45)]
 }
 
@@ -104,7 +116,7 @@ test "on any waves, the search returns, with the time and the period of its spel
 
 test "a loop that obeys a swinging target is following, and gets no points for its tuning" {
   verdicts = [0, 80, 120, 200].map(swing => {
-    suspect = find_wobbles([waves.led_loop(swing)])[0].suspects[0]
+    suspect = find_wobbles([waves.after_rest(waves.led_loop(swing))])[0].suspects[0]
     (suspect.finding.verdict, suspect.points())
   })
 

@@ -35,6 +35,8 @@ pub fn delay(minutes: Int) -> Text {
   if minutes == 0 { "first" } else { "+{duration(minutes)}" }
 }
 
+pub const untimed = "Can't tell who began first"
+
 pub fn period(seconds: Int) -> Text { "{(seconds + 30) / 60} min" }
 
 pub fn percent(hundredths: Int) -> Text { "{(F64(hundredths) / 100.0).to_fixed(1)}%" }
