@@ -4,6 +4,10 @@
 pub const full_scale = 10_000
 pub type Reading = Int where 0 <= it <= full_scale
 
+// The page shows from an hour to a week of trends.
+pub const most_minutes = 7 * 24 * 60
+pub type Length = Int where 60 <= it <= most_minutes
+
 // The minutes from `from` up to, but not including, `to`.
 pub data Span { from: Size, to: Size } where from <= to
 
@@ -45,6 +49,8 @@ pub fn Trend.span(self) -> Span { Span { from: 0, to: @measured.size } }
 
 // The stretches between gaps, or as much of each as is in `during`.
 pub fn Trend.stretches(self, during: Span) -> List<Span> { runs(@in_gap, false, during) }
+
+pub fn Trend.gaps(self, during: Span) -> List<Span> { runs(@in_gap, true, during) }
 
 // How many minutes of `during` aren't in a gap.
 pub fn Trend.minutes_read(self, during: Span) -> Size {

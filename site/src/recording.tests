@@ -1,0 +1,109 @@
+import ./samples { small }
+import ./trend { Span }
+
+fn opened(text: Str) -> Recording {
+  read(text.bytes) catch e { panic("line {e.line}: {e.reason}") }
+}
+
+fn refused(bytes: [u8]) -> Text {
+  _ = read(bytes) catch e { return "{e.line}: {e.reason}" }
+  "it opened"
+}
+
+fn gaps(trend: Trend) -> List<(Int, Int)> {
+  trend.gaps(trend.span()).map(gap => (Int(gap.from), Int(gap.to)))
+}
+
+test "the example has two readings, with a gap between them whose first minute is in manual" {
+  spaced = "\n{small.replace(",", " , ").replace("\n", "\n \n,,,,\n\n")}"
+  file = opened(each(example, small, samples.small_in_disguise(), spaced))
+  expect "{file.start}".starts_with("2027-01-31T23:30:00") and file.minutes == 60
+  expect file.instruments.map(it => (it.tag, it.gauge.low, it.gauge.width, it.gauge.unit))
+    == [("TC-7", -20.0, 80.0, "°C")]
+
+  [trend] = file.trends else panic("there should be one trend")
+  expect [0, 59].map(t => (trend.target[t], trend.measured[t], trend.command[t]))
+    == [(5000, 5188, 5500), (5000, 0, 10_000)]
+  expect gaps(trend) == [(1, 59)] and trend.manual == [Span { from: 1, to: 2 }]
+}
+
+test "loops are in the order of their first columns, each with its own cells and range" {
+  file = opened("""
+    Time,Z.MODE,Note,U1.A.PV,U1.A.OP,Z.OP,Note,Z.ALARM,Z.PV,U1.A.SP,.PV,U1.A.MODE,Z.SP
+    Range,,x,0 to 10,,,,,0 to 1000 kg,,,,
+    2027-01-01 00:00,Auto,a,1,2,3,b,c,40,5,d,MAN,60
+    2027-01-01 00:59,cas,a,Bad,2,3,b,c,40,5,d,Man,60
+    """)
+  expect file.instruments.map(it => (it.tag, it.gauge.unit)) == [("Z", "kg"), ("U1.A", "")]
+  expect file.trends.map(it => (it.target[0], it.measured[0], it.command[0]))
+    == [(600, 400, 300), (5000, 1000, 200)]
+  expect file.trends.map(gaps) == [[(1, 59)], [(1, 60)]]
+  expect file.trends.map(it => it.manual.size) == [0, 2]
+}
+
+test "any one bad cell makes a gap, in its own loop alone" {
+  (column, cell) = (each(1..=4), each("", "Bad", "-0.001", "100.001"))
+  whole = samples.written(samples.numbered(2), 0, 60, (_, _) => "0,100,100,AUTO")
+  file = opened(samples.with_cells(whole, [0, 30, 31], column, cell))
+  expect file.trends.map(gaps) == [[(0, 1), (30, 32)], []] and file.trends[0].manual.is_empty()
+}
+
+// Each has a change to the example, and the line and the reason that it's refused for.
+const mistakes: List<(Text, Text, Text)> = [
+  ("TC-7.MODE", "Shift", "1: there's no TC-7.MODE column"),
+  ("TC-7.MODE", "TC-7.MODE,TC-7.PV", "1: the column TC-7.PV is there twice"),
+  ("Time,", "Date,", "1: the first column has to be Time"),
+  ("TC-7.", "TC-7_", "1: there's no loop, with columns for SP, PV, OP and MODE"),
+  ("Range,,-20 to 60 °C,,\n", "", "2: the Range row has to come next"),
+  ("°C,,", "°C", "2: it has 3 cells, and needs 5"),
+  (
+    "-20 to 60",
+    "60 to 60",
+    "2: TC-7.PV needs a range from a low end to a higher one, such as -20 to 60 °C",
+  ),
+  ("23:31", "23:30", "4: its time isn't later than the one before"),
+  ("23:31", "23:29", "4: its time isn't later than the one before"),
+  ("23:31", "23:31:30", "4: its time isn't a whole minute"),
+  ("23:31", "23:31:00.0001", "4: its time isn't a whole minute"),
+  ("23:31", "23:31+01:00", "4: its time isn't a real one, written like 2027-01-31 23:30"),
+  ("2027-01-31 23:31", "", "4: its time isn't a real one, written like 2027-01-31 23:30"),
+  ("Bad,55", "Bad", "4: it has 4 cells, and needs 5"),
+  ("Bad", "21,5", "4: it has 6 cells, and needs 5"),
+  ("Bad", "\"Bad", "4: a quote isn't closed"),
+  ("02-01 00:29", "02-30 00:29", "5: its time isn't a real one, written like 2027-01-31 23:30"),
+  ("02-01 00:29", "02-01 00:28", "5: the times cover 59 minutes, and need to cover 60"),
+  ("02-01 00:29", "02-07 23:30", "5: the times cover more than 10,080 minutes, which is a week"),
+  ("02-01 00:29", "02-07 23:29", "it opened"),
+]
+
+test "a file that breaks the form is refused, with its line" {
+  (right, wrong, expected) = mistakes[each(0..mistakes.size)]
+  expect refused(small.replace(right, wrong)) == expected
+}
+
+test "blank lines and line breaks in quotes are counted" {
+  text = "\r\n{small.replace("\n", "\r\n\r\n").replace("Bad", "\"B\nad\"")}\n\n"
+  expect refused(text.replace("00:29", "00:28")).starts_with("11: ")
+}
+
+test "a file that stops short, or isn't UTF-8, is refused" {
+  expect refused(each("", "\u{feff}\n\n")) == "1: it's empty"
+  expect refused(small.lines()[0]) == "2: the Range row is missing"
+  expect refused(small.lines()[..2].join("\n")) == "3: there are no readings"
+  expect refused(small.bytes.replace("°", [0xb0])) == "2: it isn't UTF-8 text"
+}
+
+test "a file may have 60 loops and 10,080 rows, and no more loops" {
+  set_time_limit(120s)
+  largest = opened(samples.written(samples.numbered(60), 0, 10_080, (_, _) => "50,50,50,AUTO"))
+  expect largest.trends.size == 60 and largest.trends.all(trend => gaps(trend).is_empty())
+  expect largest.minutes == 10_080
+  expect refused(samples.written(samples.numbered(61), 0, 60, (_, _) => "50,50,50,AUTO"))
+    == "1: there are 61 loops, and the most is 60"
+}
+
+test "a damaged file opens or is refused, and never panics" (edits: List<(u8, u8)>) {
+  var bytes = small.bytes.list()
+  for (at, byte) in edits[..min(edits.size, 3)] { bytes[Int(at) % bytes.size] = byte }
+  expect not refused(bytes).is_empty()
+}

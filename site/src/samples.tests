@@ -1,0 +1,62 @@
+// Files for the tests to open, written as a historian would.
+import math { tau }
+import time
+import ./plant { Loop }
+import ./simulator
+import ./story
+
+pub const small = """
+  Time,TC-7.SP,TC-7.PV,TC-7.OP,TC-7.MODE
+  Range,,-20 to 60 °C,,
+  2027-01-31 23:30,20,21.5,55,AUTO
+  2027-01-31 23:31,20,Bad,55,man
+  2027-02-01 00:29:00,20,-20,100,CAS
+  """
+
+// The same, with a byte order mark, Windows line ends, every cell in quotes, the four columns
+// reversed and a further one.
+pub fn small_in_disguise() -> Text {
+  rows = small.lines().map(line => {
+    cells = line.split(',').list()
+    shift = if cells[0] == "Time" { "Shift" } else { "Nights, B" }
+    "\"{[cells[0], cells[4], cells[3], shift, cells[2], cells[1]].join("\",\"")}\"\r\n"
+  })
+
+  "\u{feff}{rows.join("")}"
+}
+
+// Minute 0 is 2027-01-06 14:00.
+pub fn stamp(minute: Int) -> Text {
+  start = time.parse("2027-01-06T14:00:00Z") else panic("that's a time")
+  time.format(start + 1m * minute).first_bytes(16).replace("T", " ")
+}
+
+// A file with a row for each minute from `from` up to `to`. Each loop has a tag and a range, and
+// `cells` gives its SP, PV, OP and mode, by its position and the minute.
+pub fn written(loops: [(Text, Text)], from: Int, to: Int, cells: fn(Int, Int) -> Text) -> Text {
+  var text = "Time{loops.map(((tag, _)) => ",{tag}.SP,{tag}.PV,{tag}.OP,{tag}.MODE").join("")}\n"
+  text.add("Range{loops.map(((_, range)) => ",,{range},,").join("")}\n")
+  for minute in from..to {
+    text.add(stamp(minute))
+    for index in 0..loops.size { text.add(",{cells(index, minute)}") }
+    text.add("\n")
+  }
+
+  text
+}
+
+// Loops called L1, L2 and so on, with a range of 0 to 100.
+pub fn numbered(count: Int) -> List<(Text, Text)> {
+  List.filled_by(count, i => ("L{i + 1}", "0 to 100"))
+}
+
+// The same file, with one cell of each of these minutes' rows replaced. Time is column 0.
+pub fn with_cells(text: Str, minutes: [Int], column: Size, cell: Str) -> Text {
+  stamps = Set.of(minutes.map(stamp))
+  text.lines().map(line => {
+    if not stamps.has(line.first_bytes(16)) { return "{line}\n" }
+    var cells = line.split(',').list()
+    cells[column] = cell
+    "{cells.join(",")}\n"
+  }).join("")
+}
