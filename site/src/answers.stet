@@ -1,6 +1,7 @@
 // Reveals the faults that were planted in the week, beside what the search made of them.
 import widgets/dialog
 import ./story { Cause, Fault }
+import ./study
 import ./week
 import ./words
 
@@ -21,7 +22,7 @@ pub view Answers() {
 }
 
 view Answer(fault: Fault) {
-  live traced = week.found.find_where(wobble => {
+  live traced = study.found.find_where(wobble => {
     wobble.span.overlaps(fault.span)
       and wobble.suspects.first()?.loop_index == Size(Int(fault.source))
   })

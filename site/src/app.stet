@@ -13,6 +13,7 @@ import ./guide
 import ./historian { Historian }
 import ./plant_map
 import ./plot
+import ./study
 import ./surface
 import ./suspects
 import ./timeline
@@ -39,13 +40,13 @@ view Page() {
           <timeline.Toolbar/>
           <timeline.Overview/>
           <div class="lane"><div></div><plot.Axis/></div>
-          if desk.selected is some(subject) { <closeup.Closeup subject={subject}/> }
+          if desk.selected is some(index) { <closeup.Closeup subject={study.loops[index]}/> }
         </div>
         <div class="wall-frame"><wall.Wall/></div>
       </section>
       <div class="panel why">
-        if desk.selected is some(subject) {
-          <evidence.Evidence subject={subject}/>
+        if desk.selected is some(index) {
+          <evidence.Evidence subject={study.loops[index]}/>
         } else {
           <guide.Guide/>
         }

@@ -1,15 +1,14 @@
 // A card for each of the week's wobbles, which names its likely source and zooms in on it.
 import ./desk
 import ./findings { Verdict }
-import ./plant { Loop }
 import ./trend { Span }
-import ./week
+import ./study
 import ./wobbles { Wobble }
 import ./words
 
 pub view Cards() {
   <nav class="cards" aria-label="Wobbles">
-    for index, wobble in week.found key index { <Card index={index} wobble={wobble}/> }
+    for index, wobble in study.found key index { <Card index={index} wobble={wobble}/> }
   </nav>
 }
 
@@ -28,7 +27,7 @@ view Card(index: Size, wobble: Wobble) {
     </small>
     if not wobble.is_timed() { <small class="untimed">{words.untimed}</small> }
     if wobble.suspects.first() is some(source) {
-      <span class="lead">{lead(Loop.all[source.loop_index].tag(), source.finding.verdict)}</span>
+      <span class="lead">{lead(study.loops[source.loop_index].tag, source.finding.verdict)}</span>
     }
   </button>
 }

@@ -1,26 +1,26 @@
 // The selected loop at full size: its target and measurement above, and its command below.
 import icons { Icon }
 import ./desk
-import ./plant { Loop }
 import ./plot { Plot }
 import ./stalls { Stall }
 import ./surface { Surface }
 import ./traces
 import ./trend { Reading, Span, Trend }
-import ./week
+import ./study
+import ./subjects { Subject }
 import ./wobbles { Part }
 import ./words
 
 const columns = 700
 
-pub view Closeup(subject: Loop) {
-  live trend = week.trends[Int(subject)]
-  live parts = week.parts_of(subject)
+pub view Closeup(subject: Subject) {
+  live trend = study.trends[subject.index]
+  live parts = study.parts_of(subject.index)
   live has_stalls = not stalls_in_view(@parts).is_empty()
 
-  <section class="closeup" id="closeup" aria-label="Close-up of {subject.tag()}">
+  <section class="closeup" id="closeup" aria-label="Close-up of {subject.tag}">
     <header>
-      <h3><b>{subject.tag()}</b>" {subject.title}"</h3>
+      <h3><b>{subject.tag}</b>" {subject.title}"</h3>
       <Readout subject={subject} trend={@trend} has_stalls={@has_stalls}/>
       <button class="ghost icon small" aria-label="Close the close-up" on.click={desk.select(none)}>
         <Icon name={icons.x}/>
@@ -32,18 +32,18 @@ pub view Closeup(subject: Loop) {
 }
 
 // It's the legend too, so it stays when there's no cursor.
-view Readout(subject: Loop, trend: Trend, has_stalls: Bool) {
+view Readout(subject: Subject, trend: Trend, has_stalls: Bool) {
   <dl class="readout">
     <div class="of-target">
       <dt>"Target"</dt>
       <dd>
-        if desk.cursor is some(at) { {words.quantity(subject, trend.target[at])} }
+        if desk.cursor is some(at) { {words.quantity(subject.gauge, trend.target[at])} }
       </dd>
     </div>
     <div class="of-measurement">
       <dt>"Measurement"</dt>
       <dd>
-        if desk.cursor is some(at) { {words.quantity(subject, trend.measured[at])} }
+        if desk.cursor is some(at) { {words.quantity(subject.gauge, trend.measured[at])} }
       </dd>
     </div>
     <div class="of-command">
@@ -56,14 +56,14 @@ view Readout(subject: Loop, trend: Trend, has_stalls: Bool) {
   </dl>
 }
 
-view Measurement(subject: Loop, trend: Trend, parts: List<Part>) {
+view Measurement(subject: Subject, trend: Trend, parts: List<Part>) {
   live scale = plot.scale_in_view(trend.measured).joined(plot.scale_in_view(trend.target))
 
   <div class="lane measurement">
     <Limits
-      title={subject.kind.label}
-      high={words.quantity(subject, @scale.high)}
-      low={words.quantity(subject, @scale.low)}
+      title={subject.quantity}
+      high={words.quantity(subject.gauge, @scale.high)}
+      low={words.quantity(subject.gauge, @scale.low)}
     />
     <Surface on.tap={}>
       for part in parts { <CycleMarks part={part}/> }

@@ -1,13 +1,15 @@
 // What the engineer is looking at.
 import ./focus
-import ./plant { Loop }
 import ./viewport { Viewport }
+import ./study
 import ./week
 
 const play_ms = 15_000.0
 
 pub var window = viewport.whole_week()
-pub var selected: Loop? = none
+
+// A loop, by its position in the list of trends.
+pub var selected: Size? = none
 
 // The wobble whose loops the wall is narrowed to.
 pub var opened: Size? = none
@@ -26,14 +28,13 @@ pub live cursor: Size? =
   (if @is_playing { @played } else { @pointer }).map(at => @window.minute_at(at))
 
 // The wobble whose suspects are ranked. It follows the view, whether or not one was opened.
-pub live focused =
-  focus.wobble_in(@window, week.found, @selected.map(each => Size(Int(each))), @opened)
+pub live focused = focus.wobble_in(@window, study.found, @selected, @opened)
 
 // The loops on the wall, from top to bottom.
-pub live listed: List<Loop> = if week.wobble(@opened) is some(wobble) {
-  wobble.in_order_of_start().map(suspect => Loop.all[suspect.loop_index])
+pub live listed: List<Size> = if study.wobble(@opened) is some(wobble) {
+  wobble.in_order_of_start().map(suspect => suspect.loop_index)
 } else {
-  Loop.all.list()
+  study.loops.map(subject => subject.index)
 }
 
 task start_each_week_afresh {
@@ -81,7 +82,7 @@ pub fn step_cursor(steps: Int) {
   stop_at(@window.position_of(minute).clamp(0.0, 1.0))
 }
 
-pub fn select(subject: Loop?) { @selected = subject }
+pub fn select(loop_index: Size?) { @selected = loop_index }
 
 // Selects the loop that's `steps` further down the wall.
 pub fn select_along(steps: Int) {
@@ -91,10 +92,10 @@ pub fn select_along(steps: Int) {
 
 // Zooms in on the start of a wobble, and selects its likely source.
 pub fn open(index: Size) {
-  wobble = week.found[index]
+  wobble = study.found[index]
   @opened = index
   @played = none
-  @selected = Loop.all[wobble.suspects[0].loop_index]
+  @selected = wobble.suspects[0].loop_index
   show(focus.opening_of(wobble))
 }
 

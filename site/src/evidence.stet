@@ -7,11 +7,12 @@ import ./ranking { Suspect }
 import ./replay { Remedies }
 import ./valve_plot { ValvePlot }
 import ./wave_plot { WavePlot }
-import ./week
+import ./study
+import ./subjects { Subject }
 import ./words
 
-pub view Evidence(subject: Loop) {
-  live part = week.parts_of(subject).first_where(each => desk.focused == each.wobble_index)
+pub view Evidence(subject: Subject) {
+  live part = study.parts_of(subject.index).first_where(each => desk.focused == each.wobble_index)
 
   <section class="evidence" aria-label="Evidence">
     if @part is some(part) and part.suspect.finding.span.overlaps(desk.span) {
@@ -22,13 +23,13 @@ pub view Evidence(subject: Loop) {
   </section>
 }
 
-view Case(subject: Loop, wobble_index: Size, suspect: Suspect) {
-  live trend = week.trends[Int(subject)]
+view Case(subject: Subject, wobble_index: Size, suspect: Suspect) {
+  live trend = study.trends[subject.index]
   live finding = suspect.finding
 
   <div class="case tint-{wobble_index % 6}">
     <header>
-      <h2>"{subject.tag()} {headline(@finding.verdict)}"</h2>
+      <h2>"{subject.tag} {headline(@finding.verdict)}"</h2>
       <p class="dates">"Cycles counted {words.stretch(@finding.span)}"</p>
       <p class="reason">{reason(@finding)}</p>
     </header>
@@ -37,7 +38,11 @@ view Case(subject: Loop, wobble_index: Size, suspect: Suspect) {
     }
     <WavePlot finding={@finding}/>
     <Clues suspect={suspect}/>
-    <Remedies key="{subject.name} {wobble_index}" subject={subject} wobble_index={wobble_index}/>
+    <Remedies
+      key="{subject.index} {wobble_index}"
+      subject={Loop.all[subject.index]}
+      wobble_index={wobble_index}
+    />
   </div>
 }
 
@@ -52,12 +57,12 @@ view Clues(suspect: Suspect) {
   </div>
 }
 
-view NoCase(subject: Loop) {
-  live parts = week.parts_of(subject)
+view NoCase(subject: Subject) {
+  live parts = study.parts_of(subject.index)
 
   <div class="case">
     <header>
-      <h2>"{subject.tag()} {subject.title}"</h2>
+      <h2>"{subject.tag} {subject.title}"</h2>
       <p class="reason">
         if @parts.is_empty() {
           "No regular oscillation was found in this loop all week."
@@ -75,7 +80,12 @@ view NoCase(subject: Loop) {
       </button>
     }
     if focus.is_close(desk.window) {
-      <ValvePlot subject={subject} trend={week.trends[Int(subject)]} span={desk.span} seen={none}/>
+      <ValvePlot
+        subject={subject}
+        trend={study.trends[subject.index]}
+        span={desk.span}
+        seen={none}
+      />
     }
   </div>
 }

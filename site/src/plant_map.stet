@@ -2,7 +2,7 @@
 import icons { Icon }
 import ./desk
 import ./plant { Area, Link, Loop }
-import ./week
+import ./study
 import ./wobbles { Part }
 import ./words
 
@@ -56,7 +56,7 @@ pub view PlantMap() {
 }
 
 view Node(subject: Loop) {
-  live parts = week.parts_of(subject)
+  live parts = study.parts_of(Int(subject))
   live lit_by = @parts.first_where(part => is_lit(part))?.wobble_index
   live (x, y) = corner_of(subject)
 
@@ -66,11 +66,11 @@ view Node(subject: Loop) {
     class="node tint-{(@lit_by else 0) % 6}"
     class.lit={@lit_by is not none}
     class.source={@lit_by is some(index) and is_source(subject, index)}
-    class.selected={desk.selected == subject}
+    class.selected={desk.selected == Size(Int(subject))}
     data-tip={subject.title}
     data-node={Int(subject.number)}
     transform="translate({@x} {F64(@y) - lift(subject)})"
-    on.click={desk.select(subject)}
+    on.click={desk.select(Size(Int(subject)))}
   >
     <rect width={node_width} height={node_height} rx="5"/>
     <text x={node_width / 2} y="12.3">{subject.tag()}</text>
@@ -87,12 +87,12 @@ fn is_lit(part: Part) -> Bool {
 }
 
 fn is_source(subject: Loop, wobble_index: Size) -> Bool {
-  week.found.get(wobble_index)?.suspects.first()?.loop_index == Size(Int(subject))
+  study.found.get(wobble_index)?.suspects.first()?.loop_index == Size(Int(subject))
 }
 
 fn lift(subject: Loop) -> F64 {
   minute = desk.cursor else return 0.0
-  trend = week.trends[Int(subject)]
+  trend = study.trends[Int(subject)]
   error = F64(trend.measured[minute] - trend.target[minute])
   ((error / full_error).clamp(-1.0, 1.0) * most_lift).round_to(1)
 }

@@ -72,7 +72,9 @@ pub fn rank(members: [Member]) -> List<Suspect> {
   }
 
   is_timed = members.all(member => was_seen_to_begin(member.finding))
-  members.map(member => weigh(member, members, is_timed)).sorted_by(each => (-each.points(), each.delay else 0))
+  members
+    .map(member => weigh(member, members, is_timed))
+    .sorted_by(each => (-each.points(), each.delay else 0))
 }
 
 // Without a calm cycle to look back on, a loop may have been swinging since before its readings.
@@ -103,5 +105,10 @@ fn weigh(member: Member, members: [Member], is_timed: Bool) -> Suspect {
 
   if finding.measured.shape == :square { clues.push(:square) }
 
-  Suspect { loop_index: member.loop_index, finding, delay: if is_timed { delay } else { none }, clues }
+  Suspect {
+    loop_index: member.loop_index,
+    finding,
+    delay: if is_timed { delay } else { none },
+    clues,
+  }
 }

@@ -4,6 +4,7 @@ import ./plant { Loop }
 import ./traces { Scale }
 import ./trend { Reading, Span }
 import ./trial { Outcome, Remedy }
+import ./study
 import ./week
 import ./wobbles { Wobble }
 
@@ -17,7 +18,7 @@ pub view Remedies(subject: Loop, wobble_index: Size) {
         <button class="small" on.click={@chosen = remedy}>{remedy.label}</button>
       }
     </div>
-    if @chosen is some(remedy) and week.wobble(wobble_index) is some(wobble) {
+    if @chosen is some(remedy) and study.wobble(wobble_index) is some(wobble) {
       <dialog.Dialog class="replay" aria-label="Replay" on.close={@chosen = none}>
         <Replay subject={subject} wobble={wobble} remedy={remedy} on.close={@chosen = none}/>
       </dialog.Dialog>
@@ -55,7 +56,7 @@ table change(tag: Str, remedy: Remedy) -> Text {
 
 // The two sides share a scale, so that a swing that has shrunk looks smaller.
 view Pair(outcome: Outcome, span: Span, is_changed: Bool) {
-  live before = week.trends[Int(outcome.subject)].measured
+  live before = study.trends[Int(outcome.subject)].measured
   live after = outcome.trend.measured
   live scale =
     traces.fitting(@before[span.from..span.to]).joined(traces.fitting(@after[span.from..span.to]))

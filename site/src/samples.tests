@@ -53,10 +53,12 @@ pub fn numbered(count: Int) -> List<(Text, Text)> {
 // The same file, with one cell of each of these minutes' rows replaced. Time is column 0.
 pub fn with_cells(text: Str, minutes: [Int], column: Size, cell: Str) -> Text {
   stamps = Set.of(minutes.map(stamp))
-  text.lines().map(line => {
-    if not stamps.has(line.first_bytes(16)) { return "{line}\n" }
-    var cells = line.split(',').list()
-    cells[column] = cell
-    "{cells.join(",")}\n"
-  }).join("")
+  text.lines()
+    .map(line => {
+      if not stamps.has(line.first_bytes(16)) { return "{line}\n" }
+      var cells = line.split(',').list()
+      cells[column] = cell
+      "{cells.join(",")}\n"
+    })
+    .join("")
 }

@@ -3,13 +3,12 @@ import fields
 import extra/data_table
 import ./desk
 import ./findings { Verdict }
-import ./plant { Loop }
 import ./ranking { Clue, Suspect }
-import ./week
+import ./study
 import ./wobbles { Wobble }
 import ./words
 
-data Row { place: Int, subject: Loop, tag: Text, verdict: Verdict, delay: Int?, points: Int }
+data Row { place: Int, loop_index: Size, tag: Text, verdict: Verdict, delay: Int?, points: Int }
 Row is fields.Fields
 
 pub view Suspects() {
@@ -20,7 +19,7 @@ pub view Suspects() {
         " of " <span class="letter tint-{index % 6}">{words.letter(index)}</span>
       }
     </h2>
-    if desk.focused is some(index) and week.wobble(index) is some(wobble) {
+    if desk.focused is some(index) and study.wobble(index) is some(wobble) {
       if not wobble.is_timed() {
         <p class="hint">
           "{words.untimed}. A loop began within a cycle of a gap or of the first reading, so it may have been swinging already."
@@ -79,8 +78,8 @@ view Name(row: Row) {
   <button
     class="plain row-link"
     aria-label="Suspect {row.place}, {row.tag}"
-    aria-current={if desk.selected == row.subject { "true" }}
-    on.click={desk.select(row.subject)}
+    aria-current={if desk.selected == row.loop_index { "true" }}
+    on.click={desk.select(row.loop_index)}
   >
     <small>"{row.place}"</small>
     <b>{row.tag}</b>
@@ -88,11 +87,10 @@ view Name(row: Row) {
 }
 
 fn row_for(place: Int, suspect: Suspect) -> Row {
-  subject = Loop.all[suspect.loop_index]
   Row {
     place,
-    subject,
-    tag: subject.tag(),
+    loop_index: suspect.loop_index,
+    tag: study.loops[suspect.loop_index].tag,
     verdict: suspect.finding.verdict,
     delay: suspect.delay,
     points: suspect.points(),

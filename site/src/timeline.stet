@@ -5,7 +5,7 @@ import ./desk
 import ./story { week_minutes }
 import ./trend { Span }
 import ./viewport
-import ./week
+import ./study
 import ./words
 
 pub view Toolbar() {
@@ -39,7 +39,7 @@ pub view Overview() {
     <div class="overview">
       <div class="miniature" aria-hidden="true">
         <Bar class="window" span={desk.span}/>
-        for i, wobble in week.found key i {
+        for i, wobble in study.found key i {
           <Bar class="wobble tint-{i % 6}" class.lower={i % 2 == 1} span={wobble.span}/>
         }
       </div>

@@ -1,7 +1,7 @@
 // Plots a loop's response against its command. A healthy loop draws a line or an oval, and a
 // sticking valve draws a box that's as wide as the push that it takes.
-import ./plant { Loop }
 import ./stalls { Stall }
+import ./subjects { Subject }
 import ./traces { Scale }
 import ./trend { Span, Trend }
 import ./desk
@@ -9,7 +9,7 @@ import ./words
 
 // `seen` has the loop's stalls, or is none if they weren't looked for. It marks those that are
 // wholly inside `span`.
-pub view ValvePlot(subject: Loop, trend: Trend, span: Span, seen: List<Stall>?) {
+pub view ValvePlot(subject: Subject, trend: Trend, span: Span, seen: List<Stall>?) {
   live across = traces.fitting(trend.command[span.from..span.to])
   live up = traces.fitting(trend.measured[span.from..span.to])
   live shown = (seen else []).filter(stall => span.has(stall.first - 1) and span.has(stall.last))
@@ -20,14 +20,14 @@ pub view ValvePlot(subject: Loop, trend: Trend, span: Span, seen: List<Stall>?) 
   <figure class="valve-plot">
     <h3>"Command against response"</h3>
     <div class="frame">
-      <small class="high">{words.quantity(subject, @up.high)}</small>
-      <small class="low">{words.quantity(subject, @up.low)}</small>
+      <small class="high">{words.quantity(subject.gauge, @up.high)}</small>
+      <small class="low">{words.quantity(subject.gauge, @up.low)}</small>
       <svg
         class="plot"
         viewBox="{@across.low} {-@up.high} {@across.height()} {@up.height()}"
         preserveAspectRatio="none"
         role="img"
-        aria-label="The measurement of {subject.tag()}, plotted against its valve command"
+        aria-label="The measurement of {subject.tag}, plotted against its valve command"
       >
         <g transform="scale(1 -1)">
           <path class="trace orbit" d={traces.orbit(trend, span)}/>

@@ -6,7 +6,8 @@ import ./ranking { Suspect }
 import ./spells { Spell }
 import ./surface { Surface }
 import ./traces { Scale }
-import ./week
+import ./study
+import ./subjects { Subject }
 import ./words
 
 // A spell is drawn in more detail than the quiet times, or a fast wave would look ragged.
@@ -20,30 +21,37 @@ pub view Wall() {
   task reveal_selection {
     restart on desk.selected, desk.opened
 
-    subject = desk.selected else return
+    subject = study.loops[desk.selected else return]
     await next_draw()
     Window.scroll_into_view("loop-{subject.number}")
     if not Window.matches_media(has_pinned_closeup) { Window.scroll_into_view("closeup") }
   }
 
   <div class="wall">
-    if desk.opened is some(index) and week.wobble(index) is some(wobble) {
+    if desk.opened is some(index) and study.wobble(index) is some(wobble) {
       <p class="narrowed">
         <span>
           "The loops of wobble {words.letter(index)}"
           if wobble.is_timed() { ", in the order that they began" } else { ". {words.untimed}." }
         </span>
-        <button class="link" on.click={desk.list_every_loop()}>"Show all {Loop.all.size}"</button>
+        <button class="link" on.click={desk.list_every_loop()}>
+          "Show all {study.loops.size}"
+        </button>
       </p>
-      <ol class="tint-{index % 6}" aria-label={if wobble.is_timed() { "Loops in order of start" } else { "Loops of the wobble" }}>
+      <ol
+        class="tint-{index % 6}"
+        aria-label={
+          if wobble.is_timed() { "Loops in order of start" } else { "Loops of the wobble" }
+        }
+      >
         for suspect in wobble.in_order_of_start() {
-          <Row subject={Loop.all[suspect.loop_index]}><Onset suspect={suspect}/></Row>
+          <Row subject={study.loops[suspect.loop_index]}><Onset suspect={suspect}/></Row>
         }
       </ol>
     } else {
       for area in Area.all {
         <ul aria-label={area.label}>
-          for subject in Loop.all if subject.area == area { <Row subject={subject}></Row> }
+          for each in Loop.all if each.area == area { <Row subject={study.loops[Int(each)]}></Row> }
         </ul>
       }
     }
@@ -51,25 +59,25 @@ pub view Wall() {
   </div>
 }
 
-view Row(subject: Loop, children: view() = view() {}) {
-  live is_selected = desk.selected == subject
+view Row(subject: Subject, children: view() = view() {}) {
+  live is_selected = desk.selected == subject.index
 
   <li
-    id="loop-{Int(subject.number)}"
+    id="loop-{subject.number}"
     class="lane"
     class.selected={@is_selected}
-    data-loop={Int(subject.number)}
+    data-loop={subject.number}
   >
     <button
       class="plain name"
-      aria-label="{subject.tag()} {subject.title}"
+      aria-label="{subject.tag} {subject.title}"
       aria-pressed={@is_selected}
-      on.click={desk.select(if @is_selected { none } else { subject })}
+      on.click={desk.select(if @is_selected { none } else { subject.index })}
     >
-      <b>{subject.tag()}</b>
+      <b>{subject.tag}</b>
       <span>{subject.title}</span>
     </button>
-    <Surface on.tap={desk.select(subject)}>
+    <Surface on.tap={desk.select(subject.index)}>
       <Strip subject={subject}/>
       children()
     </Surface>
@@ -84,9 +92,9 @@ view Onset(suspect: Suspect) {
   }
 }
 
-view Strip(subject: Loop) {
-  live trend = week.trends[Int(subject)]
-  live parts = week.parts_of(subject)
+view Strip(subject: Subject) {
+  live trend = study.trends[subject.index]
+  live parts = study.parts_of(subject.index)
   live scale = plot.scale_in_view(@trend.measured)
 
   <Plot scale={@scale}>

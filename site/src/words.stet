@@ -1,5 +1,5 @@
 // Writes times and readings the way that an engineer would say them.
-import ./plant { Loop }
+import ./gauge { Gauge }
 import ./trend { Span, full_scale }
 
 const day_minutes = 24 * 60
@@ -39,12 +39,20 @@ pub const untimed = "Can't tell who began first"
 
 pub fn period(seconds: Int) -> Text { "{(seconds + 30) / 60} min" }
 
-pub fn percent(hundredths: Int) -> Text { "{(F64(hundredths) / 100.0).to_fixed(1)}%" }
+pub fn percent(hundredths: Int) -> Text { "{fixed(F64(hundredths) / 100.0, 1)}%" }
 
-// A reading in its instrument's own unit.
-pub fn quantity(subject: Loop, reading: Int) -> Text {
-  amount = F64(reading) * subject.range / F64(full_scale)
-  "{amount.to_fixed(if subject.range < 100.0 { 2 } else { 1 })} {subject.kind.unit}"
+// A reading in its instrument's own unit, finely enough to show 0.1% of the range.
+pub fn quantity(range: Gauge, reading: Int) -> Text {
+  var places = 1, steps = range.width * 10.0
+  while steps < 1000.0 { (places, steps) = (places + 1, steps * 10.0) }
+  amount = fixed(range.low + F64(reading) * range.width / F64(full_scale), places)
+  if range.unit.is_empty() { amount } else { "{amount} {range.unit}" }
+}
+
+// It never writes "-0.0".
+fn fixed(amount: F64, places: Int) -> Text {
+  text = amount.to_fixed(places)
+  if text.to_float() == 0.0 { text.replace("-", "") } else { text }
 }
 
 // Wobbles are lettered in the order in which they began.
