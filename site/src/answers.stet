@@ -31,7 +31,7 @@ view Answer(fault: Fault) {
     <div>
       <strong>"{fault.source.tag()} {fault.source.title}"</strong>
       <span class="cause">{describe(fault.cause)}</span>
-      <small>{words.stretch(fault.span)}</small>
+      <small>{study.calendar.stretch(fault.span)}</small>
     </div>
     if @traced is some(index) {
       <span class="traced">

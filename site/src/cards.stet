@@ -23,7 +23,7 @@ view Card(index: Size, wobble: Wobble) {
       "{wobble.suspects.size.with_noun("loop", "loops")}, every {words.period(wobble.period)}"
     </strong>
     <small>
-      {words.stretch(Span { ..wobble.span, from: min(wobble.span.from, wobble.began()) })}
+      {study.calendar.stretch(Span { ..wobble.span, from: min(wobble.span.from, wobble.began()) })}
     </small>
     if not wobble.is_timed() { <small class="untimed">{words.untimed}</small> }
     if wobble.suspects.first() is some(source) {

@@ -6,7 +6,7 @@ import ./week
 
 const play_ms = 15_000.0
 
-pub var window = viewport.whole_week()
+pub var window = viewport.whole(study.minutes)
 
 // A loop, by its position in the list of trends.
 pub var selected: Size? = none
@@ -96,7 +96,7 @@ pub fn open(index: Size) {
   @opened = index
   @played = none
   @selected = wobble.suspects[0].loop_index
-  show(focus.opening_of(wobble))
+  show(focus.opening_of(wobble, study.minutes))
 }
 
 // Zooms in on a wobble, and keeps the selected loop.
@@ -112,5 +112,5 @@ pub fn close() {
   @opened = none
   @selected = none
   @played = none
-  show(viewport.whole_week())
+  show(viewport.whole(study.minutes))
 }

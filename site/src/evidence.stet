@@ -30,7 +30,7 @@ view Case(subject: Subject, wobble_index: Size, suspect: Suspect) {
   <div class="case tint-{wobble_index % 6}">
     <header>
       <h2>"{subject.tag} {headline(@finding.verdict)}"</h2>
-      <p class="dates">"Cycles counted {words.stretch(@finding.span)}"</p>
+      <p class="dates">"Cycles counted {study.calendar.stretch(@finding.span)}"</p>
       <p class="reason">{reason(@finding)}</p>
     </header>
     if @finding.span.overlap(desk.span) is some(span) {
@@ -76,7 +76,7 @@ view NoCase(subject: Subject) {
     for part in @parts {
       <button class="visit tint-{part.wobble_index % 6}" on.click={desk.visit(part.wobble_index)}>
         <span class="letter">{words.letter(part.wobble_index)}</span>
-        "{part.suspect.finding.cycles().size} cycles from {words.moment(part.suspect.finding.span.from)}"
+        "{part.suspect.finding.cycles().size} cycles from {study.calendar.moment(part.suspect.finding.span.from)}"
       </button>
     }
     if focus.is_close(desk.window) {

@@ -1,4 +1,5 @@
 // Works out which wobble the engineer is looking at.
+import ./trend { Length }
 import ./viewport { Viewport }
 import ./wobbles { Wobble }
 
@@ -25,7 +26,7 @@ pub fn wobble_in(window: Viewport, found: [Wobble], selected: Size?, opened: Siz
 }
 
 // A view from a little before the wobble, until the last loop to join it has swung a few times.
-pub fn opening_of(wobble: Wobble) -> Viewport {
+pub fn opening_of(wobble: Wobble, all_minutes: Length) -> Viewport {
   first = wobble.began()
   last =
     wobble.suspects.map(suspect => suspect.finding.began).max() else panic("a wobble has a loop")
@@ -34,5 +35,5 @@ pub fn opening_of(wobble: Wobble) -> Viewport {
 
   // A faint wave may only be counted long after it began.
   for suspect in wobble.suspects { end = max(end, suspect.finding.span.from + cycle) }
-  viewport.showing(first - 2 * cycle, end)
+  viewport.whole(all_minutes).showing(first - 2 * cycle, end)
 }

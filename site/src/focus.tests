@@ -12,7 +12,7 @@ fn two_wobbles() -> List<Wobble> {
 }
 
 fn looking_at(from: Size, to: Size, selected: Size? = none, opened: Size? = none) -> Size? {
-  wobble_in(viewport.showing(from, to), two_wobbles(), selected, opened)
+  wobble_in(viewport.whole(10_080).showing(from, to), two_wobbles(), selected, opened)
 }
 
 test "the wobble that fills most of the view is in focus, once the view is close enough" {
@@ -27,13 +27,13 @@ test "the selected loop's wobble comes first, and then the one that was opened" 
 }
 
 test "a wobble opens two cycles before it began, and runs for six" {
-  expect opening_of(two_wobbles()[1]) == viewport.showing(240, 480)
+  expect opening_of(two_wobbles()[1], 10_080) == viewport.whole(10_080).showing(240, 480)
 }
 
 test "whether a view is close depends on its length alone, and not on where it starts" {
   three_days = 3 * 24 * 3600
   (start, seconds) = (each(0..=120), three_days + each(-60, -1, 0, 1, 60))
-  expect is_close(Viewport(start, seconds)) == (seconds <= three_days)
+  expect is_close(Viewport(start, seconds, 10_080)) == (seconds <= three_days)
 }
 
 // Otherwise the button that offers a loop's cycles would lead to a view with none of them.
@@ -41,7 +41,7 @@ test "in every week, a wobble opens on counted cycles of each of its loops" {
   set_time_limit(120s)
   found = wobbles.find_wobbles(simulator.run_week(story.for_week(each(1..=52))))
   for index, wobble in found {
-    opening = opening_of(wobble)
+    opening = opening_of(wobble, 10_080)
     for suspect in wobble.suspects {
       expect suspect.finding.span.overlaps(opening.span())
       expect wobble_in(opening, found, suspect.loop_index, index) == index

@@ -20,7 +20,7 @@ pub view PlantMap() {
     <header>
       <h2>"The plant"</h2>
       <span class="when">
-        if desk.cursor is some(minute) { {words.moment(minute)} }
+        if desk.cursor is some(minute) { {study.calendar.moment(minute)} }
       </span>
       <button class="small" on.click={desk.play_or_stop()}>
         if desk.is_playing {

@@ -1,5 +1,6 @@
 // The pieces that every chart against time is made of.
 import ./desk
+import ./study
 import ./traces { Scale }
 import ./trend { Reading, Span, Trend }
 import ./words
@@ -47,13 +48,13 @@ pub view ManualTimes(trend: Trend) {
 
 pub view Axis() {
   <div class="axis" aria-hidden="true">
-    for minute in desk.window.ticks(8) {
-      <span class.midnight={minute % 1440 == 0} style.left="{across(minute)}%">
-        {words.tick(minute)}
+    for minute in desk.window.ticks(8, study.calendar.past_midnight()) {
+      <span class.midnight={study.calendar.is_midnight(minute)} style.left="{across(minute)}%">
+        {study.calendar.tick(minute)}
       </span>
     }
     if desk.cursor is some(minute) {
-      <b style.left="clamp(34px, {across(minute)}%, 100% - 34px)">{words.moment(minute)}</b>
+      <b style.left="clamp(34px, {across(minute)}%, 100% - 34px)">{study.calendar.moment(minute)}</b>
     }
   </div>
 }

@@ -1,10 +1,15 @@
 // The trends that are on the page, and what the search found in them.
+import ./calendar { Calendar }
 import ./historian { Historian }
 import ./plant { Loop }
+import ./story
 import ./subjects
+import ./trend { Length }
 import ./week
 import ./wobbles { Part, Wobble }
 
+pub live minutes: Length = story.week_minutes
+pub live calendar = Calendar.from_monday
 pub live loops = Loop.all.map(subjects.made_up)
 pub live trends = Historian.trends(week.plot)
 pub live found = wobbles.find_wobbles(@trends)

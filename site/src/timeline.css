@@ -3,9 +3,13 @@ h2 { flex: 1; margin: 0; font-size: 16px; font-variant-numeric: tabular-nums; wh
 .zoom > :global(*) { position: static; display: flex; flex-direction: row; }
 
 .whole-week { margin-block: 2px 8px; border-block: 1px solid var(--border); background: var(--paper); }
-.days { display: grid; grid-template-columns: repeat(7, minmax(0, 1fr)); margin: 3px 16px -4px; }
-.days span { padding-bottom: 3px; border-left: 1px solid var(--input); color: var(--muted-foreground); font-size: 10px; line-height: 1.1; text-align: center; }
-.days span:last-child { border-right: 1px solid var(--input); }
+.days { display: flex; margin: 3px 16px -4px; }
+.days div { container-type: inline-size; }
+.days span { display: block; padding-bottom: 3px; border-left: 1px solid var(--input); color: var(--muted-foreground); font-size: 10px; line-height: 1.1; text-align: center; white-space: nowrap; }
+.days :last-child > span { border-right: 1px solid var(--input); }
+
+/* A file may have only a sliver of its first or last day. */
+@container (max-width: 28px) { .days span { overflow: hidden; color: transparent; } }
 
 .caption { grid-row: span 2; align-self: center; margin: 0; padding-left: 14px; color: var(--muted-foreground); font-size: 11.5px; }
 .overview { position: relative; height: 24px; margin-block: 2px; }

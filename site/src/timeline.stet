@@ -1,16 +1,14 @@
-// The controls that move through the week.
+// The controls that move through the trends.
 import extra/zoomable/buttons
 import widgets/range_slider { Range }
 import ./desk
-import ./story { week_minutes }
 import ./trend { Span }
-import ./viewport
+import ./viewport { Viewport }
 import ./study
-import ./words
 
 pub view Toolbar() {
   <header class="toolbar">
-    <h2 class="in-view">{words.stretch(desk.span)}</h2>
+    <h2 class="in-view">{study.calendar.stretch(desk.span)}</h2>
     <div class="zoom">
       <buttons.Buttons
         can_zoom_in={desk.window.can_zoom_in()}
@@ -27,14 +25,18 @@ pub view Overview() {
   var ends = in_hours(desk.span)
 
   task follow_window {
-    restart on desk.span
+    restart on desk.span, study.minutes
     @ends = in_hours(desk.span)
   }
 
   <div class="lane whole-week">
     <p class="caption">"Whole week"</p>
     <div class="days" aria-hidden="true">
-      for name in words.days { <span>{name}</span> }
+      for day in study.calendar.days(study.minutes) key day.from {
+        <div style.width="{percent_of_all(day.minutes())}%">
+          <span>{study.calendar.day(day.from)}</span>
+        </div>
+      }
     </div>
     <div class="overview">
       <div class="miniature" aria-hidden="true">
@@ -48,11 +50,11 @@ pub view Overview() {
         aria-label="Hours in view"
         low_label="First hour in view"
         high_label="Last hour in view"
-        max={week_minutes / 60}
+        max={hours()}
         value={edit @ends}
         on.keydown={if event.key.starts_with("Arrow") { event.stop_propagation() }}
         on.input={
-          desk.show(viewport.showing(@ends.low * 60, @ends.high * 60))
+          desk.show(window_of(@ends))
           @ends = in_hours(desk.span)
         }
       />
@@ -62,12 +64,27 @@ pub view Overview() {
 
 view Bar(span: Span, ...div) {
   <div
-    style.left="{percent_of_week(span.from)}%"
-    style.width="{percent_of_week(span.minutes())}%"
+    style.left="{percent_of_all(span.from)}%"
+    style.width="{percent_of_all(span.minutes())}%"
     ...
   ></div>
 }
 
-fn percent_of_week(minutes: Int) -> F64 { (F64(minutes) * 100.0 / F64(week_minutes)).round_to(2) }
+fn percent_of_all(minutes: Int) -> F64 { (F64(minutes) * 100.0 / F64(study.minutes)).round_to(2) }
 
-fn in_hours(span: Span) -> Range { Range { low: span.from / 60, high: span.to.ceil_div(60) } }
+// The slider divides the trends evenly, so its hours are a little short if they aren't whole.
+fn hours() -> Int { study.minutes.ceil_div(60) }
+
+fn in_hours(span: Span) -> Range {
+  Range {
+    low: span.from * hours() / study.minutes,
+    high: (span.to * hours()).ceil_div(study.minutes),
+  }
+}
+
+fn window_of(ends: Range) -> Viewport {
+  desk.window.showing(
+    (ends.low * study.minutes).ceil_div(hours()),
+    ends.high * study.minutes / hours(),
+  )
+}

@@ -1,6 +1,6 @@
 import test_tabs { css, open_blank_tab, open_tab, wait }
+import ./calendar { Calendar }
 import ./screen { hours_in_view, in_view, point_along }
-import ./words
 
 with test_tabs
 
@@ -139,7 +139,8 @@ test "the keys bring the cursor to every minute of the closest view, and stop at
   }
 
   expect in_view(tab) == before and before == "Wed 14:45 – 15:45"
-  expect seen == List.filled_by(65, i => words.moment(2 * 1440 + 14 * 60 + 45 + min(i, 60)))
+  expect seen
+    == List.filled_by(65, i => Calendar.from_monday.moment(2 * 1440 + 14 * 60 + 45 + min(i, 60)))
 }
 
 test "a wider view is crossed in about sixty steps, and a step pauses Play where it is" {

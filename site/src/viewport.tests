@@ -1,3 +1,5 @@
+fn showing(from: Int, to: Int) -> Viewport { whole(10_080).showing(from, to) }
+
 test "zooming keeps the moment under the pointer where it is" {
   expect showing(1000, 2000).moved(0.25, 0.25, 2.0) == showing(1125, 1625)
 }
@@ -12,7 +14,7 @@ test "zooming in stops at an hour, without sliding sideways" {
 }
 
 test "a scale of zero goes all the way out" {
-  expect showing(600, 660).moved(0.5, 0.5, 0.0) == whole_week()
+  expect showing(600, 660).moved(0.5, 0.5, 0.0) == whole(10_080)
 }
 
 test "any gesture at all leaves a minute under the pointer" (from: F64, to: F64, scale: F64) {
@@ -21,6 +23,14 @@ test "any gesture at all leaves a minute under the pointer" (from: F64, to: F64,
 }
 
 test "ticks fall on round times" {
-  expect whole_week().ticks(6) == [0, 1440, 2880, 4320, 5760, 7200, 8640]
-  expect showing(50, 400).ticks(6) == [60, 120, 180, 240, 300, 360]
+  expect whole(10_080).ticks(6, 0) == [0, 1440, 2880, 4320, 5760, 7200, 8640]
+  expect showing(50, 400).ticks(6, 0) == [60, 120, 180, 240, 300, 360]
+  expect whole(3000).ticks(2, 14 * 60) == [600, 2040]
+  expect whole(60).ticks(4, 23 * 60 + 37) == [8, 23, 38, 53]
+}
+
+test "no gesture leaves shorter trends" (minutes: Length, from: F64, to: F64, scale: F64) {
+  moved = whole(minutes).showing(30, 20_000).moved(from, to, scale)
+  expect moved.span().to <= minutes and moved.moved(0.5, 0.5, 0.0) == whole(minutes)
+  expect not whole(minutes).can_zoom_out()
 }

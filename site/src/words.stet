@@ -1,29 +1,6 @@
-// Writes times and readings the way that an engineer would say them.
+// Writes durations and readings the way that an engineer would say them.
 import ./gauge { Gauge }
-import ./trend { Span, full_scale }
-
-const day_minutes = 24 * 60
-pub const days: List<Text> = ["Mon", "Tue", "Wed", "Thu", "Fri", "Sat", "Sun"]
-
-pub fn day(minute: Int) -> Text { days[minute / day_minutes] }
-
-pub fn clock(minute: Int) -> Text {
-  "{(minute % day_minutes / 60).zero_pad(2)}:{(minute % 60).zero_pad(2)}"
-}
-
-pub fn moment(minute: Int) -> Text { "{day(minute)} {clock(minute)}" }
-
-// An axis names the day at midnight, and the time anywhere else.
-pub fn tick(minute: Int) -> Text {
-  if minute % day_minutes == 0 { day(minute) } else { clock(minute) }
-}
-
-// A span's first and last minutes.
-pub fn stretch(span: Span) -> Text {
-  last = max(span.to - 1, span.from)
-  ending = if day(last) == day(span.from) { clock(last) } else { moment(last) }
-  "{moment(span.from)} – {ending}"
-}
+import ./trend { full_scale }
 
 pub fn duration(minutes: Int) -> Text {
   if minutes < 60 { return "{minutes} min" }

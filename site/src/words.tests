@@ -1,9 +1,5 @@
 import ./subjects { made_up }
 
-expect moment(0) == "Mon 00:00" and moment(10_079) == "Sun 23:59"
-expect tick(2880) == "Wed" and tick(2970) == "01:30"
-expect stretch(Span { from: 60, to: 1440 }) == "Mon 01:00 – 23:59"
-expect stretch(Span { from: 60, to: 1441 }) == "Mon 01:00 – Tue 00:00"
 expect duration(59) == "59 min" and duration(120) == "2 h" and duration(125) == "2 h 5 min"
 expect delay(0) == "first" and delay(75) == "+1 h 15 min"
 expect period(2429) == "40 min" and period(2430) == "41 min"
