@@ -39,13 +39,16 @@ body { background: var(--paper); }
 
 /* The frame */
 
-.app { display: flex; flex-direction: column; gap: 10px; padding: 10px 16px 14px; }
+.app { display: flex; flex-direction: column; gap: 10px; min-height: 100dvh; padding: 10px 16px 14px; }
 
 .masthead { display: flex; align-items: center; gap: 12px; }
 .masthead hgroup { display: flex; flex: 1; flex-wrap: wrap; align-items: baseline; gap: 0 14px; }
 .masthead h1 { margin: 0; font-size: 25px; font-weight: 700; letter-spacing: -0.01em; }
 .masthead hgroup p { margin: 0; color: var(--muted-foreground); }
 .masthead nav { display: flex; align-items: center; gap: 2px; white-space: nowrap; }
+.masthead .own-file { gap: 10px; min-width: 0; max-width: min(100%, 400px); }
+.own-file strong { overflow: hidden; text-overflow: ellipsis; }
+.masthead button { flex: none; }
 .logo { flex: none; width: 44px; }
 .logo path {
   fill: none;

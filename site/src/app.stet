@@ -1,6 +1,7 @@
 import icons { Icon }
 import router
 import site
+import uploads
 import widgets/shortcuts
 import widgets/tooltips
 import ./answers
@@ -11,6 +12,7 @@ import ./desk
 import ./evidence
 import ./guide
 import ./historian { Historian }
+import ./opener
 import ./plant_map
 import ./plot
 import ./study
@@ -27,12 +29,14 @@ with Historian = historian.Simulated {}
 view Page() {
   var listener = shortcuts.Listener()
 
-  <div
+  <uploads.DropZone
     class="app"
+    on.files={opener.open(value)}
     on.keydown={if @listener.press(event, commands.all) is some(id) { commands.run(id) }}
     on.pointerup={surface.zoom_if_double(event)}
   >
     <Masthead/>
+    <opener.Problem/>
     <cards.Cards/>
     <main class="workspace">
       <section class="panel trends" aria-label="Trends">
@@ -51,10 +55,13 @@ view Page() {
           <guide.Guide/>
         }
       </div>
-      <div class="where"><suspects.Suspects/><plant_map.PlantMap/></div>
+      <div class="where">
+        <suspects.Suspects/>
+        if study.is_made_up { <plant_map.PlantMap/> }
+      </div>
     </main>
     <tooltips.Tooltips/>
-  </div>
+  </uploads.DropZone>
 }
 
 view Masthead() {
@@ -64,29 +71,44 @@ view Masthead() {
     </svg>
     <hgroup>
       <h1>"Who Started the Wobble"</h1>
-      <p>"One bad loop can set twenty swinging. Find it in a week of a made-up plant."</p>
+      <p>
+        "One bad loop can set twenty swinging. Find it in "
+        if study.is_made_up { "a week of a made-up plant." } else { "your own plant's trends." }
+      </p>
     </hgroup>
-    <answers.Answers/>
-    <nav aria-label="Weeks">
-      <button
-        class="ghost icon"
-        aria-label="Previous week"
-        disabled={week.number == 1}
-        on.click={open_week(week.number - 1)}
-      >
-        <Icon name={icons.chevron_left}/>
-      </button>
-      <strong>"Week {week.number}"</strong>
-      <button
-        class="ghost icon"
-        aria-label="Next week"
-        disabled={week.number == 52}
-        on.click={open_week(week.number + 1)}
-      >
-        <Icon name={icons.chevron_right}/>
-      </button>
-    </nav>
+    <opener.Opener/>
+    if study.file is some(file) {
+      <nav class="own-file" aria-label="File">
+        <strong data-tip={file.name}>{file.name}</strong>
+        <button class="small" on.click={desk.start_on(none)}>"Back to week {week.number}"</button>
+      </nav>
+    } else {
+      <answers.Answers/>
+      <Weeks/>
+    }
   </header>
+}
+
+view Weeks() {
+  <nav aria-label="Weeks">
+    <button
+      class="ghost icon"
+      aria-label="Previous week"
+      disabled={week.number == 1}
+      on.click={open_week(week.number - 1)}
+    >
+      <Icon name={icons.chevron_left}/>
+    </button>
+    <strong>"Week {week.number}"</strong>
+    <button
+      class="ghost icon"
+      aria-label="Next week"
+      disabled={week.number == 52}
+      on.click={open_week(week.number + 1)}
+    >
+      <Icon name={icons.chevron_right}/>
+    </button>
+  </nav>
 }
 
 fn open_week(number: Int) { router.push("?week={number}") }

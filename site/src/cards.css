@@ -21,6 +21,8 @@
   box-shadow: 0 0 0 1px var(--tint);
 }
 
+.no-wobble { grid-column: 1 / -1; margin: 0; padding: 10px 14px; }
+
 .letter { grid-row: span 3; --letter-size: 36px; }
 small { color: var(--muted-foreground); font-size: 12px; }
 .wobble-card:has(.untimed) .letter { grid-row: span 4; }
@@ -31,5 +33,5 @@ small { color: var(--muted-foreground); font-size: 12px; }
 }
 
 @media (max-width: 640px) {
-  .cards { grid-template-columns: none; grid-auto-flow: column; grid-auto-columns: max-content; overflow-x: auto; padding: 1px; }
+  .cards:has(.wobble-card) { grid-template-columns: none; grid-auto-flow: column; grid-auto-columns: max-content; overflow-x: auto; padding: 1px; }
 }

@@ -1,7 +1,8 @@
-// A card for each of the week's wobbles, which names its likely source and zooms in on it.
+// A card for each of the wobbles, which names its likely source and zooms in on it.
 import ./desk
 import ./findings { Verdict }
 import ./trend { Span }
+import ./spells
 import ./study
 import ./wobbles { Wobble }
 import ./words
@@ -9,6 +10,12 @@ import ./words
 pub view Cards() {
   <nav class="cards" aria-label="Wobbles">
     for index, wobble in study.found key index { <Card index={index} wobble={wobble}/> }
+    if study.found.is_empty() {
+      <p class="panel no-wobble">
+        <strong>"No wobble was found."</strong>
+        " No loop has {spells.least_cycles} complete, regular cycles in a row."
+      </p>
+    }
   </nav>
 }
 

@@ -1,7 +1,7 @@
 // What the engineer is looking at.
 import ./focus
 import ./viewport { Viewport }
-import ./study
+import ./study { OwnFile }
 import ./week
 
 const play_ms = 15_000.0
@@ -39,7 +39,16 @@ pub live listed: List<Size> = if study.wobble(@opened) is some(wobble) {
 
 task start_each_week_afresh {
   restart on week.number
+
+  // The browser's Back button can go to another week while a file is open.
+  if study.is_made_up { close() } else { start_on(none) }
+}
+
+// Shows all of a file, or all of the week again.
+pub fn start_on(take file: OwnFile?) {
+  study.use(file)
   close()
+  point_at(none)
 }
 
 task play {

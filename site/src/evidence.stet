@@ -38,11 +38,13 @@ view Case(subject: Subject, wobble_index: Size, suspect: Suspect) {
     }
     <WavePlot finding={@finding}/>
     <Clues suspect={suspect}/>
-    <Remedies
-      key="{subject.index} {wobble_index}"
-      subject={Loop.all[subject.index]}
-      wobble_index={wobble_index}
-    />
+    if study.is_made_up {
+      <Remedies
+        key="{subject.index} {wobble_index}"
+        subject={Loop.all[subject.index]}
+        wobble_index={wobble_index}
+      />
+    }
   </div>
 }
 
@@ -62,10 +64,11 @@ view NoCase(subject: Subject) {
 
   <div class="case">
     <header>
-      <h2>"{subject.tag} {subject.title}"</h2>
+      <h2>{subject.name()}</h2>
       <p class="reason">
         if @parts.is_empty() {
-          "No regular oscillation was found in this loop all week."
+          "No regular oscillation was found in this loop "
+          if study.is_made_up { "all week." } else { "in the whole file." }
         } else if focus.is_close(desk.window) {
           "No regular oscillation was found in this loop in the time that's in view."
         } else {

@@ -4,7 +4,6 @@ import ./desk
 import ./plant { Area, Link, Loop }
 import ./study
 import ./wobbles { Part }
-import ./words
 
 const node_width = 40
 const node_height = 18

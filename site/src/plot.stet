@@ -3,7 +3,6 @@ import ./desk
 import ./study
 import ./traces { Scale }
 import ./trend { Reading, Span, Trend }
-import ./words
 
 // Its children are drawn in minutes and readings, and it stretches them to fill its parent.
 pub view Plot(scale: Scale, children: view()) {
@@ -54,7 +53,9 @@ pub view Axis() {
       </span>
     }
     if desk.cursor is some(minute) {
-      <b style.left="clamp(34px, {across(minute)}%, 100% - 34px)">{study.calendar.moment(minute)}</b>
+      <b style.left="clamp(34px, {across(minute)}%, 100% - 34px)">
+        {study.calendar.moment(minute)}
+      </b>
     }
   </div>
 }

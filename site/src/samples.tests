@@ -62,3 +62,27 @@ pub fn with_cells(text: Str, minutes: [Int], column: Size, cell: Str) -> Text {
     })
     .join("")
 }
+
+// Week 1's 36 loops, exactly, from minute `from` up to `to`.
+pub fn first_week(from: Int = 0, to: Int = 10_080) -> Text {
+  trends = simulator.run_week(story.for_week(1))
+  loops = Loop.all.map(each => (each.tag(), "0 to {each.range} {each.kind.unit}"))
+  written(loops, from, to, (index, minute) => {
+    (trend, range) = (trends[index], Loop.all[index].range.to_int_clamped())
+    [target, measured, command] = [
+      trend.target[minute] * range,
+      trend.measured[minute] * range,
+      trend.command[minute] * 100,
+    ].map(amount => "{amount / 10_000}.{(amount % 10_000).zero_pad(4)}")
+      else panic("there are three")
+    "{target},{measured},{command},{if trend.is_manual_at(minute) { "MAN" } else { "AUTO" }}"
+  })
+}
+
+// TC-7 rests for an hour, and then hunts every 40 minutes until minute 799.
+pub fn hunting(range: Str = "-20 to 80 °C") -> Text {
+  written([("TC-7", range)], 0, 800, (_, minute) => {
+    y = if minute < 60 { 0.0 } else { (tau * F64(minute - 60) / 40.0).sin() }
+    "30,{(30.0 + y).to_fixed(2)},{(50.0 + 3.0 * y).to_fixed(2)},AUTO"
+  })
+}

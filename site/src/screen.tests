@@ -1,5 +1,5 @@
 // Reads the page's drawings back, for the page tests.
-import test_tabs { BrowserTab, css }
+import test_tabs { BrowserTab, css, wait }
 import ./plant { Loop }
 import ./simulator
 import ./story
@@ -22,6 +22,12 @@ pub fn in_view(tab: BrowserTab) -> Text { tab.texts(css(".in-view")).join("") }
 pub fn point_along(tab: BrowserTab, number: Int, position: F64) {
   strip = css("[data-loop='{number}'] .surface")
   tab.point_at(strip, position * tab.bounding_box(strip).width, 8.0)
+}
+
+pub fn drop_file(tab: BrowserTab, text: Str, name: Str = "plant.csv") {
+  tab.add_file(name, "text/csv", text.bytes)
+  tab.drop_files(css("h1"), [name])
+  wait(100ms)
 }
 
 pub fn open_wobble(tab: BrowserTab, index: Int) { tab.click(css(".wobble-card.tint-{index}")) }

@@ -1,6 +1,7 @@
 // A control loop as the page names and measures it, whichever plant it's from.
 import ./gauge { Gauge }
 import ./plant { Loop }
+import ./recording { Recording }
 
 pub data Subject {
   key index: Size,  // Its position in the list of trends.
@@ -11,6 +12,9 @@ pub data Subject {
   gauge: Gauge,
 }
 
+// Its tag, and its title if it has one.
+pub fn Subject.name(self) -> Text { "{@tag} {@title}".trim() }
+
 pub fn made_up(each: Loop) -> Subject {
   Subject {
     index: Int(each),
@@ -20,4 +24,18 @@ pub fn made_up(each: Loop) -> Subject {
     quantity: each.kind.label,
     gauge: gauge.from_zero_to(each.range, each.kind.unit),
   }
+}
+
+pub fn recorded(file: Recording) -> List<Subject> {
+  List.filled_by(file.instruments.size, index => {
+    each = file.instruments[index]
+    Subject {
+      index,
+      number: index + 1,
+      tag: each.tag,
+      title: "",
+      quantity: "Measurement",
+      gauge: each.gauge,
+    }
+  })
 }

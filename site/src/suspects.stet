@@ -28,6 +28,8 @@ pub view Suspects() {
       <div class="ranking tint-{index % 6}">
         <Ranking key="{index} {wobble.is_timed()}" wobble={wobble}/>
       </div>
+    } else if study.found.is_empty() {
+      <p class="hint">"With no wobble, there's nothing to rank."</p>
     } else {
       <p class="hint">
         "Pick a wobble above, or zoom in on one, to rank the loops that share it. A loop earns points if:"

@@ -19,7 +19,7 @@ pub view Toolbar() {
   </header>
 }
 
-// The whole week in miniature, with a thumb at each end of the part that's in view. It doesn't
+// The whole time in miniature, with a thumb at each end of the part that's in view. It doesn't
 // share the charts' axis, so it names its own days.
 pub view Overview() {
   var ends = in_hours(desk.span)
@@ -30,7 +30,7 @@ pub view Overview() {
   }
 
   <div class="lane whole-week">
-    <p class="caption">"Whole week"</p>
+    <p class="caption">"Whole {study.whole}"</p>
     <div class="days" aria-hidden="true">
       for day in study.calendar.days(study.minutes) key day.from {
         <div style.width="{percent_of_all(day.minutes())}%">

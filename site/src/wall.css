@@ -7,7 +7,8 @@ li { height: var(--row-height, 16px); margin: 0; }
 
 .selected { background: var(--selected); }
 ol { --row-height: 24px; }
-ol:not(:has(li:nth-child(7))) { --row-height: 42px; }
+.own:not(:has(li:nth-child(25))) { --row-height: 24px; }
+:is(ol, .own):not(:has(li:nth-child(7))) { --row-height: 42px; }
 
 .narrowed { display: flex; justify-content: space-between; gap: 12px; margin: 2px 14px 0; font-size: 12px; }
 .narrowed span { color: var(--muted-foreground); }

@@ -48,6 +48,10 @@ pub view Wall() {
           <Row subject={study.loops[suspect.loop_index]}><Onset suspect={suspect}/></Row>
         }
       </ol>
+    } else if not study.is_made_up {
+      <ul class="own" aria-label="Loops">
+        for subject in study.loops { <Row subject={subject}></Row> }
+      </ul>
     } else {
       for area in Area.all {
         <ul aria-label={area.label}>
@@ -70,7 +74,7 @@ view Row(subject: Subject, children: view() = view() {}) {
   >
     <button
       class="plain name"
-      aria-label="{subject.tag} {subject.title}"
+      aria-label={subject.name()}
       aria-pressed={@is_selected}
       on.click={desk.select(if @is_selected { none } else { subject.index })}
     >

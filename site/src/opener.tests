@@ -1,0 +1,116 @@
+import test_tabs { BrowserTab, css, open_tab, role, wait }
+import ./samples { small }
+import ./screen { drop_file, in_view, open_wobble, selected_tags }
+
+with test_tabs
+
+test "the page shows the file's form, and a file that's chosen takes the place of the week" {
+  tab = open_tab("/?week=7")
+  tab.click("Open a file")
+  expect tab.texts(css("pre"))[0].words().list() == small.words().list()
+  tab.add_file("unit 4.csv", "text/csv", each(small, samples.small_in_disguise()).bytes)
+  tab.type(css("input[type=file]"), "unit 4.csv")
+  wait(100ms)
+  expect tab.count(css("dialog")) == 0 and tab.texts(css(".masthead strong")) == ["unit 4.csv"]
+  expect tab.texts(css(".wall li")) == ["TC-7 manual"] and tab.is_visible("No wobble was found.")
+  expect in_view(tab) == "31 Jan 23:30 – 1 Feb 00:29"
+  expect tab.texts(css(".axis span")) == ["23:30", "23:40", "23:50", "1 Feb", "00:10", "00:20"]
+  expect tab.texts(css(".days span")) == ["31 Jan", "1 Feb"]
+
+  tab.click("Back to week 7")
+  expect tab.is_visible("Week 7") and tab.count(css(".wall li")) == 36
+}
+
+// Whether each thing that belongs to the made-up plant is there, with a wobble open.
+fn made_up_parts(tab: BrowserTab) -> List<Bool> {
+  [css(".map"), "Play", "Retune it", "What really happened"].map(part => tab.is_visible(part))
+}
+
+test "week 1 from a file has its wobbles, with dates, and none of the made-up plant" {
+  set_time_limit(120s)
+  tab = open_tab("/")
+  before = (tab.texts(css(".wobble-card :is(strong, .lead)")), tab.texts(css(".wall li b")))
+  drop_file(tab, samples.first_week())
+  expect (tab.texts(css(".wobble-card :is(strong, .lead)")), tab.texts(css(".wall li b"))) == before
+  expect in_view(tab) == "6 Jan 14:00 – 13 Jan 13:59" and not tab.is_visible("Play or stop")
+  expect tab.texts(css(".wobble-card small"))[1] == "9 Jan 06:19 – 10 Jan 15:57"
+
+  open_wobble(tab, 1)
+  expect tab.is_visible("FC-201 probably sticks") and tab.is_visible("115 points as a source")
+  expect tab.texts(css(".valve-plot figcaption b")) == ["5.2%"]
+  expect made_up_parts(tab) == [false, false, false, false]
+  tab.press("p")
+  wait(100ms)
+  expect tab.count(css(".cursor-line")) == 0
+
+  tab.click("Back to week 1")
+  expect tab.is_visible("Play or stop")
+  open_wobble(tab, 1)
+  expect made_up_parts(tab) == [true, true, true, true]
+}
+
+fn is_afresh(tab: BrowserTab) -> Bool {
+  selected_tags(tab).is_empty()
+    and tab.count(css(".cursor-line, .narrowed, .closeup")) == 0
+    and tab.is_disabled("Zoom out")
+}
+
+test "opening a file, or going back, shows the whole time with no selection or cursor" {
+  tab = open_tab("/")
+  open_wobble(tab, 3)
+  tab.press(each("shift+right", "p"))
+  drop_file(tab, samples.hunting())
+  expect is_afresh(tab) and in_view(tab) == "6 Jan 14:00 – 7 Jan 03:19"
+
+  open_wobble(tab, 0)
+  tab.press("shift+right")
+  expect not is_afresh(tab)
+  drop_file(tab, small)
+  expect is_afresh(tab) and in_view(tab) == "31 Jan 23:30 – 1 Feb 00:29"
+
+  tab.click("TC-7")
+  tab.press("shift+right")
+  tab.click("Back to week 1")
+  expect is_afresh(tab) and in_view(tab) == "Mon 00:00 – Sun 23:59"
+}
+
+test "a file isn't kept after a reload, or on going to another week" {
+  tab = open_tab("/")
+  tab.click("Next week")
+  drop_file(tab, small)
+  tab.reload()
+  expect tab.is_visible("Week 2")
+  drop_file(tab, small)
+  tab.back()
+  expect tab.is_visible("Week 1") and in_view(tab) == "Mon 00:00 – Sun 23:59"
+}
+
+test "a refusal names its line, and the wobble that was open stays open" {
+  tab = open_tab("/")
+  if each(false, true) { drop_file(tab, samples.hunting()) }
+  open_wobble(tab, 0)
+  tab.press("shift+right")
+  before = tab.texts(css(".masthead, .cards, main"))
+  for (text, problem) in [
+    (small.replace("TC-7.MODE", "Shift"), "Line 1: there's no TC-7.MODE column."),
+    (small.replace("23:31", "23:31:30"), "Line 4: its time isn't a whole minute."),
+    ("", "Line 1: it's empty."),
+  ] {
+    drop_file(tab, text, name: "bad.csv")
+    expect tab.texts(css(".problem")) == ["bad.csv wasn't opened. {problem}"]
+    expect tab.texts(css(".masthead, .cards, main")) == before
+  }
+
+  if each(false, true) { tab.click("Dismiss") } else { drop_file(tab, small) }
+  expect tab.count(css(".problem")) == 0
+}
+
+test "a file can be dropped on the dialog, and the last of two is the one that opens" {
+  tab = open_tab("/")
+  tab.add_file("first.csv", "text/csv", samples.hunting().bytes)
+  tab.click("Open a file")
+  tab.drop_files(css("pre"), ["first.csv"])
+  expect tab.count(css("dialog")) == 0
+  drop_file(tab, small, name: "second.csv")
+  expect tab.texts(css(".masthead strong")) == ["second.csv"]
+}
