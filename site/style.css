@@ -10,6 +10,7 @@
   --quiet-ink: light-dark(#8d8a82, #777c82);
   --command-ink: light-dark(#2f6db5, #82b4f0);
   --stuck: light-dark(#c81e3c, #ff6b81);
+  --gap-shade: light-dark(#5a6b8533, #9fb2d033);
   --name-width: 158px;
 }
 
@@ -104,8 +105,11 @@ body { background: var(--paper); }
 
 .plot { position: absolute; inset: 0; width: 100%; height: 100%; }
 .plot * { vector-effect: non-scaling-stroke; }
-.trace { fill: none; stroke: var(--quiet-ink); stroke-width: 1.4; stroke-linejoin: round; }
+.trace { fill: none; stroke: var(--quiet-ink); stroke-width: 1.4; stroke-linecap: round; stroke-linejoin: round; }
 .spell .trace { stroke: var(--tint); }
+
+/* Its outline keeps a single minute visible in a week. */
+.gap { fill: var(--gap-shade); stroke: var(--gap-shade); stroke-width: 0.5; }
 
 .manual-time {
   position: absolute;

@@ -21,7 +21,7 @@ h3 b { font-family: var(--font-tag); }
 .limits small { color: var(--muted-foreground); font-size: 10.5px; white-space: nowrap; }
 .measurement .limits { padding-top: 16px; }
 
-.target { stroke-dasharray: 2 3; }
+.target { stroke-dasharray: 0.6 4.4; }
 .measured { stroke: var(--foreground); }
 .command { stroke: var(--command-ink); }
 .stall { stroke: var(--stuck); stroke-width: 2.6; }

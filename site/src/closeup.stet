@@ -36,28 +36,28 @@ view Readout(subject: Subject, trend: Trend, has_stalls: Bool) {
   <dl class="readout">
     <div class="of-target">
       <dt>"Target"</dt>
-      <dd>
-        if desk.cursor is some(at) { {words.quantity(subject.gauge, trend.target[at])} }
-      </dd>
+      <dd>{at_cursor(trend, at => words.quantity(subject.gauge, trend.target[at]))}</dd>
     </div>
     <div class="of-measurement">
       <dt>"Measurement"</dt>
-      <dd>
-        if desk.cursor is some(at) { {words.quantity(subject.gauge, trend.measured[at])} }
-      </dd>
+      <dd>{at_cursor(trend, at => words.quantity(subject.gauge, trend.measured[at]))}</dd>
     </div>
     <div class="of-command">
       <dt>"Command"</dt>
-      <dd>
-        if desk.cursor is some(at) { {words.percent(trend.command[at])} }
-      </dd>
+      <dd>{at_cursor(trend, at => words.percent(trend.command[at]))}</dd>
     </div>
     if has_stalls { <div class="of-stalls"><dt>"Stuck"</dt></div> }
   </dl>
 }
 
+fn at_cursor(trend: Trend, value_at: fn(Size) -> Text) -> Text {
+  minute = desk.cursor else return ""
+  if trend.in_gap[minute] { "No reading" } else { value_at(minute) }
+}
+
 view Measurement(subject: Subject, trend: Trend, parts: List<Part>) {
-  live scale = plot.scale_in_view(trend.measured).joined(plot.scale_in_view(trend.target))
+  live scale =
+    plot.scale_in_view(trend.measured, trend).joined(plot.scale_in_view(trend.target, trend))
 
   <div class="lane measurement">
     <Limits
@@ -69,8 +69,15 @@ view Measurement(subject: Subject, trend: Trend, parts: List<Part>) {
       for part in parts { <CycleMarks part={part}/> }
       <div class="under-marks">
         <Plot scale={@scale}>
-          <path class="trace target" d={plot.line_in_view(trend.target, desk.span, columns)}/>
-          <path class="trace measured" d={plot.line_in_view(trend.measured, desk.span, columns)}/>
+          <plot.Gaps trend={trend} scale={@scale}/>
+          <path
+            class="trace target"
+            d={plot.line_in_view(trend.target, trend, desk.span, columns)}
+          />
+          <path
+            class="trace measured"
+            d={plot.line_in_view(trend.measured, trend, desk.span, columns)}
+          />
           <Stalls signal={trend.measured} parts={parts}/>
         </Plot>
       </div>
@@ -80,7 +87,7 @@ view Measurement(subject: Subject, trend: Trend, parts: List<Part>) {
 }
 
 view Command(trend: Trend, parts: List<Part>) {
-  live scale = plot.scale_in_view(trend.command)
+  live scale = plot.scale_in_view(trend.command, trend)
 
   <div class="lane valve">
     <Limits
@@ -91,7 +98,11 @@ view Command(trend: Trend, parts: List<Part>) {
     <Surface on.tap={}>
       <plot.ManualTimes trend={trend}/>
       <Plot scale={@scale}>
-        <path class="trace command" d={plot.line_in_view(trend.command, desk.span, columns)}/>
+        <plot.Gaps trend={trend} scale={@scale}/>
+        <path
+          class="trace command"
+          d={plot.line_in_view(trend.command, trend, desk.span, columns)}
+        />
         <Stalls signal={trend.command} parts={parts}/>
       </Plot>
       <plot.CursorLine/>

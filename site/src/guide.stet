@@ -2,6 +2,7 @@
 import widgets/shortcuts
 import ./commands
 import ./spells
+import ./study
 
 pub view Guide() {
   <section class="guide" aria-label="Guide">
@@ -10,6 +11,7 @@ pub view Guide() {
       "A colored stretch is {spells.least_cycles} or more complete, regular cycles. "
       "Loops of one color share a period. Pick a wobble to see who began it."
     </p>
+    if not study.is_made_up { <p>"A loop has no reading where it's shaded gray."</p> }
     <Sign
       title="A sticking valve"
       measured="M0 8H15V32H30V8H45V32H60V8H75V32H90"

@@ -18,23 +18,32 @@ pub view Plot(scale: Scale, children: view()) {
   </svg>
 }
 
-// A path for the part of `span` that's in view.
-pub fn line_in_view(signal: [Reading], span: Span, columns: Size) -> Text {
+// A path for one of a trend's signals, in the part of `span` that's in view.
+pub fn line_in_view(signal: [Reading], trend: Trend, span: Span, columns: Size) -> Text {
   visible = span.overlap(desk.span) else return ""
-  traces.line(signal, visible, traces.stride_for(desk.span, columns))
+  traces.broken_line(signal, trend, visible, traces.stride_for(desk.span, columns))
 }
 
-pub fn scale_in_view(signal: [Reading]) -> Scale {
-  traces.fitting(signal[desk.span.from..desk.span.to])
+pub fn scale_in_view(signal: [Reading], trend: Trend) -> Scale {
+  traces.fitting_read(signal, trend, desk.span)
 }
 
 // How far across the view a minute is, in percent.
 pub fn across(minute: Int) -> F64 { (desk.window.position_of(minute) * 100.0).round_to(3) }
 
+// Shades the times when a loop has no reading. It goes in a Plot.
+pub view Gaps(trend: Trend, scale: Scale) {
+  live boxes = traces.blurred(trend.gaps(desk.span), desk.span)
+    .map(gap => { "M{gap.from} {scale.low}H{gap.to}V{scale.high}H{gap.from}z" })
+
+  if not @boxes.is_empty() { <path class="gap" d={@boxes.join("")}/> }
+}
+
 // Hatches the times when a loop was in manual.
 pub view ManualTimes(trend: Trend) {
-  for i, manual in trend.manual key i {
-    visible = manual.overlap(desk.span) else continue
+  live in_view = trend.manual.filter_map(manual => manual.overlap(desk.span))
+
+  for i, visible in traces.blurred(@in_view, desk.span) key i {
     <div
       class="manual-time"
       style.left="{across(visible.from)}%"

@@ -1,6 +1,7 @@
-import test_tabs { css, open_tab }
+import test_tabs { BrowserTab, css, open_tab }
 import ./historian { Historian, OneLoop }
-import ./screen { edges, show_hours }
+import ./samples
+import ./screen { drop_file, edges, show_hours }
 import ./waves
 
 with test_tabs
@@ -21,4 +22,47 @@ test "every time in manual is hatched in its place" with Historian = twice_in_ma
     expect edges(tab, "[data-loop='101']", ".manual-time") == hatched
     expect edges(tab, ".closeup .valve", ".manual-time") == hatched
   }
+}
+
+fn path(tab: BrowserTab, selector: Str) -> Text { tab.attribute(css(selector), "d") else "" }
+
+test "a gap is shaded and has no reading, and only its minute in manual is hatched" {
+  tab = open_tab("/")
+  drop_file(tab, each(samples.small, samples.small_in_disguise()))
+  tab.click("TC-7")
+  for lane in [".wall", ".measurement", ".closeup .valve"] {
+    expect edges(tab, lane, ".gap") == [(1, 59)]
+  }
+
+  for lane in [".wall", ".closeup .valve"] { expect edges(tab, lane, ".manual-time") == [(1, 2)] }
+  expect path(tab, ".wall .trace") == "M0 5188h1M59 0h1"
+  expect [".target", ".measured", ".command"].map(line => path(tab, ".closeup {line}"))
+    == ["M0 5000h1M59 5000h1", "M0 5188h1M59 0h1", "M0 5500h1M59 10000h1"]
+  expect path(tab, ".orbit") == "M5500 5188h0M10000 0h0"
+
+  nothing = ["No reading", "No reading", "No reading"]
+  for (minute, moment, values) in [
+    (0, "31 Jan 23:30", ["20.00 °C", "21.50 °C", "55.0%"]),
+    (1, "31 Jan 23:31", nothing),
+    (58, "1 Feb 00:28", nothing),
+    (59, "1 Feb 00:29", ["20.00 °C", "-20.00 °C", "100.0%"]),
+  ] {
+    screen.point_along(tab, 1, (F64(minute) + 0.2) / 60.0)
+    expect tab.texts(css(".axis b")) == [moment]
+      and tab.texts(css(".readout dd")) == values.map(value => copy value)
+    expect tab.count(css(".valve-plot .now")) == if values == nothing { 0 } else { 1 }
+  }
+}
+
+test "a gap doesn't stretch a chart's scale, and a loop with no readings at all can be selected" {
+  tab = open_tab("/")
+  drop_file(tab, samples.written(samples.numbered(2), 0, 90, (index, minute) => {
+    if index == 1 or minute == 40 { "0,0,0,OFF" } else { "70,70,30,AUTO" }
+  }))
+
+  tab.click("L1")
+  expect tab.texts(css(".limits small")) == ["71.2", "68.8", "31.2%", "28.8%"]
+  expect tab.texts(css(".valve-plot small")) == ["71.2", "68.8", "28.8%", "Valve command", "31.2%"]
+  tab.click("L2")
+  expect path(tab, ".closeup .measured") == "" and edges(tab, ".measurement", ".gap") == [(0, 90)]
 }

@@ -1,6 +1,6 @@
 // Turns readings into SVG paths. A path's points are real minutes and readings, and its viewBox
 // does the scaling.
-import ./trend { Reading, Span, Trend }
+import ./trend { Reading, Span, Trend, full_scale }
 
 // The readings that a drawing has room for, from its bottom to its top.
 pub data Scale { low: Int, high: Int }
@@ -14,6 +14,16 @@ pub fn fitting(readings: [Reading]) -> Scale {
   high = Int(readings.max() else panic("a chart has readings"))
   margin = max((high - low) / 10, (least_height - (high - low)) / 2)
   Scale { low: low - margin, high: high + margin }
+}
+
+// Fits what one of a trend's signals read in `span`. If that's all a gap, it's the whole range.
+pub fn fitting_read(signal: [Reading], trend: Trend, span: Span) -> Scale {
+  ends = trend.stretches(span).flat_map(stretch => {
+    (earlier, later) = extremes(signal, stretch.from, stretch.to)
+    [signal[earlier], signal[later]]
+  })
+
+  if ends.is_empty() { Scale { low: 0, high: full_scale } } else { fitting(ends) }
 }
 
 pub fn Scale.joined(self, other: Scale) -> Scale {
@@ -44,6 +54,31 @@ pub fn line(signal: [Reading], span: Span, stride: Size) -> Text {
   path
 }
 
+// The same for one of a trend's signals, broken at each gap. A lone reading is a dash.
+pub fn broken_line(signal: [Reading], trend: Trend, span: Span, stride: Size) -> Text {
+  var path = ""
+  for stretch in trend.stretches(Span { ..span, to: min(span.to + 1, signal.size) }) {
+    path.add(line(signal[..stretch.to], stretch, stride))
+    if stretch.minutes() == 1 { path.add("h1") }
+  }
+
+  path
+}
+
+// Joins the spans that are too close to tell apart in `view`, since a file can have thousands.
+pub fn blurred(spans: [Span], view: Span) -> List<Span> {
+  var joined = List<Span>()
+  for span in spans {
+    if edit joined.last() is some(last) and 0 <= (span.from - last.to) * 1000 < view.minutes() {
+      last = last.joined(span)
+    } else {
+      joined.push(span)
+    }
+  }
+
+  joined
+}
+
 // The minutes of the lowest and the highest readings, in order of time.
 fn extremes(signal: [Reading], from: Size, to: Size) -> (Size, Size) {
   var lowest = from, highest = from
@@ -58,11 +93,17 @@ fn extremes(signal: [Reading], from: Size, to: Size) -> (Size, Size) {
 // A stride that gives a line no more than about twice `columns` points.
 pub fn stride_for(span: Span, columns: Size) -> Size { max(span.minutes().ceil_div(columns), 1) }
 
-// A line through each minute's command and measurement.
+// A line through each minute's command and measurement, broken at each gap. A lone reading is a
+// dot.
 pub fn orbit(trend: Trend, span: Span) -> Text {
-  corners = List.filled_by(span.minutes(), i => {
-    "{trend.command[span.from + i]} {trend.measured[span.from + i]}"
-  })
+  var path = ""
+  for stretch in trend.stretches(span) {
+    corners = List.filled_by(stretch.minutes(), i => {
+      "{trend.command[stretch.from + i]} {trend.measured[stretch.from + i]}"
+    })
 
-  "M{corners.join("L")}"
+    path.add("M{corners.join("L")}{if corners.size == 1 { "h0" } else { "" }}")
+  }
+
+  path
 }

@@ -10,8 +10,8 @@ import ./words
 // `seen` has the loop's stalls, or is none if they weren't looked for. It marks those that are
 // wholly inside `span`.
 pub view ValvePlot(subject: Subject, trend: Trend, span: Span, seen: List<Stall>?) {
-  live across = traces.fitting(trend.command[span.from..span.to])
-  live up = traces.fitting(trend.measured[span.from..span.to])
+  live across = traces.fitting_read(trend.command, trend, span)
+  live up = traces.fitting_read(trend.measured, trend, span)
   live shown = (seen else []).filter(stall => span.has(stall.first - 1) and span.has(stall.last))
 
   // The few stalls in view may have been cut short, so the push is measured from them all.
@@ -34,7 +34,7 @@ pub view ValvePlot(subject: Subject, trend: Trend, span: Span, seen: List<Stall>
           for stall in @shown key stall.first {
             <path class="trace stall" d={traces.orbit(trend, stall.span())}/>
           }
-          if desk.cursor is some(at) and span.has(at) {
+          if desk.cursor is some(at) and span.has(at) and not trend.in_gap[at] {
             <path class="now" d="M{trend.command[at]} {trend.measured[at]}h0"/>
           }
         </g>

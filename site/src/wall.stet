@@ -99,10 +99,11 @@ view Onset(suspect: Suspect) {
 view Strip(subject: Subject) {
   live trend = study.trends[subject.index]
   live parts = study.parts_of(subject.index)
-  live scale = plot.scale_in_view(@trend.measured)
+  live scale = plot.scale_in_view(@trend.measured, @trend)
 
   <Plot scale={@scale}>
-    <path class="trace" d={plot.line_in_view(@trend.measured, desk.span, quiet_columns)}/>
+    <plot.Gaps trend={@trend} scale={@scale}/>
+    <path class="trace" d={plot.line_in_view(@trend.measured, @trend, desk.span, quiet_columns)}/>
     for part in @parts {
       for i, spell in part.suspect.finding.spells key i {
         if not spell.span().overlaps(desk.span) { continue }
@@ -114,7 +115,10 @@ view Strip(subject: Subject) {
             height={@scale.height()}
           />
           <path class="notches" d={notches(spell, @scale)}/>
-          <path class="trace" d={plot.line_in_view(@trend.measured, spell.span(), spell_columns)}/>
+          <path
+            class="trace"
+            d={plot.line_in_view(@trend.measured, @trend, spell.span(), spell_columns)}
+          />
         </g>
       }
     }
