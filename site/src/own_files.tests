@@ -1,0 +1,124 @@
+// What the search makes of whole files, with and without gaps.
+import test_tabs { css, open_tab }
+import ./findings { Verdict }
+import ./plant { Loop }
+import ./recording { Recording }
+import ./samples { first_week, hunting, with_cells }
+import ./screen { drop_file, open_wobble }
+import ./simulator
+import ./story
+import ./trend { Span }
+import ./wobbles { Wobble }
+
+fn opened(text: Str) -> Recording {
+  recording.read(text.bytes) catch e { panic("line {e.line}: {e.reason}") }
+}
+
+fn search(text: Str) -> List<Wobble> { wobbles.find_wobbles(opened(text).trends) }
+
+const fresh_feed = Int(Loop.fresh_feed)
+
+// The rows from 9 Jan 14:00 to 10 Jan 13:59.
+fn one_day() -> Text { first_week(from: 3 * 1440, to: 4 * 1440) }
+
+test "week 1, written out exactly, has the same trends and the same wobbles" {
+  trends = simulator.run_week(story.for_week(1))
+  file = opened(first_week())
+  expect file.trends == trends
+  expect wobbles.find_wobbles(file.trends) == wobbles.find_wobbles(trends)
+}
+
+test "in a day from the middle of a wobble, only the loop that sticks has points" {
+  [wobble] = search(one_day()) else panic("there should be one wobble")
+  expect not wobble.is_timed() and wobble.suspects[0].loop_index == fresh_feed
+  expect wobble.suspects[0].finding.verdict == :sticking
+  expect wobble.suspects.map(suspect => suspect.points()) == [90] + List.filled(20, 0)
+}
+
+test "the page lists that day's loops in the file's order, with no delays" with test_tabs {
+  tab = open_tab("/")
+  drop_file(tab, one_day())
+  expect screen.in_view(tab) == "9 Jan 14:00 – 10 Jan 13:59"
+  expect tab.texts(css(".untimed")) == ["Can't tell who began first"]
+  every_tag = tab.texts(css(".wall li b"))
+  open_wobble(tab, 0)
+  tags = tab.texts(css(".wall li b"))
+  expect tags.size == 21 and tags == every_tag.filter(tag => tags.has(tag))
+  expect tab.texts(css(".suspects td"))[..3] == ["1 FC-201", "Sticks", "90"]
+  expect tab.count(css(".onset")) == 0 and not tab.is_visible("Began")
+}
+
+test "a valve still sticks with fifteen hours missing, and the other loops are as they were" {
+  gap = Span { from: 3 * 1440, to: 3 * 1440 + 15 * 60 }
+  minutes = List.filled_by(gap.minutes(), i => gap.from + i)
+  whole = first_week()
+  (before, after) =
+    (search(whole), search(with_cells(whole, minutes, 4 * fresh_feed + 2, "I/O Timeout")))
+  expect after.size == 4 and [0, 2, 3].all(i => after[i] == before[i])
+  expect after[1].suspects[1..] == before[1].suspects[1..]
+
+  source = after[1].suspects[0]
+  expect (source.loop_index, source.finding.verdict, source.points())
+    == (fresh_feed, :sticking, 115)
+  expect source.finding.cycles().size == 11
+  expect source.finding.cycles().all(cycle => cycle.to < gap.from or gap.to < cycle.from)
+  expect source.finding.stalls.all(stall => stall.last + 1 < gap.from or gap.to < stall.first)
+}
+
+// The only loop of the only wobble, with each of its spells' cycles and its first and last minutes.
+data Lone {
+  spells: List<(Int, Int, Int)>,
+  began: Int,
+  is_timed: Bool,
+  verdict: Verdict,
+  points: Int,
+}
+
+fn lone(text: Str) -> Lone {
+  [wobble] = search(text) else panic("there should be one wobble")
+  finding = wobble.suspects[0].finding
+  Lone {
+    spells: finding.spells.map(it => (Int(it.cycles.size), Int(it.span().from), Int(it.span().to))),
+    began: finding.began,
+    is_timed: wobble.is_timed(),
+    verdict: finding.verdict,
+    points: wobble.suspects[0].points(),
+  }
+}
+
+const unbroken = Lone {
+  spells: [(18, 64, 780)],
+  began: 66,
+  is_timed: true,
+  verdict: :tuning,
+  points: 90,
+}
+
+const broken = Lone { ..unbroken, spells: [(9, 64, 420), (8, 460, 780)] }
+
+test "a hunting loop looks badly tuned, unless its swing is too little of its range" {
+  expect lone(hunting()) == unbroken
+  expect search(hunting(range: "0 to 1000 °C")).is_empty()
+}
+
+test "a bad reading or a missing row cuts its spell in two" {
+  expect lone(with_cells(hunting(), [430], 2, "Bad")) == broken
+  expect lone(with_cells(hunting(), [430], 3, "101")) == broken
+  rows = hunting().lines().filter(line => not line.starts_with(samples.stamp(430)))
+  expect rows.size == 801 and lone(rows.join("\n")) == broken
+}
+
+test "a minute in manual spares its tuning, even in a gap" {
+  text = with_cells(with_cells(hunting(), [430], 2, "Bad"), [430], 4, "MAN")
+  expect lone(text) == Lone { ..broken, verdict: :manual, points: 45 }
+}
+
+test "with a gap every three cycles, there's no wobble" {
+  expect search(with_cells(hunting(), [120, 240, 360, 480, 600, 720], 2, "Bad")).is_empty()
+}
+
+test "it's only first if it began a whole period after a gap" {
+  expect lone(with_cells(hunting(), [25], 2, "")) == unbroken
+  expect lone(with_cells(hunting(), [26], 2, ""))
+    == Lone { ..unbroken, is_timed: false, points: 65 }
+}
