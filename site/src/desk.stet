@@ -100,19 +100,14 @@ pub fn select_along(steps: Int) {
 }
 
 // Zooms in on the start of a wobble, and selects its likely source.
-pub fn open(index: Size) {
-  wobble = study.found[index]
+pub fn open(index: Size) { visit(index, study.found[index].suspects[0].loop_index) }
+
+// The same, for another of its loops.
+pub fn visit(index: Size, loop_index: Size) {
   @opened = index
   @played = none
-  @selected = wobble.suspects[0].loop_index
-  show(focus.opening_of(wobble, study.minutes))
-}
-
-// Zooms in on a wobble, and keeps the selected loop.
-pub fn visit(index: Size) {
-  subject = @selected
-  open(index)
-  @selected = subject
+  @selected = loop_index
+  show(focus.opening_of(study.found[index], loop_index, study.minutes))
 }
 
 pub fn list_every_loop() { @opened = none }

@@ -77,7 +77,10 @@ view NoCase(subject: Subject) {
       </p>
     </header>
     for part in @parts {
-      <button class="visit tint-{part.wobble_index % 6}" on.click={desk.visit(part.wobble_index)}>
+      <button
+        class="visit tint-{part.wobble_index % 6}"
+        on.click={desk.visit(part.wobble_index, subject.index)}
+      >
         <span class="letter">{words.letter(part.wobble_index)}</span>
         "{part.suspect.finding.cycles().size} cycles from {study.calendar.moment(part.suspect.finding.span.from)}"
       </button>

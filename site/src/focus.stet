@@ -25,8 +25,9 @@ pub fn wobble_in(window: Viewport, found: [Wobble], selected: Size?, opened: Siz
   best
 }
 
-// A view from a little before the wobble, until the last loop to join it has swung a few times.
-pub fn opening_of(wobble: Wobble, all_minutes: Length) -> Viewport {
+// A view from a little before the wobble, until the last loop to join it has swung a few times. If
+// that's too wide to be ranked, it's as much as can be, with this loop's first cycle in it.
+pub fn opening_of(wobble: Wobble, loop_index: Size, all_minutes: Length) -> Viewport {
   first = wobble.began()
   last =
     wobble.suspects.map(suspect => suspect.finding.began).max() else panic("a wobble has a loop")
@@ -35,5 +36,10 @@ pub fn opening_of(wobble: Wobble, all_minutes: Length) -> Viewport {
 
   // A faint wave may only be counted long after it began.
   for suspect in wobble.suspects { end = max(end, suspect.finding.span.from + cycle) }
-  viewport.whole(all_minutes).showing(first - 2 * cycle, end)
+
+  own = wobble.suspect(loop_index) else panic("the loop is in this wobble")
+  widest = widest_seconds / 60
+  least_end = min(end, own.finding.span.from + min(6 * cycle, widest))
+  from = max(first - 2 * cycle, least_end - widest)
+  viewport.whole(all_minutes).showing(from, min(end, from + widest))
 }

@@ -27,7 +27,7 @@ test "the selected loop's wobble comes first, and then the one that was opened" 
 }
 
 test "a wobble opens two cycles before it began, and runs for six" {
-  expect opening_of(two_wobbles()[1], 10_080) == viewport.whole(10_080).showing(240, 480)
+  expect opening_of(two_wobbles()[1], 2, 10_080) == viewport.whole(10_080).showing(240, 480)
 }
 
 test "whether a view is close depends on its length alone, and not on where it starts" {
@@ -41,10 +41,24 @@ test "in every week, a wobble opens on counted cycles of each of its loops" {
   set_time_limit(120s)
   found = wobbles.find_wobbles(simulator.run_week(story.for_week(each(1..=52))))
   for index, wobble in found {
-    opening = opening_of(wobble, 10_080)
+    opening = opening_of(wobble, wobble.suspects[0].loop_index, 10_080)
     for suspect in wobble.suspects {
+      expect opening_of(wobble, suspect.loop_index, 10_080) == opening
       expect suspect.finding.span.overlaps(opening.span())
       expect wobble_in(opening, found, suspect.loop_index, index) == index
     }
+  }
+}
+
+test "so does one with very long cycles, or a loop that joins it days later" {
+  (period, joins) = each((40, 9000), (700, 4900), (1400, 0))
+  signals = [0, joins].map(start => waves.delayed(start, waves.square(period, 300, 10_080 - start)))
+  found = wobbles.find_wobbles(signals.map(signal => waves.measuring(signal)))
+  expect found.size == 1 and found[0].suspects.size == 2
+  for suspect in found[0].suspects {
+    opening = opening_of(found[0], suspect.loop_index, 10_080)
+    first = suspect.finding.cycles()[0].span()
+    expect first.overlap(opening.span()) == first
+    expect wobble_in(opening, found, suspect.loop_index, 0) == 0
   }
 }
