@@ -41,13 +41,14 @@ body { background: var(--paper); }
 /* The frame */
 
 .app { display: flex; flex-direction: column; gap: 10px; min-height: 100dvh; padding: 10px 16px 14px; }
+.app.dropping { outline: 3px dashed var(--primary-text); outline-offset: -6px; }
 
 .masthead { display: flex; align-items: center; gap: 12px; }
 .masthead hgroup { display: flex; flex: 1; flex-wrap: wrap; align-items: baseline; gap: 0 14px; }
 .masthead h1 { margin: 0; font-size: 25px; font-weight: 700; letter-spacing: -0.01em; }
 .masthead hgroup p { margin: 0; color: var(--muted-foreground); }
 .masthead nav { display: flex; align-items: center; gap: 2px; white-space: nowrap; }
-.masthead .own-file { gap: 10px; min-width: 0; max-width: min(100%, 400px); }
+.masthead .own-file { gap: 10px; min-width: 0; max-width: 32vw; }
 .own-file strong { overflow: hidden; text-overflow: ellipsis; }
 .masthead button { flex: none; }
 .logo { flex: none; width: 44px; }
@@ -114,7 +115,7 @@ body { background: var(--paper); }
 .manual-time {
   position: absolute;
   inset-block: 0;
-  overflow: hidden;
+  container-type: inline-size;
   background: repeating-linear-gradient(135deg, transparent 0 4px, light-dark(#0000001a, #ffffff1f) 4px 5px);
 }
 .manual-time span {
@@ -127,6 +128,7 @@ body { background: var(--paper); }
   font-size: 9px;
   line-height: 1;
 }
+@container (max-width: 34px) { .manual-time span { display: none; } }
 
 .axis { position: relative; height: 20px; overflow: hidden; border-bottom: 1px solid var(--border); }
 .axis span {
@@ -155,7 +157,10 @@ body { background: var(--paper); }
 @media (max-width: 640px) {
   :root { --name-width: 58px; }
   .app { padding-inline: 8px; }
-  .masthead { flex-wrap: wrap; }
+  .masthead { flex-wrap: wrap; gap: 12px 6px; }
+  .masthead > button { padding-inline: 6px; font-size: 12px; }
+  .masthead .own-file { flex: 1 1 0; justify-content: end; max-width: none; }
+  .logo { margin-right: 6px; }
   .masthead hgroup { flex-basis: 75%; }
   .masthead nav { margin-left: auto; }
   .masthead h1 { font-size: 22px; }

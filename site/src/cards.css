@@ -26,12 +26,18 @@
 .letter { grid-row: span 3; --letter-size: 36px; }
 small { color: var(--muted-foreground); font-size: 12px; }
 .wobble-card:has(.untimed) .letter { grid-row: span 4; }
-.lead { color: var(--tint); font-size: 13px; font-weight: 600; }
+.lead { color: var(--tint); font-size: 13px; font-weight: 600; overflow-wrap: anywhere; }
 
 @media (max-width: 1179px) {
   .cards { grid-template-columns: 1fr 1fr; }
 }
 
+/* However many there are, they leave room for the trends. Part of a row shows that there's more. */
+@media (min-width: 641px) {
+  .many { flex: none; grid-auto-rows: max-content; max-height: min(180px, 24dvh); padding: 1px; overflow-y: auto; scrollbar-width: thin; }
+}
+
 @media (max-width: 640px) {
+  .wobble-card { max-width: 85vw; }
   .cards:has(.wobble-card) { grid-template-columns: none; grid-auto-flow: column; grid-auto-columns: max-content; overflow-x: auto; padding: 1px; }
 }

@@ -8,7 +8,7 @@ import ./wobbles { Wobble }
 import ./words
 
 pub view Cards() {
-  <nav class="cards" aria-label="Wobbles">
+  <nav class="cards" class.many={study.found.size > 4} aria-label="Wobbles">
     for index, wobble in study.found key index { <Card index={index} wobble={wobble}/> }
     if study.found.is_empty() {
       <p class="panel no-wobble">

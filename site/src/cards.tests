@@ -1,4 +1,5 @@
 import test_tabs { css, open_tab }
+import ./samples
 import ./screen { in_view, open_wobble, selected_tags }
 
 with test_tabs
@@ -74,4 +75,22 @@ test "a follower whose target was moved just before a wobble isn't said to have 
   open_wobble(tab, 3)
   expect tab.texts(css(".wall li b"))[0] == "TC-302"
   expect tab.texts(css(".clues li span")) == ["It began first", "It has the largest swing"]
+}
+
+test "sixty wobbles with long tags leave room for the trends, and the last can be opened" {
+  set_time_limit(120s)
+  width = each(360, 800, 1280)
+  tab = open_tab("/")
+  tab.resize(width, 740)
+  screen.drop_file(tab, samples.crowded(), name: "{"a long name ".repeat(9)}.csv")
+  cards = tab.bounding_boxes(css(".wobble-card"))
+  expect cards.size == 60 and cards.all(card => card.height >= 60.0)
+  expect tab.bounding_box(css(".trends")).y < 300.0 and not tab.overflows_horizontally(css("html"))
+
+  tab.click(css(".wobble-card:last-child"))
+  expect selected_tags(tab) == ["NORTH.UNIT4.FIC10060_MASTER"]
+  expect tab.texts(css(".suspects .letter")) == ["60"]
+  for part in ["html", ".trends", ".why", ".suspects td:first-child", ".wall .name"] {
+    expect not tab.overflows_horizontally(css(part))
+  }
 }

@@ -1,7 +1,7 @@
-.closeup { display: grid; gap: 3px; padding-bottom: 8px; border-bottom: 1px solid var(--border); }
+.closeup { display: grid; grid-template-columns: minmax(0, 1fr); gap: 3px; padding-bottom: 8px; border-bottom: 1px solid var(--border); }
 
 header { display: flex; align-items: center; gap: 0 10px; padding: 2px 8px 0 14px; }
-h3 { flex: 1; margin: 0; font-family: var(--font-sans); font-size: 14px; font-weight: 400; white-space: nowrap; }
+h3 { flex: 1 0 auto; max-width: 55%; margin: 0 auto 0 0; overflow: hidden; text-overflow: ellipsis; font-family: var(--font-sans); font-size: 14px; font-weight: 400; white-space: nowrap; }
 h3 b { font-family: var(--font-tag); }
 
 .readout { display: flex; flex-wrap: wrap; justify-content: end; gap: 0 10px; margin: 0; font-size: 11.5px; line-height: 1.15; }
@@ -17,7 +17,8 @@ h3 b { font-family: var(--font-tag); }
 .valve { height: 84px; }
 .under-marks { position: absolute; inset: 16px 0 0; }
 
-.limits { display: grid; align-content: space-between; padding-right: 8px; font-size: 12px; line-height: 1; text-align: end; }
+.limits { display: grid; grid-template-columns: minmax(0, 1fr); align-content: space-between; padding-right: 8px; font-size: 12px; line-height: 1; text-align: end; }
+.limits > * { overflow-x: clip; text-overflow: ellipsis; }
 .limits small { color: var(--muted-foreground); font-size: 10.5px; white-space: nowrap; }
 .measurement .limits { padding-top: 16px; }
 
@@ -50,6 +51,7 @@ h3 b { font-family: var(--font-tag); }
 
 @media (max-width: 640px) {
   header { flex-wrap: wrap; padding-left: 8px; }
+  h3 { max-width: calc(100% - 50px); }
   .readout { order: 1; flex-basis: 100%; justify-content: start; }
   .limits { padding-right: 3px; }
   .limits span { font-size: 8.5px; }

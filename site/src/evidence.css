@@ -1,6 +1,6 @@
 .case { display: grid; gap: 12px; padding: 10px 14px 14px; }
 header { display: grid; gap: 2px; }
-h2 { color: var(--tint, inherit); }
+h2 { color: var(--tint, inherit); overflow-wrap: anywhere; }
 p { margin: 0; font-size: 13px; line-height: 1.35; }
 .dates { color: var(--muted-foreground); font-size: 12px; }
 

@@ -9,7 +9,12 @@ pub view Guide() {
     <h2>"What to look for"</h2>
     <p>
       "A colored stretch is {spells.least_cycles} or more complete, regular cycles. "
-      "Loops of one color share a period. Pick a wobble to see who began it."
+      if study.found.size <= 6 {
+        "Loops of one color share a period. "
+      } else {
+        "Each wobble has a color, and those repeat after six. "
+      }
+      "Pick a wobble to see who began it."
     </p>
     if not study.is_made_up { <p>"A loop has no reading where it's shaded gray."</p> }
     <Sign

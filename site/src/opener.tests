@@ -12,7 +12,7 @@ test "the page shows the file's form, and a file that's chosen takes the place o
   tab.type(css("input[type=file]"), "unit 4.csv")
   wait(100ms)
   expect tab.count(css("dialog")) == 0 and tab.texts(css(".masthead strong")) == ["unit 4.csv"]
-  expect tab.texts(css(".wall li")) == ["TC-7 manual"] and tab.is_visible("No wobble was found.")
+  expect tab.texts(css(".wall li b")) == ["TC-7"] and tab.is_visible("No wobble was found.")
   expect in_view(tab) == "31 Jan 23:30 – 1 Feb 00:29"
   expect tab.texts(css(".axis span")) == ["23:30", "23:40", "23:50", "1 Feb", "00:10", "00:20"]
   expect tab.texts(css(".days span")) == ["31 Jan", "1 Feb"]

@@ -62,7 +62,7 @@ pub view Axis() {
       </span>
     }
     if desk.cursor is some(minute) {
-      <b style.left="clamp(34px, {across(minute)}%, 100% - 34px)">
+      <b style.left="clamp(40px, {across(minute)}%, 100% - 40px)">
         {study.calendar.moment(minute)}
       </b>
     }

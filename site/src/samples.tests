@@ -86,3 +86,18 @@ pub fn hunting(range: Str = "-20 to 80 °C") -> Text {
     "30,{(30.0 + y).to_fixed(2)},{(50.0 + 3.0 * y).to_fixed(2)},AUTO"
   })
 }
+
+// Sixty loops with long tags, over 4,000 minutes. Each has a wobble of its own, and some gaps.
+pub fn crowded() -> Text {
+  loops: List<(Text, Text)> =
+    List.filled_by(60, i => ("NORTH.UNIT4.FIC{10_001 + i}_MASTER", "0 to 25000 Nm³/h"))
+  written(loops, 0, 4000, (index, minute) => {
+    (period, since) = ([8, 12, 18, 26][index % 4], minute - 40 - index / 4 * 260)
+    y = if 0 <= since < 7 * period { (tau * F64(since) / F64(period)).sin() } else { 0.0 }
+    if (minute + 700 * index) % 4100 < 90 and y == 0.0 and not (0 <= since < 260) {
+      return "12000,Bad,50,MAN"
+    }
+
+    "12000,{(12_000.0 + 400.0 * y).to_fixed(1)},{(50.0 + 5.0 * y).to_fixed(1)},AUTO"
+  })
+}

@@ -1,5 +1,6 @@
 import test_tabs { BrowserTab, css, open_blank_tab, open_tab, wait }
 import ./plant { Loop }
+import ./samples
 import ./screen { open_wobble }
 
 with test_tabs
@@ -112,4 +113,18 @@ test "a tap anywhere along a row selects its loop, whatever then moves under the
       wait(1s)  // Any sooner, and a stray click there would be ignored as a double press.
     }
   }
+}
+
+test "a file can be tapped, zoomed and dragged, and the view stays within it" {
+  tab = open_on_phone()
+  screen.drop_file(tab, samples.with_cells(samples.hunting(), [400], 2, "Bad"))
+  tap(tab, "[data-loop='1']", 0.5)
+  expect cursor(tab) == ["6 Jan 20:40"] and screen.selected_tags(tab) == ["TC-7"]
+  expect tab.texts(css(".readout dd")) == ["No reading", "No reading", "No reading"]
+
+  tab.tap("Zoom in")
+  touch(tab, ".measurement", 0.9)
+  tab.finger_move(css(".measurement .surface"), 5.0, 8.0)
+  tab.finger_up()
+  expect screen.in_view(tab) == "6 Jan 20:40 – 7 Jan 03:19"
 }

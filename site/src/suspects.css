@@ -18,8 +18,11 @@ h2 { padding: 10px 14px 6px; }
 .scroller :global(:is(td, th):nth-child(2)) { padding-left: 14px; }
 
 .row-link { display: inline-flex; align-items: baseline; gap: 6px; min-height: 0; padding: 0; cursor: pointer; }
-.row-link small { width: 14px; color: var(--muted-foreground); text-align: end; }
+.row-link small { flex: none; width: 14px; color: var(--muted-foreground); text-align: end; }
 .row-link b { font-family: var(--font-tag); font-size: 12px; }
+
+.own-tags .scroller :global(table) { table-layout: auto; }
+.own-tags .row-link b { min-width: 7ch; text-align: start; white-space: normal; overflow-wrap: anywhere; }
 
 .verdict-sticking, .verdict-tuning { color: var(--stuck); font-weight: 700; }
 .verdict-following { color: var(--muted-foreground); }

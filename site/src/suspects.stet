@@ -25,7 +25,7 @@ pub view Suspects() {
           "{words.untimed}. A loop began within a cycle of a gap or of the first reading, so it may have been swinging already."
         </p>
       }
-      <div class="ranking tint-{index % 6}">
+      <div class="ranking tint-{index % 6}" class.own-tags={not study.is_made_up}>
         <Ranking key="{index} {wobble.is_timed()}" wobble={wobble}/>
       </div>
     } else if study.found.is_empty() {

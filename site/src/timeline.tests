@@ -1,5 +1,6 @@
 import test_tabs { css, open_blank_tab, open_tab, wait }
 import ./calendar { Calendar }
+import ./samples
 import ./screen { hours_in_view, in_view, point_along }
 
 with test_tabs
@@ -156,4 +157,22 @@ test "a wider view is crossed in about sixty steps, and a step pauses Play where
   wait(2s)
   expect paused.starts_with("Mon 05:")
     and tab.texts(css(".when")) == [paused.replace(" 05:", " 06:")]
+}
+
+test "the keys, the thumbs and the miniature keep to a file that isn't a whole number of hours" {
+  tab = open_tab("/")
+  screen.drop_file(tab, samples.hunting())
+  tab.press("i")
+  for _ in 0..3 { tab.press("right") }
+  expect in_view(tab) == "6 Jan 20:40 – 7 Jan 03:19"
+  tab.press("w")
+  tab.press("j")
+  expect in_view(tab) == "6 Jan 14:00 – 7 Jan 03:19" and screen.selected_tags(tab) == ["TC-7"]
+
+  // Its 800 minutes are 14 steps, and midnight is three quarters of the way along.
+  screen.show_hours(tab, 3, 7)
+  expect in_view(tab) == "6 Jan 16:52 – 20:39"
+  expect (tab.value("First hour in view"), tab.value("Last hour in view")) == ("3", "7")
+  expect screen.style_percent(tab, ".miniature .window", "left") == 21.5
+  expect screen.style_percent(tab, ".days div:first-child", "width") == 75.0
 }

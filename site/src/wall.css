@@ -3,7 +3,7 @@
 .over > div { position: relative; }
 ul, ol { margin: 0; padding: 0; list-style: none; }
 ul + ul { padding-top: 4px; border-top: 1px solid var(--border); }
-li { height: var(--row-height, 16px); margin: 0; }
+li { min-height: var(--row-height, 16px); margin: 0; }
 
 .selected { background: var(--selected); }
 ol { --row-height: 24px; }
@@ -45,6 +45,9 @@ ol { --row-height: 24px; }
   white-space: nowrap;
 }
 .name b { font-family: var(--font-tag); font-size: 11px; font-weight: 600; }
+
+/* A file's tags may be long, and differ only at the end. */
+.own-tag b { padding-block: 2px; text-align: start; white-space: normal; overflow-wrap: anywhere; }
 .name span { color: var(--muted-foreground); }
 
 .spell rect { fill: color-mix(in srgb, var(--tint) 9%, var(--card)); }
@@ -52,7 +55,7 @@ ol { --row-height: 24px; }
 .trace { stroke-width: 1; }
 
 @media (max-width: 640px) {
-  li { height: 26px; }
+  li { min-height: 26px; }
   .name { padding-inline: 8px 0; }
   .name span { display: none; }
 }

@@ -74,6 +74,7 @@ view Row(subject: Subject, children: view() = view() {}) {
   >
     <button
       class="plain name"
+      class.own-tag={not study.is_made_up}
       aria-label={subject.name()}
       aria-pressed={@is_selected}
       on.click={desk.select(if @is_selected { none } else { subject.index })}
