@@ -8,11 +8,11 @@ pub data Sighting { loop_index: Size, spell: Spell }
 const longest_pause = 3
 
 // Neither period is over 15% longer than the other.
-pub fn keep_time(a: Spell, b: Spell) -> Bool {
-  100 * a.period() <= 115 * b.period() and 100 * b.period() <= 115 * a.period()
-}
+pub fn keep_time(a: Spell, b: Spell) -> Bool { are_close(a.period(), b.period()) }
 
-// What `keep_time` is meant to test. The claims use this, so that a slip there breaks a proof.
+fn are_close(a: Int, b: Int) -> Bool { 100 * a <= 115 * b and 100 * b <= 115 * a }
+
+// What `are_close` is meant to test. The claims use this, so that a slip there breaks a proof.
 pub spec fn is_near(a: Spell, b: Spell) -> Bool {
   100 * (spells.mean_seconds(a) - spells.mean_seconds(b)) <= 15 * spells.mean_seconds(b)
 }
@@ -62,7 +62,7 @@ pub fn group(sightings: [Sighting]) -> List<List<Sighting>> {
 
   claim result.sum(members => members.size) == sightings.size
 
-  var groups = List<List<Sighting>>()
+  var groups = List<List<Sighting>>(), extents = List<Extent>()
   by_start = sightings.sorted_by(each => each.spell.span().from)
   prove are_in_order(by_start)
   for at, sighting in by_start {
@@ -72,18 +72,44 @@ pub fn group(sightings: [Sighting]) -> List<List<Sighting>> {
       }
     }
 
-    match groups.find_where(members => belongs(sighting.spell, members)) {
-      some(i) => groups[i].push(sighting)
-      none => groups.push([sighting])
+    invariant extents.size == groups.size and every i, members in groups {
+      every member in members {
+        extents[i].shortest <= spells.mean_seconds(member.spell) <= extents[i].longest
+      }
+    }
+
+    (span, period) = (sighting.spell.span(), sighting.spell.period())
+    own = Extent { shortest: period, longest: period, end: span.to }
+    match extents.find_where(extent => extent.admits(span.from, period)) {
+      some(i) => {
+        groups[i].push(sighting)
+        extents[i] = extents[i].joined(own)
+      }
+      none => {
+        groups.push([sighting])
+        extents.push(own)
+      }
     }
   }
 
   groups
 }
 
+// The periods of a group's spells, and when the last of them ends. With many gaps, a group can have
+// thousands, which is too many to compare each new one with.
+data Extent { shortest: Int, longest: Int, end: Size }
+
 // A spell has to match every member, or a chain of near misses could link quite different periods.
-fn belongs(spell: Spell, members: [Sighting]) -> Bool {
-  pause = longest_pause * spell.period() / 60
-  members.all(member => keep_time(member.spell, spell))
-    and members.any(member => spell.span().from <= member.spell.span().to + pause)
+fn Extent.admits(self, from: Size, period: Int) -> Bool {
+  from <= @end + longest_pause * period / 60
+    and are_close(period, @shortest)
+    and are_close(period, @longest)
+}
+
+fn Extent.joined(self, other: Extent) -> Extent {
+  Extent {
+    shortest: min(@shortest, other.shortest),
+    longest: max(@longest, other.longest),
+    end: max(@end, other.end),
+  }
 }

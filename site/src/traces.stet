@@ -19,8 +19,8 @@ pub fn fitting(readings: [Reading]) -> Scale {
 // Fits what one of a trend's signals read in `span`. If that's all a gap, it's the whole range.
 pub fn fitting_read(signal: [Reading], trend: Trend, span: Span) -> Scale {
   ends = trend.stretches(span).flat_map(stretch => {
-    (earlier, later) = extremes(signal, stretch.from, stretch.to)
-    [signal[earlier], signal[later]]
+    readings = signal[stretch.from..stretch.to]
+    [readings.min(), readings.max()].map(end => end else panic("a stretch has readings"))
   })
 
   if ends.is_empty() { Scale { low: 0, high: full_scale } } else { fitting(ends) }

@@ -96,14 +96,14 @@ pub fn runs(flags: [Bool], wanted: Bool, during: Span) -> List<Span> {
     every i in 0..j { result[i].to < result[j].from }
   }
 
-  var found = List<Span>(), from = during.from
-  for minute in during.from..during.to {
-    if flags[minute] == wanted { continue }
-    if from < minute { found.push(Span { from, to: minute }) }
-    from = minute + 1
+  // Every chart asks for these as it's dragged, and `find` is much quicker than a loop.
+  var found = List<Span>(), at = during.from
+  while flags[at..during.to].find(wanted) is some(skipped) {
+    from = at + skipped
+    at = from + (flags[from..during.to].find(not wanted) else (during.to - from))
+    found.push(Span { from, to: at })
   }
 
-  if from < during.to { found.push(Span { from, to: during.to }) }
   found
 }
 
