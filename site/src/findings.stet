@@ -63,6 +63,7 @@ pub spec fn shows_manual(finding: Finding, trend: Trend) -> Bool {
 pub spec fn shows_sticking(finding: Finding, trend: Trend) -> Bool {
   finding.verdict != :sticking
     or (not finding.stalls.is_empty()
+      and finding.span.to <= trend.in_gap.size
       and 2 * finding.stalls.sum(stall => stall.last + 1 - stall.first)
         >= trend.in_gap[finding.span.from..finding.span.to].count(is_missing => not is_missing)
       and every i in 1..finding.stalls.size { finding.stalls[i - 1].last < finding.stalls[i].first }

@@ -60,6 +60,8 @@ fn read_rows(take rows: csv.Reader) -> Recording {
   var tapes = List.filled(layout.size, Tape {}), start: Moment? = none, minutes = 0
   last_line = rows.line
   while advance(edit rows) {
+    invariant tapes.size == layout.size and every tape in tapes { tape.measured.size == minutes }
+
     count_cells(rows, cells)
     at = read_time(rows)
     if start is none { start = at }
@@ -73,6 +75,10 @@ fn read_rows(take rows: csv.Reader) -> Recording {
     }
 
     for i, columns in layout {
+      invariant tapes.size == layout.size and every j, tape in tapes {
+        tape.measured.size == if j < i { minute + 1 } else { minutes }
+      }
+
       tapes[i].skip_to(minute)
       tapes[i].record(rows.row, columns, instruments[i].gauge, valve)
     }
@@ -108,6 +114,8 @@ fn count_cells(rows: csv.Reader, expected: Size) {
 
 // The loops are in the order in which the first of each one's columns comes.
 fn read_names(rows: csv.Reader) -> List<Columns> {
+  claim if succeeds { 1 <= result.size <= 60 }
+
   if rows.row[0].trim() != "Time" { fail refusal(rows, "the first column has to be Time") }
 
   var tags = Set<Text>(), places = Map<(Text, Role), Size>()
@@ -182,7 +190,9 @@ fn Tape.push(edit self, readings: (Reading, Reading, Reading)?, is_manual: Bool)
 
 // The minutes that have no row are a gap.
 fn Tape.skip_to(edit self, minute: Int) {
-  while @in_gap.size < minute { @push(none, false) }
+  claim @measured.size == max(old @measured.size, minute)
+
+  while @measured.size < minute { @push(none, false) }
 }
 
 fn Tape.record(edit self, row: [Text], columns: Columns, range: Gauge, valve: Gauge) {

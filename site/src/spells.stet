@@ -69,7 +69,17 @@ spec fn oscillates(trend: Trend, stretch: Span, run: [Cycle]) -> Bool {
 // Each of its cycles is complete, and has no gap from the minute before it to the minute after.
 pub spec fn is_real(spell: Spell, trend: Trend) -> Bool {
   every cycle in spell.cycles {
-    cycles.is_complete(cycle, trend) and is_unbroken(trend, cycle.from - 1, cycle.to)
+    cycles.is_complete(cycle, trend)
+      and is_unbroken(trend, cycle.from - 1, cycle.to)
+      and is_of_a_stretch(cycle, trend)
+  }
+}
+
+// It's a cycle by the readings of one stretch alone.
+spec fn is_of_a_stretch(cycle: Cycle, trend: Trend) -> Bool {
+  opaque
+  any stretch: Span {
+    is_stretch(trend, stretch) and swings.is_cycle(trend, stretch, cycle)
   }
 }
 
@@ -86,7 +96,19 @@ pub fn find_spells(trend: Trend) -> List<Spell> {
 
   level = noise.measure(trend)
   var spells = List<Spell>()
-  for stretch in trend.stretches(trend.span()) { spells.append(find_in(trend, stretch, level)) }
+  stretches = trend.stretches(trend.span())
+  for at, stretch in stretches {
+    invariant are_in_order(spells)
+    invariant every spell in spells { at > 0 and end(spell) < stretches[at - 1].to }
+    invariant every i in 0..at {
+      every run: List<Cycle> {
+        if oscillates(trend, stretches[i], run) { counts_any(spells, run) }
+      }
+    }
+
+    spells.append(find_in(trend, stretch, level))
+  }
+
   spells
 }
 
@@ -108,6 +130,7 @@ fn find_in(trend: Trend, stretch: Span, level: Noise) -> List<Spell> {
     is_slice(run, found)
   }
 
+  prove every cycle in found { is_of_a_stretch(cycle, trend) }
   gather(found)
 }
 

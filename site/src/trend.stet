@@ -99,6 +99,13 @@ pub fn runs(flags: [Bool], wanted: Bool, during: Span) -> List<Span> {
   // Every chart asks for these as it's dragged, and `find` is much quicker than a loop.
   var found = List<Span>(), at = during.from
   while flags[at..during.to].find(wanted) is some(skipped) {
+    invariant during.from <= at <= during.to
+    invariant at == during.from or at == during.to or flags[at] != wanted
+    invariant every span in found { is_run(flags, wanted, during, span) and span.to <= at }
+    invariant every span: Span {
+      if is_run(flags, wanted, during, span) and span.from < at { found.has(span) }
+    }
+
     from = at + skipped
     at = from + (flags[from..during.to].find(not wanted) else (during.to - from))
     found.push(Span { from, to: at })

@@ -86,6 +86,12 @@ pub fn find_wobbles(trends: [Trend]) -> List<Wobble> {
     any wobble in found { has_sighting(wobble, each) }
   }
 
+  prove every wobble in found {
+    every suspect in wobble.suspects { promises.is_spared(suspect, trends[suspect.loop_index]) }
+  } by {
+    stay_spared(wobble, trends)
+  }
+
   proof stay_found(trends, sightings, found)
   found
 }
@@ -209,6 +215,14 @@ proof fn stay_apart(one: Wobble, ours: [Sighting], other: Wobble, theirs: [Sight
   require every each in one.suspects { comes_from(each.finding, each.loop_index, ours) }
   require every each in other.suspects { comes_from(each.finding, each.loop_index, theirs) }
   claim promises.share_no_cycle(one, other)
+}
+
+proof fn stay_spared(wobble: Wobble, trends: [Trend]) {
+  require every suspect in wobble.suspects {
+    ranking.is_scored(suspect) and promises.is_fair(suspect.finding, suspect.loop_index, trends)
+  }
+
+  claim every suspect in wobble.suspects { promises.is_spared(suspect, trends[suspect.loop_index]) }
 }
 
 proof fn stay_found(trends: [Trend], sightings: [Sighting], found: [Wobble]) {
