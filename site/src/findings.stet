@@ -28,6 +28,10 @@ pub type Finding {
   claim not @spells.is_empty() and spells.are_in_order(@spells)
   // The verdict covers the time from the first counted cycle to the last, and no more.
   claim @span.from == spells.start(@spells[0]) and @span.to == spells.end(@spells[@spells.size - 1])
+  // Its period is the mean of all its counted cycles, in whole seconds.
+  claim @period
+    == 60 * @spells.sum(spell => spells.end(spell) - spells.start(spell))
+      / @spells.sum(spell => spell.cycles.size)
   // A loop whose target swings at least half as far as its measurement isn't accused of bad tuning.
   claim if 2 * @target.swing >= @measured.swing { @verdict != :tuning }
 
@@ -124,13 +128,23 @@ pub fn examine(trend: Trend, take found: List<Spell>) -> Finding {
     span,
     began: first_movement(trend, stretch, found[0], measured.swing, level),
     stretch,
-    period: found.sum(spell => Int(spell.span().minutes())) * 60 / counted.size,
+    period: mean_period(found),
     target,
     measured,
     command,
     stalls: if is_sticking { seen } else { [] },
     verdict: decide(is_sticking, trend.is_ever_manual(span), is_led, is_amplifying),
   }
+}
+
+fn mean_period(found: [Spell]) -> Int {
+  claim result
+    == 60 * found.sum(spell => spells.end(spell) - spells.start(spell))
+      / found.sum(spell => spell.cycles.size)
+
+  minutes = found.sum(spell => Int(spell.span().minutes()))
+  prove minutes == found.sum(spell => spells.end(spell) - spells.start(spell))
+  minutes * 60 / found.sum(spell => spell.cycles.size)
 }
 
 // When the wave began. The cycles before the first counted one may be lopsided or faint, so the
