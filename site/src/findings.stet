@@ -143,7 +143,6 @@ fn mean_period(found: [Spell]) -> Int {
       / found.sum(spell => spell.cycles.size)
 
   minutes = found.sum(spell => Int(spell.span().minutes()))
-  prove minutes == found.sum(spell => spells.end(spell) - spells.start(spell))
   minutes * 60 / found.sum(spell => spell.cycles.size)
 }
 

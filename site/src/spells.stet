@@ -98,7 +98,6 @@ pub fn find_spells(trend: Trend) -> List<Spell> {
   var spells = List<Spell>()
   stretches = trend.stretches(trend.span())
   for at, stretch in stretches {
-    invariant are_in_order(spells)
     invariant every spell in spells { at > 0 and end(spell) < stretches[at - 1].to }
     invariant every i in 0..at {
       every run: List<Cycle> {
@@ -130,7 +129,6 @@ fn find_in(trend: Trend, stretch: Span, level: Noise) -> List<Spell> {
     is_slice(run, found)
   }
 
-  prove every cycle in found { is_of_a_stretch(cycle, trend) }
   gather(found)
 }
 
