@@ -114,3 +114,39 @@ test "a file can be dropped on the dialog, and the last of two is the one that o
   drop_file(tab, small, name: "second.csv")
   expect tab.texts(css(".masthead strong")) == ["second.csv"]
 }
+
+test "a refusal is in sight, however far down the page has been scrolled" {
+  tab = open_tab("/")
+  tab.resize(800, 600)
+  tab.click("FC-606 Outfall")
+  tab.add_file("bad.csv", "text/csv", [])
+  tab.drop_files(css("[data-loop='606']"), ["bad.csv"])
+  wait(100ms)
+  expect tab.bounding_box(css("h1")).y < 0.0 and tab.bounding_box(css(".problem")).y >= 0.0
+}
+
+test "a file with 60 loops and 10,080 rows opens, and is searched" {
+  set_time_limit(180s)
+  tab = open_tab("/")
+  drop_file(tab, samples.written(samples.numbered(60), 0, 10_080, (index, minute) => {
+    if minute % 1000 == index { "5,,5,MAN" } else { "5,{4 + minute / 50 % 2 * 2},5,AUTO" }
+  }))
+
+  expect in_view(tab) == "6 Jan 14:00 – 13 Jan 13:59" and tab.count(css(".wall .gap")) == 60
+  expect tab.texts(css(".wobble-card strong")) == ["60 loops, every 100 min"]
+  open_wobble(tab, 0)
+  expect tab.count(css(".suspects td b")) == 60
+}
+
+test "no run of clicks and keys breaks a file's page" {
+  set_time_limit(180s)
+  tab = open_tab("/")
+
+  // The steps may reload the page or go back to the week, so the file is opened again and again.
+  text = samples.with_cells(samples.hunting(), [0, 26, 430, 432, 799], 2, "Bad")
+  for _ in 0..6 {
+    tab.reload()
+    drop_file(tab, text)
+    tab.run_random_steps(10)
+  }
+}

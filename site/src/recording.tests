@@ -73,6 +73,8 @@ const mistakes: List<(Text, Text, Text)> = [
   ("02-01 00:29", "02-30 00:29", "5: its time isn't a real one, written like 2027-01-31 23:30"),
   ("02-01 00:29", "02-01 00:28", "5: the times cover 59 minutes, and need to cover 60"),
   ("02-01 00:29", "02-07 23:30", "5: the times cover more than 10,080 minutes, which is a week"),
+  ("2027-02-01", "9999-12-31", "5: the times cover more than 10,080 minutes, which is a week"),
+  ("2027-02-01", "0000-01-01", "5: its time isn't later than the one before"),
   ("02-01 00:29", "02-07 23:29", "it opened"),
 ]
 

@@ -101,9 +101,11 @@ fn signal_of(bursts: [Burst]) -> List<Reading> {
 
 // The proofs are about a search that returns, so this looks for trends that make it panic.
 test "on any waves, the search returns, with the time and the period of its spells" (plant: Plant) {
+  gap_every = each(none, some(47))
   trends = plant.map(bursts => {
     signal = signal_of(bursts)
-    waves.trend_of(signal, signal.reversed())
+    in_gap = List.filled_by(signal.size, t => gap_every is some(apart) and t % apart == 5)
+    Trend { ..waves.trend_of(signal, signal.reversed()), in_gap }
   })
 
   for wobble in find_wobbles(trends) {
