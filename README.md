@@ -14,7 +14,8 @@ experimental, and has only been tried in Chromium.
 ## Using it
 
 - **Pick a wobble** from the cards, or drag and zoom the trends. At three days or closer, the loops
-  of the wobble in view are ranked. A card also lines them up in the order that they began.
+  of the wobble in view are ranked. A card opens on no more than that, and lines them up in the
+  order that they began.
 - **Click a loop** for its target, measurement and command, with each counted cycle marked. Beside
   those are its valve plot, how far the valve is pushed before it moves, and its average wave.
 - **Point at a trend** to read its values, or tap it, or move the cursor with Shift and the arrow
@@ -47,7 +48,15 @@ to the week. Opening a file or going back shows the whole time, with no selectio
 - **MAN is manual, and AUTO and CAS are automatic,** in either case.
 
 A file that breaks this form is refused, with what's wrong and on which line, and the page stays as
-it was.
+it was. Where the form leaves room for doubt:
+
+- Spaces round a cell are ignored, and a row of empty cells counts as a blank line.
+- Time, Range, SP, PV, OP and MODE are spelled just so. Any name that ends in `.SP`, `.PV`, `.OP` or
+  `.MODE` makes a loop, so a PV with no SP is refused. Loops are in the order of their first columns.
+- A number has a point for its decimals, and may have an exponent. It's out of range by its own
+  digits, before it's rounded. A range has to be from 1e-90 to 1e300 wide, so that it can be shown.
+- Of several files that are dropped at once, the first is opened. The browser's Back button closes
+  the file if it goes to another week.
 
 **Gaps.** A bad reading doesn't refuse a file. A loop has a gap at each minute that has no row, or
 where one of its four cells is empty, out of range, or not a number or a known mode. Its lines and
@@ -60,7 +69,7 @@ not counting its gaps. A minute that's marked MAN is manual, even in a gap.
 **Who began first.** If any loop of a wobble began less than one of its own periods after the first
 minute of its stretch, it may have been swinging already. The page then says that it can't tell who
 began first. For that wobble it shows no "first" and no delays, and gives no points for beginning
-first or early.
+first or early. Its loops stay in the file's order, on the wall and where their points are tied.
 
 ## Limits
 
@@ -69,8 +78,8 @@ of an instrument's range.
 
 Readings aren't smoothed. Instead, each loop's limits allow for its own noise. That's the median,
 over its whole trend, of each measurement's distance from the mean of the one before and the one
-after, or the larger of the middle two. It's at most 0.5%, and is zero with fewer than three
-readings. The limits on the command don't depend on it.
+after, or the larger of the middle two. It's at most 0.5%, and is zero without three readings in a
+row. The limits on the command don't depend on it.
 
 | The loop's limit for | Is the larger of | And |
 |-|-|-|
@@ -86,14 +95,17 @@ None of these comes up in the 52 weeks, but each would with other trends:
   also takes a slow drift past the limit, which shows as a one-loop wobble with very long cycles.
 - **Sticking in a slow loop isn't found, and the next loop may be blamed.** It needs a quick
   response, as a flow's is. With a sticking valve planted in LC-202, it blames the tuning of FC-203.
+- **It needs a row every minute.** In a file with one every five minutes, each reading stands alone
+  between gaps, so no wobble is found. Nor is one in a loop whose gaps come every five cycles.
 - **A spell needn't be the longest possible.** Of cycles that last 30, 30, 40, 40, 40, 41, 40, 40
   and 40 minutes, it counts the first five, and not the last seven.
 
 ## What's proved
 
-These are proved of everything that the search returns, for any trends at all. They're stated in
-site/src/promises.stet and on the types Spell and Finding, and `find_wobbles` claims them. The noise
-behind their limits is proved to be that capped median (site/src/noise.stet).
+These are proved of everything that the search returns, for any trends at all, with any gaps, and so
+for any file that opens. They're stated in site/src/promises.stet and on the types Spell and Finding,
+and `find_wobbles` claims them. The noise behind their limits is proved to be that capped median,
+leaving out the gaps (site/src/noise.stet).
 
 1. **A loop in manual is never accused of bad tuning.** A verdict covers the time from the loop's
    first counted cycle in a wobble to its last. One minute of manual in that time rules out both
@@ -104,28 +116,44 @@ behind their limits is proved to be that capped median (site/src/noise.stet).
 3. **Sticking is suggested only when the command keeps changing while the response stays still.** In
    a stall, the command moves the same way every minute for six minutes or more, and by at least 1%,
    while the measurement stays within its limit of where it was. The next minute, that jumps by its
-   limit for a jump, or more. Stalls have to fill half of the time that the verdict covers, and a
-   loop earns points for sticking only with that verdict.
-4. **Five regular cycles in a row are never missed.** A wobble lists that loop, and counts at least
-   one of the five. It may leave out the others, as it does a lopsided first cycle. A cycle runs
-   from halfway up one rise to halfway up the next, where each rise and fall reaches the loop's
-   limit, so a smaller wave isn't found. site/src/swings.stet defines that by the readings alone.
+   limit for a jump, or more. Stalls have to fill half of the time that the verdict covers, not
+   counting gaps, and a loop earns points for sticking only with that verdict.
+4. **Five regular cycles in a row, within one stretch, are never missed.** A wobble lists that loop,
+   and counts at least one of the five. It may leave out the others, as it does a lopsided first
+   cycle. A cycle runs from halfway up one rise to halfway up the next, where each rise and fall
+   reaches the loop's limit, so a smaller wave isn't found. site/src/swings.stet defines that by the
+   readings alone.
 5. **A wobble's loops share a period.** None of its spells has a mean period, in whole seconds,
    that's over 15% longer than another's.
 6. **A wobble lists each loop once,** in order of their points, and no clue counts twice.
 7. **A loop whose target swings at least half as far as its measurement is never accused of bad
    tuning,** and gets no points for that. Both swings are averaged over its counted cycles, so a
    target that swings with another period may not excuse it. The averaging itself is only tested.
+8. **No counted cycle, stall or start is in a gap.** Each cycle is one by the readings of a single
+   stretch. A stall has no gap from the minute before it to its jump. A loop began in the stretch
+   that has its first counted cycle. Which minute of that stretch it began at is only tested.
+9. **Nobody is first if a loop may have been swinging already.** If one of a wobble's loops began
+   less than its own mean period into its stretch, none has a delay, or points for beginning first
+   or early. Otherwise they all have a delay.
 
-Two things are proved beyond the search. The lists that the marks are drawn from have every wobble
-that a loop is in, and every cycle of its spells there, once each and in order. And the view never
-leaves the week or shows less than an hour.
+Three things are proved beyond the search. The lists that the marks are drawn from have every wobble
+that a loop is in, and every cycle of its spells there, once each and in order. The view never
+shows less than an hour, or anything beyond the length that it's given. And a file that opens has 1
+to 60 loops, whose trends are all of one length, from 60 to 10,080 minutes.
 
 The proofs stop at those values, and say nothing of what's drawn. They also cover only a search that
 returns: indexes and sums that aren't proved safe are checked as it runs, and would panic.
 
 ## What's only tested
 
+- **Reading a file.** That's which files are refused and on which line, where their gaps and their
+  times in manual are, and their readings. Rounding is compared with whole numbers on generated
+  halves and ends. Week 1, written out and read back, has exactly its trends and its wobbles.
+- **That gaps are left alone elsewhere.** With generated gaps, the whole answer is the same whatever
+  is stored in them, and each stretch has the cycles and stalls that it would have by itself. Tests
+  read back the broken lines, the shading, the scales and "No reading", and that the view is given
+  the file's length. Gaps, or times in manual, that are under a thousandth of the view apart are
+  drawn as one.
 - **That each counted cycle is marked.** Tests compare the wall's tints and notches with every spell
   of every loop in weeks 1 and 27. They read back the close-up's bands, numbers and counts for a
   loop that's in three wobbles, and for one that has two spells in one (site/src/marks.tests).
@@ -148,7 +176,7 @@ returns: indexes and sums that aren't proved safe are checked as it runs, and wo
   wrong one stops none. A loop still oscillates if it has a spell at that time, with that period.
 - **Measuring.** That's the periods that are shown, wave shapes, and the points for beginning early,
   swinging most or being square.
-- **That the search doesn't panic,** in the 52 weeks and on generated waves.
+- **That the search doesn't panic,** in the 52 weeks and on generated waves, with gaps too.
 - **The rest of the page.** Tests read back its figures, lists and drawings, and try its gestures
   and keys.
 
@@ -158,18 +186,20 @@ That limit is only tested.
 
 ## The code
 
-All of it is in site/src. The first four groups have no vars or views.
+All of it is in site/src. The first five groups have no vars or views.
 
 | Job | Files |
 |-|-|
 | The search | trend, noise, cycles, spells, stalls, shapes, findings, groups, ranking, wobbles |
 | What's claimed of it, which never runs | promises, swings |
 | The made-up plant | plant, story, simulator, historian, trial |
-| Helpers for the page | viewport, focus, traces, words |
-| State | week, desk, commands |
-| Views | app, cards, timeline, wall, closeup, plot, surface, suspects, plant_map, evidence, valve_plot, wave_plot, replay, guide, answers |
+| A plant's own file | recording, gauge |
+| Helpers for the page | subjects, calendar, viewport, focus, traces, words |
+| State | week, study, desk, commands |
+| Views | app, opener, cards, timeline, wall, closeup, plot, surface, suspects, plant_map, evidence, valve_plot, wave_plot, replay, guide, answers |
 
-It uses Stet's look, icons, data table, gestures, zoom buttons, range slider, dialogs, shortcuts and
-tooltips. It leaves out extra/zoomable's frame, which magnifies a picture both ways, since trends
-zoom in time alone and are redrawn in more detail. It leaves out extra/panes too, since the columns
-have to stack on a phone.
+It uses Stet's look, icons, data table, gestures, zoom buttons, range slider, dialogs, shortcuts,
+tooltips, and uploads' button and drop zone. It leaves out extra/zoomable's frame, which magnifies a
+picture both ways, since trends zoom in time alone and are redrawn in more detail. It leaves out
+extra/panes too, since the columns have to stack on a phone. A refusal is the look's alert and not a
+toast, since it has to stay until the file is mended, and go when another opens.
