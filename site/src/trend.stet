@@ -75,7 +75,7 @@ pub spec fn is_unbroken(trend: Trend, first: Int, last: Int) -> Bool {
 
 // It runs from one gap, or the trend's start, to the next gap or the trend's end.
 pub spec fn is_stretch(trend: Trend, span: Span) -> Bool {
-  is_run(trend.in_gap, false, trend.span(), span)
+  is_run(trend.in_gap, false, Span { from: 0, to: trend.in_gap.size }, span)
 }
 
 pub fn Trend.is_manual_at(self, minute: Int) -> Bool { @manual.any(span => span.has(minute)) }
