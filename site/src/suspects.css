@@ -22,6 +22,7 @@ h2 { padding: 10px 14px 6px; }
 .row-link b { font-family: var(--font-tag); font-size: 12px; }
 
 .own-tags .scroller :global(table) { table-layout: auto; }
+.own-tags .scroller :global(:is(td, th):first-child) { text-align: start; }
 .own-tags .row-link b { min-width: 7ch; text-align: start; white-space: normal; overflow-wrap: anywhere; }
 
 .verdict-sticking, .verdict-tuning { color: var(--stuck); font-weight: 700; }
