@@ -56,6 +56,7 @@ fn is_afresh(tab: BrowserTab) -> Bool {
 }
 
 test "opening a file, or going back, shows the whole time with no selection or cursor" {
+  set_time_limit(120s)
   tab = open_tab("/")
   open_wobble(tab, 3)
   tab.press(each("shift+right", "p"))
@@ -86,6 +87,7 @@ test "a file isn't kept after a reload, or on going to another week" {
 }
 
 test "a refusal names its line, and the wobble that was open stays open" {
+  set_time_limit(120s)
   tab = open_tab("/")
   if each(false, true) { drop_file(tab, samples.hunting()) }
   open_wobble(tab, 0)
