@@ -58,13 +58,23 @@ it was. Where the form leaves room for doubt:
 - Of several files that are dropped at once, the first is opened. The browser's Back button closes
   the file if it goes to another week.
 
-**Gaps.** A bad reading doesn't refuse a file. A loop has a gap at each minute that has no row, or
-where one of its four cells is empty, out of range, or not a number or a known mode. Its lines and
-plots break there, the gap is shaded, and the cursor reads "No reading". Each stretch between gaps
-is searched for cycles, stalls and starts as if it were the whole trend, and none of those rests on
-a minute in a gap. A loop still has one noise, taken over every three minutes in a row that have no
-gap. Spells are grouped into wobbles across gaps, and stalls have to fill half of a verdict's time,
-not counting its gaps. A minute that's marked MAN is manual, even in a gap.
+**Brief dropouts.** A bad reading doesn't refuse a file. Each of a loop's four columns is judged by
+itself. A minute is lost in a column if it has no row, or if that cell is empty, out of range, or
+not a number or a known mode. When ten lost minutes in a row or fewer have a good cell just before
+and just after them, they're all held at the value before. A longer run isn't held at all, and nor
+is one at the start or the end of the file. A good cell is never replaced.
+
+Lines run on through held minutes, with no shading, and the cursor has "(held)" after each value
+that's held. The search goes on with the held values, so they don't end a stretch or a spell. A held
+MAN counts as manual, and is hatched.
+
+**Gaps.** A loop has a gap at each minute where one of its four cells is lost and isn't held. Its
+lines and plots break there, the gap is shaded, and the cursor reads "No reading" for all three
+values. Each stretch between gaps is searched for cycles, stalls and starts as if it were the whole
+trend, and none of those rests on a minute in a gap. A loop still has one noise, taken over every
+three minutes in a row that have no gap. Spells are grouped into wobbles across gaps, and stalls
+have to fill half of a verdict's time, not counting its gaps. A minute that's marked MAN, or held at
+MAN, is manual even in a gap.
 
 **Who began first.** If any loop of a wobble began less than one of its own periods after the first
 minute of its stretch, it may have been swinging already. The page then says that it can't tell who
