@@ -1,0 +1,65 @@
+// Holds the last good value through a brief dropout, as a control system does.
+
+pub const most_minutes = 10
+
+// `cells` is one column of a file, with none at each minute that's lost. In the result, none is a
+// minute that's lost and isn't held.
+pub fn hold<T: Copy + Equal + Owned>(cells: [T?]) -> List<T?> {
+  claim is_filled_from(cells, result)
+
+  // A good cell is never replaced, and no value is held for more than ten minutes.
+  claim every t, cell in cells { cell is none or result[t] == cell }
+  claim every t, value in result {
+    value is none or any read in max(t - 10, 0)..=t { cells[read] == value }
+  }
+
+  var filled = cells.list(), last_good: Size? = none
+  for minute, cell in cells {
+    invariant if last_good is some(before) { before < minute and cells[before] is not none }
+    invariant every t in (last_good else -1) + 1..minute { cells[t] is none }
+    invariant fills_dropouts(cells, filled, minute) and changes_only_dropouts(cells, filled)
+
+    if cell is none { continue }
+    if last_good is some(before) and minute - before - 1 <= most_minutes {
+      filled[before + 1..minute].fill(cells[before])
+    }
+
+    last_good = minute
+  }
+
+  filled
+}
+
+pub spec fn is_filled_from<T: Equal>(cells: [T?], filled: [T?]) -> Bool {
+  filled.size == cells.size
+    and fills_dropouts(cells, filled, cells.size)
+    and changes_only_dropouts(cells, filled)
+}
+
+// Each brief dropout that's over by `end` has the value before it.
+spec fn fills_dropouts<T: Equal>(cells: [T?], filled: [T?], end: Int) -> Bool {
+  every after in 0..end {
+    every before in 0..after {
+      if is_brief(cells, before, after) {
+        every t in before + 1..after { filled[t] == cells[before] }
+      }
+    }
+  }
+}
+
+spec fn changes_only_dropouts<T: Equal>(cells: [T?], filled: [T?]) -> Bool {
+  every t, cell in cells {
+    filled[t] == cell or any before in 0..t {
+      any after in t + 1..cells.size { is_brief(cells, before, after) }
+    }
+  }
+}
+
+// Two good cells have only lost minutes between them, and ten at most. That's README.md's limit,
+// written out so that changing it in the code breaks a proof.
+spec fn is_brief<T>(cells: [T?], before: Int, after: Int) -> Bool {
+  cells[before] is not none
+    and cells[after] is not none
+    and after - before - 1 <= 10
+    and every t in before + 1..after { cells[t] is none }
+}
