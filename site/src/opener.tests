@@ -131,7 +131,11 @@ test "a file with 60 loops and 10,080 rows opens, and is searched" {
   set_time_limit(180s)
   tab = open_tab("/")
   drop_file(tab, samples.written(samples.numbered(60), 0, 10_080, (index, minute) => {
-    if minute % 1000 == index { "5,,5,MAN" } else { "5,{4 + minute / 50 % 2 * 2},5,AUTO" }
+    if index <= minute % 1000 <= index + 10 {
+      "5,,5,MAN"
+    } else {
+      "5,{4 + minute / 50 % 2 * 2},5,AUTO"
+    }
   }))
 
   expect in_view(tab) == "6 Jan 14:00 – 13 Jan 13:59" and tab.count(css(".wall .gap")) == 60
@@ -145,7 +149,8 @@ test "no run of clicks and keys breaks a file's page" {
   tab = open_tab("/")
 
   // The steps may reload the page or go back to the week, so the file is opened again and again.
-  text = samples.with_cells(samples.hunting(), [0, 26, 430, 432, 799], 2, "Bad")
+  gaps = [16, 420, 432].flat_map(first => samples.through(first, first + 10))
+  text = samples.with_cells(samples.hunting(), gaps + [0, 200, 202, 799], 2, "Bad")
   for _ in 0..6 {
     tab.reload()
     drop_file(tab, text)

@@ -1,9 +1,9 @@
-// What the search makes of whole files, with and without gaps.
+// What the search makes of whole files, with and without dropouts and gaps.
 import test_tabs { css, open_tab }
 import ./findings { Verdict }
 import ./plant { Loop }
 import ./recording { Recording }
-import ./samples { first_week, hunting, with_cells }
+import ./samples { first_week, hunting, through, with_cells, without_rows }
 import ./screen { drop_file, open_wobble }
 import ./simulator
 import ./story
@@ -65,6 +65,15 @@ test "a valve still sticks with fifteen hours missing, and the other loops are a
   expect source.finding.stalls.all(stall => stall.last + 1 < gap.from or gap.to < stall.first)
 }
 
+test "with a row lost every four hours, week 1's wobbles are still found" {
+  found = search(without_rows(first_week(), through(1, 15).map(i => 240 * i)))
+  expect found.map(wobble => wobble.suspects.size) == [21, 21, 11, 5]
+
+  source = found[0].suspects[0]
+  expect Loop.all[source.loop_index].tag() == "TC-102" and source.delay == 0
+  expect source.finding.verdict == :manual and source.points() == 45
+}
+
 // The only loop of the only wobble, with each of its spells' cycles and its first and last minutes.
 data Lone {
   spells: List<(Int, Int, Int)>,
@@ -94,31 +103,76 @@ const unbroken = Lone {
   points: 90,
 }
 
-const broken = Lone { ..unbroken, spells: [(9, 64, 420), (8, 460, 780)] }
+const broken = Lone { ..unbroken, spells: [(9, 64, 419), (8, 460, 780)] }
 
 test "a hunting loop looks badly tuned, unless its swing is too little of its range" {
   expect lone(hunting()) == unbroken
   expect search(hunting(range: "0 to 1000 °C")).is_empty()
 }
 
-test "a bad reading or a missing row cuts its spell in two" {
-  expect lone(with_cells(hunting(), [430], 2, "Bad")) == broken
-  expect lone(with_cells(hunting(), [430], 3, "101")) == broken
-  rows = hunting().lines().filter(line => not line.starts_with(samples.stamp(430)))
-  expect rows.size == 801 and lone(rows.join("\n")) == broken
+// Where a row has each of its loop's cells.
+const sp = 1
+const pv = 2
+const op = 3
+const mode = 4
+
+fn gaps(text: Str) -> List<(Int, Int)> {
+  trend = opened(text).trends[0]
+  trend.gaps(trend.span()).map(gap => (Int(gap.from), Int(gap.to)))
+}
+
+test "a brief dropout leaves no gap, and the answer is as if the file were whole" {
+  text = each(
+    with_cells(hunting(), [435], pv, "Bad"),
+    without_rows(hunting(), [435]),
+    with_cells(hunting(), [430], op, "101"),
+    with_cells(hunting(), [26], pv, ""),
+    with_cells(hunting(), [120, 240, 360, 480, 600, 720], pv, "Bad"),
+    without_rows(hunting(), through(425, 434)),
+    with_cells(with_cells(hunting(), through(20, 27), sp, ""), through(26, 33), op, ""),
+  )
+  expect gaps(text).is_empty() and lone(text) == unbroken
+}
+
+test "eleven bad readings or missing rows cut a spell in two" {
+  minutes = through(425, 435)
+  text = each(
+    without_rows(hunting(), minutes),
+    with_cells(hunting(), minutes, pv, "Bad"),
+    with_cells(hunting(), minutes, op, "101"),
+  )
+  expect gaps(text) == [(425, 436)] and lone(text) == broken
+}
+
+test "a dropout at the start or the end of the file is a gap" {
+  text = with_cells(hunting(), [0, 1, 798, 799], pv, "")
+  expect gaps(text) == [(0, 2), (798, 800)] and lone(text) == unbroken
 }
 
 test "a minute in manual spares its tuning, even in a gap" {
-  text = with_cells(with_cells(hunting(), [430], 2, "Bad"), [430], 4, "MAN")
+  text = with_cells(with_cells(hunting(), through(425, 435), pv, "Bad"), [430], mode, "MAN")
   expect lone(text) == Lone { ..broken, verdict: :manual, points: 45 }
 }
 
+test "a held MAN is manual" {
+  text = without_rows(with_cells(hunting(), [429], mode, "MAN"), through(430, 432))
+  expect opened(text).trends[0].manual == [Span { from: 429, to: 433 }]
+  expect lone(text) == Lone { ..unbroken, verdict: :manual, points: 45 }
+}
+
 test "with a gap every three cycles, there's no wobble" {
-  expect search(with_cells(hunting(), [120, 240, 360, 480, 600, 720], 2, "Bad")).is_empty()
+  minutes = through(1, 6).flat_map(i => through(120 * i, 120 * i + 10))
+  expect search(with_cells(hunting(), minutes, pv, "Bad")).is_empty()
 }
 
 test "it's only first if it began a whole period after a gap" {
-  expect lone(with_cells(hunting(), [25], 2, "")) == unbroken
-  expect lone(with_cells(hunting(), [26], 2, ""))
+  expect lone(with_cells(hunting(), through(15, 25), pv, "")) == unbroken
+  expect lone(with_cells(hunting(), through(16, 26), pv, ""))
     == Lone { ..unbroken, is_timed: false, points: 65 }
+}
+
+test "a hunting loop is found with a row every five minutes" {
+  text = without_rows(hunting(), through(0, 799).filter(minute => minute % 5 != 0))
+  expect gaps(text).is_empty()
+  expect lone(text) == Lone { ..unbroken, spells: [(18, 65, 780)], began: 70 }
 }

@@ -57,7 +57,7 @@ test "a gap is shaded and has no reading, and only its minute in manual is hatch
 test "a gap doesn't stretch a chart's scale, and a loop with no readings at all can be selected" {
   tab = open_tab("/")
   drop_file(tab, samples.written(samples.numbered(2), 0, 90, (index, minute) => {
-    if index == 1 or minute == 40 { "0,0,0,OFF" } else { "70,70,30,AUTO" }
+    if index == 1 or 40 <= minute <= 50 { "0,0,0,OFF" } else { "70,70,30,AUTO" }
   }))
 
   tab.click("L1")

@@ -1,6 +1,7 @@
 // Reads a CSV file from a plant's own historian. README.md gives its form.
 import csv
 import time
+import ./dropouts { hold }
 import ./gauge { Gauge }
 import ./trend { Length, Reading, Trend }
 
@@ -170,48 +171,52 @@ fn read_time(rows: csv.Reader) -> Moment {
   date.at(of_day)
 }
 
-// One loop's trend so far.
+// One loop's four columns so far, with none at each minute that's lost.
 data Tape {
-  target: List<Reading> = [],
-  measured: List<Reading> = [],
-  command: List<Reading> = [],
-  in_gap: List<Bool> = [],
-  is_manual: List<Bool> = [],
+  target: List<Reading?> = [],
+  measured: List<Reading?> = [],
+  command: List<Reading?> = [],
+  is_manual: List<Bool?> = [],
 }
 
-fn Tape.push(edit self, readings: (Reading, Reading, Reading)?, is_manual: Bool) {
-  (target, measured, command) = readings else (0, 0, 0)
-  @target.push(target)
-  @measured.push(measured)
-  @command.push(command)
-  @in_gap.push(readings is none)
-  @is_manual.push(is_manual)
-}
-
-// The minutes that have no row are a gap.
+// The minutes that have no row are lost in every column.
 fn Tape.skip_to(edit self, minute: Int) {
   claim @measured.size == max(old @measured.size, minute)
 
-  while @measured.size < minute { @push(none, false) }
-}
-
-fn Tape.record(edit self, row: [Text], columns: Columns, range: Gauge, valve: Gauge) {
-  mode = row[columns.mode].trim()
-  is_manual = mode.equals_no_case_ascii("MAN")
-  is_known = is_manual or mode.equals_no_case_ascii("AUTO") or mode.equals_no_case_ascii("CAS")
-  if is_known
-      and range.read(row[columns.target].trim()) is some(target)
-      and range.read(row[columns.measured].trim()) is some(measured)
-      and valve.read(row[columns.command].trim()) is some(command) {
-    @push((target, measured, command), is_manual)
-  } else {
-    @push(none, is_manual)
+  while @measured.size < minute {
+    @target.push(none)
+    @measured.push(none)
+    @command.push(none)
+    @is_manual.push(none)
   }
 }
 
+fn Tape.record(edit self, row: [Text], columns: Columns, range: Gauge, valve: Gauge) {
+  @target.push(range.read(row[columns.target].trim()))
+  @measured.push(range.read(row[columns.measured].trim()))
+  @command.push(valve.read(row[columns.command].trim()))
+  @is_manual.push(read_mode(row[columns.mode].trim()))
+}
+
+// Whether it's manual, or none if it isn't a known mode.
+fn read_mode(mode: Str) -> Bool? {
+  if mode.equals_no_case_ascii("MAN") { return true }
+  if mode.equals_no_case_ascii("AUTO") or mode.equals_no_case_ascii("CAS") { false } else { none }
+}
+
 fn Tape.finish(self) -> Trend {
-  manual = trend.runs(@is_manual, true, trend.Span { from: 0, to: @is_manual.size })
-  Trend { target: @target, measured: @measured, command: @command, in_gap: @in_gap, manual }
+  (target, measured, command) = (hold(@target), hold(@measured), hold(@command))
+  is_manual = hold(@is_manual)
+  whole = trend.Span { from: 0, to: measured.size }
+  Trend {
+    target: target.map(reading => reading else 0),
+    measured: measured.map(reading => reading else 0),
+    command: command.map(reading => reading else 0),
+    in_gap: List.filled_by(measured.size, t => {
+      target[t] is none or measured[t] is none or command[t] is none or is_manual[t] is none
+    }),
+    manual: trend.runs(is_manual.map(mode => mode == true), true, whole),
+  }
 }
 
 pub const example = """

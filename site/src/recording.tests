@@ -1,4 +1,4 @@
-import ./samples { small }
+import ./samples { small, through }
 import ./trend { Span }
 
 fn opened(text: Str) -> Recording {
@@ -41,11 +41,58 @@ test "loops are in the order of their first columns, each with its own cells and
   expect file.trends.map(it => it.manual.size) == [0, 2]
 }
 
-test "any one bad cell makes a gap, in its own loop alone" {
+test "bad cells in any one column make a gap unless they're held, in their own loop alone" {
   (column, cell) = (each(1..=4), each("", "Bad", "-0.001", "100.001"))
   whole = samples.written(samples.numbered(2), 0, 60, (_, _) => "0,100,100,AUTO")
-  file = opened(samples.with_cells(whole, [0, 30, 31], column, cell))
-  expect file.trends.map(gaps) == [[(0, 1), (30, 32)], []] and file.trends[0].manual.is_empty()
+  file =
+    opened(samples.with_cells(whole, [0].list() + through(5, 14) + through(30, 40), column, cell))
+  expect file.trends.map(gaps) == [[(0, 1), (30, 41)], []] and file.trends[0].manual.is_empty()
+}
+
+// In one of a loop's four columns, or in whole rows if `column` is 4.
+data Dropout { column: u8, from: u8, minutes: u8 } where column <= 4 and from < 60 and minutes <= 13
+
+// A slow model: the minute whose cell a column shows at `minute`, or none if that's lost for good.
+fn shown_at(is_lost: [Bool], minute: Int) -> Int? {
+  var before = minute, after = minute
+  while try is_lost.get(before) { before -= 1 }
+  while try is_lost.get(after) { after += 1 }
+  if is_lost[before..after].count(lost => lost) <= 10 { before } else { none }
+}
+
+test "each column is held by itself, as a slow model says" (losses: List<Dropout>) {
+  // Every cell gives its own minute away, and the first and last rows are always there.
+  var text = samples.written(samples.numbered(1), 0, 60, (_, t) => {
+    "{t},{t + 20},{t + 40},{if t % 3 == 0 { "MAN" } else { "AUTO" }}"
+  })
+
+  var lost = List.filled(4, List.filled(60, false))
+  for loss in losses[..min(losses.size, 8)] {
+    var minutes = through(loss.from, min(loss.from + loss.minutes, 60) - 1)
+    if loss.column == 4 {
+      minutes.retain(t => 0 < t < 59)
+      text = samples.without_rows(text, minutes)
+    } else {
+      text = samples.with_cells(text, minutes, loss.column + 1, "Bad")
+    }
+
+    for column in 0..4 {
+      if loss.column == column or loss.column == 4 {
+        for t in minutes { lost[column][t] = true }
+      }
+    }
+  }
+
+  trend = opened(text).trends[0]
+  for t in 0..60 {
+    shown = lost.map(column => shown_at(column, t))
+    expect trend.in_gap[t] == shown.has(none)
+    expect trend.is_manual_at(t) == (shown[3] is some(read) and read % 3 == 0)
+    if trend.in_gap[t] { continue }
+    expect [trend.target[t], trend.measured[t] - 2000, trend.command[t] - 4000].map(
+      reading => some(Int(reading) / 100)
+    ) == shown[..3]
+  }
 }
 
 // Each has a change to the example, and the line and the reason that it's refused for.

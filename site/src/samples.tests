@@ -63,6 +63,17 @@ pub fn with_cells(text: Str, minutes: [Int], column: Size, cell: Str) -> Text {
     .join("")
 }
 
+// The same file, with no rows for these minutes.
+pub fn without_rows(text: Str, minutes: [Int]) -> Text {
+  stamps = Set.of(minutes.map(stamp))
+  text.lines().filter(line => not stamps.has(line.first_bytes(16))).join("\n")
+}
+
+// The minutes from `first` to `last`, counting both.
+pub fn through(first: Int, last: Int) -> List<Int> {
+  List.filled_by(last + 1 - first, i => first + i)
+}
+
 // Week 1's 36 loops, exactly, from minute `from` up to `to`.
 pub fn first_week(from: Int = 0, to: Int = 10_080) -> Text {
   trends = simulator.run_week(story.for_week(1))
