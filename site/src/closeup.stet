@@ -36,23 +36,32 @@ view Readout(subject: Subject, trend: Trend, has_stalls: Bool) {
   <dl class="readout">
     <div class="of-target">
       <dt>"Target"</dt>
-      <dd>{at_cursor(trend, at => words.quantity(subject.gauge, trend.target[at]))}</dd>
+      <dd>
+        {at_cursor(trend, trend.held.target, at => words.quantity(subject.gauge, trend.target[at]))}
+      </dd>
     </div>
     <div class="of-measurement">
       <dt>"Measurement"</dt>
-      <dd>{at_cursor(trend, at => words.quantity(subject.gauge, trend.measured[at]))}</dd>
+      <dd>
+        {at_cursor(
+          trend,
+          trend.held.measured,
+          at => words.quantity(subject.gauge, trend.measured[at]),
+        )}
+      </dd>
     </div>
     <div class="of-command">
       <dt>"Command"</dt>
-      <dd>{at_cursor(trend, at => words.percent(trend.command[at]))}</dd>
+      <dd>{at_cursor(trend, trend.held.command, at => words.percent(trend.command[at]))}</dd>
     </div>
     if has_stalls { <div class="of-stalls"><dt>"Stuck"</dt></div> }
   </dl>
 }
 
-fn at_cursor(trend: Trend, value_at: fn(Size) -> Text) -> Text {
+fn at_cursor(trend: Trend, held: Set<Size>, value_at: fn(Size) -> Text) -> Text {
   minute = desk.cursor else return ""
-  if trend.in_gap[minute] { "No reading" } else { value_at(minute) }
+  if trend.in_gap[minute] { return "No reading" }
+  if held.has(minute) { "{value_at(minute)} (held)" } else { value_at(minute) }
 }
 
 view Measurement(subject: Subject, trend: Trend, parts: List<Part>) {

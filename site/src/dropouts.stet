@@ -30,6 +30,16 @@ pub fn hold<T: Copy + Equal + Owned>(cells: [T?]) -> List<T?> {
   filled
 }
 
+// The minutes that were lost in `cells`, and have a value in `filled`.
+pub fn held_minutes<T>(cells: [T?], filled: [T?]) -> Set<Size> {
+  var held = Set<Size>()
+  for minute, cell in cells {
+    if cell is none and filled[minute] is not none { held.add(minute) }
+  }
+
+  held
+}
+
 pub spec fn is_filled_from<T: Equal>(cells: [T?], filled: [T?]) -> Bool {
   filled.size == cells.size
     and fills_dropouts(cells, filled, cells.size)

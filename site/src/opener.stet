@@ -77,7 +77,12 @@ view Form() {
     <li>
       "Under PV, the Range row gives the range and any unit of both SP and PV. OP runs from 0 to 100."
     </li>
-    <li>"A missing row or a bad reading leaves a gap, and the search goes round it."</li>
+    <li>
+      "A missing row or a bad cell loses a minute. In each column, up to ten lost minutes in a row are held at the good value before them, even MAN. The lines and the search go on with it, and the cursor says “(held)”."
+    </li>
+    <li>
+      "A longer run, or one at the start or the end of the file, isn't held at all. It leaves a gap, and the search goes round it."
+    </li>
   </ul>
 }
 

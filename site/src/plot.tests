@@ -1,6 +1,6 @@
 import test_tabs { BrowserTab, css, open_tab }
 import ./historian { Historian, OneLoop }
-import ./samples
+import ./samples { hunting, through, with_cells, without_rows }
 import ./screen { drop_file, edges, show_hours }
 import ./waves
 
@@ -65,4 +65,50 @@ test "a gap doesn't stretch a chart's scale, and a loop with no readings at all 
   expect tab.texts(css(".valve-plot small")) == ["71.2", "68.8", "28.8%", "Valve command", "31.2%"]
   tab.click("L2")
   expect path(tab, ".closeup .measured") == "" and edges(tab, ".measurement", ".gap") == [(0, 90)]
+}
+
+// Opens a file of 800 minutes, and shows its loop close up from minute 400 to 460.
+fn open_close_up(text: Str) -> BrowserTab {
+  tab = open_tab("/")
+  drop_file(tab, text)
+  tab.click("TC-7")
+  show_hours(tab, 7, 8)
+  tab
+}
+
+fn read_at(tab: BrowserTab, minute: Int) -> Text {
+  screen.point_along(tab, 1, (F64(minute - 400) + 0.2) / 60.0)
+  tab.texts(css(".readout dd")).join(", ")
+}
+
+test "lines run on through a held minute, unshaded, and the cursor says which values are held" {
+  (text, values) = each(
+    (with_cells(hunting(), [435], 1, ""), "30.0 °C (held), 30.7 °C, 52.1%"),
+    (with_cells(hunting(), [435], 2, "Bad"), "30.0 °C, 30.8 °C (held), 52.1%"),
+    (with_cells(hunting(), [435], 3, "101"), "30.0 °C, 30.7 °C, 52.4% (held)"),
+    (with_cells(hunting(), [435], 4, "OFF"), "30.0 °C, 30.7 °C, 52.1%"),
+    (without_rows(hunting(), [435]), "30.0 °C (held), 30.8 °C (held), 52.4% (held)"),
+  )
+  tab = open_close_up(text)
+  expect tab.count(css(".gap")) == 0
+  for line in [".closeup .target", ".closeup .measured", ".closeup .command", ".orbit"] {
+    expect path(tab, line).bytes.count(letter => letter == 'M') == 1
+  }
+
+  expect screen.points(tab, ".closeup .measured").map(point => point.0) == through(400, 460)
+  expect [434, 435, 436].map(minute => read_at(tab, minute))
+    == ["30.0 °C, 30.8 °C, 52.4%", values, "30.0 °C, 30.6 °C, 51.8%"]
+}
+
+test "in a gap there's no reading, even of a value that's held" {
+  tab = open_close_up(with_cells(with_cells(hunting(), through(425, 435), 2, ""), [435], 3, ""))
+  expect edges(tab, ".measurement", ".gap") == [(425, 436)]
+  expect read_at(tab, 435) == "No reading, No reading, No reading"
+}
+
+test "a held MAN is hatched" {
+  tab = open_close_up(without_rows(with_cells(hunting(), [429], 4, "MAN"), through(430, 432)))
+  for lane in [".wall", ".closeup .valve"] {
+    expect edges(tab, lane, ".manual-time") == [(429, 433)]
+  }
 }

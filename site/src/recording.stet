@@ -1,9 +1,9 @@
 // Reads a CSV file from a plant's own historian. README.md gives its form.
 import csv
 import time
-import ./dropouts { hold }
+import ./dropouts { hold, held_minutes }
 import ./gauge { Gauge }
-import ./trend { Length, Reading, Trend }
+import ./trend { Held, Length, Reading, Trend }
 
 const most_loops = 60
 
@@ -212,6 +212,11 @@ fn Tape.finish(self) -> Trend {
     target: target.map(reading => reading else 0),
     measured: measured.map(reading => reading else 0),
     command: command.map(reading => reading else 0),
+    held: Held {
+      target: held_minutes(@target, target),
+      measured: held_minutes(@measured, measured),
+      command: held_minutes(@command, command),
+    },
     in_gap: List.filled_by(measured.size, t => {
       target[t] is none or measured[t] is none or command[t] is none or is_manual[t] is none
     }),

@@ -88,6 +88,8 @@ test "each column is held by itself, as a slow model says" (losses: List<Dropout
     shown = lost.map(column => shown_at(column, t))
     expect trend.in_gap[t] == shown.has(none)
     expect trend.is_manual_at(t) == (shown[3] is some(read) and read % 3 == 0)
+    expect [trend.held.target.has(t), trend.held.measured.has(t), trend.held.command.has(t)]
+      == shown[..3].map(minute => minute is some(read) and read < t)
     if trend.in_gap[t] { continue }
     expect [trend.target[t], trend.measured[t] - 2000, trend.command[t] - 4000].map(
       reading => some(Int(reading) / 100)

@@ -34,12 +34,16 @@ pub fn Span.joined(self, other: Span) -> Span {
   Span { from: min(@from, other.from), to: max(@to, other.to) }
 }
 
+// The minutes at which each signal was lost in a brief dropout, and has its last good value.
+pub data Held { target: Set<Size> = Set(), measured: Set<Size> = Set(), command: Set<Size> = Set() }
+
 pub data Trend {
   target: List<Reading>,
   measured: List<Reading>,
   command: List<Reading>,
   in_gap: List<Bool>,       // At these minutes there's no reading, and those three mean nothing.
   manual: List<Span> = [],  // When an operator set the command, and the controller was off.
+  held: Held = Held {},
 }
   where target.size == measured.size
     and command.size == measured.size
