@@ -68,6 +68,11 @@ Lines run on through held minutes, with no shading, and the cursor has "(held)" 
 that's held. The search goes on with the held values, so they don't end a stretch or a spell. A held
 MAN counts as manual, and is hatched.
 
+There's one exception, since sticking is suggested only when the response stays still. A held
+measurement looks still whatever the valve does, so a stall may have held minutes, but needs six
+after its first in which the measurement was really read. This changes nothing in a file that only
+loses whole rows.
+
 **Gaps.** A loop has a gap at each minute where one of its four cells is lost and isn't held. Its
 lines and plots break there, the gap is shaded, and the cursor reads "No reading" for all three
 values. Each stretch between gaps is searched for cycles, stalls and starts as if it were the whole

@@ -212,6 +212,14 @@ pub proof fn nobody_is_framed(trend: Trend, finding: Finding) {
     finding.verdict != :sticking
   }
 
+  // Nor does a dropout, if the response had moved each time that it was really read.
+  claim if every t in 1..trend.measured.size {
+    trend.held.measured.has(t)
+      or (trend.measured[t] - trend.measured[t - 1]).abs() > 2 * stalls.still_limit(trend)
+  } {
+    finding.verdict != :sticking
+  }
+
   // No amount of noise lets a response that moves by over 3% a minute pass for still.
   claim if every t in 1..trend.measured.size {
     (trend.measured[t] - trend.measured[t - 1]).abs() > 300
@@ -225,5 +233,11 @@ pub proof fn nobody_is_framed(trend: Trend, finding: Finding) {
       or (trend.measured[t] - trend.measured[t - 1]).abs() < stalls.jump_limit(trend)
   } {
     finding.verdict != :sticking
+  }
+
+  if finding.verdict == :sticking {
+    spec stall = finding.stalls[0]
+    count_range(range_list(stall.first + 1, stall.last + 1), t => not trend.held.measured.has(t))
+    prove any t in stall.first + 1..=stall.last { not trend.held.measured.has(t) }
   }
 }

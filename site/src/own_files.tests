@@ -65,6 +65,14 @@ test "a valve still sticks with fifteen hours missing, and the other loops are a
   expect source.finding.stalls.all(stall => stall.last + 1 < gap.from or gap.to < stall.first)
 }
 
+test "a valve still sticks with one measurement in five held" {
+  minutes = through(1, 2015).map(i => 5 * i)
+  found = search(with_cells(first_week(), minutes, 4 * fresh_feed + 2, "Bad"))
+  source = found[1].suspects[0]
+  expect (source.loop_index, source.finding.verdict, source.points())
+    == (fresh_feed, :sticking, 115)
+}
+
 test "with a row lost every four hours, week 1's wobbles are still found" {
   found = search(without_rows(first_week(), through(1, 15).map(i => 240 * i)))
   expect found.map(wobble => wobble.suspects.size) == [21, 21, 11, 5]
@@ -175,4 +183,10 @@ test "a hunting loop is found with a row every five minutes" {
   text = without_rows(hunting(), through(0, 799).filter(minute => minute % 5 != 0))
   expect gaps(text).is_empty()
   expect lone(text) == Lone { ..unbroken, spells: [(18, 65, 780)], began: 70 }
+}
+
+test "a smooth loop doesn't stick just because its measurement is held while its command moves" {
+  apart = each(2..=11)
+  text = with_cells(hunting(), through(0, 799).filter(minute => minute % apart != 0), pv, "")
+  expect lone(text).verdict == :tuning
 }

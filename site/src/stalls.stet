@@ -42,11 +42,13 @@ pub spec fn still_limit(trend: Trend) -> Int { max(25, noise.measure(trend).time
 pub spec fn jump_limit(trend: Trend) -> Int { max(100, noise.measure(trend).times(12)) }
 
 // The command moves the same way every minute, and far, while the response goes nowhere and then
-// jumps. There's no gap from the minute that its push is counted from to the jump.
+// jumps. There's no gap from the minute that its push is counted from to the jump. Six of its
+// minutes end in a measurement that was read, and not held.
 pub spec fn is_stuck(trend: Trend, stall: Stall) -> Bool {
   (first, last, command, measured) = (stall.first, stall.last, trend.command, trend.measured)
   first + 6 <= last < measured.size - 1
     and is_unbroken(trend, first - 1, last + 1)
+    and range_list(first + 1, last + 1).count(t => not trend.held.measured.has(t)) >= 6
     and (command[last] - command[first]).abs() >= 100
     and (every t in first..last { command[t + 1] > command[t] }
       or every t in first..last { command[t + 1] < command[t] })
@@ -72,7 +74,9 @@ pub fn find_stalls(trend: Trend, during: Span, level: Noise) -> List<Stall> {
     }
 
     stall = Stall { first, last: end_of_push(trend, first, during.to, stillness) }
-    if is_long_and_far(trend, stall) and ends_in_jump(trend, stall, jump) {
+    if is_long_and_far(trend, stall)
+        and ends_in_jump(trend, stall, jump)
+        and was_seen_still(trend, stall) {
       stalls.push(stall)
       first = stall.last + 1
     } else {
@@ -112,6 +116,20 @@ fn end_of_push(trend: Trend, first: Size, limit: Size, stillness: Size) -> Size 
 fn is_long_and_far(trend: Trend, stall: Stall) -> Bool {
   stall.last - stall.first >= least_minutes
     and (trend.command[stall.last] - trend.command[stall.first]).abs() >= least_push
+}
+
+// A held measurement is still whatever the valve does, and then jumps as it catches up. So a
+// dropout doesn't end a stall, but it can't make one either.
+fn was_seen_still(trend: Trend, stall: Stall) -> Bool {
+  claim result
+    == (range_list(stall.first + 1, stall.last + 1).count(t => not trend.held.measured.has(t)) >= 6)
+
+  var seen = 0
+  for minute in stall.first + 1..stall.last + 1 {
+    if not trend.held.measured.has(minute) { seen += 1 }
+  }
+
+  seen >= least_minutes
 }
 
 // A good controller also moves its valve while the measurement holds still, as it fights off a slow

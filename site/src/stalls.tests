@@ -1,4 +1,4 @@
-import ./trend { Reading }
+import ./trend { Held, Reading }
 import ./waves
 
 fn stalls_in(trend: Trend) -> List<(Int, Int)> {
@@ -97,4 +97,14 @@ test "a stall needs readings from the minute before it to its jump" {
     (21, [(1, 9), (10, 19)].list()),
   )
   expect stalls_in(waves.with_gap(waves.sticky_loop(22), gap, gap + 1)) == expected
+}
+
+test "a stall goes on through held measurements, but six after its first have to be read" {
+  (minutes, expected) = each(
+    ([12, 13, 14].list(), [(1, 9), (10, 19)].list()),
+    ([17, 18, 19].list(), [(1, 9), (10, 19)].list()),
+    ([11, 13, 14, 19].list(), [(1, 9)].list()),
+  )
+  held = Held { measured: Set.of(minutes.map(minute => Size(minute))) }
+  expect stalls_in(Trend { ..waves.sticky_loop(22), held }) == expected
 }
