@@ -1,11 +1,13 @@
 // Holds the last good value through a brief dropout, as a control system does.
 
-pub const most_minutes = 10
+const most_minutes = 10
 
 // `cells` is one column of a file, with none at each minute that's lost. In the result, none is a
 // minute that's lost and isn't held.
 pub fn hold<T: Copy + Equal + Owned>(cells: [T?]) -> List<T?> {
-  claim is_filled_from(cells, result)
+  claim result.size == cells.size
+  claim fills_dropouts(cells, result, cells.size) and changes_only_dropouts(cells, result)
+  claim every t, value in result { (value is none) == stays_lost(cells, t) }
 
   // A good cell is never replaced, and no value is held for more than ten minutes.
   claim every t, cell in cells { cell is none or result[t] == cell }
@@ -32,6 +34,9 @@ pub fn hold<T: Copy + Equal + Owned>(cells: [T?]) -> List<T?> {
 
 // The minutes that were lost in `cells`, and have a value in `filled`.
 pub fn held_minutes<T>(cells: [T?], filled: [T?]) -> Set<Size> {
+  require filled.size == cells.size
+  claim every t, cell in cells { result.has(t) == (cell is none and filled[t] is not none) }
+
   var held = Set<Size>()
   for minute, cell in cells {
     if cell is none and filled[minute] is not none { held.add(minute) }
@@ -40,10 +45,9 @@ pub fn held_minutes<T>(cells: [T?], filled: [T?]) -> Set<Size> {
   held
 }
 
-pub spec fn is_filled_from<T: Equal>(cells: [T?], filled: [T?]) -> Bool {
-  filled.size == cells.size
-    and fills_dropouts(cells, filled, cells.size)
-    and changes_only_dropouts(cells, filled)
+// It's lost, and isn't held.
+pub spec fn stays_lost<T>(cells: [T?], minute: Int) -> Bool {
+  cells[minute] is none and not is_in_dropout(cells, minute)
 }
 
 // Each brief dropout that's over by `end` has the value before it.
@@ -58,10 +62,12 @@ spec fn fills_dropouts<T: Equal>(cells: [T?], filled: [T?], end: Int) -> Bool {
 }
 
 spec fn changes_only_dropouts<T: Equal>(cells: [T?], filled: [T?]) -> Bool {
-  every t, cell in cells {
-    filled[t] == cell or any before in 0..t {
-      any after in t + 1..cells.size { is_brief(cells, before, after) }
-    }
+  every t, cell in cells { filled[t] == cell or is_in_dropout(cells, t) }
+}
+
+spec fn is_in_dropout<T>(cells: [T?], minute: Int) -> Bool {
+  any before in 0..minute {
+    any after in minute + 1..cells.size { is_brief(cells, before, after) }
   }
 }
 

@@ -1,7 +1,7 @@
 // Reads a CSV file from a plant's own historian. README.md gives its form.
 import csv
 import time
-import ./dropouts { hold, held_minutes }
+import ./dropouts { held_minutes, hold, stays_lost }
 import ./gauge { Gauge }
 import ./trend { Held, Length, Reading, Trend }
 
@@ -205,6 +205,19 @@ fn read_mode(mode: Str) -> Bool? {
 }
 
 fn Tape.finish(self) -> Trend {
+  claim result.measured.size == @measured.size
+  claim every t, is_gap in result.in_gap {
+    is_gap
+      == (stays_lost(@target, t)
+        or stays_lost(@measured, t)
+        or stays_lost(@command, t)
+        or stays_lost(@is_manual, t))
+  }
+
+  claim is_true_to(@target, result.target, result.held.target)
+  claim is_true_to(@measured, result.measured, result.held.measured)
+  claim is_true_to(@command, result.command, result.held.command)
+
   (target, measured, command) = (hold(@target), hold(@measured), hold(@command))
   is_manual = hold(@is_manual)
   whole = trend.Span { from: 0, to: measured.size }
@@ -221,6 +234,19 @@ fn Tape.finish(self) -> Trend {
       target[t] is none or measured[t] is none or command[t] is none or is_manual[t] is none
     }),
     manual: trend.runs(is_manual.map(mode => mode == true), true, whole),
+  }
+}
+
+// A good cell is never replaced or called held. A lost one that has a value is called held, and
+// that value was read in the ten minutes before.
+spec fn is_true_to(cells: [Reading?], signal: [Reading], held: Set<Size>) -> Bool {
+  every t, cell in cells {
+    if cell is some(reading) {
+      signal[t] == reading and not held.has(t)
+    } else {
+      stays_lost(cells, t)
+        or (held.has(t) and any read in max(t - 10, 0)..t { cells[read] == signal[t] })
+    }
   }
 }
 
