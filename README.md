@@ -110,17 +110,34 @@ None of these comes up in the 52 weeks, but each would with other trends:
   also takes a slow drift past the limit, which shows as a one-loop wobble with very long cycles.
 - **Sticking in a slow loop isn't found, and the next loop may be blamed.** It needs a quick
   response, as a flow's is. With a sticking valve planted in LC-202, it blames the tuning of FC-203.
-- **It needs a row every minute.** In a file with one every five minutes, each reading stands alone
-  between gaps, so no wobble is found. Nor is one in a loop whose gaps come every five cycles.
+- **No wobble is found in a loop whose gaps come every five cycles,** or in a file whose rows are
+  twelve minutes apart or more, where nothing is held.
+- **Dropouts can hide sticking.** A held command isn't moving, so it ends a stall, and a held
+  measurement can put off the jump until the command has turned.
 - **A spell needn't be the longest possible.** Of cycles that last 30, 30, 40, 40, 40, 41, 40, 40
   and 40 minutes, it counts the first five, and not the last seven.
+
+**A file with a row every five minutes** is searched as steps, with four minutes in five held. Its
+wobbles are found, with these limits:
+
+- **Sticking is never found,** since the command has to move every minute. A loop that sticks may
+  still top the ranking, but as one that "seems to be following", as FC-201 does in week 1.
+- **A cycle of under 15 minutes is usually missed, or taken for a slower one.** A wave of 6 minutes
+  shows as one of 30.
+- **Shapes are rough.** A smooth wave of 20 minutes can look square, and then its bad tuning isn't
+  blamed, as with LC-602 in week 1.
+- **Noise isn't allowed for.** Most distances are zero, so the noise is too, and each limit is at
+  its least. Noise of 0.2% can then make wobbles that aren't there.
+- **Times are only good to five minutes.** Loops that began closer together may tie for first, or
+  change places. A time in manual that falls between two rows isn't seen.
 
 ## What's proved
 
 These are proved of everything that the search returns, for any trends at all, with any gaps, and so
-for any file that opens. They're stated in site/src/promises.stet and on the types Spell and Finding,
-and `find_wobbles` claims them. The noise behind their limits is proved to be that capped median,
-leaving out the gaps (site/src/noise.stet).
+for any file that opens. A held value counts as a reading in them, except where rule 3 says not.
+They're stated in site/src/promises.stet and on the types Spell and Finding, and `find_wobbles`
+claims them. The noise behind their limits is proved to be that capped median, leaving out the gaps
+(site/src/noise.stet).
 
 1. **A loop in manual is never accused of bad tuning.** A verdict covers the time from the loop's
    first counted cycle in a wobble to its last. One minute of manual in that time rules out both
@@ -130,9 +147,10 @@ leaving out the gaps (site/src/noise.stet).
    least its limit, and rises again. No cycle is counted twice, in one wobble or in two.
 3. **Sticking is suggested only when the command keeps changing while the response stays still.** In
    a stall, the command moves the same way every minute for six minutes or more, and by at least 1%,
-   while the measurement stays within its limit of where it was. The next minute, that jumps by its
-   limit for a jump, or more. Stalls have to fill half of the time that the verdict covers, not
-   counting gaps, and a loop earns points for sticking only with that verdict.
+   while the measurement stays within its limit of where it was. At least six of those minutes end
+   in a measurement that isn't held. The next minute, it jumps by its limit for a jump, or more.
+   Stalls have to fill half of the time that the verdict covers, not counting gaps, and a loop earns
+   points for sticking only with that verdict.
 4. **Five regular cycles in a row, within one stretch, are never missed.** A wobble lists that loop,
    and counts at least one of the five. It may leave out the others, as it does a lopsided first
    cycle. A cycle runs from halfway up one rise to halfway up the next, where each rise and fall
@@ -151,7 +169,14 @@ leaving out the gaps (site/src/noise.stet).
    less than its own mean period into its stretch, none has a delay, or points for beginning first
    or early. Otherwise they all have a delay.
 
-Three things are proved beyond the search. The lists that the marks are drawn from have every wobble
+**A good cell is never replaced, and no value is held for more than ten minutes.** Given which cells
+of a loop's columns are lost, it's proved that just the brief dropouts are held, each at the value
+before it (site/src/dropouts.stet). The loop has a gap at just the minutes where a cell is lost and
+isn't held. At the others, its target, measurement and command are each the good cell, or else are
+marked as held (`Tape.finish` in site/src/recording.stet). Telling which cells are lost, and turning
+the modes into times in manual, are only tested.
+
+Three more things are proved beyond the search. The lists that the marks are drawn from have every wobble
 that a loop is in, and every cycle of its spells there, once each and in order. The view never
 shows less than an hour, or anything beyond the length that it's given. And a file that opens has 1
 to 60 loops, whose trends are all of one length, from 60 to 10,080 minutes.
@@ -161,9 +186,11 @@ returns: indexes and sums that aren't proved safe are checked as it runs, and wo
 
 ## What's only tested
 
-- **Reading a file.** That's which files are refused and on which line, where their gaps and their
-  times in manual are, and their readings. Rounding is compared with whole numbers on generated
+- **Reading a file.** That's which files are refused and on which line, which cells are lost,
+  their times in manual, and their readings. Rounding is compared with whole numbers on generated
   halves and ends. Week 1, written out and read back, has exactly its trends and its wobbles.
+- **Dropouts, from the file to the page.** Files with generated bad cells and missing rows are
+  compared with a slow model. Tests read back the unbroken lines, "(held)" and a held MAN's hatch.
 - **That gaps are left alone elsewhere.** With generated gaps, the whole answer is the same whatever
   is stored in them, and each stretch has the cycles and stalls that it would have by itself. Tests
   read back the broken lines, the shading, the scales and "No reading", and that the view is given
@@ -208,7 +235,7 @@ All of it is in site/src. The first five groups have no vars or views.
 | The search | trend, noise, cycles, spells, stalls, shapes, findings, groups, ranking, wobbles |
 | What's claimed of it, which never runs | promises, swings |
 | The made-up plant | plant, story, simulator, historian, trial |
-| A plant's own file | recording, gauge |
+| A plant's own file | recording, gauge, dropouts |
 | Helpers for the page | subjects, calendar, viewport, focus, traces, words |
 | State | week, study, desk, commands |
 | Views | app, opener, cards, timeline, wall, closeup, plot, surface, suspects, plant_map, evidence, valve_plot, wave_plot, replay, guide, answers |

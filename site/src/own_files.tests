@@ -1,6 +1,7 @@
 // What the search makes of whole files, with and without dropouts and gaps.
 import test_tabs { css, open_tab }
 import ./findings { Verdict }
+import ./noise
 import ./plant { Loop }
 import ./recording { Recording }
 import ./samples { first_week, hunting, through, with_cells, without_rows }
@@ -179,8 +180,12 @@ test "it's only first if it began a whole period after a gap" {
     == Lone { ..unbroken, is_timed: false, points: 65 }
 }
 
+fn every_five_minutes(text: Str) -> Text {
+  without_rows(text, through(0, 10_079).filter(minute => minute % 5 != 0))
+}
+
 test "a hunting loop is found with a row every five minutes" {
-  text = without_rows(hunting(), through(0, 799).filter(minute => minute % 5 != 0))
+  text = every_five_minutes(hunting())
   expect gaps(text).is_empty()
   expect lone(text) == Lone { ..unbroken, spells: [(18, 65, 780)], began: 70 }
 }
@@ -189,4 +194,21 @@ test "a smooth loop doesn't stick just because its measurement is held while its
   apart = each(2..=11)
   text = with_cells(hunting(), through(0, 799).filter(minute => minute % apart != 0), pv, "")
   expect lone(text).verdict == :tuning
+}
+
+// The limits that README.md gives for such a file.
+
+test "with a row every five minutes, week 1 has its sources, but not two of their faults" {
+  file = opened(every_five_minutes(first_week()))
+  expect file.trends.all(trend => noise.measure(trend).doubled == 0)
+  expect wobbles.find_wobbles(file.trends).map(wobble => {
+    source = wobble.suspects[0]
+    (Loop.all[source.loop_index].tag(), source.finding.verdict)
+  }) == [("TC-102", :manual), ("FC-201", :following), ("TC-302", :tuning), ("LC-602", :following)]
+}
+
+test "with a row every five minutes, a fast wave is missed or seems slower" {
+  (period, found) = each((6, [30].list()), (12, List<Int>()), (15, [15].list()))
+  expect search(every_five_minutes(hunting(period: period))).map(it => (it.period + 30) / 60)
+    == found
 }

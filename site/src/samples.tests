@@ -90,10 +90,10 @@ pub fn first_week(from: Int = 0, to: Int = 10_080) -> Text {
   })
 }
 
-// TC-7 rests for an hour, and then hunts every 40 minutes until minute 799.
-pub fn hunting(range: Str = "-20 to 80 °C") -> Text {
+// TC-7 rests for an hour, and then hunts every `period` minutes until minute 799.
+pub fn hunting(range: Str = "-20 to 80 °C", period: Int = 40) -> Text {
   written([("TC-7", range)], 0, 800, (_, minute) => {
-    y = if minute < 60 { 0.0 } else { (tau * F64(minute - 60) / 40.0).sin() }
+    y = if minute < 60 { 0.0 } else { (tau * F64(minute - 60) / F64(period)).sin() }
     "30,{(30.0 + y).to_fixed(2)},{(50.0 + 3.0 * y).to_fixed(2)},AUTO"
   })
 }
