@@ -19,6 +19,8 @@ pub fn hold<T: Copy + Equal + Owned>(cells: [T?]) -> List<T?> {
   for minute, cell in cells {
     invariant if last_good is some(before) { before < minute and cells[before] is not none }
     invariant every t in (last_good else -1) + 1..minute { cells[t] is none }
+
+    // A dropout is filled at the good cell that ends it, so one at the end of the file never is.
     invariant fills_dropouts(cells, filled, minute) and changes_only_dropouts(cells, filled)
 
     if cell is none { continue }

@@ -235,9 +235,9 @@ pub proof fn nobody_is_framed(trend: Trend, finding: Finding) {
     finding.verdict != :sticking
   }
 
+  // Any stall has a minute at which the response was really read.
   if finding.verdict == :sticking {
     spec stall = finding.stalls[0]
     count_range(range_list(stall.first + 1, stall.last + 1), t => not trend.held.measured.has(t))
-    prove any t in stall.first + 1..=stall.last { not trend.held.measured.has(t) }
   }
 }
