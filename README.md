@@ -133,53 +133,61 @@ wobbles are found, with these limits:
 
 ## What's proved
 
-These are proved of everything that the search returns, for any trends at all, with any gaps, and so
-for any file that opens. A held value counts as a reading in them, except where rule 3 says not.
-They're stated in site/src/promises.stet and on the types Spell and Finding, and `find_wobbles`
-claims them. The noise behind their limits is proved to be that capped median, leaving out the gaps
-(site/src/noise.stet).
+These rules are proved of everything that the search returns, for any trends, with any gaps. They're
+stated in site/src/promises.stet and on the types Spell and Finding, and `find_wobbles` claims them.
+Each loop's noise is proved to be the median that Limits describes (site/src/noise.stet).
+
+The rules are about the trends as they were read, which may not be what the plant did. Turning a
+file's cells into readings and times in manual is only tested. A held value counts as a reading,
+even in the noise, except where rule 3 says not.
 
 1. **A loop in manual is never accused of bad tuning.** A verdict covers the time from the loop's
    first counted cycle in a wobble to its last. One minute of manual in that time rules out both
-   that verdict and any points for its tuning. A loop is only said to be in manual if it was.
+   that verdict and any points for its tuning. A loop is only said to be in manual if it was. In a
+   file, only MAN is manual. Any other word for it, such as MANUAL, is a lost cell.
 2. **An oscillation needs several complete, regular cycles.** A spell has at least five, end to end,
    and none lasts over a third longer than another. In each, the measurement rises, falls by at
    least its limit, and rises again. No cycle is counted twice, in one wobble or in two.
 3. **Sticking is suggested only when the command keeps changing while the response stays still.** In
    a stall, the command moves the same way every minute for six minutes or more, and by at least 1%,
-   while the measurement stays within its limit of where it was. At least six of those minutes end
-   in a measurement that isn't held. The next minute, it jumps by its limit for a jump, or more.
-   Stalls have to fill half of the time that the verdict covers, not counting gaps, and a loop earns
-   points for sticking only with that verdict.
-4. **Five regular cycles in a row, within one stretch, are never missed.** A wobble lists that loop,
-   and counts at least one of the five. It may leave out the others, as it does a lopsided first
-   cycle. A cycle runs from halfway up one rise to halfway up the next, where each rise and fall
-   reaches the loop's limit, so a smaller wave isn't found. site/src/swings.stet defines that by the
-   readings alone.
+   while the measurement stays within its limit for staying still. The next minute, it jumps by at
+   least its limit for a jump. Stalls have to fill half of the time that the verdict covers, not
+   counting gaps, and a loop earns points for sticking only with that verdict. Six of a stall's
+   minutes must end in a measurement that was really read. The rest may be held, and the jump may
+   just be the end of a dropout, so dropouts can still make a smooth loop seem to stick.
+4. **Five regular cycles in a row are never missed, if they're large enough and have no gap.** A
+   wobble lists that loop, and counts at least one of the five. A cycle runs from halfway up one
+   rise to halfway up the next (site/src/swings.stet). Each rise and fall has to reach the loop's
+   limit, which is from 0.6% to 4%, depending on its noise. A fast wave or held values can raise
+   that limit, so even a clean wave of under 4% may be missed.
 5. **A wobble's loops share a period.** None of its spells has a mean period, in whole seconds,
    that's over 15% longer than another's.
 6. **A wobble lists each loop once,** in order of their points, and no clue counts twice.
 7. **A loop whose target swings at least half as far as its measurement is never accused of bad
    tuning,** and gets no points for that. Both swings are averaged over its counted cycles, so a
    target that swings with another period may not excuse it. The averaging itself is only tested.
-8. **No counted cycle, stall or start is in a gap.** Each cycle is one by the readings of a single
-   stretch. A stall has no gap from the minute before it to its jump. A loop began in the stretch
-   that has its first counted cycle. Which minute of that stretch it began at is only tested.
-9. **Nobody is first if a loop may have been swinging already.** If one of a wobble's loops began
-   less than its own mean period into its stretch, none has a delay, or points for beginning first
-   or early. Otherwise they all have a delay.
+8. **No counted cycle, stall or start is in a gap.** Each cycle is found within a single stretch
+   between gaps. A stall has no gap from the minute before it to its jump. No gap comes between a
+   loop's start and its first counted cycle.
+9. **Nobody is first if a loop's start is less than a cycle after a gap or the first reading.** No
+   loop of that wobble then has a delay, or points for beginning first or early. Otherwise they all
+   have a delay. Finding the minute of a start is only tested, so it isn't proved that the right
+   loop is first, or that a loop which was swinging already is noticed. REVIEWS.md has files where
+   each goes wrong.
 
 **A good cell is never replaced, and no value is held for more than ten minutes.** Given which cells
-of a loop's columns are lost, it's proved that just the brief dropouts are held, each at the value
-before it (site/src/dropouts.stet). The loop has a gap at just the minutes where a cell is lost and
-isn't held. At the others, its target, measurement and command are each the good cell, or else are
-marked as held (`Tape.finish` in site/src/recording.stet). Telling which cells are lost, and turning
-the modes into times in manual, are only tested.
+are lost, every brief dropout is held at the value before it, and nothing else is
+(site/src/dropouts.stet). A loop has a gap exactly where a cell is lost and isn't held. Everywhere
+else, its target, measurement and command are each the file's own reading, or are marked as held
+(`Tape.finish` in site/src/recording.stet).
 
-Three more things are proved beyond the search. The lists that the marks are drawn from have every wobble
-that a loop is in, and every cycle of its spells there, once each and in order. The view never
-shows less than an hour, or anything beyond the length that it's given. And a file that opens has 1
-to 60 loops, whose trends are all of one length, from 60 to 10,080 minutes.
+Three more things are proved beyond the search:
+
+- The lists that a loop's marks are drawn from have every wobble that it's in, and every cycle
+  that's counted there, once each and in order.
+- The view never shows less than an hour, or anything beyond the length that it's given.
+- A file that opens has 1 to 60 loops, whose trends are all of one length, from 60 to 10,080
+  minutes.
 
 The proofs stop at those values, and say nothing of what's drawn. They also cover only a search that
 returns: indexes and sums that aren't proved safe are checked as it runs, and would panic.
