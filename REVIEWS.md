@@ -84,3 +84,87 @@ them all.
   wobble was found."
 - **Two ordinary files are refused,** with the line named: one with an indicator that has only a
   `.PV` column, and one with a space before a quoted cell.
+
+## 2027-01-09, a second look, at 7f8b774
+
+The code is as it was above. I drove the built page in Chromium, and looked where that review
+didn't: readings that are wrong but in range, ramps, two waves in one loop, valves with a known
+push, and the made-up weeks' followers. I didn't try its seven bugs again.
+
+**What held up.** In all 52 weeks, each of the four wobbles has exactly its source and the loops
+downstream, and putting any follower in manual leaves it going. Also the file chooser with an edited
+file of the same name, a dropped folder, odd `?week=` values, sorting the ranking, the slider on
+files of odd lengths, years 1 and 9999, a leap day, a browser in a zone whose clocks change, pinch,
+drag and tap, and the readout over 400 random steps. A 212 MB file opened in under 4 s. With 98
+wobbles, no key or click took a second. I saw no panic.
+
+The files below are written as in the review above.
+
+### Bugs, worst first
+
+1. **One stray reading changes who's blamed.** Minutes 0 to 799. A's PV is 50 + wave(40, 200), and
+   B's is 50 + 0.8 wave(40, 220). Then make one cell at minute 430 read 0, as a glitch would.
+   - Right: A is first and tops the ranking, and B follows 20 minutes later, as without that cell.
+     One minute of 800 isn't a swing, and can't change what happened four hours before it.
+   - Seen, with B's OP at 0: "Probably B: it's badly tuned", and it "swung the valve 2.3 times as
+     far as the measurement", though OP equals PV at every other minute. B is accused whichever
+     minute from 400 to 439 has the 0.
+   - With A's PV at 0: "Perhaps enters at B". B is "first", and A is "+3 h 24 min".
+   - With A alone, its OP at 50 + 3 wave(40, 200) and its SP at 0 for that minute: it's no longer
+     badly tuned, because "Its target swings at least half as far as its measurement".
+   - Larger waves stand it better. One 0 didn't change the lead of week 1's first wobble in any of
+     the 36 cells that I tried.
+2. **A steady ramp is taken for a swing.** Minutes 0 to 1999. A's PV is 50 + wave(120, 1000), and
+   B's is 50 + 0.8 wave(120, 1040). Then make one of these changes.
+   - Right: A is first, and B follows 40 minutes later, as without the ramp. A straight line doesn't
+     oscillate, and README.md says that a loop which began "then kept swinging".
+   - Seen, with B's OP at 20 + 0.03m, which never turns: "Probably B: it's badly tuned". Its command
+     is "triangular (3.4%)", and it "swung the valve 2.2 times as far as the measurement".
+   - With B's SP and PV both raised by 0.02 a minute from minute 300 to 1000, and level after that:
+     B is "first", at 05:32 on a straight line, and tops the ranking. A is "+11 h 26 min".
+     README.md only warns of a sudden upset in the half cycle before.
+   - With A alone, its OP at 50 + 3 wave(120, 1000), its SP at 40 + 0.01m and its PV at that plus
+     the wave: it "seems to be following", because "Its target swings". With a level SP, it's
+     badly tuned.
+3. **The push is too small when the response moves in the same minute as the valve.** Minutes 0 to
+   799, with PV and OP at 50 before minute 64. From then on, PV is 48 where m mod 16 is under 8, and
+   52 otherwise. OP is 52 − |(m mod 16) − 8|/2. No cell is lost.
+   - Right: from 3.5% to 4%. The response stays still while the command goes from 48 to 51.5, and
+     has moved at 52. SPEC.md asks how far a valve is pushed before it moves.
+   - Seen: "The valve is pushed 3.0% before it moves", and the ruler is shorter than the red stalls
+     on the same plot. With PV a minute later, it's 4.0%. In closed loops that I simulated, a valve
+     that takes 5% read from 3.2% to 6.2%, depending on the tuning and on a minute or two of lag.
+4. **Narrow, smooth peaks are called square, which hides bad tuning.** Minutes 0 to 799. PV is
+   50 + 2 max(0, wave(60, 120))⁸, and OP is 50 + 5 wave(60, 120).
+   - Right: not square. It has no flat top and no jump. With a sine of the same swing, the loop is
+     badly tuned.
+   - Seen: "The measurement is square (2.0%)", under a plot of pointed peaks. It gets 10 points for
+     that, and has "no sign of sticking or of bad tuning", though its command swings five times as
+     far.
+5. **A target's move hides a loop's first cycles, in a made-up week.** Open `?week=26`, pick wobble
+   B and select FC-506.
+   - Right: it began a little over three hours after LC-105. Its feeder, LC-505, is "+2 h 59 min",
+     and its own chart swings from about Wed 17:00, for three cycles before its target moves.
+   - Seen: "+8 h 31 min", nearly five hours after any other loop. It's a follower, so the source is
+     still right. No other loop of the 52 weeks is over five and a half hours late.
+
+### For the owner to decide
+
+These follow the written rules. I saw them all.
+
+- **A loop with two waves at once can have neither found.** With PV at 50 + 5 wave(100, 150) +
+  0.6 wave(13, 150) and OP at 50 + 15 wave(100, 150), for 1,500 minutes, "No wobble was found", in
+  a plain swing of 10%. Add a follower, and that's "first". With 0.4 for 0.6, the loop is badly
+  tuned. With 0.5, it's in two overlapping wobbles, of 98 and 100 minutes. Limits doesn't say so.
+- **Smoothed noise makes wobbles well under the cap.** A week of 20 calm loops, with noise of 0.2%
+  smoothed over three minutes, as a transmitter's filter would, has 8 wobbles. With 0.3% over five
+  minutes, it has 16. README.md's figure of 0.6% with no spell is for noise that isn't smoothed.
+- **Two minutes of delay can be enough to hide sticking.** Bug 3's file, with PV two minutes later,
+  has "no sign of sticking". README.md's example of a slow loop is a level.
+- **Stopping a hunt clears the loop.** One that hunts in AUTO for twelve hours, and is then put in
+  manual so that it dies away, reads "Probably enters at A, in manual". Rule 1 requires that it
+  isn't accused, but the card suggests a swing from outside.
+- **A cascade's inner loop can outrank the outer one** that sets its target, by swinging further.
+  The card then says that the wobble perhaps enters there.
+- **A source in manual whose SP is left empty drops out,** as one long gap, and its follower is
+  "first".
