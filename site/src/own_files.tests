@@ -3,19 +3,14 @@ import test_tabs { css, open_tab }
 import ./findings { Verdict }
 import ./noise
 import ./plant { Loop }
-import ./recording { Recording }
-import ./samples { first_week, hunting, through, with_cells, without_rows }
+import ./samples {
+  first_week, hunting, mode, op, opened, pv, search, sp, through, with_cells, without_rows,
+}
 import ./screen { drop_file, open_wobble }
 import ./simulator
 import ./story
 import ./trend { Span }
-import ./wobbles { Wobble }
-
-fn opened(text: Str) -> Recording {
-  recording.read(text.bytes) catch e { panic("line {e.line}: {e.reason}") }
-}
-
-fn search(text: Str) -> List<Wobble> { wobbles.find_wobbles(opened(text).trends) }
+import ./wobbles
 
 const fresh_feed = Int(Loop.fresh_feed)
 
@@ -118,12 +113,6 @@ test "a hunting loop looks badly tuned, unless its swing is too little of its ra
   expect lone(hunting()) == unbroken
   expect search(hunting(range: "0 to 1000 °C")).is_empty()
 }
-
-// Where a row has each of its loop's cells.
-const sp = 1
-const pv = 2
-const op = 3
-const mode = 4
 
 fn gaps(text: Str) -> List<(Int, Int)> {
   trend = opened(text).trends[0]

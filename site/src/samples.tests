@@ -2,8 +2,16 @@
 import math { tau }
 import time
 import ./plant { Loop }
+import ./recording { Recording }
 import ./simulator
 import ./story
+import ./wobbles { Wobble }
+
+pub fn opened(text: Str) -> Recording {
+  recording.read(text.bytes) catch e { panic("line {e.line}: {e.reason}") }
+}
+
+pub fn search(text: Str) -> List<Wobble> { wobbles.find_wobbles(opened(text).trends) }
 
 pub const small = """
   Time,TC-7.SP,TC-7.PV,TC-7.OP,TC-7.MODE
@@ -49,6 +57,12 @@ pub fn written(loops: [(Text, Text)], from: Int, to: Int, cells: fn(Int, Int) ->
 pub fn numbered(count: Int) -> List<(Text, Text)> {
   List.filled_by(count, i => ("L{i + 1}", "0 to 100"))
 }
+
+// Where a row has each of its first loop's cells.
+pub const sp = 1
+pub const pv = 2
+pub const op = 3
+pub const mode = 4
 
 // The same file, with one cell of each of these minutes' rows replaced. Time is column 0.
 pub fn with_cells(text: Str, minutes: [Int], column: Size, cell: Str) -> Text {

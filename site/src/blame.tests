@@ -1,0 +1,76 @@
+// Who's blamed, and for what, when a file's trends are untidy.
+import math { tau }
+import test_tabs { css, open_tab }
+import ./findings { Verdict }
+import ./plant { Loop }
+import ./samples { op, pv, search, sp, with_cells }
+import ./screen { drop_file, open_wobble }
+import ./wobbles { Wobble }
+
+fn wave(period: Int, start: Int, minute: Int) -> F64 {
+  if minute < start { 0.0 } else { (tau * F64(minute - start) / F64(period)).sin() }
+}
+
+// A loop's four cells, from how far its measurement and its command are from 50.
+fn cells(measured: F64, command: F64) -> Text {
+  "50,{(50.0 + measured).to_fixed(2)},{(50.0 + command).to_fixed(2)},AUTO"
+}
+
+// Loops A and B, whose commands equal their measurements.
+fn pair(minutes: Int, a: fn(Int) -> F64, b: fn(Int) -> F64) -> Text {
+  samples.written([("A", "0 to 100"), ("B", "0 to 100")], 0, minutes, (index, minute) => {
+    height = if index == 0 { a(minute) } else { b(minute) }
+    cells(height, height)
+  })
+}
+
+fn alone(cells_at: fn(Int) -> Text) -> Text {
+  samples.written([("A", "0 to 100")], 0, 800, (_, minute) => cells_at(minute))
+}
+
+fn hunter(start: Int) -> Text {
+  alone(m => cells(wave(40, start, m), 3.0 * wave(40, start, m)))
+}
+
+fn only_wobble(text: Str) -> Wobble {
+  [wobble] = search(text) else panic("there should be one wobble")
+  wobble
+}
+
+fn verdict_and_points(text: Str) -> (Verdict, Int) {
+  suspect = only_wobble(text).suspects[0]
+  (suspect.finding.verdict, suspect.points())
+}
+
+// Each loop's position in the file, its verdict and its delay, from the top of the ranking down.
+fn ranks(wobble: Wobble) -> List<(Int, Verdict, Int?)> {
+  wobble.suspects.map(suspect => (Int(suspect.loop_index), suspect.finding.verdict, suspect.delay))
+}
+
+fn leader_and_follower() -> Text {
+  pair(800, m => wave(40, 200, m), m => 0.8 * wave(40, 220, m))
+}
+
+test "one stray cell, in any column of either loop, changes no verdict or delay" {
+  set_time_limit(120s)
+  (column, cell) = (each(sp, pv, op) + each(0, 4), each("0", "100"))
+  text = leader_and_follower()
+  for minute in 400..440 {
+    expect ranks(only_wobble(with_cells(text, [minute], column, cell)))
+      == [(0, :following, 0), (1, :following, 20)]
+  }
+}
+
+test "a stray target doesn't excuse a loop that hunts" {
+  expect verdict_and_points(with_cells(hunter(200), [430], sp, "0")) == (:tuning, 90)
+}
+
+test "a stray command doesn't get a follower accused in week 1" with test_tabs {
+  set_time_limit(120s)
+  follower = Loop.all.find_where(each => each.tag() == "PC-206") else panic("that's a loop")
+  text = with_cells(samples.first_week(to: 3000), [1200], 4 * follower + op, "0")
+  expect only_wobble(text).suspects.all(suspect => suspect.finding.verdict is :following | :manual)
+  tab = open_tab("/")
+  drop_file(tab, text)
+  expect tab.texts(css(".wobble-card .lead")) == ["Probably enters at TC-102, in manual"]
+}
