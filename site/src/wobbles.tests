@@ -1,3 +1,4 @@
+import ./findings { Verdict }
 import ./noise
 import ./stalls
 import ./trend { Reading }
@@ -177,4 +178,64 @@ test "each stretch has the cycles and stalls that it would have as a whole trend
 
   expect landmarks(trend, 0)
     == (pieces.flat_map(piece => piece.0), pieces.flat_map(piece => piece.1))
+}
+
+// A loop that follows, sticks, hunts or is led. Each begins an hour after the last, and has only
+// the five cycles that it needs, so it can't spare one to a stray.
+fn four_kinds() -> List<Trend> {
+  (gentle, wild) = (waves.sine(20, 200, 120), waves.sine(20, 600, 120))
+  kinds = [
+    waves.trend_of(gentle, gentle),
+    waves.sticky_loop(120),
+    waves.trend_of(gentle, wild),
+    Trend { ..waves.trend_of(gentle, wild), target: gentle },
+  ]
+
+  var trends = List<Trend>(), rests = 1
+  for kind in kinds {
+    var trend = kind
+    for _ in 0..rests { trend = waves.after_rest(trend) }
+    trends.push(trend)
+    rests += 1
+  }
+
+  trends
+}
+
+// The verdicts from the top of the ranking down, and then the loops in the order that they began.
+type Blame = (List<(Size, Verdict)>, List<Size>)
+
+fn blame(trends: [Trend]) -> List<Blame> {
+  find_wobbles(trends).map(
+    wobble => (
+      wobble.suspects.map(suspect => (suspect.loop_index, suspect.finding.verdict)),
+      wobble.in_order_of_start().map(suspect => suspect.loop_index),
+    )
+  )
+}
+
+type Column = target | measured | command
+
+data Stray { loop_index: Size, column: Column, minute: Size, reading: Reading }
+  where loop_index < 4 and minute < 360 and (reading <= 4000 or reading >= 6000)
+
+test "wherever a stray reading falls, the verdicts and the order are those without it" (
+  stray: Stray,
+) {
+  var trends = four_kinds()
+  expected: List<Blame> = [
+    ([(1, :sticking), (2, :tuning), (0, :following), (3, :following)], [0, 1, 2, 3]),
+  ]
+  expect blame(trends) == expected
+
+  // The minute is counted back from the end, where the wave is. The first and last are left alone.
+  edit trend = trends[stray.loop_index]
+  minute = trend.measured.size - 2 - stray.minute % (trend.measured.size - 2)
+  match stray.column {
+    :target => trend.target[minute] = stray.reading
+    :measured => trend.measured[minute] = stray.reading
+    :command => trend.command[minute] = stray.reading
+  }
+
+  expect blame(trends) == expected
 }
