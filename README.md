@@ -81,6 +81,12 @@ three minutes in a row that have no gap. Spells are grouped into wobbles across 
 have to fill half of a verdict's time, not counting its gaps. A minute that's marked MAN, or held at
 MAN, is manual even in a gap.
 
+**Stray readings.** In SP, PV or OP, a stray is one reading that leaps and comes straight back. It's
+at least 0.6% from both of its neighbors, and further than they are from each other. It isn't a
+stray if five more spikes, at least half as tall, come within twelve hours of it, since that may be
+a wave. The search uses the mean of a stray's neighbors, for as long as the stray is shown, and
+doesn't count that as really read. The page still draws the stray and reads it out as it is.
+
 **Who began first.** If any loop of a wobble began less than one of its own periods after the first
 minute of its stretch, it may have been swinging already. The page then says that it can't tell who
 began first. For that wobble it shows no "first" and no delays, and gives no points for beginning
@@ -91,10 +97,10 @@ first or early. Its loops stay in the file's order, on the wall and where their 
 The search's limits were chosen for this simulator, and it has seen no real plant. Percentages are
 of an instrument's range.
 
-Readings aren't smoothed. Instead, each loop's limits allow for its own noise. That's the median,
+Apart from strays, readings aren't smoothed. Instead, each loop's limits allow for its own noise. That's the median,
 over its whole trend, of each measurement's distance from the mean of the one before and the one
 after, or the larger of the middle two. It's at most 0.5%, and is zero without three readings in a
-row. The limits on the command don't depend on it.
+row. The limits on the command and on strays don't depend on it.
 
 | The loop's limit for | Is the larger of | And |
 |-|-|-|
@@ -108,6 +114,11 @@ None of these comes up in the 52 weeks, but each would with other trends:
 - **Allowing for noise has a price.** A small wave of under ten minutes that fills half of a trend
   can be taken for noise, and noise well over the cap can still make spells. Now and then, noise
   also takes a slow drift past the limit, which shows as a one-loop wobble with very long cycles.
+- **A glitch can't always be told from a movement.** A real one that lasts a single reading is
+  passed over, and so may regular pulses of one reading be, if they're over 144 minutes apart. A
+  glitch is believed if it lasts two readings, is next to a gap or an end of the file, or has five
+  like it within twelve hours. It can then change who's blamed. A stray just as a wave starts can
+  move that start by a minute.
 - **Sticking in a slow loop isn't found, and the next loop may be blamed.** It needs a quick
   response, as a flow's is. With a sticking valve planted in LC-202, it blames the tuning of FC-203.
 - **No wobble is found in a loop whose gaps come every five cycles,** or in a file whose rows are
@@ -137,9 +148,12 @@ These rules are proved of everything that the search returns, for any trends, wi
 stated in site/src/promises.stet and on the types Spell and Finding, and `find_wobbles` claims them.
 Each loop's noise is proved to be the median that Limits describes (site/src/noise.stet).
 
-The rules are about the trends as they were read, which may not be what the plant did. Turning a
-file's cells into readings and times in manual is only tested. A held value counts as a reading,
-even in the noise, except where rule 3 says not.
+The rules are about the trends as they were read, with their strays replaced, which may not be what
+the plant did. Only a single reading that's 0.6% above both of its neighbors, or below both, is ever
+replaced, and gaps and times in manual never change (site/src/strays.stet). Which of those readings
+are strays, and what replaces them, is only tested. So is turning a file's cells into readings and
+times in manual. A held or replaced value counts as a reading, even in the noise, except where rule
+3 says not.
 
 1. **A loop in manual is never accused of bad tuning.** A verdict covers the time from the loop's
    first counted cycle in a wobble to its last. One minute of manual in that time rules out both
@@ -199,6 +213,8 @@ returns: indexes and sums that aren't proved safe are checked as it runs, and wo
   halves and ends. Week 1, written out and read back, has exactly its trends and its wobbles.
 - **Dropouts, from the file to the page.** Files with generated bad cells and missing rows are
   compared with a slow model. Tests read back the unbroken lines, "(held)" and a held MAN's hatch.
+- **That a stray changes nothing.** With one generated in any column of a loop that sticks, hunts,
+  is led or follows, the verdicts and the order are the same. Tests read back its line and its value.
 - **That gaps are left alone elsewhere.** With generated gaps, the whole answer is the same whatever
   is stored in them, and each stretch has the cycles and stalls that it would have by itself. Tests
   read back the broken lines, the shading, the scales and "No reading", and that the view is given
@@ -240,7 +256,7 @@ All of it is in site/src. The first five groups have no vars or views.
 
 | Job | Files |
 |-|-|
-| The search | trend, noise, cycles, spells, stalls, shapes, findings, groups, ranking, wobbles |
+| The search | trend, strays, noise, cycles, spells, stalls, shapes, findings, groups, ranking, wobbles |
 | What's claimed of it, which never runs | promises, swings |
 | The made-up plant | plant, story, simulator, historian, trial |
 | A plant's own file | recording, gauge, dropouts |

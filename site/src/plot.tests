@@ -100,6 +100,18 @@ test "lines run on through a held minute, unshaded, and the cursor says which va
     == ["30.0 °C, 30.8 °C, 52.4%", values, "30.0 °C, 30.6 °C, 51.8%"]
 }
 
+test "a stray is drawn and read out as it is" {
+  (column, cell, values) = each(
+    (1, "-20", "-20.0 °C, 30.7 °C, 52.1%"),
+    (2, "80", "30.0 °C, 80.0 °C, 52.1%"),
+    (3, "0", "30.0 °C, 30.7 °C, 0.0%"),
+  )
+  tab = open_close_up(with_cells(hunting(), [435], column, cell))
+  line = [".closeup .target", ".closeup .measured", ".closeup .command"][column - 1]
+  expect screen.points(tab, line).has((435, if column == 2 { 10_000 } else { 0 }))
+  expect read_at(tab, 435) == values
+}
+
 test "in a gap there's no reading, even of a value that's held" {
   tab = open_close_up(with_cells(with_cells(hunting(), through(425, 435), 2, ""), [435], 3, ""))
   expect edges(tab, ".measurement", ".gap") == [(425, 436)]

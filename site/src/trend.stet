@@ -34,7 +34,8 @@ pub fn Span.joined(self, other: Span) -> Span {
   Span { from: min(@from, other.from), to: max(@to, other.to) }
 }
 
-// The minutes at which each signal was lost in a brief dropout, and has its last good value.
+// The minutes at which each signal was lost in a brief dropout, and has its last good value. In
+// the search's own copy of a trend, they include the minutes whose reading was a stray.
 pub data Held { target: Set<Size> = Set(), measured: Set<Size> = Set(), command: Set<Size> = Set() }
 
 pub data Trend {

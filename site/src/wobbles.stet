@@ -5,6 +5,7 @@ import ./groups { Sighting }
 import ./promises
 import ./ranking { Member, Suspect }
 import ./spells
+import ./strays
 import ./trend { Span, Trend }
 
 // One oscillation, and all the loops that share it.
@@ -56,15 +57,16 @@ pub fn parts_of(loop_index: Size, found: [Wobble]) -> List<Part> {
 }
 
 // The wobbles are in the order in which they began.
-pub fn find_wobbles(trends: [Trend]) -> List<Wobble> {
+pub fn find_wobbles(recorded: [Trend]) -> List<Wobble> {
+  spec searched = recorded.map(strays.without_strays)
   claim every wobble in result {
     every suspect in wobble.suspects {
-      promises.is_fair(suspect.finding, suspect.loop_index, trends)
-        and promises.is_spared(suspect, trends[suspect.loop_index])
+      promises.is_fair(suspect.finding, suspect.loop_index, searched)
+        and promises.is_spared(suspect, searched[suspect.loop_index])
     }
   }
 
-  claim promises.misses_nothing(result, trends)
+  claim promises.misses_nothing(result, searched)
   claim every wobble in result { promises.is_ranked(wobble.suspects) }
   claim every wobble in result { promises.is_honest_about_starts(wobble.suspects) }
   claim every wobble in result { promises.has_one_period(wobble) }
@@ -73,6 +75,7 @@ pub fn find_wobbles(trends: [Trend]) -> List<Wobble> {
     every i in 0..j { promises.share_no_cycle(result[i], result[j]) }
   }
 
+  trends = recorded.map(strays.without_strays)
   sightings = search(trends)
   grouped = groups.group(sightings)
   found = grouped.map(members => investigate(members, trends))
