@@ -74,3 +74,26 @@ test "a stray command doesn't get a follower accused in week 1" with test_tabs {
   drop_file(tab, text)
   expect tab.texts(css(".wobble-card .lead")) == ["Probably enters at TC-102, in manual"]
 }
+
+// B has a fast wave until minute `until`, and joins A's slow one at minute `joins`.
+fn one_wave_after_another(until: Int, joins: Int) -> Text {
+  pair(
+    2000,
+    m => wave(60, 1000, m),
+    m => {
+      if m < until { wave(25, 100, m) } else { 0.9 * wave(60, joins, m) }
+    },
+  )
+}
+
+test "a loop's earlier wobble doesn't make it first in the next" {
+  [fast, slow] = search(one_wave_after_another(1000, 1030)) else panic("there should be two")
+  expect ranks(fast) == [(1, :following, 0)]
+  expect ranks(slow) == [(0, :following, 0), (1, :following, 30)]
+  expect slow.began() >= 1000 and slow.span.from >= 1000
+}
+
+test "nobody is first where one wave runs straight into the next" {
+  [_, slow] = search(one_wave_after_another(1025, 1025)) else panic("there should be two")
+  expect ranks(slow) == [(0, :following, none), (1, :following, none)]
+}
