@@ -74,6 +74,18 @@ pub spec fn is_honest_about_starts(suspects: [Suspect]) -> Bool {
   }
 }
 
+// No loop begins in `one` before the end of its earlier cycles in `other`.
+pub spec fn begins_afresh(one: Wobble, other: Wobble) -> Bool {
+  opaque
+  every a in one.suspects {
+    every b in other.suspects {
+      a.loop_index != b.loop_index or every spell in b.finding.spells {
+        if spells.end(spell) <= a.finding.span.from { spells.end(spell) <= a.finding.began }
+      }
+    }
+  }
+}
+
 // No spell in a wobble has a period that's over 15% longer than another's.
 pub spec fn has_one_period(wobble: Wobble) -> Bool {
   opaque

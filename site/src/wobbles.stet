@@ -71,6 +71,10 @@ pub fn find_wobbles(recorded: [Trend]) -> List<Wobble> {
   claim every wobble in result { promises.is_honest_about_starts(wobble.suspects) }
   claim every wobble in result { promises.has_one_period(wobble) }
   claim every wobble in result { promises.lists_loops_once(wobble) }
+  claim every one in result {
+    every other in result { promises.begins_afresh(one, other) }
+  }
+
   claim every j in 0..result.size {
     every i in 0..j { promises.share_no_cycle(result[i], result[j]) }
   }
