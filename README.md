@@ -92,6 +92,10 @@ minute of its stretch, it may have been swinging already. The page then says tha
 began first. For that wobble it shows no "first" and no delays, and gives no points for beginning
 first or early. Its loops stay in the file's order, on the wall and where their points are tied.
 
+A loop's start is never traced back into its cycles in an earlier wobble. If it begins less than one
+of that earlier wave's periods after the last of them, one wave has run straight into the next, and
+again the page can't tell who began first. A short rest may be counted as part of that last cycle.
+
 ## Limits
 
 The search's limits were chosen for this simulator, and it has seen no real plant. Percentages are
@@ -183,11 +187,12 @@ times in manual. A held or replaced value counts as a reading, even in the noise
 8. **No counted cycle, stall or start is in a gap.** Each cycle is found within a single stretch
    between gaps. A stall has no gap from the minute before it to its jump. No gap comes between a
    loop's start and its first counted cycle.
-9. **Nobody is first if a loop's start is less than a cycle after a gap or the first reading.** No
-   loop of that wobble then has a delay, or points for beginning first or early. Otherwise they all
-   have a delay. Finding the minute of a start is only tested, so it isn't proved that the right
-   loop is first, or that a loop which was swinging already is noticed. REVIEWS.md has files where
-   each goes wrong.
+9. **Nobody is first if a loop's start is less than a cycle after a gap, the first reading or its
+   earlier spell.** No loop of that wobble then has a delay, or points for beginning first or early.
+   Otherwise they all have a delay. Finding the minute of a start is only tested, and so is picking
+   that spell. So it isn't proved that the right loop is first, or that a loop which was swinging
+   already is noticed. REVIEWS.md has a ramp and a sawtooth where each goes wrong.
+10. **A loop never begins before the end of its earlier cycles in another wobble.**
 
 **A good cell is never replaced, and no value is held for more than ten minutes.** Given which cells
 are lost, every brief dropout is held at the value before it, and nothing else is
@@ -238,6 +243,7 @@ returns: indexes and sums that aren't proved safe are checked as it runs, and wo
   it sticks or was in manual.
 - **Who began first.** In all 52 weeks, that's the source alone, and no loop begins before the
   fault. Further down the pipes, a loop can seem up to half a cycle ahead of the one that feeds it.
+  A follower isn't first after a generated earlier wave, wherever that stops.
 - **Replays.** In all 52 weeks, the right remedy at the source stops every loop of its wobble, and a
   wrong one stops none. A loop still oscillates if it has a spell at that time, with that period.
 - **Measuring.** That's the periods that are shown, wave shapes, and the points for beginning early,

@@ -93,7 +93,70 @@ test "a loop's earlier wobble doesn't make it first in the next" {
   expect slow.began() >= 1000 and slow.span.from >= 1000
 }
 
-test "nobody is first where one wave runs straight into the next" {
-  [_, slow] = search(one_wave_after_another(1025, 1025)) else panic("there should be two")
+test "nobody is first where one wave runs straight into the next" with test_tabs {
+  text = one_wave_after_another(1025, 1025)
+  [_, slow] = search(text) else panic("there should be two")
   expect ranks(slow) == [(0, :following, none), (1, :following, none)]
+
+  tab = open_tab("/")
+  drop_file(tab, text)
+  open_wobble(tab, 1)
+  expect tab.texts(css(".suspects .hint"))[0]
+    .starts_with("Can't tell who began first. A loop's earlier wave ran straight into this one")
+}
+
+test "a loop has to begin a whole cycle of its earlier wave after the last that's counted" {
+  // That one ends at minute 1000, and the next wave stands out after six minutes.
+  is_timed = [1018, 1019].map(joins => {
+    text = pair(
+      2000,
+      m => wave(40, 1000, m),
+      m => {
+        if m < 1000 { wave(25, 100, m) } else { wave(40, joins, m) }
+      },
+    )
+
+    search(text)[1].is_timed()
+  })
+
+  expect is_timed == [false, true]
+}
+
+// B's earlier wave has another period and swing, and stops anywhere in a cycle.
+data Past { period: Int, percent: Int, until: Int, rest: Int }
+  where (10 <= period <= 28 or 56 <= period <= 120)
+    and 1 <= percent <= 5
+    and 880 <= until <= 1000
+    and 0 <= rest <= 260
+
+// Both loops then swing every 40 minutes, and A begins 20 minutes before B.
+fn wobble_after(past: Past) -> Wobble {
+  // The earlier wave fills under half of the file, so that a fast one isn't taken for noise.
+  joins = past.until + past.rest
+  text = pair(
+    2000,
+    m => wave(40, joins - 20, m),
+    m => {
+      if m < past.until {
+        F64(past.percent) * wave(past.period, 100, m)
+      } else {
+        wave(40, joins, m)
+      }
+    },
+  )
+
+  [_, later] = search(text) else panic("there should be two")
+  later
+}
+
+test "whatever a follower did before, and however it stopped, it isn't first" (past: Past) {
+  later = wobble_after(past)
+  expect later.suspects.size == 2 and later.suspect(1)?.delay != 0
+
+  // A shorter rest may be counted as part of the earlier wave's last cycle.
+  expect past.rest < 2 * max(past.period, 40) or later.is_timed()
+}
+
+test "the tail of a slow wave isn't a start, even over half a cycle after the last that's counted" {
+  expect not wobble_after(Past { period: 100, percent: 1, until: 968, rest: 2 }).is_timed()
 }

@@ -14,10 +14,11 @@ pub const most_amplification = 2
 // Only `examine` can make a Finding, so its claims cover every verdict on the page.
 pub type Finding {
   pub readonly spells: List<Spell>,
-  pub readonly span: Span,     // From the start of the first spell to the end of the last.
-  pub readonly began: Size,    // The minute at which the swing first stood out.
-  pub readonly stretch: Span,  // The time between gaps in which it began.
-  pub readonly period: Int,    // The mean length of a counted cycle, in seconds.
+  pub readonly span: Span,       // From the start of the first spell to the end of the last.
+  pub readonly began: Size,      // The minute at which the swing first stood out.
+  pub readonly stretch: Span,    // The time between gaps in which it began.
+  pub readonly earlier: Spell?,  // The loop's last spell before these, in another wobble.
+  pub readonly period: Int,      // The mean length of a counted cycle, in seconds.
   pub readonly target: Wave,
   pub readonly measured: Wave,
   pub readonly command: Wave,
@@ -28,6 +29,8 @@ pub type Finding {
   claim not @spells.is_empty() and spells.are_in_order(@spells)
   // The verdict covers the time from the first counted cycle to the last, and no more.
   claim @span.from == spells.start(@spells[0]) and @span.to == spells.end(@spells[@spells.size - 1])
+  // It didn't begin until its earlier wave was over.
+  claim if @earlier is some(spell) { spells.end(spell) <= @began }
   // Its period is the mean of all its counted cycles, in whole seconds.
   claim @period
     == 60 * @spells.sum(spell => spells.end(spell) - spells.start(spell))
@@ -95,11 +98,12 @@ pub spec fn has_waves_of(finding: Finding, trend: Trend) -> Bool {
     and finding.command == shapes.average(trend.command, counted)
 }
 
-// `found` has spells from this trend's measurement.
-pub fn examine(trend: Trend, take found: List<Spell>) -> Finding {
+// `found` has spells from this trend's measurement, and `earlier` is its last one before those.
+pub fn examine(trend: Trend, take found: List<Spell>, take earlier: Spell? = none) -> Finding {
   require not found.is_empty()
   proved require spells.are_in_order(found)
-  claim result.spells == found
+  proved require if earlier is some(spell) { spells.end(spell) <= spells.start(found[0]) }
+  claim result.spells == found and result.earlier == earlier
   claim every spell in found {
     result.span.from <= spell.span().from and spell.span().to <= result.span.to
   }
@@ -119,6 +123,7 @@ pub fn examine(trend: Trend, take found: List<Spell>) -> Finding {
   measured = shapes.average(trend.measured, counted)
   command = shapes.average(trend.command, counted)
   (level, stretch) = (noise.measure(trend), trend.stretch_at(span.from))
+  afresh = Span { ..stretch, from: max(stretch.from, earlier?.span().to else 0) }
   seen = stalls.find_stalls(trend, span, level)
   is_sticking = not seen.is_empty() and 2 * stalled_minutes(seen) >= trend.minutes_read(span)
   is_amplifying = measured.shape != :square and command.swing > most_amplification * measured.swing
@@ -126,8 +131,9 @@ pub fn examine(trend: Trend, take found: List<Spell>) -> Finding {
   Finding {
     spells: found,
     span,
-    began: first_movement(trend, stretch, found[0], measured.swing, level),
+    began: first_movement(trend, afresh, found[0], measured.swing, level),
     stretch,
+    earlier,
     period: mean_period(found),
     target,
     measured,
@@ -149,12 +155,12 @@ fn mean_period(found: [Spell]) -> Int {
 // When the wave began. The cycles before the first counted one may be lopsided or faint, so the
 // wave is traced back from there until it's calm for half a cycle. A movement counts if it's two
 // fifths of the swing, and stands clear of the noise.
-fn first_movement(trend: Trend, stretch: Span, spell: Spell, swing: Int, level: Noise) -> Size {
-  claim stretch.has(result)
+fn first_movement(trend: Trend, within: Span, spell: Spell, swing: Int, level: Noise) -> Size {
+  claim within.has(result)
 
-  // From here on, minutes are counted from the start of the stretch, and nothing else is in reach.
-  signal = trend.measured[stretch.from..stretch.to]
-  (from, to) = (spell.span().from - stretch.from, spell.span().to - stretch.from)
+  // From here on, minutes are counted from the start of `within`, and nothing else is in reach.
+  signal = trend.measured[within.from..within.to]
+  (from, to) = (spell.span().from - within.from, spell.span().to - within.from)
   period = spell.period() / 60
   least = max((2 * max(swing, cycles.least_swing)).ceil_div(5), level.times(6))
   var began: Size = from
@@ -168,7 +174,7 @@ fn first_movement(trend: Trend, stretch: Span, spell: Spell, swing: Int, level: 
     if is_swinging(signal, minute, period, least) { began = minute }
   }
 
-  stretch.from + began
+  within.from + began
 }
 
 // Whether the signal has moved by `least` in the last third of a cycle. Any wave moves that fast
@@ -176,6 +182,13 @@ fn first_movement(trend: Trend, stretch: Span, spell: Spell, swing: Int, level: 
 fn is_swinging(signal: [Reading], minute: Size, period: Int, least: Int) -> Bool {
   before = max(minute - period.ceil_div(3), 0)
   (signal[minute] - signal[before]).abs() >= least
+}
+
+// Whether it began less than one of its earlier wave's cycles after the last that was counted. Its
+// first movement may then be just the tail of that wave.
+pub fn Finding.runs_on(self) -> Bool {
+  earlier = @earlier else return false
+  (@began - earlier.span().to) * 60 < earlier.period()
 }
 
 // Whether the target swings at least half as far as the measurement. The loop is then doing as it's

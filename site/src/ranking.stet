@@ -1,5 +1,6 @@
 // Ranks the loops of one wobble by how likely each is to be driving the rest.
 import ./findings { Finding }
+import ./spells
 
 // What's wrong inside a loop counts for most. Being first is weaker evidence than it seems, since
 // some other upset may have moved a loop just before the wobble reached it.
@@ -35,9 +36,12 @@ pub spec fn is_scored(suspect: Suspect) -> Bool {
     and suspect.points() == Clue.all.sum(clue => if clues.has(clue) { clue.points } else { 0 })
 }
 
-// It began less than one of its own periods after the first minute of its stretch.
+// It began less than one of its own periods after the first minute of its stretch, or less than
+// one of its earlier spell's periods after the end of that.
 pub spec fn began_too_soon(finding: Finding) -> Bool {
   60 * finding.began < 60 * finding.stretch.from + finding.period
+    or (finding.earlier is some(spell)
+      and 60 * finding.began < 60 * spells.end(spell) + spells.mean_seconds(spell))
 }
 
 // It has no delay, and no points for when it began.
@@ -79,7 +83,7 @@ pub fn rank(members: [Member]) -> List<Suspect> {
 
 // Without a calm cycle to look back on, a loop may have been swinging since before its readings.
 fn was_seen_to_begin(finding: Finding) -> Bool {
-  (finding.began - finding.stretch.from) * 60 >= finding.period
+  (finding.began - finding.stretch.from) * 60 >= finding.period and not finding.runs_on()
 }
 
 fn weigh(member: Member, members: [Member], is_timed: Bool) -> Suspect {

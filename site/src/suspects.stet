@@ -22,7 +22,12 @@ pub view Suspects() {
     if desk.focused is some(index) and study.wobble(index) is some(wobble) {
       if not wobble.is_timed() {
         <p class="hint">
-          "{words.untimed}. A loop began within a cycle of a gap or of the first reading, so it may have been swinging already."
+          "{words.untimed}. "
+          if wobble.suspects.any(suspect => suspect.finding.runs_on()) {
+            "A loop's earlier wave ran straight into this one, so there's no telling where this one began."
+          } else {
+            "A loop began within a cycle of a gap or of the first reading, so it may have been swinging already."
+          }
         </p>
       }
       <div class="ranking tint-{index % 6}" class.own-tags={not study.is_made_up}>

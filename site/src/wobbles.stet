@@ -82,7 +82,7 @@ pub fn find_wobbles(recorded: [Trend]) -> List<Wobble> {
   trends = recorded.map(strays.without_strays)
   sightings = search(trends)
   grouped = groups.group(sightings)
-  found = grouped.map(members => investigate(members, trends))
+  found = grouped.map(members => investigate(members, sightings, trends))
   prove every j in 0..found.size {
     every i in 0..j { promises.share_no_cycle(found[i], found[j]) }
   } by {
@@ -118,13 +118,16 @@ fn search(trends: [Trend]) -> List<Sighting> {
   sightings
 }
 
-fn investigate(sightings: [Sighting], trends: [Trend]) -> Wobble {
+// `all` has the sightings of every wobble.
+fn investigate(sightings: [Sighting], all: [Sighting], trends: [Trend]) -> Wobble {
   proved require are_real(sightings, trends) and not sightings.is_empty()
+  proved require groups.are_in_order(all)
   proved require groups.share_period(sightings) and groups.are_in_order(sightings)
   claim promises.is_ranked(result.suspects) and promises.is_honest_about_starts(result.suspects)
   claim promises.has_one_period(result) and promises.lists_loops_once(result)
   claim every each in sightings { has_sighting(result, each) }
   claim every each in result.suspects { comes_from(each.finding, each.loop_index, sightings) }
+  claim every each in result.suspects { knows_its_past(each.finding, each.loop_index, all) }
   claim every suspect in result.suspects {
     promises.is_fair(suspect.finding, suspect.loop_index, trends)
   }
@@ -137,7 +140,7 @@ fn investigate(sightings: [Sighting], trends: [Trend]) -> Wobble {
   }
 
   wobble = Wobble {
-    suspects: ranking.rank(examine_each(sightings, trends)),
+    suspects: ranking.rank(examine_each(sightings, all, trends)),
     span,
     period: minutes * 60 / count,
   }
@@ -147,8 +150,9 @@ fn investigate(sightings: [Sighting], trends: [Trend]) -> Wobble {
 }
 
 // A loop may have several spells in one wobble, and gets one finding for them all.
-fn examine_each(sightings: [Sighting], trends: [Trend]) -> List<Member> {
+fn examine_each(sightings: [Sighting], all: [Sighting], trends: [Trend]) -> List<Member> {
   proved require are_real(sightings, trends) and groups.are_in_order(sightings)
+  proved require groups.are_in_order(all)
   claim every member in result { promises.is_fair(member.finding, member.loop_index, trends) }
   claim every each in sightings {
     any member in result {
@@ -157,6 +161,7 @@ fn examine_each(sightings: [Sighting], trends: [Trend]) -> List<Member> {
   }
 
   claim every member in result { comes_from(member.finding, member.loop_index, sightings) }
+  claim every member in result { knows_its_past(member.finding, member.loop_index, all) }
   claim result.all_distinct(member => member.loop_index)
 
   var members = List<Member>()
@@ -172,7 +177,11 @@ fn examine_each(sightings: [Sighting], trends: [Trend]) -> List<Member> {
     own = sightings.filter(each => each.loop_index == loop_index).map(each => each.spell)
     prove every each in sightings { each.loop_index != loop_index or own.has(each.spell) }
     if own.is_empty() { continue }
-    members.push(Member { loop_index, finding: findings.examine(trend, own) })
+    from = own[0].span().from
+    earlier = all
+      .find_last_where(each => each.loop_index == loop_index and each.spell.span().to <= from)
+      .map(at => all[at].spell)
+    members.push(Member { loop_index, finding: findings.examine(trend, own, earlier: earlier) })
   }
 
   members
@@ -202,6 +211,15 @@ spec fn sights_everything(sightings: [Sighting], trends: [Trend]) -> Bool {
 // Each of the finding's spells is one of the sightings of that loop.
 spec fn comes_from(finding: Finding, loop_index: Size, sightings: [Sighting]) -> Bool {
   every spell in finding.spells { sightings.has(Sighting { loop_index, spell }) }
+}
+
+// No spell of that loop comes between the finding's earlier one and its own.
+spec fn knows_its_past(finding: Finding, loop_index: Size, all: [Sighting]) -> Bool {
+  every each in all {
+    if each.loop_index == loop_index and spells.end(each.spell) <= finding.span.from {
+      finding.earlier is some(last) and spells.end(each.spell) <= spells.end(last)
+    }
+  }
 }
 
 spec fn has_sighting(wobble: Wobble, sighting: Sighting) -> Bool {
