@@ -160,3 +160,15 @@ test "whatever a follower did before, and however it stopped, it isn't first" (p
 test "the tail of a slow wave isn't a start, even over half a cycle after the last that's counted" {
   expect not wobble_after(Past { period: 100, percent: 1, until: 968, rest: 2 }).is_timed()
 }
+
+test "a source whose swing grows is still first" {
+  wobble = only_wobble(
+    pair(1400, m => wave(40, 60, m) * if m < 620 { 0.5 } else { 3.0 }, m => wave(40, 300, m))
+  )
+  expect ranks(wobble) == [(0, :following, 0), (1, :following, 240)] and wobble.began() == 66
+}
+
+test "nobody is first if a growing swing is there from the first row" {
+  text = pair(1400, m => (0.5 + F64(m) / 300.0) * wave(40, 0, m), m => wave(40, 200, m))
+  expect ranks(only_wobble(text)) == [(0, :following, none), (1, :following, none)]
+}
