@@ -29,6 +29,8 @@ pub type Finding {
   claim not @spells.is_empty() and spells.are_in_order(@spells)
   // The verdict covers the time from the first counted cycle to the last, and no more.
   claim @span.from == spells.start(@spells[0]) and @span.to == spells.end(@spells[@spells.size - 1])
+  // It had begun by the end of its second counted cycle.
+  claim @began <= @spells[0].cycles[1].to
   // It didn't begin until its earlier wave was over.
   claim if @earlier is some(spell) { spells.end(spell) <= @began }
   // Its period is the mean of all its counted cycles, in whole seconds.
