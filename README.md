@@ -192,7 +192,8 @@ times in manual. A held or replaced value counts as a reading, even in the noise
    Otherwise they all have a delay. Finding the minute of a start is only tested, and so is picking
    that spell. So it isn't proved that the right loop is first, or that a loop which was swinging
    already is noticed. REVIEWS.md has a ramp and a sawtooth where each goes wrong.
-10. **A loop never begins before the end of its earlier cycles in another wobble.**
+10. **In each wobble, a loop has begun by the end of its second counted cycle,** and never begins
+    before the end of its earlier cycles in another wobble.
 
 **A good cell is never replaced, and no value is held for more than ten minutes.** Given which cells
 are lost, every brief dropout is held at the value before it, and nothing else is
@@ -253,8 +254,11 @@ returns: indexes and sums that aren't proved safe are checked as it runs, and wo
   and keys.
 
 A loop "began" when it first moved by the table's last limit within a third of a cycle, and then
-kept swinging. So a sudden upset in the half cycle before a wobble would make a loop seem early.
-That limit is only tested.
+kept swinging, or at the end of its second counted cycle if that's sooner. So a sudden upset in the
+half cycle before a wobble would make a loop seem early. The swing in that limit is the loop's
+average or, if it's less, the swing when a counted cycle first grew by under a quarter on the one
+before. So a wave that grows fast from the start, or whose small cycles aren't counted, can seem
+late. That limit is only tested, on generated growth too.
 
 ## The code
 

@@ -172,3 +172,29 @@ test "nobody is first if a growing swing is there from the first row" {
   text = pair(1400, m => (0.5 + F64(m) / 300.0) * wave(40, 0, m), m => wave(40, 200, m))
   expect ranks(only_wobble(text)) == [(0, :following, none), (1, :following, none)]
 }
+
+// After six cycles of 1%, the swing takes some minutes to grow.
+data Growth { from: Int, minutes: Int, times: Int }
+  where 320 <= from <= 900 and 1 <= minutes <= 600 and 2 <= times <= 40
+
+test "however far or fast a wave grows, it began with its first swing" (growth: Growth) {
+  // Over half of the file is calm, so that a large wave's curves aren't taken for noise.
+  source = List.filled_by(1400, m => {
+    done = F64((m - growth.from).clamp(0, growth.minutes)) / F64(growth.minutes)
+    0.5 * (1.0 + done * F64(growth.times - 1)) * wave(40, 60, m)
+  })
+
+  text = pair(2900, m => source.get(m) else 0.0, m => wave(40, 100, m))
+  expect search(text)[0].suspects.map(suspect => suspect.finding.began) == [66, 106]
+}
+
+test "two steady cycles are enough to show how a wave began" {
+  text = pair(1400, m => wave(40, 60, m) * if m < 180 { 0.5 } else { 3.0 }, m => wave(40, 80, m))
+  expect ranks(only_wobble(text)) == [(0, :following, 0), (1, :following, 20)]
+}
+
+test "a wave that keeps doubling has begun by the end of its second counted cycle" {
+  text = alone(m => cells(wave(40, 60, m) * 0.4 * F64(2.pow((m - 60).clamp(0, 160) / 40)), 0.0))
+  finding = only_wobble(text).suspects[0].finding
+  expect finding.began == finding.cycles()[1].to
+}

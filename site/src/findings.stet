@@ -156,15 +156,16 @@ fn mean_period(found: [Spell]) -> Int {
 
 // When the wave began. The cycles before the first counted one may be lopsided or faint, so the
 // wave is traced back from there until it's calm for half a cycle. A movement counts if it's two
-// fifths of the swing, and stands clear of the noise.
+// fifths of the swing that the wave first settled at, and stands clear of the noise.
 fn first_movement(trend: Trend, within: Span, spell: Spell, swing: Int, level: Noise) -> Size {
-  claim within.has(result)
+  claim within.has(result) and result <= spell.cycles[1].to
 
   // From here on, minutes are counted from the start of `within`, and nothing else is in reach.
   signal = trend.measured[within.from..within.to]
   (from, to) = (spell.span().from - within.from, spell.span().to - within.from)
   period = spell.period() / 60
-  least = max((2 * max(swing, cycles.least_swing)).ceil_div(5), level.times(6))
+  early_swing = min(swing, settled_swing(trend, spell))
+  least = max((2 * max(early_swing, cycles.least_swing)).ceil_div(5), level.times(6))
   var began: Size = from
   while not is_swinging(signal, began, period, least) {
     began += 1
@@ -176,7 +177,21 @@ fn first_movement(trend: Trend, within: Span, spell: Spell, swing: Int, level: N
     if is_swinging(signal, minute, period, least) { began = minute }
   }
 
-  within.from + began
+  // A wave that's still growing fast has begun all the same, once two of its cycles are counted.
+  min(within.from + began, spell.cycles[1].to)
+}
+
+// How far the wave swung when it first grew by under a quarter from one cycle to the next. Its very
+// first cycle won't do, since a wave that builds up is first counted at any size, by chance.
+fn settled_swing(trend: Trend, spell: Spell) -> Int {
+  var before = 0
+  for cycle in spell.cycles {
+    swing = trend.measured[cycle.peak] - trend.measured[cycle.trough]
+    if 4 * swing < 5 * before { return max(before, swing) }
+    before = swing
+  }
+
+  before
 }
 
 // Whether the signal has moved by `least` in the last third of a cycle. Any wave moves that fast

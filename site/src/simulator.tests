@@ -94,11 +94,11 @@ fn checksum(found: [Wobble]) -> Int {
 }
 
 const checksums: List<Int> = [
-  694268, 705259, 948844, 864103, 790932, 980046, 205159, 511701, 86833, 286923, 185110, 363294,
-  737198, 149892, 942415, 859933, 443048, 657382, 409379, 203335, 645223, 269047, 697679, 673291,
-  749213, 970165, 781351, 385317, 9703, 845542, 830348, 545817, 487164, 252324, 983330, 344898,
-  155524, 859600, 873322, 579077, 733247, 178167, 317447, 122737, 305757, 407358, 933457, 454676,
-  595223, 92331, 753850, 860755,
+  485400, 955505, 451332, 482197, 790932, 980046, 205159, 513559, 244512, 655192, 624779, 717930,
+  737198, 756727, 267869, 975096, 443048, 462634, 409379, 671872, 127644, 462983, 271570, 952400,
+  693754, 970165, 781351, 385317, 190116, 372424, 830348, 545817, 637089, 455606, 527580, 344898,
+  918149, 859600, 634272, 95506, 733247, 69640, 533865, 122166, 305757, 447120, 573126, 202766,
+  506526, 35695, 938560, 860755,
 ]
 
 test "in every week, each cycle, stall, verdict, start and point is the one on record" {

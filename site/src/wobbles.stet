@@ -89,6 +89,12 @@ pub fn find_wobbles(recorded: [Trend]) -> List<Wobble> {
     stay_apart(found[i], grouped[i], found[j], grouped[j])
   }
 
+  prove every i in 0..found.size {
+    every j in 0..found.size { promises.begins_afresh(found[i], found[j]) }
+  } by {
+    stay_afresh(found[i], found[j], grouped[j], sightings)
+  }
+
   prove every each in sightings {
     any wobble in found { has_sighting(wobble, each) }
   }
@@ -240,6 +246,16 @@ proof fn stay_apart(one: Wobble, ours: [Sighting], other: Wobble, theirs: [Sight
   require every each in one.suspects { comes_from(each.finding, each.loop_index, ours) }
   require every each in other.suspects { comes_from(each.finding, each.loop_index, theirs) }
   claim promises.share_no_cycle(one, other)
+}
+
+proof fn stay_afresh(one: Wobble, other: Wobble, theirs: [Sighting], all: [Sighting]) {
+  require every each in one.suspects { knows_its_past(each.finding, each.loop_index, all) }
+  require every each in other.suspects { comes_from(each.finding, each.loop_index, theirs) }
+  require every member in theirs {
+    any given in all { identical(member, given) }
+  }
+
+  claim promises.begins_afresh(one, other)
 }
 
 proof fn stay_spared(wobble: Wobble, trends: [Trend]) {
