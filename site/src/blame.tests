@@ -3,8 +3,8 @@ import math { tau }
 import test_tabs { css, open_tab }
 import ./findings { Verdict }
 import ./plant { Loop }
-import ./samples { op, pv, search, sp, with_cells }
-import ./screen { drop_file, open_wobble }
+import ./samples { mode, op, pv, search, sp, through, with_cells }
+import ./screen { drop_file, edges, open_wobble }
 import ./wobbles { Wobble }
 
 fn wave(period: Int, start: Int, minute: Int) -> F64 {
@@ -197,4 +197,30 @@ test "a wave that keeps doubling has begun by the end of its second counted cycl
   text = alone(m => cells(wave(40, 60, m) * 0.4 * F64(2.pow((m - 60).clamp(0, 160) / 40)), 0.0))
   finding = only_wobble(text).suspects[0].finding
   expect finding.began == finding.cycles()[1].to
+}
+
+test "MANUAL and IMAN are manual, and an unknown word is still a lost cell" {
+  (minutes, word, expected) = each(
+    (through(400, 409), "MANUAL", (Verdict.manual, 45)),
+    (through(400, 400), "iman", (Verdict.manual, 45)),
+    (through(400, 409), "Bad", (Verdict.tuning, 90)),
+  )
+  expect verdict_and_points(with_cells(hunter(60), minutes, mode, word)) == expected
+}
+
+test "a time in MANUAL is hatched, and isn't put down to tuning" with test_tabs {
+  tab = open_tab("/")
+  drop_file(tab, with_cells(hunter(60), through(400, 409), mode, "MANUAL"))
+  expect edges(tab, ".wall", ".manual-time") == [(400, 410)]
+  open_wobble(tab, 0)
+  expect tab.is_visible("A was in manual") and tab.is_visible("45 points as a source")
+}
+
+test "a source that stays in Manual has no gap, and leads its card" with test_tabs {
+  text = pair(800, m => wave(40, 60, m), m => 0.8 * wave(40, 80, m))
+  steady = with_cells(text, through(0, 799), op, "50")
+  tab = open_tab("/")
+  drop_file(tab, with_cells(steady, through(30, 799), mode, "Manual"))
+  expect tab.count(css(".gap")) == 0
+  expect tab.texts(css(".wobble-card .lead")) == ["Probably enters at A, in manual"]
 }
