@@ -49,6 +49,29 @@ test "bad cells in any one column make a gap unless they're held, in their own l
   expect file.trends.map(gaps) == [[(0, 1), (30, 41)], []] and file.trends[0].manual.is_empty()
 }
 
+// What may come before or after MAN in a mode. The known automatic ones are among them.
+const mode_parts: List<Text> = ["I", "ual", "AUTO", "CAS", "M", "a", "/", " ", "É", "1"]
+type Part = Int where 0 <= it < 10
+type Parts = List<Part> where it.size <= 3
+
+fn spelled(parts: [Part]) -> Text { parts.map(at => mode_parts[at]).join("") }
+
+// A file in AUTO, but for this word from minute 20 to 39.
+fn in_mode(word: Str) -> Trend {
+  whole = samples.written(samples.numbered(1), 0, 60, (_, _) => "50,50,50,AUTO")
+  opened(samples.with_cells(whole, through(20, 39), samples.mode, word)).trends[0]
+}
+
+test "any mode with MAN in it, in either case, is manual" (before: Parts, after: Parts) {
+  trend = in_mode("{spelled(before)}{each("MAN", "man", "Man", "mAN")}{spelled(after)}")
+  expect trend.manual == [Span { from: 20, to: 40 }] and gaps(trend).is_empty()
+}
+
+test "any other unknown mode is lost" {
+  trend = in_mode(each("Automatic", "CASCADE", "MA", "M AN", "NAM", "Hand", "0"))
+  expect trend.manual.is_empty() and gaps(trend) == [(20, 40)]
+}
+
 // In one of a loop's four columns, or in whole rows if `column` is 4.
 data Dropout { column: u8, from: u8, minutes: u8 } where column <= 4 and from < 60 and minutes <= 13
 
