@@ -45,7 +45,8 @@ to the week. Opening a file or going back shows the whole time, with no selectio
 - **The Range row** gives, under PV, the low end, the high end and any unit, for both SP and PV. OP
   runs from 0 to 100. Readings are rounded to the nearest 0.01% of their range, halves up, and are
   shown finely enough to tell 0.1% of it.
-- **MAN is manual, and AUTO and CAS are automatic,** in either case.
+- **Any mode with MAN in it is manual,** as MANUAL and IMAN are, and AUTO and CAS are automatic. They
+  may be in either case. Any other word is a lost cell.
 
 A file that breaks this form is refused, with what's wrong and on which line, and the page stays as
 it was. Where the form leaves room for doubt:
@@ -162,7 +163,7 @@ times in manual. A held or replaced value counts as a reading, even in the noise
 1. **A loop in manual is never accused of bad tuning.** A verdict covers the time from the loop's
    first counted cycle in a wobble to its last. One minute of manual in that time rules out both
    that verdict and any points for its tuning. A loop is only said to be in manual if it was. In a
-   file, only MAN is manual. Any other word for it, such as MANUAL, is a lost cell.
+   file, a word for manual that has no MAN in it, such as HAND, is a lost cell.
 2. **An oscillation needs several complete, regular cycles.** A spell has at least five, end to end,
    and none lasts over a third longer than another. In each, the measurement rises, falls by at
    least its limit, and rises again. No cycle is counted twice, in one wobble or in two.

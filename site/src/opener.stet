@@ -72,7 +72,8 @@ view Form() {
       "It's UTF-8, and Time comes first. Times are whole minutes, each later than the last, and cover from an hour to a week."
     </li>
     <li>
-      "Each of up to 60 loops has a target (SP), a measurement (PV), a command (OP) and a mode, which is MAN, AUTO or CAS. Other columns are ignored."
+      "Each of up to 60 loops has a target (SP), a measurement (PV), a command (OP) and a mode. Other columns are ignored. "
+      "Any mode with MAN in it, in either case, is manual, as MANUAL and IMAN are. AUTO and CAS are automatic, and any other word is a lost cell."
     </li>
     <li>
       "Under PV, the Range row gives the range and any unit of both SP and PV. OP runs from 0 to 100."

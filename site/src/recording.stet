@@ -200,8 +200,8 @@ fn Tape.record(edit self, row: [Text], columns: Columns, range: Gauge, valve: Ga
 
 // Whether it's manual, or none if it isn't a known mode.
 fn read_mode(mode: Str) -> Bool? {
-  if mode.equals_no_case_ascii("MAN") { return true }
-  if mode.equals_no_case_ascii("AUTO") or mode.equals_no_case_ascii("CAS") { false } else { none }
+  if mode.equals_no_case_ascii("AUTO") or mode.equals_no_case_ascii("CAS") { return false }
+  if mode.upper_ascii().contains("MAN") { true } else { none }
 }
 
 fn Tape.finish(self) -> Trend {
