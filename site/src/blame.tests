@@ -224,3 +224,39 @@ test "a source that stays in Manual has no gap, and leads its card" with test_ta
   expect tab.count(css(".gap")) == 0
   expect tab.texts(css(".wobble-card .lead")) == ["Probably enters at A, in manual"]
 }
+
+test "dropouts that keep in step with a smooth wave don't make it stick" with test_tabs {
+  smooth = alone(m => cells(wave(40, 60, m), 3.0 * wave(40, 58, m)))
+  text = with_cells(smooth, through(0, 799).filter(m => (m + 5) % 20 < 10), pv, "Bad")
+  expect only_wobble(text).suspects[0].finding.stalls.is_empty()
+
+  tab = open_tab("/")
+  drop_file(tab, text)
+  open_wobble(tab, 0)
+  expect tab.count(css(".stall, .ruler, .valve-plot figcaption b")) == 0
+}
+
+// The measurement jumps a minute after each multiple of eight, and is lost at this remainder.
+fn sticky_but_for(lost: Int?) -> Text {
+  text = alone(
+    m => cells(
+      if m < 65 { 0.0 } else if (m - 1) % 16 < 8 { -2.0 } else { 2.0 },
+      if m < 64 { 0.0 } else { 2.0 - F64((m % 16 - 8).abs()) / 2.0 },
+    )
+  )
+
+  with_cells(text, through(65, 799).filter(m => lost == m % 8), pv, "Bad")
+}
+
+test "a valve still sticks with a measurement lost in the middle of each stall" with test_tabs {
+  tab = open_tab("/")
+  drop_file(tab, sticky_but_for(each(none, some(4))))
+  open_wobble(tab, 0)
+  expect tab.is_visible("A probably sticks")
+  expect tab.texts(css(".reason"))[0].starts_with("90 times,")
+  expect tab.texts(css(".valve-plot figcaption b")) == ["4.0%"]
+}
+
+test "it isn't said to stick if each jump is from a held measurement" {
+  expect only_wobble(sticky_but_for(0)).suspects[0].finding.verdict == :following
+}
