@@ -257,9 +257,12 @@ pub proof fn nobody_is_framed(trend: Trend, finding: Finding) {
     finding.verdict != :sticking
   }
 
+  // A response that was never seen to jump doesn't stick, whatever it did in a gap or a dropout.
   claim if every t in 1..trend.measured.size {
     trend.in_gap[t - 1]
       or trend.in_gap[t]
+      or trend.held.measured.has(t - 1)
+      or trend.held.measured.has(t)
       or (trend.measured[t] - trend.measured[t - 1]).abs() < stalls.jump_limit(trend)
   } {
     finding.verdict != :sticking

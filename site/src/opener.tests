@@ -8,7 +8,8 @@ test "the page shows the file's form, and a file that's chosen takes the place o
   tab = open_tab("/?week=7")
   tab.click("Open a file")
   expect tab.texts(css("pre"))[0].words().list() == small.words().list()
-  expect tab.texts(css(".opener li"))[1].contains("Any mode with MAN in it, in either case, is manual")
+  expect tab.texts(css(".opener li"))[1]
+    .contains("Any mode with MAN in it, in either case, is manual")
   expect tab.texts(css(".opener li"))[3].contains("up to ten lost minutes in a row are held")
   tab.add_file("unit 4.csv", "text/csv", each(small, samples.small_in_disguise()).bytes)
   tab.type(css("input[type=file]"), "unit 4.csv")

@@ -43,7 +43,7 @@ pub spec fn jump_limit(trend: Trend) -> Int { max(100, noise.measure(trend).time
 
 // The command moves the same way every minute, and far, while the response goes nowhere and then
 // jumps. There's no gap from the minute that its push is counted from to the jump. Six of its
-// minutes end in a measurement that was read, and not held.
+// minutes end in a measurement that was read, and not held, and so are both ends of its jump.
 pub spec fn is_stuck(trend: Trend, stall: Stall) -> Bool {
   (first, last, command, measured) = (stall.first, stall.last, trend.command, trend.measured)
   first + 6 <= last < measured.size - 1
@@ -54,6 +54,7 @@ pub spec fn is_stuck(trend: Trend, stall: Stall) -> Bool {
       or every t in first..last { command[t + 1] < command[t] })
     and every t in first..=last { (measured[t] - measured[first]).abs() <= still_limit(trend) }
     and (measured[last + 1] - measured[last]).abs() >= jump_limit(trend)
+    and not (trend.held.measured.has(last) or trend.held.measured.has(last + 1))
 }
 
 pub fn find_stalls(trend: Trend, during: Span, level: Noise) -> List<Stall> {
