@@ -69,10 +69,11 @@ Lines run on through held minutes, with no shading, and the cursor has "(held)" 
 that's held. The search goes on with the held values, so they don't end a stretch or a spell. A held
 MAN counts as manual, and is hatched.
 
-There's one exception, since sticking is suggested only when the response stays still. A held
-measurement looks still whatever the valve does, so a stall may have held minutes, but needs six
-after its first in which the measurement was really read. This changes nothing in a file that only
-loses whole rows.
+Stalls are the exception, since nobody knows what happened during a dropout. A held measurement
+looks still whatever the valve does, and then jumps as it catches up. So a stall may have held
+minutes, but needs six after its first in which the measurement was really read. Its jump only
+counts if the measurement was really read both at that minute and at the one before. This changes
+nothing in a file that only loses whole rows.
 
 **Gaps.** A loop has a gap at each minute where one of its four cells is lost and isn't held. Its
 lines and plots break there, the gap is shaded, and the cursor reads "No reading" for all three
@@ -128,8 +129,9 @@ None of these comes up in the 52 weeks, but each would with other trends:
   response, as a flow's is. With a sticking valve planted in LC-202, it blames the tuning of FC-203.
 - **No wobble is found in a loop whose gaps come every five cycles,** or in a file whose rows are
   twelve minutes apart or more, where nothing is held.
-- **Dropouts can hide sticking.** A held command isn't moving, so it ends a stall, and a held
-  measurement can put off the jump until the command has turned.
+- **Dropouts can hide sticking.** A held command isn't moving, so it ends a stall. A real stall is
+  also lost if its measurement is held, or is a stray, at its jump or the minute before. A valve
+  that loses about half of its stalls that way isn't said to stick, and no push is shown.
 - **A spell needn't be the longest possible.** Of cycles that last 30, 30, 40, 40, 40, 41, 40, 40
   and 40 minutes, it counts the first five, and not the last seven.
 
@@ -172,8 +174,8 @@ times in manual. A held or replaced value counts as a reading, even in the noise
    while the measurement stays within its limit for staying still. The next minute, it jumps by at
    least its limit for a jump. Stalls have to fill half of the time that the verdict covers, not
    counting gaps, and a loop earns points for sticking only with that verdict. Six of a stall's
-   minutes must end in a measurement that was really read. The rest may be held, and the jump may
-   just be the end of a dropout, so dropouts can still make a smooth loop seem to stick.
+   minutes must end in a measurement that was really read, and the rest may be held. No stall ends
+   in a jump from or to a held measurement.
 4. **Five regular cycles in a row are never missed, if they're large enough and have no gap.** A
    wobble lists that loop, and counts at least one of the five. A cycle runs from halfway up one
    rise to halfway up the next (site/src/swings.stet). Each rise and fall has to reach the loop's

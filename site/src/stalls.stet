@@ -134,8 +134,12 @@ fn was_seen_still(trend: Trend, stall: Stall) -> Bool {
 }
 
 // A good controller also moves its valve while the measurement holds still, as it fights off a slow
-// change in load. What gives a stuck valve away is the jump when it breaks free.
+// change in load. What gives a stuck valve away is the jump when it breaks free. It has to be
+// read at both ends, since nobody knows what happened during a dropout.
 fn ends_in_jump(trend: Trend, stall: Stall, jump: Int) -> Bool {
   after = trend.measured.get(stall.last + 1) else return false
-  not trend.in_gap[stall.last + 1] and (after - trend.measured[stall.last]).abs() >= jump
+  not trend.in_gap[stall.last + 1]
+    and (after - trend.measured[stall.last]).abs() >= jump
+    and not trend.held.measured.has(stall.last)
+    and not trend.held.measured.has(stall.last + 1)
 }

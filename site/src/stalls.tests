@@ -102,9 +102,19 @@ test "a stall needs readings from the minute before it to its jump" {
 test "a stall goes on through held measurements, but six after its first have to be read" {
   (minutes, expected) = each(
     ([12, 13, 14].list(), [(1, 9), (10, 19)].list()),
-    ([17, 18, 19].list(), [(1, 9), (10, 19)].list()),
-    ([11, 13, 14, 19].list(), [(1, 9)].list()),
+    ([16, 17, 18].list(), [(1, 9), (10, 19)].list()),
+    ([11, 13, 14, 18].list(), [(1, 9)].list()),
   )
   held = Held { measured: Set.of(minutes.map(minute => Size(minute))) }
   expect stalls_in(Trend { ..waves.sticky_loop(22), held }) == expected
+}
+
+test "a jump only counts if the measurement was read at that minute and the one before" {
+  held = Held {
+    measured: Set.of(
+      each([19].list(), [20].list(), [17, 18, 19].list()).map(minute => Size(minute))
+    ),
+  }
+
+  expect stalls_in(Trend { ..waves.sticky_loop(22), held }) == [(1, 9)]
 }
