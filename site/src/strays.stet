@@ -45,8 +45,8 @@ fn mend(signal: [Reading], held: Set<Size>, in_gap: [Bool]) -> Column {
   for spike in spikes {
     // The reading before may have been mended, so a good one between two strays isn't a third.
     (from, to) = (spike.span.from, spike.span.to)
-    (before, after) = (mended.signal[from - 1], signal[to])
-    comes_back = (after - before).abs() < spike.height
+    (before, reading, after) = (mended.signal[from - 1], signal[from], signal[to])
+    comes_back = (after - before).abs() < min((reading - before).abs(), (reading - after).abs())
     if spike.height >= least_leap and comes_back and not recurs(spike, spikes) {
       for minute in from..to {
         mended.signal[minute] = (before + after) / 2

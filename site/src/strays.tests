@@ -30,6 +30,7 @@ test "a step, an overshoot and a movement of two readings are all real" {
 test "a good reading beside a stray, or between two, is kept" {
   expect changes_to([4800, 5200, 0, 5200, 5200]) == [(2, 5200)]
   expect changes_to([5000, 0, 5000, 0, 5000]) == [(1, 5000), (3, 5000)]
+  expect changes_to([5000, 0, 5100, 0, 5000]) == [(1, 5050), (3, 5050)]
 }
 
 test "a reading with only one neighbor is kept, whatever is stored in a gap" {
