@@ -180,7 +180,7 @@ times in manual. A held or replaced value counts as a reading, even in the noise
    wobble lists that loop, and counts at least one of the five. A cycle runs from halfway up one
    rise to halfway up the next (site/src/swings.stet). Each rise and fall has to reach the loop's
    limit, which is from 0.6% to 4%, depending on its noise. A fast wave or held values can raise
-   that limit, so even a clean wave of under 4% may be missed.
+   that limit, so even a clean wave of under 4% may be missed. So may pulses that pass for strays.
 5. **A wobble's loops share a period.** None of its spells has a mean period, in whole seconds,
    that's over 15% longer than another's.
 6. **A wobble lists each loop once,** in order of their points, and no clue counts twice.

@@ -42,12 +42,12 @@ fn mend(signal: [Reading], held: Set<Size>, in_gap: [Bool]) -> Column {
 
   var mended = Column { signal: signal.list(), held }
   spikes = find_spikes(signal, held, in_gap)
-  for spike in spikes {
+  for at, spike in spikes {
     // The reading before may have been mended, so a good one between two strays isn't a third.
     (from, to) = (spike.span.from, spike.span.to)
     (before, reading, after) = (mended.signal[from - 1], signal[from], signal[to])
     comes_back = (after - before).abs() < min((reading - before).abs(), (reading - after).abs())
-    if spike.height >= least_leap and comes_back and not recurs(spike, spikes) {
+    if spike.height >= least_leap and comes_back and not recurs(spikes, at) {
       for minute in from..to {
         mended.signal[minute] = (before + after) / 2
         mended.held.add(minute)
@@ -80,14 +80,19 @@ fn find_spikes(signal: [Reading], held: Set<Size>, in_gap: [Bool]) -> List<Spike
   spikes
 }
 
-// Whether enough spikes near it, counting itself, are at least half as tall.
-fn recurs(spike: Spike, spikes: [Spike]) -> Bool {
-  first = spikes.partition_point(other => other.span.from < spike.span.from - reach_minutes)
-  var alike = 0
-  for other in spikes[first..] {
-    if other.span.from > spike.span.from + reach_minutes { break }
-    if 2 * other.height >= spike.height { alike += 1 }
-    if alike == least_peaks { return true }
+// Whether enough spikes near the one at `at`, counting itself, are at least half as tall. Looking
+// outward from it finds a wave's other peaks at once.
+fn recurs(spikes: [Spike], at: Size) -> Bool {
+  spike = spikes[at]
+  var alike = 1
+  for step in [1, -1] {
+    var next = at + step
+    while spikes.get(next) is some(other) {
+      if (other.span.from - spike.span.from).abs() > reach_minutes { break }
+      if 2 * other.height >= spike.height { alike += 1 }
+      if alike == least_peaks { return true }
+      next += step
+    }
   }
 
   false
