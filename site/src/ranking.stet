@@ -98,6 +98,9 @@ fn weigh(member: Member, members: [Member], is_timed: Bool) -> Suspect {
   for other in members { earliest = min(earliest, other.finding.began) }
   delay = finding.began - earliest
 
+  // Saying this before the clues are gathered makes the proof much quicker.
+  prove (delay == 0) == every other in members { finding.began <= other.finding.began }
+
   var clues = List<Clue>()
   if finding.verdict == :sticking { clues.push(:sticks) }
   if finding.verdict == :tuning { clues.push(:amplifies) }
