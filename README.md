@@ -45,8 +45,8 @@ to the week. Opening a file or going back shows the whole time, with no selectio
 - **The Range row** gives, under PV, the low end, the high end and any unit, for both SP and PV. OP
   runs from 0 to 100. Readings are rounded to the nearest 0.01% of their range, halves up, and are
   shown finely enough to tell 0.1% of it.
-- **Any mode with MAN in it is manual,** as MANUAL and IMAN are, and AUTO and CAS are automatic. They
-  may be in either case. Any other word is a lost cell.
+- **Any mode with MAN in it is manual,** as MANUAL and IMAN are, and AUTO and CAS are automatic.
+  They may be in either case. Any other word is a lost cell.
 
 A file that breaks this form is refused, with what's wrong and on which line, and the page stays as
 it was. Where the form leaves room for doubt:
@@ -103,10 +103,10 @@ again the page can't tell who began first. A short rest may be counted as part o
 The search's limits were chosen for this simulator, and it has seen no real plant. Percentages are
 of an instrument's range.
 
-Apart from strays, readings aren't smoothed. Instead, each loop's limits allow for its own noise. That's the median,
-over its whole trend, of each measurement's distance from the mean of the one before and the one
-after, or the larger of the middle two. It's at most 0.5%, and is zero without three readings in a
-row. The limits on the command and on strays don't depend on it.
+Apart from strays, readings aren't smoothed. Instead, each loop's limits allow for its own noise.
+That's the median, over its whole trend, of each measurement's distance from the mean of the one
+before and the one after, or the larger of the middle two. It's at most 0.5%, and is zero without
+three readings in a row. The limits on the command and on strays don't depend on it.
 
 | The loop's limit for | Is the larger of | And |
 |-|-|-|
@@ -121,10 +121,10 @@ None of these comes up in the 52 weeks, but each would with other trends:
   can be taken for noise, and noise well over the cap can still make spells. Now and then, noise
   also takes a slow drift past the limit, which shows as a one-loop wobble with very long cycles.
 - **A glitch can't always be told from a movement.** A real one that lasts a single reading is
-  passed over, and so may regular pulses of one reading be, if they're over 144 minutes apart. A
-  glitch is believed if it lasts two readings, is next to a gap or an end of the file, or has five
-  like it within twelve hours. It can then change who's blamed. A stray just as a wave starts can
-  move that start by a minute.
+  passed over. Regular pulses of one reading may be too, if they're over 144 minutes apart. A glitch
+  is believed if it lasts two readings, is next to a gap or an end of the file, or has five like it
+  within twelve hours. It can then change who's blamed. A stray just as a wave starts can move that
+  start by a minute.
 - **Sticking in a slow loop isn't found, and the next loop may be blamed.** It needs a quick
   response, as a flow's is. With a sticking valve planted in LC-202, it blames the tuning of FC-203.
 - **No wobble is found in a loop whose gaps come every five cycles,** or in a file whose rows are
@@ -157,10 +157,10 @@ Each loop's noise is proved to be the median that Limits describes (site/src/noi
 
 The rules are about the trends as they were read, with their strays replaced, which may not be what
 the plant did. Only a single reading that's 0.6% above both of its neighbors, or below both, is ever
-replaced, and gaps and times in manual never change (site/src/strays.stet). Which of those readings
-are strays, and what replaces them, is only tested. So is turning a file's cells into readings and
-times in manual. A held or replaced value counts as a reading, even in the noise, except where rule
-3 says not.
+replaced, with any minutes for which it's held. Gaps and times in manual never change
+(site/src/strays.stet). Which of those readings are strays, and what replaces them, is only tested.
+So is turning a file's cells into readings and times in manual. A held or replaced value counts as a
+reading, even in the noise, except where rule 3 says not.
 
 1. **A loop in manual is never accused of bad tuning.** A verdict covers the time from the loop's
    first counted cycle in a wobble to its last. One minute of manual in that time rules out both
@@ -190,16 +190,17 @@ times in manual. A held or replaced value counts as a reading, even in the noise
 8. **No counted cycle, stall or start is in a gap.** Each cycle is found within a single stretch
    between gaps. A stall has no gap from the minute before it to its jump. No gap comes between a
    loop's start and its first counted cycle.
-9. **Nobody is first if a loop's start is less than a cycle after a gap, the first reading or its
-   earlier spell.** No loop of that wobble then has a delay, or points for beginning first or early.
-   Otherwise they all have a delay. Finding the minute of a start is only tested, and so is picking
-   that spell. So it isn't proved that the right loop is first, or that a loop which was swinging
-   already is noticed. REVIEWS.md has a ramp and a sawtooth where each goes wrong.
+9. **Nobody is first if a loop's start is less than a cycle after a gap or the first reading,** or
+   less than one of its earlier spell's cycles after that spell. No loop of that wobble then has a
+   delay, or points for beginning first or early. Otherwise they all have a delay. Finding the
+   minute of a start is only tested, and so is picking that spell. So it isn't proved that the right
+   loop is first, or that a loop which was swinging already is noticed. REVIEWS.md has a ramp and a
+   sawtooth where each goes wrong.
 10. **In each wobble, a loop has begun by the end of its second counted cycle,** and never begins
     before the end of its earlier cycles in another wobble.
 
-**A good cell is never replaced, and no value is held for more than ten minutes.** Given which cells
-are lost, every brief dropout is held at the value before it, and nothing else is
+**As a file is read, no good cell is replaced, and no value is held for more than ten minutes.**
+Given which cells are lost, every brief dropout is held at the value before it, and nothing else is
 (site/src/dropouts.stet). A loop has a gap exactly where a cell is lost and isn't held. Everywhere
 else, its target, measurement and command are each the file's own reading, or are marked as held
 (`Tape.finish` in site/src/recording.stet).
@@ -223,7 +224,7 @@ returns: indexes and sums that aren't proved safe are checked as it runs, and wo
 - **Dropouts, from the file to the page.** Files with generated bad cells and missing rows are
   compared with a slow model. Tests read back the unbroken lines, "(held)" and a held MAN's hatch.
 - **That a stray changes nothing.** With one generated in any column of a loop that sticks, hunts,
-  is led or follows, the verdicts and the order are the same. Tests read back its line and its value.
+  is led or follows, the verdicts and the order are the same. Tests read back its line and value.
 - **That gaps are left alone elsewhere.** With generated gaps, the whole answer is the same whatever
   is stored in them, and each stretch has the cycles and stalls that it would have by itself. Tests
   read back the broken lines, the shading, the scales and "No reading", and that the view is given
