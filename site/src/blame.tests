@@ -1,41 +1,12 @@
 // Who's blamed, and for what, when a file's trends are untidy.
-import math { tau }
 import test_tabs { css, open_tab }
 import ./findings { Verdict }
 import ./plant { Loop }
-import ./samples { mode, op, pv, search, sp, through, with_cells }
+import ./samples {
+  hunting, mode, one_loop, only_wobble, op, pv, search, sp, through, two_loops, wave, with_cells,
+}
 import ./screen { drop_file, edges, open_wobble }
 import ./wobbles { Wobble }
-
-fn wave(period: Int, start: Int, minute: Int) -> F64 {
-  if minute < start { 0.0 } else { (tau * F64(minute - start) / F64(period)).sin() }
-}
-
-// A loop's four cells, from how far its measurement and its command are from 50.
-fn cells(measured: F64, command: F64) -> Text {
-  "50,{(50.0 + measured).to_fixed(2)},{(50.0 + command).to_fixed(2)},AUTO"
-}
-
-// Loops A and B, whose commands equal their measurements.
-fn pair(minutes: Int, a: fn(Int) -> F64, b: fn(Int) -> F64) -> Text {
-  samples.written([("A", "0 to 100"), ("B", "0 to 100")], 0, minutes, (index, minute) => {
-    height = if index == 0 { a(minute) } else { b(minute) }
-    cells(height, height)
-  })
-}
-
-fn alone(cells_at: fn(Int) -> Text) -> Text {
-  samples.written([("A", "0 to 100")], 0, 800, (_, minute) => cells_at(minute))
-}
-
-fn hunter(start: Int) -> Text {
-  alone(m => cells(wave(40, start, m), 3.0 * wave(40, start, m)))
-}
-
-fn only_wobble(text: Str) -> Wobble {
-  [wobble] = search(text) else panic("there should be one wobble")
-  wobble
-}
 
 fn verdict_and_points(text: Str) -> (Verdict, Int) {
   suspect = only_wobble(text).suspects[0]
@@ -48,7 +19,7 @@ fn ranks(wobble: Wobble) -> List<(Int, Verdict, Int?)> {
 }
 
 fn leader_and_follower() -> Text {
-  pair(800, m => wave(40, 200, m), m => 0.8 * wave(40, 220, m))
+  two_loops(800, m => wave(40, 200, m), m => 0.8 * wave(40, 220, m))
 }
 
 test "one stray cell, in any column of either loop, changes no verdict or delay" {
@@ -62,7 +33,7 @@ test "one stray cell, in any column of either loop, changes no verdict or delay"
 }
 
 test "a stray target doesn't excuse a loop that hunts" {
-  expect verdict_and_points(with_cells(hunter(200), [430], sp, "0")) == (:tuning, 90)
+  expect verdict_and_points(with_cells(hunting(start: 200), [430], sp, "-20")) == (:tuning, 90)
 }
 
 test "a stray command doesn't get a follower accused in week 1" with test_tabs {
@@ -77,7 +48,7 @@ test "a stray command doesn't get a follower accused in week 1" with test_tabs {
 
 // B has a fast wave until minute `until`, and joins A's slow one at minute `joins`.
 fn one_wave_after_another(until: Int, joins: Int) -> Text {
-  pair(
+  two_loops(
     2000,
     m => wave(60, 1000, m),
     m => {
@@ -108,7 +79,7 @@ test "nobody is first where one wave runs straight into the next" with test_tabs
 test "a loop has to begin a whole cycle of its earlier wave after the last that's counted" {
   // That one ends at minute 1000, and the next wave stands out after six minutes.
   is_timed = [1018, 1019].map(joins => {
-    text = pair(
+    text = two_loops(
       2000,
       m => wave(40, 1000, m),
       m => {
@@ -133,7 +104,7 @@ data Past { period: Int, percent: Int, until: Int, rest: Int }
 fn wobble_after(past: Past) -> Wobble {
   // The earlier wave fills under half of the file, so that a fast one isn't taken for noise.
   joins = past.until + past.rest
-  text = pair(
+  text = two_loops(
     2000,
     m => wave(40, joins - 20, m),
     m => {
@@ -163,13 +134,13 @@ test "the tail of a slow wave isn't a start, even over half a cycle after the la
 
 test "a source whose swing grows is still first" {
   wobble = only_wobble(
-    pair(1400, m => wave(40, 60, m) * if m < 620 { 0.5 } else { 3.0 }, m => wave(40, 300, m))
+    two_loops(1400, m => wave(40, 60, m) * if m < 620 { 0.5 } else { 3.0 }, m => wave(40, 300, m))
   )
   expect ranks(wobble) == [(0, :following, 0), (1, :following, 240)] and wobble.began() == 66
 }
 
 test "nobody is first if a growing swing is there from the first row" {
-  text = pair(1400, m => (0.5 + F64(m) / 300.0) * wave(40, 0, m), m => wave(40, 200, m))
+  text = two_loops(1400, m => (0.5 + F64(m) / 300.0) * wave(40, 0, m), m => wave(40, 200, m))
   expect ranks(only_wobble(text)) == [(0, :following, none), (1, :following, none)]
 }
 
@@ -184,17 +155,19 @@ test "however far or fast a wave grows, it began with its first swing" (growth: 
     0.5 * (1.0 + done * F64(growth.times - 1)) * wave(40, 60, m)
   })
 
-  text = pair(2900, m => source.get(m) else 0.0, m => wave(40, 100, m))
+  text = two_loops(2900, m => source.get(m) else 0.0, m => wave(40, 100, m))
   expect search(text)[0].suspects.map(suspect => suspect.finding.began) == [66, 106]
 }
 
 test "two steady cycles are enough to show how a wave began" {
-  text = pair(1400, m => wave(40, 60, m) * if m < 180 { 0.5 } else { 3.0 }, m => wave(40, 80, m))
+  text =
+    two_loops(1400, m => wave(40, 60, m) * if m < 180 { 0.5 } else { 3.0 }, m => wave(40, 80, m))
   expect ranks(only_wobble(text)) == [(0, :following, 0), (1, :following, 20)]
 }
 
 test "a wave that keeps doubling has begun by the end of its second counted cycle" {
-  text = alone(m => cells(wave(40, 60, m) * 0.4 * F64(2.pow((m - 60).clamp(0, 160) / 40)), 0.0))
+  text =
+    one_loop(800, m => wave(40, 60, m) * 0.4 * F64(2.pow((m - 60).clamp(0, 160) / 40)), _ => 0.0)
   finding = only_wobble(text).suspects[0].finding
   expect finding.began == finding.cycles()[1].to
 }
@@ -205,19 +178,19 @@ test "MANUAL and IMAN are manual, and an unknown word is still a lost cell" {
     (through(400, 400), "iman", (Verdict.manual, 45)),
     (through(400, 409), "Bad", (Verdict.tuning, 90)),
   )
-  expect verdict_and_points(with_cells(hunter(60), minutes, mode, word)) == expected
+  expect verdict_and_points(with_cells(hunting(), minutes, mode, word)) == expected
 }
 
 test "a time in MANUAL is hatched, and isn't put down to tuning" with test_tabs {
   tab = open_tab("/")
-  drop_file(tab, with_cells(hunter(60), through(400, 409), mode, "MANUAL"))
+  drop_file(tab, with_cells(hunting(), through(400, 409), mode, "MANUAL"))
   expect edges(tab, ".wall", ".manual-time") == [(400, 410)]
   open_wobble(tab, 0)
-  expect tab.is_visible("A was in manual") and tab.is_visible("45 points as a source")
+  expect tab.is_visible("TC-7 was in manual") and tab.is_visible("45 points as a source")
 }
 
 test "a source that stays in Manual has no gap, and leads its card" with test_tabs {
-  text = pair(800, m => wave(40, 60, m), m => 0.8 * wave(40, 80, m))
+  text = two_loops(800, m => wave(40, 60, m), m => 0.8 * wave(40, 80, m))
   steady = with_cells(text, through(0, 799), op, "50")
   tab = open_tab("/")
   drop_file(tab, with_cells(steady, through(30, 799), mode, "Manual"))
@@ -226,7 +199,7 @@ test "a source that stays in Manual has no gap, and leads its card" with test_ta
 }
 
 test "dropouts that keep in step with a smooth wave don't make it stick" with test_tabs {
-  smooth = alone(m => cells(wave(40, 60, m), 3.0 * wave(40, 58, m)))
+  smooth = one_loop(800, m => wave(40, 60, m), m => 3.0 * wave(40, 58, m))
   text = with_cells(smooth, through(0, 799).filter(m => (m + 5) % 20 < 10), pv, "Bad")
   expect only_wobble(text).suspects[0].finding.stalls.is_empty()
 
@@ -238,11 +211,10 @@ test "dropouts that keep in step with a smooth wave don't make it stick" with te
 
 // The measurement jumps a minute after each multiple of eight, and is lost at this remainder.
 fn sticky_but_for(lost: Int?) -> Text {
-  text = alone(
-    m => cells(
-      if m < 65 { 0.0 } else if (m - 1) % 16 < 8 { -2.0 } else { 2.0 },
-      if m < 64 { 0.0 } else { 2.0 - F64((m % 16 - 8).abs()) / 2.0 },
-    )
+  text = one_loop(
+    800,
+    m => if m < 65 { 0.0 } else if (m - 1) % 16 < 8 { -2.0 } else { 2.0 },
+    m => if m < 64 { 0.0 } else { 2.0 - F64((m % 16 - 8).abs()) / 2.0 },
   )
 
   with_cells(text, through(65, 799).filter(m => lost == m % 8), pv, "Bad")

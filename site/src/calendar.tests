@@ -1,3 +1,5 @@
+import ./pairs
+
 const week = Calendar.from_monday
 
 expect week.moment(0) == "Mon 00:00" and week.moment(10_079) == "Sun 23:59"
@@ -15,5 +17,5 @@ test "a file's times have their dates, over the end of a month or a year" {
   dates = Calendar.from(time.parse("{start}T23:30:00Z") else panic("that's a time"))
   expect dates.stretch(Span { from: 0, to: 60 }) == expected
   expect dates.tick(29) == "23:59" and expected.ends_with("– {dates.tick(30)} 00:29")
-  expect dates.days(1471).map(day => (day.from, day.to)) == [(0, 30), (30, 1470), (1470, 1471)]
+  expect pairs.of_spans(dates.days(1471)) == [(0, 30), (30, 1470), (1470, 1471)]
 }

@@ -1,5 +1,6 @@
 import test_tabs { css, open_tab }
-import ./screen { open_wobble, points, show_hours, style_percent, trend_of, view_box }
+import ./screen { open_wobble, points, show_hours, style_percent, view_box }
+import ./weeks
 
 with test_tabs
 
@@ -11,7 +12,7 @@ test "each of the three lines has its own signal's every reading" {
   tab = open_tab("/")
   tab.click("FC-201 Fresh feed")
   show_hours(tab, 70, 72)
-  trend = trend_of(:fresh_feed)
+  trend = weeks.loop_trend(:fresh_feed)
   expect points(tab, ".closeup .target") == readings(trend.target, 4200, 4320)
   expect points(tab, ".closeup .measured") == readings(trend.measured, 4200, 4320)
   expect points(tab, ".closeup .command") == readings(trend.command, 4200, 4320)
@@ -24,7 +25,7 @@ test "the readout gives the values under the pointer, in the loop's own units" {
   screen.point_along(tab, 102, 0.25)
 
   // The flow meter reads up to 80 t/h.
-  trend = trend_of(:fresh_feed)
+  trend = weeks.loop_trend(:fresh_feed)
   expect tab.texts(css(".readout dd")) == [
     "{(F64(trend.target[4230]) * 0.008).to_fixed(2)} t/h",
     "{(F64(trend.measured[4230]) * 0.008).to_fixed(2)} t/h",
@@ -36,7 +37,7 @@ test "each counted cycle is numbered, and its band runs from one jump in the flo
   tab = open_tab("/")
   tab.click("FC-201 Fresh feed")
   show_hours(tab, 60, 100)
-  flow = trend_of(:fresh_feed).measured
+  flow = weeks.loop_trend(:fresh_feed).measured
 
   // The valve's first slip is only half a jump, and begins a short cycle that isn't counted.
   jumps = List.filled_by(2400, i => 3600 + i).filter(t => flow[t] - flow[t - 1] > 300)
@@ -90,7 +91,7 @@ test "each chart is scaled to the minutes in view, and labeled with its own top 
   tab = open_tab("/")
   tab.click("FC-201 Fresh feed")
   show_hours(tab, 70, 74)
-  trend = trend_of(:fresh_feed)
+  trend = weeks.loop_trend(:fresh_feed)
   (flow_low, flow_high) = with_margins(trend.measured[4200..4440])
   (low, high) = with_margins(trend.command[4200..4440])
   expect view_box(tab, ".measurement .plot") == [4200, -flow_high, 240, flow_high - flow_low]

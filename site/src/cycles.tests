@@ -1,8 +1,7 @@
+import ./pairs { Pairs }
 import ./waves
 
-fn bounds(signal: [Reading]) -> List<(Int, Int)> {
-  waves.cycles_of(signal).map(cycle => (Int(cycle.from), Int(cycle.to)))
-}
+fn bounds(signal: [Reading]) -> Pairs { pairs.of_cycles(waves.cycles_of(signal)) }
 
 test "a cycle runs from halfway up one rise to halfway up the next" {
   expect bounds(waves.square(20, 200, 60)) == [(10, 30), (30, 50)]

@@ -1,9 +1,10 @@
 import test_tabs { css, open_tab }
 import ./historian { Historian }
-import ./screen { open_wobble, points, selected_tags, show_hours, style_percent, trend_of }
+import ./screen { open_wobble, points, selected_tags, show_hours, style_percent }
 import ./story
 import ./trend { Reading }
 import ./waves
+import ./weeks
 
 with test_tabs
 
@@ -11,7 +12,7 @@ test "the valve plot has each minute's command across, and its measurement up" {
   tab = open_tab("/")
   tab.click("FC-201 Fresh feed")
   show_hours(tab, 70, 74)
-  trend = trend_of(:fresh_feed)
+  trend = weeks.loop_trend(:fresh_feed)
   expect points(tab, ".orbit")
     == List.filled_by(240, i => (Int(trend.command[4200 + i]), Int(trend.measured[4200 + i])))
 }
@@ -93,7 +94,7 @@ test "only the stalls that are wholly in view are marked, but all of them are me
   tab = open_tab("/")
   tab.click("FC-201 Fresh feed")
   show_hours(tab, 70, 74)
-  flow = trend_of(:fresh_feed).measured
+  flow = weeks.loop_trend(:fresh_feed).measured
   jumps = List.filled_by(240, i => 4201 + i).count(t => (flow[t] - flow[t - 1]).abs() > 300)
   expect tab.count(css(".valve-plot .stall")) == jumps - 1
   expect tab.has_text(css(".valve-plot figcaption"), "median of its 48 stalls")
@@ -160,7 +161,7 @@ test "a loop that obeys a swinging target is said to be following it"
 // Its dips are so brief that its average cycle is as level as its target.
 fn dipping_loop() -> historian.OneLoop {
   dips: List<Reading> = List.filled_by(800, t => if t % 100 == 99 { 4700 } else { 5000 })
-  historian.OneLoop { opening: waves.trend_of(dips, waves.flat(800)) }
+  historian.OneLoop { opening: waves.measuring(dips) }
 }
 
 test "a steady target is never given as the reason" with Historian = dipping_loop() {

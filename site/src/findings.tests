@@ -70,14 +70,14 @@ test "a wave that opens with a dip began half a cycle before its first counted r
   dipping = waves.delayed(100, waves.square(20, 300, 200))
   rising = waves.delayed(100, waves.square(20, -300, 200))
   for (signal, first_rise) in [(dipping, 110), (rising, 100)] {
-    finding = finding_for(waves.trend_of(signal, waves.flat(300)))
+    finding = finding_for(waves.measuring(signal))
     expect (finding.began, finding.span.from) == (100, first_rise)
   }
 }
 
 test "a lopsided first cycle isn't counted, but the wave still began with it" {
   signal = waves.flat(100) + List.filled(3, 5150) + waves.square(20, 300, 200)
-  finding = finding_for(waves.trend_of(signal, waves.flat(303)))
+  finding = finding_for(waves.measuring(signal))
   expect (finding.began, finding.span.from) == (100, 113)
 }
 
@@ -91,13 +91,13 @@ test "a slow ramp, before a wave or as it starts, never makes it seem early" (ra
     List.filled_by(900, t => { wave[t] + ramp.height * (t - ramp.from).clamp(0, 100) / 100 })
 
   // A ramp that goes against the wave's first swing may hide that one, but not the second.
-  expect 300 <= finding_for(waves.trend_of(signal, waves.flat(900))).began <= 300 + period / 2
+  expect 300 <= finding_for(waves.measuring(signal)).began <= 300 + period / 2
 }
 
 test "a wave began with its first cycles, however many were too faint to count" {
   faint = waves.square(20, 58, 20 * each(1..=8))
   signal = waves.delayed(100, faint + waves.square(20, 64, 200))
-  expect finding_for(waves.trend_of(signal, waves.flat(signal.size))).began == 100
+  expect finding_for(waves.measuring(signal)).began == 100
 }
 
 test "every spell's cycles are counted, timed and averaged" {
@@ -118,7 +118,7 @@ test "a movement only begins a wave if it's 6 times the noise" (roughness: waves
   wave: List<Reading> = waves.square(20, -420, 260).map(reading => reading + 210)
   var signal = waves.with_noise_of(roughness, waves.delayed(40, wave))
   signal[632..640].fill(5000 - dip)
-  expect finding_for(waves.trend_of(signal, waves.flat(signal.size))).began == expected
+  expect finding_for(waves.measuring(signal)).began == expected
 }
 
 test "under normal noise, a valve is said to stick just if its command keeps moving" {

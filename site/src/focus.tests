@@ -1,6 +1,5 @@
-import ./simulator
-import ./story
 import ./waves
+import ./weeks
 
 // Loops 0 and 1 share a wobble from minute 110 to 490, and loop 2 has its own from 315 to 885.
 fn two_wobbles() -> List<Wobble> {
@@ -8,7 +7,7 @@ fn two_wobbles() -> List<Wobble> {
     waves.delayed(start, waves.square(period, 300, period * 20))
   })
 
-  wobbles.find_wobbles(signals.map(signal => waves.trend_of(signal, waves.flat(signal.size))))
+  wobbles.find_wobbles(signals.map(signal => waves.measuring(signal)))
 }
 
 fn looking_at(from: Size, to: Size, selected: Size? = none, opened: Size? = none) -> Size? {
@@ -39,7 +38,7 @@ test "whether a view is close depends on its length alone, and not on where it s
 // Otherwise the button that offers a loop's cycles would lead to a view with none of them.
 test "in every week, a wobble opens on counted cycles of each of its loops" {
   set_time_limit(120s)
-  found = wobbles.find_wobbles(simulator.run_week(story.for_week(each(1..=52))))
+  found = wobbles.find_wobbles(weeks.trends(each(1..=52)))
   for index, wobble in found {
     opening = opening_of(wobble, wobble.suspects[0].loop_index, 10_080)
     for suspect in wobble.suspects {

@@ -16,7 +16,7 @@ pub OneLoop is Historian {
       manual: @opening.manual,
     }
 
-    quiet = waves.trend_of(waves.flat(week_minutes), waves.flat(week_minutes))
+    quiet = waves.measuring(waves.flat(week_minutes))
     [first] + List.filled(Loop.all.size - 1, quiet)
   }
 }

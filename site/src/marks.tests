@@ -3,21 +3,17 @@
 //
 // In week 1, TC-303 is in three wobbles. In week 27, LC-505 is too, and has two spells in wobble B.
 import test_tabs { BrowserTab, css, open_tab }
-import ./cycles { Cycle }
+import ./pairs
 import ./plant { Loop }
 import ./screen { edges, open_wobble, points, show_hours, whole_number }
-import ./simulator
 import ./spells { Spell }
 import ./story
+import ./weeks
 
 with test_tabs
 
 fn spells_of(week: story.WeekNumber, subject: Loop) -> List<Spell> {
-  spells.find_spells(simulator.run_week(story.for_week(week))[Int(subject)])
-}
-
-fn bounds(counted: [Cycle]) -> List<(Int, Int)> {
-  counted.map(cycle => (Int(cycle.from), Int(cycle.to)))
+  spells.find_spells(weeks.loop_trend(subject, week: week))
 }
 
 fn numbers(from: Int, to: Int) -> List<Text> { List.filled_by(to - from + 1, i => "{from + i}") }
@@ -32,7 +28,7 @@ test "the close-up has a band on every cycle of a loop's week, in its own wobble
   tab.click("{subject.tag()} {subject.title}")
   expect band_counts(tab) == counts.list()
   expect edges(tab, ".measurement", ".cycle")
-    == bounds(spells_of(week, subject).flat_map(spell => spell.cycles))
+    == pairs.of_cycles(spells_of(week, subject).flat_map(spell => spell.cycles))
 }
 
 test "each wobble's cycles are numbered from 1, and that's how many the evidence averages" {
@@ -71,7 +67,7 @@ test "a cycle that's only partly in view is marked, and keeps its number" {
   show_hours(tab, 76, 85)
   expect tab.texts(css(".cycle")) == numbers(4, 7)
   expect edges(tab, ".measurement", ".cycle")
-    == bounds(spells_of(27, :sump)
+    == pairs.of_cycles(spells_of(27, :sump)
       .flat_map(spell => spell.cycles)
       .filter(cycle => { cycle.to > 76 * 60 and cycle.from < 85 * 60 }))
 }
@@ -81,7 +77,7 @@ fn expect_strip(tab: BrowserTab, subject: Loop, expected: [Spell]) {
   lane = "[data-loop='{subject.number}']"
   expect tab.count(css("{lane} .spell")) == expected.size
   if expected.is_empty() { return }
-  spans = expected.map(spell => (Int(spell.span().from), Int(spell.span().to)))
+  spans = pairs.of_spells(expected)
   expect edges(tab, lane, ".spell rect") == spans
   expect tab.bounding_boxes(css("{lane} .notches")).count(box => box.height > 2.0) == spans.size
 
@@ -96,7 +92,7 @@ test "the wall tints every spell of every loop, and notches each of its cycles" 
   set_time_limit(120s)
   week = each(1, 27)
   tab = open_tab("/?week={week}")
-  trends = simulator.run_week(story.for_week(week))
+  trends = weeks.trends(week)
   for subject in Loop.all {
     expect_strip(tab, subject, spells.find_spells(trends[Int(subject)]))
   }

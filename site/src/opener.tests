@@ -153,7 +153,7 @@ test "no run of clicks and keys breaks a file's page" {
 
   // The steps may reload the page or go back to the week, so the file is opened again and again.
   gaps = [16, 420, 432].flat_map(first => samples.through(first, first + 10))
-  text = samples.with_cells(samples.hunting(), gaps + [0, 200, 202, 799], 2, "Bad")
+  text = samples.with_cells(samples.hunting(), gaps + [0, 200, 202, 799], samples.pv, "Bad")
   for _ in 0..6 {
     tab.reload()
     drop_file(tab, text)

@@ -2,14 +2,15 @@
 import test_tabs { css, open_tab }
 import ./findings { Verdict }
 import ./noise
+import ./pairs
 import ./plant { Loop }
 import ./samples {
-  first_week, hunting, mode, op, opened, pv, search, sp, through, with_cells, without_rows,
+  first_week, hunting, mode, only_wobble, op, opened, pv, search, sp, through, with_cells,
+  without_rows,
 }
 import ./screen { drop_file, open_wobble }
-import ./simulator
-import ./story
 import ./trend { Span }
+import ./weeks
 import ./wobbles
 
 const fresh_feed = Int(Loop.fresh_feed)
@@ -18,14 +19,14 @@ const fresh_feed = Int(Loop.fresh_feed)
 fn one_day() -> Text { first_week(from: 3 * 1440, to: 4 * 1440) }
 
 test "week 1, written out exactly, has the same trends and the same wobbles" {
-  trends = simulator.run_week(story.for_week(1))
+  trends = weeks.trends(1)
   file = opened(first_week())
   expect file.trends == trends
   expect wobbles.find_wobbles(file.trends) == wobbles.find_wobbles(trends)
 }
 
 test "in a day from the middle of a wobble, only the loop that sticks has points" {
-  [wobble] = search(one_day()) else panic("there should be one wobble")
+  wobble = only_wobble(one_day())
   expect not wobble.is_timed() and wobble.suspects[0].loop_index == fresh_feed
   expect wobble.suspects[0].finding.verdict == :sticking
   expect wobble.suspects.map(suspect => suspect.points()) == [90] + List.filled(20, 0)
@@ -49,7 +50,7 @@ test "a valve still sticks with fifteen hours missing, and the other loops are a
   minutes = List.filled_by(gap.minutes(), i => gap.from + i)
   whole = first_week()
   (before, after) =
-    (search(whole), search(with_cells(whole, minutes, 4 * fresh_feed + 2, "I/O Timeout")))
+    (search(whole), search(with_cells(whole, minutes, 4 * fresh_feed + pv, "I/O Timeout")))
   expect after.size == 4 and [0, 2, 3].all(i => after[i] == before[i])
   expect after[1].suspects[1..] == before[1].suspects[1..]
 
@@ -63,7 +64,7 @@ test "a valve still sticks with fifteen hours missing, and the other loops are a
 
 test "a valve still sticks with one measurement in five held" {
   minutes = through(1, 2015).map(i => 5 * i)
-  found = search(with_cells(first_week(), minutes, 4 * fresh_feed + 2, "Bad"))
+  found = search(with_cells(first_week(), minutes, 4 * fresh_feed + pv, "Bad"))
   source = found[1].suspects[0]
   expect (source.loop_index, source.finding.verdict, source.points())
     == (fresh_feed, :sticking, 115)
@@ -88,7 +89,7 @@ data Lone {
 }
 
 fn lone(text: Str) -> Lone {
-  [wobble] = search(text) else panic("there should be one wobble")
+  wobble = only_wobble(text)
   finding = wobble.suspects[0].finding
   Lone {
     spells: finding.spells.map(it => (Int(it.cycles.size), Int(it.span().from), Int(it.span().to))),
@@ -114,11 +115,6 @@ test "a hunting loop looks badly tuned, unless its swing is too little of its ra
   expect search(hunting(range: "0 to 1000 °C")).is_empty()
 }
 
-fn gaps(text: Str) -> List<(Int, Int)> {
-  trend = opened(text).trends[0]
-  trend.gaps(trend.span()).map(gap => (Int(gap.from), Int(gap.to)))
-}
-
 test "a brief dropout leaves no gap, and the answer is as if the file were whole" {
   text = each(
     with_cells(hunting(), [435], pv, "Bad"),
@@ -129,7 +125,7 @@ test "a brief dropout leaves no gap, and the answer is as if the file were whole
     without_rows(hunting(), through(425, 434)),
     with_cells(with_cells(hunting(), through(20, 27), sp, ""), through(26, 33), op, ""),
   )
-  expect gaps(text).is_empty() and lone(text) == unbroken
+  expect pairs.of_gaps(opened(text).trends[0]).is_empty() and lone(text) == unbroken
 }
 
 test "eleven bad readings or missing rows cut a spell in two" {
@@ -139,12 +135,12 @@ test "eleven bad readings or missing rows cut a spell in two" {
     with_cells(hunting(), minutes, pv, "Bad"),
     with_cells(hunting(), minutes, op, "101"),
   )
-  expect gaps(text) == [(425, 436)] and lone(text) == broken
+  expect pairs.of_gaps(opened(text).trends[0]) == [(425, 436)] and lone(text) == broken
 }
 
 test "a dropout at the start or the end of the file is a gap" {
   text = with_cells(hunting(), [0, 1, 798, 799], pv, "")
-  expect gaps(text) == [(0, 2), (798, 800)] and lone(text) == unbroken
+  expect pairs.of_gaps(opened(text).trends[0]) == [(0, 2), (798, 800)] and lone(text) == unbroken
 }
 
 test "a minute in manual spares its tuning, even in a gap" {
@@ -175,7 +171,7 @@ fn every_five_minutes(text: Str) -> Text {
 
 test "a hunting loop is found with a row every five minutes" {
   text = every_five_minutes(hunting())
-  expect gaps(text).is_empty()
+  expect pairs.of_gaps(opened(text).trends[0]).is_empty()
   expect lone(text) == Lone { ..unbroken, spells: [(18, 65, 780)], began: 70 }
 }
 

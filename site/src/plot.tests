@@ -1,6 +1,6 @@
 import test_tabs { BrowserTab, css, open_tab }
 import ./historian { Historian, OneLoop }
-import ./samples { hunting, through, with_cells, without_rows }
+import ./samples { hunting, mode, op, pv, sp, through, with_cells, without_rows }
 import ./screen { drop_file, edges, show_hours }
 import ./waves
 
@@ -8,7 +8,7 @@ with test_tabs
 
 fn twice_in_manual() -> OneLoop {
   manual = [Span { from: 2 * 60, to: 3 * 60 }, Span { from: 8 * 60, to: 10 * 60 }]
-  OneLoop { opening: Trend { ..waves.trend_of(waves.flat(1), waves.flat(1)), manual } }
+  OneLoop { opening: Trend { ..waves.measuring(waves.flat(1)), manual } }
 }
 
 test "every time in manual is hatched in its place" with Historian = twice_in_manual() {
@@ -43,7 +43,7 @@ test "a gap is shaded and has no reading, and only its minute in manual is hatch
   nothing = ["No reading", "No reading", "No reading"]
   for (minute, moment, values) in [
     (0, "31 Jan 23:30", ["20.00 °C", "21.50 °C", "55.0%"]),
-    (1, "31 Jan 23:31", nothing),
+    (sp, "31 Jan 23:31", nothing),
     (58, "1 Feb 00:28", nothing),
     (59, "1 Feb 00:29", ["20.00 °C", "-20.00 °C", "100.0%"]),
   ] {
@@ -83,10 +83,10 @@ fn read_at(tab: BrowserTab, minute: Int) -> Text {
 
 test "lines run on through a held minute, unshaded, and the cursor says which values are held" {
   (text, values) = each(
-    (with_cells(hunting(), [435], 1, ""), "30.0 °C (held), 30.7 °C, 52.1%"),
-    (with_cells(hunting(), [435], 2, "Bad"), "30.0 °C, 30.8 °C (held), 52.1%"),
-    (with_cells(hunting(), [435], 3, "101"), "30.0 °C, 30.7 °C, 52.4% (held)"),
-    (with_cells(hunting(), [435], 4, "OFF"), "30.0 °C, 30.7 °C, 52.1%"),
+    (with_cells(hunting(), [435], sp, ""), "30.0 °C (held), 30.7 °C, 52.1%"),
+    (with_cells(hunting(), [435], pv, "Bad"), "30.0 °C, 30.8 °C (held), 52.1%"),
+    (with_cells(hunting(), [435], op, "101"), "30.0 °C, 30.7 °C, 52.4% (held)"),
+    (with_cells(hunting(), [435], mode, "OFF"), "30.0 °C, 30.7 °C, 52.1%"),
     (without_rows(hunting(), [435]), "30.0 °C (held), 30.8 °C (held), 52.4% (held)"),
   )
   tab = open_close_up(text)
@@ -101,25 +101,24 @@ test "lines run on through a held minute, unshaded, and the cursor says which va
 }
 
 test "a stray is drawn and read out as it is" {
-  (column, cell, values) = each(
-    (1, "-20", "-20.0 °C, 30.7 °C, 52.1%"),
-    (2, "80", "30.0 °C, 80.0 °C, 52.1%"),
-    (3, "0", "30.0 °C, 30.7 °C, 0.0%"),
+  (column, cell, line, reading, values) = each(
+    (sp, "-20", ".target", 0, "-20.0 °C, 30.7 °C, 52.1%"),
+    (pv, "80", ".measured", 10_000, "30.0 °C, 80.0 °C, 52.1%"),
+    (op, "0", ".command", 0, "30.0 °C, 30.7 °C, 0.0%"),
   )
   tab = open_close_up(with_cells(hunting(), [435], column, cell))
-  line = [".closeup .target", ".closeup .measured", ".closeup .command"][column - 1]
-  expect screen.points(tab, line).has((435, if column == 2 { 10_000 } else { 0 }))
+  expect screen.points(tab, ".closeup {line}").has((435, reading))
   expect read_at(tab, 435) == values
 }
 
 test "in a gap there's no reading, even of a value that's held" {
-  tab = open_close_up(with_cells(with_cells(hunting(), through(425, 435), 2, ""), [435], 3, ""))
+  tab = open_close_up(with_cells(with_cells(hunting(), through(425, 435), pv, ""), [435], op, ""))
   expect edges(tab, ".measurement", ".gap") == [(425, 436)]
   expect read_at(tab, 435) == "No reading, No reading, No reading"
 }
 
 test "a held MAN is hatched" {
-  tab = open_close_up(without_rows(with_cells(hunting(), [429], 4, "MAN"), through(430, 432)))
+  tab = open_close_up(without_rows(with_cells(hunting(), [429], mode, "MAN"), through(430, 432)))
   for lane in [".wall", ".closeup .valve"] {
     expect edges(tab, lane, ".manual-time") == [(429, 433)]
   }

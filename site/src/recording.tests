@@ -1,17 +1,10 @@
-import ./samples { small, through }
+import ./pairs
+import ./samples { mode, op, opened, pv, small, sp, through }
 import ./trend { Span }
-
-fn opened(text: Str) -> Recording {
-  read(text.bytes) catch e { panic("line {e.line}: {e.reason}") }
-}
 
 fn refused(bytes: [u8]) -> Text {
   _ = read(bytes) catch e { return "{e.line}: {e.reason}" }
   "it opened"
-}
-
-fn gaps(trend: Trend) -> List<(Int, Int)> {
-  trend.gaps(trend.span()).map(gap => (Int(gap.from), Int(gap.to)))
 }
 
 test "the example has two readings, with a gap between them whose first minute is in manual" {
@@ -24,7 +17,7 @@ test "the example has two readings, with a gap between them whose first minute i
   [trend] = file.trends else panic("there should be one trend")
   expect [0, 59].map(t => (trend.target[t], trend.measured[t], trend.command[t]))
     == [(5000, 5188, 5500), (5000, 0, 10_000)]
-  expect gaps(trend) == [(1, 59)] and trend.manual == [Span { from: 1, to: 2 }]
+  expect pairs.of_gaps(trend) == [(1, 59)] and trend.manual == [Span { from: 1, to: 2 }]
 }
 
 test "loops are in the order of their first columns, each with its own cells and range" {
@@ -37,16 +30,17 @@ test "loops are in the order of their first columns, each with its own cells and
   expect file.instruments.map(it => (it.tag, it.gauge.unit)) == [("Z", "kg"), ("U1.A", "")]
   expect file.trends.map(it => (it.target[0], it.measured[0], it.command[0]))
     == [(600, 400, 300), (5000, 1000, 200)]
-  expect file.trends.map(gaps) == [[(1, 59)], [(1, 60)]]
+  expect file.trends.map(pairs.of_gaps) == [[(1, 59)], [(1, 60)]]
   expect file.trends.map(it => it.manual.size) == [0, 2]
 }
 
 test "bad cells in any one column make a gap unless they're held, in their own loop alone" {
-  (column, cell) = (each(1..=4), each("", "Bad", "-0.001", "100.001"))
+  (column, cell) = (each(sp, pv, op, mode), each("", "Bad", "-0.001", "100.001"))
   whole = samples.written(samples.numbered(2), 0, 60, (_, _) => "0,100,100,AUTO")
   file =
     opened(samples.with_cells(whole, [0].list() + through(5, 14) + through(30, 40), column, cell))
-  expect file.trends.map(gaps) == [[(0, 1), (30, 41)], []] and file.trends[0].manual.is_empty()
+  expect file.trends.map(pairs.of_gaps) == [[(0, 1), (30, 41)], []]
+    and file.trends[0].manual.is_empty()
 }
 
 // What may come before or after MAN in a mode. The known automatic ones are among them.
@@ -59,17 +53,17 @@ fn spelled(parts: [Part]) -> Text { parts.map(at => mode_parts[at]).join("") }
 // A file in AUTO, but for this word from minute 20 to 39.
 fn in_mode(word: Str) -> Trend {
   whole = samples.written(samples.numbered(1), 0, 60, (_, _) => "50,50,50,AUTO")
-  opened(samples.with_cells(whole, through(20, 39), samples.mode, word)).trends[0]
+  opened(samples.with_cells(whole, through(20, 39), mode, word)).trends[0]
 }
 
 test "any mode with MAN in it, in either case, is manual" (before: Parts, after: Parts) {
   trend = in_mode("{spelled(before)}{each("MAN", "man", "Man", "mAN")}{spelled(after)}")
-  expect trend.manual == [Span { from: 20, to: 40 }] and gaps(trend).is_empty()
+  expect trend.manual == [Span { from: 20, to: 40 }] and pairs.of_gaps(trend).is_empty()
 }
 
 test "any other unknown mode is lost" {
   trend = in_mode(each("Automatic", "CASCADE", "MA", "M AN", "NAM", "Hand", "0"))
-  expect trend.manual.is_empty() and gaps(trend) == [(20, 40)]
+  expect trend.manual.is_empty() and pairs.of_gaps(trend) == [(20, 40)]
 }
 
 // In one of a loop's four columns, or in whole rows if `column` is 4.
@@ -170,7 +164,7 @@ test "a file that stops short, or isn't UTF-8, is refused" {
 test "a file may have 60 loops and 10,080 rows, and no more loops" {
   set_time_limit(120s)
   largest = opened(samples.written(samples.numbered(60), 0, 10_080, (_, _) => "50,50,50,AUTO"))
-  expect largest.trends.size == 60 and largest.trends.all(trend => gaps(trend).is_empty())
+  expect largest.trends.size == 60 and largest.trends.all(trend => pairs.of_gaps(trend).is_empty())
   expect largest.minutes == 10_080
   expect refused(samples.written(samples.numbered(61), 0, 60, (_, _) => "50,50,50,AUTO"))
     == "1: there are 61 loops, and the most is 60"

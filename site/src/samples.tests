@@ -3,8 +3,7 @@ import math { tau }
 import time
 import ./plant { Loop }
 import ./recording { Recording }
-import ./simulator
-import ./story
+import ./weeks
 import ./wobbles { Wobble }
 
 pub fn opened(text: Str) -> Recording {
@@ -12,6 +11,11 @@ pub fn opened(text: Str) -> Recording {
 }
 
 pub fn search(text: Str) -> List<Wobble> { wobbles.find_wobbles(opened(text).trends) }
+
+pub fn only_wobble(text: Str) -> Wobble {
+  [wobble] = search(text) else panic("there should be one wobble")
+  wobble
+}
 
 pub const small = """
   Time,TC-7.SP,TC-7.PV,TC-7.OP,TC-7.MODE
@@ -90,7 +94,7 @@ pub fn through(first: Int, last: Int) -> List<Int> {
 
 // Week 1's 36 loops, exactly, from minute `from` up to `to`.
 pub fn first_week(from: Int = 0, to: Int = 10_080) -> Text {
-  trends = simulator.run_week(story.for_week(1))
+  trends = weeks.trends(1)
   loops = Loop.all.map(each => (each.tag(), "0 to {each.range} {each.kind.unit}"))
   written(loops, from, to, (index, minute) => {
     (trend, range) = (trends[index], Loop.all[index].range.to_int_clamped())
@@ -104,10 +108,32 @@ pub fn first_week(from: Int = 0, to: Int = 10_080) -> Text {
   })
 }
 
-// TC-7 rests for an hour, and then hunts every `period` minutes until minute 799.
-pub fn hunting(range: Str = "-20 to 80 °C", period: Int = 40) -> Text {
+// It's 0 before minute `start`, and then a sine of height 1.
+pub fn wave(period: Int, start: Int, minute: Int) -> F64 {
+  if minute < start { 0.0 } else { (tau * F64(minute - start) / F64(period)).sin() }
+}
+
+// Loop A, from how far its measurement and its command are from 50 at each minute.
+pub fn one_loop(minutes: Int, measured: fn(Int) -> F64, command: fn(Int) -> F64) -> Text {
+  written([("A", "0 to 100")], 0, minutes, (_, m) => around_fifty(measured(m), command(m)))
+}
+
+// Loops A and B, from how far each one's measurement is from 50. Their commands are the same.
+pub fn two_loops(minutes: Int, a: fn(Int) -> F64, b: fn(Int) -> F64) -> Text {
+  written([("A", "0 to 100"), ("B", "0 to 100")], 0, minutes, (index, minute) => {
+    height = if index == 0 { a(minute) } else { b(minute) }
+    around_fifty(height, height)
+  })
+}
+
+fn around_fifty(measured: F64, command: F64) -> Text {
+  "50,{(50.0 + measured).to_fixed(2)},{(50.0 + command).to_fixed(2)},AUTO"
+}
+
+// TC-7 rests until minute `start`, and then hunts every `period` minutes until minute 799.
+pub fn hunting(range: Str = "-20 to 80 °C", period: Int = 40, start: Int = 60) -> Text {
   written([("TC-7", range)], 0, 800, (_, minute) => {
-    y = if minute < 60 { 0.0 } else { (tau * F64(minute - 60) / F64(period)).sin() }
+    y = wave(period, start, minute)
     "30,{(30.0 + y).to_fixed(2)},{(50.0 + 3.0 * y).to_fixed(2)},AUTO"
   })
 }
@@ -118,7 +144,7 @@ pub fn crowded() -> Text {
     List.filled_by(60, i => ("NORTH.UNIT4.FIC{10_001 + i}_MASTER", "0 to 25000 Nm³/h"))
   written(loops, 0, 4000, (index, minute) => {
     (period, since) = ([8, 12, 18, 26][index % 4], minute - 40 - index / 4 * 260)
-    y = if 0 <= since < 7 * period { (tau * F64(since) / F64(period)).sin() } else { 0.0 }
+    y = if since < 7 * period { wave(period, 0, since) } else { 0.0 }
     if (minute + 700 * index) % 4100 < 90 and y == 0.0 and not (0 <= since < 260) {
       return "12000,Bad,50,MAN"
     }

@@ -1,9 +1,5 @@
 // Reads the page's drawings back, for the page tests.
 import test_tabs { BrowserTab, css, wait }
-import ./plant { Loop }
-import ./simulator
-import ./story
-import ./trend { Trend }
 
 // The points of a path that's made of straight lines.
 pub fn points(tab: BrowserTab, selector: Str) -> List<(Int, Int)> {
@@ -47,8 +43,6 @@ pub fn style_percent(tab: BrowserTab, selector: Str, property: Str) -> F64 {
   (number, _) = (rest else "").cut('%')
   number.to_float() else panic("{selector} has no {property} in percent")
 }
-
-pub fn trend_of(subject: Loop) -> Trend { simulator.run_week(story.for_week(1))[Int(subject)] }
 
 pub fn hours_in_view(tab: BrowserTab) -> Int {
   whole_number(tab.value("Last hour in view")) - whole_number(tab.value("First hour in view"))

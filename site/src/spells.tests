@@ -1,4 +1,5 @@
 import random
+import ./pairs { Pairs }
 import ./trend { Reading }
 import ./waves
 
@@ -86,9 +87,7 @@ test "normal noise of up to 0.6% makes no spell in a week, and hides no cycle of
   expect counts(waves.noisy(waves.square(60, 500, 1260), deviation, edit rng)) == [20]
 }
 
-fn bounds(trend: Trend) -> List<(Int, Int)> {
-  find_spells(trend).map(spell => (Int(spell.span().from), Int(spell.span().to)))
-}
+fn bounds(trend: Trend) -> Pairs { pairs.of_spells(find_spells(trend)) }
 
 test "a gap ends a spell, and a cycle needs a reading on each side of both of its rises" {
   // It rises at minutes 10, 30 and so on, up to 290.

@@ -14,7 +14,7 @@ test "each half of a sticky cycle is a stall, and its push is the width of the s
 }
 
 test "a still response isn't a stall if the command is still too" {
-  expect stalls_in(waves.trend_of(waves.square(20, 300, 60), waves.flat(60))).is_empty()
+  expect stalls_in(waves.measuring(waves.square(20, 300, 60))).is_empty()
 }
 
 test "nor if the command moves once and then rests" {

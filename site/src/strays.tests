@@ -1,8 +1,7 @@
 import random
 import ./samples { hunting, pv, through, with_cells, without_rows }
-import ./simulator
-import ./story
 import ./waves
+import ./weeks
 import ./wobbles
 
 // The minutes at which the measurement is changed, and what it's changed to.
@@ -70,5 +69,5 @@ test "a stray that's held is mended for as long as it's held" {
 test "noise has no strays, and nor has a made-up week" {
   var rng = random.new(1)
   expect changes_to(waves.noisy(waves.flat(10_080), each(10, 20, 60), edit rng)).is_empty()
-  expect simulator.run_week(story.for_week(1)).all(trend => without_strays(trend) == trend)
+  expect weeks.trends(1).all(trend => without_strays(trend) == trend)
 }

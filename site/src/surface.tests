@@ -1,6 +1,6 @@
 import test_tabs { BrowserTab, css, open_blank_tab, open_tab, wait }
 import ./plant { Loop }
-import ./samples
+import ./samples { hunting, pv, through, with_cells }
 import ./screen { open_wobble }
 
 with test_tabs
@@ -117,7 +117,7 @@ test "a tap anywhere along a row selects its loop, whatever then moves under the
 
 test "a file can be tapped, zoomed and dragged, and the view stays within it" {
   tab = open_on_phone()
-  screen.drop_file(tab, samples.with_cells(samples.hunting(), samples.through(395, 405), 2, "Bad"))
+  screen.drop_file(tab, with_cells(hunting(), through(395, 405), pv, "Bad"))
   tap(tab, "[data-loop='1']", 0.5)
   expect cursor(tab) == ["6 Jan 20:40"] and screen.selected_tags(tab) == ["TC-7"]
   expect tab.texts(css(".readout dd")) == ["No reading", "No reading", "No reading"]

@@ -1,3 +1,5 @@
+import ./pairs
+
 test "spans that only touch don't overlap" {
   morning = Span { from: 0, to: 10 }
   expect not morning.overlaps(Span { from: 10, to: 20 })
@@ -27,5 +29,5 @@ test "a run is as long as it can be, within the time that's asked for" {
     (1, 5, false, [(2, 3), (4, 5)].list()),
     (4, 6, true, List<(Int, Int)>()),
   )
-  expect runs(flags, wanted, Span { from, to }).map(run => (Int(run.from), Int(run.to))) == expected
+  expect pairs.of_spans(runs(flags, wanted, Span { from, to })) == expected
 }

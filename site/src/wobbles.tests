@@ -1,12 +1,13 @@
 import ./findings { Verdict }
 import ./noise
+import ./pairs { Pairs }
 import ./stalls
 import ./trend { Reading }
 import ./waves
 
 // A loop that's quiet for `delay` minutes, and then swings every 20 minutes with its valve at rest.
 fn follower(delay: Size, swing: Int) -> Trend {
-  waves.trend_of(waves.delayed(delay, waves.sine(20, swing, 200)), waves.flat(200 + delay))
+  waves.measuring(waves.delayed(delay, waves.sine(20, swing, 200)))
 }
 
 fn late_sticky_loop() -> Trend {
@@ -19,7 +20,7 @@ fn summary(wobble: Wobble) -> List<(Int, Int?, Int)> {
 }
 
 test "a sticking valve outranks a loop that began first and swings most" {
-  quiet = waves.trend_of(waves.flat(200), waves.flat(200))
+  quiet = waves.measuring(waves.flat(200))
   trends = [follower(50, 100), quiet, follower(30, 900), late_sticky_loop(), follower(51, 200)]
   [wobble] = find_wobbles(trends) else panic("there should be one wobble")
 
@@ -55,20 +56,19 @@ test "a loop in manual gets no points for its tuning" {
 
 test "a loop whose spell is broken by one odd cycle is listed once" {
   broken = waves.square(20, 300, 140) + waves.delayed(15, waves.square(20, 300, 140))
-  [wobble] = find_wobbles([waves.trend_of(broken, waves.flat(broken.size))])
-    else panic("there should be one wobble")
+  [wobble] = find_wobbles([waves.measuring(broken)]) else panic("there should be one wobble")
   expect wobble.suspects.map(suspect => suspect.finding.spells.size) == [2]
 }
 
 test "a quiet plant, or none at all, has no wobbles" {
   expect find_wobbles([]).is_empty()
-  expect find_wobbles([waves.trend_of([], []), follower(0, 40)]).is_empty()
+  expect find_wobbles([waves.measuring([]), follower(0, 40)]).is_empty()
 }
 
 test "a wobble's period is the mean of all its cycles, and a period over 15% off is another wobble" {
   trends = [(40, 15), (46, 5), (47, 5)].map(((period, count)) => {
     signal = waves.square(period, 300, period * (count + 1))
-    waves.trend_of(signal, waves.flat(signal.size))
+    waves.measuring(signal)
   })
 
   expect find_wobbles(trends).map(wobble => (wobble.suspects.size, wobble.period))
@@ -157,18 +157,18 @@ test "whatever is stored in a gap, the answer is the same" (gaps: Gaps, junk: Re
 }
 
 // The minutes that a trend's spells and stalls run between, as if it began at `start`.
-fn landmarks(trend: Trend, start: Int) -> (List<(Int, Int)>, List<(Int, Int)>) {
+fn landmarks(trend: Trend, start: Int) -> (Pairs, Pairs) {
   counted = spells.find_spells(trend).flat_map(spell => spell.cycles)
   seen = stalls.find_stalls(trend, trend.span(), noise.measure(trend))
   (
-    counted.map(cycle => (start + cycle.from, start + cycle.to)),
+    pairs.of_cycles(counted).map(((from, to)) => (start + from, start + to)),
     seen.map(stall => (start + stall.first, start + stall.last)),
   )
 }
 
 test "each stretch has the cycles and stalls that it would have as a whole trend" (gaps: Gaps) {
   trend = broken_loop(gaps)
-  var pieces = List<(List<(Int, Int)>, List<(Int, Int)>)>(), from = 0
+  var pieces = List<(Pairs, Pairs)>(), from = 0
   for to in 0..=trend.in_gap.size {
     if trend.in_gap.get(to) == false { continue }
     piece = waves.trend_of(trend.measured[from..to].list(), trend.command[from..to].list())
