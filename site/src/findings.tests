@@ -1,7 +1,7 @@
 import random
 import ./waves
 
-fn finding_for(trend: Trend) -> Finding { examine(trend, spells.find_spells(trend)) }
+pub fn finding_for(trend: Trend) -> Finding { examine(trend, spells.find_spells(trend)) }
 
 test "a square response to a ramping command is sticking" {
   finding = finding_for(waves.sticky_loop(200))
@@ -66,40 +66,6 @@ test "so does a time in manual between two spells" {
   expect finding_for(trend).verdict == :manual
 }
 
-test "a wave that opens with a dip began half a cycle before its first counted rise" {
-  dipping = waves.delayed(100, waves.square(20, 300, 200))
-  rising = waves.delayed(100, waves.square(20, -300, 200))
-  for (signal, first_rise) in [(dipping, 110), (rising, 100)] {
-    finding = finding_for(waves.measuring(signal))
-    expect (finding.began, finding.span.from) == (100, first_rise)
-  }
-}
-
-test "a lopsided first cycle isn't counted, but the wave still began with it" {
-  signal = waves.flat(100) + List.filled(3, 5150) + waves.square(20, 300, 200)
-  finding = finding_for(waves.measuring(signal))
-  expect (finding.began, finding.span.from) == (100, 113)
-}
-
-// It climbs or falls by up to the wave's whole swing, over 100 minutes.
-data Ramp { from: Size, height: Int } where from <= 300 and -300 <= height <= 300
-
-test "a slow ramp, before a wave or as it starts, never makes it seem early" (ramp: Ramp) {
-  period = each(20, 40)
-  wave = waves.delayed(300, waves.square(period, each(-300, 300), 600))
-  signal: List<Reading> =
-    List.filled_by(900, t => { wave[t] + ramp.height * (t - ramp.from).clamp(0, 100) / 100 })
-
-  // A ramp that goes against the wave's first swing may hide that one, but not the second.
-  expect 300 <= finding_for(waves.measuring(signal)).began <= 300 + period / 2
-}
-
-test "a wave began with its first cycles, however many were too faint to count" {
-  faint = waves.square(20, 58, 20 * each(1..=8))
-  signal = waves.delayed(100, faint + waves.square(20, 64, 200))
-  expect finding_for(waves.measuring(signal)).began == 100
-}
-
 test "every spell's cycles are counted, timed and averaged" {
   // Six cycles of 20 minutes swing by 2%, and then nine of 22 minutes swing by 7%.
   signal = waves.square(20, 200, 140) + List.filled(100, 4900) + waves.square(22, 700, 220)
@@ -109,16 +75,6 @@ test "every spell's cycles are counted, timed and averaged" {
   expect finding.span == Span { from: 10, to: 449 }
   expect finding.period == (6 * 20 + 9 * 22) * 60 / 15
   expect (finding.measured.swing, finding.command.swing) == (500, 500)
-}
-
-test "a movement only begins a wave if it's 6 times the noise" (roughness: waves.Roughness) {
-  // Two fifths of the swing is 1.68%. The wave first rises at minute 640, just after a dip.
-  least = max(168, 6 * min(roughness, 50))
-  (dip, expected) = each((least, 632), (least - 1, 640))
-  wave: List<Reading> = waves.square(20, -420, 260).map(reading => reading + 210)
-  var signal = waves.with_noise_of(roughness, waves.delayed(40, wave))
-  signal[632..640].fill(5000 - dip)
-  expect finding_for(waves.measuring(signal)).began == expected
 }
 
 test "under normal noise, a valve is said to stick just if its command keeps moving" {
@@ -142,11 +98,4 @@ test "stalls have to fill half of a verdict's time, not counting its gaps" {
   (missing, expected) = each((102, Verdict.sticking), (101, Verdict.following))
   finding = finding_for(waves.with_gap(waves.with_gap(trend, 120, 119 + missing), 419, 420))
   expect (finding.span, finding.verdict) == (Span { from: 10, to: 530 }, expected)
-}
-
-test "a wave isn't traced back across a gap" {
-  // It's too faint to count from minute 100, and the gap ends just before it rises at 150.
-  signal = waves.delayed(100, waves.square(20, 58, 100) + waves.square(20, 64, 200))
-  finding = finding_for(waves.with_gap(waves.measuring(signal), 144, 145))
-  expect (finding.stretch, finding.began) == (Span { from: 145, to: 400 }, 150)
 }

@@ -15,36 +15,6 @@ import ./wobbles
 
 const fresh_feed = Int(Loop.fresh_feed)
 
-// The rows from 9 Jan 14:00 to 10 Jan 13:59.
-fn one_day() -> Text { first_week(from: 3 * 1440, to: 4 * 1440) }
-
-test "week 1, written out exactly, has the same trends and the same wobbles" {
-  trends = weeks.trends(1)
-  file = opened(first_week())
-  expect file.trends == trends
-  expect wobbles.find_wobbles(file.trends) == wobbles.find_wobbles(trends)
-}
-
-test "in a day from the middle of a wobble, only the loop that sticks has points" {
-  wobble = only_wobble(one_day())
-  expect not wobble.is_timed() and wobble.suspects[0].loop_index == fresh_feed
-  expect wobble.suspects[0].finding.verdict == :sticking
-  expect wobble.suspects.map(suspect => suspect.points()) == [90] + List.filled(20, 0)
-}
-
-test "the page lists that day's loops in the file's order, with no delays" with test_tabs {
-  tab = open_tab("/")
-  drop_file(tab, one_day())
-  expect screen.in_view(tab) == "9 Jan 14:00 – 10 Jan 13:59"
-  expect tab.texts(css(".untimed")) == ["Can't tell who began first"]
-  every_tag = tab.texts(css(".wall li b"))
-  open_wobble(tab, 0)
-  tags = tab.texts(css(".wall li b"))
-  expect tags.size == 21 and tags == every_tag.filter(tag => tags.has(tag))
-  expect tab.texts(css(".suspects td"))[..3] == ["1 FC-201", "Sticks", "90"]
-  expect tab.count(css(".onset")) == 0 and not tab.is_visible("Began")
-}
-
 test "a valve still sticks with fifteen hours missing, and the other loops are as they were" {
   gap = Span { from: 3 * 1440, to: 3 * 1440 + 15 * 60 }
   minutes = List.filled_by(gap.minutes(), i => gap.from + i)
@@ -60,14 +30,6 @@ test "a valve still sticks with fifteen hours missing, and the other loops are a
   expect source.finding.cycles().size == 11
   expect source.finding.cycles().all(cycle => cycle.to < gap.from or gap.to < cycle.from)
   expect source.finding.stalls.all(stall => stall.last + 1 < gap.from or gap.to < stall.first)
-}
-
-test "a valve still sticks with one measurement in five held" {
-  minutes = through(1, 2015).map(i => 5 * i)
-  found = search(with_cells(first_week(), minutes, 4 * fresh_feed + pv, "Bad"))
-  source = found[1].suspects[0]
-  expect (source.loop_index, source.finding.verdict, source.points())
-    == (fresh_feed, :sticking, 115)
 }
 
 test "with a row lost every four hours, week 1's wobbles are still found" {
@@ -173,12 +135,6 @@ test "a hunting loop is found with a row every five minutes" {
   text = every_five_minutes(hunting())
   expect pairs.of_gaps(opened(text).trends[0]).is_empty()
   expect lone(text) == Lone { ..unbroken, spells: [(18, 65, 780)], began: 70 }
-}
-
-test "a smooth loop doesn't stick just because its measurement is held while its command moves" {
-  apart = each(2..=11)
-  text = with_cells(hunting(), through(0, 799).filter(minute => minute % apart != 0), pv, "")
-  expect lone(text).verdict == :tuning
 }
 
 // The limits that README.md gives for such a file.

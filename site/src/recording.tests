@@ -1,6 +1,14 @@
+import test_tabs { css, open_tab }
+import ./findings { Verdict }
 import ./pairs
-import ./samples { mode, op, opened, pv, small, sp, through }
+import ./samples {
+  first_week, hunting, mode, op, opened, pv, small, sp, through, two_loops, verdict_and_points,
+  wave, with_cells,
+}
+import ./screen { drop_file, edges, open_wobble }
 import ./trend { Span }
+import ./weeks
+import ./wobbles
 
 fn refused(bytes: [u8]) -> Text {
   _ = read(bytes) catch e { return "{e.line}: {e.reason}" }
@@ -34,11 +42,17 @@ test "loops are in the order of their first columns, each with its own cells and
   expect file.trends.map(it => it.manual.size) == [0, 2]
 }
 
+test "week 1, written out exactly, has the same trends and the same wobbles" {
+  trends = weeks.trends(1)
+  file = opened(first_week())
+  expect file.trends == trends
+  expect wobbles.find_wobbles(file.trends) == wobbles.find_wobbles(trends)
+}
+
 test "bad cells in any one column make a gap unless they're held, in their own loop alone" {
   (column, cell) = (each(sp, pv, op, mode), each("", "Bad", "-0.001", "100.001"))
   whole = samples.written(samples.numbered(2), 0, 60, (_, _) => "0,100,100,AUTO")
-  file =
-    opened(samples.with_cells(whole, [0].list() + through(5, 14) + through(30, 40), column, cell))
+  file = opened(with_cells(whole, [0].list() + through(5, 14) + through(30, 40), column, cell))
   expect file.trends.map(pairs.of_gaps) == [[(0, 1), (30, 41)], []]
     and file.trends[0].manual.is_empty()
 }
@@ -53,7 +67,7 @@ fn spelled(parts: [Part]) -> Text { parts.map(at => mode_parts[at]).join("") }
 // A file in AUTO, but for this word from minute 20 to 39.
 fn in_mode(word: Str) -> Trend {
   whole = samples.written(samples.numbered(1), 0, 60, (_, _) => "50,50,50,AUTO")
-  opened(samples.with_cells(whole, through(20, 39), mode, word)).trends[0]
+  opened(with_cells(whole, through(20, 39), mode, word)).trends[0]
 }
 
 test "any mode with MAN in it, in either case, is manual" (before: Parts, after: Parts) {
@@ -64,6 +78,32 @@ test "any mode with MAN in it, in either case, is manual" (before: Parts, after:
 test "any other unknown mode is lost" {
   trend = in_mode(each("Automatic", "CASCADE", "MA", "M AN", "NAM", "Hand", "0"))
   expect trend.manual.is_empty() and pairs.of_gaps(trend) == [(20, 40)]
+}
+
+test "MANUAL and IMAN are manual, and an unknown word is still a lost cell" {
+  (minutes, word, expected) = each(
+    (through(400, 409), "MANUAL", (Verdict.manual, 45)),
+    (through(400, 400), "iman", (Verdict.manual, 45)),
+    (through(400, 409), "Bad", (Verdict.tuning, 90)),
+  )
+  expect verdict_and_points(with_cells(hunting(), minutes, mode, word)) == expected
+}
+
+test "a time in MANUAL is hatched, and isn't put down to tuning" with test_tabs {
+  tab = open_tab("/")
+  drop_file(tab, with_cells(hunting(), through(400, 409), mode, "MANUAL"))
+  expect edges(tab, ".wall", ".manual-time") == [(400, 410)]
+  open_wobble(tab, 0)
+  expect tab.is_visible("TC-7 was in manual") and tab.is_visible("45 points as a source")
+}
+
+test "a source that stays in Manual has no gap, and leads its card" with test_tabs {
+  text = two_loops(800, m => wave(40, 60, m), m => 0.8 * wave(40, 80, m))
+  steady = with_cells(text, through(0, 799), op, "50")
+  tab = open_tab("/")
+  drop_file(tab, with_cells(steady, through(30, 799), mode, "Manual"))
+  expect tab.count(css(".gap")) == 0
+  expect tab.texts(css(".wobble-card .lead")) == ["Probably enters at A, in manual"]
 }
 
 // In one of a loop's four columns, or in whole rows if `column` is 4.
@@ -90,7 +130,7 @@ test "each column is held by itself, as a slow model says" (losses: List<Dropout
       minutes.retain(t => 0 < t < 59)
       text = samples.without_rows(text, minutes)
     } else {
-      text = samples.with_cells(text, minutes, loss.column + 1, "Bad")
+      text = with_cells(text, minutes, loss.column + 1, "Bad")
     }
 
     for column in 0..4 {

@@ -1,6 +1,7 @@
-// Files for the tests to open, written as a historian would.
+// Files for the tests to open, written as a historian would, and what the search makes of them.
 import math { tau }
 import time
+import ./findings { Verdict }
 import ./plant { Loop }
 import ./recording { Recording }
 import ./weeks
@@ -15,6 +16,17 @@ pub fn search(text: Str) -> List<Wobble> { wobbles.find_wobbles(opened(text).tre
 pub fn only_wobble(text: Str) -> Wobble {
   [wobble] = search(text) else panic("there should be one wobble")
   wobble
+}
+
+// Those of the likely source of the only wobble.
+pub fn verdict_and_points(text: Str) -> (Verdict, Int) {
+  suspect = only_wobble(text).suspects[0]
+  (suspect.finding.verdict, suspect.points())
+}
+
+// Each loop's position in the file, its verdict and its delay, from the top of the ranking down.
+pub fn ranks(wobble: Wobble) -> List<(Int, Verdict, Int?)> {
+  wobble.suspects.map(suspect => (Int(suspect.loop_index), suspect.finding.verdict, suspect.delay))
 }
 
 pub const small = """
@@ -151,4 +163,9 @@ pub fn crowded() -> Text {
 
     "12000,{(12_000.0 + 400.0 * y).to_fixed(1)},{(50.0 + 5.0 * y).to_fixed(1)},AUTO"
   })
+}
+
+// B swings 20 minutes after A, and less far.
+pub fn leader_and_follower() -> Text {
+  two_loops(800, m => wave(40, 200, m), m => 0.8 * wave(40, 220, m))
 }

@@ -1,3 +1,9 @@
+import test_tabs { css, open_tab }
+import ./plant { Loop }
+import ./samples {
+  first_week, hunting, one_loop, only_wobble, pv, search, through, wave, with_cells,
+}
+import ./screen { drop_file, open_wobble }
 import ./trend { Held, Reading }
 import ./waves
 
@@ -117,4 +123,53 @@ test "a jump only counts if the measurement was read at that minute and the one 
   }
 
   expect stalls_in(Trend { ..waves.sticky_loop(22), held }) == [(1, 9)]
+}
+
+test "dropouts that keep in step with a smooth wave don't make it stick" with test_tabs {
+  smooth = one_loop(800, m => wave(40, 60, m), m => 3.0 * wave(40, 58, m))
+  text = with_cells(smooth, through(0, 799).filter(m => (m + 5) % 20 < 10), pv, "Bad")
+  expect only_wobble(text).suspects[0].finding.stalls.is_empty()
+
+  tab = open_tab("/")
+  drop_file(tab, text)
+  open_wobble(tab, 0)
+  expect tab.count(css(".stall, .ruler, .valve-plot figcaption b")) == 0
+}
+
+// The measurement jumps a minute after each multiple of eight, and is lost at this remainder.
+fn sticky_but_for(lost: Int?) -> Text {
+  text = one_loop(
+    800,
+    m => if m < 65 { 0.0 } else if (m - 1) % 16 < 8 { -2.0 } else { 2.0 },
+    m => if m < 64 { 0.0 } else { 2.0 - F64((m % 16 - 8).abs()) / 2.0 },
+  )
+
+  with_cells(text, through(65, 799).filter(m => lost == m % 8), pv, "Bad")
+}
+
+test "a valve still sticks with a measurement lost in the middle of each stall" with test_tabs {
+  tab = open_tab("/")
+  drop_file(tab, sticky_but_for(each(none, some(4))))
+  open_wobble(tab, 0)
+  expect tab.is_visible("A probably sticks")
+  expect tab.texts(css(".reason"))[0].starts_with("90 times,")
+  expect tab.texts(css(".valve-plot figcaption b")) == ["4.0%"]
+}
+
+test "it isn't said to stick if each jump is from a held measurement" {
+  expect only_wobble(sticky_but_for(0)).suspects[0].finding.verdict == :following
+}
+
+test "a valve still sticks with one measurement in five held" {
+  (minutes, fresh_feed) = (through(1, 2015).map(i => 5 * i), Int(Loop.fresh_feed))
+  found = search(with_cells(first_week(), minutes, 4 * fresh_feed + pv, "Bad"))
+  source = found[1].suspects[0]
+  expect (source.loop_index, source.finding.verdict, source.points())
+    == (fresh_feed, :sticking, 115)
+}
+
+test "a smooth loop doesn't stick just because its measurement is held while its command moves" {
+  apart = each(2..=11)
+  text = with_cells(hunting(), through(0, 799).filter(minute => minute % apart != 0), pv, "")
+  expect only_wobble(text).suspects[0].finding.verdict == :tuning
 }

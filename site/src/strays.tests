@@ -1,5 +1,11 @@
 import random
-import ./samples { hunting, pv, through, with_cells, without_rows }
+import test_tabs { css, open_tab }
+import ./plant { Loop }
+import ./samples {
+  hunting, leader_and_follower, only_wobble, op, pv, ranks, sp, through, verdict_and_points,
+  with_cells, without_rows,
+}
+import ./screen { drop_file }
 import ./waves
 import ./weeks
 import ./wobbles
@@ -70,4 +76,28 @@ test "noise has no strays, and nor has a made-up week" {
   var rng = random.new(1)
   expect changes_to(waves.noisy(waves.flat(10_080), each(10, 20, 60), edit rng)).is_empty()
   expect weeks.trends(1).all(trend => without_strays(trend) == trend)
+}
+
+test "one stray cell, in any column of either loop, changes no verdict or delay" {
+  set_time_limit(120s)
+  (column, cell) = (each(sp, pv, op) + each(0, 4), each("0", "100"))
+  text = leader_and_follower()
+  for minute in 400..440 {
+    expect ranks(only_wobble(with_cells(text, [minute], column, cell)))
+      == [(0, :following, 0), (1, :following, 20)]
+  }
+}
+
+test "a stray target doesn't excuse a loop that hunts" {
+  expect verdict_and_points(with_cells(hunting(start: 200), [430], sp, "-20")) == (:tuning, 90)
+}
+
+test "a stray command doesn't get a follower accused in week 1" with test_tabs {
+  set_time_limit(120s)
+  follower = Loop.all.find_where(each => each.tag() == "PC-206") else panic("that's a loop")
+  text = with_cells(samples.first_week(to: 3000), [1200], 4 * follower + op, "0")
+  expect only_wobble(text).suspects.all(suspect => suspect.finding.verdict is :following | :manual)
+  tab = open_tab("/")
+  drop_file(tab, text)
+  expect tab.texts(css(".wobble-card .lead")) == ["Probably enters at TC-102, in manual"]
 }

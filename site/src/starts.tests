@@ -1,49 +1,85 @@
-// Who's blamed, and for what, when a file's trends are untidy.
+// When each loop began, and whether anyone can tell who was first.
 import test_tabs { css, open_tab }
-import ./findings { Verdict }
+import ./findings { finding_for }
 import ./plant { Loop }
-import ./samples {
-  hunting, mode, one_loop, only_wobble, op, pv, search, sp, through, two_loops, wave, with_cells,
-}
-import ./screen { drop_file, edges, open_wobble }
+import ./samples { first_week, one_loop, only_wobble, ranks, search, two_loops, wave }
+import ./screen { drop_file, open_wobble }
+import ./trend { Reading, Span }
+import ./waves
 import ./wobbles { Wobble }
 
-fn verdict_and_points(text: Str) -> (Verdict, Int) {
-  suspect = only_wobble(text).suspects[0]
-  (suspect.finding.verdict, suspect.points())
-}
-
-// Each loop's position in the file, its verdict and its delay, from the top of the ranking down.
-fn ranks(wobble: Wobble) -> List<(Int, Verdict, Int?)> {
-  wobble.suspects.map(suspect => (Int(suspect.loop_index), suspect.finding.verdict, suspect.delay))
-}
-
-fn leader_and_follower() -> Text {
-  two_loops(800, m => wave(40, 200, m), m => 0.8 * wave(40, 220, m))
-}
-
-test "one stray cell, in any column of either loop, changes no verdict or delay" {
-  set_time_limit(120s)
-  (column, cell) = (each(sp, pv, op) + each(0, 4), each("0", "100"))
-  text = leader_and_follower()
-  for minute in 400..440 {
-    expect ranks(only_wobble(with_cells(text, [minute], column, cell)))
-      == [(0, :following, 0), (1, :following, 20)]
+test "a wave that opens with a dip began half a cycle before its first counted rise" {
+  dipping = waves.delayed(100, waves.square(20, 300, 200))
+  rising = waves.delayed(100, waves.square(20, -300, 200))
+  for (signal, first_rise) in [(dipping, 110), (rising, 100)] {
+    finding = finding_for(waves.measuring(signal))
+    expect (finding.began, finding.span.from) == (100, first_rise)
   }
 }
 
-test "a stray target doesn't excuse a loop that hunts" {
-  expect verdict_and_points(with_cells(hunting(start: 200), [430], sp, "-20")) == (:tuning, 90)
+test "a lopsided first cycle isn't counted, but the wave still began with it" {
+  signal = waves.flat(100) + List.filled(3, 5150) + waves.square(20, 300, 200)
+  finding = finding_for(waves.measuring(signal))
+  expect (finding.began, finding.span.from) == (100, 113)
 }
 
-test "a stray command doesn't get a follower accused in week 1" with test_tabs {
-  set_time_limit(120s)
-  follower = Loop.all.find_where(each => each.tag() == "PC-206") else panic("that's a loop")
-  text = with_cells(samples.first_week(to: 3000), [1200], 4 * follower + op, "0")
-  expect only_wobble(text).suspects.all(suspect => suspect.finding.verdict is :following | :manual)
+// It climbs or falls by up to the wave's whole swing, over 100 minutes.
+data Ramp { from: Size, height: Int } where from <= 300 and -300 <= height <= 300
+
+test "a slow ramp, before a wave or as it starts, never makes it seem early" (ramp: Ramp) {
+  period = each(20, 40)
+  wave = waves.delayed(300, waves.square(period, each(-300, 300), 600))
+  signal: List<Reading> =
+    List.filled_by(900, t => { wave[t] + ramp.height * (t - ramp.from).clamp(0, 100) / 100 })
+
+  // A ramp that goes against the wave's first swing may hide that one, but not the second.
+  expect 300 <= finding_for(waves.measuring(signal)).began <= 300 + period / 2
+}
+
+test "a wave began with its first cycles, however many were too faint to count" {
+  faint = waves.square(20, 58, 20 * each(1..=8))
+  signal = waves.delayed(100, faint + waves.square(20, 64, 200))
+  expect finding_for(waves.measuring(signal)).began == 100
+}
+
+test "a movement only begins a wave if it's 6 times the noise" (roughness: waves.Roughness) {
+  // Two fifths of the swing is 1.68%. The wave first rises at minute 640, just after a dip.
+  least = max(168, 6 * min(roughness, 50))
+  (dip, expected) = each((least, 632), (least - 1, 640))
+  wave: List<Reading> = waves.square(20, -420, 260).map(reading => reading + 210)
+  var signal = waves.with_noise_of(roughness, waves.delayed(40, wave))
+  signal[632..640].fill(5000 - dip)
+  expect finding_for(waves.measuring(signal)).began == expected
+}
+
+test "a wave isn't traced back across a gap" {
+  // It's too faint to count from minute 100, and the gap ends just before it rises at 150.
+  signal = waves.delayed(100, waves.square(20, 58, 100) + waves.square(20, 64, 200))
+  finding = finding_for(waves.with_gap(waves.measuring(signal), 144, 145))
+  expect (finding.stretch, finding.began) == (Span { from: 145, to: 400 }, 150)
+}
+
+// The rows from 9 Jan 14:00 to 10 Jan 13:59.
+fn one_day() -> Text { first_week(from: 3 * 1440, to: 4 * 1440) }
+
+test "in a day from the middle of a wobble, only the loop that sticks has points" {
+  wobble = only_wobble(one_day())
+  expect not wobble.is_timed() and wobble.suspects[0].loop_index == Int(Loop.fresh_feed)
+  expect wobble.suspects[0].finding.verdict == :sticking
+  expect wobble.suspects.map(suspect => suspect.points()) == [90] + List.filled(20, 0)
+}
+
+test "the page lists that day's loops in the file's order, with no delays" with test_tabs {
   tab = open_tab("/")
-  drop_file(tab, text)
-  expect tab.texts(css(".wobble-card .lead")) == ["Probably enters at TC-102, in manual"]
+  drop_file(tab, one_day())
+  expect screen.in_view(tab) == "9 Jan 14:00 – 10 Jan 13:59"
+  expect tab.texts(css(".untimed")) == ["Can't tell who began first"]
+  every_tag = tab.texts(css(".wall li b"))
+  open_wobble(tab, 0)
+  tags = tab.texts(css(".wall li b"))
+  expect tags.size == 21 and tags == every_tag.filter(tag => tags.has(tag))
+  expect tab.texts(css(".suspects td"))[..3] == ["1 FC-201", "Sticks", "90"]
+  expect tab.count(css(".onset")) == 0 and not tab.is_visible("Began")
 }
 
 // B has a fast wave until minute `until`, and joins A's slow one at minute `joins`.
@@ -170,65 +206,4 @@ test "a wave that keeps doubling has begun by the end of its second counted cycl
     one_loop(800, m => wave(40, 60, m) * 0.4 * F64(2.pow((m - 60).clamp(0, 160) / 40)), _ => 0.0)
   finding = only_wobble(text).suspects[0].finding
   expect finding.began == finding.cycles()[1].to
-}
-
-test "MANUAL and IMAN are manual, and an unknown word is still a lost cell" {
-  (minutes, word, expected) = each(
-    (through(400, 409), "MANUAL", (Verdict.manual, 45)),
-    (through(400, 400), "iman", (Verdict.manual, 45)),
-    (through(400, 409), "Bad", (Verdict.tuning, 90)),
-  )
-  expect verdict_and_points(with_cells(hunting(), minutes, mode, word)) == expected
-}
-
-test "a time in MANUAL is hatched, and isn't put down to tuning" with test_tabs {
-  tab = open_tab("/")
-  drop_file(tab, with_cells(hunting(), through(400, 409), mode, "MANUAL"))
-  expect edges(tab, ".wall", ".manual-time") == [(400, 410)]
-  open_wobble(tab, 0)
-  expect tab.is_visible("TC-7 was in manual") and tab.is_visible("45 points as a source")
-}
-
-test "a source that stays in Manual has no gap, and leads its card" with test_tabs {
-  text = two_loops(800, m => wave(40, 60, m), m => 0.8 * wave(40, 80, m))
-  steady = with_cells(text, through(0, 799), op, "50")
-  tab = open_tab("/")
-  drop_file(tab, with_cells(steady, through(30, 799), mode, "Manual"))
-  expect tab.count(css(".gap")) == 0
-  expect tab.texts(css(".wobble-card .lead")) == ["Probably enters at A, in manual"]
-}
-
-test "dropouts that keep in step with a smooth wave don't make it stick" with test_tabs {
-  smooth = one_loop(800, m => wave(40, 60, m), m => 3.0 * wave(40, 58, m))
-  text = with_cells(smooth, through(0, 799).filter(m => (m + 5) % 20 < 10), pv, "Bad")
-  expect only_wobble(text).suspects[0].finding.stalls.is_empty()
-
-  tab = open_tab("/")
-  drop_file(tab, text)
-  open_wobble(tab, 0)
-  expect tab.count(css(".stall, .ruler, .valve-plot figcaption b")) == 0
-}
-
-// The measurement jumps a minute after each multiple of eight, and is lost at this remainder.
-fn sticky_but_for(lost: Int?) -> Text {
-  text = one_loop(
-    800,
-    m => if m < 65 { 0.0 } else if (m - 1) % 16 < 8 { -2.0 } else { 2.0 },
-    m => if m < 64 { 0.0 } else { 2.0 - F64((m % 16 - 8).abs()) / 2.0 },
-  )
-
-  with_cells(text, through(65, 799).filter(m => lost == m % 8), pv, "Bad")
-}
-
-test "a valve still sticks with a measurement lost in the middle of each stall" with test_tabs {
-  tab = open_tab("/")
-  drop_file(tab, sticky_but_for(each(none, some(4))))
-  open_wobble(tab, 0)
-  expect tab.is_visible("A probably sticks")
-  expect tab.texts(css(".reason"))[0].starts_with("90 times,")
-  expect tab.texts(css(".valve-plot figcaption b")) == ["4.0%"]
-}
-
-test "it isn't said to stick if each jump is from a held measurement" {
-  expect only_wobble(sticky_but_for(0)).suspects[0].finding.verdict == :following
 }
