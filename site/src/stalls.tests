@@ -1,7 +1,7 @@
 import test_tabs { css, open_tab }
 import ./plant { Loop }
 import ./samples {
-  first_week, hunting, one_loop, only_wobble, pv, search, through, wave, with_cells,
+  column_of, first_week, hunting, one_loop, only_wobble, pv, search, through, wave, with_cells,
 }
 import ./screen { drop_file, open_wobble }
 import ./trend { Held, Reading }
@@ -161,11 +161,11 @@ test "it isn't said to stick if each jump is from a held measurement" {
 }
 
 test "a valve still sticks with one measurement in five held" {
-  (minutes, fresh_feed) = (through(1, 2015).map(i => 5 * i), Int(Loop.fresh_feed))
-  found = search(with_cells(first_week(), minutes, 4 * fresh_feed + pv, "Bad"))
+  minutes = through(1, 2015).map(i => 5 * i)
+  found = search(with_cells(first_week(), minutes, column_of(:fresh_feed, pv), "Bad"))
   source = found[1].suspects[0]
   expect (source.loop_index, source.finding.verdict, source.points())
-    == (fresh_feed, :sticking, 115)
+    == (Int(Loop.fresh_feed), :sticking, 115)
 }
 
 test "a smooth loop doesn't stick just because its measurement is held while its command moves" {

@@ -1,6 +1,5 @@
 import random
 import test_tabs { css, open_tab }
-import ./plant { Loop }
 import ./samples {
   hunting, leader_and_follower, only_wobble, op, pv, ranks, sp, through, verdict_and_points,
   with_cells, without_rows,
@@ -94,8 +93,7 @@ test "a stray target doesn't excuse a loop that hunts" {
 
 test "a stray command doesn't get a follower accused in week 1" with test_tabs {
   set_time_limit(120s)
-  follower = Loop.all.find_where(each => each.tag() == "PC-206") else panic("that's a loop")
-  text = with_cells(samples.first_week(to: 3000), [1200], 4 * follower + op, "0")
+  text = with_cells(samples.first_week(to: 3000), [1200], samples.column_of(:vaporizer, op), "0")
   expect only_wobble(text).suspects.all(suspect => suspect.finding.verdict is :following | :manual)
   tab = open_tab("/")
   drop_file(tab, text)
