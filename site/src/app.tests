@@ -61,14 +61,7 @@ fn double_click_slowly(tab: BrowserTab, number: Int) {
   }
 }
 
-test "a double click zooms in, even if its first click puts the close-up's title under it" {
-  tab = open_tab("/")
-  tab.resize(1440, 900)
-  double_click_slowly(tab, 101)
-  expect screen.hours_in_view(tab) is 42 | 43
-}
-
-// The close-up takes the place of up to 18 rows.
+// The close-up takes the place of up to 18 rows, and its title takes that of the first.
 test "a double click on any row zooms in about the pointer, whatever the first click moves" {
   set_time_limit(180s)
   (width, rows) = each((1440, 18), (390, 3))
