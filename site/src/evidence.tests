@@ -82,6 +82,17 @@ test "from far out, a loop's spells are listed, and each leads to its evidence" 
   expect tab.texts(css(".evidence h2")) == ["TC-303 seems to be following"]
 }
 
+test "with no verdict to show, it says whether the loop has spells, and where to look" {
+  tab = open_tab("/")
+  tab.click("FC-101 Boiler fuel")
+  expect tab.texts(css(".reason")) == ["No regular oscillation was found in this loop all week."]
+  tab.click("FC-201 Fresh feed")
+  expect tab.texts(css(".reason")) == ["Zoom in on one of its spells to see the evidence."]
+  show_hours(tab, 0, 6)
+  expect tab.texts(css(".reason"))
+    == ["No regular oscillation was found in this loop in the time that's in view."]
+}
+
 test "a verdict goes when its spell is out of view" {
   tab = open_tab("/")
   open_wobble(tab, 1)

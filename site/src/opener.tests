@@ -120,6 +120,20 @@ test "a file can be dropped on the dialog, and the last of two is the one that o
   expect tab.texts(css(".masthead strong")) == ["second.csv"]
 }
 
+test "of two files that are dropped at once, the first opens, though it has no wobble" {
+  tab = open_tab("/")
+  tab.add_file("one.csv", "text/csv", small.bytes)
+  tab.add_file("two.csv", "text/csv", samples.hunting().bytes)
+  tab.drop_files(css("h1"), ["one.csv", "two.csv"])
+  wait(100ms)
+  expect tab.texts(css(".masthead strong")) == ["one.csv"]
+  expect tab.is_visible("With no wobble, there's nothing to rank.")
+  tab.click("TC-7")
+  expect tab.texts(css(".reason"))
+    == ["No regular oscillation was found in this loop in the whole file."]
+  expect tab.is_visible("Sticking is only looked for during a spell.")
+}
+
 test "a refusal is in sight, however far down the page has been scrolled" {
   tab = open_tab("/")
   tab.resize(800, 600)

@@ -1,7 +1,8 @@
 import test_tabs { css, open_tab }
 import ./plant { Loop }
 import ./samples {
-  column_of, first_week, hunting, one_loop, only_wobble, pv, search, through, wave, with_cells,
+  column_of, first_week, hunting, one_loop, only_wobble, op, pv, search, sp, through, wave,
+  with_cells,
 }
 import ./screen { drop_file, open_wobble }
 import ./trend { Held, Reading }
@@ -172,4 +173,16 @@ test "a smooth loop doesn't stick just because its measurement is held while its
   apart = each(2..=11)
   text = with_cells(hunting(), through(0, 799).filter(minute => minute % apart != 0), pv, "")
   expect only_wobble(text).suspects[0].finding.verdict == :tuning
+}
+
+test "a stray only costs a stall if it's at that stall's jump or its last command" with test_tabs {
+  set_time_limit(120s)
+  (column, minute, count) =
+    each((sp, 404, 90), (pv, 404, 90), (op, 404, 90), (pv, 401, 89), (op, 400, 89))
+  tab = open_tab("/")
+  drop_file(tab, with_cells(sticky_but_for(none), [minute], column, "0"))
+  open_wobble(tab, 0)
+  expect tab.is_visible("A probably sticks") and tab.is_visible("115 points as a source")
+  expect tab.texts(css(".reason"))[0].starts_with("{count} times,")
+  expect tab.texts(css(".valve-plot figcaption b")) == ["4.0%"]
 }

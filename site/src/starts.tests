@@ -2,7 +2,10 @@
 import test_tabs { css, open_tab }
 import ./findings { finding_for }
 import ./plant { Loop }
-import ./samples { first_week, one_loop, only_wobble, ranks, search, two_loops, wave }
+import ./samples {
+  first_week, leader_and_follower, one_loop, only_wobble, pv, ranks, search, through, two_loops,
+  wave, with_cells,
+}
 import ./screen { drop_file, open_wobble }
 import ./trend { Reading, Span }
 import ./waves
@@ -82,6 +85,21 @@ test "the page lists that day's loops in the file's order, with no delays" with 
   expect tab.count(css(".onset")) == 0 and not tab.is_visible("Began")
 }
 
+test "a gap just before the first loop begins takes away the points for starts" with test_tabs {
+  tab = open_tab("/")
+  drop_file(tab, leader_and_follower())
+  expect tab.texts(css(".wobble-card .lead")) == ["Perhaps enters at A"]
+  expect tab.texts(css(".suspects td"))
+    == ["1 A", "Follows", "first", "45", "2 B", "Follows", "+20 min", "10"]
+  expect tab.count(css(".suspects .hint")) == 0
+
+  drop_file(tab, with_cells(leader_and_follower(), through(170, 190), pv, "Bad"))
+  expect tab.texts(css(".suspects td")) == ["1 A", "Follows", "20", "2 B", "Follows", "0"]
+  expect tab.texts(css(".suspects .hint")) == [
+    "Can't tell who began first. A loop began within a cycle of a gap or of the first reading, so it may have been swinging already.",
+  ]
+}
+
 // B has a fast wave until minute `until`, and joins A's slow one at minute `joins`.
 fn one_wave_after_another(until: Int, joins: Int) -> Text {
   two_loops(
@@ -110,6 +128,28 @@ test "nobody is first where one wave runs straight into the next" with test_tabs
   open_wobble(tab, 1)
   expect tab.texts(css(".suspects .hint"))[0]
     .starts_with("Can't tell who began first. A loop's earlier wave ran straight into this one")
+}
+
+test "it's the last earlier wave that runs on, and that's the reason given even after a gap"
+    with test_tabs {
+  text = two_loops(
+    2000,
+    m => wave(60, 1000, m),
+    m => {
+      if m < 500 { return wave(16, 100, m) }
+      if m < 1025 { wave(25, 600, m) } else { 0.9 * wave(60, 1025, m) }
+    },
+  )
+
+  tab = open_tab("/")
+  drop_file(tab, each(text, with_cells(text, through(970, 990), pv, "Bad")))
+  expect tab.texts(css(".wobble-card strong"))
+    == ["1 loop, every 16 min", "1 loop, every 25 min", "2 loops, every 60 min"]
+  expect [0, 1, 2].map(index => tab.count(css(".tint-{index} .untimed"))) == [0, 0, 1]
+  open_wobble(tab, 2)
+  expect tab.texts(css(".suspects .hint")) == [
+    "Can't tell who began first. A loop's earlier wave ran straight into this one, so there's no telling where this one began.",
+  ]
 }
 
 test "a loop has to begin a whole cycle of its earlier wave after the last that's counted" {

@@ -5,6 +5,10 @@ import ./waves
 
 with test_tabs
 
+test "until a wobble is in view, it lists what each clue is worth" {
+  expect open_tab("/").texts(css(".scoring .points")) == ["60", "45", "25", "10", "20", "10"]
+}
+
 test "zooming in by hand ranks the wobble that's in view" {
   tab = open_tab("/")
   expect tab.count(css(".suspects table")) == 0
