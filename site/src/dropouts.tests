@@ -44,7 +44,7 @@ fn lone(text: Str) -> Lone {
   finding = wobble.suspects[0].finding
   Lone {
     spells: finding.spells.map(it => (Int(it.cycles.size), Int(it.span().from), Int(it.span().to))),
-    began: finding.began,
+    began: finding.start.minute,
     is_timed: wobble.is_timed(),
     verdict: finding.verdict,
     points: wobble.suspects[0].points(),

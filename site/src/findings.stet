@@ -1,10 +1,11 @@
 // Weighs the evidence about one loop while it oscillates, and comes to a verdict.
 import ./cycles { Cycle }
-import ./noise { Noise }
+import ./noise
 import ./shapes { Wave }
 import ./spells { Spell }
 import ./stalls { Stall }
-import ./trend { Reading, Span, Trend, is_stretch }
+import ./starts { Start }
+import ./trend { Span, Trend }
 
 pub type Verdict = sticking | tuning | manual | following
 
@@ -14,11 +15,9 @@ pub const most_amplification = 2
 // Only `examine` can make a Finding, so its claims cover every verdict on the page.
 pub type Finding {
   pub readonly spells: List<Spell>,
-  pub readonly span: Span,       // From the start of the first spell to the end of the last.
-  pub readonly began: Size,      // The minute at which the swing first stood out.
-  pub readonly stretch: Span,    // The time between gaps in which it began.
-  pub readonly earlier: Spell?,  // The loop's last spell before these, in another wobble.
-  pub readonly period: Int,      // The mean length of a counted cycle, in seconds.
+  pub readonly span: Span,  // From the start of the first spell to the end of the last.
+  pub readonly start: Start,
+  pub readonly period: Int,  // The mean length of a counted cycle, in seconds.
   pub readonly target: Wave,
   pub readonly measured: Wave,
   pub readonly command: Wave,
@@ -30,9 +29,9 @@ pub type Finding {
   // The verdict covers the time from the first counted cycle to the last, and no more.
   claim @span.from == spells.start(@spells[0]) and @span.to == spells.end(@spells[@spells.size - 1])
   // It had begun by the end of its second counted cycle.
-  claim @began <= @spells[0].cycles[1].to
-  // It didn't begin until its earlier wave was over.
-  claim if @earlier is some(spell) { spells.end(spell) <= @began }
+  claim @start.minute <= @spells[0].cycles[1].to
+  // Its start is in doubt just if it's too soon after a gap or an earlier wave.
+  claim (@start.doubt is not none) == starts.is_too_soon(@start, @period)
   // Its period is the mean of all its counted cycles, in whole seconds.
   claim @period
     == 60 * @spells.sum(spell => spells.end(spell) - spells.start(spell))
@@ -83,13 +82,6 @@ pub spec fn shows_sticking(finding: Finding, trend: Trend) -> Bool {
       })
 }
 
-// A loop began in the stretch that has its first counted cycle, so no gap comes between the two.
-pub spec fn begins_in_stretch(finding: Finding, trend: Trend) -> Bool {
-  is_stretch(trend, finding.stretch)
-    and finding.stretch.from <= finding.began < finding.stretch.to
-    and finding.stretch.from <= finding.span.from < finding.stretch.to
-}
-
 // The waves that a verdict compares are this loop's own, averaged over the cycles that it counts.
 pub spec fn has_waves_of(finding: Finding, trend: Trend) -> Bool {
   opaque
@@ -100,12 +92,12 @@ pub spec fn has_waves_of(finding: Finding, trend: Trend) -> Bool {
     and finding.command == shapes.average(trend.command, counted)
 }
 
-// `found` has spells from this trend's measurement, and `earlier` is its last one before those.
-pub fn examine(trend: Trend, take found: List<Spell>, take earlier: Spell? = none) -> Finding {
+// `history` has all of this loop's spells, and `found` has those that are in one wobble.
+pub fn examine(trend: Trend, take found: List<Spell>, history: [Spell]) -> Finding {
   require not found.is_empty()
-  proved require spells.are_in_order(found)
-  proved require if earlier is some(spell) { spells.end(spell) <= spells.start(found[0]) }
-  claim result.spells == found and result.earlier == earlier
+  proved require spells.are_in_order(found) and spells.are_in_order(history)
+  proved require spells.is_real(found[0], trend)
+  claim result.spells == found and starts.knows_its_past(result.start, result.span.from, history)
   claim every spell in found {
     result.span.from <= spell.span().from and spell.span().to <= result.span.to
   }
@@ -113,7 +105,7 @@ pub fn examine(trend: Trend, take found: List<Spell>, take earlier: Spell? = non
   claim spares_manual(result, trend)
     and shows_manual(result, trend)
     and shows_sticking(result, trend)
-  claim has_waves_of(result, trend) and begins_in_stretch(result, trend)
+  claim has_waves_of(result, trend) and starts.is_in_stretch(result.start, result.span.from, trend)
   claim result.stalls.is_empty() == (result.verdict != :sticking)
 
   // Nobody is sent to retune a loop that's exactly on target, whatever its command does.
@@ -124,8 +116,7 @@ pub fn examine(trend: Trend, take found: List<Spell>, take earlier: Spell? = non
   target = shapes.average(trend.target, counted)
   measured = shapes.average(trend.measured, counted)
   command = shapes.average(trend.command, counted)
-  (level, stretch) = (noise.measure(trend), trend.stretch_at(span.from))
-  afresh = Span { ..stretch, from: max(stretch.from, earlier?.span().to else 0) }
+  (level, period) = (noise.measure(trend), mean_period(found))
   seen = stalls.find_stalls(trend, span, level)
   is_sticking = not seen.is_empty() and 2 * stalled_minutes(seen) >= trend.minutes_read(span)
   is_amplifying = measured.shape != :square and command.swing > most_amplification * measured.swing
@@ -133,10 +124,8 @@ pub fn examine(trend: Trend, take found: List<Spell>, take earlier: Spell? = non
   Finding {
     spells: found,
     span,
-    began: first_movement(trend, afresh, found[0], measured.swing, level),
-    stretch,
-    earlier,
-    period: mean_period(found),
+    start: starts.find_start(trend, found[0], history, measured.swing, period, level),
+    period,
     target,
     measured,
     command,
@@ -152,60 +141,6 @@ fn mean_period(found: [Spell]) -> Int {
 
   minutes = found.sum(spell => Int(spell.span().minutes()))
   minutes * 60 / found.sum(spell => spell.cycles.size)
-}
-
-// When the wave began. The cycles before the first counted one may be lopsided or faint, so the
-// wave is traced back from there until it's calm for half a cycle. A movement counts if it's two
-// fifths of the swing that the wave first settled at, and stands clear of the noise.
-fn first_movement(trend: Trend, within: Span, spell: Spell, swing: Int, level: Noise) -> Size {
-  claim within.has(result) and result <= spell.cycles[1].to
-
-  // From here on, minutes are counted from the start of `within`, and nothing else is in reach.
-  signal = trend.measured[within.from..within.to]
-  (from, to) = (spell.span().from - within.from, spell.span().to - within.from)
-  period = spell.period() / 60
-  early_swing = min(swing, settled_swing(trend, spell))
-  least = max((2 * max(early_swing, cycles.least_swing)).ceil_div(5), level.times(6))
-  var began: Size = from
-  while not is_swinging(signal, began, period, least) {
-    began += 1
-    if began == to { return spell.span().from }
-  }
-
-  for minute in reverse 0..began {
-    if 2 * (began - minute) > period { break }
-    if is_swinging(signal, minute, period, least) { began = minute }
-  }
-
-  // A wave that's still growing fast has begun all the same, once two of its cycles are counted.
-  min(within.from + began, spell.cycles[1].to)
-}
-
-// How far the wave swung when it first grew by under a quarter from one cycle to the next. Its very
-// first cycle won't do, since a wave that builds up is first counted at any size, by chance.
-fn settled_swing(trend: Trend, spell: Spell) -> Int {
-  var before = 0
-  for cycle in spell.cycles {
-    swing = trend.measured[cycle.peak] - trend.measured[cycle.trough]
-    if 4 * swing < 5 * before { return max(before, swing) }
-    before = swing
-  }
-
-  before
-}
-
-// Whether the signal has moved by `least` in the last third of a cycle. Any wave moves that fast
-// twice a cycle, while a drift or a ramp to a new target is too slow.
-fn is_swinging(signal: [Reading], minute: Size, period: Int, least: Int) -> Bool {
-  before = max(minute - period.ceil_div(3), 0)
-  (signal[minute] - signal[before]).abs() >= least
-}
-
-// Whether it began less than one of its earlier wave's cycles after the last that was counted. Its
-// first movement may then be just the tail of that wave.
-pub fn Finding.runs_on(self) -> Bool {
-  earlier = @earlier else return false
-  (@began - earlier.span().to) * 60 < earlier.period()
 }
 
 // Whether the target swings at least half as far as the measurement. The loop is then doing as it's

@@ -1,7 +1,10 @@
 import random
 import ./waves
 
-pub fn finding_for(trend: Trend) -> Finding { examine(trend, spells.find_spells(trend)) }
+pub fn finding_for(trend: Trend) -> Finding {
+  found = spells.find_spells(trend)
+  examine(trend, found, found)
+}
 
 test "a square response to a ramping command is sticking" {
   finding = finding_for(waves.sticky_loop(200))

@@ -29,8 +29,8 @@ pub fn wobble_in(window: Viewport, found: [Wobble], selected: Size?, opened: Siz
 // that's too wide to be ranked, it's as much as can be, with this loop's first cycle in it.
 pub fn opening_of(wobble: Wobble, loop_index: Size, all_minutes: Length) -> Viewport {
   first = wobble.began()
-  last =
-    wobble.suspects.map(suspect => suspect.finding.began).max() else panic("a wobble has a loop")
+  last = wobble.suspects.map(suspect => suspect.finding.start.minute).max()
+    else panic("a wobble has a loop")
   cycle = wobble.period / 60
   var end = min(last + 6 * cycle, first + 20 * cycle)
 

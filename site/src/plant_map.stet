@@ -80,7 +80,7 @@ view Node(subject: Loop) {
 // focus, or else just the likely source of each.
 fn is_lit(part: Part) -> Bool {
   finding = part.suspect.finding
-  if desk.cursor is some(minute) { return finding.began <= minute < finding.span.to }
+  if desk.cursor is some(minute) { return finding.start.minute <= minute < finding.span.to }
   if desk.focused is some(index) { return part.wobble_index == index }
   is_source(Loop.all[part.suspect.loop_index], part.wobble_index)
 }

@@ -6,6 +6,7 @@ import ./groups
 import ./ranking { Suspect }
 import ./spells
 import ./stalls
+import ./starts
 import ./trend { Trend }
 import ./wobbles { Wobble }
 
@@ -16,7 +17,7 @@ pub spec fn is_fair(finding: Finding, loop_index: Size, trends: [Trend]) -> Bool
     and findings.shows_manual(finding, trends[loop_index])
     and findings.shows_sticking(finding, trends[loop_index])
     and findings.has_waves_of(finding, trends[loop_index])
-    and findings.begins_in_stretch(finding, trends[loop_index])
+    and starts.is_in_stretch(finding.start, finding.span.from, trends[loop_index])
     and not finding.spells.is_empty()
     and every spell in finding.spells {
       spells.is_real(spell, trends[loop_index])
@@ -67,7 +68,7 @@ pub spec fn is_ranked(suspects: [Suspect]) -> Bool {
 // began. Otherwise they all have a delay.
 pub spec fn is_honest_about_starts(suspects: [Suspect]) -> Bool {
   opaque
-  if any suspect in suspects { ranking.began_too_soon(suspect.finding) } {
+  if any each in suspects { starts.is_too_soon(each.finding.start, each.finding.period) } {
     every suspect in suspects { ranking.is_untimed(suspect) }
   } else {
     every suspect in suspects { suspect.delay is not none }
@@ -80,7 +81,7 @@ pub spec fn begins_afresh(one: Wobble, other: Wobble) -> Bool {
   every a in one.suspects {
     every b in other.suspects {
       a.loop_index != b.loop_index or every spell in b.finding.spells {
-        if spells.end(spell) <= a.finding.span.from { spells.end(spell) <= a.finding.began }
+        if spells.end(spell) <= a.finding.span.from { spells.end(spell) <= a.finding.start.minute }
       }
     }
   }

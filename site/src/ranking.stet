@@ -1,6 +1,6 @@
 // Ranks the loops of one wobble by how likely each is to be driving the rest.
 import ./findings { Finding }
-import ./spells
+import ./starts
 
 // What's wrong inside a loop counts for most. Being first is weaker evidence than it seems, since
 // some other upset may have moved a loop just before the wobble reached it.
@@ -36,14 +36,6 @@ pub spec fn is_scored(suspect: Suspect) -> Bool {
     and suspect.points() == Clue.all.sum(clue => if clues.has(clue) { clue.points } else { 0 })
 }
 
-// It began less than one of its own periods after the first minute of its stretch, or less than
-// one of its earlier spell's periods after the end of that.
-pub spec fn began_too_soon(finding: Finding) -> Bool {
-  60 * finding.began < 60 * finding.stretch.from + finding.period
-    or (finding.earlier is some(spell)
-      and 60 * finding.began < 60 * spells.end(spell) + spells.mean_seconds(spell))
-}
-
 // It has no delay, and no points for when it began.
 pub spec fn is_untimed(suspect: Suspect) -> Bool {
   suspect.delay is none and not suspect.clues.has(:first) and not suspect.clues.has(:early)
@@ -56,7 +48,7 @@ pub fn rank(members: [Member]) -> List<Suspect> {
   claim result.all_distinct(each => each.loop_index)
     == members.all_distinct(each => each.loop_index)
   claim every suspect in result { is_scored(suspect) }
-  claim if any member in members { began_too_soon(member.finding) } {
+  claim if any each in members { starts.is_too_soon(each.finding.start, each.finding.period) } {
     every suspect in result { is_untimed(suspect) }
   } else {
     every suspect in result { suspect.delay is not none }
@@ -75,15 +67,10 @@ pub fn rank(members: [Member]) -> List<Suspect> {
     }
   }
 
-  is_timed = members.all(member => was_seen_to_begin(member.finding))
+  is_timed = members.all(member => member.finding.start.doubt is none)
   members
     .map(member => weigh(member, members, is_timed))
     .sorted_by(each => (-each.points(), each.delay else 0))
-}
-
-// Without a calm cycle to look back on, a loop may have been swinging since before its readings.
-fn was_seen_to_begin(finding: Finding) -> Bool {
-  (finding.began - finding.stretch.from) * 60 >= finding.period and not finding.runs_on()
 }
 
 fn weigh(member: Member, members: [Member], is_timed: Bool) -> Suspect {
@@ -91,15 +78,17 @@ fn weigh(member: Member, members: [Member], is_timed: Bool) -> Suspect {
   claim is_scored(result)
   claim if is_timed { result.delay is not none } else { is_untimed(result) }
   claim result.clues.has(:first)
-    == (is_timed and every other in members { member.finding.began <= other.finding.began })
+    == (is_timed
+      and every other in members { member.finding.start.minute <= other.finding.start.minute })
 
   finding = member.finding
-  var earliest = finding.began
-  for other in members { earliest = min(earliest, other.finding.began) }
-  delay = finding.began - earliest
+  var earliest = finding.start.minute
+  for other in members { earliest = min(earliest, other.finding.start.minute) }
+  delay = finding.start.minute - earliest
 
   // Saying this before the clues are gathered makes the proof much quicker.
-  prove (delay == 0) == every other in members { finding.began <= other.finding.began }
+  prove (delay == 0)
+    == every other in members { finding.start.minute <= other.finding.start.minute }
 
   var clues = List<Clue>()
   if finding.verdict == :sticking { clues.push(:sticks) }

@@ -56,7 +56,8 @@ test "in every week, a wobble begins at its source once the fault has, and sprea
     for pipe in plant.links {
       upstream = wobble.suspect(Int(pipe.from)) else continue
       downstream = wobble.suspect(Int(pipe.to)) else continue
-      expect (upstream.finding.began - downstream.finding.began) * 60 <= wobble.period / 2
+      expect (upstream.finding.start.minute - downstream.finding.start.minute) * 60
+        <= wobble.period / 2
     }
   }
 }
@@ -83,7 +84,12 @@ fn checksum(found: [Wobble]) -> Int {
   for wobble in found {
     for suspect in wobble.suspects {
       finding = suspect.finding
-      facts = [suspect.loop_index, Int(finding.verdict), finding.began, suspect.points()].list()
+      facts = [
+        suspect.loop_index,
+        Int(finding.verdict),
+        finding.start.minute,
+        suspect.points(),
+      ].list()
         + finding.cycles().flat_map(cycle => [Int(cycle.from), cycle.peak, cycle.trough, cycle.to])
         + finding.stalls.flat_map(stall => [Int(stall.first), stall.last])
       for fact in facts { sum = (sum * 31 + fact) % 999_983 }

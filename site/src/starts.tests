@@ -1,4 +1,3 @@
-// When each loop began, and whether anyone can tell who was first.
 import test_tabs { css, open_tab }
 import ./findings { finding_for }
 import ./plant { Loop }
@@ -7,7 +6,6 @@ import ./samples {
   wave, with_cells,
 }
 import ./screen { drop_file, open_wobble }
-import ./trend { Reading, Span }
 import ./waves
 import ./wobbles { Wobble }
 
@@ -16,14 +14,14 @@ test "a wave that opens with a dip began half a cycle before its first counted r
   rising = waves.delayed(100, waves.square(20, -300, 200))
   for (signal, first_rise) in [(dipping, 110), (rising, 100)] {
     finding = finding_for(waves.measuring(signal))
-    expect (finding.began, finding.span.from) == (100, first_rise)
+    expect (finding.start.minute, finding.span.from) == (100, first_rise)
   }
 }
 
 test "a lopsided first cycle isn't counted, but the wave still began with it" {
   signal = waves.flat(100) + List.filled(3, 5150) + waves.square(20, 300, 200)
   finding = finding_for(waves.measuring(signal))
-  expect (finding.began, finding.span.from) == (100, 113)
+  expect (finding.start.minute, finding.span.from) == (100, 113)
 }
 
 // It climbs or falls by up to the wave's whole swing, over 100 minutes.
@@ -36,13 +34,13 @@ test "a slow ramp, before a wave or as it starts, never makes it seem early" (ra
     List.filled_by(900, t => { wave[t] + ramp.height * (t - ramp.from).clamp(0, 100) / 100 })
 
   // A ramp that goes against the wave's first swing may hide that one, but not the second.
-  expect 300 <= finding_for(waves.measuring(signal)).began <= 300 + period / 2
+  expect 300 <= finding_for(waves.measuring(signal)).start.minute <= 300 + period / 2
 }
 
 test "a wave began with its first cycles, however many were too faint to count" {
   faint = waves.square(20, 58, 20 * each(1..=8))
   signal = waves.delayed(100, faint + waves.square(20, 64, 200))
-  expect finding_for(waves.measuring(signal)).began == 100
+  expect finding_for(waves.measuring(signal)).start.minute == 100
 }
 
 test "a movement only begins a wave if it's 6 times the noise" (roughness: waves.Roughness) {
@@ -52,14 +50,14 @@ test "a movement only begins a wave if it's 6 times the noise" (roughness: waves
   wave: List<Reading> = waves.square(20, -420, 260).map(reading => reading + 210)
   var signal = waves.with_noise_of(roughness, waves.delayed(40, wave))
   signal[632..640].fill(5000 - dip)
-  expect finding_for(waves.measuring(signal)).began == expected
+  expect finding_for(waves.measuring(signal)).start.minute == expected
 }
 
 test "a wave isn't traced back across a gap" {
   // It's too faint to count from minute 100, and the gap ends just before it rises at 150.
   signal = waves.delayed(100, waves.square(20, 58, 100) + waves.square(20, 64, 200))
   finding = finding_for(waves.with_gap(waves.measuring(signal), 144, 145))
-  expect (finding.stretch, finding.began) == (Span { from: 145, to: 400 }, 150)
+  expect (finding.start.stretch, finding.start.minute) == (Span { from: 145, to: 400 }, 150)
 }
 
 // The rows from 9 Jan 14:00 to 10 Jan 13:59.
@@ -232,7 +230,7 @@ test "however far or fast a wave grows, it began with its first swing" (growth: 
   })
 
   text = two_loops(2900, m => source.get(m) else 0.0, m => wave(40, 100, m))
-  expect search(text)[0].suspects.map(suspect => suspect.finding.began) == [66, 106]
+  expect search(text)[0].suspects.map(suspect => suspect.finding.start.minute) == [66, 106]
 }
 
 test "two steady cycles are enough to show how a wave began" {
@@ -245,5 +243,5 @@ test "a wave that keeps doubling has begun by the end of its second counted cycl
   text =
     one_loop(800, m => wave(40, 60, m) * 0.4 * F64(2.pow((m - 60).clamp(0, 160) / 40)), _ => 0.0)
   finding = only_wobble(text).suspects[0].finding
-  expect finding.began == finding.cycles()[1].to
+  expect finding.start.minute == finding.cycles()[1].to
 }

@@ -4,6 +4,7 @@ import extra/data_table
 import ./desk
 import ./findings { Verdict }
 import ./ranking { Clue, Suspect }
+import ./starts { Doubt }
 import ./study
 import ./wobbles { Wobble }
 import ./words
@@ -20,16 +21,7 @@ pub view Suspects() {
       }
     </h2>
     if desk.focused is some(index) and study.wobble(index) is some(wobble) {
-      if not wobble.is_timed() {
-        <p class="hint">
-          "{words.untimed}. "
-          if wobble.suspects.any(suspect => suspect.finding.runs_on()) {
-            "A loop's earlier wave ran straight into this one, so there's no telling where this one began."
-          } else {
-            "A loop began within a cycle of a gap or of the first reading, so it may have been swinging already."
-          }
-        </p>
-      }
+      if wobble.doubt() is some(doubt) { <p class="hint">"{words.untimed}. {explain(doubt)}"</p> }
       <div class="ranking tint-{index % 6}" class.own-tags={not study.is_made_up}>
         <Ranking key="{index} {wobble.is_timed()}" wobble={wobble}/>
       </div>
@@ -109,4 +101,10 @@ table word_for(verdict: Verdict) -> Str {
   :tuning    => "Tuning"
   :manual    => "Manual"
   :following => "Follows"
+}
+
+table explain(doubt: Doubt) -> Str {
+  :ran_on    =>
+    "A loop's earlier wave ran straight into this one, so there's no telling where this one began."
+  :unwatched => "A loop began within a cycle of a gap or of the first reading, so it may have been swinging already."
 }

@@ -90,8 +90,8 @@ view Row(subject: Subject, children: view() = view() {}) {
 }
 
 view Onset(suspect: Suspect) {
-  if suspect.delay is some(delay) and desk.span.has(suspect.finding.began) {
-    <span class="onset" style.right="{100.0 - plot.across(suspect.finding.began)}%">
+  if suspect.delay is some(delay) and desk.span.has(suspect.finding.start.minute) {
+    <span class="onset" style.right="{100.0 - plot.across(suspect.finding.start.minute)}%">
       {words.delay(delay)}
     </span>
   }

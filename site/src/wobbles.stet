@@ -4,7 +4,8 @@ import ./findings { Finding }
 import ./groups { Sighting }
 import ./promises
 import ./ranking { Member, Suspect }
-import ./spells
+import ./spells { Spell }
+import ./starts { Doubt }
 import ./strays
 import ./trend { Span, Trend }
 
@@ -21,11 +22,16 @@ pub fn Wobble.suspect(self, loop_index: Size) -> read Suspect? {
 
 // When the first of its loops began, which may be before any cycle that was counted.
 pub fn Wobble.began(self) -> Size {
-  @suspects.map(suspect => suspect.finding.began).min() else panic("a wobble has a loop")
+  @suspects.map(suspect => suspect.finding.start.minute).min() else panic("a wobble has a loop")
 }
 
 // Whether anyone can tell who began first.
 pub fn Wobble.is_timed(self) -> Bool { @suspects.all(suspect => suspect.delay is not none) }
+
+// Why nobody can, if that's so.
+pub fn Wobble.doubt(self) -> Doubt? {
+  starts.main_doubt(@suspects.map(suspect => suspect.finding.start.doubt))
+}
 
 // If that order isn't known, they're in the order of the trends.
 pub fn Wobble.in_order_of_start(self) -> List<Suspect> {
@@ -80,9 +86,10 @@ pub fn find_wobbles(recorded: [Trend]) -> List<Wobble> {
   }
 
   trends = recorded.map(strays.without_strays)
-  sightings = search(trends)
+  histories = trends.map(spells.find_spells)
+  sightings = list_sightings(histories)
   grouped = groups.group(sightings)
-  found = grouped.map(members => investigate(members, sightings, trends))
+  found = grouped.map(group => investigate(group, histories, trends))
   prove every j in 0..found.size {
     every i in 0..j { promises.share_no_cycle(found[i], found[j]) }
   } by {
@@ -92,7 +99,7 @@ pub fn find_wobbles(recorded: [Trend]) -> List<Wobble> {
   prove every i in 0..found.size {
     every j in 0..found.size { promises.begins_afresh(found[i], found[j]) }
   } by {
-    stay_afresh(found[i], found[j], grouped[j], sightings)
+    stay_afresh(found[i], found[j], grouped[j], histories)
   }
 
   prove every each in sightings {
@@ -105,89 +112,89 @@ pub fn find_wobbles(recorded: [Trend]) -> List<Wobble> {
     stay_spared(wobble, trends)
   }
 
-  proof stay_found(trends, sightings, found)
+  proof stay_found(trends, histories, sightings, found)
   found
 }
 
-fn search(trends: [Trend]) -> List<Sighting> {
-  claim are_real(result, trends) and groups.are_in_order(result)
-  claim sights_everything(result, trends)
+// A loop's history is all of its spells, whichever wobbles they're in.
+fn list_sightings(histories: [List<Spell>]) -> List<Sighting> {
+  proved require every history in histories { spells.are_in_order(history) }
+  claim groups.are_in_order(result) and are_from(result, histories)
+  claim sights_everything(result, histories)
 
   var sightings = List<Sighting>()
-  for loop_index, trend in trends {
+  for loop_index, history in histories {
     invariant groups.are_in_order(sightings)
       and every each in sightings { each.loop_index < loop_index }
 
-    for spell in spells.find_spells(trend) { sightings.push(Sighting { loop_index, spell }) }
+    for spell in history { sightings.push(Sighting { loop_index, spell }) }
   }
 
   sightings
 }
 
-// `all` has the sightings of every wobble.
-fn investigate(sightings: [Sighting], all: [Sighting], trends: [Trend]) -> Wobble {
-  proved require are_real(sightings, trends) and not sightings.is_empty()
-  proved require groups.are_in_order(all)
-  proved require groups.share_period(sightings) and groups.are_in_order(sightings)
+fn investigate(group: [Sighting], histories: [List<Spell>], trends: [Trend]) -> Wobble {
+  proved require are_real(group, trends) and not group.is_empty()
+  proved require histories.size == trends.size
+  proved require every history in histories { spells.are_in_order(history) }
+  proved require groups.share_period(group) and groups.are_in_order(group)
   claim promises.is_ranked(result.suspects) and promises.is_honest_about_starts(result.suspects)
   claim promises.has_one_period(result) and promises.lists_loops_once(result)
-  claim every each in sightings { has_sighting(result, each) }
-  claim every each in result.suspects { comes_from(each.finding, each.loop_index, sightings) }
-  claim every each in result.suspects { knows_its_past(each.finding, each.loop_index, all) }
+  claim every each in group { has_sighting(result, each) }
+  claim every each in result.suspects { comes_from(each.finding, each.loop_index, group) }
+  claim every each in result.suspects { knows_its_past(each.finding, each.loop_index, histories) }
   claim every suspect in result.suspects {
     promises.is_fair(suspect.finding, suspect.loop_index, trends)
   }
 
-  var span = sightings[0].spell.span(), minutes = 0, count = 0
-  for each in sightings {
+  var span = group[0].spell.span(), minutes = 0, count = 0
+  for each in group {
     span = span.joined(each.spell.span())
     minutes += each.spell.span().minutes()
     count += each.spell.cycles.size
   }
 
   wobble = Wobble {
-    suspects: ranking.rank(examine_each(sightings, all, trends)),
+    suspects: ranking.rank(examine_each(group, histories, trends)),
     span,
     period: minutes * 60 / count,
   }
 
-  proof stay_in_time(wobble, sightings)
+  proof stay_in_time(wobble, group)
   wobble
 }
 
 // A loop may have several spells in one wobble, and gets one finding for them all.
-fn examine_each(sightings: [Sighting], all: [Sighting], trends: [Trend]) -> List<Member> {
-  proved require are_real(sightings, trends) and groups.are_in_order(sightings)
-  proved require groups.are_in_order(all)
+fn examine_each(group: [Sighting], histories: [List<Spell>], trends: [Trend]) -> List<Member> {
+  proved require are_real(group, trends) and groups.are_in_order(group)
+  proved require histories.size == trends.size
+  proved require every history in histories { spells.are_in_order(history) }
   claim every member in result { promises.is_fair(member.finding, member.loop_index, trends) }
-  claim every each in sightings {
+  claim every each in group {
     any member in result {
       member.loop_index == each.loop_index and member.finding.spells.has(each.spell)
     }
   }
 
-  claim every member in result { comes_from(member.finding, member.loop_index, sightings) }
-  claim every member in result { knows_its_past(member.finding, member.loop_index, all) }
+  claim every member in result { comes_from(member.finding, member.loop_index, group) }
+  claim every member in result { knows_its_past(member.finding, member.loop_index, histories) }
   claim result.all_distinct(member => member.loop_index)
 
   var members = List<Member>()
   for loop_index, trend in trends {
     invariant members.all_distinct(member => member.loop_index)
     invariant every member in members { member.loop_index < loop_index }
-    invariant every each in sightings {
+    invariant every each in group {
       each.loop_index >= loop_index or any member in members {
         member.loop_index == each.loop_index and member.finding.spells.has(each.spell)
       }
     }
 
-    own = sightings.filter(each => each.loop_index == loop_index).map(each => each.spell)
-    prove every each in sightings { each.loop_index != loop_index or own.has(each.spell) }
+    own = group.filter(each => each.loop_index == loop_index).map(each => each.spell)
+    prove every each in group { each.loop_index != loop_index or own.has(each.spell) }
     if own.is_empty() { continue }
-    from = own[0].span().from
-    earlier = all
-      .find_last_where(each => each.loop_index == loop_index and each.spell.span().to <= from)
-      .map(at => all[at].spell)
-    members.push(Member { loop_index, finding: findings.examine(trend, own, earlier: earlier) })
+    finding = findings.examine(trend, own, histories[loop_index])
+    members.push(Member { loop_index, finding })
   }
 
   members
@@ -201,31 +208,28 @@ spec fn are_real(sightings: [Sighting], trends: [Trend]) -> Bool {
   }
 }
 
-spec fn sights_everything(sightings: [Sighting], trends: [Trend]) -> Bool {
+spec fn are_from(sightings: [Sighting], histories: [List<Spell>]) -> Bool {
+  every each in sightings {
+    each.loop_index < histories.size
+      and any spell in histories[each.loop_index] { identical(spell, each.spell) }
+  }
+}
+
+spec fn sights_everything(sightings: [Sighting], histories: [List<Spell>]) -> Bool {
   opaque
-  every loop_index, trend in trends {
-    every run: List<Cycle> {
-      if spells.is_oscillation(trend, run) {
-        any each in sightings {
-          each.loop_index == loop_index and any cycle in run { each.spell.cycles.has(cycle) }
-        }
-      }
-    }
+  every loop_index, history in histories {
+    every spell in history { sightings.has(Sighting { loop_index, spell }) }
   }
 }
 
-// Each of the finding's spells is one of the sightings of that loop.
-spec fn comes_from(finding: Finding, loop_index: Size, sightings: [Sighting]) -> Bool {
-  every spell in finding.spells { sightings.has(Sighting { loop_index, spell }) }
+// Each of the finding's spells is one of the group's sightings of that loop.
+spec fn comes_from(finding: Finding, loop_index: Size, group: [Sighting]) -> Bool {
+  every spell in finding.spells { group.has(Sighting { loop_index, spell }) }
 }
 
-// No spell of that loop comes between the finding's earlier one and its own.
-spec fn knows_its_past(finding: Finding, loop_index: Size, all: [Sighting]) -> Bool {
-  every each in all {
-    if each.loop_index == loop_index and spells.end(each.spell) <= finding.span.from {
-      finding.earlier is some(last) and spells.end(each.spell) <= spells.end(last)
-    }
-  }
+spec fn knows_its_past(finding: Finding, loop_index: Size, histories: [List<Spell>]) -> Bool {
+  loop_index < histories.size
+    and starts.knows_its_past(finding.start, finding.span.from, histories[loop_index])
 }
 
 spec fn has_sighting(wobble: Wobble, sighting: Sighting) -> Bool {
@@ -235,9 +239,9 @@ spec fn has_sighting(wobble: Wobble, sighting: Sighting) -> Bool {
   }
 }
 
-proof fn stay_in_time(wobble: Wobble, sightings: [Sighting]) {
-  require groups.share_period(sightings)
-  require every each in wobble.suspects { comes_from(each.finding, each.loop_index, sightings) }
+proof fn stay_in_time(wobble: Wobble, group: [Sighting]) {
+  require groups.share_period(group)
+  require every each in wobble.suspects { comes_from(each.finding, each.loop_index, group) }
   claim promises.has_one_period(wobble)
 }
 
@@ -248,13 +252,10 @@ proof fn stay_apart(one: Wobble, ours: [Sighting], other: Wobble, theirs: [Sight
   claim promises.share_no_cycle(one, other)
 }
 
-proof fn stay_afresh(one: Wobble, other: Wobble, theirs: [Sighting], all: [Sighting]) {
-  require every each in one.suspects { knows_its_past(each.finding, each.loop_index, all) }
+proof fn stay_afresh(one: Wobble, other: Wobble, theirs: [Sighting], histories: [List<Spell>]) {
+  require every each in one.suspects { knows_its_past(each.finding, each.loop_index, histories) }
   require every each in other.suspects { comes_from(each.finding, each.loop_index, theirs) }
-  require every member in theirs {
-    any given in all { identical(member, given) }
-  }
-
+  require are_from(theirs, histories)
   claim promises.begins_afresh(one, other)
 }
 
@@ -266,11 +267,28 @@ proof fn stay_spared(wobble: Wobble, trends: [Trend]) {
   claim every suspect in wobble.suspects { promises.is_spared(suspect, trends[suspect.loop_index]) }
 }
 
-proof fn stay_found(trends: [Trend], sightings: [Sighting], found: [Wobble]) {
-  require sights_everything(sightings, trends)
+proof fn stay_found(
+  trends: [Trend],
+  histories: [List<Spell>],
+  sightings: [Sighting],
+  found: [Wobble],
+) {
+  require histories.size == trends.size and every loop_index, trend in trends {
+    every run: List<Cycle> {
+      if spells.is_oscillation(trend, run) { spells.counts_any(histories[loop_index], run) }
+    }
+  }
+
+  require sights_everything(sightings, histories)
   require every each in sightings {
     any wobble in found { has_sighting(wobble, each) }
   }
 
   claim promises.misses_nothing(found, trends)
+
+  prove every loop_index, history in histories {
+    every spell in history {
+      any wobble in found { has_sighting(wobble, Sighting { loop_index, spell }) }
+    }
+  }
 }

@@ -42,7 +42,8 @@ test "nobody is first if any loop began less than its own period into its stretc
     find_wobbles([waves.with_gap(trends[0], start - 1, start), trends[1], trends[2]])[0]
   }) else panic("there are two")
 
-  expect seen.suspect(0)?.finding.began == 90 and unseen.suspect(0)?.finding.began == 90
+  expect seen.suspect(0)?.finding.start.minute == 90
+    and unseen.suspect(0)?.finding.start.minute == 90
   expect seen.is_timed() and summary(seen) == [(1, 0, 45), (2, 15, 10), (0, 60, 0)]
   expect not unseen.is_timed() and summary(unseen) == [(1, none, 20), (0, none, 0), (2, none, 0)]
   expect unseen.in_order_of_start().map(suspect => suspect.loop_index) == [0, 1, 2]
