@@ -5,7 +5,7 @@ import ./plot { Plot }
 import ./stalls { Stall }
 import ./surface { Surface }
 import ./traces
-import ./trend { Reading, Span, Trend }
+import ./trend { Channel, Reading, Span, Trend }
 import ./study
 import ./subjects { Subject }
 import ./wobbles { Part }
@@ -36,37 +36,30 @@ view Readout(subject: Subject, trend: Trend, has_stalls: Bool) {
   <dl class="readout">
     <div class="of-target">
       <dt>"Target"</dt>
-      <dd>
-        {at_cursor(trend, trend.held.target, at => words.quantity(subject.gauge, trend.target[at]))}
-      </dd>
+      <dd>{at_cursor(trend, trend.target, it => words.quantity(subject.gauge, it))}</dd>
     </div>
     <div class="of-measurement">
       <dt>"Measurement"</dt>
-      <dd>
-        {at_cursor(
-          trend,
-          trend.held.measured,
-          at => words.quantity(subject.gauge, trend.measured[at]),
-        )}
-      </dd>
+      <dd>{at_cursor(trend, trend.measured, it => words.quantity(subject.gauge, it))}</dd>
     </div>
     <div class="of-command">
       <dt>"Command"</dt>
-      <dd>{at_cursor(trend, trend.held.command, at => words.percent(trend.command[at]))}</dd>
+      <dd>{at_cursor(trend, trend.command, words.percent)}</dd>
     </div>
     if has_stalls { <div class="of-stalls"><dt>"Stuck"</dt></div> }
   </dl>
 }
 
-fn at_cursor(trend: Trend, held: Set<Size>, value_at: fn(Size) -> Text) -> Text {
+fn at_cursor(trend: Trend, channel: Channel, in_words: fn(Int) -> Text) -> Text {
   minute = desk.cursor else return ""
   if trend.in_gap[minute] { return "No reading" }
-  if held.has(minute) { "{value_at(minute)} (held)" } else { value_at(minute) }
+  value = in_words(channel.signal[minute])
+  if channel.held.has(minute) { "{value} (held)" } else { value }
 }
 
 view Measurement(subject: Subject, trend: Trend, parts: List<Part>) {
-  live scale =
-    plot.scale_in_view(trend.measured, trend).joined(plot.scale_in_view(trend.target, trend))
+  live scale = plot.scale_in_view(trend.measured.signal, trend)
+    .joined(plot.scale_in_view(trend.target.signal, trend))
 
   <div class="lane measurement">
     <Limits
@@ -81,13 +74,13 @@ view Measurement(subject: Subject, trend: Trend, parts: List<Part>) {
           <plot.Gaps trend={trend} scale={@scale}/>
           <path
             class="trace target"
-            d={plot.line_in_view(trend.target, trend, desk.span, columns)}
+            d={plot.line_in_view(trend.target.signal, trend, desk.span, columns)}
           />
           <path
             class="trace measured"
-            d={plot.line_in_view(trend.measured, trend, desk.span, columns)}
+            d={plot.line_in_view(trend.measured.signal, trend, desk.span, columns)}
           />
-          <Stalls signal={trend.measured} parts={parts}/>
+          <Stalls signal={trend.measured.signal} parts={parts}/>
         </Plot>
       </div>
       <plot.CursorLine/>
@@ -96,7 +89,7 @@ view Measurement(subject: Subject, trend: Trend, parts: List<Part>) {
 }
 
 view Command(trend: Trend, parts: List<Part>) {
-  live scale = plot.scale_in_view(trend.command, trend)
+  live scale = plot.scale_in_view(trend.command.signal, trend)
 
   <div class="lane valve">
     <Limits
@@ -110,9 +103,9 @@ view Command(trend: Trend, parts: List<Part>) {
         <plot.Gaps trend={trend} scale={@scale}/>
         <path
           class="trace command"
-          d={plot.line_in_view(trend.command, trend, desk.span, columns)}
+          d={plot.line_in_view(trend.command.signal, trend, desk.span, columns)}
         />
-        <Stalls signal={trend.command} parts={parts}/>
+        <Stalls signal={trend.command.signal} parts={parts}/>
       </Plot>
       <plot.CursorLine/>
     </Surface>

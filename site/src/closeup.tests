@@ -13,9 +13,9 @@ test "each of the three lines has its own signal's every reading" {
   tab.click("FC-201 Fresh feed")
   show_hours(tab, 70, 72)
   trend = weeks.loop_trend(:fresh_feed)
-  expect points(tab, ".closeup .target") == readings(trend.target, 4200, 4320)
-  expect points(tab, ".closeup .measured") == readings(trend.measured, 4200, 4320)
-  expect points(tab, ".closeup .command") == readings(trend.command, 4200, 4320)
+  expect points(tab, ".closeup .target") == readings(trend.target.signal, 4200, 4320)
+  expect points(tab, ".closeup .measured") == readings(trend.measured.signal, 4200, 4320)
+  expect points(tab, ".closeup .command") == readings(trend.command.signal, 4200, 4320)
 }
 
 test "the readout gives the values under the pointer, in the loop's own units" {
@@ -27,9 +27,9 @@ test "the readout gives the values under the pointer, in the loop's own units" {
   // The flow meter reads up to 80 t/h.
   trend = weeks.loop_trend(:fresh_feed)
   expect tab.texts(css(".readout dd")) == [
-    "{(F64(trend.target[4230]) * 0.008).to_fixed(2)} t/h",
-    "{(F64(trend.measured[4230]) * 0.008).to_fixed(2)} t/h",
-    "{(F64(trend.command[4230]) / 100.0).to_fixed(1)}%",
+    "{(F64(trend.target.signal[4230]) * 0.008).to_fixed(2)} t/h",
+    "{(F64(trend.measured.signal[4230]) * 0.008).to_fixed(2)} t/h",
+    "{(F64(trend.command.signal[4230]) / 100.0).to_fixed(1)}%",
   ]
 }
 
@@ -37,7 +37,7 @@ test "each counted cycle is numbered, and its band runs from one jump in the flo
   tab = open_tab("/")
   tab.click("FC-201 Fresh feed")
   show_hours(tab, 60, 100)
-  flow = weeks.loop_trend(:fresh_feed).measured
+  flow = weeks.loop_trend(:fresh_feed).measured.signal
 
   // The valve's first slip is only half a jump, and begins a short cycle that isn't counted.
   jumps = List.filled_by(2400, i => 3600 + i).filter(t => flow[t] - flow[t - 1] > 300)
@@ -92,8 +92,8 @@ test "each chart is scaled to the minutes in view, and labeled with its own top 
   tab.click("FC-201 Fresh feed")
   show_hours(tab, 70, 74)
   trend = weeks.loop_trend(:fresh_feed)
-  (flow_low, flow_high) = with_margins(trend.measured[4200..4440])
-  (low, high) = with_margins(trend.command[4200..4440])
+  (flow_low, flow_high) = with_margins(trend.measured.signal[4200..4440])
+  (low, high) = with_margins(trend.command.signal[4200..4440])
   expect view_box(tab, ".measurement .plot") == [4200, -flow_high, 240, flow_high - flow_low]
   expect view_box(tab, ".valve .plot") == [4200, -high, 240, high - low]
   expect view_box(tab, ".valve-plot .plot") == [low, -flow_high, high - low, flow_high - flow_low]

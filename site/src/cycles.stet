@@ -18,7 +18,7 @@ pub fn Cycle.span(self) -> Span { Span { from: @from, to: @to } }
 
 // Whether the signal goes up, all the way down and up again in this cycle.
 pub spec fn is_complete(cycle: Cycle, trend: Trend) -> Bool {
-  signal = trend.measured
+  signal = trend.measured.signal
   cycle.to < signal.size
     and 2 * (signal[cycle.peak] - signal[cycle.from - 1]) >= swings.limit(trend)
     and signal[cycle.peak] - signal[cycle.trough] >= swings.limit(trend)
@@ -30,7 +30,7 @@ data Rise { trough: Size, peak: Size }
 
 // `level` is the noise of the whole trend.
 pub fn find_cycles(trend: Trend, stretch: Span, level: Noise) -> List<Cycle> {
-  proved require stretch.to <= trend.measured.size and level == noise.measure(trend)
+  proved require stretch.to <= trend.minutes() and level == noise.measure(trend)
   claim every cycle in result { is_complete(cycle, trend) }
   claim every cycle in result { stretch.from < cycle.from and cycle.to < stretch.to }
   claim every i in 1..result.size { result[i - 1].to == result[i].from }
@@ -44,8 +44,9 @@ pub fn find_cycles(trend: Trend, stretch: Span, level: Noise) -> List<Cycle> {
   rises = find_rises(trend, stretch, level)
   var cycles = List<Cycle>()
   for i in 1..rises.size {
-    invariant cycles.size == i - 1
-      and every k in 1..i { joins(trend.measured, rises[k - 1], rises[k], cycles[k - 1]) }
+    invariant cycles.size == i - 1 and every k in 1..i {
+      joins(trend.measured.signal, rises[k - 1], rises[k], cycles[k - 1])
+    }
 
     (rise, next) = (rises[i - 1], rises[i])
     cycles.push(Cycle {
@@ -58,7 +59,7 @@ pub fn find_cycles(trend: Trend, stretch: Span, level: Noise) -> List<Cycle> {
 
   prove every cycle: Cycle {
     if swings.is_cycle(trend, stretch, cycle) {
-      any k in 1..rises.size { joins(trend.measured, rises[k - 1], rises[k], cycle) }
+      any k in 1..rises.size { joins(trend.measured.signal, rises[k - 1], rises[k], cycle) }
     }
   } by {
     joins_neighbors(trend, stretch, rises, cycle)
@@ -70,10 +71,10 @@ pub fn find_cycles(trend: Trend, stretch: Span, level: Noise) -> List<Cycle> {
 // A turning point counts once the signal has come back from it by more than noise could take it.
 // So neither noise nor a slow drift needs to be filtered out first.
 fn find_rises(trend: Trend, stretch: Span, level: Noise) -> List<Rise> {
-  proved require stretch.to <= trend.measured.size and level == noise.measure(trend)
+  proved require stretch.to <= trend.minutes() and level == noise.measure(trend)
   claim are_all_rises(trend, stretch, result)
 
-  (signal, limit) = (trend.measured, max(least_swing, level.times(8)))
+  (signal, limit) = (trend.measured.signal, max(least_swing, level.times(8)))
   var rises = List<Rise>()
   var trough = stretch.from, peak = stretch.from, is_rising = false
   for minute in stretch.from..stretch.to {
@@ -123,9 +124,9 @@ fn find_rises(trend: Trend, stretch: Span, level: Noise) -> List<Rise> {
 // The first minute at which the rise is at least half done.
 fn halfway_up(trend: Trend, rise: Rise) -> Size {
   proved require swings.is_climb(trend, rise.trough, rise.peak)
-  claim swings.is_halfway(trend.measured, rise.trough, rise.peak, result)
+  claim swings.is_halfway(trend.measured.signal, rise.trough, rise.peak, result)
 
-  signal = trend.measured
+  signal = trend.measured.signal
   ends = signal[rise.trough] + signal[rise.peak]
   var minute = rise.trough + 1
   while 2 * signal[minute] < ends { minute += 1 }
@@ -134,7 +135,7 @@ fn halfway_up(trend: Trend, rise: Rise) -> Size {
 
 // Rises and drops take turns, and the signal never gains the limit without a rise.
 spec fn are_all_rises(trend: Trend, stretch: Span, rises: [Rise]) -> Bool {
-  signal = trend.measured
+  signal = trend.measured.signal
   every rise in rises { swings.is_rise(trend, stretch, rise.trough, rise.peak) }
     and every i in 1..rises.size { swings.is_drop(trend, rises[i - 1].peak, rises[i].trough) }
     and every b in stretch.from..stretch.to {
@@ -158,7 +159,7 @@ spec fn joins(signal: [Reading], rise: Rise, next: Rise, cycle: Cycle) -> Bool {
 // Both of a cycle's rises are in the list, and no other fits in the drop between them.
 proof fn joins_neighbors(trend: Trend, stretch: Span, rises: [Rise], cycle: Cycle) {
   require are_all_rises(trend, stretch, rises) and swings.is_cycle(trend, stretch, cycle)
-  claim any k in 1..rises.size { joins(trend.measured, rises[k - 1], rises[k], cycle) }
+  claim any k in 1..rises.size { joins(trend.measured.signal, rises[k - 1], rises[k], cycle) }
 
   prove every rise: Rise {
     if swings.is_rise(trend, stretch, rise.trough, rise.peak) { rises.has(rise) }
@@ -177,7 +178,7 @@ proof fn joins_neighbors(trend: Trend, stretch: Span, rises: [Rise], cycle: Cycl
     every i in 0..j { rises[i].peak < rises[j].trough }
   }
 
-  prove every high in cycle.trough..trend.measured.size {
+  prove every high in cycle.trough..trend.minutes() {
     if swings.is_rise(trend, stretch, cycle.trough, high) {
       rises.has(Rise { trough: cycle.trough, peak: high })
     }

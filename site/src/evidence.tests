@@ -13,8 +13,10 @@ test "the valve plot has each minute's command across, and its measurement up" {
   tab.click("FC-201 Fresh feed")
   show_hours(tab, 70, 74)
   trend = weeks.loop_trend(:fresh_feed)
-  expect points(tab, ".orbit")
-    == List.filled_by(240, i => (Int(trend.command[4200 + i]), Int(trend.measured[4200 + i])))
+  expect points(tab, ".orbit") == List.filled_by(
+    240,
+    i => (Int(trend.command.signal[4200 + i]), Int(trend.measured.signal[4200 + i])),
+  )
 }
 
 test "the push that's measured is the one that the simulated valve needs" {
@@ -105,7 +107,7 @@ test "only the stalls that are wholly in view are marked, but all of them are me
   tab = open_tab("/")
   tab.click("FC-201 Fresh feed")
   show_hours(tab, 70, 74)
-  flow = weeks.loop_trend(:fresh_feed).measured
+  flow = weeks.loop_trend(:fresh_feed).measured.signal
   jumps = List.filled_by(240, i => 4201 + i).count(t => (flow[t] - flow[t - 1]).abs() > 300)
   expect tab.count(css(".valve-plot .stall")) == jumps - 1
   expect tab.has_text(css(".valve-plot figcaption"), "median of its 48 stalls")

@@ -71,7 +71,7 @@ pub spec fn shows_manual(finding: Finding, trend: Trend) -> Bool {
 pub spec fn shows_sticking(finding: Finding, trend: Trend) -> Bool {
   finding.verdict != :sticking
     or (not finding.stalls.is_empty()
-      and finding.span.to <= trend.in_gap.size
+      and finding.span.to <= trend.minutes()
       and 2 * finding.stalls.sum(stall => stall.last + 1 - stall.first)
         >= trend.in_gap[finding.span.from..finding.span.to].count(is_missing => not is_missing)
       and every i in 1..finding.stalls.size { finding.stalls[i - 1].last < finding.stalls[i].first }
@@ -87,9 +87,9 @@ pub spec fn has_waves_of(finding: Finding, trend: Trend) -> Bool {
   opaque
   counted = finding.spells.flat_map(spell => spell.cycles)
   0 < counted.size <= Size.max_items()
-    and finding.target == shapes.average(trend.target, counted)
-    and finding.measured == shapes.average(trend.measured, counted)
-    and finding.command == shapes.average(trend.command, counted)
+    and finding.target == shapes.average(trend.target.signal, counted)
+    and finding.measured == shapes.average(trend.measured.signal, counted)
+    and finding.command == shapes.average(trend.command.signal, counted)
 }
 
 // `history` has all of this loop's spells, and `found` has those that are in one wobble.
@@ -109,13 +109,13 @@ pub fn examine(trend: Trend, take found: List<Spell>, history: [Spell]) -> Findi
   claim result.stalls.is_empty() == (result.verdict != :sticking)
 
   // Nobody is sent to retune a loop that's exactly on target, whatever its command does.
-  claim if trend.measured == trend.target { result.verdict != :tuning }
+  claim if trend.measured.signal == trend.target.signal { result.verdict != :tuning }
 
   span = found[0].span().joined(found[found.size - 1].span())
   counted = found.flat_map(spell => spell.cycles)
-  target = shapes.average(trend.target, counted)
-  measured = shapes.average(trend.measured, counted)
-  command = shapes.average(trend.command, counted)
+  target = shapes.average(trend.target.signal, counted)
+  measured = shapes.average(trend.measured.signal, counted)
+  command = shapes.average(trend.command.signal, counted)
   (level, period) = (noise.measure(trend), mean_period(found))
   seen = stalls.find_stalls(trend, span, level)
   is_sticking = not seen.is_empty() and 2 * stalled_minutes(seen) >= trend.minutes_read(span)
@@ -165,40 +165,41 @@ pub proof fn nobody_is_framed(trend: Trend, finding: Finding) {
 
   spec (from, to) = (finding.span.from, finding.span.to)
   claim if any minute in from..to { trend.is_manual_at(minute) } { finding.verdict != :tuning }
-  claim if every t in 1..trend.command.size {
-    trend.in_gap[t - 1] or trend.in_gap[t] or trend.command[t] == trend.command[t - 1]
+  claim if every t in 1..trend.minutes() {
+    trend.in_gap[t - 1] or trend.in_gap[t] or trend.command.signal[t] == trend.command.signal[t - 1]
   } {
     finding.verdict != :sticking
   }
 
-  claim if every t in 1..trend.measured.size {
-    (trend.measured[t] - trend.measured[t - 1]).abs() > stalls.still_limit(trend)
+  claim if every t in 1..trend.minutes() {
+    (trend.measured.signal[t] - trend.measured.signal[t - 1]).abs() > stalls.still_limit(trend)
   } {
     finding.verdict != :sticking
   }
 
   // Nor does a dropout, if the response had moved each time that it was really read.
-  claim if every t in 1..trend.measured.size {
-    trend.held.measured.has(t)
-      or (trend.measured[t] - trend.measured[t - 1]).abs() > 2 * stalls.still_limit(trend)
+  claim if every t in 1..trend.minutes() {
+    trend.measured.held.has(t)
+      or (trend.measured.signal[t] - trend.measured.signal[t - 1]).abs()
+        > 2 * stalls.still_limit(trend)
   } {
     finding.verdict != :sticking
   }
 
   // No amount of noise lets a response that moves by over 3% a minute pass for still.
-  claim if every t in 1..trend.measured.size {
-    (trend.measured[t] - trend.measured[t - 1]).abs() > 300
+  claim if every t in 1..trend.minutes() {
+    (trend.measured.signal[t] - trend.measured.signal[t - 1]).abs() > 300
   } {
     finding.verdict != :sticking
   }
 
   // A response that was never seen to jump doesn't stick, whatever it did in a gap or a dropout.
-  claim if every t in 1..trend.measured.size {
+  claim if every t in 1..trend.minutes() {
     trend.in_gap[t - 1]
       or trend.in_gap[t]
-      or trend.held.measured.has(t - 1)
-      or trend.held.measured.has(t)
-      or (trend.measured[t] - trend.measured[t - 1]).abs() < stalls.jump_limit(trend)
+      or trend.measured.held.has(t - 1)
+      or trend.measured.held.has(t)
+      or (trend.measured.signal[t] - trend.measured.signal[t - 1]).abs() < stalls.jump_limit(trend)
   } {
     finding.verdict != :sticking
   }
@@ -206,6 +207,6 @@ pub proof fn nobody_is_framed(trend: Trend, finding: Finding) {
   // Any stall has a minute at which the response was really read.
   if finding.verdict == :sticking {
     spec stall = finding.stalls[0]
-    count_range(range_list(stall.first + 1, stall.last + 1), t => not trend.held.measured.has(t))
+    count_range(range_list(stall.first + 1, stall.last + 1), t => not trend.measured.held.has(t))
   }
 }

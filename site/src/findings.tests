@@ -16,7 +16,7 @@ test "a square response to a ramping command is sticking" {
 
 test "a valve that stalls only now and then isn't called sticky" {
   var trend = waves.sticky_loop(200)
-  trend.command[90..].fill(5000)
+  trend.command.signal[90..].fill(5000)
   expect finding_for(trend).verdict == :following and finding_for(trend).stalls.is_empty()
 }
 
@@ -36,7 +36,7 @@ test "a target has to swing half as far as the measurement, and in time with it,
 
   // Over the nine counted cycles, a step or a swing with another period averages out.
   target = each(waves.square(400, 300, 400), waves.sine(30, 300, 400))
-  expect finding_for(Trend { ..waves.led_loop(0), target }).verdict == :tuning
+  expect finding_for(waves.with_target(waves.led_loop(0), target)).verdict == :tuning
 }
 
 test "sticking and manual come before a swinging target" {
@@ -61,8 +61,8 @@ test "one minute in manual, anywhere in the spell, rules out bad tuning" {
 test "so does a time in manual between two spells" {
   loop_part = waves.smooth_loop(40, 900, 280)
   var trend = waves.trend_of(
-    loop_part.measured + waves.flat(100) + loop_part.measured,
-    loop_part.command + waves.flat(100) + loop_part.command,
+    loop_part.measured.signal + waves.flat(100) + loop_part.measured.signal,
+    loop_part.command.signal + waves.flat(100) + loop_part.command.signal,
   )
   expect finding_for(trend).spells.size == 2 and finding_for(trend).verdict == :tuning
   trend.manual.push(Span { from: 320, to: 330 })
@@ -83,7 +83,7 @@ test "every spell's cycles are counted, timed and averaged" {
 test "under normal noise, a valve is said to stick just if its command keeps moving" {
   var rng = random.new(each(1..=4))
   measured = waves.noisy(waves.square(20, 800, 400), each(5, 10, 20, 30, 40), edit rng)
-  ramps = waves.sticky_loop(400).command
+  ramps = waves.sticky_loop(400).command.signal
   expect finding_for(waves.trend_of(measured, ramps)).verdict == :sticking
   for command in [waves.flat(400), waves.square(20, 400, 400), waves.noisy(ramps, 90, edit rng)] {
     expect finding_for(waves.trend_of(measured, command)).verdict == :following
@@ -94,8 +94,8 @@ test "stalls have to fill half of a verdict's time, not counting its gaps" {
   // From minute 10 to 530, there are 209 minutes of stalls.
   sticky = waves.sticky_loop(120)
   trend = waves.trend_of(
-    sticky.measured + waves.flat(300) + sticky.measured,
-    sticky.command + waves.flat(300) + sticky.command,
+    sticky.measured.signal + waves.flat(300) + sticky.measured.signal,
+    sticky.command.signal + waves.flat(300) + sticky.command.signal,
   )
 
   (missing, expected) = each((102, Verdict.sticking), (101, Verdict.following))

@@ -1,6 +1,6 @@
 import ./plant { Loop }
 import ./story { week_minutes }
-import ./trend { Reading }
+import ./trend { Channel }
 import ./waves
 
 // A quiet plant, in which FC-101's week begins with this trend.
@@ -9,9 +9,9 @@ pub data OneLoop { opening: Trend }
 pub OneLoop is Historian {
   fn trends(self, _plot: Story) -> List<Trend> {
     first = Trend {
-      target: held(@opening.target),
-      measured: held(@opening.measured),
-      command: held(@opening.command),
+      target: prolonged(@opening.target),
+      measured: prolonged(@opening.measured),
+      command: prolonged(@opening.command),
       in_gap: List.filled(week_minutes, false),
       manual: @opening.manual,
     }
@@ -22,6 +22,7 @@ pub OneLoop is Historian {
 }
 
 // Stays at its last reading for the rest of the week.
-fn held(signal: [Reading]) -> List<Reading> {
-  List.filled_by(week_minutes, t => signal[min(t, signal.size - 1)])
+fn prolonged(channel: Channel) -> Channel {
+  signal = channel.signal
+  Channel { signal: List.filled_by(week_minutes, t => signal[min(t, signal.size - 1)]) }
 }

@@ -18,7 +18,7 @@ pub fn Noise.times(self, factor: u8) -> Int {
 // The median distance of a reading from the mean of its two neighbors, or the larger of the middle
 // two. It's taken over every three minutes in a row that have no gap.
 pub fn measure(trend: Trend) -> Noise {
-  spec end = max(trend.measured.size - 1, 1)
+  spec end = max(trend.minutes() - 1, 1)
   spec distances = count_distances(trend, end)
   claim if distances == 0 { result.doubled == 0 }
 
@@ -28,7 +28,7 @@ pub fn measure(trend: Trend) -> Noise {
       and (result.doubled == 100 or 2 * count_within(trend, end, result.doubled) > distances)
   }
 
-  (signal, in_gap) = (trend.measured, trend.in_gap)
+  (signal, in_gap) = (trend.measured.signal, trend.in_gap)
 
   // Tallying is much quicker than sorting a week of readings.
   var tally = [0; 2 * most], total = 0
@@ -64,7 +64,7 @@ spec fn count_distances(trend: Trend, end: Int) -> Int {
 
 // How many of those are within half of `doubled` of the mean of their neighbors.
 spec fn count_within(trend: Trend, end: Int, doubled: Int) -> Int {
-  signal = trend.measured
+  signal = trend.measured.signal
   range_list(1, end).count(t => {
     has_neighbors(trend, t) and (signal[t - 1] + signal[t + 1] - 2 * signal[t]).abs() <= doubled
   })

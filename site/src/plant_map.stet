@@ -92,7 +92,7 @@ fn is_source(subject: Loop, wobble_index: Size) -> Bool {
 fn lift(subject: Loop) -> F64 {
   minute = desk.cursor else return 0.0
   trend = study.trends[Int(subject)]
-  error = F64(trend.measured[minute] - trend.target[minute])
+  error = F64(trend.measured.signal[minute] - trend.target.signal[minute])
   ((error / full_error).clamp(-1.0, 1.0) * most_lift).round_to(1)
 }
 

@@ -3,7 +3,7 @@ import csv
 import time
 import ./dropouts { held_minutes, hold, stays_lost }
 import ./gauge { Gauge }
-import ./trend { Held, Length, Reading, Trend }
+import ./trend { Channel, Length, Reading, Trend }
 
 const most_loops = 60
 
@@ -20,7 +20,7 @@ pub type Recording {
   pub readonly trends: List<Trend>,
 }
   claim 1 <= @instruments.size <= 60 and @trends.size == @instruments.size
-  claim every each in @trends { each.measured.size == @minutes }
+  claim every each in @trends { each.minutes() == @minutes }
 
 table Role | suffix: Str {
   target   | "SP"
@@ -205,7 +205,7 @@ fn read_mode(mode: Str) -> Bool? {
 }
 
 fn Tape.finish(self) -> Trend {
-  claim result.measured.size == @measured.size
+  claim result.minutes() == @measured.size
   claim every t, is_gap in result.in_gap {
     is_gap
       == (stays_lost(@target, t)
@@ -214,22 +214,17 @@ fn Tape.finish(self) -> Trend {
         or stays_lost(@is_manual, t))
   }
 
-  claim is_true_to(@target, result.target, result.held.target)
-  claim is_true_to(@measured, result.measured, result.held.measured)
-  claim is_true_to(@command, result.command, result.held.command)
+  claim is_true_to(@target, result.target)
+  claim is_true_to(@measured, result.measured)
+  claim is_true_to(@command, result.command)
 
   (target, measured, command) = (hold(@target), hold(@measured), hold(@command))
   is_manual = hold(@is_manual)
   whole = trend.Span { from: 0, to: measured.size }
   Trend {
-    target: target.map(reading => reading else 0),
-    measured: measured.map(reading => reading else 0),
-    command: command.map(reading => reading else 0),
-    held: Held {
-      target: held_minutes(@target, target),
-      measured: held_minutes(@measured, measured),
-      command: held_minutes(@command, command),
-    },
+    target: channel_of(@target, target),
+    measured: channel_of(@measured, measured),
+    command: channel_of(@command, command),
     in_gap: List.filled_by(measured.size, t => {
       target[t] is none or measured[t] is none or command[t] is none or is_manual[t] is none
     }),
@@ -237,9 +232,15 @@ fn Tape.finish(self) -> Trend {
   }
 }
 
+// `filled` is `cells` with its dropouts held. What's still lost is in a gap, so any value will do.
+fn channel_of(cells: [Reading?], filled: [Reading?]) -> Channel {
+  Channel { signal: filled.map(reading => reading else 0), held: held_minutes(cells, filled) }
+}
+
 // A good cell is never replaced or called held. A lost one that has a value is called held, and
 // that value was read in the ten minutes before.
-spec fn is_true_to(cells: [Reading?], signal: [Reading], held: Set<Size>) -> Bool {
+spec fn is_true_to(cells: [Reading?], channel: Channel) -> Bool {
+  Channel { signal, held } = channel
   every t, cell in cells {
     if cell is some(reading) {
       signal[t] == reading and not held.has(t)

@@ -23,8 +23,9 @@ test "the example has two readings, with a gap between them whose first minute i
     == [("TC-7", -20.0, 80.0, "°C")]
 
   [trend] = file.trends else panic("there should be one trend")
-  expect [0, 59].map(t => (trend.target[t], trend.measured[t], trend.command[t]))
-    == [(5000, 5188, 5500), (5000, 0, 10_000)]
+  expect [0, 59].map(
+    t => (trend.target.signal[t], trend.measured.signal[t], trend.command.signal[t])
+  ) == [(5000, 5188, 5500), (5000, 0, 10_000)]
   expect pairs.of_gaps(trend) == [(1, 59)] and trend.manual == [Span { from: 1, to: 2 }]
 }
 
@@ -36,7 +37,7 @@ test "loops are in the order of their first columns, each with its own cells and
     2027-01-01 00:59,cas,a,Bad,2,3,b,c,40,5,d,Man,60
     """)
   expect file.instruments.map(it => (it.tag, it.gauge.unit)) == [("Z", "kg"), ("U1.A", "")]
-  expect file.trends.map(it => (it.target[0], it.measured[0], it.command[0]))
+  expect file.trends.map(it => (it.target.signal[0], it.measured.signal[0], it.command.signal[0]))
     == [(600, 400, 300), (5000, 1000, 200)]
   expect file.trends.map(pairs.of_gaps) == [[(1, 59)], [(1, 60)]]
   expect file.trends.map(it => it.manual.size) == [0, 2]
@@ -145,12 +146,14 @@ test "each column is held by itself, as a slow model says" (losses: List<Dropout
     shown = lost.map(column => shown_at(column, t))
     expect trend.in_gap[t] == shown.has(none)
     expect trend.is_manual_at(t) == (shown[3] is some(read) and read % 3 == 0)
-    expect [trend.held.target.has(t), trend.held.measured.has(t), trend.held.command.has(t)]
+    expect [trend.target.held.has(t), trend.measured.held.has(t), trend.command.held.has(t)]
       == shown[..3].map(minute => minute is some(read) and read < t)
     if trend.in_gap[t] { continue }
-    expect [trend.target[t], trend.measured[t] - 2000, trend.command[t] - 4000].map(
-      reading => some(Int(reading) / 100)
-    ) == shown[..3]
+    expect [
+      trend.target.signal[t],
+      trend.measured.signal[t] - 2000,
+      trend.command.signal[t] - 4000,
+    ].map(reading => some(Int(reading) / 100)) == shown[..3]
   }
 }
 

@@ -56,8 +56,8 @@ table change(tag: Str, remedy: Remedy) -> Text {
 
 // The two sides share a scale, so that a swing that has shrunk looks smaller.
 view Pair(outcome: Outcome, span: Span, is_changed: Bool) {
-  live before = study.trends[Int(outcome.subject)].measured
-  live after = outcome.trend.measured
+  live before = study.trends[Int(outcome.subject)].measured.signal
+  live after = outcome.trend.measured.signal
   live scale =
     traces.fitting(@before[span.from..span.to]).joined(traces.fitting(@after[span.from..span.to]))
 

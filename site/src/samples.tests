@@ -114,9 +114,9 @@ pub fn first_week(from: Int = 0, to: Int = 10_080) -> Text {
   written(loops, from, to, (index, minute) => {
     (trend, range) = (trends[index], Loop.all[index].range.to_int_clamped())
     [target, measured, command] = [
-      trend.target[minute] * range,
-      trend.measured[minute] * range,
-      trend.command[minute] * 100,
+      trend.target.signal[minute] * range,
+      trend.measured.signal[minute] * range,
+      trend.command.signal[minute] * 100,
     ].map(amount => "{amount / 10_000}.{(amount % 10_000).zero_pad(4)}")
       else panic("there are three")
     "{target},{measured},{command},{if trend.is_manual_at(minute) { "MAN" } else { "AUTO" }}"

@@ -4,7 +4,7 @@ import math { pi, tau }
 import random
 import ./plant { Kind, Loop }
 import ./story { Fault, Story, week_minutes }
-import ./trend { Reading, Span, Trend }
+import ./trend { Channel, Reading, Span, Trend }
 
 // `reset` is how far the command moves each minute, for each percent of error.
 data Dynamics { lag: F64, dead_time: F64, gain: F64, reset: F64, drift: F64 }
@@ -113,9 +113,15 @@ fn run_loop(subject: Loop, plot: Story, load: [F64], noise: [F64]) -> Run {
     upset.push(actual - target)
   }
 
-  target = targets.map(each => reading(usual_level + each))
-  in_gap = List.filled(week_minutes, false)
-  Run { trend: Trend { target, measured: measurements, command: commands, in_gap, manual }, upset }
+  recorded = Trend {
+    target: Channel { signal: targets.map(each => reading(usual_level + each)) },
+    measured: Channel { signal: measurements },
+    command: Channel { signal: commands },
+    in_gap: List.filled(week_minutes, false),
+    manual,
+  }
+
+  Run { trend: recorded, upset }
 }
 
 // Each move of a target is ramped in over an hour.

@@ -71,9 +71,11 @@ test "a command stays where it is while its loop is in manual" {
   trends = run_week(story.for_week(1))
   expect trends.sum(trend => trend.manual.size) == 3
   for trend in trends {
-    expect trend.measured.size == 10_080
+    expect trend.minutes() == 10_080
     for span in trend.manual {
-      expect trend.command[span.from..span.to].all(each => each == trend.command[span.from])
+      expect trend.command.signal[span.from..span.to].all(
+        each => each == trend.command.signal[span.from]
+      )
     }
   }
 }
@@ -117,7 +119,8 @@ test "in every week, each cycle, stall, verdict, start and point is the one on r
 fn noisy_wobbles(plot: Story, deviation: Int) -> List<Wobble> {
   var rng = random.new(plot.week), trends = run_week(plot)
   for edit trend in trends {
-    trend = Trend { ..trend, measured: waves.noisy(trend.measured, deviation, edit rng) }
+    signal = waves.noisy(trend.measured.signal, deviation, edit rng)
+    trend = Trend { ..trend, measured: Channel { signal } }
   }
 
   wobbles.find_wobbles(trends)

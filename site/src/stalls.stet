@@ -21,7 +21,7 @@ pub fn Stall.span(self) -> Span { Span { from: @first, to: @last + 1 } }
 // How far the valve was pushed before it moved. That's counted from the minute before the stall,
 // which has the last command that the valve obeyed.
 pub fn Stall.push(self, trend: Trend) -> Int {
-  (trend.command[@last] - trend.command[@first - 1]).abs()
+  (trend.command.signal[@last] - trend.command.signal[@first - 1]).abs()
 }
 
 // The stall with the median push, or the larger of the middle two.
@@ -45,20 +45,21 @@ pub spec fn jump_limit(trend: Trend) -> Int { max(100, noise.measure(trend).time
 // jumps. There's no gap from the minute that its push is counted from to the jump. Six of its
 // minutes end in a measurement that was read, and not held, and so are both ends of its jump.
 pub spec fn is_stuck(trend: Trend, stall: Stall) -> Bool {
-  (first, last, command, measured) = (stall.first, stall.last, trend.command, trend.measured)
+  (first, last, command, measured) =
+    (stall.first, stall.last, trend.command.signal, trend.measured.signal)
   first + 6 <= last < measured.size - 1
     and is_unbroken(trend, first - 1, last + 1)
-    and range_list(first + 1, last + 1).count(t => not trend.held.measured.has(t)) >= 6
+    and range_list(first + 1, last + 1).count(t => not trend.measured.held.has(t)) >= 6
     and (command[last] - command[first]).abs() >= 100
     and (every t in first..last { command[t + 1] > command[t] }
       or every t in first..last { command[t + 1] < command[t] })
     and every t in first..=last { (measured[t] - measured[first]).abs() <= still_limit(trend) }
     and (measured[last + 1] - measured[last]).abs() >= jump_limit(trend)
-    and not (trend.held.measured.has(last) or trend.held.measured.has(last + 1))
+    and not (trend.measured.held.has(last) or trend.measured.held.has(last + 1))
 }
 
 pub fn find_stalls(trend: Trend, during: Span, level: Noise) -> List<Stall> {
-  require during.to <= trend.measured.size
+  require during.to <= trend.minutes()
   proved require level == noise.measure(trend)
   claim every stall in result {
     is_stuck(trend, stall) and during.has(stall.first) and during.has(stall.last)
@@ -90,21 +91,22 @@ pub fn find_stalls(trend: Trend, during: Span, level: Noise) -> List<Stall> {
 
 // The last minute up to which the command keeps going one way and the response stays still.
 fn end_of_push(trend: Trend, first: Size, limit: Size, stillness: Size) -> Size {
-  proved require first + 1 < limit <= trend.measured.size
+  proved require first + 1 < limit <= trend.minutes()
   claim first <= result < limit
   claim is_unbroken(trend, first + 1, result)
-  claim every t in first..result { trend.command[t + 1] > trend.command[t] }
-    or every t in first..result { trend.command[t + 1] < trend.command[t] }
+  claim every t in first..result { trend.command.signal[t + 1] > trend.command.signal[t] }
+    or every t in first..result { trend.command.signal[t + 1] < trend.command.signal[t] }
   claim every t in first..=result {
-    (trend.measured[t] - trend.measured[first]).abs() <= stillness
+    (trend.measured.signal[t] - trend.measured.signal[first]).abs() <= stillness
   }
 
-  is_opening = trend.command[first + 1] > trend.command[first]
+  is_opening = trend.command.signal[first + 1] > trend.command.signal[first]
   var last = first
   while last + 1 < limit and not trend.in_gap[last + 1] {
-    step = trend.command[last + 1] - trend.command[last]
+    step = trend.command.signal[last + 1] - trend.command.signal[last]
     keeps_going = if is_opening { step > 0 } else { step < 0 }
-    if not keeps_going or (trend.measured[last + 1] - trend.measured[first]).abs() > stillness {
+    if not keeps_going
+        or (trend.measured.signal[last + 1] - trend.measured.signal[first]).abs() > stillness {
       break
     }
 
@@ -116,18 +118,18 @@ fn end_of_push(trend: Trend, first: Size, limit: Size, stillness: Size) -> Size 
 
 fn is_long_and_far(trend: Trend, stall: Stall) -> Bool {
   stall.last - stall.first >= least_minutes
-    and (trend.command[stall.last] - trend.command[stall.first]).abs() >= least_push
+    and (trend.command.signal[stall.last] - trend.command.signal[stall.first]).abs() >= least_push
 }
 
 // A held measurement is still whatever the valve does, and then jumps as it catches up. So a
 // dropout doesn't end a stall, but it can't make one either.
 fn was_seen_still(trend: Trend, stall: Stall) -> Bool {
   claim result
-    == (range_list(stall.first + 1, stall.last + 1).count(t => not trend.held.measured.has(t)) >= 6)
+    == (range_list(stall.first + 1, stall.last + 1).count(t => not trend.measured.held.has(t)) >= 6)
 
   var seen = 0
   for minute in stall.first + 1..stall.last + 1 {
-    if not trend.held.measured.has(minute) { seen += 1 }
+    if not trend.measured.held.has(minute) { seen += 1 }
   }
 
   seen >= least_minutes
@@ -137,9 +139,9 @@ fn was_seen_still(trend: Trend, stall: Stall) -> Bool {
 // change in load. What gives a stuck valve away is the jump when it breaks free. It has to be
 // read at both ends, since nobody knows what happened during a dropout.
 fn ends_in_jump(trend: Trend, stall: Stall, jump: Int) -> Bool {
-  after = trend.measured.get(stall.last + 1) else return false
+  after = trend.measured.signal.get(stall.last + 1) else return false
   not trend.in_gap[stall.last + 1]
-    and (after - trend.measured[stall.last]).abs() >= jump
-    and not trend.held.measured.has(stall.last)
-    and not trend.held.measured.has(stall.last + 1)
+    and (after - trend.measured.signal[stall.last]).abs() >= jump
+    and not trend.measured.held.has(stall.last)
+    and not trend.measured.held.has(stall.last + 1)
 }

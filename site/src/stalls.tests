@@ -5,7 +5,7 @@ import ./samples {
   with_cells,
 }
 import ./screen { drop_file, open_wobble }
-import ./trend { Held, Reading }
+import ./trend { Reading }
 import ./waves
 
 fn stalls_in(trend: Trend) -> List<(Int, Int)> {
@@ -45,9 +45,9 @@ test "a controller that holds its measurement steady isn't stuck" {
 
 test "a response may wander by 0.25% and no more" {
   var trend = waves.sticky_loop(21)
-  trend.measured[15] += 25
+  trend.measured.signal[15] += 25
   expect stalls_in(trend).has((10, 19))
-  trend.measured[15] += 1
+  trend.measured.signal[15] += 1
   expect stalls_in(trend) == [(1, 9)]
 }
 
@@ -106,24 +106,23 @@ test "a stall needs readings from the minute before it to its jump" {
   expect stalls_in(waves.with_gap(waves.sticky_loop(22), gap, gap + 1)) == expected
 }
 
+fn stalls_if_held(minutes: [Int]) -> List<(Int, Int)> {
+  var trend = waves.sticky_loop(22)
+  for minute in minutes { trend.measured.held.add(minute) }
+  stalls_in(trend)
+}
+
 test "a stall goes on through held measurements, but six after its first have to be read" {
   (minutes, expected) = each(
     ([12, 13, 14].list(), [(1, 9), (10, 19)].list()),
     ([16, 17, 18].list(), [(1, 9), (10, 19)].list()),
     ([11, 13, 14, 18].list(), [(1, 9)].list()),
   )
-  held = Held { measured: Set.of(minutes.map(minute => Size(minute))) }
-  expect stalls_in(Trend { ..waves.sticky_loop(22), held }) == expected
+  expect stalls_if_held(minutes) == expected
 }
 
 test "a jump only counts if the measurement was read at that minute and the one before" {
-  held = Held {
-    measured: Set.of(
-      each([19].list(), [20].list(), [17, 18, 19].list()).map(minute => Size(minute))
-    ),
-  }
-
-  expect stalls_in(Trend { ..waves.sticky_loop(22), held }) == [(1, 9)]
+  expect stalls_if_held(each([19].list(), [20].list(), [17, 18, 19].list())) == [(1, 9)]
 }
 
 test "dropouts that keep in step with a smooth wave don't make it stick" with test_tabs {

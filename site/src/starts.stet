@@ -38,7 +38,7 @@ pub fn find_start(
   stretch = trend.stretch_at(from)
   earlier = history.find_last_where(spell => spell.span().to <= from).map(at => history[at])
   movement = Movement {
-    signal: trend.measured,
+    signal: trend.measured.signal,
     least: least_movement(min(swing, settled_swing(trend, first)), level),
     cycle_minutes: first.period() / 60,
     since: max(stretch.from, earlier?.span().to else 0),
@@ -76,7 +76,7 @@ fn least_movement(swing: Int, level: Noise) -> Int {
 fn settled_swing(trend: Trend, spell: Spell) -> Int {
   var before = 0
   for cycle in spell.cycles {
-    swing = trend.measured[cycle.peak] - trend.measured[cycle.trough]
+    swing = trend.measured.signal[cycle.peak] - trend.measured.signal[cycle.trough]
     if 4 * swing < 5 * before { return max(before, swing) }
     before = swing
   }

@@ -1,5 +1,5 @@
 // Takes stray readings out of what's searched. The page still draws them, and reads them out.
-import ./trend { Held, Reading, Span, Trend }
+import ./trend { Channel, Span, Trend }
 
 // A reading that leaps by less than 0.6% is too small to make a rise or a fall.
 const least_leap = 60
@@ -14,34 +14,29 @@ const reach_minutes = 12 * 60
 // held, since it wasn't really read.
 pub fn without_strays(trend: Trend) -> Trend {
   claim result.in_gap == trend.in_gap and result.manual == trend.manual
-  claim keeps_the_rest(trend.target, trend.held.target, result.target, result.held.target)
-  claim keeps_the_rest(trend.measured, trend.held.measured, result.measured, result.held.measured)
-  claim keeps_the_rest(trend.command, trend.held.command, result.command, result.held.command)
+  claim keeps_the_rest(trend.target, result.target)
+  claim keeps_the_rest(trend.measured, result.measured)
+  claim keeps_the_rest(trend.command, result.command)
 
-  target = mend(trend.target, trend.held.target, trend.in_gap)
-  measured = mend(trend.measured, trend.held.measured, trend.in_gap)
-  command = mend(trend.command, trend.held.command, trend.in_gap)
   Trend {
     ..trend,
-    target: target.signal,
-    measured: measured.signal,
-    command: command.signal,
-    held: Held { target: target.held, measured: measured.held, command: command.held },
+    target: mend(trend.target, trend.in_gap),
+    measured: mend(trend.measured, trend.in_gap),
+    command: mend(trend.command, trend.in_gap),
   }
 }
-
-data Column { signal: List<Reading>, held: Set<Size> }
 
 // A reading that's `height` above both of its neighbors, or below both. Its span includes any
 // minutes for which it was held.
 data Spike { span: Span, height: Int }
 
-fn mend(signal: [Reading], held: Set<Size>, in_gap: [Bool]) -> Column {
-  proved require in_gap.size == signal.size
-  claim keeps_the_rest(signal, held, result.signal, result.held)
+fn mend(channel: Channel, in_gap: [Bool]) -> Channel {
+  proved require in_gap.size == channel.signal.size
+  claim keeps_the_rest(channel, result)
 
-  var mended = Column { signal: signal.list(), held }
-  spikes = find_spikes(signal, held, in_gap)
+  var mended = channel
+  signal = channel.signal
+  spikes = find_spikes(channel, in_gap)
   for at, spike in spikes {
     // The reading before may have been mended, so a good one between two strays isn't a third.
     (from, to) = (spike.span.from, spike.span.to)
@@ -59,10 +54,11 @@ fn mend(signal: [Reading], held: Set<Size>, in_gap: [Bool]) -> Column {
 }
 
 // In order of time. It leaves out those that are too small to be like any stray.
-fn find_spikes(signal: [Reading], held: Set<Size>, in_gap: [Bool]) -> List<Spike> {
-  proved require in_gap.size == signal.size
-  claim every spike in result { stands_out(signal, held, spike.span, spike.height) }
+fn find_spikes(channel: Channel, in_gap: [Bool]) -> List<Spike> {
+  proved require in_gap.size == channel.signal.size
+  claim every spike in result { stands_out(channel, spike.span, spike.height) }
 
+  Channel { signal, held } = channel
   var spikes = List<Spike>()
   for from in 1..max(signal.size, 1) {
     leap = signal[from] - signal[from - 1]
@@ -101,20 +97,16 @@ fn recurs(spikes: [Spike], at: Size) -> Bool {
 // Every minute is just as it was, unless it's marked as held and shows a single reading that stands
 // out by 0.6%. That's README.md's limit, written out so that changing it in the code breaks a
 // proof.
-spec fn keeps_the_rest(
-  signal: [Reading],
-  held: Set<Size>,
-  mended: [Reading],
-  now_held: Set<Size>,
-) -> Bool {
-  mended.size == signal.size and every t in 0..signal.size {
-    (mended[t] == signal[t] and now_held.has(t) == held.has(t))
-      or (now_held.has(t) and any span: Span { span.has(t) and stands_out(signal, held, span, 60) })
+spec fn keeps_the_rest(channel: Channel, mended: Channel) -> Bool {
+  mended.signal.size == channel.signal.size and every t in 0..channel.signal.size {
+    (mended.signal[t] == channel.signal[t] and mended.held.has(t) == channel.held.has(t))
+      or (mended.held.has(t) and any span: Span { span.has(t) and stands_out(channel, span, 60) })
   }
 }
 
 // The span has one reading, which is at least `height` above both of its neighbors, or below both.
-spec fn stands_out(signal: [Reading], held: Set<Size>, span: Span, height: Int) -> Bool {
+spec fn stands_out(channel: Channel, span: Span, height: Int) -> Bool {
+  Channel { signal, held } = channel
   0 < span.from < span.to < signal.size
     and every t in span.from + 1..span.to { held.has(t) }
     and (signal[span.from] - height >= max(signal[span.from - 1], signal[span.to])

@@ -5,15 +5,16 @@ import ./samples {
   with_cells, without_rows,
 }
 import ./screen { drop_file }
+import ./trend { Reading }
 import ./waves
 import ./weeks
 import ./wobbles
 
 // The minutes at which the measurement is changed, and what it's changed to.
 fn changes(trend: Trend) -> List<(Int, Int)> {
-  mended = without_strays(trend).measured
+  mended = without_strays(trend).measured.signal
   through(0, mended.size - 1)
-    .filter(t => mended[t] != trend.measured[t])
+    .filter(t => mended[t] != trend.measured.signal[t])
     .map(t => (t, Int(mended[t])))
 }
 
@@ -22,7 +23,7 @@ fn changes_to(signal: [Reading]) -> List<(Int, Int)> { changes(waves.measuring(s
 test "a stray is 0.6% beyond both of its neighbors, and their mean takes its place" {
   expect changes_to([5000, each(5070, 4940, 0, 10_000), 5010]) == [(1, 5005)]
   expect changes_to([5000, each(5069, 4941), 5010]).is_empty()
-  expect without_strays(waves.measuring([5000, 0, 5000])).held == Held { measured: Set.of([1]) }
+  expect without_strays(waves.measuring([5000, 0, 5000])).measured.held == Set.of([1])
 }
 
 test "a step, an overshoot and a movement of two readings are all real" {

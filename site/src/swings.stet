@@ -17,7 +17,7 @@ pub spec fn limit(trend: Trend) -> Int {
 // The signal climbs by the limit or more from its lowest point to its highest, and never dips as
 // far.
 pub spec fn is_climb(trend: Trend, trough: Int, peak: Int) -> Bool {
-  signal = trend.measured
+  signal = trend.measured.signal
   0 <= trough < peak < signal.size
     and signal[peak] - signal[trough] >= limit(trend)
     and every t in trough..peak { signal[trough] <= signal[t] < signal[peak] }
@@ -28,7 +28,7 @@ pub spec fn is_climb(trend: Trend, trough: Int, peak: Int) -> Bool {
 
 // The same, upside down.
 pub spec fn is_drop(trend: Trend, peak: Int, trough: Int) -> Bool {
-  signal = trend.measured
+  signal = trend.measured.signal
   0 <= peak < trough < signal.size
     and signal[peak] - signal[trough] >= limit(trend)
     and every t in peak..trough { signal[peak] >= signal[t] > signal[trough] }
@@ -39,7 +39,7 @@ pub spec fn is_drop(trend: Trend, peak: Int, trough: Int) -> Bool {
 
 // It's the lowest point since the signal was higher by the limit, or since the stretch began.
 pub spec fn is_bottom(trend: Trend, stretch: Span, trough: Int) -> Bool {
-  signal = trend.measured
+  signal = trend.measured.signal
   any since in stretch.from..=trough {
     (since == stretch.from or signal[since] - signal[trough] >= limit(trend))
       and every t in since..trough { signal[t] > signal[trough] }
@@ -48,7 +48,7 @@ pub spec fn is_bottom(trend: Trend, stretch: Span, trough: Int) -> Bool {
 
 // Nothing is higher until the signal is lower by the limit, or the stretch ends.
 pub spec fn is_top(trend: Trend, stretch: Span, peak: Int) -> Bool {
-  signal = trend.measured
+  signal = trend.measured.signal
   any until in peak..stretch.to {
     (until == stretch.to - 1 or signal[peak] - signal[until] >= limit(trend))
       and every t in peak..=until { signal[t] <= signal[peak] }
@@ -58,7 +58,7 @@ pub spec fn is_top(trend: Trend, stretch: Span, peak: Int) -> Bool {
 // A whole climb, and not just a part of one.
 pub spec fn is_rise(trend: Trend, stretch: Span, trough: Int, peak: Int) -> Bool {
   stretch.from <= trough
-    and peak < stretch.to <= trend.measured.size
+    and peak < stretch.to <= trend.minutes()
     and is_climb(trend, trough, peak)
     and is_bottom(trend, stretch, trough)
     and is_top(trend, stretch, peak)
@@ -73,7 +73,7 @@ pub spec fn is_halfway(signal: [Reading], trough: Int, peak: Int, minute: Int) -
 
 // From halfway up one rise, through one drop, to halfway up the next rise.
 pub spec fn is_cycle(trend: Trend, stretch: Span, cycle: Cycle) -> Bool {
-  signal = trend.measured
+  signal = trend.measured.signal
   is_drop(trend, cycle.peak, cycle.trough)
     and any low in 0..cycle.peak {
       is_rise(trend, stretch, low, cycle.peak) and is_halfway(signal, low, cycle.peak, cycle.from)

@@ -99,7 +99,7 @@ pub fn orbit(trend: Trend, span: Span) -> Text {
   var path = ""
   for stretch in trend.stretches(span) {
     corners = List.filled_by(stretch.minutes(), i => {
-      "{trend.command[stretch.from + i]} {trend.measured[stretch.from + i]}"
+      "{trend.command.signal[stretch.from + i]} {trend.measured.signal[stretch.from + i]}"
     })
 
     path.add("M{corners.join("L")}{if corners.size == 1 { "h0" } else { "" }}")

@@ -34,23 +34,23 @@ pub fn Span.joined(self, other: Span) -> Span {
   Span { from: min(@from, other.from), to: max(@to, other.to) }
 }
 
-// The minutes at which each signal was lost in a brief dropout, and has its last good value. In
-// the search's own copy of a trend, they include the minutes whose reading was a stray.
-pub data Held { target: Set<Size> = Set(), measured: Set<Size> = Set(), command: Set<Size> = Set() }
+// One of a loop's three signals, and the minutes at which it's held.
+pub data Channel { signal: List<Reading>, held: Set<Size> = Set() }
 
 pub data Trend {
-  target: List<Reading>,
-  measured: List<Reading>,
-  command: List<Reading>,
+  target: Channel,
+  measured: Channel,
+  command: Channel,
   in_gap: List<Bool>,       // At these minutes there's no reading, and those three mean nothing.
   manual: List<Span> = [],  // When an operator set the command, and the controller was off.
-  held: Held = Held {},
 }
-  where target.size == measured.size
-    and command.size == measured.size
-    and in_gap.size == measured.size
+  where target.signal.size == in_gap.size
+    and measured.signal.size == in_gap.size
+    and command.signal.size == in_gap.size
 
-pub fn Trend.span(self) -> Span { Span { from: 0, to: @measured.size } }
+pub fn Trend.minutes(self) -> Size { @in_gap.size }
+
+pub fn Trend.span(self) -> Span { Span { from: 0, to: @minutes() } }
 
 // The stretches between gaps, or as much of each as is in `during`.
 pub fn Trend.stretches(self, during: Span) -> List<Span> { runs(@in_gap, false, during) }
@@ -64,23 +64,23 @@ pub fn Trend.minutes_read(self, during: Span) -> Size {
 
 // The stretch that has this minute.
 pub fn Trend.stretch_at(self, minute: Size) -> Span {
-  require minute < @in_gap.size and not @in_gap[minute]
+  require minute < @minutes() and not @in_gap[minute]
   claim is_stretch(self, result) and result.has(minute)
 
   var from = minute, to = minute + 1
   while from > 0 and not @in_gap[from - 1] { from -= 1 }
-  while to < @in_gap.size and not @in_gap[to] { to += 1 }
+  while to < @minutes() and not @in_gap[to] { to += 1 }
   Span { from, to }
 }
 
 // Every minute from `first` to `last` has a reading.
 pub spec fn is_unbroken(trend: Trend, first: Int, last: Int) -> Bool {
-  0 <= first and last < trend.in_gap.size and every t in first..=last { not trend.in_gap[t] }
+  0 <= first and last < trend.minutes() and every t in first..=last { not trend.in_gap[t] }
 }
 
 // It runs from one gap, or the trend's start, to the next gap or the trend's end.
 pub spec fn is_stretch(trend: Trend, span: Span) -> Bool {
-  is_run(trend.in_gap, false, Span { from: 0, to: trend.in_gap.size }, span)
+  is_run(trend.in_gap, false, Span { from: 0, to: trend.minutes() }, span)
 }
 
 pub fn Trend.is_manual_at(self, minute: Int) -> Bool { @manual.any(span => span.has(minute)) }

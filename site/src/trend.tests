@@ -10,9 +10,9 @@ test "spans that only touch don't overlap" {
 
 test "one minute in manual counts" {
   trend = Trend {
-    target: [],
-    measured: [],
-    command: [],
+    target: Channel { signal: [] },
+    measured: Channel { signal: [] },
+    command: Channel { signal: [] },
     in_gap: [],
     manual: [Span { from: 9, to: 12 }],
   }

@@ -10,8 +10,8 @@ import ./words
 // `seen` has the loop's stalls, or is none if they weren't looked for. It marks those that are
 // wholly inside `span`.
 pub view ValvePlot(subject: Subject, trend: Trend, span: Span, seen: List<Stall>?) {
-  live across = traces.fitting_read(trend.command, trend, span)
-  live up = traces.fitting_read(trend.measured, trend, span)
+  live across = traces.fitting_read(trend.command.signal, trend, span)
+  live up = traces.fitting_read(trend.measured.signal, trend, span)
   live shown = (seen else []).filter(stall => span.has(stall.first - 1) and span.has(stall.last))
 
   // The few stalls in view may have been cut short, so the push is measured from them all.
@@ -35,7 +35,7 @@ pub view ValvePlot(subject: Subject, trend: Trend, span: Span, seen: List<Stall>
             <path class="trace stall" d={traces.orbit(trend, stall.span())}/>
           }
           if desk.cursor is some(at) and span.has(at) and not trend.in_gap[at] {
-            <path class="now" d="M{trend.command[at]} {trend.measured[at]}h0"/>
+            <path class="now" d="M{trend.command.signal[at]} {trend.measured.signal[at]}h0"/>
           }
         </g>
       </svg>
@@ -63,7 +63,7 @@ pub view ValvePlot(subject: Subject, trend: Trend, span: Span, seen: List<Stall>
 
 // Spans the commands between which the valve didn't move.
 view Ruler(trend: Trend, stall: Stall, scale: Scale) {
-  live from = Int(min(trend.command[stall.first - 1], trend.command[stall.last]))
+  live from = Int(min(trend.command.signal[stall.first - 1], trend.command.signal[stall.last]))
   live push = stall.push(trend)
 
   <div

@@ -100,11 +100,14 @@ view Onset(suspect: Suspect) {
 view Strip(subject: Subject) {
   live trend = study.trends[subject.index]
   live parts = study.parts_of(subject.index)
-  live scale = plot.scale_in_view(@trend.measured, @trend)
+  live scale = plot.scale_in_view(@trend.measured.signal, @trend)
 
   <Plot scale={@scale}>
     <plot.Gaps trend={@trend} scale={@scale}/>
-    <path class="trace" d={plot.line_in_view(@trend.measured, @trend, desk.span, quiet_columns)}/>
+    <path
+      class="trace"
+      d={plot.line_in_view(@trend.measured.signal, @trend, desk.span, quiet_columns)}
+    />
     for part in @parts {
       for i, spell in part.suspect.finding.spells key i {
         if not spell.span().overlaps(desk.span) { continue }
@@ -118,7 +121,7 @@ view Strip(subject: Subject) {
           <path class="notches" d={notches(spell, @scale)}/>
           <path
             class="trace"
-            d={plot.line_in_view(@trend.measured, @trend, spell.span(), spell_columns)}
+            d={plot.line_in_view(@trend.measured.signal, @trend, spell.span(), spell_columns)}
           />
         </g>
       }

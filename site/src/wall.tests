@@ -5,7 +5,7 @@ import ./weeks
 with test_tabs
 
 test "a loop's strip is drawn from its own measurement, in the week that's open" {
-  measured = weeks.loop_trend(:bed, week: 2).measured
+  measured = weeks.loop_trend(:bed, week: 2).measured.signal
   drawn = screen.points(open_tab("/?week=2"), "[data-loop='303'] .plot > g > .trace")
   expect drawn.size > 400 and drawn.all(((minute, reading)) => measured[minute] == reading)
   expect drawn.map(point => point.1).max() == Int(measured.max() else 0)
@@ -28,7 +28,7 @@ test "the wall has a notch at each end of every counted cycle" {
   tab.click("FC-201 Fresh feed")
   path = tab.attribute(css("[data-loop='201'] .notches"), "d") else ""
   notches = path.split('M').list()[1..].map(notch => screen.whole_number(notch.cut(' ').0))
-  flow = weeks.loop_trend(:fresh_feed).measured
+  flow = weeks.loop_trend(:fresh_feed).measured.signal
   expect notches.size == tab.count(css(".cycle")) + 1
   expect notches.all(minute => flow[minute] - flow[minute - 1] > 300)
 }

@@ -3,7 +3,7 @@ import math { tau }
 import random { Rng }
 import ./cycles { Cycle }
 import ./noise
-import ./trend { Reading, Span, Trend }
+import ./trend { Channel, Reading, Span, Trend }
 
 pub fn flat(minutes: Size) -> List<Reading> { List.filled(minutes, 5000) }
 
@@ -30,10 +30,10 @@ pub fn sine(period: Size, swing: Int, minutes: Size) -> List<Reading> {
 // A loop in automatic, with a steady target.
 pub fn trend_of(take measured: List<Reading>, take command: List<Reading>) -> Trend {
   Trend {
-    target: flat(measured.size),
+    target: Channel { signal: flat(measured.size) },
     in_gap: List.filled(measured.size, false),
-    measured,
-    command,
+    measured: Channel { signal: measured },
+    command: Channel { signal: command },
   }
 }
 
@@ -52,6 +52,10 @@ pub fn with_gap(take trend: Trend, from: Size, to: Size) -> Trend {
   trend
 }
 
+pub fn with_target(trend: Trend, take signal: List<Reading>) -> Trend {
+  Trend { ..trend, target: Channel { signal } }
+}
+
 // A valve that holds for ten minutes, while it's pushed by 4%, and then jumps by 3%.
 pub fn sticky_loop(minutes: Size) -> Trend {
   ramps = triangle(20, 400, minutes + 1)
@@ -68,10 +72,10 @@ pub fn delayed(minutes: Size, signal: [Reading]) -> List<Reading> { flat(minutes
 
 // The same loop, after resting at its first readings for long enough that it's seen to begin.
 pub fn after_rest(trend: Trend) -> Trend {
-  Trend { ..trend_of(rested(trend.measured), rested(trend.command)), target: rested(trend.target) }
+  with_target(trend_of(rested(trend.measured), rested(trend.command)), rested(trend.target))
 }
 
-fn rested(signal: [Reading]) -> List<Reading> { List.filled(60, signal[0]) + signal.list() }
+fn rested(channel: Channel) -> List<Reading> { List.filled(60, channel.signal[0]) + channel.signal }
 
 // The same signal, with normal noise of this standard deviation.
 pub fn noisy(signal: [Reading], deviation: Int, edit rng: Rng) -> List<Reading> {
@@ -99,5 +103,5 @@ pub fn with_noise_of(roughness: Roughness, signal: [Reading]) -> List<Reading> {
 
 // A swing of 2% every 40 minutes. The command swings by 6% in step with it, and so may the target.
 pub fn led_loop(target_swing: Int) -> Trend {
-  Trend { ..trend_of(sine(40, 200, 400), sine(40, 600, 400)), target: sine(40, target_swing, 400) }
+  with_target(trend_of(sine(40, 200, 400), sine(40, 600, 400)), sine(40, target_swing, 400))
 }

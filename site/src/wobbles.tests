@@ -12,7 +12,10 @@ fn follower(delay: Size, swing: Int) -> Trend {
 
 fn late_sticky_loop() -> Trend {
   sticky = waves.sticky_loop(200)
-  waves.trend_of(waves.delayed(60, sticky.measured), waves.delayed(60, sticky.command))
+  waves.trend_of(
+    waves.delayed(60, sticky.measured.signal),
+    waves.delayed(60, sticky.command.signal),
+  )
 }
 
 fn summary(wobble: Wobble) -> List<(Int, Int?, Int)> {
@@ -134,8 +137,8 @@ type Gaps = List<Gap> where it.size <= 5
 fn broken_loop(gaps: [Gap]) -> Trend {
   (sticky, hunting) = (waves.sticky_loop(300), waves.triangle(20, 400, 300))
   var trend = waves.trend_of(
-    sticky.measured + waves.delayed(30, hunting),
-    sticky.command + waves.delayed(30, waves.triangle(20, -900, 300)),
+    sticky.measured.signal + waves.delayed(30, hunting),
+    sticky.command.signal + waves.delayed(30, waves.triangle(20, -900, 300)),
   )
   for gap in gaps {
     trend = waves.with_gap(trend, gap.from, gap.from + gap.minutes)
@@ -149,9 +152,9 @@ test "whatever is stored in a gap, the answer is the same" (gaps: Gaps, junk: Re
   var spoiled = trend
   for minute, is_missing in trend.in_gap {
     if not is_missing { continue }
-    spoiled.target[minute] = junk
-    spoiled.measured[minute] = (junk + 3000 * minute) % 10_000
-    spoiled.command[minute] = 10_000 - junk
+    spoiled.target.signal[minute] = junk
+    spoiled.measured.signal[minute] = (junk + 3000 * minute) % 10_000
+    spoiled.command.signal[minute] = 10_000 - junk
   }
 
   expect find_wobbles([spoiled]) == find_wobbles([trend])
@@ -170,9 +173,10 @@ fn landmarks(trend: Trend, start: Int) -> (Pairs, Pairs) {
 test "each stretch has the cycles and stalls that it would have as a whole trend" (gaps: Gaps) {
   trend = broken_loop(gaps)
   var pieces = List<(Pairs, Pairs)>(), from = 0
-  for to in 0..=trend.in_gap.size {
+  for to in 0..=trend.minutes() {
     if trend.in_gap.get(to) == false { continue }
-    piece = waves.trend_of(trend.measured[from..to].list(), trend.command[from..to].list())
+    piece =
+      waves.trend_of(trend.measured.signal[from..to].list(), trend.command.signal[from..to].list())
     pieces.push(landmarks(piece, from))
     from = to + 1
   }
@@ -189,7 +193,7 @@ fn four_kinds() -> List<Trend> {
     waves.trend_of(gentle, gentle),
     waves.sticky_loop(120),
     waves.trend_of(gentle, wild),
-    Trend { ..waves.trend_of(gentle, wild), target: gentle },
+    waves.with_target(waves.trend_of(gentle, wild), gentle),
   ]
 
   var trends = List<Trend>(), rests = 1
@@ -231,11 +235,11 @@ test "wherever a stray reading falls, the verdicts and the order are those witho
 
   // The minute is counted back from the end, where the wave is. The first and last are left alone.
   edit trend = trends[stray.loop_index]
-  minute = trend.measured.size - 2 - stray.minute % (trend.measured.size - 2)
+  minute = trend.minutes() - 2 - stray.minute % (trend.minutes() - 2)
   match stray.column {
-    :target => trend.target[minute] = stray.reading
-    :measured => trend.measured[minute] = stray.reading
-    :command => trend.command[minute] = stray.reading
+    :target => trend.target.signal[minute] = stray.reading
+    :measured => trend.measured.signal[minute] = stray.reading
+    :command => trend.command.signal[minute] = stray.reading
   }
 
   expect blame(trends) == expected
