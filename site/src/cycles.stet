@@ -1,8 +1,9 @@
 // Finds the complete cycles in a stretch of a measurement, without asking yet whether they're
 // regular.
+import ./mended { MendedTrend }
 import ./noise { Noise }
 import ./swings
-import ./trend { Reading, Span, Trend }
+import ./trend { Reading, Span }
 
 // A swing of less than 0.6% of the range is taken for noise, however clean the signal is.
 pub const least_swing = 60
@@ -17,7 +18,7 @@ pub fn Cycle.minutes(self) -> Size { @to - @from }
 pub fn Cycle.span(self) -> Span { Span { from: @from, to: @to } }
 
 // Whether the signal goes up, all the way down and up again in this cycle.
-pub spec fn is_complete(cycle: Cycle, trend: Trend) -> Bool {
+pub spec fn is_complete(cycle: Cycle, trend: MendedTrend) -> Bool {
   signal = trend.measured.signal
   cycle.to < signal.size
     and 2 * (signal[cycle.peak] - signal[cycle.from - 1]) >= swings.limit(trend)
@@ -29,7 +30,7 @@ pub spec fn is_complete(cycle: Cycle, trend: Trend) -> Bool {
 data Rise { trough: Size, peak: Size }
 
 // `level` is the noise of the whole trend.
-pub fn find_cycles(trend: Trend, stretch: Span, level: Noise) -> List<Cycle> {
+pub fn find_cycles(trend: MendedTrend, stretch: Span, level: Noise) -> List<Cycle> {
   proved require stretch.to <= trend.minutes() and level == noise.measure(trend)
   claim every cycle in result { is_complete(cycle, trend) }
   claim every cycle in result { stretch.from < cycle.from and cycle.to < stretch.to }
@@ -70,7 +71,7 @@ pub fn find_cycles(trend: Trend, stretch: Span, level: Noise) -> List<Cycle> {
 
 // A turning point counts once the signal has come back from it by more than noise could take it.
 // So neither noise nor a slow drift needs to be filtered out first.
-fn find_rises(trend: Trend, stretch: Span, level: Noise) -> List<Rise> {
+fn find_rises(trend: MendedTrend, stretch: Span, level: Noise) -> List<Rise> {
   proved require stretch.to <= trend.minutes() and level == noise.measure(trend)
   claim are_all_rises(trend, stretch, result)
 
@@ -122,7 +123,7 @@ fn find_rises(trend: Trend, stretch: Span, level: Noise) -> List<Rise> {
 }
 
 // The first minute at which the rise is at least half done.
-fn halfway_up(trend: Trend, rise: Rise) -> Size {
+fn halfway_up(trend: MendedTrend, rise: Rise) -> Size {
   proved require swings.is_climb(trend, rise.trough, rise.peak)
   claim swings.is_halfway(trend.measured.signal, rise.trough, rise.peak, result)
 
@@ -134,7 +135,7 @@ fn halfway_up(trend: Trend, rise: Rise) -> Size {
 }
 
 // Rises and drops take turns, and the signal never gains the limit without a rise.
-spec fn are_all_rises(trend: Trend, stretch: Span, rises: [Rise]) -> Bool {
+spec fn are_all_rises(trend: MendedTrend, stretch: Span, rises: [Rise]) -> Bool {
   signal = trend.measured.signal
   every rise in rises { swings.is_rise(trend, stretch, rise.trough, rise.peak) }
     and every i in 1..rises.size { swings.is_drop(trend, rises[i - 1].peak, rises[i].trough) }
@@ -157,7 +158,7 @@ spec fn joins(signal: [Reading], rise: Rise, next: Rise, cycle: Cycle) -> Bool {
 }
 
 // Both of a cycle's rises are in the list, and no other fits in the drop between them.
-proof fn joins_neighbors(trend: Trend, stretch: Span, rises: [Rise], cycle: Cycle) {
+proof fn joins_neighbors(trend: MendedTrend, stretch: Span, rises: [Rise], cycle: Cycle) {
   require are_all_rises(trend, stretch, rises) and swings.is_cycle(trend, stretch, cycle)
   claim any k in 1..rises.size { joins(trend.measured.signal, rises[k - 1], rises[k], cycle) }
 

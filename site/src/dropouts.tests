@@ -1,4 +1,5 @@
 import ./findings { Verdict }
+import ./mended { trusting }
 import ./noise
 import ./pairs
 import ./plant { Loop }
@@ -156,7 +157,7 @@ test "a hunting loop is found with a row every five minutes" {
 
 test "with a row every five minutes, week 1 has its sources, but not two of their faults" {
   file = opened(every_five_minutes(first_week()))
-  expect file.trends.all(trend => noise.measure(trend).doubled == 0)
+  expect file.trends.all(trend => noise.measure(trusting(trend)).doubled == 0)
   expect wobbles.find_wobbles(file.trends).map(wobble => {
     source = wobble.suspects[0]
     (Loop.all[source.loop_index].tag(), source.finding.verdict)

@@ -1,11 +1,12 @@
 // Weighs the evidence about one loop while it oscillates, and comes to a verdict.
 import ./cycles { Cycle }
+import ./mended { MendedTrend }
 import ./noise
 import ./shapes { Wave }
 import ./spells { Spell }
 import ./stalls { Stall }
 import ./starts { Start }
-import ./trend { Span, Trend }
+import ./trend { Span }
 
 pub type Verdict = sticking | tuning | manual | following
 
@@ -53,14 +54,14 @@ pub fn Finding.cycles(self) -> List<Cycle> {
 }
 
 // Bad tuning is only ever the verdict on a loop that was in automatic the whole time.
-pub spec fn spares_manual(finding: Finding, trend: Trend) -> Bool {
+pub spec fn spares_manual(finding: Finding, trend: MendedTrend) -> Bool {
   finding.verdict != :tuning or every minute in finding.span.from..finding.span.to {
     every manual in trend.manual { not (manual.from <= minute < manual.to) }
   }
 }
 
 // Nor is a loop let off as manual unless it really was, for a minute at least.
-pub spec fn shows_manual(finding: Finding, trend: Trend) -> Bool {
+pub spec fn shows_manual(finding: Finding, trend: MendedTrend) -> Bool {
   finding.verdict != :manual or any manual in trend.manual {
     max(manual.from, finding.span.from) < min(manual.to, finding.span.to)
   }
@@ -68,7 +69,7 @@ pub spec fn shows_manual(finding: Finding, trend: Trend) -> Bool {
 
 // Sticking is only ever the verdict on a valve that was seen stuck for half of the time or more,
 // not counting gaps.
-pub spec fn shows_sticking(finding: Finding, trend: Trend) -> Bool {
+pub spec fn shows_sticking(finding: Finding, trend: MendedTrend) -> Bool {
   finding.verdict != :sticking
     or (not finding.stalls.is_empty()
       and finding.span.to <= trend.minutes()
@@ -83,7 +84,7 @@ pub spec fn shows_sticking(finding: Finding, trend: Trend) -> Bool {
 }
 
 // The waves that a verdict compares are this loop's own, averaged over the cycles that it counts.
-pub spec fn has_waves_of(finding: Finding, trend: Trend) -> Bool {
+pub spec fn has_waves_of(finding: Finding, trend: MendedTrend) -> Bool {
   opaque
   counted = finding.spells.flat_map(spell => spell.cycles)
   0 < counted.size <= Size.max_items()
@@ -93,7 +94,7 @@ pub spec fn has_waves_of(finding: Finding, trend: Trend) -> Bool {
 }
 
 // `history` has all of this loop's spells, and `found` has those that are in one wobble.
-pub fn examine(trend: Trend, take found: List<Spell>, history: [Spell]) -> Finding {
+pub fn examine(trend: MendedTrend, take found: List<Spell>, history: [Spell]) -> Finding {
   require not found.is_empty()
   proved require spells.are_in_order(found) and spells.are_in_order(history)
   proved require spells.is_real(found[0], trend)
@@ -160,11 +161,12 @@ fn stalled_minutes(seen: [Stall]) -> Int { seen.sum(stall => stall.last + 1 - st
 // The harm that the rules are there to prevent: sending someone to retune a controller that was
 // switched off, or to strip down a valve that nobody pushed, that never held still, or whose
 // controller was only keeping it steady. A change across a gap is neither a push nor a jump.
-pub proof fn nobody_is_framed(trend: Trend, finding: Finding) {
+pub proof fn nobody_is_framed(trend: MendedTrend, finding: Finding) {
   require spares_manual(finding, trend) and shows_sticking(finding, trend)
 
   spec (from, to) = (finding.span.from, finding.span.to)
   claim if any minute in from..to { trend.is_manual_at(minute) } { finding.verdict != :tuning }
+
   claim if every t in 1..trend.minutes() {
     trend.in_gap[t - 1] or trend.in_gap[t] or trend.command.signal[t] == trend.command.signal[t - 1]
   } {
@@ -177,9 +179,9 @@ pub proof fn nobody_is_framed(trend: Trend, finding: Finding) {
     finding.verdict != :sticking
   }
 
-  // Nor does a dropout, if the response had moved each time that it was really read.
+  // Nor does a dropout or a stray, if the response had moved each time that it was really read.
   claim if every t in 1..trend.minutes() {
-    trend.measured.held.has(t)
+    trend.measured.unread.has(t)
       or (trend.measured.signal[t] - trend.measured.signal[t - 1]).abs()
         > 2 * stalls.still_limit(trend)
   } {
@@ -193,12 +195,12 @@ pub proof fn nobody_is_framed(trend: Trend, finding: Finding) {
     finding.verdict != :sticking
   }
 
-  // A response that was never seen to jump doesn't stick, whatever it did in a gap or a dropout.
+  // A response that was never seen to jump doesn't stick, whatever it did while it wasn't read.
   claim if every t in 1..trend.minutes() {
     trend.in_gap[t - 1]
       or trend.in_gap[t]
-      or trend.measured.held.has(t - 1)
-      or trend.measured.held.has(t)
+      or trend.measured.unread.has(t - 1)
+      or trend.measured.unread.has(t)
       or (trend.measured.signal[t] - trend.measured.signal[t - 1]).abs() < stalls.jump_limit(trend)
   } {
     finding.verdict != :sticking
@@ -207,6 +209,6 @@ pub proof fn nobody_is_framed(trend: Trend, finding: Finding) {
   // Any stall has a minute at which the response was really read.
   if finding.verdict == :sticking {
     spec stall = finding.stalls[0]
-    count_range(range_list(stall.first + 1, stall.last + 1), t => not trend.measured.held.has(t))
+    count_range(range_list(stall.first + 1, stall.last + 1), t => not trend.measured.unread.has(t))
   }
 }

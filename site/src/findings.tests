@@ -1,7 +1,10 @@
 import random
+import ./mended { trusting }
+import ./trend { Trend }
 import ./waves
 
-pub fn finding_for(trend: Trend) -> Finding {
+pub fn finding_for(recorded: Trend) -> Finding {
+  trend = trusting(recorded)
   found = spells.find_spells(trend)
   examine(trend, found, found)
 }

@@ -1,3 +1,4 @@
+import ./mended { trusting }
 import ./waves
 
 // Each loop has a start and a period, and swings for ten cycles. Returns the loops in each group.
@@ -5,7 +6,7 @@ fn grouped(loops: [(Size, Size)]) -> List<List<Int>> {
   var sightings = List<Sighting>()
   for loop_index, (start, period) in loops {
     signal = waves.delayed(start, waves.square(period, 400, period * 11))
-    for spell in spells.find_spells(waves.measuring(signal)) {
+    for spell in spells.find_spells(trusting(waves.measuring(signal))) {
       sightings.push(Sighting { loop_index, spell })
     }
   }

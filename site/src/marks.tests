@@ -3,6 +3,7 @@
 //
 // In week 1, TC-303 is in three wobbles. In week 27, LC-505 is too, and has two spells in wobble B.
 import test_tabs { BrowserTab, css, open_tab }
+import ./mended { trusting }
 import ./pairs
 import ./plant { Loop }
 import ./screen { edges, open_wobble, points, show_hours, whole_number }
@@ -13,7 +14,7 @@ import ./weeks
 with test_tabs
 
 fn spells_of(week: story.WeekNumber, subject: Loop) -> List<Spell> {
-  spells.find_spells(weeks.loop_trend(subject, week: week))
+  spells.find_spells(trusting(weeks.loop_trend(subject, week: week)))
 }
 
 fn numbers(from: Int, to: Int) -> List<Text> { List.filled_by(to - from + 1, i => "{from + i}") }
@@ -94,7 +95,7 @@ test "the wall tints every spell of every loop, and notches each of its cycles" 
   tab = open_tab("/?week={week}")
   trends = weeks.trends(week)
   for subject in Loop.all {
-    expect_strip(tab, subject, spells.find_spells(trends[Int(subject)]))
+    expect_strip(tab, subject, spells.find_spells(trusting(trends[Int(subject)])))
   }
 }
 

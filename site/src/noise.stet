@@ -1,5 +1,6 @@
+import ./mended { MendedTrend }
+
 // Measures how noisy a loop's measurement is, so that the search's limits can allow for that.
-import ./trend { Trend }
 
 // A fast wave looks just like noise, so no more than 0.5% is ever allowed for.
 const most = 50
@@ -17,7 +18,7 @@ pub fn Noise.times(self, factor: u8) -> Int {
 
 // The median distance of a reading from the mean of its two neighbors, or the larger of the middle
 // two. It's taken over every three minutes in a row that have no gap.
-pub fn measure(trend: Trend) -> Noise {
+pub fn measure(trend: MendedTrend) -> Noise {
   spec end = max(trend.minutes() - 1, 1)
   spec distances = count_distances(trend, end)
   claim if distances == 0 { result.doubled == 0 }
@@ -58,18 +59,18 @@ pub fn measure(trend: Trend) -> Noise {
 }
 
 // How many readings before `end` have both of their neighbors.
-spec fn count_distances(trend: Trend, end: Int) -> Int {
+spec fn count_distances(trend: MendedTrend, end: Int) -> Int {
   range_list(1, end).count(t => has_neighbors(trend, t))
 }
 
 // How many of those are within half of `doubled` of the mean of their neighbors.
-spec fn count_within(trend: Trend, end: Int, doubled: Int) -> Int {
+spec fn count_within(trend: MendedTrend, end: Int, doubled: Int) -> Int {
   signal = trend.measured.signal
   range_list(1, end).count(t => {
     has_neighbors(trend, t) and (signal[t - 1] + signal[t + 1] - 2 * signal[t]).abs() <= doubled
   })
 }
 
-spec fn has_neighbors(trend: Trend, minute: Int) -> Bool {
+spec fn has_neighbors(trend: MendedTrend, minute: Int) -> Bool {
   not (trend.in_gap[minute - 1] or trend.in_gap[minute] or trend.in_gap[minute + 1])
 }

@@ -1,7 +1,10 @@
-import ./trend { Reading }
+import ./mended { trusting }
+import ./trend { Reading, Trend }
 import ./waves
 
-fn noise_of(signal: [Reading]) -> Noise { measure(waves.measuring(signal)) }
+fn noise_in(trend: Trend) -> Noise { measure(trusting(trend)) }
+
+fn noise_of(signal: [Reading]) -> Noise { noise_in(waves.measuring(signal)) }
 
 test "the noise is the median distance from the neighbors' mean, or the larger of the middle two" {
   // The distances are 0.5, 20.5, 41 and 25.5.
@@ -25,8 +28,8 @@ test "it's taken over every three minutes in a row that have no gap, whichever s
   // The distances that count are 1 and 2, and then 10, 20 and 30.
   trend = waves.measuring([0, 0, 2, 8, 0, 900, 900, 0, 500, 500, 520, 580, 700])
   broken = waves.with_gap(waves.with_gap(trend, 4, 5), 7, 8)
-  expect measure(broken).doubled == 2 * 10
-  expect measure(waves.with_gap(broken, 12, 13)).doubled == 2 * 10
-  expect measure(waves.with_gap(broken, 11, 13)).doubled == 2 * 2
-  expect measure(waves.with_gap(waves.with_gap(broken, 2, 3), 10, 11)).doubled == 0
+  expect noise_in(broken).doubled == 2 * 10
+  expect noise_in(waves.with_gap(broken, 12, 13)).doubled == 2 * 10
+  expect noise_in(waves.with_gap(broken, 11, 13)).doubled == 2 * 2
+  expect noise_in(waves.with_gap(waves.with_gap(broken, 2, 3), 10, 11)).doubled == 0
 }

@@ -11,4 +11,6 @@ pub fn of_cycles(found: [Cycle]) -> Pairs { of_spans(found.map(cycle => cycle.sp
 
 pub fn of_spells(found: [Spell]) -> Pairs { of_spans(found.map(spell => spell.span())) }
 
-pub fn of_gaps(trend: Trend) -> Pairs { of_spans(trend.gaps(trend.span())) }
+pub fn of_gaps(trend: Trend) -> Pairs {
+  of_spans(trend.gaps(Span { from: 0, to: trend.minutes() }))
+}

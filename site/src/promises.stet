@@ -3,15 +3,15 @@
 import ./cycles { Cycle }
 import ./findings { Finding }
 import ./groups
+import ./mended { MendedTrend }
 import ./ranking { Suspect }
 import ./spells
 import ./stalls
 import ./starts
-import ./trend { Trend }
 import ./wobbles { Wobble }
 
 // The three rules of SPEC.md, as they apply to what's said about one loop, and from its own trend.
-pub spec fn is_fair(finding: Finding, loop_index: Size, trends: [Trend]) -> Bool {
+pub spec fn is_fair(finding: Finding, loop_index: Size, trends: [MendedTrend]) -> Bool {
   loop_index < trends.size
     and findings.spares_manual(finding, trends[loop_index])
     and findings.shows_manual(finding, trends[loop_index])
@@ -29,7 +29,7 @@ pub spec fn is_fair(finding: Finding, loop_index: Size, trends: [Trend]) -> Bool
 // Whatever the verdicts say, a loop earns no points for its tuning if it was in manual for a minute
 // that its verdict covers, or if its target swung half as far as its measurement. It earns none for
 // sticking unless its valve was seen stuck.
-pub spec fn is_spared(suspect: Suspect, trend: Trend) -> Bool {
+pub spec fn is_spared(suspect: Suspect, trend: MendedTrend) -> Bool {
   (finding, clues) = (suspect.finding, suspect.clues)
   was_off = any minute in finding.span.from..finding.span.to {
     any manual in trend.manual { manual.from <= minute < manual.to }
@@ -42,7 +42,7 @@ pub spec fn is_spared(suspect: Suspect, trend: Trend) -> Bool {
 
 // Five complete, regular cycles in one stretch are always found: a wobble has that loop, and counts
 // one or more.
-pub spec fn misses_nothing(found: [Wobble], trends: [Trend]) -> Bool {
+pub spec fn misses_nothing(found: [Wobble], trends: [MendedTrend]) -> Bool {
   opaque
   every loop_index, trend in trends {
     every run: List<Cycle> {

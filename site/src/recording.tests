@@ -145,7 +145,7 @@ test "each column is held by itself, as a slow model says" (losses: List<Dropout
   for t in 0..60 {
     shown = lost.map(column => shown_at(column, t))
     expect trend.in_gap[t] == shown.has(none)
-    expect trend.is_manual_at(t) == (shown[3] is some(read) and read % 3 == 0)
+    expect trend.manual.any(span => span.has(t)) == (shown[3] is some(read) and read % 3 == 0)
     expect [trend.target.held.has(t), trend.measured.held.has(t), trend.command.held.has(t)]
       == shown[..3].map(minute => minute is some(read) and read < t)
     if trend.in_gap[t] { continue }

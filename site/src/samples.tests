@@ -119,7 +119,8 @@ pub fn first_week(from: Int = 0, to: Int = 10_080) -> Text {
       trend.command.signal[minute] * 100,
     ].map(amount => "{amount / 10_000}.{(amount % 10_000).zero_pad(4)}")
       else panic("there are three")
-    "{target},{measured},{command},{if trend.is_manual_at(minute) { "MAN" } else { "AUTO" }}"
+    is_manual = trend.manual.any(span => span.has(minute))
+    "{target},{measured},{command},{if is_manual { "MAN" } else { "AUTO" }}"
   })
 }
 

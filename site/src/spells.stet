@@ -1,8 +1,9 @@
 // Finds spells of oscillation: runs of several complete cycles that keep time.
 import ./cycles { Cycle }
+import ./mended { MendedTrend, is_stretch, is_unbroken }
 import ./noise { Noise }
 import ./swings
-import ./trend { Span, Trend, is_stretch, is_unbroken }
+import ./trend { Span }
 
 pub const least_cycles = 5
 
@@ -53,13 +54,13 @@ pub proof fn cycles_are_in_order(spells: [Spell]) {
 }
 
 // Five cycles of one stretch, end to end, that keep time.
-pub spec fn is_oscillation(trend: Trend, run: [Cycle]) -> Bool {
+pub spec fn is_oscillation(trend: MendedTrend, run: [Cycle]) -> Bool {
   any stretch: Span {
     is_stretch(trend, stretch) and oscillates(trend, stretch, run)
   }
 }
 
-spec fn oscillates(trend: Trend, stretch: Span, run: [Cycle]) -> Bool {
+spec fn oscillates(trend: MendedTrend, stretch: Span, run: [Cycle]) -> Bool {
   run.size == 5
     and every cycle in run { swings.is_cycle(trend, stretch, cycle) }
     and every i in 1..5 { run[i - 1].to == run[i].from }
@@ -67,7 +68,7 @@ spec fn oscillates(trend: Trend, stretch: Span, run: [Cycle]) -> Bool {
 }
 
 // Each of its cycles is complete, and has no gap from the minute before it to the minute after.
-pub spec fn is_real(spell: Spell, trend: Trend) -> Bool {
+pub spec fn is_real(spell: Spell, trend: MendedTrend) -> Bool {
   every cycle in spell.cycles {
     cycles.is_complete(cycle, trend)
       and is_unbroken(trend, cycle.from - 1, cycle.to)
@@ -76,14 +77,14 @@ pub spec fn is_real(spell: Spell, trend: Trend) -> Bool {
 }
 
 // It's a cycle by the readings of one stretch alone.
-spec fn is_of_a_stretch(cycle: Cycle, trend: Trend) -> Bool {
+spec fn is_of_a_stretch(cycle: Cycle, trend: MendedTrend) -> Bool {
   opaque
   any stretch: Span {
     is_stretch(trend, stretch) and swings.is_cycle(trend, stretch, cycle)
   }
 }
 
-pub fn find_spells(trend: Trend) -> List<Spell> {
+pub fn find_spells(trend: MendedTrend) -> List<Spell> {
   claim every spell in result { is_real(spell, trend) }
 
   // No stretch of time is in two spells.
@@ -96,7 +97,7 @@ pub fn find_spells(trend: Trend) -> List<Spell> {
 
   level = noise.measure(trend)
   var spells = List<Spell>()
-  stretches = trend.stretches(trend.span())
+  stretches = trend.stretches()
   for at, stretch in stretches {
     invariant every spell in spells { at > 0 and end(spell) < stretches[at - 1].to }
     invariant every i in 0..at {
@@ -111,7 +112,7 @@ pub fn find_spells(trend: Trend) -> List<Spell> {
   spells
 }
 
-fn find_in(trend: Trend, stretch: Span, level: Noise) -> List<Spell> {
+fn find_in(trend: MendedTrend, stretch: Span, level: Noise) -> List<Spell> {
   proved require is_stretch(trend, stretch) and level == noise.measure(trend)
   claim every spell in result { is_real(spell, trend) }
   claim every spell in result { stretch.from < start(spell) and end(spell) < stretch.to }

@@ -1,9 +1,10 @@
 import random
+import ./mended { trusting }
 import ./pairs { Pairs }
-import ./trend { Reading }
+import ./trend { Reading, Trend }
 import ./waves
 
-fn spells_of(signal: [Reading]) -> List<Spell> { find_spells(waves.measuring(signal)) }
+fn spells_of(signal: [Reading]) -> List<Spell> { find_spells(trusting(waves.measuring(signal))) }
 
 // A square wave with one cycle of each length, and a last rise to finish it.
 fn wave_of(lengths: [Size]) -> List<Reading> {
@@ -87,7 +88,7 @@ test "normal noise of up to 0.6% makes no spell in a week, and hides no cycle of
   expect counts(waves.noisy(waves.square(60, 500, 1260), deviation, edit rng)) == [20]
 }
 
-fn bounds(trend: Trend) -> Pairs { pairs.of_spells(find_spells(trend)) }
+fn bounds(trend: Trend) -> Pairs { pairs.of_spells(find_spells(trusting(trend))) }
 
 test "a gap ends a spell, and a cycle needs a reading on each side of both of its rises" {
   // It rises at minutes 10, 30 and so on, up to 290.

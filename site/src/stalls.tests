@@ -1,4 +1,5 @@
 import test_tabs { css, open_tab }
+import ./mended { trusting }
 import ./plant { Loop }
 import ./samples {
   column_of, first_week, hunting, one_loop, only_wobble, op, pv, search, sp, through, wave,
@@ -8,16 +9,18 @@ import ./screen { drop_file, open_wobble }
 import ./trend { Reading }
 import ./waves
 
-fn stalls_in(trend: Trend) -> List<(Int, Int)> {
+fn stalls_in(recorded: Trend) -> List<(Int, Int)> {
+  trend = trusting(recorded)
   find_stalls(trend, trend.span(), noise.measure(trend))
     .map(stall => (Int(stall.first), Int(stall.last)))
 }
 
 test "each half of a sticky cycle is a stall, and its push is the width of the sticking" {
-  trend = waves.sticky_loop(50)
+  recorded = waves.sticky_loop(50)
+  trend = trusting(recorded)
   stalls = find_stalls(trend, Span { from: 10, to: 40 }, noise.measure(trend))
   expect stalls.map(stall => (stall.first, stall.last)) == [(10, 19), (20, 29), (30, 39)]
-  expect stalls.all(stall => stall.push(trend) == 400)
+  expect stalls.all(stall => stall.push(recorded) == 400)
 }
 
 test "a still response isn't a stall if the command is still too" {

@@ -1,8 +1,9 @@
 // Decides when a loop's wave began, and whether that can be believed.
 import ./cycles
+import ./mended { MendedTrend, is_stretch }
 import ./noise { Noise }
 import ./spells { Spell }
-import ./trend { Reading, Span, Trend, is_stretch }
+import ./trend { Reading, Span }
 
 // Why a loop may have been swinging before its start. Where both hold, the first is the reason.
 pub type Doubt =
@@ -21,7 +22,7 @@ pub type Start {
 // The start of the wave whose first spell is `first`, and whose means are `swing` and `period`.
 // `history` has all of the loop's spells, in any wobble.
 pub fn find_start(
-  trend: Trend,
+  trend: MendedTrend,
   first: Spell,
   history: [Spell],
   swing: Int,
@@ -73,7 +74,7 @@ fn least_movement(swing: Int, level: Noise) -> Int {
 
 // How far the wave swung when it first grew by under a quarter from one cycle to the next. Its very
 // first cycle won't do, since a wave that builds up is first counted at any size, by chance.
-fn settled_swing(trend: Trend, spell: Spell) -> Int {
+fn settled_swing(trend: MendedTrend, spell: Spell) -> Int {
   var before = 0
   for cycle in spell.cycles {
     swing = trend.measured.signal[cycle.peak] - trend.measured.signal[cycle.trough]
@@ -127,7 +128,7 @@ pub spec fn is_too_soon(start: Start, period: Int) -> Bool {
 }
 
 // It's in the same stretch as the first counted cycle, so no gap comes between the two.
-pub spec fn is_in_stretch(start: Start, counted_from: Int, trend: Trend) -> Bool {
+pub spec fn is_in_stretch(start: Start, counted_from: Int, trend: MendedTrend) -> Bool {
   is_stretch(trend, start.stretch)
     and start.stretch.from <= start.minute < start.stretch.to
     and start.stretch.from <= counted_from < start.stretch.to

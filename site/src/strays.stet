@@ -1,4 +1,5 @@
 // Takes stray readings out of what's searched. The page still draws them, and reads them out.
+import ./mended { MendedChannel, MendedTrend, unchanged }
 import ./trend { Channel, Span, Trend }
 
 // A reading that leaps by less than 0.6% is too small to make a rise or a fall.
@@ -10,19 +11,23 @@ const least_peaks = 6
 // How far to look for the others, on each side.
 const reach_minutes = 12 * 60
 
-// The same trend, with the mean of its neighbors in place of each stray. That mean is marked as
-// held, since it wasn't really read.
-pub fn without_strays(trend: Trend) -> Trend {
-  claim result.in_gap == trend.in_gap and result.manual == trend.manual
-  claim keeps_the_rest(trend.target, result.target)
-  claim keeps_the_rest(trend.measured, result.measured)
-  claim keeps_the_rest(trend.command, result.command)
+// Claims call this, and not `map`, since a proof won't suppose that a call inside a `map` returns.
+pub fn mend_all(recorded: [Trend]) -> List<MendedTrend> { recorded.map(without_strays) }
 
-  Trend {
-    ..trend,
-    target: mend(trend.target, trend.in_gap),
-    measured: mend(trend.measured, trend.in_gap),
-    command: mend(trend.command, trend.in_gap),
+// The same trend, with the mean of its neighbors in place of each stray. That mean is marked as
+// unread.
+fn without_strays(recorded: Trend) -> MendedTrend {
+  claim result.in_gap == recorded.in_gap and result.manual == recorded.manual
+  claim keeps_the_rest(recorded.target, result.target)
+  claim keeps_the_rest(recorded.measured, result.measured)
+  claim keeps_the_rest(recorded.command, result.command)
+
+  MendedTrend {
+    target: mend(recorded.target, recorded.in_gap),
+    measured: mend(recorded.measured, recorded.in_gap),
+    command: mend(recorded.command, recorded.in_gap),
+    in_gap: recorded.in_gap,
+    manual: recorded.manual,
   }
 }
 
@@ -30,11 +35,11 @@ pub fn without_strays(trend: Trend) -> Trend {
 // minutes for which it was held.
 data Spike { span: Span, height: Int }
 
-fn mend(channel: Channel, in_gap: [Bool]) -> Channel {
+fn mend(channel: Channel, in_gap: [Bool]) -> MendedChannel {
   proved require in_gap.size == channel.signal.size
   claim keeps_the_rest(channel, result)
 
-  var mended = channel
+  var mended = unchanged(channel)
   signal = channel.signal
   spikes = find_spikes(channel, in_gap)
   for at, spike in spikes {
@@ -45,7 +50,7 @@ fn mend(channel: Channel, in_gap: [Bool]) -> Channel {
     if spike.height >= least_leap and comes_back and not recurs(spikes, at) {
       for minute in from..to {
         mended.signal[minute] = (before + after) / 2
-        mended.held.add(minute)
+        mended.unread.add(minute)
       }
     }
   }
@@ -94,13 +99,13 @@ fn recurs(spikes: [Spike], at: Size) -> Bool {
   false
 }
 
-// Every minute is just as it was, unless it's marked as held and shows a single reading that stands
-// out by 0.6%. That's README.md's limit, written out so that changing it in the code breaks a
-// proof.
-spec fn keeps_the_rest(channel: Channel, mended: Channel) -> Bool {
+// Every minute is just as it was, unless it's marked as unread and shows a single reading that
+// stands out by 0.6%. That's README.md's limit, written out so that changing it in the code breaks
+// a proof.
+spec fn keeps_the_rest(channel: Channel, mended: MendedChannel) -> Bool {
   mended.signal.size == channel.signal.size and every t in 0..channel.signal.size {
-    (mended.signal[t] == channel.signal[t] and mended.held.has(t) == channel.held.has(t))
-      or (mended.held.has(t) and any span: Span { span.has(t) and stands_out(channel, span, 60) })
+    (mended.signal[t] == channel.signal[t] and mended.unread.has(t) == channel.held.has(t))
+      or (mended.unread.has(t) and any span: Span { span.has(t) and stands_out(channel, span, 60) })
   }
 }
 

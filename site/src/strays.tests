@@ -1,5 +1,6 @@
 import random
 import test_tabs { css, open_tab }
+import ./mended { trusting }
 import ./samples {
   hunting, leader_and_follower, only_wobble, op, pv, ranks, sp, through, verdict_and_points,
   with_cells, without_rows,
@@ -23,7 +24,7 @@ fn changes_to(signal: [Reading]) -> List<(Int, Int)> { changes(waves.measuring(s
 test "a stray is 0.6% beyond both of its neighbors, and their mean takes its place" {
   expect changes_to([5000, each(5070, 4940, 0, 10_000), 5010]) == [(1, 5005)]
   expect changes_to([5000, each(5069, 4941), 5010]).is_empty()
-  expect without_strays(waves.measuring([5000, 0, 5000])).measured.held == Set.of([1])
+  expect without_strays(waves.measuring([5000, 0, 5000])).measured.unread == Set.of([1])
 }
 
 test "a step, an overshoot and a movement of two readings are all real" {
@@ -75,7 +76,7 @@ test "a stray that's held is mended for as long as it's held" {
 test "noise has no strays, and nor has a made-up week" {
   var rng = random.new(1)
   expect changes_to(waves.noisy(waves.flat(10_080), each(10, 20, 60), edit rng)).is_empty()
-  expect weeks.trends(1).all(trend => without_strays(trend) == trend)
+  expect weeks.trends(1).all(trend => without_strays(trend) == trusting(trend))
 }
 
 test "one stray cell, in any column of either loop, changes no verdict or delay" {

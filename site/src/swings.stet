@@ -1,12 +1,13 @@
 // What a cycle is, said of the readings alone. None of this runs: cycles.stet is proved to find
 // just the cycles that fit it.
 import ./cycles { Cycle }
+import ./mended { MendedTrend }
 import ./noise
-import ./trend { Reading, Span, Trend }
+import ./trend { Reading, Span }
 
 // The least that counts as a rise or a fall: 0.6%, or 8 times the loop's noise if that's more.
 // The limits are README.md's, and are written out so that changing them in the code breaks a proof.
-pub spec fn limit(trend: Trend) -> Int {
+pub spec fn limit(trend: MendedTrend) -> Int {
   opaque
 
   claim 60 <= result <= 400
@@ -16,7 +17,7 @@ pub spec fn limit(trend: Trend) -> Int {
 
 // The signal climbs by the limit or more from its lowest point to its highest, and never dips as
 // far.
-pub spec fn is_climb(trend: Trend, trough: Int, peak: Int) -> Bool {
+pub spec fn is_climb(trend: MendedTrend, trough: Int, peak: Int) -> Bool {
   signal = trend.measured.signal
   0 <= trough < peak < signal.size
     and signal[peak] - signal[trough] >= limit(trend)
@@ -27,7 +28,7 @@ pub spec fn is_climb(trend: Trend, trough: Int, peak: Int) -> Bool {
 }
 
 // The same, upside down.
-pub spec fn is_drop(trend: Trend, peak: Int, trough: Int) -> Bool {
+pub spec fn is_drop(trend: MendedTrend, peak: Int, trough: Int) -> Bool {
   signal = trend.measured.signal
   0 <= peak < trough < signal.size
     and signal[peak] - signal[trough] >= limit(trend)
@@ -38,7 +39,7 @@ pub spec fn is_drop(trend: Trend, peak: Int, trough: Int) -> Bool {
 }
 
 // It's the lowest point since the signal was higher by the limit, or since the stretch began.
-pub spec fn is_bottom(trend: Trend, stretch: Span, trough: Int) -> Bool {
+pub spec fn is_bottom(trend: MendedTrend, stretch: Span, trough: Int) -> Bool {
   signal = trend.measured.signal
   any since in stretch.from..=trough {
     (since == stretch.from or signal[since] - signal[trough] >= limit(trend))
@@ -47,7 +48,7 @@ pub spec fn is_bottom(trend: Trend, stretch: Span, trough: Int) -> Bool {
 }
 
 // Nothing is higher until the signal is lower by the limit, or the stretch ends.
-pub spec fn is_top(trend: Trend, stretch: Span, peak: Int) -> Bool {
+pub spec fn is_top(trend: MendedTrend, stretch: Span, peak: Int) -> Bool {
   signal = trend.measured.signal
   any until in peak..stretch.to {
     (until == stretch.to - 1 or signal[peak] - signal[until] >= limit(trend))
@@ -56,7 +57,7 @@ pub spec fn is_top(trend: Trend, stretch: Span, peak: Int) -> Bool {
 }
 
 // A whole climb, and not just a part of one.
-pub spec fn is_rise(trend: Trend, stretch: Span, trough: Int, peak: Int) -> Bool {
+pub spec fn is_rise(trend: MendedTrend, stretch: Span, trough: Int, peak: Int) -> Bool {
   stretch.from <= trough
     and peak < stretch.to <= trend.minutes()
     and is_climb(trend, trough, peak)
@@ -72,7 +73,7 @@ pub spec fn is_halfway(signal: [Reading], trough: Int, peak: Int, minute: Int) -
 }
 
 // From halfway up one rise, through one drop, to halfway up the next rise.
-pub spec fn is_cycle(trend: Trend, stretch: Span, cycle: Cycle) -> Bool {
+pub spec fn is_cycle(trend: MendedTrend, stretch: Span, cycle: Cycle) -> Bool {
   signal = trend.measured.signal
   is_drop(trend, cycle.peak, cycle.trough)
     and any low in 0..cycle.peak {
@@ -86,7 +87,7 @@ pub spec fn is_cycle(trend: Trend, stretch: Span, cycle: Cycle) -> Bool {
 
 // Rises that overlap are one and the same.
 pub proof fn rises_are_apart(
-  trend: Trend,
+  trend: MendedTrend,
   stretch: Span,
   trough: Int,
   peak: Int,

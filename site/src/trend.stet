@@ -34,9 +34,12 @@ pub fn Span.joined(self, other: Span) -> Span {
   Span { from: min(@from, other.from), to: max(@to, other.to) }
 }
 
-// One of a loop's three signals, and the minutes at which it's held.
+// One of a loop's three signals. At the `held` minutes it was lost in a brief dropout, and has its
+// last good value.
 pub data Channel { signal: List<Reading>, held: Set<Size> = Set() }
 
+// A trend as it was recorded, strays and all, which is what the charts draw. The search reads the
+// MendedTrend that's made from it.
 pub data Trend {
   target: Channel,
   measured: Channel,
@@ -50,44 +53,10 @@ pub data Trend {
 
 pub fn Trend.minutes(self) -> Size { @in_gap.size }
 
-pub fn Trend.span(self) -> Span { Span { from: 0, to: @minutes() } }
-
 // The stretches between gaps, or as much of each as is in `during`.
 pub fn Trend.stretches(self, during: Span) -> List<Span> { runs(@in_gap, false, during) }
 
 pub fn Trend.gaps(self, during: Span) -> List<Span> { runs(@in_gap, true, during) }
-
-// How many minutes of `during` aren't in a gap.
-pub fn Trend.minutes_read(self, during: Span) -> Size {
-  @in_gap[during.from..during.to].count(is_missing => not is_missing)
-}
-
-// The stretch that has this minute.
-pub fn Trend.stretch_at(self, minute: Size) -> Span {
-  require minute < @minutes() and not @in_gap[minute]
-  claim is_stretch(self, result) and result.has(minute)
-
-  var from = minute, to = minute + 1
-  while from > 0 and not @in_gap[from - 1] { from -= 1 }
-  while to < @minutes() and not @in_gap[to] { to += 1 }
-  Span { from, to }
-}
-
-// Every minute from `first` to `last` has a reading.
-pub spec fn is_unbroken(trend: Trend, first: Int, last: Int) -> Bool {
-  0 <= first and last < trend.minutes() and every t in first..=last { not trend.in_gap[t] }
-}
-
-// It runs from one gap, or the trend's start, to the next gap or the trend's end.
-pub spec fn is_stretch(trend: Trend, span: Span) -> Bool {
-  is_run(trend.in_gap, false, Span { from: 0, to: trend.minutes() }, span)
-}
-
-pub fn Trend.is_manual_at(self, minute: Int) -> Bool { @manual.any(span => span.has(minute)) }
-
-pub fn Trend.is_ever_manual(self, during: Span) -> Bool {
-  @manual.any(span => span.overlaps(during))
-}
 
 // The longest runs of minutes in `during` whose flag is `wanted`, in order of time.
 pub fn runs(flags: [Bool], wanted: Bool, during: Span) -> List<Span> {
@@ -119,7 +88,7 @@ pub fn runs(flags: [Bool], wanted: Bool, during: Span) -> List<Span> {
   found
 }
 
-spec fn is_run(flags: [Bool], wanted: Bool, during: Span, span: Span) -> Bool {
+pub spec fn is_run(flags: [Bool], wanted: Bool, during: Span, span: Span) -> Bool {
   during.from <= span.from < span.to <= during.to <= flags.size
     and every t in span.from..span.to { flags[t] == wanted }
     and (span.from == during.from or flags[span.from - 1] != wanted)

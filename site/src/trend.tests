@@ -8,20 +8,6 @@ test "spans that only touch don't overlap" {
   expect morning.joined(Span { from: 15, to: 20 }) == Span { from: 0, to: 20 }
 }
 
-test "one minute in manual counts" {
-  trend = Trend {
-    target: Channel { signal: [] },
-    measured: Channel { signal: [] },
-    command: Channel { signal: [] },
-    in_gap: [],
-    manual: [Span { from: 9, to: 12 }],
-  }
-
-  expect trend.is_ever_manual(Span { from: 0, to: 10 })
-  expect not trend.is_ever_manual(Span { from: 0, to: 9 })
-  expect trend.is_manual_at(11) and not trend.is_manual_at(12)
-}
-
 test "a run is as long as it can be, within the time that's asked for" {
   flags = [true, true, false, true, false, false, true]
   (from, to, wanted, expected) = each(

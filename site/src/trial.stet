@@ -1,5 +1,6 @@
 // Tests an accusation as an engineer would: changes one loop, and sees whether the wobble stops.
 import ./groups
+import ./mended
 import ./plant { Loop }
 import ./simulator
 import ./spells
@@ -41,7 +42,7 @@ pub fn replay(plot: Story, wobble: Wobble, subject: Loop, remedy: Remedy) -> Lis
     trend = trends[suspect.loop_index]
 
     // A swing with another period isn't this wobble. A loop in manual may just be drifting.
-    still_swings = spells.find_spells(trend).any(spell => {
+    still_swings = spells.find_spells(mended.trusting(trend)).any(spell => {
       spell.span().overlaps(wobble.span)
         and suspect.finding.spells.any(original => groups.keep_time(original, spell))
     })

@@ -2,6 +2,7 @@
 import math { tau }
 import random { Rng }
 import ./cycles { Cycle }
+import ./mended { trusting }
 import ./noise
 import ./trend { Channel, Reading, Span, Trend }
 
@@ -41,7 +42,7 @@ pub fn trend_of(take measured: List<Reading>, take command: List<Reading>) -> Tr
 pub fn measuring(signal: [Reading]) -> Trend { trend_of(signal.list(), flat(signal.size)) }
 
 pub fn cycles_of(signal: [Reading]) -> List<Cycle> {
-  trend = measuring(signal)
+  trend = trusting(measuring(signal))
   cycles.find_cycles(trend, trend.span(), noise.measure(trend))
 }
 

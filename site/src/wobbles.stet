@@ -2,6 +2,7 @@
 import ./cycles { Cycle }
 import ./findings { Finding }
 import ./groups { Sighting }
+import ./mended { MendedTrend }
 import ./promises
 import ./ranking { Member, Suspect }
 import ./spells { Spell }
@@ -64,7 +65,7 @@ pub fn parts_of(loop_index: Size, found: [Wobble]) -> List<Part> {
 
 // The wobbles are in the order in which they began.
 pub fn find_wobbles(recorded: [Trend]) -> List<Wobble> {
-  spec searched = recorded.map(strays.without_strays)
+  spec searched = strays.mend_all(recorded)
   claim every wobble in result {
     every suspect in wobble.suspects {
       promises.is_fair(suspect.finding, suspect.loop_index, searched)
@@ -85,7 +86,7 @@ pub fn find_wobbles(recorded: [Trend]) -> List<Wobble> {
     every i in 0..j { promises.share_no_cycle(result[i], result[j]) }
   }
 
-  trends = recorded.map(strays.without_strays)
+  trends = strays.mend_all(recorded)
   histories = trends.map(spells.find_spells)
   sightings = list_sightings(histories)
   grouped = groups.group(sightings)
@@ -133,7 +134,7 @@ fn list_sightings(histories: [List<Spell>]) -> List<Sighting> {
   sightings
 }
 
-fn investigate(group: [Sighting], histories: [List<Spell>], trends: [Trend]) -> Wobble {
+fn investigate(group: [Sighting], histories: [List<Spell>], trends: [MendedTrend]) -> Wobble {
   proved require are_real(group, trends) and not group.is_empty()
   proved require histories.size == trends.size
   proved require every history in histories { spells.are_in_order(history) }
@@ -165,7 +166,11 @@ fn investigate(group: [Sighting], histories: [List<Spell>], trends: [Trend]) -> 
 }
 
 // A loop may have several spells in one wobble, and gets one finding for them all.
-fn examine_each(group: [Sighting], histories: [List<Spell>], trends: [Trend]) -> List<Member> {
+fn examine_each(
+  group: [Sighting],
+  histories: [List<Spell>],
+  trends: [MendedTrend],
+) -> List<Member> {
   proved require are_real(group, trends) and groups.are_in_order(group)
   proved require histories.size == trends.size
   proved require every history in histories { spells.are_in_order(history) }
@@ -202,7 +207,7 @@ fn examine_each(group: [Sighting], histories: [List<Spell>], trends: [Trend]) ->
 
 // The rest is proof. It carries what's known of the sightings over to the wobbles made from them.
 
-spec fn are_real(sightings: [Sighting], trends: [Trend]) -> Bool {
+spec fn are_real(sightings: [Sighting], trends: [MendedTrend]) -> Bool {
   every each in sightings {
     each.loop_index < trends.size and spells.is_real(each.spell, trends[each.loop_index])
   }
@@ -259,7 +264,7 @@ proof fn stay_afresh(one: Wobble, other: Wobble, theirs: [Sighting], histories: 
   claim promises.begins_afresh(one, other)
 }
 
-proof fn stay_spared(wobble: Wobble, trends: [Trend]) {
+proof fn stay_spared(wobble: Wobble, trends: [MendedTrend]) {
   require every suspect in wobble.suspects {
     ranking.is_scored(suspect) and promises.is_fair(suspect.finding, suspect.loop_index, trends)
   }
@@ -268,7 +273,7 @@ proof fn stay_spared(wobble: Wobble, trends: [Trend]) {
 }
 
 proof fn stay_found(
-  trends: [Trend],
+  trends: [MendedTrend],
   histories: [List<Spell>],
   sightings: [Sighting],
   found: [Wobble],

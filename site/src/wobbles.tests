@@ -1,4 +1,5 @@
 import ./findings { Verdict }
+import ./mended { trusting }
 import ./noise
 import ./pairs { Pairs }
 import ./stalls
@@ -54,7 +55,7 @@ test "nobody is first if any loop began less than its own period into its stretc
 
 test "a loop in manual gets no points for its tuning" {
   hunting = waves.after_rest(waves.smooth_loop(20, 900, 200))
-  by_hand = Trend { ..hunting, manual: [hunting.span()] }
+  by_hand = Trend { ..hunting, manual: [Span { from: 0, to: hunting.minutes() }] }
   expect summary(find_wobbles([by_hand, hunting])[0]) == [(1, 0, 90), (0, 0, 45)]
 }
 
@@ -161,7 +162,8 @@ test "whatever is stored in a gap, the answer is the same" (gaps: Gaps, junk: Re
 }
 
 // The minutes that a trend's spells and stalls run between, as if it began at `start`.
-fn landmarks(trend: Trend, start: Int) -> (Pairs, Pairs) {
+fn landmarks(recorded: Trend, start: Int) -> (Pairs, Pairs) {
+  trend = trusting(recorded)
   counted = spells.find_spells(trend).flat_map(spell => spell.cycles)
   seen = stalls.find_stalls(trend, trend.span(), noise.measure(trend))
   (
