@@ -1,6 +1,6 @@
 // Reveals the faults that were planted in the week, beside what the search made of them.
 import widgets/dialog
-import ./story { Cause, Fault }
+import ./stories { Cause, Fault }
 import ./study
 import ./week
 import ./words
@@ -14,7 +14,7 @@ pub view Answers() {
       <h2>"What really happened in week {week.number}"</h2>
       <p>"These faults were planted in the simulation. The search saw only the trends."</p>
       <ul>
-        for i, fault in week.plot.faults key i { <Answer fault={fault}/> }
+        for i, fault in week.story.faults key i { <Answer fault={fault}/> }
       </ul>
       <footer><button autofocus on.click={@is_open = false}>"Close"</button></footer>
     </dialog.Dialog>
@@ -31,7 +31,7 @@ view Answer(fault: Fault) {
     <div>
       <strong>"{fault.source.tag()} {fault.source.title}"</strong>
       <span class="cause">{describe(fault.cause)}</span>
-      <small>{study.calendar.stretch(fault.span)}</small>
+      <small>{study.calendar.describe(fault.span)}</small>
     </div>
     if @traced is some(index) {
       <span class="traced">

@@ -67,8 +67,8 @@ test "a double click on any row zooms in about the pointer, whatever the first c
   (width, rows) = each((1440, 18), (390, 3))
   tab = open_tab("/")
   tab.resize(width, 900)
-  for subject in Loop.all[..rows] {
-    double_click_slowly(tab, subject.number)
+  for plant_loop in Loop.all[..rows] {
+    double_click_slowly(tab, plant_loop.number)
 
     // The pointer is at hour 42, which stays a quarter of the way across.
     first_hour = screen.whole_number(tab.value("First hour in view"))

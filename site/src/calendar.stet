@@ -35,7 +35,7 @@ pub fn Calendar.tick(self, minute: Int) -> Text {
 }
 
 // A span's first and last minutes.
-pub fn Calendar.stretch(self, span: Span) -> Text {
+pub fn Calendar.describe(self, span: Span) -> Text {
   last = max(span.to - 1, span.from)
   ending = if @day(last) == @day(span.from) { @clock(last) } else { @moment(last) }
   "{@moment(span.from)} – {ending}"

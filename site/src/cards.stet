@@ -30,7 +30,7 @@ view Card(index: Size, wobble: Wobble) {
       "{wobble.suspects.size.with_noun("loop", "loops")}, every {words.period(wobble.period)}"
     </strong>
     <small>
-      {study.calendar.stretch(Span { ..wobble.span, from: min(wobble.span.from, wobble.began()) })}
+      {study.calendar.describe(Span { ..wobble.span, from: min(wobble.span.from, wobble.began()) })}
     </small>
     if not wobble.is_timed() { <small class="untimed">{words.untimed}</small> }
     if wobble.suspects.first() is some(source) {

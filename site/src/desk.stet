@@ -95,7 +95,7 @@ pub fn select(loop_index: Size?) { @selected = loop_index }
 
 // Selects the loop that's `steps` further down the wall.
 pub fn select_along(steps: Int) {
-  place = if @selected is some(subject) { @listed.find(subject) } else { none }
+  place = if @selected is some(loop_index) { @listed.find(loop_index) } else { none }
   @selected = @listed[(place.map(at => at + steps) else 0).clamp(0, @listed.size - 1)]
 }
 

@@ -1,6 +1,6 @@
 // Holds the last good value through a brief dropout, as a control system does.
 
-const most_minutes = 10
+const most_held_minutes = 10
 
 // `cells` is one column of a file, with none at each minute that's lost. In the result, none is a
 // minute that's lost and isn't held.
@@ -24,7 +24,7 @@ pub fn hold<T: Copy + Equal + Owned>(cells: [T?]) -> List<T?> {
     invariant fills_dropouts(cells, filled, minute) and changes_only_dropouts(cells, filled)
 
     if cell is none { continue }
-    if last_good is some(before) and minute - before - 1 <= most_minutes {
+    if last_good is some(before) and minute - before - 1 <= most_held_minutes {
       filled[before + 1..minute].fill(cells[before])
     }
 

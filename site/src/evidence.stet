@@ -30,7 +30,7 @@ view Case(subject: Subject, wobble_index: Size, suspect: Suspect) {
   <div class="case tint-{wobble_index % 6}">
     <header>
       <h2>"{subject.tag} {headline(@finding.verdict)}"</h2>
-      <p class="dates">"Cycles counted {study.calendar.stretch(@finding.span)}"</p>
+      <p class="dates">"Cycles counted {study.calendar.describe(@finding.span)}"</p>
       <p class="reason">{reason(@finding)}</p>
     </header>
     if @finding.span.overlap(desk.span) is some(span) {
@@ -41,7 +41,7 @@ view Case(subject: Subject, wobble_index: Size, suspect: Suspect) {
     if study.is_made_up {
       <Remedies
         key="{subject.index} {wobble_index}"
-        subject={Loop.all[subject.index]}
+        plant_loop={Loop.all[subject.index]}
         wobble_index={wobble_index}
       />
     }

@@ -1,7 +1,7 @@
 import test_tabs { css, open_tab }
 import ./historian { Historian }
 import ./screen { open_wobble, points, selected_tags, show_hours, style_percent }
-import ./story
+import ./stories
 import ./trend { Reading }
 import ./waves
 import ./weeks
@@ -138,14 +138,14 @@ test "a view of one short stall doesn't understate the push" {
 // In these weeks, a stall is cut short by the end of the fault, or by a change in load.
 test "whichever hour of a sticking valve is in view, its push is right to within a tenth" {
   set_time_limit(180s)
-  (week_number, subject) = each((34, Loop.fuel), (3, Loop.charge))
-  fault = story.for_week(week_number).faults.first_where(each => each.source == subject)
+  (week_number, plant_loop) = each((34, Loop.fuel), (3, Loop.charge))
+  fault = stories.for_week(week_number).faults.first_where(each => each.source == plant_loop)
     else panic("it has no fault")
   :sticky_valve(band) = fault.cause else panic("it doesn't stick")
 
   tab = open_tab("/?week={week_number}")
   show_hours(tab, fault.span.from / 60, fault.span.from / 60 + 1)
-  tab.click("{subject.tag()} {subject.title}")
+  tab.click("{plant_loop.tag()} {plant_loop.title}")
 
   // Each step is a quarter of an hour, and most of them should have a stall to measure.
   steps = fault.span.minutes() / 15 + 4

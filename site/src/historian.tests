@@ -1,5 +1,5 @@
 import ./plant { Loop }
-import ./story { week_minutes }
+import ./stories { week_minutes }
 import ./trend { Channel }
 import ./waves
 
@@ -7,7 +7,7 @@ import ./waves
 pub data OneLoop { opening: Trend }
 
 pub OneLoop is Historian {
-  fn trends(self, _plot: Story) -> List<Trend> {
+  fn trends(self, _story: Story) -> List<Trend> {
     first = Trend {
       target: prolonged(@opening.target),
       measured: prolonged(@opening.measured),

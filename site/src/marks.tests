@@ -8,13 +8,13 @@ import ./pairs
 import ./plant { Loop }
 import ./screen { edges, open_wobble, points, show_hours, whole_number }
 import ./spells { Spell }
-import ./story
+import ./stories
 import ./weeks
 
 with test_tabs
 
-fn spells_of(week: story.WeekNumber, subject: Loop) -> List<Spell> {
-  spells.find_spells(trusting(weeks.loop_trend(subject, week: week)))
+fn spells_of(week: stories.WeekNumber, plant_loop: Loop) -> List<Spell> {
+  spells.find_spells(trusting(weeks.loop_trend(plant_loop, week: week)))
 }
 
 fn numbers(from: Int, to: Int) -> List<Text> { List.filled_by(to - from + 1, i => "{from + i}") }
@@ -24,12 +24,13 @@ fn band_counts(tab: BrowserTab) -> List<Int> {
 }
 
 test "the close-up has a band on every cycle of a loop's week, in its own wobble's color" {
-  (week, subject, counts) = each((1, Loop.bed, [12, 26, 44, 0]), (27, Loop.sump, [29, 11, 0, 32]))
+  (week, plant_loop, counts) =
+    each((1, Loop.bed, [12, 26, 44, 0]), (27, Loop.sump, [29, 11, 0, 32]))
   tab = open_tab("/?week={week}")
-  tab.click("{subject.tag()} {subject.title}")
+  tab.click("{plant_loop.tag()} {plant_loop.title}")
   expect band_counts(tab) == counts.list()
   expect edges(tab, ".measurement", ".cycle")
-    == pairs.of_cycles(spells_of(week, subject).flat_map(spell => spell.cycles))
+    == pairs.of_cycles(spells_of(week, plant_loop).flat_map(spell => spell.cycles))
 }
 
 test "each wobble's cycles are numbered from 1, and that's how many the evidence averages" {
@@ -74,8 +75,8 @@ test "a cycle that's only partly in view is marked, and keeps its number" {
 }
 
 // Expects a loop's strip to tint just these spells, and to notch both ends of each of their cycles.
-fn expect_strip(tab: BrowserTab, subject: Loop, expected: [Spell]) {
-  lane = "[data-loop='{subject.number}']"
+fn expect_strip(tab: BrowserTab, plant_loop: Loop, expected: [Spell]) {
+  lane = "[data-loop='{plant_loop.number}']"
   expect tab.count(css("{lane} .spell")) == expected.size
   if expected.is_empty() { return }
   spans = pairs.of_spells(expected)
@@ -94,8 +95,8 @@ test "the wall tints every spell of every loop, and notches each of its cycles" 
   week = each(1, 27)
   tab = open_tab("/?week={week}")
   trends = weeks.trends(week)
-  for subject in Loop.all {
-    expect_strip(tab, subject, spells.find_spells(trusting(trends[Int(subject)])))
+  for plant_loop in Loop.all {
+    expect_strip(tab, plant_loop, spells.find_spells(trusting(trends[Int(plant_loop)])))
   }
 }
 

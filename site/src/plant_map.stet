@@ -49,30 +49,30 @@ pub view PlantMap() {
       for i, pipe in plant.links key i {
         <path class="pipe" d={route(pipe)} marker-end="url(#arrow)"/>
       }
-      for subject in Loop.all { <Node subject={subject}/> }
+      for plant_loop in Loop.all { <Node plant_loop={plant_loop}/> }
     </svg>
   </section>
 }
 
-view Node(subject: Loop) {
-  live parts = study.parts_of(Int(subject))
+view Node(plant_loop: Loop) {
+  live parts = study.parts_of(Int(plant_loop))
   live lit_by = @parts.first_where(part => is_lit(part))?.wobble_index
-  live (x, y) = corner_of(subject)
+  live (x, y) = corner_of(plant_loop)
 
   // The keyboard selects loops on the wall, so the map doesn't add 36 more tab stops.
   <g
     role="presentation"
     class="node tint-{(@lit_by else 0) % 6}"
     class.lit={@lit_by is not none}
-    class.source={@lit_by is some(index) and is_source(subject, index)}
-    class.selected={desk.selected == Size(Int(subject))}
-    data-tip={subject.title}
-    data-node={Int(subject.number)}
-    transform="translate({@x} {F64(@y) - lift(subject)})"
-    on.click={desk.select(Size(Int(subject)))}
+    class.source={@lit_by is some(index) and is_source(plant_loop, index)}
+    class.selected={desk.selected == Size(Int(plant_loop))}
+    data-tip={plant_loop.title}
+    data-node={Int(plant_loop.number)}
+    transform="translate({@x} {F64(@y) - lift(plant_loop)})"
+    on.click={desk.select(Size(Int(plant_loop)))}
   >
     <rect width={node_width} height={node_height} rx="5"/>
-    <text x={node_width / 2} y="12.3">{subject.tag()}</text>
+    <text x={node_width / 2} y="12.3">{plant_loop.tag()}</text>
   </g>
 }
 
@@ -85,19 +85,19 @@ fn is_lit(part: Part) -> Bool {
   is_source(Loop.all[part.suspect.loop_index], part.wobble_index)
 }
 
-fn is_source(subject: Loop, wobble_index: Size) -> Bool {
-  study.found.get(wobble_index)?.suspects.first()?.loop_index == Size(Int(subject))
+fn is_source(plant_loop: Loop, wobble_index: Size) -> Bool {
+  study.found.get(wobble_index)?.suspects.first()?.loop_index == Size(Int(plant_loop))
 }
 
-fn lift(subject: Loop) -> F64 {
+fn lift(plant_loop: Loop) -> F64 {
   minute = desk.cursor else return 0.0
-  trend = study.trends[Int(subject)]
+  trend = study.trends[Int(plant_loop)]
   error = F64(trend.measured.signal[minute] - trend.target.signal[minute])
   ((error / full_error).clamp(-1.0, 1.0) * most_lift).round_to(1)
 }
 
-fn corner_of(subject: Loop) -> (Int, Int) {
-  (subject.place * column_pitch, Int(subject.area) * row_pitch + 19)
+fn corner_of(plant_loop: Loop) -> (Int, Int) {
+  (plant_loop.place * column_pitch, Int(plant_loop.area) * row_pitch + 19)
 }
 
 // A pipe runs sideways within an area, and downward from one area to the next.

@@ -10,7 +10,8 @@ import ./stalls
 import ./starts
 import ./wobbles { Wobble }
 
-// The three rules of SPEC.md, as they apply to what's said about one loop, and from its own trend.
+// What's said about one loop comes from its own trend. That covers SPEC.md's rules on manual, on
+// cycles and on sticking, and also the waves that its verdict compares, and where it began.
 pub spec fn is_fair(finding: Finding, loop_index: Size, trends: [MendedTrend]) -> Bool {
   loop_index < trends.size
     and findings.spares_manual(finding, trends[loop_index])

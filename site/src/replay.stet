@@ -8,7 +8,7 @@ import ./study
 import ./week
 import ./wobbles { Wobble }
 
-pub view Remedies(subject: Loop, wobble_index: Size) {
+pub view Remedies(plant_loop: Loop, wobble_index: Size) {
   var chosen: Remedy? = none
 
   <div>
@@ -20,14 +20,14 @@ pub view Remedies(subject: Loop, wobble_index: Size) {
     </div>
     if @chosen is some(remedy) and study.wobble(wobble_index) is some(wobble) {
       <dialog.Dialog class="replay" aria-label="Replay" on.close={@chosen = none}>
-        <Replay subject={subject} wobble={wobble} remedy={remedy} on.close={@chosen = none}/>
+        <Replay plant_loop={plant_loop} wobble={wobble} remedy={remedy} on.close={@chosen = none}/>
       </dialog.Dialog>
     }
   </div>
 }
 
-view Replay(subject: Loop, wobble: Wobble, remedy: Remedy, on.close) {
-  live outcomes = trial.replay(week.plot, wobble, subject, remedy)
+view Replay(plant_loop: Loop, wobble: Wobble, remedy: Remedy, on.close) {
+  live outcomes = trial.replay(week.story, wobble, plant_loop, remedy)
   live left = @outcomes.count(outcome => outcome.still_swings)
 
   <header>
@@ -36,7 +36,7 @@ view Replay(subject: Loop, wobble: Wobble, remedy: Remedy, on.close) {
         if @left == 0 { "The wobble is gone" } else { "The wobble goes on" }
       </h2>
       <p role="status">
-        "With {change(subject.tag(), remedy)}, {@left} of its {@outcomes.size} loops still "
+        "With {change(plant_loop.tag(), remedy)}, {@left} of its {@outcomes.size} loops still "
         if @left == 1 { "oscillates." } else { "oscillate." }
       </p>
     </div>
@@ -44,7 +44,7 @@ view Replay(subject: Loop, wobble: Wobble, remedy: Remedy, on.close) {
   </header>
   <div class="pair heads"><span></span><span>"As it happened"</span><span>"Replayed"</span></div>
   for outcome in @outcomes {
-    <Pair outcome={outcome} span={wobble.span} is_changed={outcome.subject == subject}/>
+    <Pair outcome={outcome} span={wobble.span} is_changed={outcome.plant_loop == plant_loop}/>
   }
 }
 
@@ -56,13 +56,13 @@ table change(tag: Str, remedy: Remedy) -> Text {
 
 // The two sides share a scale, so that a swing that has shrunk looks smaller.
 view Pair(outcome: Outcome, span: Span, is_changed: Bool) {
-  live before = study.trends[Int(outcome.subject)].measured.signal
+  live before = study.trends[Int(outcome.plant_loop)].measured.signal
   live after = outcome.trend.measured.signal
   live scale =
     traces.fitting(@before[span.from..span.to]).joined(traces.fitting(@after[span.from..span.to]))
 
-  <div class="pair" class.changed={is_changed} data-pair={Int(outcome.subject.number)}>
-    <b>{outcome.subject.tag()}</b>
+  <div class="pair" class.changed={is_changed} data-pair={Int(outcome.plant_loop.number)}>
+    <b>{outcome.plant_loop.tag()}</b>
     <Spark class="before spell" signal={@before} span={span} scale={@scale}/>
     <Spark
       class="after"

@@ -81,7 +81,7 @@ pub const op = 3
 pub const mode = 4
 
 // Where a row of `first_week` has one of those cells for any loop.
-pub fn column_of(subject: Loop, cell: Int) -> Size { 4 * Int(subject) + cell }
+pub fn column_of(plant_loop: Loop, cell: Int) -> Size { 4 * Int(plant_loop) + cell }
 
 // The same file, with one cell of each of these minutes' rows replaced. Time is column 0.
 pub fn with_cells(text: Str, minutes: [Int], column: Size, cell: Str) -> Text {

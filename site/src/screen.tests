@@ -30,7 +30,7 @@ pub fn open_wobble(tab: BrowserTab, index: Int) { tab.click(css(".wobble-card.ti
 
 pub fn selected_tags(tab: BrowserTab) -> List<Text> { tab.texts(css(".wall .selected b")) }
 
-// Shows the hours from `from` to `to`, counted from Monday's start. Begin with the whole week.
+// Shows the hours from `from` to `to`, counted from minute 0. Begin with all of the time in view.
 pub fn show_hours(tab: BrowserTab, from: Int, to: Int) {
   tab.type("First hour in view", "{from}")
   tab.type("Last hour in view", "{to}")

@@ -3,7 +3,7 @@
 import math { pi, tau }
 import random
 import ./plant { Kind, Loop }
-import ./story { Fault, Story, week_minutes }
+import ./stories { Fault, Story, week_minutes }
 import ./trend { Channel, Reading, Span, Trend }
 
 // `reset` is how far the command moves each minute, for each percent of error.
@@ -16,13 +16,13 @@ table usual_dynamics(kind: Kind) -> Dynamics {
   :level       => Dynamics { lag: 24.0, dead_time: 8.0, gain: 0.5, reset: 0.015, drift: 0.5 }
 }
 
-fn dynamics_of(subject: Loop) -> Dynamics {
-  usual = usual_dynamics(subject.kind)
+fn dynamics_of(plant_loop: Loop) -> Dynamics {
+  usual = usual_dynamics(plant_loop.kind)
   Dynamics {
     ..usual,
-    lag: usual.lag * subject.pace,
-    dead_time: usual.dead_time * subject.pace,
-    reset: usual.reset / subject.pace,
+    lag: usual.lag * plant_loop.pace,
+    dead_time: usual.dead_time * plant_loop.pace,
+    reset: usual.reset / plant_loop.pace,
   }
 }
 
@@ -30,26 +30,26 @@ fn dynamics_of(subject: Loop) -> Dynamics {
 data Run { trend: Trend, upset: List<F64> }
 
 // The trends are in the order of `Loop.all`.
-pub fn run_week(plot: Story) -> List<Trend> {
+pub fn run_week(story: Story) -> List<Trend> {
   // Drawing every loop's noise afresh would be most of the work, so they all read from one list.
-  var rng = random.new(plot.week)
+  var rng = random.new(story.week)
   noise = List.filled_by(2 * week_minutes, _ => rng.normal())
 
   var runs = List<Run>()
-  for subject in Loop.all {
+  for plant_loop in Loop.all {
     (for_load, for_sensor) = (rng.below(week_minutes), rng.below(week_minutes))
-    load = load_on(subject, plot, runs, noise[for_load..])
-    runs.push(run_loop(subject, plot, load, noise[for_sensor..]))
+    load = load_on(plant_loop, story, runs, noise[for_load..])
+    runs.push(run_loop(plant_loop, story, load, noise[for_sensor..]))
   }
 
   runs.map(run => run.trend)
 }
 
 // All that pushes a loop off its target: the loops upstream, a slow drift, and any outside swing.
-fn load_on(subject: Loop, plot: Story, upstream: [Run], noise: [F64]) -> List<F64> {
-  var load = drift(noise, dynamics_of(subject).drift)
+fn load_on(plant_loop: Loop, story: Story, upstream: [Run], noise: [F64]) -> List<F64> {
+  var load = drift(noise, dynamics_of(plant_loop).drift)
   for pipe in plant.links {
-    if pipe.to != subject { continue }
+    if pipe.to != plant_loop { continue }
     upset = upstream[Int(pipe.from)].upset
     var mixed = 0.0
     for minute in pipe.delay..week_minutes {
@@ -58,8 +58,8 @@ fn load_on(subject: Loop, plot: Story, upstream: [Run], noise: [F64]) -> List<F6
     }
   }
 
-  for fault in plot.faults {
-    if fault.source != subject { continue }
+  for fault in story.faults {
+    if fault.source != plant_loop { continue }
     :outside_swing(period) = fault.cause else continue
     for minute in 0..fault.span.minutes() / period * period {
       load[fault.span.from + minute] += 2.2 * (tau * F64(minute) / F64(period)).sin()
@@ -81,13 +81,13 @@ fn drift(noise: [F64], size: F64) -> List<F64> {
   wander
 }
 
-fn run_loop(subject: Loop, plot: Story, load: [F64], noise: [F64]) -> Run {
-  dynamics = dynamics_of(subject)
-  manual = plot.manual.filter(((who, _)) => who == subject).map(((_, span)) => span)
-  fault = plot.faults.first_where(each => each.source == subject)
-  targets = targets_of(subject, plot)
+fn run_loop(plant_loop: Loop, story: Story, load: [F64], noise: [F64]) -> Run {
+  dynamics = dynamics_of(plant_loop)
+  manual = story.manual.filter(((who, _)) => who == plant_loop).map(((_, span)) => span)
+  fault = story.faults.first_where(each => each.source == plant_loop)
+  targets = targets_of(plant_loop, story)
   (usual_level, usual_command) =
-    (F64(46 + subject.number * 7 % 19), F64(38 + subject.number * 5 % 23))
+    (F64(46 + plant_loop.number * 7 % 19), F64(38 + plant_loop.number * 5 % 23))
 
   var controller = Controller {}, valve = Valve {}, process = process_for(dynamics)
   var measurements = List<Reading>(), commands = List<Reading>(), upset = List<F64>()
@@ -125,10 +125,10 @@ fn run_loop(subject: Loop, plot: Story, load: [F64], noise: [F64]) -> Run {
 }
 
 // Each move of a target is ramped in over an hour.
-fn targets_of(subject: Loop, plot: Story) -> List<F64> {
+fn targets_of(plant_loop: Loop, story: Story) -> List<F64> {
   var targets = List.filled(week_minutes, 0.0)
-  for move in plot.moves {
-    if move.moved != subject { continue }
+  for move in story.moves {
+    if move.moved != plant_loop { continue }
     for minute in move.minute..week_minutes {
       targets[minute] += move.percent * min(F64(minute - move.minute) / 60.0, 1.0)
     }

@@ -1,6 +1,6 @@
 import random
 import ./findings { Verdict }
-import ./story { Cause }
+import ./stories { Cause }
 import ./waves
 import ./wobbles { Wobble }
 
@@ -14,12 +14,12 @@ fn right_verdict(cause: Cause) -> Verdict {
 
 test "in every week, the search finds each fault from the trends alone, and accuses nobody else" {
   set_time_limit(120s)
-  plot = story.for_week(each(1..=52))
-  trends = run_week(plot)
+  story = stories.for_week(each(1..=52))
+  trends = run_week(story)
   found = wobbles.find_wobbles(trends)
-  expect found.size == plot.faults.size
+  expect found.size == story.faults.size
 
-  for fault in plot.faults {
+  for fault in story.faults {
     wobble = found.first_where(each => each.suspects[0].loop_index == Int(fault.source))
       else panic("{fault.source.tag()} tops no ranking")
     finding = wobble.suspects[0].finding
@@ -42,11 +42,11 @@ test "in every week, the search finds each fault from the trends alone, and accu
 
 test "in every week, a wobble begins at its source once the fault has, and spreads down the pipes" {
   set_time_limit(120s)
-  plot = story.for_week(each(1..=52))
-  found = wobbles.find_wobbles(run_week(plot))
+  story = stories.for_week(each(1..=52))
+  found = wobbles.find_wobbles(run_week(story))
   expect every i in 1..found.size { found[i - 1].began() <= found[i].began() }
 
-  for fault in plot.faults {
+  for fault in story.faults {
     wobble = found.first_where(each => each.suspects[0].loop_index == Int(fault.source))
       else panic("{fault.source.tag()} tops no ranking")
     firsts = wobble.suspects.filter(each => each.delay == 0).map(each => Loop.all[each.loop_index])
@@ -63,12 +63,12 @@ test "in every week, a wobble begins at its source once the fault has, and sprea
 }
 
 test "a plant with no faults has no wobbles, whatever its operators do" {
-  plot = Story { ..story.for_week(each(1..=8)), faults: [] }
-  expect wobbles.find_wobbles(run_week(plot)).is_empty()
+  story = Story { ..stories.for_week(each(1..=8)), faults: [] }
+  expect wobbles.find_wobbles(run_week(story)).is_empty()
 }
 
 test "a command stays where it is while its loop is in manual" {
-  trends = run_week(story.for_week(1))
+  trends = run_week(stories.for_week(1))
   expect trends.sum(trend => trend.manual.size) == 3
   for trend in trends {
     expect trend.minutes() == 10_080
@@ -112,12 +112,12 @@ const checksums: List<Int> = [
 test "in every week, each cycle, stall, verdict, start and point is the one on record" {
   set_time_limit(120s)
   week = each(1..=52)
-  expect checksum(wobbles.find_wobbles(run_week(story.for_week(week)))) == checksums[week - 1]
+  expect checksum(wobbles.find_wobbles(run_week(stories.for_week(week)))) == checksums[week - 1]
 }
 
 // The week's wobbles, once noise has been added to every recorded measurement.
-fn noisy_wobbles(plot: Story, deviation: Int) -> List<Wobble> {
-  var rng = random.new(plot.week), trends = run_week(plot)
+fn noisy_wobbles(story: Story, deviation: Int) -> List<Wobble> {
+  var rng = random.new(story.week), trends = run_week(story)
   for edit trend in trends {
     signal = waves.noisy(trend.measured.signal, deviation, edit rng)
     trend = Trend { ..trend, measured: Channel { signal } }
@@ -127,7 +127,7 @@ fn noisy_wobbles(plot: Story, deviation: Int) -> List<Wobble> {
 }
 
 test "under noise of 0.2%, the first week's faults top their rankings, and nobody else is accused" {
-  found = noisy_wobbles(story.for_week(1), 20)
+  found = noisy_wobbles(stories.for_week(1), 20)
   expect found.map(wobble => {
     (Loop.all[wobble.suspects[0].loop_index].tag(), wobble.suspects[0].finding.verdict)
   }) == [("TC-102", :manual), ("FC-201", :sticking), ("TC-302", :tuning), ("LC-602", :tuning)]
@@ -139,17 +139,17 @@ test "under noise of 0.2%, the first week's faults top their rankings, and nobod
 
 test "under noise of up to 0.2%, each fault of eight weeks is found, and nobody else accused" {
   set_time_limit(120s)
-  plot = story.for_week(each(1..=8))
+  story = stories.for_week(each(1..=8))
   deviation = each(10, 20)
-  found = noisy_wobbles(plot, deviation)
+  found = noisy_wobbles(story, deviation)
 
   // Twice, noise takes a loop's drift in manual past its limit, in five cycles of over 12 hours.
   drifts = found.filter(wobble => wobble.period > 12 * 3600)
   expect drifts.flat_map(wobble => wobble.suspects.map(suspect => suspect.finding.verdict))
-    == if deviation == 10 and plot.week is 1 | 7 { [Verdict.manual].list() } else { [] }
-  expect found.size == plot.faults.size + drifts.size
+    == if deviation == 10 and story.week is 1 | 7 { [Verdict.manual].list() } else { [] }
+  expect found.size == story.faults.size + drifts.size
 
-  for fault in plot.faults {
+  for fault in story.faults {
     wobble = found.first_where(each => each.suspects[0].loop_index == Int(fault.source))
       else panic("{fault.source.tag()} tops no ranking")
     expect wobble.suspects[0].finding.verdict == right_verdict(fault.cause)

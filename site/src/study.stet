@@ -3,7 +3,7 @@ import ./calendar { Calendar }
 import ./historian { Historian }
 import ./plant { Loop }
 import ./recording { Recording }
-import ./story
+import ./stories
 import ./subjects
 import ./trend { Length }
 import ./week
@@ -15,7 +15,7 @@ pub data OwnFile { name: Text, contents: Recording }
 pub var file: OwnFile? = none
 
 pub live is_made_up = @file is none
-pub live minutes: Length = @file?.contents.minutes else story.week_minutes
+pub live minutes: Length = @file?.contents.minutes else stories.week_minutes
 
 pub live calendar: Calendar = if @file is some(file) {
   :from(file.contents.start)
@@ -32,7 +32,7 @@ pub live loops = if @file is some(file) {
 pub live trends = if @file is some(file) {
   file.contents.trends
 } else {
-  Historian.trends(week.plot)
+  Historian.trends(week.story)
 }
 
 pub live found = wobbles.find_wobbles(@trends)

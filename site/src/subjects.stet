@@ -15,14 +15,14 @@ pub data Subject {
 // Its tag, and its title if it has one.
 pub fn Subject.name(self) -> Text { "{@tag} {@title}".trim() }
 
-pub fn made_up(each: Loop) -> Subject {
+pub fn made_up(plant_loop: Loop) -> Subject {
   Subject {
-    index: Int(each),
-    number: each.number,
-    tag: each.tag(),
-    title: each.title,
-    quantity: each.kind.label,
-    gauge: gauge.from_zero_to(each.range, each.kind.unit),
+    index: Int(plant_loop),
+    number: plant_loop.number,
+    tag: plant_loop.tag(),
+    title: plant_loop.title,
+    quantity: plant_loop.kind.label,
+    gauge: gauge.from_zero_to(plant_loop.range, plant_loop.kind.unit),
   }
 }
 

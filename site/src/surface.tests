@@ -104,11 +104,11 @@ test "a tap selects its loop, even if that puts the close-up's close button unde
 test "a tap anywhere along a row selects its loop, whatever then moves under the finger" {
   set_time_limit(120s)
   tab = open_on_phone()
-  for subject in Loop.all[..3] {
+  for plant_loop in Loop.all[..3] {
     for position in [0.02, 0.5, 0.9, 0.98] {
-      tap(tab, "[data-loop='{subject.number}']", position)
+      tap(tab, "[data-loop='{plant_loop.number}']", position)
       wait(1s)
-      expect screen.selected_tags(tab) == [subject.tag()] and screen.hours_in_view(tab) == 168
+      expect screen.selected_tags(tab) == [plant_loop.tag()] and screen.hours_in_view(tab) == 168
       tab.tap("Close the close-up")
       wait(1s)  // Any sooner, and a stray click there would be ignored as a double press.
     }

@@ -8,7 +8,7 @@ import ./study
 
 pub view Toolbar() {
   <header class="toolbar">
-    <h2 class="in-view">{study.calendar.stretch(desk.span)}</h2>
+    <h2 class="in-view">{study.calendar.describe(desk.span)}</h2>
     <div class="zoom">
       <buttons.Buttons
         can_zoom_in={desk.window.can_zoom_in()}

@@ -43,7 +43,7 @@ pub fn line(signal: [Reading], span: Span, stride: Size) -> Text {
   end = min(span.to + 1, signal.size)
   var path = "", from = span.from
   while from < end {
-    // The groups are counted from Monday, or the line would shimmer as it was dragged.
+    // The groups are counted from minute 0, or the line would shimmer as it was dragged.
     to = min((from / stride + 1) * stride, end)
     (earlier, later) = extremes(signal, from, to)
     path.add("{if path.is_empty() { "M" } else { "L" }}{earlier} {signal[earlier]}")

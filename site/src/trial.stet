@@ -4,7 +4,7 @@ import ./mended
 import ./plant { Loop }
 import ./simulator
 import ./spells
-import ./story { Cause, Story, week_minutes }
+import ./stories { Cause, Story, week_minutes }
 import ./trend { Span, Trend }
 import ./wobbles { Wobble }
 
@@ -22,22 +22,22 @@ table cures(remedy: Remedy, cause: Cause) -> Bool {
 
 // The same week, with the remedy in place from the start. Manual cures nothing, but a controller
 // that's off can't hunt.
-fn with_remedy(plot: Story, subject: Loop, remedy: Remedy) -> Story {
-  var changed = plot
-  changed.faults.retain(fault => fault.source != subject or not cures(remedy, fault.cause))
+fn with_remedy(story: Story, plant_loop: Loop, remedy: Remedy) -> Story {
+  var changed = story
+  changed.faults.retain(fault => fault.source != plant_loop or not cures(remedy, fault.cause))
   if remedy == :manual {
-    changed.manual.push((subject, Span { from: 0, to: week_minutes }))
+    changed.manual.push((plant_loop, Span { from: 0, to: week_minutes }))
   }
 
   changed
 }
 
 // How one of the wobble's loops fares in the replay.
-pub data Outcome { key subject: Loop, trend: Trend, still_swings: Bool }
+pub data Outcome { key plant_loop: Loop, trend: Trend, still_swings: Bool }
 
 // The outcomes are in the order in which the loops first began.
-pub fn replay(plot: Story, wobble: Wobble, subject: Loop, remedy: Remedy) -> List<Outcome> {
-  trends = simulator.run_week(with_remedy(plot, subject, remedy))
+pub fn replay(story: Story, wobble: Wobble, plant_loop: Loop, remedy: Remedy) -> List<Outcome> {
+  trends = simulator.run_week(with_remedy(story, plant_loop, remedy))
   wobble.in_order_of_start().map(suspect => {
     trend = trends[suspect.loop_index]
 
@@ -47,6 +47,6 @@ pub fn replay(plot: Story, wobble: Wobble, subject: Loop, remedy: Remedy) -> Lis
         and suspect.finding.spells.any(original => groups.keep_time(original, spell))
     })
 
-    Outcome { subject: Loop.all[suspect.loop_index], trend, still_swings }
+    Outcome { plant_loop: Loop.all[suspect.loop_index], trend, still_swings }
   })
 }

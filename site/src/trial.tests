@@ -1,10 +1,10 @@
 import ./wobbles
 
 // How many of a wobble's loops still swing in the first week, after a remedy.
-fn left_swinging(wobble_index: Size, subject: Loop, remedy: Remedy) -> Int {
-  plot = story.for_week(1)
-  wobble = wobbles.find_wobbles(simulator.run_week(plot))[wobble_index]
-  replay(plot, wobble, subject, remedy).count(outcome => outcome.still_swings)
+fn left_swinging(wobble_index: Size, plant_loop: Loop, remedy: Remedy) -> Int {
+  story = stories.for_week(1)
+  wobble = wobbles.find_wobbles(simulator.run_week(story))[wobble_index]
+  replay(story, wobble, plant_loop, remedy).count(outcome => outcome.still_swings)
 }
 
 test "a sticking valve needs servicing, and retuning does nothing for it" {
@@ -25,13 +25,13 @@ test "nor does anything that's done to a follower stop its source" {
 
 test "in every week, a remedy at the source stops all of its wobble or none, as it should" {
   set_time_limit(180s)
-  plot = story.for_week(each(1..=52))
-  for wobble in wobbles.find_wobbles(simulator.run_week(plot)) {
+  story = stories.for_week(each(1..=52))
+  for wobble in wobbles.find_wobbles(simulator.run_week(story)) {
     source = Loop.all[wobble.suspects[0].loop_index]
-    fault = plot.faults.first_where(each => each.source == source) else panic("it has no fault")
+    fault = story.faults.first_where(each => each.source == source) else panic("it has no fault")
     all = wobble.suspects.size
     left = [Remedy.service, Remedy.retune, Remedy.manual].map(remedy => {
-      replay(plot, wobble, source, remedy).count(outcome => outcome.still_swings)
+      replay(story, wobble, source, remedy).count(outcome => outcome.still_swings)
     })
 
     expect left == match fault.cause {

@@ -4,7 +4,7 @@ test "zooming keeps the moment under the pointer where it is" {
   expect showing(1000, 2000).moved(0.25, 0.25, 2.0) == showing(1125, 1625)
 }
 
-test "dragging to the right goes back in time, and stops at Monday" {
+test "dragging to the right goes back in time, and stops at minute 0" {
   expect showing(1000, 2000).moved(0.1, 0.4, 1.0) == showing(700, 1700)
   expect showing(100, 1100).moved(0.1, 0.9, 1.0) == showing(0, 1000)
 }

@@ -80,7 +80,7 @@ test "a wobble's period is the mean of all its cycles, and a period over 15% off
     == [(2, (15 * 40 + 5 * 46) * 60 / 20), (1, 47 * 60)]
 }
 
-// A stretch of square or sawtooth waves, whose lengths creep by `growth` from one to the next.
+// A run of square or sawtooth waves, whose lengths creep by `growth` from one to the next.
 data Burst { period: Size, growth: Size, count: Size, swing: Int, is_square: Bool }
   where 2 <= period <= 16 and growth <= 2 and 3 <= count <= 9 and 0 <= swing <= 10_000
 

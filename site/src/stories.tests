@@ -1,7 +1,7 @@
 test "every week has four faults, in four different loops, and ends quietly" {
-  plot = for_week(each(1..=52))
-  expect Set.of(plot.faults.map(fault => fault.source.tag())).size == 4
-  expect plot.faults.all(fault => fault.span.to < week_minutes)
+  story = for_week(each(1..=52))
+  expect Set.of(story.faults.map(fault => fault.source.tag())).size == 4
+  expect story.faults.all(fault => fault.span.to < week_minutes)
 }
 
 test "a week is the same each time, and unlike the next" {
