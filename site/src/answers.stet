@@ -2,6 +2,7 @@
 import widgets/dialog
 import ./stories { Cause, Fault }
 import ./study
+import ./tints
 import ./week
 import ./words
 
@@ -23,8 +24,7 @@ pub view Answers() {
 
 view Answer(fault: Fault) {
   live traced = study.found.find_where(wobble => {
-    wobble.span.overlaps(fault.span)
-      and wobble.suspects.first()?.loop_index == Size(Int(fault.source))
+    wobble.span.overlaps(fault.span) and wobble.source().loop_index == fault.source.index()
   })
 
   <li>
@@ -35,7 +35,7 @@ view Answer(fault: Fault) {
     </div>
     if @traced is some(index) {
       <span class="traced">
-        "Top suspect of " <span class="letter tint-{index % 6}">{words.letter(index)}</span>
+        "Top suspect of " <span class="letter {tints.of(index)}">{words.letter(index)}</span>
       </span>
     } else {
       <span class="traced">"Missed"</span>

@@ -1,6 +1,7 @@
 // A card for each of the wobbles, which names its likely source and zooms in on it.
 import ./desk
 import ./findings { Verdict }
+import ./tints
 import ./trend { Span }
 import ./spells
 import ./study
@@ -21,7 +22,7 @@ pub view Cards() {
 
 view Card(index: Size, wobble: Wobble) {
   <button
-    class="plain wobble-card tint-{index % 6}"
+    class="plain wobble-card {tints.of(index)}"
     aria-pressed={desk.opened == index}
     on.click={if desk.opened == index { desk.close() } else { desk.open(index) }}
   >
@@ -33,9 +34,8 @@ view Card(index: Size, wobble: Wobble) {
       {study.calendar.describe(Span { ..wobble.span, from: min(wobble.span.from, wobble.began()) })}
     </small>
     if not wobble.is_timed() { <small class="untimed">{words.untimed}</small> }
-    if wobble.suspects.first() is some(source) {
-      <span class="lead">{lead(study.loops[source.loop_index].tag, source.finding.verdict)}</span>
-    }
+    source = wobble.source()
+    <span class="lead">{lead(study.loops[source.loop_index].tag, source.finding.verdict)}</span>
   </button>
 }
 

@@ -4,6 +4,7 @@ import ./desk
 import ./plot { Plot }
 import ./stalls { Stall }
 import ./surface { Surface }
+import ./tints
 import ./traces
 import ./trend { Channel, Reading, Span, Trend }
 import ./study
@@ -121,7 +122,7 @@ view CycleMarks(part: Part) {
   for i, cycle in part.suspect.finding.cycles() key i {
     if not cycle.span().overlaps(desk.span) { continue }
     <div
-      class="cycle tint-{part.wobble_index % 6}"
+      class="cycle {tints.of(part.wobble_index)}"
       class.even={i % 2 == 1}
       style.left="{plot.across(cycle.from)}%"
       style.right="{100.0 - plot.across(cycle.to)}%"

@@ -100,7 +100,7 @@ pub fn select_along(steps: Int) {
 }
 
 // Zooms in on the start of a wobble, and selects its likely source.
-pub fn open(index: Size) { visit(index, study.found[index].suspects[0].loop_index) }
+pub fn open(index: Size) { visit(index, study.found[index].source().loop_index) }
 
 // The same, for another of its loops.
 pub fn visit(index: Size, loop_index: Size) {

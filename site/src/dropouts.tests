@@ -42,13 +42,13 @@ data Lone {
 
 fn lone(text: Str) -> Lone {
   wobble = only_wobble(text)
-  finding = wobble.suspects[0].finding
+  finding = wobble.source().finding
   Lone {
     spells: finding.spells.map(it => (Int(it.cycles.size), Int(it.span().from), Int(it.span().to))),
     began: finding.start.minute,
     is_timed: wobble.is_timed(),
     verdict: finding.verdict,
-    points: wobble.suspects[0].points(),
+    points: wobble.source().points(),
   }
 }
 
@@ -126,9 +126,9 @@ test "a valve still sticks with fifteen hours missing, and the other loops are a
   expect after.size == 4 and [0, 2, 3].all(i => after[i] == before[i])
   expect after[1].suspects[1..] == before[1].suspects[1..]
 
-  source = after[1].suspects[0]
+  source = after[1].source()
   expect (source.loop_index, source.finding.verdict, source.points())
-    == (Int(Loop.fresh_feed), :sticking, 115)
+    == (Loop.fresh_feed.index(), :sticking, 115)
   expect source.finding.cycles().size == 11
   expect source.finding.cycles().all(cycle => cycle.to < gap.from or gap.to < cycle.from)
   expect source.finding.stalls.all(stall => stall.last + 1 < gap.from or gap.to < stall.first)
@@ -138,8 +138,8 @@ test "with a row lost every four hours, week 1's wobbles are still found" {
   found = search(without_rows(first_week(), through(1, 15).map(i => 240 * i)))
   expect found.map(wobble => wobble.suspects.size) == [21, 21, 11, 5]
 
-  source = found[0].suspects[0]
-  expect Loop.all[source.loop_index].tag() == "TC-102" and source.delay == 0
+  source = found[0].source()
+  expect plant.loop_at(source.loop_index).tag() == "TC-102" and source.delay == 0
   expect source.finding.verdict == :manual and source.points() == 45
 }
 
@@ -159,8 +159,8 @@ test "with a row every five minutes, week 1 has its sources, but not two of thei
   file = opened(every_five_minutes(first_week()))
   expect file.trends.all(trend => noise.measure(trusting(trend)).doubled == 0)
   expect wobbles.find_wobbles(file.trends).map(wobble => {
-    source = wobble.suspects[0]
-    (Loop.all[source.loop_index].tag(), source.finding.verdict)
+    source = wobble.source()
+    (plant.loop_at(source.loop_index).tag(), source.finding.verdict)
   }) == [("TC-102", :manual), ("FC-201", :following), ("TC-302", :tuning), ("LC-602", :following)]
 }
 

@@ -5,6 +5,7 @@ import ./focus
 import ./plant { Loop }
 import ./ranking { Suspect }
 import ./replay { Remedies }
+import ./tints
 import ./valve_plot { ValvePlot }
 import ./wave_plot { WavePlot }
 import ./study
@@ -27,7 +28,7 @@ view Case(subject: Subject, wobble_index: Size, suspect: Suspect) {
   live trend = study.trends[subject.index]
   live finding = suspect.finding
 
-  <div class="case tint-{wobble_index % 6}">
+  <div class="case {tints.of(wobble_index)}">
     <header>
       <h2>"{subject.tag} {headline(@finding.verdict)}"</h2>
       <p class="dates">"Cycles counted {study.calendar.describe(@finding.span)}"</p>
@@ -41,7 +42,7 @@ view Case(subject: Subject, wobble_index: Size, suspect: Suspect) {
     if study.is_made_up {
       <Remedies
         key="{subject.index} {wobble_index}"
-        plant_loop={Loop.all[subject.index]}
+        plant_loop={plant.loop_at(subject.index)}
         wobble_index={wobble_index}
       />
     }
@@ -78,7 +79,7 @@ view NoCase(subject: Subject) {
     </header>
     for part in @parts {
       <button
-        class="visit tint-{part.wobble_index % 6}"
+        class="visit {tints.of(part.wobble_index)}"
         on.click={desk.visit(part.wobble_index, subject.index)}
       >
         <span class="letter">{words.letter(part.wobble_index)}</span>

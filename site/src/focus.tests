@@ -40,7 +40,7 @@ test "in every week, a wobble opens on counted cycles of each of its loops" {
   set_time_limit(120s)
   found = wobbles.find_wobbles(weeks.trends(each(1..=52)))
   for index, wobble in found {
-    opening = opening_of(wobble, wobble.suspects[0].loop_index, 10_080)
+    opening = opening_of(wobble, wobble.source().loop_index, 10_080)
     for suspect in wobble.suspects {
       expect opening_of(wobble, suspect.loop_index, 10_080) == opening
       expect suspect.finding.span.overlaps(opening.span())

@@ -3,16 +3,17 @@ import widgets/shortcuts
 import ./commands
 import ./spells
 import ./study
+import ./tints
 
 pub view Guide() {
   <section class="guide" aria-label="Guide">
     <h2>"What to look for"</h2>
     <p>
       "A colored stretch is {spells.least_cycles} or more complete, regular cycles. "
-      if study.found.size <= 6 {
+      if study.found.size <= tints.count {
         "Loops of one color share a period. "
       } else {
-        "Each wobble has a color, and those repeat after six. "
+        "Each wobble has a color, and those repeat after {tints.count_in_words}. "
       }
       "Pick a wobble to see who began it."
     </p>

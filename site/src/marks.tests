@@ -96,7 +96,7 @@ test "the wall tints every spell of every loop, and notches each of its cycles" 
   tab = open_tab("/?week={week}")
   trends = weeks.trends(week)
   for plant_loop in Loop.all {
-    expect_strip(tab, plant_loop, spells.find_spells(trusting(trends[Int(plant_loop)])))
+    expect_strip(tab, plant_loop, spells.find_spells(trusting(trends[plant_loop.index()])))
   }
 }
 

@@ -62,6 +62,11 @@ pub table Loop | area: Area | number: Int | kind: Kind | title: Str | range: F64
 // The name on the plant's drawings, such as FC-101.
 pub fn Loop.tag(self) -> Text { "{@kind.letters}-{@number}" }
 
+// Its position in a made-up week's list of trends.
+pub fn Loop.index(self) -> Size { Int(self) }
+
+pub fn loop_at(index: Size) -> Loop { Loop.all[index] }
+
 // A swing in `from` reaches `to` after `delay` minutes. A negative gain turns it upside down.
 pub data Link { from: Loop, to: Loop, gain: F64, delay: Size }
 

@@ -1,5 +1,5 @@
 test "every loop comes after those that feed it, as the simulator needs" {
-  expect links.all(pipe => Int(pipe.from) < Int(pipe.to))
+  expect links.all(pipe => pipe.from.index() < pipe.to.index())
 }
 
 test "each loop has its own tag, and its own place on the map" {

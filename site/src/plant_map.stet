@@ -3,6 +3,7 @@ import icons { Icon }
 import ./desk
 import ./plant { Area, Link, Loop }
 import ./study
+import ./tints
 import ./wobbles { Part }
 
 const node_width = 40
@@ -55,21 +56,21 @@ pub view PlantMap() {
 }
 
 view Node(plant_loop: Loop) {
-  live parts = study.parts_of(Int(plant_loop))
+  live parts = study.parts_of(plant_loop.index())
   live lit_by = @parts.first_where(part => is_lit(part))?.wobble_index
   live (x, y) = corner_of(plant_loop)
 
   // The keyboard selects loops on the wall, so the map doesn't add 36 more tab stops.
   <g
     role="presentation"
-    class="node tint-{(@lit_by else 0) % 6}"
+    class="node {tints.of(@lit_by else 0)}"
     class.lit={@lit_by is not none}
-    class.source={@lit_by is some(index) and is_source(plant_loop, index)}
-    class.selected={desk.selected == Size(Int(plant_loop))}
+    class.source={@parts.any(part => part.is_source and @lit_by == part.wobble_index)}
+    class.selected={desk.selected == plant_loop.index()}
     data-tip={plant_loop.title}
     data-node={Int(plant_loop.number)}
     transform="translate({@x} {F64(@y) - lift(plant_loop)})"
-    on.click={desk.select(Size(Int(plant_loop)))}
+    on.click={desk.select(plant_loop.index())}
   >
     <rect width={node_width} height={node_height} rx="5"/>
     <text x={node_width / 2} y="12.3">{plant_loop.tag()}</text>
@@ -82,16 +83,12 @@ fn is_lit(part: Part) -> Bool {
   finding = part.suspect.finding
   if desk.cursor is some(minute) { return finding.start.minute <= minute < finding.span.to }
   if desk.focused is some(index) { return part.wobble_index == index }
-  is_source(Loop.all[part.suspect.loop_index], part.wobble_index)
-}
-
-fn is_source(plant_loop: Loop, wobble_index: Size) -> Bool {
-  study.found.get(wobble_index)?.suspects.first()?.loop_index == Size(Int(plant_loop))
+  part.is_source
 }
 
 fn lift(plant_loop: Loop) -> F64 {
   minute = desk.cursor else return 0.0
-  trend = study.trends[Int(plant_loop)]
+  trend = study.trends[plant_loop.index()]
   error = F64(trend.measured.signal[minute] - trend.target.signal[minute])
   ((error / full_error).clamp(-1.0, 1.0) * most_lift).round_to(1)
 }

@@ -56,7 +56,7 @@ table change(tag: Str, remedy: Remedy) -> Text {
 
 // The two sides share a scale, so that a swing that has shrunk looks smaller.
 view Pair(outcome: Outcome, span: Span, is_changed: Bool) {
-  live before = study.trends[Int(outcome.plant_loop)].measured.signal
+  live before = study.trends[outcome.plant_loop.index()].measured.signal
   live after = outcome.trend.measured.signal
   live scale =
     traces.fitting(@before[span.from..span.to]).joined(traces.fitting(@after[span.from..span.to]))

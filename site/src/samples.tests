@@ -20,7 +20,7 @@ pub fn only_wobble(text: Str) -> Wobble {
 
 // Those of the likely source of the only wobble.
 pub fn verdict_and_points(text: Str) -> (Verdict, Int) {
-  suspect = only_wobble(text).suspects[0]
+  suspect = only_wobble(text).source()
   (suspect.finding.verdict, suspect.points())
 }
 
@@ -81,7 +81,7 @@ pub const op = 3
 pub const mode = 4
 
 // Where a row of `first_week` has one of those cells for any loop.
-pub fn column_of(plant_loop: Loop, cell: Int) -> Size { 4 * Int(plant_loop) + cell }
+pub fn column_of(plant_loop: Loop, cell: Int) -> Size { 4 * plant_loop.index() + cell }
 
 // The same file, with one cell of each of these minutes' rows replaced. Time is column 0.
 pub fn with_cells(text: Str, minutes: [Int], column: Size, cell: Str) -> Text {

@@ -50,7 +50,7 @@ fn load_on(plant_loop: Loop, story: Story, upstream: [Run], noise: [F64]) -> Lis
   var load = drift(noise, dynamics_of(plant_loop).drift)
   for pipe in plant.links {
     if pipe.to != plant_loop { continue }
-    upset = upstream[Int(pipe.from)].upset
+    upset = upstream[pipe.from.index()].upset
     var mixed = 0.0
     for minute in pipe.delay..week_minutes {
       mixed += (upset[minute - pipe.delay] - mixed) * 0.25

@@ -20,13 +20,13 @@ test "in every week, the search finds each fault from the trends alone, and accu
   expect found.size == story.faults.size
 
   for fault in story.faults {
-    wobble = found.first_where(each => each.suspects[0].loop_index == Int(fault.source))
+    wobble = found.first_where(each => each.source().loop_index == fault.source.index())
       else panic("{fault.source.tag()} tops no ranking")
-    finding = wobble.suspects[0].finding
+    finding = wobble.source().finding
     expect finding.verdict == right_verdict(fault.cause) and finding.span.overlaps(fault.span)
     for other in wobble.suspects[1..] {
       expect other.finding.verdict is :following | :manual
-      expect plant.downstream_of(fault.source).has(Loop.all[other.loop_index])
+      expect plant.downstream_of(fault.source).has(plant.loop_at(other.loop_index))
     }
 
     if fault.cause is :outside_swing(period) {
@@ -34,7 +34,7 @@ test "in every week, the search finds each fault from the trends alone, and accu
     }
 
     if fault.cause is :sticky_valve(band) {
-      pushes = finding.stalls.map(stall => stall.push(trends[Int(fault.source)])).sorted()
+      pushes = finding.stalls.map(stall => stall.push(trends[fault.source.index()])).sorted()
       expect F64(pushes[pushes.size / 2]).is_near(band * 100.0, band * 10.0)
     }
   }
@@ -47,15 +47,16 @@ test "in every week, a wobble begins at its source once the fault has, and sprea
   expect every i in 1..found.size { found[i - 1].began() <= found[i].began() }
 
   for fault in story.faults {
-    wobble = found.first_where(each => each.suspects[0].loop_index == Int(fault.source))
+    wobble = found.first_where(each => each.source().loop_index == fault.source.index())
       else panic("{fault.source.tag()} tops no ranking")
-    firsts = wobble.suspects.filter(each => each.delay == 0).map(each => Loop.all[each.loop_index])
+    firsts =
+      wobble.suspects.filter(each => each.delay == 0).map(each => plant.loop_at(each.loop_index))
     expect firsts == [fault.source] and fault.span.has(wobble.began())
 
     // A wave that builds up may stand out one swing sooner in the next loop, but no more.
     for pipe in plant.links {
-      upstream = wobble.suspect(Int(pipe.from)) else continue
-      downstream = wobble.suspect(Int(pipe.to)) else continue
+      upstream = wobble.suspect(pipe.from.index()) else continue
+      downstream = wobble.suspect(pipe.to.index()) else continue
       expect (upstream.finding.start.minute - downstream.finding.start.minute) * 60
         <= wobble.period / 2
     }
@@ -129,7 +130,7 @@ fn noisy_wobbles(story: Story, deviation: Int) -> List<Wobble> {
 test "under noise of 0.2%, the first week's faults top their rankings, and nobody else is accused" {
   found = noisy_wobbles(stories.for_week(1), 20)
   expect found.map(wobble => {
-    (Loop.all[wobble.suspects[0].loop_index].tag(), wobble.suspects[0].finding.verdict)
+    (plant.loop_at(wobble.source().loop_index).tag(), wobble.source().finding.verdict)
   }) == [("TC-102", :manual), ("FC-201", :sticking), ("TC-302", :tuning), ("LC-602", :tuning)]
 
   for wobble in found {
@@ -150,9 +151,9 @@ test "under noise of up to 0.2%, each fault of eight weeks is found, and nobody 
   expect found.size == story.faults.size + drifts.size
 
   for fault in story.faults {
-    wobble = found.first_where(each => each.suspects[0].loop_index == Int(fault.source))
+    wobble = found.first_where(each => each.source().loop_index == fault.source.index())
       else panic("{fault.source.tag()} tops no ranking")
-    expect wobble.suspects[0].finding.verdict == right_verdict(fault.cause)
+    expect wobble.source().finding.verdict == right_verdict(fault.cause)
     expect wobble.suspects[1..].all(other => other.finding.verdict is :following | :manual)
   }
 }

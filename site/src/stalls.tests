@@ -131,7 +131,7 @@ test "a jump only counts if the measurement was read at that minute and the one 
 test "dropouts that keep in step with a smooth wave don't make it stick" with test_tabs {
   smooth = one_loop(800, m => wave(40, 60, m), m => 3.0 * wave(40, 58, m))
   text = with_cells(smooth, through(0, 799).filter(m => (m + 5) % 20 < 10), pv, "Bad")
-  expect only_wobble(text).suspects[0].finding.stalls.is_empty()
+  expect only_wobble(text).source().finding.stalls.is_empty()
 
   tab = open_tab("/")
   drop_file(tab, text)
@@ -160,21 +160,21 @@ test "a valve still sticks with a measurement lost in the middle of each stall" 
 }
 
 test "it isn't said to stick if each jump is from a held measurement" {
-  expect only_wobble(sticky_but_for(0)).suspects[0].finding.verdict == :following
+  expect only_wobble(sticky_but_for(0)).source().finding.verdict == :following
 }
 
 test "a valve still sticks with one measurement in five held" {
   minutes = through(1, 2015).map(i => 5 * i)
   found = search(with_cells(first_week(), minutes, column_of(:fresh_feed, pv), "Bad"))
-  source = found[1].suspects[0]
+  source = found[1].source()
   expect (source.loop_index, source.finding.verdict, source.points())
-    == (Int(Loop.fresh_feed), :sticking, 115)
+    == (Loop.fresh_feed.index(), :sticking, 115)
 }
 
 test "a smooth loop doesn't stick just because its measurement is held while its command moves" {
   apart = each(2..=11)
   text = with_cells(hunting(), through(0, 799).filter(minute => minute % apart != 0), pv, "")
-  expect only_wobble(text).suspects[0].finding.verdict == :tuning
+  expect only_wobble(text).source().finding.verdict == :tuning
 }
 
 test "a stray only costs a stall if it's at that stall's jump or its last command" with test_tabs {

@@ -65,8 +65,8 @@ fn one_day() -> Text { first_week(from: 3 * 1440, to: 4 * 1440) }
 
 test "in a day from the middle of a wobble, only the loop that sticks has points" {
   wobble = only_wobble(one_day())
-  expect not wobble.is_timed() and wobble.suspects[0].loop_index == Int(Loop.fresh_feed)
-  expect wobble.suspects[0].finding.verdict == :sticking
+  expect not wobble.is_timed() and wobble.source().loop_index == Loop.fresh_feed.index()
+  expect wobble.source().finding.verdict == :sticking
   expect wobble.suspects.map(suspect => suspect.points()) == [90] + List.filled(20, 0)
 }
 
@@ -242,6 +242,6 @@ test "two steady cycles are enough to show how a wave began" {
 test "a wave that keeps doubling has begun by the end of its second counted cycle" {
   text =
     one_loop(800, m => wave(40, 60, m) * 0.4 * F64(2.pow((m - 60).clamp(0, 160) / 40)), _ => 0.0)
-  finding = only_wobble(text).suspects[0].finding
+  finding = only_wobble(text).source().finding
   expect finding.start.minute == finding.cycles()[1].to
 }

@@ -17,7 +17,7 @@ pub fn Subject.name(self) -> Text { "{@tag} {@title}".trim() }
 
 pub fn made_up(plant_loop: Loop) -> Subject {
   Subject {
-    index: Int(plant_loop),
+    index: plant_loop.index(),
     number: plant_loop.number,
     tag: plant_loop.tag(),
     title: plant_loop.title,

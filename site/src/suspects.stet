@@ -6,6 +6,7 @@ import ./findings { Verdict }
 import ./ranking { Clue, Suspect }
 import ./starts { Doubt }
 import ./study
+import ./tints
 import ./wobbles { Wobble }
 import ./words
 
@@ -17,12 +18,12 @@ pub view Suspects() {
     <h2>
       "Likely sources"
       if desk.focused is some(index) {
-        " of " <span class="letter tint-{index % 6}">{words.letter(index)}</span>
+        " of " <span class="letter {tints.of(index)}">{words.letter(index)}</span>
       }
     </h2>
     if desk.focused is some(index) and study.wobble(index) is some(wobble) {
       if wobble.doubt() is some(doubt) { <p class="hint">"{words.untimed}. {explain(doubt)}"</p> }
-      <div class="ranking tint-{index % 6}" class.own-tags={not study.is_made_up}>
+      <div class="ranking {tints.of(index)}" class.own-tags={not study.is_made_up}>
         <Ranking key="{index} {wobble.is_timed()}" wobble={wobble}/>
       </div>
     } else if study.found.is_empty() {

@@ -2,6 +2,7 @@
 import extra/zoomable/buttons
 import widgets/range_slider { Range }
 import ./desk
+import ./tints
 import ./trend { Span }
 import ./viewport { Viewport }
 import ./study
@@ -42,7 +43,7 @@ pub view Overview() {
       <div class="miniature" aria-hidden="true">
         <Bar class="window" span={desk.span}/>
         for i, wobble in study.found key i {
-          <Bar class="wobble tint-{i % 6}" class.lower={i % 2 == 1} span={wobble.span}/>
+          <Bar class="wobble {tints.of(i)}" class.lower={i % 2 == 1} span={wobble.span}/>
         }
       </div>
       <range_slider.Slider

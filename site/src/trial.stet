@@ -47,6 +47,6 @@ pub fn replay(story: Story, wobble: Wobble, plant_loop: Loop, remedy: Remedy) ->
         and suspect.finding.spells.any(original => groups.keep_time(original, spell))
     })
 
-    Outcome { plant_loop: Loop.all[suspect.loop_index], trend, still_swings }
+    Outcome { plant_loop: plant.loop_at(suspect.loop_index), trend, still_swings }
   })
 }

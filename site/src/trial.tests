@@ -27,7 +27,7 @@ test "in every week, a remedy at the source stops all of its wobble or none, as 
   set_time_limit(180s)
   story = stories.for_week(each(1..=52))
   for wobble in wobbles.find_wobbles(simulator.run_week(story)) {
-    source = Loop.all[wobble.suspects[0].loop_index]
+    source = plant.loop_at(wobble.source().loop_index)
     fault = story.faults.first_where(each => each.source == source) else panic("it has no fault")
     all = wobble.suspects.size
     left = [Remedy.service, Remedy.retune, Remedy.manual].map(remedy => {

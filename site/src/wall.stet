@@ -5,6 +5,7 @@ import ./plot { Plot }
 import ./ranking { Suspect }
 import ./spells { Spell }
 import ./surface { Surface }
+import ./tints
 import ./traces { Scale }
 import ./study
 import ./subjects { Subject }
@@ -39,7 +40,7 @@ pub view Wall() {
         </button>
       </p>
       <ol
-        class="tint-{index % 6}"
+        class={tints.of(index)}
         aria-label={
           if wobble.is_timed() { "Loops in order of start" } else { "Loops of the wobble" }
         }
@@ -55,7 +56,9 @@ pub view Wall() {
     } else {
       for area in Area.all {
         <ul aria-label={area.label}>
-          for each in Loop.all if each.area == area { <Row subject={study.loops[Int(each)]}></Row> }
+          for each in Loop.all if each.area == area {
+            <Row subject={study.loops[each.index()]}></Row>
+          }
         </ul>
       }
     }
@@ -111,7 +114,7 @@ view Strip(subject: Subject) {
     for part in @parts {
       for i, spell in part.suspect.finding.spells key i {
         if not spell.span().overlaps(desk.span) { continue }
-        <g class="spell tint-{part.wobble_index % 6}">
+        <g class="spell {tints.of(part.wobble_index)}">
           <rect
             x={spell.span().from}
             y={@scale.low}

@@ -6,4 +6,6 @@ import ./trend { Trend }
 
 pub fn trends(week: WeekNumber) -> List<Trend> { simulator.run_week(stories.for_week(week)) }
 
-pub fn loop_trend(plant_loop: Loop, week: WeekNumber = 1) -> Trend { trends(week)[Int(plant_loop)] }
+pub fn loop_trend(plant_loop: Loop, week: WeekNumber = 1) -> Trend {
+  trends(week)[plant_loop.index()]
+}

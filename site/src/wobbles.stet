@@ -17,6 +17,9 @@ pub data Wobble {
   period: Int,  // The mean length of all the counted cycles, in seconds.
 }
 
+// The loop that most likely drives the rest.
+pub fn Wobble.source(self) -> read Suspect { @suspects[0] }
+
 pub fn Wobble.suspect(self, loop_index: Size) -> read Suspect? {
   @suspects.first_where(suspect => suspect.loop_index == loop_index)
 }
@@ -40,7 +43,7 @@ pub fn Wobble.in_order_of_start(self) -> List<Suspect> {
 }
 
 // A loop's part in one of the wobbles.
-pub data Part { key wobble_index: Size, suspect: Suspect }
+pub data Part { key wobble_index: Size, suspect: Suspect, is_source: Bool }
 
 // The page marks a loop's cycles from these, so none may be left out or belong to another loop.
 pub fn parts_of(loop_index: Size, found: [Wobble]) -> List<Part> {
@@ -57,7 +60,8 @@ pub fn parts_of(loop_index: Size, found: [Wobble]) -> List<Part> {
 
   var parts = List<Part>()
   for wobble_index, each in found {
-    if each.suspect(loop_index) is some(suspect) { parts.push(Part { wobble_index, suspect }) }
+    suspect = each.suspect(loop_index) else continue
+    parts.push(Part { wobble_index, suspect, is_source: each.source().loop_index == loop_index })
   }
 
   parts

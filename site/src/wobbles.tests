@@ -124,7 +124,7 @@ test "on any waves, the search returns, with the time and the period of its spel
 
 test "a loop that obeys a swinging target is following, and gets no points for its tuning" {
   verdicts = [0, 80, 120, 200].map(swing => {
-    suspect = find_wobbles([waves.after_rest(waves.led_loop(swing))])[0].suspects[0]
+    suspect = find_wobbles([waves.after_rest(waves.led_loop(swing))])[0].source()
     (suspect.finding.verdict, suspect.points())
   })
 
