@@ -1,9 +1,9 @@
 // Reads a CSV file from a plant's own historian. README.md gives its form.
 import csv
 import time
-import ./dropouts { held_minutes, hold, stays_lost }
 import ./gauge { Gauge }
-import ./trend { Channel, Length, Reading, Trend }
+import ./tapes { Tape }
+import ./trend { Length, Trend }
 
 const most_loops = 60
 
@@ -58,10 +58,10 @@ fn read_rows(take rows: csv.Reader) -> Recording {
   instruments = layout.map(columns => read_range(rows, columns))
 
   valve = gauge.from_zero_to(100.0, "%")
-  var tapes = List.filled(layout.size, Tape {}), start: Moment? = none, minutes = 0
+  var tapes = List.filled(layout.size, Tape()), start: Moment? = none, minutes = 0
   last_line = rows.line
   while advance(edit rows) {
-    invariant tapes.size == layout.size and every tape in tapes { tape.measured.size == minutes }
+    invariant tapes.size == layout.size and every tape in tapes { tape.minutes() == minutes }
 
     count_cells(rows, cells)
     at = read_time(rows)
@@ -77,11 +77,11 @@ fn read_rows(take rows: csv.Reader) -> Recording {
 
     for i, columns in layout {
       invariant tapes.size == layout.size and every j, tape in tapes {
-        tape.measured.size == if j < i { minute + 1 } else { minutes }
+        tape.minutes() == if j < i { minute + 1 } else { minutes }
       }
 
       tapes[i].skip_to(minute)
-      tapes[i].record(rows.row, columns, instruments[i].gauge, valve)
+      read_cells(edit tapes[i], rows.row, columns, instruments[i].gauge, valve)
     }
 
     (minutes, last_line) = (minute + 1, rows.line)
@@ -171,84 +171,19 @@ fn read_time(rows: csv.Reader) -> Moment {
   date.at(of_day)
 }
 
-// One loop's four columns so far, with none at each minute that's lost.
-data Tape {
-  target: List<Reading?> = [],
-  measured: List<Reading?> = [],
-  command: List<Reading?> = [],
-  is_manual: List<Bool?> = [],
-}
-
-// The minutes that have no row are lost in every column.
-fn Tape.skip_to(edit self, minute: Int) {
-  claim @measured.size == max(old @measured.size, minute)
-
-  while @measured.size < minute {
-    @target.push(none)
-    @measured.push(none)
-    @command.push(none)
-    @is_manual.push(none)
-  }
-}
-
-fn Tape.record(edit self, row: [Text], columns: Columns, range: Gauge, valve: Gauge) {
-  @target.push(range.read(row[columns.target].trim()))
-  @measured.push(range.read(row[columns.measured].trim()))
-  @command.push(valve.read(row[columns.command].trim()))
-  @is_manual.push(read_mode(row[columns.mode].trim()))
+fn read_cells(edit tape: Tape, row: [Text], columns: Columns, range: Gauge, valve: Gauge) {
+  tape.record(
+    range.read(row[columns.target].trim()),
+    range.read(row[columns.measured].trim()),
+    valve.read(row[columns.command].trim()),
+    read_mode(row[columns.mode].trim()),
+  )
 }
 
 // Whether it's manual, or none if it isn't a known mode.
 fn read_mode(mode: Str) -> Bool? {
   if mode.equals_no_case_ascii("AUTO") or mode.equals_no_case_ascii("CAS") { return false }
   if mode.upper_ascii().contains("MAN") { true } else { none }
-}
-
-fn Tape.finish(self) -> Trend {
-  claim result.minutes() == @measured.size
-  claim every t, is_gap in result.in_gap {
-    is_gap
-      == (stays_lost(@target, t)
-        or stays_lost(@measured, t)
-        or stays_lost(@command, t)
-        or stays_lost(@is_manual, t))
-  }
-
-  claim is_true_to(@target, result.target)
-  claim is_true_to(@measured, result.measured)
-  claim is_true_to(@command, result.command)
-
-  (target, measured, command) = (hold(@target), hold(@measured), hold(@command))
-  is_manual = hold(@is_manual)
-  whole = trend.Span { from: 0, to: measured.size }
-  Trend {
-    target: channel_of(@target, target),
-    measured: channel_of(@measured, measured),
-    command: channel_of(@command, command),
-    in_gap: List.filled_by(measured.size, t => {
-      target[t] is none or measured[t] is none or command[t] is none or is_manual[t] is none
-    }),
-    manual: trend.runs(is_manual.map(mode => mode == true), true, whole),
-  }
-}
-
-// `filled` is `cells` with its dropouts held. What's still lost is in a gap, so any value will do.
-fn channel_of(cells: [Reading?], filled: [Reading?]) -> Channel {
-  Channel { signal: filled.map(reading => reading else 0), held: held_minutes(cells, filled) }
-}
-
-// A good cell is never replaced or called held. A lost one that has a value is called held, and
-// that value was read in the ten minutes before.
-spec fn is_true_to(cells: [Reading?], channel: Channel) -> Bool {
-  Channel { signal, held } = channel
-  every t, cell in cells {
-    if cell is some(reading) {
-      signal[t] == reading and not held.has(t)
-    } else {
-      stays_lost(cells, t)
-        or (held.has(t) and any read in max(t - 10, 0)..t { cells[read] == signal[t] })
-    }
-  }
 }
 
 pub const example = """
