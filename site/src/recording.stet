@@ -7,6 +7,9 @@ import ./trend { Length, Trend }
 
 const most_loops = 60
 
+// The range of every command.
+const valve = gauge.from_zero_to(100.0, "%")
+
 // Why a file can't be opened. Lines are counted from 1, as an editor counts them.
 pub data Refusal { line: Int, reason: Text }
 
@@ -32,6 +35,9 @@ table Role | suffix: Str {
 // Where a loop's four cells are in each row.
 data Columns { tag: Text, target: Size, measured: Size, command: Size, mode: Size }
 
+// `width` is how many cells every row needs.
+data Header { loops: List<Columns>, width: Size }
+
 pub fn read(bytes: [u8]) -> Recording {
   text = bytes.utf8() else {
     index = bytes.split('\n').list().find_where(line => line.utf8() is none)
@@ -39,145 +45,169 @@ pub fn read(bytes: [u8]) -> Recording {
     fail Refusal { line: index + 1, reason: "it isn't UTF-8 text" }
   }
 
-  read_rows(csv.reader(text, ',')) catch csv.ParseError(e) {
+  read_rows(Rows { reader: csv.reader(text, ',') }) catch csv.ParseError(e) {
     fail Refusal { line: e.line, reason: "{e.kind.message()}" }
   }
 }
 
-fn read_rows(take rows: csv.Reader) -> Recording {
-  if not advance(edit rows) { fail Refusal { line: 1, reason: "it's empty" } }
-  (layout, cells) = (read_names(rows), rows.row.size)
+fn read_rows(take rows: Rows) -> Recording {
+  header = read_header(edit rows)
+  instruments = read_ranges(edit rows, header)
 
-  var last_line = rows.line
-  if not advance(edit rows) {
-    fail Refusal { line: last_line + 1, reason: "the Range row is missing" }
+  var times = Times {}, tapes = List.filled(header.loops.size, Tape())
+  while rows.advance() {
+    invariant tapes.size == header.loops.size
+    invariant every tape in tapes { tape.minutes() == times.minutes }
+
+    rows.count_cells(header)
+    minute = times.add(rows)
+    record_row(edit tapes, minute, rows.cells(), header, instruments)
   }
 
-  if rows.row[0].trim() != "Range" { fail refusal(rows, "the Range row has to come next") }
-  count_cells(rows, cells)
-  instruments = layout.map(columns => read_range(rows, columns))
-
-  valve = gauge.from_zero_to(100.0, "%")
-  var tapes = List.filled(layout.size, Tape()), start: Moment? = none, minutes = 0
-  last_line = rows.line
-  while advance(edit rows) {
-    invariant tapes.size == layout.size and every tape in tapes { tape.minutes() == minutes }
-
-    count_cells(rows, cells)
-    at = read_time(rows)
-    if start is none { start = at }
-    minute = (at - (start else at)).ms() / 60_000
-    if minute < minutes {
-      fail refusal(rows, "its time isn't later than the one before")
-    }
-
-    if minute >= trend.most_minutes {
-      fail refusal(rows, "the times cover more than 10,080 minutes, which is a week")
-    }
-
-    for i, columns in layout {
-      invariant tapes.size == layout.size and every j, tape in tapes {
-        tape.minutes() == if j < i { minute + 1 } else { minutes }
-      }
-
-      tapes[i].skip_to(minute)
-      read_cells(edit tapes[i], rows.row, columns, instruments[i].gauge, valve)
-    }
-
-    (minutes, last_line) = (minute + 1, rows.line)
-  }
-
-  first = start else fail Refusal { line: last_line + 1, reason: "there are no readings" }
-  length = Length.of(minutes) else fail Refusal {
-    line: last_line,
-    reason: "the times cover {minutes.with_noun("minute", "minutes")}, and need to cover 60",
-  }
-
-  Recording { start: first, minutes: length, instruments, trends: tapes.map(tape => tape.finish()) }
+  (start, minutes) = times.finish(rows)
+  Recording { start, minutes, instruments, trends: tapes.map(tape => tape.finish()) }
 }
 
-// Moves to the next row that isn't blank. A spreadsheet saves a blank one as commas.
-fn advance(edit rows: csv.Reader) -> Bool {
-  while rows.next() {
-    if rows.row.any(cell => not cell.is_blank()) { return true }
+// A file's rows that aren't blank. `line` is that of the last one that was read.
+data Rows { reader: csv.Reader, line: Int = 0 }
+
+// Moves to the next one. A spreadsheet saves a blank row as commas.
+fn Rows.advance(edit self) -> Bool {
+  while @reader.next() {
+    if @reader.row.all(cell => cell.is_blank()) { continue }
+    @line = @reader.line
+    return true
   }
 
   false
 }
 
-fn refusal(rows: csv.Reader, reason: Str) -> Refusal { Refusal { line: rows.line, reason } }
+fn Rows.cells(self) -> [Text] { @reader.row }
 
-fn count_cells(rows: csv.Reader, expected: Size) {
-  if rows.row.size != expected {
-    fail refusal(rows, "it has {rows.row.size.with_noun("cell", "cells")}, and needs {expected}")
+fn Rows.refusal(self, reason: Str) -> Refusal { Refusal { line: @line, reason } }
+
+// A file that stops short is refused on the line that should have come next.
+fn Rows.cut_short(self, reason: Str) -> Refusal { Refusal { line: @line + 1, reason } }
+
+fn Rows.count_cells(self, header: Header) {
+  if @cells().size != header.width {
+    fail @refusal("it has {@cells().size.with_noun("cell", "cells")}, and needs {header.width}")
   }
 }
 
 // The loops are in the order in which the first of each one's columns comes.
-fn read_names(rows: csv.Reader) -> List<Columns> {
-  claim if succeeds { 1 <= result.size <= 60 }
+fn read_header(edit rows: Rows) -> Header {
+  claim if succeeds { 1 <= result.loops.size <= 60 }
 
-  if rows.row[0].trim() != "Time" { fail refusal(rows, "the first column has to be Time") }
+  if not rows.advance() { fail rows.cut_short("it's empty") }
+  if rows.cells()[0].trim() != "Time" { fail rows.refusal("the first column has to be Time") }
 
   var tags = Set<Text>(), places = Map<(Text, Role), Size>()
-  for place, cell in rows.row {
+  for place, cell in rows.cells() {
     name = cell.trim()
     (tag, suffix) = name.cut_last('.')
     role = Role.all.first_where(each => each.suffix == suffix) else continue
     if tag.is_empty() { continue }
-    if places.has((tag, role)) { fail refusal(rows, "the column {name} is there twice") }
+    if places.has((tag, role)) { fail rows.refusal("the column {name} is there twice") }
     tags.add(tag)
     places[(tag, role)] = place
   }
 
   if tags.is_empty() {
-    fail refusal(rows, "there's no loop, with columns for SP, PV, OP and MODE")
+    fail rows.refusal("there's no loop, with columns for SP, PV, OP and MODE")
   }
 
   if tags.size > most_loops {
-    fail refusal(rows, "there are {tags.size} loops, and the most is {most_loops}")
+    fail rows.refusal("there are {tags.size} loops, and the most is {most_loops}")
   }
 
-  var layout = List<Columns>()
+  var loops = List<Columns>()
   for tag in tags {
     [target, measured, command, mode] = Role.all.map(role => {
-      places.get((tag, role)) else fail refusal(rows, "there's no {tag}.{role.suffix} column")
+      places.get((tag, role)) else fail rows.refusal("there's no {tag}.{role.suffix} column")
     }) else panic("there are four roles")
 
-    layout.push(Columns { tag, target, measured, command, mode })
+    loops.push(Columns { tag, target, measured, command, mode })
   }
 
-  layout
+  Header { loops, width: rows.cells().size }
 }
 
-fn read_range(rows: csv.Reader, columns: Columns) -> Instrument {
-  range = gauge.parse(rows.row[columns.measured]) else fail refusal(
-    rows,
-    "{columns.tag}.PV needs a range from a low end to a higher one, such as -20 to 60 °C",
+fn read_ranges(edit rows: Rows, header: Header) -> List<Instrument> {
+  if not rows.advance() { fail rows.cut_short("the Range row is missing") }
+  if rows.cells()[0].trim() != "Range" { fail rows.refusal("the Range row has to come next") }
+  rows.count_cells(header)
+  header.loops.map(columns => {
+    range = gauge.parse(rows.cells()[columns.measured]) else fail rows.refusal(
+      "{columns.tag}.PV needs a range from a low end to a higher one, such as -20 to 60 °C"
+    )
+    Instrument { tag: columns.tag, gauge: range }
+  })
+}
+
+// The first row's time, and how many minutes the rows so far cover.
+data Times { start: Moment? = none, minutes: Size = 0 }
+
+// Takes in this row's time, and returns its minute.
+fn Times.add(edit self, rows: Rows) -> Size {
+  at = read_time(rows)
+  start = @start else at
+  minute = (at - start).ms() / 60_000
+  if minute < @minutes {
+    fail rows.refusal("its time isn't later than the one before")
+  }
+
+  if minute >= trend.most_minutes {
+    fail rows.refusal("the times cover more than 10,080 minutes, which is a week")
+  }
+
+  (@start, @minutes) = (start, minute + 1)
+  minute
+}
+
+fn Times.finish(self, rows: Rows) -> (Moment, Length) {
+  start = @start else fail rows.cut_short("there are no readings")
+  length = Length.of(@minutes) else fail rows.refusal(
+    "the times cover {@minutes.with_noun("minute", "minutes")}, and need to cover 60"
   )
-  Instrument { tag: columns.tag, gauge: range }
+  (start, length)
 }
 
-fn read_time(rows: csv.Reader) -> Moment {
-  (day, clock) = rows.row[0].trim().cut(' ')
+fn read_time(rows: Rows) -> Moment {
+  (day, clock) = rows.cells()[0].trim().cut(' ')
   (some(date), some(of_day)) = (time.Date.parse(day), time.TimeOfDay.parse(clock else ""))
-    else fail refusal(rows, "its time isn't a real one, written like 2027-01-31 23:30")
+    else fail rows.refusal("its time isn't a real one, written like 2027-01-31 23:30")
 
   // What follows "HH:MM" is seconds, to any number of places.
   if (clock else "").bytes[5..].any(byte => byte is '1'..='9') {
-    fail refusal(rows, "its time isn't a whole minute")
+    fail rows.refusal("its time isn't a whole minute")
   }
 
   date.at(of_day)
 }
 
-fn read_cells(edit tape: Tape, row: [Text], columns: Columns, range: Gauge, valve: Gauge) {
-  tape.record(
-    range.read(row[columns.target].trim()),
-    range.read(row[columns.measured].trim()),
-    valve.read(row[columns.command].trim()),
-    read_mode(row[columns.mode].trim()),
-  )
+// Adds each loop's four cells to its tape.
+fn record_row(
+  edit tapes: [Tape],
+  minute: Size,
+  row: [Text],
+  header: Header,
+  instruments: [Instrument],
+) {
+  proved require every tape in tapes { tape.minutes() <= minute }
+  claim every tape in tapes { tape.minutes() == minute + 1 }
+
+  for i, edit tape in tapes {
+    columns = header.loops[i]
+    range = instruments[i].gauge
+    tape.skip_to(minute)
+    tape.record(
+      range.read(row[columns.target].trim()),
+      range.read(row[columns.measured].trim()),
+      valve.read(row[columns.command].trim()),
+      read_mode(row[columns.mode].trim()),
+    )
+  }
 }
 
 // Whether it's manual, or none if it isn't a known mode.
