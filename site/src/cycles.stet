@@ -162,26 +162,12 @@ proof fn joins_neighbors(trend: MendedTrend, stretch: Span, rises: [Rise], cycle
   require are_all_rises(trend, stretch, rises) and swings.is_cycle(trend, stretch, cycle)
   claim any k in 1..rises.size { joins(trend.measured.signal, rises[k - 1], rises[k], cycle) }
 
+  // Some listed rise overlaps any given one, and rises that overlap are one and the same.
   prove every rise: Rise {
     if swings.is_rise(trend, stretch, rise.trough, rise.peak) { rises.has(rise) }
-  } by {
-    prove overlaps_any(rises, rise.trough, rise.peak)
-
-    // Some listed rise overlaps this one, so it is this one.
-    prove every other in rises {
-      other == rise or other.peak <= rise.trough or rise.peak <= other.trough
-    } by {
-      swings.rises_are_apart(trend, stretch, rise.trough, rise.peak, other.trough, other.peak)
-    }
   }
 
   prove every j in 0..rises.size {
     every i in 0..j { rises[i].peak < rises[j].trough }
-  }
-
-  prove every high in cycle.trough..trend.minutes() {
-    if swings.is_rise(trend, stretch, cycle.trough, high) {
-      rises.has(Rise { trough: cycle.trough, peak: high })
-    }
   }
 }

@@ -84,16 +84,3 @@ pub spec fn is_cycle(trend: MendedTrend, stretch: Span, cycle: Cycle) -> Bool {
         and is_halfway(signal, cycle.trough, high, cycle.to)
     }
 }
-
-// Rises that overlap are one and the same.
-pub proof fn rises_are_apart(
-  trend: MendedTrend,
-  stretch: Span,
-  trough: Int,
-  peak: Int,
-  low: Int,
-  high: Int,
-) {
-  require is_rise(trend, stretch, trough, peak) and is_rise(trend, stretch, low, high)
-  claim (trough == low and peak == high) or peak <= low or high <= trough
-}

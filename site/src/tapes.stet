@@ -26,7 +26,13 @@ pub fn Tape.skip_to(edit self, minute: Int) {
   }
 }
 
-pub fn Tape.record(edit self, target: Reading?, measured: Reading?, command: Reading?, is_manual: Bool?) {
+pub fn Tape.record(
+  edit self,
+  target: Reading?,
+  measured: Reading?,
+  command: Reading?,
+  is_manual: Bool?,
+) {
   @target.push(target)
   @measured.push(measured)
   @command.push(command)
