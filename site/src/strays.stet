@@ -12,15 +12,17 @@ const least_peaks = 6
 const reach_minutes = 12 * 60
 
 // Claims call this, and not `map`, since a proof won't suppose that a call inside a `map` returns.
-pub fn mend_all(recorded: [Trend]) -> List<MendedTrend> { recorded.map(without_strays) }
+pub fn mend_all(recorded: [Trend]) -> List<MendedTrend> {
+  claim result.size == recorded.size
+  claim every i, each in recorded { is_mended_from(each, result[i]) }
+
+  recorded.map(without_strays)
+}
 
 // The same trend, with the mean of its neighbors in place of each stray. That mean is marked as
 // unread.
 fn without_strays(recorded: Trend) -> MendedTrend {
-  claim result.in_gap == recorded.in_gap and result.manual == recorded.manual
-  claim keeps_the_rest(recorded.target, result.target)
-  claim keeps_the_rest(recorded.measured, result.measured)
-  claim keeps_the_rest(recorded.command, result.command)
+  claim is_mended_from(recorded, result)
 
   MendedTrend {
     target: mend(recorded.target, recorded.in_gap),
@@ -97,6 +99,14 @@ fn recurs(spikes: [Spike], at: Size) -> Bool {
   }
 
   false
+}
+
+spec fn is_mended_from(recorded: Trend, mended: MendedTrend) -> Bool {
+  mended.in_gap == recorded.in_gap
+    and mended.manual == recorded.manual
+    and keeps_the_rest(recorded.target, mended.target)
+    and keeps_the_rest(recorded.measured, mended.measured)
+    and keeps_the_rest(recorded.command, mended.command)
 }
 
 // Every minute is just as it was, unless it's marked as unread and shows a single reading that
